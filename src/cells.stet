@@ -1,0 +1,134 @@
+// One cell of a reading: a number, with the unit and the status that were written beside it.
+import ./numbers { Number }
+import ./units { Unit }
+
+pub type Value = blank | number(Number) | text(Text)
+
+// A number is in its column's base unit. `status` has each status as the instrument wrote it.
+pub data Cell { value: Value, status: List<Text> = [] }
+
+pub table Status | meaning: Str                    | is_limit: Bool {
+  normal         | ""                              | false
+  compliance     | "compliance"                    | true
+  other_limit    | "another channel at compliance" | true
+  over_range     | "over range"                    | true
+  oscillation    | "oscillation"                   | false
+  unknown        | "unknown status"                | false
+}
+
+// W and E mark the points of a sweep's source on Keysight instruments.
+table named_status(upper: Str) -> Status? {
+  "N" or "W" or "E" or "OK" or "NORMAL" => :normal
+  "C" or "CMPL" or "COMP" or "COMPLIANCE" or "LIMIT" => :compliance
+  "T"                                   => :other_limit
+  "V" or "O" or "OL" or "OVF" or "OVFL" or "OVERFLOW" or "OVLD" or "OVERLOAD" or "OVERRANGE" => :over_range
+  "X"                                   => :oscillation
+  else                                  => none
+}
+
+pub fn status_of(code: Str) -> Status { named_status(code.upper_ascii()) else :unknown }
+
+const capitals = ascii_set_where(c => c is 'A'..='Z')
+
+// Returns the status that `text` is, without any brackets around it.
+pub fn status_code(text: Str) -> Str? {
+  code = text.trim_chars(ascii_set("()[] "))
+  is_mark = code == "*" or (code.size == 1 and capitals.has(code[0]))
+  if is_mark or named_status(code.upper_ascii()) is not none { code } else { none }
+}
+
+// Cuts the status from "C 1.0E-2", "C+1.0E-2" or "CAI+1.0E-2". In the last, only the first letter
+// is a status, and the others name the channel and the quantity. "V1" and "VDS 5" have none.
+fn cut_leading_status(text: Str) -> (Str, Str)? {
+  letters = text.skip(0, capitals)
+  rest = text[letters..].trim_start()
+  is_signed = rest.starts_with("+") or rest.starts_with("-")
+  is_single = letters == 1 and (is_signed or rest.has('.') or text[1..].starts_with(" "))
+  is_header = 3 <= letters <= 4 and text[letters..] == rest and is_signed and rest.has('.')
+  starts_number = is_signed or (rest.get(0) is some(first) and first.is_digit())
+  if (is_single or is_header) and starts_number { (text[..1], rest) } else { none }
+}
+
+// A letter such as V, C or m can mean two things, so the column's unit decides.
+fn read_unit(text: Str, column_unit: Str) -> Unit? {
+  if text.is_empty() { return Unit { base: "" } }
+  if text == "C" and column_unit == "°C" { return Unit { base: "°C" } }
+  unit = units.parse(text)
+  if unit is some(known) and known.base == column_unit { return known }
+  if text == "T" { return none }
+  if text != "K" or not column_unit.is_empty() {
+    if units.parse_prefix(text) is some(prefix) { return prefix }
+  }
+
+  if column_unit.is_empty() and unit is some(known) and known.base is not "C" | "T" {
+    known
+  } else {
+    none
+  }
+}
+
+// Reads what follows a number: a unit, a status, both or neither.
+fn read_suffix(suffix: Str, column_unit: Str) -> (Unit, Str?)? {
+  if read_unit(suffix, column_unit) is some(unit) { return (unit, none) }
+  if status_code(suffix) is some(code) { return (Unit { base: "" }, code) }
+  (before, code) = try cut_trailing_status(suffix)
+  unit = try read_unit(before, column_unit)
+
+  // In a column of amperes, "mV" is the wrong unit, and not a prefix and a status.
+  is_unit = units.parse(suffix) is some(whole) and whole.base is not "C" | "T"
+  if is_unit { none } else { (unit, code) }
+}
+
+fn cut_trailing_status(text: Str) -> (Str, Str)? {
+  if text.cut_last(' ') is (before, some(last)) and status_code(last) is some(code) {
+    return (before.trim_end(), code)
+  }
+
+  last = text.last_bytes(if text.ends_with(")") or text.ends_with("]") { 3 } else { 1 })
+  (text[..text.size - last.size], try status_code(last))
+}
+
+// Returns the unit that's written in a cell, or none if the cell isn't a number.
+pub fn written_unit(text: Str) -> Unit? {
+  (_, suffix) = try numbers.read_leading(cut_leading_status(text)?.1 else text)
+  (try read_suffix(suffix.trim(), "")).0
+}
+
+pub fn is_number(text: Str) -> Bool { written_unit(text) is not none }
+
+// Reads a cell of a column whose heading has this unit. A cell's own prefix replaces the heading's.
+pub fn parse(text: Str, column: Unit) -> Cell {
+  if text.is_empty() { return Cell { value: :blank } }
+  if status_code(text) is some(code) { return Cell { value: :blank, status: [code] } }
+
+  var status = List<Text>()
+  leading = cut_leading_status(text)
+  if leading is some((code, _)) { status.push(code) }
+  if numbers.read_leading(leading?.1 else text) is some((number, suffix))
+      and read_suffix(suffix.trim(), column.base) is some((unit, trailing)) {
+    if trailing is some(code) { status.push(code) }
+    if is_overflow_code(number) and not status.any(code => status_of(code) is :over_range) {
+      status.push("overflow")
+    }
+
+    shift = if unit == Unit { base: "" } { column.shift } else { unit.shift }
+    return Cell { value: :number(number.shifted(shift)), status }
+  }
+
+  // A damaged number keeps its status.
+  if text[0] is '0'..='9' | '+' | '-' | '.' | '<' | '>' | '#' | '*'
+      and cut_trailing_status(text) is some((_, code))
+      and status_of(code).is_limit {
+    status.push(code)
+  }
+
+  Cell { value: :text(text), status }
+}
+
+// Instruments write 9.9E37, 9.91E37 or 199.999E99 for a value that's beyond their range.
+pub fn is_overflow_code(number: Number) -> Bool {
+  magnitude = number.digits.size + number.exponent
+  magnitude > 38 or (magnitude == 38 and number.digits.starts_with("99"))
+}
+
+pub fn Cell.is_at_limit(self) -> Bool { @status.any(code => status_of(code).is_limit) }
