@@ -18,12 +18,14 @@ pub table Status | meaning: Str                    | is_limit: Bool {
 
 // W and E mark the points of a sweep's source on Keysight instruments.
 table named_status(upper: Str) -> Status? {
-  "N" or "W" or "E" or "OK" or "NORMAL" => :normal
-  "C" or "CMPL" or "COMP" or "COMPLIANCE" or "LIMIT" => :compliance
-  "T"                                   => :other_limit
-  "V" or "O" or "OL" or "OVF" or "OVFL" or "OVERFLOW" or "OVLD" or "OVERLOAD" or "OVERRANGE" => :over_range
-  "X"                                   => :oscillation
-  else                                  => none
+  "N" or "W" or "E" or "OK" or "NORMAL"   => :normal
+  "C" or "CMPL" or "COMP" or "COMPLIANCE" => :compliance
+  "LIMIT"                                 => :compliance
+  "T"                                     => :other_limit
+  "V" or "O" or "OL" or "OVF" or "OVFL"   => :over_range
+  "OVERFLOW" or "OVERLOAD" or "OVERRANGE" => :over_range
+  "X"                                     => :oscillation
+  else                                    => none
 }
 
 pub fn status_of(code: Str) -> Status { named_status(code.upper_ascii()) else :unknown }
