@@ -1,0 +1,141 @@
+// What a column's title says about it.
+import ./cells { Cell }
+import ./units { Unit }
+
+pub data Column { name: Text, unit: Unit = Unit { base: "" } }
+
+// Reads a title such as "Id", "Id (mA)", "Id[mA]" or "Id_mA". What isn't a known unit stays in the
+// name, and its values aren't converted.
+pub fn parse(title: Str) -> Column {
+  (with_bracketed_unit(title) else with_joined_unit(title)) else Column { name: title }
+}
+
+fn with_bracketed_unit(title: Str) -> Column? {
+  opener: Ascii = if title.ends_with("]") { '[' } else { '(' }
+  (before, inside) = (try (title.strip_suffix(")") else title.strip_suffix("]"))).cut_last(opener)
+  unit = try units.parse((try inside).trim())
+  name = before.trim()
+
+  // V(GS) is a voltage between two terminals, and isn't in gigasiemens.
+  is_terminal = (name == "V" and not unit.base.starts_with("V"))
+    or (name == "I" and not unit.base.starts_with("A"))
+    or (name == "C" and not unit.base.starts_with("F"))
+  if name.is_empty() or is_terminal { none } else { Column { name, unit } }
+}
+
+// Only the units that can't be a subscript count here, as those of V_GS and V_TH could.
+fn with_joined_unit(title: Str) -> Column? {
+  at = try title.bytes.find_last_where(byte => byte is '_' | '/' | ' ')
+  name = title[..at].trim()
+  unit = try units.parse(title[at + 1..])
+  is_clear = unit.base is "Ω" | "Hz"
+    or (unit.base is "V" | "A" | "F" and unit.shift <= 0)
+    or (unit.base == "s" and name.lower_ascii().starts_with("t"))
+  if is_clear and not name.is_empty() { Column { name, unit } } else { none }
+}
+
+// The title for a table whose values have been converted.
+pub fn Column.title(self) -> Text {
+  if @unit.base.is_empty() { @name } else { "{@name} ({@unit.base})" }
+}
+
+pub type Purpose = quantity | counter | time | label | status | limit_flag
+
+table named_purpose(lower: Str) -> Purpose {
+  "no" or "no." or "#" or "n" or "index" or "idx" => :counter
+  "point" or "pt" or "번호" or "순번" => :counter
+  "time" or "timestamp" or "시간"     => :time
+  "site" or "die" or "device" or "dut" or "sample" => :label
+  "wafer" or "lot" or "channel" or "ch" or "label" => :label
+  "시료" or "소자"                    => :label
+  "compliance" or "cmpl" or "limit"   => :limit_flag
+  "stat" or "flag" or "flags"         => :status
+  else                                => :quantity
+}
+
+pub fn Column.purpose(self) -> Purpose {
+  if not @unit.base.is_empty() {
+    return if @unit.base == "s" { :time } else { :quantity }
+  }
+
+  lower = @name.lower_ascii()
+  if lower.contains("status") or lower.contains("상태") { return :status }
+  if lower.ends_with("compliance") { return :limit_flag }
+  named_purpose(lower)
+}
+
+// Whether the name is like "Vg", "V_DS" or "GateV(1)", when `symbol` is "V".
+fn Column.has_symbol(self, symbol: Str) -> Bool {
+  stem = @name.cut('(').0
+  is_short = stem.size <= 4 and not stem.has(' ') or stem.get(1) == '_'
+  (is_short and stem.upper_ascii().starts_with(symbol)) or stem.ends_with(symbol)
+}
+
+pub fn Column.is_voltage(self) -> Bool {
+  if not @unit.base.is_empty() { return @unit.base == "V" }
+  lower = @name.lower_ascii()
+  @has_symbol("V") or ["volt", "bias", "전압"].any(word => lower.contains(word))
+}
+
+// Reads one of this column's cells.
+pub fn Column.read(self, purpose: Purpose, text: Str) -> Cell {
+  if text.is_empty() { return Cell { value: :blank } }
+  match purpose {
+    :quantity | :counter | :time => cells.parse(text, @unit)
+    :label => Cell { value: :text(text) }  // Die C isn't at compliance.
+    :status => read_status(text)
+    :limit_flag => read_limit_flag(text)
+  }
+}
+
+// In the status words of both Keithley and Keysight, bit 0 is over range and bit 3 is compliance.
+fn read_status(text: Str) -> Cell {
+  var cell = cells.parse(text, Unit { base: "" })
+  if cell.value is :text(_) { cell.status.push(text) }
+  if cell.value is :number(number) and number.approximate()?.to_int() is some(word) and word > 0 {
+    if (word & 1) != 0 { cell.status.push("overflow") }
+    if (word & 8) != 0 { cell.status.push("compliance") }
+  }
+
+  cell
+}
+
+fn read_limit_flag(text: Str) -> Cell {
+  lower = text.lower_ascii()
+  cell = cells.parse(text, Unit { base: "" })
+  is_one = cell.value is :number(number) and number.approximate() == 1.0
+  if is_one or lower is "true" | "yes" | "y" { return Cell { ..cell, status: ["compliance"] } }
+  if lower is "false" | "f" { Cell { value: :text(text) } } else { cell }
+}
+
+test "a title's unit is found in each of its usual places" {
+  expect parse(each("Id (mA)", "Id[mA]", "Id(㎃)", "Id_mA", "Id/mA", "Id mA"))
+    == Column { name: "Id", unit: Unit { base: "A", shift: -3 } }
+  expect parse("Jd (mA/mm)").title() == "Jd (A/mm)"
+}
+
+test "a subscript or an unknown unit stays in the name" {
+  title = each("V_GS", "V_TH", "V(GS)", "V_ms", "DrainI(1)", "Mu (cm2/Vs)", "(V)", "")
+  expect parse(title) == Column { name: title }
+}
+
+test "a voltage is known by its unit or its name" {
+  expect parse(each("Vg", "V_GATE", "GateV(1)", "Gate Voltage", "게이트 전압", "x (mV)"))
+    .is_voltage()
+  expect not parse(each("Id", "Value", "Vg (A)")).is_voltage()
+}
+
+fn is_at_limit(title: Str, text: Str) -> Bool {
+  column = parse(title)
+  column.read(column.purpose(), text).is_at_limit()
+}
+
+test "a column of statuses can report the limit" {
+  expect is_at_limit(each("Status", "상태", "column 3"), "C")
+  expect is_at_limit("Status", each("8", "2.151600E+04", "1"))
+  expect not is_at_limit("Status", each("0", "2.150800E+04", "N", ""))
+  expect is_at_limit("Compliance", each("1", "TRUE", "Y", "T"))
+  expect not is_at_limit("Compliance", each("0", "false", "N", "0.01"))
+}
+
+expect not is_at_limit("Die", "C")
