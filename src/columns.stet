@@ -77,6 +77,15 @@ pub fn Column.is_voltage(self) -> Bool {
   @has_symbol("V") or ["volt", "bias", "전압"].any(word => lower.contains(word))
 }
 
+// Whether the name alone suggests a current or a capacitance.
+pub fn Column.is_response(self) -> Bool {
+  lower = @name.lower_ascii()
+  @has_symbol("I")
+    or @name is "C" | "Cp" | "Cs"
+    or lower.contains("current")
+    or lower.contains("전류")
+}
+
 // Reads one of this column's cells.
 pub fn Column.read(self, purpose: Purpose, text: Str) -> Cell {
   if text.is_empty() { return Cell { value: :blank } }

@@ -1,0 +1,157 @@
+// Finds the heading of a table among the lines above it.
+import ./cells
+import ./columns { Column }
+import ./fields { Separator }
+import ./units
+
+// `from..to` are the positions of the heading's lines: its titles, and perhaps a row of units.
+pub data Heading { columns: List<Column>, from: Size, to: Size }
+
+// Keysight's EasyEXPERT starts each line with a word that says what it is.
+pub type Tag = heading | reading | setting
+
+pub table tag_of(first_field: Str) -> Tag? {
+  "DataName"  => :heading
+  "DataValue" => :reading
+  "SetupTitle" or "PrimitiveTest" or "ApplicationTest" => :setting
+  "TestParameter" or "DutParameter" or "MetaData" => :setting
+  "AnalysisSetup" or "Dimension1" or "Dimension2" => :setting
+  else        => none
+}
+
+// Looks for the heading of a table with `width` values on a line. A setting such as "Operator, Kim"
+// looks like a heading too, so the nearest line that names a unit, a voltage or a current wins.
+// Failing that, the last line will do if it's laid out like the table.
+pub fn find(lines: [Str], separator: Separator, width: Size) -> Heading? {
+  for at in reverse 0..lines.size {
+    if at > 0 and read_with_units(lines[at - 1], lines[at], width) is some(found) {
+      return Heading { columns: found, from: at - 1, to: at + 1 }
+    }
+
+    titles = read_titles(lines[at], width) else continue
+    found = titles.map(title => columns.parse(title))
+    is_alike = without_comment_mark(lines[at]).separator == separator
+    fits = found.size == width
+      or (is_alike and may_differ(found, separator, width, is_last: at == lines.size - 1))
+    if is_tagged(lines[at]) or (fits and is_electrical(found)) {
+      return Heading { columns: found, from: at, to: at + 1 }
+    }
+  }
+
+  none
+}
+
+// Lines may leave off their last cells, or add some. But between spaces any sentence has enough
+// words, so there only statuses may be left off, unless the one line was torn.
+fn may_differ(found: [Column], separator: Separator, width: Size, is_last: Bool) -> Bool {
+  if separator is not :spaces { return is_last or found.size > width }
+  width < 2 or found.count(column => column.purpose() is not :status | :limit_flag) == width
+}
+
+// Reads the line right above a table as its heading, though it names nothing that we know.
+pub fn read_plain(line: Str, separator: Separator, width: Size) -> List<Column>? {
+  titles = try read_titles(line, width)
+  fits = titles.size == width or (separator is not :spaces and titles.size > width)
+  if not fits or without_comment_mark(line).separator != separator { return none }
+  titles.map(title => columns.parse(title))
+}
+
+// Whether a line would be a heading for some table, whatever is below it.
+pub fn is_evident(line: Str) -> Bool {
+  read_titles(line, 0) is some(titles) and is_electrical(titles.map(title => columns.parse(title)))
+}
+
+fn is_tagged(line: Str) -> Bool { line.starts_with("DataName") }
+
+// One such word isn't enough, since "Sweep, Vd" is a setting.
+fn is_electrical(found: [Column]) -> Bool {
+  found.count(
+    column => not column.unit.base.is_empty() or column.is_voltage() or column.is_response()
+  ) >= 2
+}
+
+fn without_comment_mark(line: Str) -> fields.Fields {
+  is_counter = line.starts_with("#,") or line.starts_with("#\t") or line.starts_with("#;")
+  fields.split(if is_counter { line } else { line.trim_start_chars(ascii_set("#%!")) })
+}
+
+fn read_titles(line: Str, width: Size) -> List<Text>? {
+  split = without_comment_mark(line)
+  if split.texts.first() is some(first) and tag_of(first) is some(tag) {
+    return if tag is :heading { copy split.texts[1..] } else { none }
+  }
+
+  is_setting = line.has('=') or split.texts.any(text => text.ends_with(":") or text.contains(": "))
+  if is_setting or split.texts.size < 2 or split.texts.any(text => cells.is_number(text)) {
+    return none
+  }
+
+  if split.separator is not :spaces { return split.texts }
+  titles_between_spaces(line.trim_start_chars(ascii_set("#%!")), split.texts, width)
+}
+
+// A title may have spaces in it, so this tries each way of grouping the words.
+fn titles_between_spaces(line: Str, words: [Text], width: Size) -> List<Text> {
+  with_units = joined(words, (_, word) => is_bracketed(word))
+  widely_spaced =
+    line.split_text("  ").filter(part => not part.is_blank()).map(part => copy part.trim())
+  up_to_units = joined(words, (title, _) => not title.ends_with(")") and not title.ends_with("]"))
+  if with_units.size == width { return with_units }
+  if widely_spaced.size == width { return widely_spaced }
+  if up_to_units.size == width { up_to_units } else { with_units }
+}
+
+fn joined(words: [Text], continues: fn(Str, Str) -> Bool) -> List<Text> {
+  var titles = List<Text>()
+  for word in words {
+    if edit titles.last() is some(title) and continues(title, word) {
+      title.add(" {word}")
+    } else {
+      titles.push(word)
+    }
+  }
+
+  titles
+}
+
+fn is_bracketed(text: Str) -> Bool { text.starts_with("(") or text.starts_with("[") }
+
+fn without_brackets(text: Str) -> Str { text.trim_chars(ascii_set("()[] ")) }
+
+// Reads a line of titles that has a line of units below it.
+fn read_with_units(title_line: Str, unit_line: Str, width: Size) -> List<Column>? {
+  row = without_comment_mark(unit_line)
+  written = row.texts.map(text => without_brackets(text))
+  known = written.count(text => units.parse(text) is not none)
+  unknown = written.count(text => not text.is_empty() and units.parse(text) is none)
+  odd = row.texts.count(text => is_odd_unit(text))
+
+  // "V, C" is how a capacitance is headed.
+  if known == 0 or unknown > odd or row.texts == ["V", "C"] { return none }
+  titles = try read_titles(title_line, width)
+  if titles.size < max(written.size, width) { return none }
+
+  var found = titles.map(title => columns.parse(title)), next = 0
+  for edit column in found {
+    // Between spaces, a column with no unit leaves no field.
+    is_skipped = row.separator is :spaces
+      and written.size < titles.size
+      and column.purpose() is :counter | :label | :status | :limit_flag
+    if is_skipped { continue }
+    text = written.get(next) else break
+    next += 1
+    if units.parse(text) is some(unit) {
+      column.unit = unit
+    } else if not text.is_empty() and text != "-" {
+      column.name += " ({text})"
+    }
+  }
+
+  found
+}
+
+// Whether this is written like a unit, though it's not one that we convert.
+fn is_odd_unit(text: Str) -> Bool {
+  units.parse(without_brackets(text)) is none
+    and (is_bracketed(text) or text.has('/') or text is "-" | "%" | "a.u." | "deg" | "dB" | "min")
+}
