@@ -30,6 +30,9 @@ table named_status(upper: Str) -> Status? {
 
 pub fn status_of(code: Str) -> Status { named_status(code.upper_ascii()) else :unknown }
 
+// Other letters before a number are more likely to name a setting, as in "W 10 L 2".
+pub fn may_stand_before_number(code: Str) -> Bool { code is "N" | "C" | "T" | "V" | "O" | "X" }
+
 const capitals = ascii_set_where(c => c is 'A'..='Z')
 
 // Returns the status that `text` is, without any brackets around it.
@@ -57,7 +60,7 @@ fn read_unit(text: Str, column_unit: Str) -> Unit? {
   if text == "C" and column_unit == "°C" { return Unit { base: "°C" } }
   unit = units.parse(text)
   if unit is some(known) and known.base == column_unit { return known }
-  if text == "T" { return none }
+  if text is "T" | "V" { return none }
   if text != "K" or not column_unit.is_empty() {
     if units.parse_prefix(text) is some(prefix) { return prefix }
   }
@@ -93,7 +96,7 @@ fn cut_trailing_status(text: Str) -> (Str, Str)? {
 // Returns the unit that's written in a cell, or none if the cell isn't a number.
 pub fn written_unit(text: Str) -> Unit? {
   (_, suffix) = try numbers.read_leading(cut_leading_status(text)?.1 else text)
-  (try read_suffix(suffix.trim(), "")).0
+  (try read_suffix(suffix.trim(), if suffix.trim().starts_with("V") { "V" } else { "" })).0
 }
 
 pub fn is_number(text: Str) -> Bool { written_unit(text) is not none }
@@ -134,3 +137,9 @@ pub fn is_overflow_code(number: Number) -> Bool {
 }
 
 pub fn Cell.is_at_limit(self) -> Bool { @status.any(code => status_of(code).is_limit) }
+
+// The cell's number as a float, unless it has none that was really measured.
+pub fn Cell.approximate(self) -> F64? {
+  :number(number) = @value else return none
+  if is_overflow_code(number) { none } else { number.approximate() }
+}

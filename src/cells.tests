@@ -43,8 +43,8 @@ test "a channel or a quantity isn't taken for a status" {
 }
 
 test "the column's unit decides what an ambiguous letter means" {
-  expect shown("1.5V", each("", "V")) == "1.5"
-  expect shown("1.5V", "A") == "1.5/V"
+  expect shown("1.5V", "V") == "1.5"
+  expect shown("1.5V", each("", "A")) == "1.5/V"
   expect shown("1.5pC", "C") == "1.5e-12"
   expect shown("25 C", "°C") == "25"
   expect shown("1.5T", each("", "Ω")) == "1.5/T"

@@ -69,7 +69,9 @@ fn split_at_spaces(line: Str) -> List<Text> {
       continue
     }
 
-    if edit texts.last() is some(last) and cells.is_number("{last} {word}") {
+    if edit texts.last() is some(last)
+        and cells.is_number(last)
+        and cells.is_number("{last} {word}") {
       last.add(" {word}")
     } else {
       texts.push(word)
@@ -86,8 +88,8 @@ fn split_at_spaces(line: Str) -> List<Text> {
 fn leads_next_number(words: [Word], at: Size) -> Bool {
   word = words[at]
   next = words.get(at + 1) else return false
-  if word.text.size != 1 or not cells.is_number("{word.text} {next.text}") { return false }
-  if cells.status_code(word.text) is none or cells.status_of(word.text) is :unknown { return false }
+  if not cells.may_stand_before_number(word.text) { return false }
+  if not cells.is_number("{word.text} {next.text}") { return false }
   at == 0
     or next.spaces_before < word.spaces_before
     or (next.spaces_before == word.spaces_before and cells.status_code(words[0].text) is not none)

@@ -56,9 +56,11 @@ pub fn read_plain(line: Str, separator: Separator, width: Size) -> List<Column>?
   titles.map(title => columns.parse(title))
 }
 
-// Whether a line would be a heading for some table, whatever is below it.
-pub fn is_evident(line: Str) -> Bool {
-  read_titles(line, 0) is some(titles) and is_electrical(titles.map(title => columns.parse(title)))
+// Whether these lines end with what would be a heading for some table, whatever is below it.
+pub fn ends_evidently(lines: [Text]) -> Bool {
+  last = lines.last() else return false
+  if lines.size > 1 and read_with_units(lines[lines.size - 2], last, 0) is not none { return true }
+  read_titles(last, 0) is some(titles) and is_electrical(titles.map(title => columns.parse(title)))
 }
 
 fn is_tagged(line: Str) -> Bool { line.starts_with("DataName") }

@@ -1,0 +1,209 @@
+// Separates an export into blocks. A block is a table of readings that were taken with the same
+// columns and settings. It goes on past blank lines and repeats of its heading.
+import ./cells { Cell }
+import ./columns { Column }
+import ./fields { Fields }
+import ./headings
+import ./layout
+import ./units { Unit }
+
+// `line` counts from 1. A torn line has fewer cells than its block has columns.
+pub data Reading { line: Int, cells: List<Cell>, follows_heading: Bool = false }
+
+// A line that isn't a reading.
+pub data Note { line: Int, text: Text, is_heading: Bool = false }
+
+// The values have been converted, so no column has a shift. `notes` are the lines that led up to
+// the block or interrupted it.
+pub data Block { columns: List<Column>, notes: List<Note>, readings: List<Reading> }
+
+pub data Export { blocks: List<Block>, last_notes: List<Note> }
+
+// The readings on the lines `from..to`, with the columns as their heading gave them.
+data Stretch { from: Size, to: Size, columns: List<Column>, has_heading: Bool }
+
+data Draft { notes: List<Note>, stretches: List<Stretch> }
+
+pub fn find(lines: [Text]) -> Export {
+  var drafts = List<Draft>(), notes = List<Note>(), from = 0
+  for kinds in layout.classify(lines).chunks_by(kind => kind) {
+    to = from + kinds.size
+    match kinds[0] {
+      :filler => {}
+      :other => for at in from..to { notes.push(Note { line: at + 1, text: lines[at].trim() }) }
+      :reading => add_stretch(edit drafts, replace(edit notes, []), lines, from, to)
+    }
+
+    from = to
+  }
+
+  Export { blocks: drafts.map(draft => finish(draft, lines)), last_notes: notes }
+}
+
+fn add_stretch(
+  edit drafts: List<Draft>,
+  take notes: List<Note>,
+  lines: [Text],
+  from: Size,
+  to: Size,
+) {
+  previous = drafts.last()?.stretches.last()?.columns
+  stretch = read_stretch(edit notes, previous else [], lines, from, to)
+  if edit drafts.last() is some(draft) and draft.goes_on_with(stretch, notes, lines) {
+    draft.notes.append(notes)
+    draft.stretches.push(stretch)
+  } else {
+    drafts.push(Draft { notes, stretches: [stretch] })
+  }
+}
+
+// Works out the columns of the readings on `from..to`, and marks their heading among the notes.
+fn read_stretch(
+  edit notes: List<Note>,
+  previous: [Column],
+  lines: [Text],
+  from: Size,
+  to: Size,
+) -> Stretch {
+  width = lines[from..to].map(line => value_count(line)).max() else panic("a stretch has readings")
+  separator = layout.reading_fields(lines[from]).separator
+  if headings.find(notes.map(note => note.text[..]), separator, width) is some(heading) {
+    for edit note in notes[heading.from..heading.to] { note.is_heading = true }
+    return Stretch { from, to, columns: heading.columns, has_heading: true }
+  }
+
+  if edit notes.last() is some(last)
+      and headings.read_plain(last.text, separator, width) is some(plain) {
+    last.is_heading = true
+    return Stretch { from, to, columns: plain, has_heading: true }
+  }
+
+  // With no heading, the last one still holds, unless this is plainly another table.
+  least = previous.count(column => column.purpose() is not :status | :limit_flag)
+  is_same_table = width <= previous.size and (width >= least or to - from == 1)
+  found = if is_same_table { copy previous } else { List.filled_by(width, at => unnamed(at)) }
+  Stretch { from, to, columns: found, has_heading: false }
+}
+
+fn unnamed(at: Size) -> Column { Column { name: "column {at + 1}" } }
+
+// How many fields a reading has, apart from any statuses at its end.
+fn value_count(line: Str) -> Size {
+  texts = layout.reading_fields(line).texts
+  (texts.find_last_where(text => text.size > 1 or cells.status_code(text) is none) else -1) + 1
+}
+
+fn Draft.goes_on_with(self, next: Stretch, notes: [Note], lines: [Text]) -> Bool {
+  last = @stretches.last() else panic("a draft starts with a stretch")
+  if next.columns.map(column => column.title()) != last.columns.map(column => column.title()) {
+    return false
+  }
+
+  // A message or a page's header in the middle of a sweep doesn't end it, but a new setting does.
+  others = notes.filter(note => not note.is_heading)
+  others.is_empty()
+    or (is_mid_sweep(last, next, lines)
+      and others.all(note => is_remark(note.text) or @notes.any(seen => seen.text == note.text)))
+}
+
+fn is_remark(text: Str) -> Bool {
+  lower = text.lower_ascii()
+  ["warning", "error", "경고"].any(word => lower.contains(word))
+    or (text.find_in(ascii_set("=:,;\t")) is none and not text.bytes.any(byte => byte.is_digit()))
+}
+
+// Whether some quantity takes the same step from one stretch into the next as it did just before.
+fn is_mid_sweep(last: Stretch, next: Stretch, lines: [Text]) -> Bool {
+  if last.to - last.from < 2 { return false }
+  rows = [
+    read_cells(lines[last.to - 2], last.columns),
+    read_cells(lines[last.to - 1], last.columns),
+    read_cells(lines[next.from], next.columns),
+  ]
+  for at, column in next.columns {
+    [a, b, c] = rows.filter_map(row => row.get(at)?.approximate()) else continue
+    if column.purpose() is :quantity and ((c - b) - (b - a)).abs() < 0.02 * (b - a).abs() {
+      return true
+    }
+  }
+
+  false
+}
+
+fn finish(draft: Draft, lines: [Text]) -> Block {
+  var named = draft.stretches[0].columns.map(column => Column {
+    ..column,
+    unit: Unit { base: column.unit.base },
+  })
+
+  for at, tally in tally_units(draft, lines) {
+    if at == named.size { named.push(unnamed(at)) }
+    if named[at].unit.base.is_empty() and named[at].purpose() is :quantity | :time {
+      named[at].unit.base = usual_unit(named[at], tally)
+    }
+  }
+
+  var readings = List<Reading>()
+  for stretch in draft.stretches {
+    var shifted = copy named
+    for at, column in stretch.columns { shifted[at].unit.shift = column.unit.shift }
+    for at in stretch.from..stretch.to {
+      follows_heading = stretch.has_heading and at == stretch.from
+      readings.push(Reading {
+        line: at + 1,
+        cells: read_cells(lines[at], shifted),
+        follows_heading,
+      })
+    }
+  }
+
+  Block { columns: named, notes: draft.notes, readings }
+}
+
+// For each field, counts the cells that are written in each unit, or in none as "".
+fn tally_units(draft: Draft, lines: [Text]) -> List<Map<Text, Int>> {
+  var tallies = List<Map<Text, Int>>()
+  for stretch in draft.stretches {
+    for line in lines[stretch.from..stretch.to] {
+      for at, text in aligned(layout.reading_fields(line), stretch.columns) {
+        if at == tallies.size { tallies.push(Map()) }
+        if cells.written_unit(text) is some(unit) { tallies[at].increment(unit.base) }
+      }
+    }
+  }
+
+  tallies
+}
+
+// A V after a current, or after just a few of the numbers, is the status for over range.
+fn usual_unit(column: Column, tally: Map<Text, Int>) -> Text {
+  may_be_volts = column.is_voltage()
+    or (not column.is_response() and (tally.get("V") else 0) >= (tally.get("") else 0))
+  written =
+    tally.entry_list().filter(entry => entry.key != "" and (entry.key != "V" or may_be_volts))
+  written.max_by(entry => entry.value)?.key else ""
+}
+
+// Between spaces, a status has joined its number or is blank, so its own column has no field.
+fn aligned(take split: Fields, titled: [Column]) -> List<Text> {
+  if split.separator is not :spaces { return split.texts }
+  for at, column in titled {
+    if at < split.texts.size < titled.size and column.purpose() is :status | :limit_flag {
+      split.texts.insert(at, "")
+    }
+  }
+
+  split.texts
+}
+
+// A cell beyond the last column is read as a bare quantity.
+fn read_cells(line: Str, titled: [Column]) -> List<Cell> {
+  texts = aligned(layout.reading_fields(line), titled)
+  List.filled_by(texts.size, at => {
+    if titled.get(at) is some(column) {
+      column.read(column.purpose(), texts[at])
+    } else {
+      cells.parse(texts[at], Unit { base: "" })
+    }
+  })
+}

@@ -1,0 +1,78 @@
+fn export_of(text: Str) -> Export { find(text.lines().map(line => copy line)) }
+
+// Shows each block as its titles and then its readings, each with its line number.
+fn shown(text: Str) -> List<Text> {
+  export_of(text).blocks.map(block => {
+    rows = block.readings.map(reading => "{reading.line}:{reading.cells.map(shown_cell).join(",")}")
+    "{block.columns.map(column => column.title()).join(",")} {rows.join(" ")}"
+  })
+}
+
+fn shown_cell(cell: Cell) -> Text {
+  value: Text = match cell.value {
+    :blank => ""
+    :number(number) => number.text()
+    :text(raw) => raw
+  }
+
+  if cell.is_at_limit() { "{value}!" } else { value }
+}
+
+test "new columns or settings start a block" {
+  expect shown("Vd,Id\n0,1\nVg,Id\n2,3") == ["Vd,Id 2:0,1", "Vg,Id 4:2,3"]
+  expect shown("Vd,Id\n0,1\nVg = 2\nVd,Id\n2,3") == ["Vd,Id 2:0,1", "Vd,Id 5:2,3"]
+}
+
+test "a repeated heading continues the block, even with another prefix" {
+  expect shown("Vd,Id (mA)\n0,1\n\nPage 2\nVd,Id (uA)\n2,3") == ["Vd,Id (A) 2:0,0.001 6:2,3e-6"]
+}
+
+test "a heading holds past a setting, with its prefix" {
+  expect shown("Vd,Id (mA)\n0,1\nVg = 2\n0,3") == ["Vd,Id (A) 2:0,0.001", "Vd,Id (A) 4:0,0.003"]
+}
+
+test "a message in the middle of a sweep doesn't end the block, but a setting does" {
+  expect shown("T=1\nVd,Id\n0,5\n1,7\n{each("WARNING: 10 mA", "T=1", "probe lifted")}\n2,6").size
+    == 1
+  expect shown("T=1\nVd,Id\n0,5\n1,7\nT=2\n2,6").size == 2
+}
+
+test "columns with no heading are numbered" {
+  expect shown("0,1\n1,2\n\n0,1,2")
+    == ["column 1,column 2 1:0,1 2:1,2", "column 1,column 2,column 3 4:0,1,2"]
+  expect shown("Vd,Id\n0,1\n1,2,C") == ["Vd,Id,column 3 2:0,1 3:1,2,!"]
+}
+
+test "a column takes its unit from its cells, and a stray V is then a status" {
+  expect shown("a,b\n1V,2mA\n2V,3V\n3V,4uA") == ["a (V),b (A) 2:1,0.002 3:2,3! 4:3,4e-6"]
+  expect shown("Vd,Id\n0,2V\n1V,3V") == ["Vd (V),Id 2:0,2! 3:1,3!"]
+  expect shown("Vd,Id\n1,2\n2,3V\n3,4") == ["Vd,Id 2:1,2 3:2,3! 4:3,4"]
+}
+
+test "between spaces, a column of statuses doesn't move the others" {
+  expect shown("Id Status Vd\n1 C 2\n3 4\n5 N 6") == ["Id,Status,Vd 2:1!,,2 3:3,,4 4:5,,6"]
+}
+
+table Line      | text: Str        | is_reading: Bool {
+  heading       | "Vd (V),Id (mA)" | false
+  other_heading | "Vg Id Ig"       | false
+  units         | "V,uA"           | false
+  setting       | "Points = 3"     | false
+  remark        | "next sample"    | false
+  blank         | ""               | false
+  first         | "0,1"            | true
+  second        | "1,2 C"          | true
+  third         | "2,3"            | true
+  wide          | "N 1 C 2 N 3"    | true
+}
+
+test "every line is a reading of one block, or else a note" (lines: List<Line>) {
+  export = find(lines.map(line => copy line.text))
+  readings = export.blocks.flat_map(block => block.readings.map(reading => reading.line))
+  notes = export.blocks.flat_map(block => copy block.notes) + export.last_notes
+  numbers = List.filled_by(lines.size, at => at + 1)
+  expect readings == numbers.filter(number => lines[number - 1].is_reading)
+  expect notes.map(note => note.line) == numbers.filter(
+    number => not lines[number - 1].is_reading and lines[number - 1] is not :blank
+  )
+}

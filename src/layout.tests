@@ -1,0 +1,69 @@
+// Shows a reading as R, a filler as a dot, and any other line as a dash.
+fn kinds(text: Str) -> Text {
+  classify(text.lines().map(line => copy line))
+    .map(kind => match kind {
+      :reading => "R"
+      :filler => "."
+      :other => "-"
+    })
+    .join("")
+}
+
+test "lines of numbers are readings" {
+  line = each(
+    "0.5,1e-9",
+    "0.5 V  1 nA C",
+    "NAV+5.0E-01,CBI+1.0E-02",
+    "C,0.5,1e-2",
+    "0.5,OVFL",
+    "nan,1",
+    "DataValue, 0.5",
+    "2027-01-07 10:32:00,0.5,1e-9",
+    "0.5 1e-9 probe slipped a little",
+  )
+  expect kinds(line) == "R"
+}
+
+test "a setting isn't a reading, even between two" {
+  line = each(
+    "Vg = 1 V",
+    "Vg,1",
+    "T,300",
+    "T 300",
+    "300 K",
+    "Dimension1, 11, 11",
+    "V1,I1",
+    "W 10 L 2",
+    "2027-01-07 10:32:00",
+    "Range: 0, 5",
+    "# 0.5 1e-9",
+    "2 devices on wafer 7",
+    "Range,0,5",
+  )
+  expect kinds("0,1\n{line}\n2,3") == "R-R"
+}
+
+test "blank lines, ruled lines and page numbers are fillers" {
+  expect kinds("0,1\n{each("", " ,,", "----- -----", "Page 2 of 3", "- Page 2/3 -")}\n2,3") == "R.R"
+}
+
+test "a torn or damaged line in a table is a reading" {
+  line = each("0.5", "0.5,", "0.5,1.2E-", "1.2E-", "#ERR,1e-9", "0.#,1e-9 C", "0.5,1.2E-Vd,Id")
+  expect kinds("0,1\n{line}") == "RR"
+  expect kinds("Vd,Id\n{line}") == "-R"
+}
+
+test "a lone number above a table isn't a reading" {
+  expect kinds("Vd,Id\n11\n0,1") == "--R"
+  expect kinds("0,1\n\n11\n0,1") == "R.-R"
+}
+
+test "a line that starts with a word is a reading under a heading" {
+  expect kinds("Die,Vd,Id\nD1,0,1\nD1,1,2\nEnd") == "-RR-"
+  expect kinds("Die,a,b\n,V,mA\nD1,0,1") == "--R"
+  expect kinds("Name,Start,Stop\nVg,0,1\nVd,0,2") == "---"
+}
+
+expect kinds("0,1,2\nerror,2,3\n2,3,4") == "RRR"
+
+test "any lines can be classified" (lines: List<Text>) { _ = classify(lines) }
