@@ -1,0 +1,112 @@
+// Measures how much a column's values look like ones that a source was told to give.
+
+// `score` has up to two points for each move from one value to the next: one if it keeps exactly to
+// a pattern, and one if it's near the usual step. Values within `tolerance` count as the same.
+pub data Pattern { move_count: Size, reversal_count: Size, score: Int, tolerance: F64 }
+
+data Move { from: F64, to: F64 }
+
+fn Move.size(self) -> F64 { (@to - @from).abs() }
+
+// The move's size on a logarithmic scale, or 0 if it has none.
+fn Move.log_size(self) -> F64 {
+  if @from * @to > 0.0 { (@to / @from).ln().abs() } else { 0.0 }
+}
+
+fn is_near(a: F64, b: F64, share: F64) -> Bool { a > 0.0 and (a - b).abs() <= share * a }
+
+fn median(take values: List<F64>) -> F64 {
+  require not values.is_empty()
+
+  values.sort_by(value => value)
+  values[values.size / 2]
+}
+
+pub fn spread(values: [F64]) -> F64 {
+  require not values.is_empty()
+
+  var low = values[0], high = values[0]
+  for value in values {
+    low = min(low, value)
+    high = max(high, value)
+  }
+
+  high - low
+}
+
+pub fn measure(values: [F64]) -> Pattern {
+  require not values.is_empty()
+
+  // A program that adds up floats may write 0 as 5.5e-17.
+  rounding = spread(values) * 1e-12
+  var moves = List<Move>()
+  for at in 1..values.size {
+    move = Move { from: values[at - 1], to: values[at] }
+    if move.size() > rounding { moves.push(move) }
+  }
+
+  if moves.is_empty() {
+    return Pattern { move_count: 0, reversal_count: 0, score: 0, tolerance: rounding }
+  }
+
+  step = median(moves.map(move => move.size()))
+  log_step = median(moves.map(move => move.log_size()))
+  even_count = moves.count(move => is_near(step, move.size(), 0.1))
+  log_count = moves.count(move => is_near(log_step, move.log_size(), 0.1))
+  exact_count = count_exact(moves)
+
+  // A source that's read back has even steps, but none of them exact.
+  is_noisy =
+    2 * even_count >= moves.size and 2 * exact_count < even_count and even_count >= log_count
+  var reversal_count = 0
+  for at in 1..moves.size {
+    if (moves[at - 1].to > moves[at - 1].from) != (moves[at].to > moves[at].from) {
+      reversal_count += 1
+    }
+  }
+
+  Pattern {
+    move_count: moves.size,
+    reversal_count,
+    score: exact_count + max(even_count, log_count),
+    tolerance: if is_noisy { 0.3 * step } else { rounding },
+  }
+}
+
+// Counts the moves that are as large as a neighbor, or that are made again elsewhere, as those of a
+// list of voltages are.
+fn count_exact(moves: [Move]) -> Int {
+  var times_made = Map<(u64, u64), Int>()
+  for move in moves { times_made.increment(move.ends()) }
+
+  var count = 0
+  for at, move in moves {
+    is_like_neighbor = [at - 1, at + 1].any(other => {
+      moves.get(other) is some(neighbor)
+        and (is_near(move.size(), neighbor.size(), 1e-6)
+          or is_near(move.log_size(), neighbor.log_size(), 1e-6))
+    })
+
+    if is_like_neighbor or times_made.get(move.ends()) != 1 { count += 1 }
+  }
+
+  count
+}
+
+// The same for a move and for its way back.
+fn Move.ends(self) -> (u64, u64) { (min(@from, @to).bits(), max(@from, @to).bits()) }
+
+test "even steps, even ratios and repeated lists score more than a measurement" {
+  measured = measure([1.1, 2.7, 3.2, 5.9, 6.0, 9.4]).score
+  expect measure([0.0, 0.1, 0.2, 0.3, 0.4, 0.5]).score == 10
+  expect measure([1.0, 10.0, 100.0, 1e3, 1e4, 1e5]).score == 10
+  expect measure([0.0, 0.1, 0.5, 0.0, 0.1, 0.5]).score > measured
+  expect measured < 5
+}
+
+test "only a source that's read back gets a wide tolerance" {
+  expect measure([0.001, 0.998, 2.002, 2.997]).tolerance > 0.2
+  expect measure([0.0, 1.0, 2.0, 2.01, 2.02, 3.0, 4.0]).tolerance < 1e-9
+}
+
+expect measure([2.0, 2.0]).move_count == 0

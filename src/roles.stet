@@ -1,0 +1,213 @@
+// Works out which of a block's columns were swept, stepped or measured.
+import ./blocks { Block }
+import ./passes
+import ./patterns { Pattern }
+
+pub type Role = swept | stepped | fixed | measured | counter | time | label | status | empty
+
+// The column that the curves follow, with a value for each reading.
+pub data Axis { column: Size, values: List<F64>, tolerance: F64 }
+
+// A stepped column. Readings that were taken at the same step have the same number in `levels`.
+pub data Steps { column: Size, levels: List<Int> }
+
+// `steps` has the outermost first.
+pub data Roles { by_column: List<Role>, axis: Axis?, steps: List<Steps> }
+
+// A column of numbers. A reading that lacks one has the value of its neighbor.
+data Series { column: Size, values: List<F64>, pattern: Pattern }
+
+// `chosen` is the swept column, if that's already known.
+pub fn infer(block: Block, chosen: Size?) -> Roles {
+  var all = List<Series>()
+  for column in 0..block.columns.size {
+    if series_of(block, column) is some(series) { all.push(series) }
+  }
+
+  swept_column = chosen else choose_swept(block, all)
+  swept = all.first_where(series => series.column == swept_column)
+  axis = swept.map(series => {
+    Axis { column: series.column, values: series.values, tolerance: series.pattern.tolerance }
+  })
+
+  may_step = step_places(block, axis)
+
+  var by_column = List<Role>(), steps = List<Steps>()
+  for column in 0..block.columns.size {
+    series = all.first_where(each_one => each_one.column == column)
+    if swept is some(leader) and series is some(own) and is_swept_with(block, own, leader) {
+      by_column.push(:swept)
+      continue
+    }
+
+    levels = if series is some(own) {
+      held_levels(block, own, may_step)
+    } else {
+      label_levels(block, column, may_step)
+    }
+
+    if levels is some(held) and held.any(level => level != held[0]) {
+      by_column.push(:stepped)
+      steps.push(Steps { column, levels: held })
+    } else {
+      by_column.push(
+        if series is some(own) {
+          number_role(block, own, levels is not none)
+        } else {
+          text_role(block, column)
+        }
+      )
+    }
+  }
+
+  steps.sort_by(stepped => stepped.levels.chunks_by(level => level).size)
+  Roles { by_column, axis, steps }
+}
+
+fn series_of(block: Block, column: Size) -> Series? {
+  if block.columns[column].purpose() is :status | :limit_flag { return none }
+  known = block.readings.map(reading => reading.cells.get(column)?.approximate())
+  var last = try known.filter_map(value => value).first()
+  var values = List<F64>()
+  for value in known {
+    last = value else last
+    values.push(last)
+  }
+
+  Series { column, values, pattern: patterns.measure(values) }
+}
+
+// A clock is as regular as a sweep, so it only counts as one if nothing else does.
+fn choose_swept(block: Block, all: [Series]) -> Size? {
+  candidates = all.filter(series => {
+    number_role(block, series, is_held: false) is :measured and is_sweep_like(series)
+  })
+
+  (most_regular(block, candidates) else uneven_voltage(block, candidates))
+    else all.first_where(series => block.columns[series.column].purpose() is :time)?.column
+}
+
+// A resistor's current may be as regular as its voltage, so the names decide a close contest.
+fn most_regular(block: Block, candidates: [Series]) -> Size? {
+  best = try candidates.map(series => series.pattern.score).max()
+  if 2 * best < block.readings.size - 1 { return none }
+  close = candidates.filter(series => 5 * series.pattern.score >= 4 * best)
+  close.min_by(series => {
+    column = block.columns[series.column]
+    (not column.is_voltage(), column.is_response(), -series.pattern.score)
+  })?.column
+}
+
+// A list of voltages may have no pattern, but it moves at most readings.
+fn uneven_voltage(block: Block, candidates: [Series]) -> Size? {
+  candidates.first_where(series => {
+    block.columns[series.column].is_voltage()
+      and 2 * series.pattern.move_count >= block.readings.size - 1
+  })?.column
+}
+
+// Noise turns round at most readings. So does a sweep of two points, but that's exact.
+fn is_sweep_like(series: Series) -> Bool {
+  pattern = series.pattern
+  2 * pattern.reversal_count < pattern.move_count or 2 * pattern.score > 3 * pattern.move_count
+}
+
+// Whether a column is the swept one, or a voltage that was swept in step with it.
+fn is_swept_with(block: Block, own: Series, leader: Series) -> Bool {
+  own.column == leader.column
+    or (block.columns[own.column].is_voltage()
+      and block.columns[leader.column].is_voltage()
+      and own.pattern.move_count == leader.pattern.move_count
+      and own.pattern.move_count > 1
+      and own.pattern.score >= leader.pattern.score
+      and own.pattern.score > own.pattern.move_count)
+}
+
+fn number_role(block: Block, series: Series, is_held: Bool) -> Role {
+  column = block.columns[series.column]
+  counts_lines = series.column == 0
+    and block.columns.size > 2
+    and column.unit.base.is_empty()
+    and not column.is_voltage()
+    and series.values.size > 2
+    and series.values == List.filled_by(series.values.size, at => F64(at + 1))
+  if column.purpose() is :counter or counts_lines { return :counter }
+  if column.purpose() is :time { return :time }
+  if is_held { :fixed } else { :measured }
+}
+
+fn text_role(block: Block, column: Size) -> Role {
+  if block.columns[column].purpose() is :status | :limit_flag { return :status }
+  if block.columns[column].purpose() is :time { return :time }
+  present = block.readings.filter_map(reading => reading.cells.get(column))
+  if present.any(cell => cell.value is :number(_)) { return :measured }  // It was all over range.
+  if present.any(cell => cell.value is :text(_)) { return :label }
+  if present.any(cell => not cell.status.is_empty()) { :status } else { :empty }
+}
+
+// For each reading, whether a stepped column could change there: it's not in the middle of a pass.
+fn step_places(block: Block, axis: Axis?) -> List<Bool> {
+  swept = axis else return List.filled(block.readings.size, false)
+  starts = passes.find_starts(swept.values, swept.tolerance)
+  List.filled_by(starts.size, at => {
+    at == 0
+      or starts[at] is not none
+      or (swept.values[at] - swept.values[at - 1]).abs() <= swept.tolerance
+  })
+}
+
+// Numbers the values that a column was held at, or returns none if it moved during a pass.
+fn held_levels(block: Block, series: Series, may_step: [Bool]) -> List<Int>? {
+  column = block.columns[series.column]
+  values = series.values
+  if column.purpose() is :time or values.size == 1 and not column.is_voltage() { return none }
+  is_source = column.is_voltage() or column.unit.base is "K" | "°C"
+  is_limited =
+    block.readings.any(reading => reading.cells.get(series.column)?.is_at_limit() == true)
+  if is_limited and not is_source { return none }  // A current at compliance only looks held.
+
+  var noise = 0.0
+  for at in 1..values.size {
+    if not may_step[at] { noise = max(noise, (values[at] - values[at - 1]).abs()) }
+  }
+
+  if noise == 0.0 { return cluster(values, 0.0) }
+  if not is_source { return none }
+
+  // A source that's read back wanders, but far less than its steps or its size.
+  spread = patterns.spread(values)
+  if spread <= 0.002 * values[0].abs() { return List.filled(values.size, 0) }
+  levels = cluster(values, 5.0 * noise)
+  if spread >= 50.0 * noise and levels.any(level => level != 0) { levels } else { none }
+}
+
+// Gives the same number to values that aren't separated by a gap of more than `tolerance`.
+fn cluster(values: [F64], tolerance: F64) -> List<Int> {
+  order = List.filled_by(values.size, at => at).sorted_by(at => values[at])
+  var levels = List.filled(values.size, 0)
+  for rank in 1..order.size {
+    is_gap = values[order[rank]] - values[order[rank - 1]] > tolerance
+    levels[order[rank]] = levels[order[rank - 1]] + if is_gap { 1 } else { 0 }
+  }
+
+  levels
+}
+
+// The same for a column of names, such as a device's.
+fn label_levels(block: Block, column: Size, may_step: [Bool]) -> List<Int>? {
+  if text_role(block, column) is not :label { return none }
+  var numbered = Map<Text, Int>(), levels = List<Int>()
+  for at, reading in block.readings {
+    previous = levels.last()
+    some(:text(name)) = reading.cells.get(column)?.value else {
+      levels.push(previous else 0)
+      continue
+    }
+
+    level = numbered.get_or_insert(name, numbered.size)
+    if previous is not none and previous != level and not may_step[at] { return none }
+    levels.push(level)
+  }
+
+  levels
+}

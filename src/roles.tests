@@ -1,0 +1,58 @@
+// The rows are separated by spaces.
+fn roles_of(rows: Str, chosen: Size? = none) -> Text {
+  export = blocks.find(rows.words().map(row => copy row))
+  infer(export.blocks[0], chosen).by_column.map(role => role.name).join(" ")
+}
+
+test "the roles come from the values, wherever the columns are and with no names" {
+  expect roles_of("1.3,5,0 2.9,5,1 3.4,5,2 2.2,6,0 4.7,6,1 6.1,6,2") == "measured stepped swept"
+}
+
+test "a counter or a clock isn't the sweep, unless nothing else moves evenly" {
+  expect roles_of("No,t(s),Vd,Id 1,0,0,1.3 2,1,1,2.9 3,2,0,1.1 4,3,1,3.3")
+    == "counter time swept measured"
+  expect roles_of("1,0,1.3 2,0.5,2.9 3,1,3.1") == "counter swept measured"
+  expect roles_of("t(s),Vd,Id 0,1,1.3 1.1,1,2.9 2.3,1,1.1 3.2,1,3.8 4.4,1,3.7 5.1,1,0.2")
+    == "swept fixed measured"
+}
+
+test "a voltage wins over a current that's as regular" {
+  expect roles_of("Id,Vd 0,0 2,1 4,2 6,3") == "measured swept"
+  expect roles_of("Id,Vd 0,0 2,1 4,2 6,3", chosen: 0) == "swept measured"
+}
+
+test "a current can be swept" {
+  expect roles_of("V,I 0.01,0 0.48,1 0.93,2 1.42,3 1.88,4") == "measured swept"
+}
+
+test "an uneven list of voltages is a sweep, and so are two that move together" {
+  expect roles_of("Vd,Id 0,1.3 0.1,2.9 0.5,3.3 2,9.1 9,9.2 9.7,9.9") == "swept measured"
+  expect roles_of("Vd,Vg,Id 0,0,1.3 1,1,2.9 2,2,3.3") == "swept swept measured"
+}
+
+test "sources that are read back may be noisy" {
+  rows = "Vd,Vg,Vs,Id 0.001,1.001,3.001,1.3 0.998,0.999,2.999,2.9 2.002,1.000,3.000,3.4 "
+    + "-0.001,2.001,3.000,2.2 1.003,1.999,3.001,4.7 1.999,2.000,2.999,6.1"
+  expect roles_of(rows) == "swept stepped fixed measured"
+}
+
+test "a current that sits at compliance is still measured" {
+  expect roles_of("Vd,Id 0,1C 1,1C 2,1C 0,2C 1,2C 2,2C") == "swept measured"
+  expect roles_of("Vd,Id 0,9.9e37 1,9.9e37") == "swept measured"
+}
+
+test "names can be stepped, and statuses can't" {
+  expect roles_of("Die,Vd,Id,Status A,0,1.3,N A,1,2.9,N B,0,1.1,C B,1,3.3,C")
+    == "stepped swept measured status"
+}
+
+test "the outermost step comes first" {
+  export = blocks.find(
+    "Vd,Vg,Vb 0,1,5 1,1,5 0,2,5 1,2,5 0,1,6 1,1,6 0,2,6 1,2,6".words().map(row => copy row)
+  )
+  expect infer(export.blocks[0], none).steps.map(steps => steps.column) == [2, 1]
+}
+
+test "repeated readings at one point have no sweep" {
+  expect roles_of("Vd,Id 1,1.3 1,2.9 1,1.2 1,1.7 1,0.1 1,4.4 1,3.8") == "fixed measured"
+}
