@@ -25,7 +25,7 @@ pub fn infer(block: Block, chosen: Size?) -> Roles {
   }
 
   swept_column = chosen else choose_swept(block, all)
-  swept = all.first_where(series => series.column == swept_column)
+  swept: read Series? = all.first_where(series => series.column == swept_column)
   axis = swept.map(series => {
     Axis { column: series.column, values: series.values, tolerance: series.pattern.tolerance }
   })
@@ -34,7 +34,7 @@ pub fn infer(block: Block, chosen: Size?) -> Roles {
 
   var by_column = List<Role>(), steps = List<Steps>()
   for column in 0..block.columns.size {
-    series = all.first_where(each_one => each_one.column == column)
+    series: read Series? = all.first_where(candidate => candidate.column == column)
     if swept is some(leader) and series is some(own) and is_swept_with(block, own, leader) {
       by_column.push(:swept)
       continue

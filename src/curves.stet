@@ -1,0 +1,152 @@
+// Cuts each block into runs, sweeps and curves. A curve is one pass of one sweep.
+import ./blocks { Block, Note, Reading }
+import ./columns { Column }
+import ./passes { Pass }
+import ./roles { Roles }
+
+// Where a curve belongs. Runs count from 0 in their block, and sweeps from 1 in their run.
+// `start` is none if nothing was swept.
+pub data Place { run: Int, sweep: Int, start: passes.Start? }
+
+// `from` is the position of the first reading in its block.
+pub data Curve { place: Place, from: Size, readings: List<Reading> }
+
+pub data SplitBlock { columns: List<Column>, notes: List<Note>, roles: Roles, curves: List<Curve> }
+
+pub fn Curve.pass(self) -> Pass? { @place.start?.pass }
+
+// `swept_name` is the user's choice of swept column, for the blocks that have it.
+pub fn split_all(found: [Block], swept_name: Str?) -> List<SplitBlock> {
+  // Every reading is in exactly one curve, unchanged and in its order.
+  claim result.size == found.size
+  claim every at in 0..found.size { is_cut_from(result[at].curves, found[at].readings) }
+
+  inferred = infer_roles(found, swept_name)
+  var split = List<SplitBlock>()
+  for at, block in found {
+    curves = cut(block.readings, find_places(block, inferred[at]))
+    split.push(SplitBlock {
+      columns: block.columns,
+      notes: block.notes,
+      roles: inferred[at],
+      curves,
+    })
+  }
+
+  split
+}
+
+spec fn is_cut_from(curves: [Curve], readings: [Reading]) -> Bool {
+  curves.flat_map(curve => curve.readings) == readings
+    and every curve in curves { curve.readings.size > 0 }
+}
+
+// Starts a curve at each reading that has a place.
+fn cut(readings: [Reading], places: [Place?]) -> List<Curve> {
+  claim is_cut_from(result, readings)
+
+  var curves = List<Curve>()
+  for at, reading in readings {
+    invariant is_cut_from(curves, readings[..at])
+
+    if places[at] is some(place) {
+      curves.push(Curve { place, from: at, readings: [reading] })
+    } else {
+      edit last = curves.last() else panic("the first reading has a place")
+      last.readings.push(reading)
+    }
+  }
+
+  curves
+}
+
+// One or two readings can't show a pattern, so such a block follows a longer one with its columns.
+fn infer_roles(found: [Block], swept_name: Str?) -> List<Roles> {
+  var inferred = found.map(block => roles.infer(block, find_column(block, swept_name)))
+  var usual = Map<List<Column>, Size>()
+  for at, block in found {
+    if block.readings.size > 2 and inferred[at].axis is some(axis) {
+      usual[block.columns] = axis.column
+    }
+  }
+
+  for at, block in found {
+    if block.readings.size <= 2 and usual.get(block.columns) is some(column) {
+      inferred[at] = roles.infer(block, column)
+    }
+  }
+
+  inferred
+}
+
+pub fn find_column(block: Block, name: Str?) -> Size? {
+  wanted = try name
+  block.columns.find_where(column => {
+    column.name.equals_no_case_ascii(wanted) or column.title().equals_no_case_ascii(wanted)
+  })
+}
+
+// The values of all the stepped columns at one reading.
+fn step_at(inferred: Roles, at: Size) -> List<Int> { inferred.steps.map(steps => steps.levels[at]) }
+
+// A new step always starts a new sweep.
+fn find_starts(inferred: Roles, axis: roles.Axis) -> List<passes.Start?> {
+  var starts = List<passes.Start?>()
+  for to in 1..=axis.values.size {
+    if to == axis.values.size
+        or inferred.steps.any(steps => steps.levels[to] != steps.levels[to - 1]) {
+      starts.append(passes.find_starts(axis.values[starts.size..to], axis.tolerance))
+    }
+  }
+
+  starts
+}
+
+// The run so far. `steps` has each step that it has moved to, in order.
+data Progress { steps: List<List<Int>>, has_heading_for_each_step: Bool = true }
+
+// A run ends when the steps begin again, or at a heading, unless each step has its own.
+fn Progress.ends_before(self, step: [Int], follows_heading: Bool) -> Bool {
+  if step == @steps[@steps.size - 1] { return follows_heading }
+  has_stepped_back = @steps.size > 2 and @steps[@steps.size - 1] == @steps[1]
+  (step == @steps[0] and not has_stepped_back)
+    or (follows_heading and not @has_heading_for_each_step)
+}
+
+fn find_places(block: Block, inferred: Roles) -> List<Place?> {
+  axis = inferred.axis else return places_without_sweep(block)
+  starts = find_starts(inferred, axis)
+
+  // Headings that fall inside passes are at the tops of pages, and say nothing about runs.
+  is_paged = any at in 0..starts.size { block.readings[at].follows_heading and starts[at] is none }
+  var places = List<Place?>(), run = 0, sweep = 0
+  var progress = Progress { steps: [step_at(inferred, 0)] }
+  for at, start in starts {
+    if start?.starts_sweep == true {
+      step = step_at(inferred, at)
+      follows_heading = block.readings[at].follows_heading and not is_paged
+      if at > 0 and progress.ends_before(step, follows_heading) {
+        run += 1
+        sweep = 0
+        progress = Progress { steps: [step] }
+      } else if progress.steps.last() != step {
+        progress.steps.push(step)
+        if not follows_heading { progress.has_heading_for_each_step = false }
+      }
+
+      sweep += 1
+    }
+
+    places.push(if start is none { none } else { Place { run, sweep, start } })
+  }
+
+  places
+}
+
+fn places_without_sweep(block: Block) -> List<Place?> {
+  List.filled_by(block.readings.size, at => if at == 0 {
+    Place { run: 0, sweep: 1, start: none }
+  } else {
+    none
+  })
+}

@@ -1,0 +1,69 @@
+// The lines are separated by spaces. Shows each curve as RUN.SWEEP, "<" for a return pass, and the
+// number of its readings.
+fn curves_of(lines: Str, swept_name: Str? = none) -> Text {
+  export = blocks.find(lines.words().map(line => copy line))
+  split_all(export.blocks, swept_name)
+    .map(block => {
+      block.curves
+        .map(curve => {
+          mark = if curve.pass() == :back { "<" } else { ":" }
+          "{curve.place.run}.{curve.place.sweep}{mark}{curve.readings.size}"
+        })
+        .join(" ")
+    })
+    .join(" | ")
+}
+
+const heading = "Vd,Vg,Id"
+
+fn sweep_at(gate: Int) -> Text { "0,{gate},1.3 1,{gate},2.9 2,{gate},3.4" }
+
+test "each step is a sweep of one run, whether or not it has a heading" {
+  between = each("", heading)
+  expect curves_of("{heading} {sweep_at(1)} {between} {sweep_at(2)} {between} {sweep_at(3)}")
+    == "0.1:3 0.2:3 0.3:3"
+}
+
+test "a run ends when its steps begin again" {
+  expect curves_of("{heading} {sweep_at(1)} {sweep_at(2)} {each("", heading)} {sweep_at(1)}")
+    == "0.1:3 0.2:3 1.1:3"
+}
+
+test "steps may go up and come back down" {
+  expect curves_of("{heading} {[1, 2, 3, 2, 1].map(sweep_at).join(" ")}")
+    == "0.1:3 0.2:3 0.3:3 0.4:3 0.5:3"
+}
+
+test "a heading between sweeps starts a run, unless it's the top of a page" {
+  expect curves_of("{heading} {sweep_at(1)} {heading} {sweep_at(1)}") == "0.1:3 1.1:3"
+  expect curves_of("{heading} {sweep_at(1)} {sweep_at(2)} {heading} {sweep_at(3)}")
+    == "0.1:3 0.2:3 1.1:3"
+  expect curves_of("{heading} {sweep_at(1)} {heading} 0,1,1.3 1,1,2.9 {heading} 2,1,3.4")
+    == "0.1:3 0.2:3"
+}
+
+test "a return pass is its own curve, even under its own heading" {
+  expect curves_of("{heading} {sweep_at(1)} {each("", heading)} 2,1,3.5 1,1,3.1 0,1,1.4")
+    == "0.1:3 0.1<3"
+}
+
+test "a sweep that goes back at a new step is an outward pass" {
+  expect curves_of("{heading} {sweep_at(1)} 2,2,3.5 1,2,3.1 0,2,1.4") == "0.1:3 0.2:3"
+}
+
+test "a step that stopped at its first reading is still a curve" {
+  expect curves_of("{heading} {sweep_at(1)} 0,2,1.4 {sweep_at(3)}") == "0.1:3 0.2:1 0.3:3"
+}
+
+test "a very short block is swept like its neighbors" {
+  export =
+    blocks.find("Vg,Vd,Id 1,0,1.3 Try=2 1,0,1.3 1,1,2.9 1,2,3.4".words().map(line => copy line))
+  expect split_all(export.blocks, none).map(block => block.roles.axis?.column) == [1, 1]
+}
+
+test "the user can choose the swept column" {
+  expect curves_of("Vd,Id 0,1.3 1,2.9 2,4.1 3,3.0") == "0.1:4"
+  expect curves_of("Vd,Id 0,1.3 1,2.9 2,4.1 3,3.0", swept_name: "id") == "0.1:3 0.1<1"
+}
+
+expect curves_of("Vd,Id 1,1.3 1,2.9 1,1.2 1,1.7 1,0.1 1,4.4 1,3.8") == "0.1:7"
