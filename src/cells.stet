@@ -112,8 +112,9 @@ pub fn parse(text: Str, column: Unit) -> Cell {
   if numbers.read_leading(leading?.1 else text) is some((number, suffix))
       and read_suffix(suffix.trim(), column.base) is some((unit, trailing)) {
     if trailing is some(code) { status.push(code) }
-    if is_overflow_code(number) and not status.any(code => status_of(code) is :over_range) {
-      status.push("overflow")
+    if is_overflow_code(number) {
+      if not status.any(code => status_of(code) is :over_range) { status.push("overflow") }
+      return Cell { value: :number(number), status }  // It's a code, so it has no prefix.
     }
 
     shift = if unit == Unit { base: "" } { column.shift } else { unit.shift }

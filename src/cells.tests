@@ -67,6 +67,8 @@ test "an overflow code is at the limit" {
   expect not parse("9.8E37", Unit { base: "" }).is_at_limit()
 }
 
+expect shown("9.9E37", "mA") == "9.9e37/overflow"
+
 test "a damaged number keeps its status" {
   expect shown("CAI+1.0E-") == "text CAI+1.0E-/C"
   expect shown("1.#E-2 C") == "text 1.#E-2 C/C"
