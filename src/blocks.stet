@@ -10,6 +10,8 @@ import ./units { Unit }
 // `line` counts from 1. A torn line has fewer cells than its block has columns.
 pub data Reading { line: Int, cells: List<Cell>, follows_heading: Bool = false }
 
+pub fn Reading.is_at_limit(self) -> Bool { @cells.any(cell => cell.is_at_limit()) }
+
 // A line that isn't a reading.
 pub data Note { line: Int, text: Text, is_heading: Bool = false }
 

@@ -137,7 +137,12 @@ pub fn is_overflow_code(number: Number) -> Bool {
   magnitude > 38 or (magnitude == 38 and number.digits.starts_with("99"))
 }
 
-pub fn Cell.is_at_limit(self) -> Bool { @status.any(code => status_of(code).is_limit) }
+pub fn Cell.is_at_limit(self) -> Bool {
+  claim if @status.any(code => code is "C" | "T" | "V" | "O") { result }
+  claim if @status.is_empty() { not result }
+
+  @status.any(code => status_of(code).is_limit)
+}
 
 // The cell's number as a float, unless it has none that was really measured.
 pub fn Cell.approximate(self) -> F64? {
