@@ -82,3 +82,15 @@ pub fn Number.approximate(self) -> F64? {
   if not size.is_finite() { return none }
   if @is_negative { -size } else { size }
 }
+
+// The same without trailing zeros, for a label.
+pub fn Number.short_text(self) -> Text {
+  digits = @digits.trim_end_chars("0")
+  if digits.is_empty() { return "0" }
+  exponent = @exponent + @digits.size - digits.size
+  if 0 < exponent <= 3 {
+    return Number { ..self, digits: digits + "0".repeat(exponent), exponent: 0 }.text()
+  }
+
+  Number { ..self, digits, exponent }.text()
+}

@@ -42,3 +42,10 @@ test "what's written has the digits and the power that were read" (
   expect mantissa.replace(".", "").to_int() == if is_negative { -magnitude } else { magnitude }
   expect (exponent else "0").to_int() == Int(power) + places - 5 + decimals.size
 }
+
+test "a label has no trailing zeros" {
+  labels = ["-0.000", "1.500E+00", "3.00E+02", "1.0e6", "-0.050"].filter_map(
+    text => parse(text)?.short_text()
+  )
+  expect labels == ["0", "1.5", "300", "1e6", "-0.05"]
+}

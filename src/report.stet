@@ -1,0 +1,147 @@
+// Makes the files of the output folder.
+import csv
+import unicode
+import ./blocks { Note }
+import ./curves { Curve }
+import ./numbers
+import ./runs { Run }
+import ./tables
+
+// Passes each file's name and contents to `save`. `last_notes` come after the last reading.
+pub fn write_files<E>(all: [Run], last_notes: [Note], save: fn(Str, Str) fails E) {
+  var index = List<List<Text>>()
+  var layout: tables.Layout? = none
+  for run in all {
+    if run.is_first_of_block() { layout = tables.layout_of(run.block) }
+    columns = layout else panic("a block starts with its first run")
+    for at, curve in run.curves {
+      name = file_name(run, at, all.size)
+      save(name, as_csv(columns.titles(), columns.rows(curve, label(run, curve))))
+      index.push(index_row(run, curve, name))
+    }
+  }
+
+  save("index.csv", as_csv(index_titles(), index))
+  save("columns.csv", as_csv(["run", "column", "unit", "role"], column_rows(all)))
+  save("settings.csv", as_csv(["line", "run", "kind", "text"], setting_rows(all, last_notes)))
+}
+
+// Excel needs the byte-order mark to show Korean. `Writer.for_people` would quote every number in a
+// row whose label has an =, and some plotting programs can't read those.
+fn as_csv(titles: [Text], rows: [List<Text>]) -> Text {
+  var text = "\u{feff}"
+  csv.add_exact_row(edit text, titles.map(cell => without_formula(cell)), ',')
+  for row in rows {
+    csv.add_exact_row(edit text, row.map(cell => without_formula(cell)), ',')
+  }
+
+  text
+}
+
+// A spreadsheet would run text from the export that starts like a formula.
+fn without_formula(cell: Str) -> Text {
+  is_formula = cell.get(0) is some('=' | '@' | '+' | '-' | '\t') and numbers.parse(cell) is none
+  if is_formula { "'{cell}" } else { cell }
+}
+
+fn pass_name(curve: Curve) -> Str {
+  match curve.pass() {
+    some(:outward) => "outward"
+    some(:back) => "return"
+    none => "unswept"
+  }
+}
+
+fn label(run: Run, curve: Curve) -> Text {
+  steps = run.steps_of(curve).map(step => " {step}").join("")
+  "run {run.number} sweep {curve.place.sweep}{steps} {pass_name(curve)}"
+}
+
+// This leaves room for the rest of a name, which most disks limit to 255 bytes.
+const max_step_bytes_in_name = 120
+
+// The numbers alone make the name unique, and are padded so that names sort in order.
+fn file_name(run: Run, at: Size, run_count: Size) -> Text {
+  curve = run.curves[at]
+  var steps = ""
+  for character in run.steps_of(curve).map(step => "_{step}").join("").chars {
+    is_safe = character is '0'..='9' | '=' | '.' | '+' | '-' or unicode.is_letter(character)
+    steps.push_char(if is_safe { character } else { '_' })
+  }
+
+  numbered = "run{padded(run.number, run_count)}_curve{padded(at + 1, run.curves.size)}"
+  "{numbered}{steps.first_bytes(max_step_bytes_in_name)}_{pass_name(curve)}.csv"
+}
+
+fn padded(number: Int, largest: Int) -> Text { number.zero_pad(max("{largest}".size, 2)) }
+
+fn index_titles() -> List<Text> {
+  [
+    "run", "sweep", "steps", "pass", "swept", "from", "to", "readings", "at_limit", "first_line",
+    "last_line", "file",
+  ]
+}
+
+fn index_row(run: Run, curve: Curve, name: Str) -> List<Text> {
+  swept = run.block.roles.axis?.column
+  values = curve.readings.filter_map(reading => {
+    :number(number) = (try reading.cells.get(try swept)).value else return none
+    number.text()
+  })
+
+  [
+    "{run.number}",
+    "{curve.place.sweep}",
+    run.steps_of(curve).join(" "),
+    pass_name(curve),
+    swept.map(column => run.block.columns[column].title()) else "",
+    values.first() else "",
+    values.last() else "",
+    "{curve.readings.size}",
+    "{curve.readings.count(reading => reading.is_at_limit())}",
+    "{curve.readings[0].line}",
+    "{curve.readings[curve.readings.size - 1].line}",
+    name,
+  ]
+}
+
+fn column_rows(all: [Run]) -> List<List<Text>> {
+  var rows = List<List<Text>>()
+  for run in all {
+    for at, column in run.block.columns {
+      rows.push(["{run.number}", column.name, column.unit.base, run.block.roles.by_column[at].name])
+    }
+  }
+
+  rows
+}
+
+// Every line that's neither a reading nor a filler, with the run that it leads up to.
+fn setting_rows(all: [Run], last_notes: [Note]) -> List<List<Text>> {
+  var rows = List<List<Text>>(), run_at = 0
+  notes =
+    all.filter(run => run.is_first_of_block()).flat_map(run => copy run.block.notes) + last_notes
+  for note in notes {
+    while run_at < all.size and all[run_at].last_reading().line < note.line { run_at += 1 }
+    number = all.get(run_at).map(run => "{run.number}") else ""
+    rows.push([
+      "{note.line}",
+      number,
+      if note.is_heading { "heading" } else { "setting" },
+      note.text,
+    ])
+  }
+
+  rows
+}
+
+// One line for each run, for the terminal.
+pub fn summary(run: Run) -> Text {
+  block = run.block
+  swept = block.roles.axis.map(axis => block.columns[axis.column].name) else "nothing"
+  stepped = block.roles.steps.map(steps => ", {block.columns[steps.column].name} stepped").join("")
+  lines = "lines {run.curves[0].readings[0].line}-{run.last_reading().line}"
+  limited = run.curves.sum(curve => curve.readings.count(reading => reading.is_at_limit()))
+  warning = if limited > 0 { ", {limited} at the limit" } else { "" }
+  "run {run.number} ({lines}): {swept} swept{stepped}, {run.curves.size.with_noun("curve", "curves")}{warning}"
+}

@@ -1,0 +1,43 @@
+// A run is one measurement, with all of its steps.
+import ./blocks { Reading }
+import ./curves { Curve, SplitBlock }
+
+// `number` counts from 1 through the whole export.
+pub data Run { number: Int, block: read SplitBlock, curves: [Curve] }
+
+pub fn of_blocks(split: [SplitBlock]) -> List<Run> {
+  var runs = List<Run>()
+  for block in split {
+    for chunk in block.curves.chunks_by(curve => curve.place.run) {
+      runs.push(Run { number: runs.size + 1, block, curves: chunk })
+    }
+  }
+
+  runs
+}
+
+pub fn Run.is_first_of_block(self) -> Bool { @curves[0].from == 0 }
+
+pub fn Run.last_reading(self) -> read Reading {
+  readings = @curves[@curves.size - 1].readings[..]
+  readings[readings.size - 1]
+}
+
+// Shows a column's first value in a curve, as in "Vg=1.5V". Returns none if it has none there.
+pub fn Run.show_value(self, curve: Curve, column: Size) -> Text? {
+  titled = @block.columns[column]
+  for reading in curve.readings {
+    match reading.cells.get(column)?.value {
+      some(:number(number)) => return "{titled.name}={number.short_text()}{titled.unit.base}"
+      some(:text(text)) => return "{titled.name}={text}"
+      some(:blank) | none => {}
+    }
+  }
+
+  none
+}
+
+// The values that were stepped to for a curve, outermost first.
+pub fn Run.steps_of(self, curve: Curve) -> List<Text> {
+  @block.roles.steps.filter_map(steps => @show_value(curve, steps.column))
+}
