@@ -15,8 +15,8 @@ pub fn Reading.is_at_limit(self) -> Bool { @cells.any(cell => cell.is_at_limit()
 // A line that isn't a reading.
 pub data Note { line: Int, text: Text, is_heading: Bool = false }
 
-// The values have been converted, so no column has a shift. `notes` are the lines that led up to
-// the block or interrupted it.
+// The columns are as the first heading gave them, but the values have been converted already.
+// `notes` are the lines that led up to the block or interrupted it.
 pub data Block { columns: List<Column>, notes: List<Note>, readings: List<Reading> }
 
 pub data Export { blocks: List<Block>, last_notes: List<Note> }
@@ -97,9 +97,7 @@ fn value_count(line: Str) -> Size {
 
 fn Draft.goes_on_with(self, next: Stretch, notes: [Note], lines: [Text]) -> Bool {
   last = @stretches.last() else panic("a draft starts with a stretch")
-  if next.columns.map(column => column.title()) != last.columns.map(column => column.title()) {
-    return false
-  }
+  if columns.titles(next.columns) != columns.titles(last.columns) { return false }
 
   // A message or a page's header in the middle of a sweep doesn't end it, but a new setting does.
   others = notes.filter(note => not note.is_heading)
@@ -133,11 +131,7 @@ fn is_mid_sweep(last: Stretch, next: Stretch, lines: [Text]) -> Bool {
 }
 
 fn finish(draft: Draft, lines: [Text]) -> Block {
-  var named = draft.stretches[0].columns.map(column => Column {
-    ..column,
-    unit: Unit { base: column.unit.base },
-  })
-
+  var named = copy draft.stretches[0].columns
   for at, tally in tally_units(draft, lines) {
     if at == named.size { named.push(unnamed(at)) }
     if named[at].unit.base.is_empty() and named[at].purpose() is :quantity | :time {

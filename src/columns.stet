@@ -39,6 +39,8 @@ pub fn Column.title(self) -> Text {
   if @unit.base.is_empty() { @name } else { "{@name} ({@unit.base})" }
 }
 
+pub fn titles(all: [Column]) -> List<Text> { all.map(column => column.title()) }
+
 pub type Purpose = quantity | counter | time | label | status | limit_flag
 
 table named_purpose(lower: Str) -> Purpose {

@@ -63,15 +63,15 @@ fn cut(readings: [Reading], places: [Place?]) -> List<Curve> {
 // One or two readings can't show a pattern, so such a block follows a longer one with its columns.
 fn infer_roles(found: [Block], swept_name: Str?) -> List<Roles> {
   var inferred = found.map(block => roles.infer(block, find_column(block, swept_name)))
-  var usual = Map<List<Column>, Size>()
+  var usual = Map<List<Text>, Size>()
   for at, block in found {
     if block.readings.size > 2 and inferred[at].axis is some(axis) {
-      usual[block.columns] = axis.column
+      usual[columns.titles(block.columns)] = axis.column
     }
   }
 
   for at, block in found {
-    if block.readings.size <= 2 and usual.get(block.columns) is some(column) {
+    if block.readings.size <= 2 and usual.get(columns.titles(block.columns)) is some(column) {
       inferred[at] = roles.infer(block, column)
     }
   }

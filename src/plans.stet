@@ -1,0 +1,141 @@
+// What a block's settings say that its runs were meant to do. A setting only counts if it's clear
+// which column it's about, since a wrong guess would call a good run cut short.
+import ./columns { Column }
+import ./curves { SplitBlock }
+import ./settings { Setting }
+
+// `stops` has the last value that was planned for a column, by the column's position.
+pub data Plan { stops: Map<Size, F64>, points: Int?, sweep_count: Int?, has_return: Bool }
+
+type Topic = start | step | stop | points | count | steps
+
+table topic_of(word: Str) -> Topic? {
+  "start" or "시작"             => :start
+  "step" or "간격"              => :step
+  "stop" or "종료"              => :stop
+  "points" or "pts" or "포인트" => :points
+  "count"                       => :count
+  "steps"                       => :steps
+  else                          => none
+}
+
+// These words don't say which column a setting is about.
+table is_filler(word: Str) -> Bool {
+  "" or "v" or "voltage" or "전압" or "value" => true
+  "n" or "no" or "num" or "number" or "of" or "수" => true
+  "testparameter" or "measurement"            => true
+  else                                        => false
+}
+
+// A setting, with the words of its name that say what it's about.
+data Entry { topic: Topic, subject: List<Text>, setting: Setting }
+
+fn name_words(name: Str) -> List<Text> {
+  // "VdStop" is two words.
+  spaced = name.lower_ascii()
+    .replace("stop", " stop")
+    .replace("start", " start")
+    .replace("points", " points")
+  spaced.split_in(ascii_set(" ._-[]")).filter(word => not is_filler(word)).map(word => copy word)
+}
+
+// In "Vg Start=0 Stop=2", the stop is Vg's too.
+fn entries_of(line: Str) -> List<Entry> {
+  var entries = List<Entry>()
+  for setting in settings.parse(line) {
+    words = name_words(setting.name)
+    topic = words.filter_map(word => topic_of(word)).last() else continue
+    own = words.filter(word => topic_of(word) is none)
+    subject = if own.is_empty() { entries.last()?.subject else [] } else { own }
+    entries.push(Entry { topic, subject, setting })
+  }
+
+  entries
+}
+
+fn Entry.names(self, column: Column) -> Bool {
+  words = name_words(column.name)
+  @subject.any(word => words.has(word))
+    and @subject.all(
+      word => words.has(word) or word is "sweep" | "primary" | "var1" | "secondary" | "var2"
+    )
+}
+
+fn Entry.is_primary(self) -> Bool { @subject.all(word => word is "sweep" | "primary" | "var1") }
+
+fn Entry.is_secondary(self) -> Bool {
+  not @subject.is_empty() and @subject.all(word => word is "secondary" | "var2")
+}
+
+// Settings that disagree are from sections that we can't tell apart, so none of them is used.
+fn agreed(found: [Setting]) -> F64? {
+  values = found.filter_map(setting => setting.value.approximate())
+  first = try values.first()
+  if values.all(value => value == first) { first } else { none }
+}
+
+fn agreed_count(entries: [Entry]) -> Int? {
+  (try agreed(entries.map(entry => entry.setting))).to_int()
+}
+
+pub fn of_block(block: SplitBlock) -> Plan {
+  lines = block.notes.filter(note => not note.is_heading).map(note => copy note.text)
+  entries = lines.flat_map(line => entries_of(line))
+  swept = block.roles.axis?.column
+  only_stepped = if block.roles.steps is [steps] { some(steps.column) } else { none }
+  var stops = Map<Size, F64>()
+  var for_swept = List<Entry>()
+  var for_steps = entries.filter(entry => entry.is_secondary())
+  for at, column in block.columns {
+    about = entries.filter(entry => {
+      entry.names(column)
+        or (at == swept and entry.is_primary())
+        or (at == only_stepped and entry.is_secondary())
+    })
+
+    if agreed(about.filter(entry => is_stop_for(entry, column)).map(entry => entry.setting))
+        is some(stop) {
+      stops[at] = stop
+    }
+
+    if at == swept { for_swept = about } else if at == only_stepped { for_steps = about }
+  }
+
+  // A bare "Count" may be for averaging.
+  points = agreed_count(for_swept.filter(entry => {
+    entry.topic is :points or (entry.topic is :count and not entry.subject.is_empty())
+  }))
+
+  sweep_count = agreed_count(for_steps.filter(entry => entry.topic is :points | :count | :steps))
+  Plan {
+    stops,
+    points: [points, dimension(lines, "Dimension1")].filter_map(count => count).max(),
+    sweep_count: [sweep_count, dimension(lines, "Dimension2")].filter_map(count => count).max(),
+    has_return: lines.any(line => plans_return(line)),
+  }
+}
+
+// Under a heading in mV, a stop with no unit could be in either V or mV.
+fn is_stop_for(entry: Entry, column: Column) -> Bool {
+  unit = entry.setting.unit
+  entry.topic is :stop
+    and if unit.is_empty() {
+      column.unit.shift == 0
+    } else {
+      unit == column.unit.base
+        or (column.unit.base.is_empty() and (unit == "V") == column.is_voltage())
+    }
+}
+
+// EasyEXPERT gives the points in a sweep as Dimension1, and the number of sweeps as Dimension2.
+fn dimension(lines: [Text], name: Str) -> Int? {
+  (try agreed(
+    lines.flat_map(line => settings.parse(line)).filter(setting => setting.name == name)
+  )).to_int()
+}
+
+fn plans_return(line: Str) -> Bool {
+  words = settings.words_of(line.lower_ascii().replace(".", " "))
+  (words is [.., before, "double" | "dual"] and before is "locus" | "mode" | "sweep" | "direction")
+    or words is ["double" | "dual", "sweep", "on" | "yes" | "true" | "enabled"]
+}
