@@ -21,6 +21,11 @@ pub data Block { columns: List<Column>, notes: List<Note>, readings: List<Readin
 
 pub data Export { blocks: List<Block>, last_notes: List<Note> }
 
+// All the lines that are neither readings nor fillers, in order.
+pub fn Export.notes(self) -> List<Note> {
+  @blocks.flat_map(block => copy block.notes) + @last_notes
+}
+
 // The readings on the lines `from..to`, with the columns as their heading gave them.
 data Stretch { from: Size, to: Size, columns: List<Column>, has_heading: Bool }
 

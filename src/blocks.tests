@@ -69,7 +69,7 @@ table Line      | text: Str        | is_reading: Bool {
 test "every line is a reading of one block, or else a note" (lines: List<Line>) {
   export = find(lines.map(line => copy line.text))
   readings = export.blocks.flat_map(block => block.readings.map(reading => reading.line))
-  notes = export.blocks.flat_map(block => copy block.notes) + export.last_notes
+  notes = export.notes()
   numbers = List.filled_by(lines.size, at => at + 1)
   expect readings == numbers.filter(number => lines[number - 1].is_reading)
   expect notes.map(note => note.line) == numbers.filter(

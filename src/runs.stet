@@ -18,6 +18,8 @@ pub fn of_blocks(split: [SplitBlock]) -> List<Run> {
 
 pub fn Run.is_first_of_block(self) -> Bool { @curves[0].from == 0 }
 
+pub fn Run.first_reading(self) -> read Reading { @curves[0].readings[0] }
+
 pub fn Run.last_reading(self) -> read Reading {
   readings = @curves[@curves.size - 1].readings[..]
   readings[readings.size - 1]

@@ -1,0 +1,88 @@
+import ./curves
+
+// The lines are separated by spaces.
+fn verdicts_of(lines: Str) -> List<Text> {
+  export = blocks.find(lines.words().map(line => line.replace("~", " ")))
+  split = curves.split_all(export.blocks, none)
+  judge_all(runs.of_blocks(split), export.notes())
+    .map(verdict => "{verdict.outcome.words}: {verdict.reason}")
+}
+
+const heading = "Vd,Vg,Id"
+
+// Each digit of `drains` is a reading.
+fn sweep(drains: Str, gate: Str = "1") -> Text {
+  drains.bytes.map(digit => "{Char(digit)},{gate},{(Int(digit) * 7919).pow(2) % 1009}.5").join(" ")
+}
+
+test "a lone sweep is unknown, unless its settings say how far it goes" {
+  expect verdicts_of("{heading} {sweep("012")}") == ["unknown: nothing says how far it should go"]
+  expect verdicts_of("{each("Stop=2", "Points=3")} {heading} {sweep("012")}")
+    == ["complete: it matches its settings"]
+  expect verdicts_of("Stop=3 {heading} {sweep("012")}")
+    == ["cut short: sweep 1 doesn't reach the planned stop at 3"]
+  expect verdicts_of("Points=4 {heading} {sweep("012")}")
+    == ["cut short: sweep 1 has 3 of 4 planned points"]
+}
+
+test "sweeps are compared with each other" {
+  expect verdicts_of("{heading} {sweep("0123")} {sweep("0123", "2")}")
+    == ["complete: its sweeps match each other"]
+  expect verdicts_of("{heading} {sweep("0123")} {sweep(each("0", "01", "012"), "2")}")
+    == ["cut short: sweep 2 stops before sweep 1 does"]
+  expect verdicts_of("{heading} {sweep("01210")} {sweep(each("012", "0121"), "2")}")
+    == ["cut short: sweep 2 stops before sweep 1 does"]
+}
+
+test "a return should get back to its start" {
+  expect verdicts_of("{heading} {sweep(each("01210", "012101210", "01210123210"))}")
+    == ["complete: it returns to its start"]
+  expect verdicts_of("Stop=3 {heading} {sweep("01232")}")
+    == ["cut short: the return doesn't get back to its start"]
+  expect verdicts_of("Mode=Dual Stop=2 {heading} {sweep("012")}")
+    == ["cut short: sweep 1 lacks its planned return"]
+}
+
+test "planned steps may be missing" {
+  two = "{heading} {sweep("012")} {sweep("012", "2")}"
+  expect verdicts_of("Dimension2,3 {two}") == ["cut short: it has 2 of 3 planned sweeps"]
+  expect verdicts_of("Vg_Stop=3 {two}") == ["cut short: Vg doesn't reach the planned stop at 3"]
+  expect verdicts_of("Vg_Stop=2 Stop=2 {heading} {sweep("012")}")
+    == ["cut short: Vg doesn't reach the planned stop at 2"]
+}
+
+test "steps that each have a block aren't cut short" {
+  start = "Vg_Stop=2 Stop=2 {heading}"
+  expect verdicts_of("{start} {sweep("012")} {start} {sweep("012", "2")}")
+    .all(verdict => verdict.starts_with("complete"))
+}
+
+test "an outer step may lack some inner ones" {
+  lines = ["1,5", "2,5", "3,5", "1,6", "2,6"].map(steps => sweep("012", steps)).join(" ")
+  expect verdicts_of("Vd,Vg,Vb,Id {lines}") == ["cut short: a step of Vb has 2 of 3 sweeps"]
+}
+
+test "another run only raises a doubt, and only if it started the same way" {
+  expect verdicts_of("{heading} {sweep("012")} {heading} {sweep("0123")}")[0]
+    == "possibly cut short: it stops before run 2 does"
+  expect verdicts_of("{heading} {sweep("123")} {heading} {sweep("01234")}")[0]
+    .starts_with("unknown")
+  expect verdicts_of("{heading} {sweep("012")} {heading} {sweep("012")}")[0]
+    == "complete: it matches another run"
+  expect verdicts_of("Stop=2 {heading} {sweep("012")} Stop=3 {heading} {sweep("0123")}")[0]
+    .starts_with("complete")
+  expect verdicts_of("{heading} {sweep("012")} {sweep("012", "2")} {sweep("012")}")[1]
+    == "possibly cut short: it has 1 of the 2 sweeps that run 1 has"
+}
+
+test "the instrument may say that it was stopped" {
+  expect verdicts_of("{heading} {sweep("01210")} {each("Measurement~aborted", "측정~중단")}")
+    == ["cut short: line 7 says that it was stopped"]
+  expect verdicts_of("{heading} {sweep("01210")} Aborted:~no")[0].starts_with("complete")
+}
+
+test "a torn or lone reading raises a doubt" {
+  expect verdicts_of("Stop=3 {heading} {sweep("012")} {each("3,1", "3,1,1.2E-")}")
+    == ["possibly cut short: its last reading is incomplete"]
+  expect verdicts_of("{heading} {sweep("0")}") == ["possibly cut short: it has only one reading"]
+}
