@@ -79,6 +79,13 @@ pub fn Column.is_voltage(self) -> Bool {
   @has_symbol("V") or ["volt", "bias", "전압"].any(word => lower.contains(word))
 }
 
+// Whether it's the kind of quantity that a lab sets and holds.
+pub fn Column.is_source(self) -> Bool {
+  @is_voltage()
+    or @unit.base is "K" | "°C"
+    or @name.lower_ascii() is "temp" | "temperature" | "온도"
+}
+
 // Whether the name alone suggests a current or a capacitance.
 pub fn Column.is_response(self) -> Bool {
   lower = @name.lower_ascii()

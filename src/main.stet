@@ -9,6 +9,7 @@ import ./curves
 import ./encodings
 import ./report
 import ./runs { Run }
+import ./verdicts { Verdict }
 
 // Splits an instrument's export into one table for each curve, with an index of its runs.
 data Options {
@@ -38,7 +39,9 @@ fn split(options: Options) {
 
   split_blocks = curves.split_all(export.blocks, options.swept)
   all = runs.of_blocks(split_blocks)
-  save_folder(options.folder.path(), all, export.last_notes) catch e {
+  notes = export.notes()
+  judged = verdicts.judge_all(all, notes)
+  save_folder(options.folder.path(), all, judged, notes) catch e {
     fail Failure.write_failed(
       if e.code == "exists" {
         "{options.folder.text()} already exists, so choose a new or empty folder"
@@ -48,13 +51,13 @@ fn split(options: Options) {
     )
   }
 
-  for run in all {
-    Console.print(printf.replace_control_chars(report.summary(run)))
+  for at, run in all {
+    Console.print(printf.replace_control_chars(report.summary(run, judged[at])))
   }
 }
 
 // The folder appears whole or not at all, and never replaces anything.
-fn save_folder(folder: Path, all: [Run], last_notes: [Note]) {
+fn save_folder(folder: Path, all: [Run], judged: [Verdict], notes: [Note]) {
   options = system.TreeOptions {
     max_total_bytes: Size.largest(),
     max_entries: Size.largest(),
@@ -63,7 +66,12 @@ fn save_folder(folder: Path, all: [Run], last_notes: [Note]) {
   }
 
   file_trees.save_tree_with(folder, options, (edit tree) => {
-    report.write_files(all, last_notes, (name, text) => tree.add_file(name, fill: add => add(text)))
+    report.write_files(
+      all,
+      judged,
+      notes,
+      (name, text) => tree.add_file(name, fill: add => add(text)),
+    )
   })
 }
 

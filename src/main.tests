@@ -31,14 +31,16 @@ fn lines_of(name: Str) -> List<Text> {
 test "an export becomes curves, an index, columns and settings" with scenarios {
   with_export(family, () => {
     expect run_command("in out") == CommandResult {
-      stdout: "run 1 (lines 3-10): Vd swept, Vg stepped, 3 curves, 1 at the limit\n",
+      stdout: "run 1 (lines 3-10): Vd swept, Vg stepped, 3 curves, 1 at the limit; "
+        + "cut short: sweep 2 stops before sweep 1 does\n",
     }
 
+    reason = "sweep 2 stops before sweep 1 does"
     expect lines_of("index.csv") == [
-      "run,sweep,steps,pass,swept,from,to,readings,at_limit,first_line,last_line,file",
-      "1,1,Vg=1V,outward,Vd (V),0,2,3,0,3,5,run01_curve01_Vg=1V_outward.csv",
-      "1,1,Vg=1V,return,Vd (V),1,0,2,0,6,7,run01_curve02_Vg=1V_return.csv",
-      "1,2,Vg=2V,outward,Vd (V),0,1,2,1,9,10,run01_curve03_Vg=2V_outward.csv",
+      "run,run_status,sweep,steps,pass,swept,from,to,readings,at_limit,first_line,last_line,file,reason",
+      "1,cut short,1,Vg=1V,outward,Vd (V),0,2,3,0,3,5,run01_curve01_Vg=1V_outward.csv,{reason}",
+      "1,cut short,1,Vg=1V,return,Vd (V),1,0,2,0,6,7,run01_curve02_Vg=1V_return.csv,{reason}",
+      "1,cut short,2,Vg=2V,outward,Vd (V),0,1,2,1,9,10,run01_curve03_Vg=2V_outward.csv,{reason}",
     ]
     expect lines_of("run01_curve03_Vg=2V_outward.csv") == [
       "line,Vd (V),Vg (V),Id (A),at_limit,warning,curve",
@@ -54,6 +56,14 @@ test "an export becomes curves, an index, columns and settings" with scenarios {
       `8,1,heading,"Vd (V),Vg (V),Id (uA)"`,
       "11,,setting,'=end",
     ]
+  })
+}
+
+test "a step that's only in the settings labels its curve" with scenarios {
+  with_export("Vg = 1 V\nVd Id\n0 1\n1 3\n2 4\nVg = 2 V\n0 1\n1 5\n2 7\n", () => {
+    expect run_command("in out").stdout
+      .contains("run 2 (lines 7-9): Vd swept, Vg=2V, 1 curve; complete")
+    expect lines_of("run02_curve01_Vg=2V_outward.csv")[1] == "7,0,1,no,,run 2 sweep 1 Vg=2V outward"
   })
 }
 

@@ -39,6 +39,11 @@ fn name_words(name: Str) -> List<Text> {
   spaced.split_in(ascii_set(" ._-[]")).filter(word => not is_filler(word)).map(word => copy word)
 }
 
+// Whether a setting describes a sweep, as "Vd Stop" does.
+pub fn is_about_plan(setting: Setting) -> Bool {
+  name_words(setting.name).any(word => topic_of(word) is not none)
+}
+
 // In "Vg Start=0 Stop=2", the stop is Vg's too.
 fn entries_of(line: Str) -> List<Entry> {
   var entries = List<Entry>()

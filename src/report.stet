@@ -6,9 +6,10 @@ import ./curves { Curve }
 import ./numbers
 import ./runs { Run }
 import ./tables
+import ./verdicts { Verdict }
 
-// Passes each file's name and contents to `save`. `last_notes` come after the last reading.
-pub fn write_files<E>(all: [Run], last_notes: [Note], save: fn(Str, Str) fails E) {
+// Passes each file's name and contents to `save`. `judged` has a verdict for each run.
+pub fn write_files<E>(all: [Run], judged: [Verdict], notes: [Note], save: fn(Str, Str) fails E) {
   var index = List<List<Text>>()
   var layout: tables.Layout? = none
   for run in all {
@@ -17,13 +18,13 @@ pub fn write_files<E>(all: [Run], last_notes: [Note], save: fn(Str, Str) fails E
     for at, curve in run.curves {
       name = file_name(run, at, all.size)
       save(name, as_csv(columns.titles(), columns.rows(curve, label(run, curve))))
-      index.push(index_row(run, curve, name))
+      index.push(index_row(run, judged[run.number - 1], curve, name))
     }
   }
 
   save("index.csv", as_csv(index_titles(), index))
   save("columns.csv", as_csv(["run", "column", "unit", "role"], column_rows(all)))
-  save("settings.csv", as_csv(["line", "run", "kind", "text"], setting_rows(all, last_notes)))
+  save("settings.csv", as_csv(["line", "run", "kind", "text"], setting_rows(all, notes)))
 }
 
 // Excel needs the byte-order mark to show Korean. `Writer.for_people` would quote every number in a
@@ -77,12 +78,12 @@ fn padded(number: Int, largest: Int) -> Text { number.zero_pad(max("{largest}".s
 
 fn index_titles() -> List<Text> {
   [
-    "run", "sweep", "steps", "pass", "swept", "from", "to", "readings", "at_limit", "first_line",
-    "last_line", "file",
+    "run", "run_status", "sweep", "steps", "pass", "swept", "from", "to", "readings", "at_limit",
+    "first_line", "last_line", "file", "reason",
   ]
 }
 
-fn index_row(run: Run, curve: Curve, name: Str) -> List<Text> {
+fn index_row(run: Run, verdict: Verdict, curve: Curve, name: Str) -> List<Text> {
   swept = run.block.roles.axis?.column
   values = curve.readings.filter_map(reading => {
     :number(number) = (try reading.cells.get(try swept)).value else return none
@@ -91,6 +92,7 @@ fn index_row(run: Run, curve: Curve, name: Str) -> List<Text> {
 
   [
     "{run.number}",
+    verdict.outcome.words,
     "{curve.place.sweep}",
     run.steps_of(curve).join(" "),
     pass_name(curve),
@@ -102,6 +104,7 @@ fn index_row(run: Run, curve: Curve, name: Str) -> List<Text> {
     "{curve.readings[0].line}",
     "{curve.readings[curve.readings.size - 1].line}",
     name,
+    verdict.reason,
   ]
 }
 
@@ -109,7 +112,9 @@ fn column_rows(all: [Run]) -> List<List<Text>> {
   var rows = List<List<Text>>()
   for run in all {
     for at, column in run.block.columns {
-      rows.push(["{run.number}", column.name, column.unit.base, run.block.roles.by_column[at].name])
+      is_stepped = run.conditions.any(condition => condition.column == at)
+      role = if is_stepped { "stepped between runs" } else { run.block.roles.by_column[at].name }
+      rows.push(["{run.number}", column.name, column.unit.base, role])
     }
   }
 
@@ -117,10 +122,8 @@ fn column_rows(all: [Run]) -> List<List<Text>> {
 }
 
 // Every line that's neither a reading nor a filler, with the run that it leads up to.
-fn setting_rows(all: [Run], last_notes: [Note]) -> List<List<Text>> {
+fn setting_rows(all: [Run], notes: [Note]) -> List<List<Text>> {
   var rows = List<List<Text>>(), run_at = 0
-  notes =
-    all.filter(run => run.is_first_of_block()).flat_map(run => copy run.block.notes) + last_notes
   for note in notes {
     while run_at < all.size and all[run_at].last_reading().line < note.line { run_at += 1 }
     number = all.get(run_at).map(run => "{run.number}") else ""
@@ -136,12 +139,15 @@ fn setting_rows(all: [Run], last_notes: [Note]) -> List<List<Text>> {
 }
 
 // One line for each run, for the terminal.
-pub fn summary(run: Run) -> Text {
+pub fn summary(run: Run, verdict: Verdict) -> Text {
   block = run.block
   swept = block.roles.axis.map(axis => block.columns[axis.column].name) else "nothing"
   stepped = block.roles.steps.map(steps => ", {block.columns[steps.column].name} stepped").join("")
-  lines = "lines {run.curves[0].readings[0].line}-{run.last_reading().line}"
+  lines = "lines {run.first_reading().line}-{run.last_reading().line}"
   limited = run.curves.sum(curve => curve.readings.count(reading => reading.is_at_limit()))
   warning = if limited > 0 { ", {limited} at the limit" } else { "" }
-  "run {run.number} ({lines}): {swept} swept{stepped}, {run.curves.size.with_noun("curve", "curves")}{warning}"
+  held = run.conditions.map(condition => ", {condition.label()}").join("")
+  count = run.curves.size.with_noun("curve", "curves")
+  "run {run.number} ({lines}): {swept} swept{stepped}{held}, {count}{warning}; "
+    + "{verdict.outcome.words}: {verdict.reason}"
 }

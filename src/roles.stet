@@ -161,7 +161,7 @@ fn held_levels(block: Block, series: Series, may_step: [Bool]) -> List<Int>? {
   column = block.columns[series.column]
   values = series.values
   if column.purpose() is :time or values.size == 1 and not column.is_voltage() { return none }
-  is_source = column.is_voltage() or column.unit.base is "K" | "°C"
+  is_source = column.is_source()
   is_limited =
     block.readings.any(reading => reading.cells.get(series.column)?.is_at_limit() == true)
   if is_limited and not is_source { return none }  // A current at compliance only looks held.

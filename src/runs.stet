@@ -1,15 +1,17 @@
 // A run is one measurement, with all of its steps.
 import ./blocks { Reading }
+import ./conditions { Condition }
 import ./curves { Curve, SplitBlock }
 
-// `number` counts from 1 through the whole export.
-pub data Run { number: Int, block: read SplitBlock, curves: [Curve] }
+// `number` counts from 1 through the whole export. `conditions` were stepped between blocks.
+pub data Run { number: Int, block: read SplitBlock, curves: [Curve], conditions: List<Condition> }
 
 pub fn of_blocks(split: [SplitBlock]) -> List<Run> {
   var runs = List<Run>()
-  for block in split {
+  stepped = conditions.stepped_between(split)
+  for at, block in split {
     for chunk in block.curves.chunks_by(curve => curve.place.run) {
-      runs.push(Run { number: runs.size + 1, block, curves: chunk })
+      runs.push(Run { number: runs.size + 1, block, curves: chunk, conditions: stepped[at] })
     }
   }
 
@@ -41,5 +43,6 @@ pub fn Run.show_value(self, curve: Curve, column: Size) -> Text? {
 
 // The values that were stepped to for a curve, outermost first.
 pub fn Run.steps_of(self, curve: Curve) -> List<Text> {
-  @block.roles.steps.filter_map(steps => @show_value(curve, steps.column))
+  @conditions.map(condition => condition.label())
+    + @block.roles.steps.filter_map(steps => @show_value(curve, steps.column))
 }
