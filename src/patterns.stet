@@ -2,7 +2,18 @@
 
 // `score` has up to two points for each move from one value to the next: one if it keeps exactly to
 // a pattern, and one if it's near the usual step. Values within `tolerance` count as the same.
-pub data Pattern { move_count: Size, reversal_count: Size, score: Int, tolerance: F64 }
+pub data Pattern {
+  move_count: Size,
+  reversal_count: Size,
+  even_count: Size,
+  score: Int,
+  spread: F64,
+  tolerance: F64,
+}
+
+pub fn Pattern.is_even(self) -> Bool { 5 * @even_count >= 3 * @move_count }
+
+pub fn Pattern.reversal_share(self) -> F64 { F64(@reversal_count) / F64(max(@move_count, 1)) }
 
 data Move { from: F64, to: F64 }
 
@@ -22,7 +33,7 @@ fn median(take values: List<F64>) -> F64 {
   values[values.size / 2]
 }
 
-pub fn spread(values: [F64]) -> F64 {
+fn spread(values: [F64]) -> F64 {
   require not values.is_empty()
 
   var low = values[0], high = values[0]
@@ -46,18 +57,23 @@ pub fn measure(values: [F64]) -> Pattern {
   }
 
   if moves.is_empty() {
-    return Pattern { move_count: 0, reversal_count: 0, score: 0, tolerance: rounding }
+    return Pattern {
+      move_count: 0,
+      reversal_count: 0,
+      even_count: 0,
+      score: 0,
+      spread: spread(values),
+      tolerance: rounding,
+    }
   }
 
   step = median(moves.map(move => move.size()))
   log_step = median(moves.map(move => move.log_size()))
-  even_count = moves.count(move => is_near(step, move.size(), 0.1))
+  even = moves.map(move => move.size()).filter(size => is_near(step, size, 0.1))
   log_count = moves.count(move => is_near(log_step, move.log_size(), 0.1))
-  exact_count = count_exact(moves)
 
-  // A source that's read back has even steps, but none of them exact.
-  is_noisy =
-    2 * even_count >= moves.size and 2 * exact_count < even_count and even_count >= log_count
+  is_even = 2 * even.size >= moves.size and even.size >= log_count
+  noise = if is_even { min(0.3 * step, 10.0 * unevenness(moves, step)) } else { 0.0 }
   var reversal_count = 0
   for at in 1..moves.size {
     if (moves[at - 1].to > moves[at - 1].from) != (moves[at].to > moves[at].from) {
@@ -68,9 +84,25 @@ pub fn measure(values: [F64]) -> Pattern {
   Pattern {
     move_count: moves.size,
     reversal_count,
-    score: exact_count + max(even_count, log_count),
-    tolerance: if is_noisy { 0.3 * step } else { rounding },
+    even_count: even.size,
+    spread: spread(values),
+    score: count_exact(moves) + max(even.size, log_count),
+    tolerance: max(noise, rounding),
   }
+}
+
+// How far the usual steps stray, which shows the noise in a source that's read back. A step that
+// follows a finer one is left out, since it may just be getting back to round numbers.
+fn unevenness(moves: [Move], step: F64) -> F64 {
+  var largest = 0.0
+  for at, move in moves {
+    follows_fine_step = at > 0 and moves[at - 1].size() < 0.9 * step
+    if is_near(step, move.size(), 0.1) and not follows_fine_step {
+      largest = max(largest, (move.size() - step).abs())
+    }
+  }
+
+  largest
 }
 
 // Counts the moves that are as large as a neighbor, or that are made again elsewhere, as those of a
@@ -105,7 +137,8 @@ test "even steps, even ratios and repeated lists score more than a measurement" 
 }
 
 test "only a source that's read back gets a wide tolerance" {
-  expect measure([0.001, 0.998, 2.002, 2.997]).tolerance > 0.2
+  expect measure([0.001, 0.998, 2.002, 2.997]).tolerance > 0.02
+  expect measure([0.0, 0.5, 1.001, 0.5, 0.001, 0.0, 0.5, 1.0, 0.5, 0.0]).tolerance > 0.005
   expect measure([0.0, 1.0, 2.0, 2.01, 2.02, 3.0, 4.0]).tolerance < 1e-9
 }
 

@@ -80,7 +80,9 @@ fn series_of(block: Block, column: Size) -> Series? {
 // A clock is as regular as a sweep, so it only counts as one if nothing else does.
 fn choose_swept(block: Block, all: [Series]) -> Size? {
   candidates = all.filter(series => {
-    number_role(block, series, is_held: false) is :measured and is_sweep_like(series)
+    number_role(block, series, is_held: false) is :measured
+      and is_sweep_like(series)
+      and not all.any(other => flickers_beside(block, series, other))
   })
 
   (most_regular(block, candidates) else uneven_voltage(block, candidates))
@@ -106,10 +108,26 @@ fn uneven_voltage(block: Block, candidates: [Series]) -> Size? {
   })?.column
 }
 
-// Noise turns round at most readings. So does a sweep of two points, but that's exact.
+// Noise turns round at most readings. So does a sweep of a few points, but its steps are even or
+// repeat exactly.
 fn is_sweep_like(series: Series) -> Bool {
   pattern = series.pattern
-  2 * pattern.reversal_count < pattern.move_count or 2 * pattern.score > 3 * pattern.move_count
+  if pattern.move_count == 0 { return false }
+  2 * pattern.reversal_count < pattern.move_count
+    or pattern.is_even()
+    or 2 * pattern.score > 3 * pattern.move_count
+}
+
+// A last digit that flickers makes even, exact steps. It's known by a voltage beside it that moves
+// evenly and as often, but turns round less or goes much further.
+fn flickers_beside(block: Block, own: Series, other: Series) -> Bool {
+  is_rival = block.columns[other.column].is_voltage()
+    and other.pattern.is_even()
+    and other.pattern.move_count >= own.pattern.move_count
+  turns_more = own.pattern.reversal_share() > other.pattern.reversal_share()
+  is_dwarfed =
+    own.pattern.reversal_share() >= 0.25 and 20.0 * own.pattern.spread < other.pattern.spread
+  is_rival and (turns_more or (is_dwarfed and block.columns[own.column].is_voltage()))
 }
 
 // Whether a column is the swept one, or a voltage that was swept in step with it.
@@ -119,6 +137,7 @@ fn is_swept_with(block: Block, own: Series, leader: Series) -> Bool {
       and block.columns[leader.column].is_voltage()
       and own.pattern.move_count == leader.pattern.move_count
       and own.pattern.move_count > 1
+      and own.pattern.reversal_count == leader.pattern.reversal_count
       and own.pattern.score >= leader.pattern.score
       and own.pattern.score > own.pattern.move_count)
 }
@@ -175,7 +194,7 @@ fn held_levels(block: Block, series: Series, may_step: [Bool]) -> List<Int>? {
   if not is_source { return none }
 
   // A source that's read back wanders, but far less than its steps or its size.
-  spread = patterns.spread(values)
+  spread = series.pattern.spread
   if spread <= 0.002 * values[0].abs() { return List.filled(values.size, 0) }
   levels = cluster(values, 5.0 * noise)
   if spread >= 50.0 * noise and levels.any(level => level != 0) { levels } else { none }

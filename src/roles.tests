@@ -56,3 +56,13 @@ test "the outermost step comes first" {
 test "repeated readings at one point have no sweep" {
   expect roles_of("Vd,Id 1,1.3 1,2.9 1,1.2 1,1.7 1,0.1 1,4.4 1,3.8") == "fixed measured"
 }
+
+test "a noisy sweep of three points isn't taken for noise" {
+  rows = "Vd,Id 0.001,1.3 0.999,2.9 2.002,3.4 0.003,1.1 1.000,4.7 1.996,6.1 -0.002,1.6 1.004,5.5 2.001,9.9"
+  expect roles_of(rows) == "swept measured"
+}
+
+test "a last digit that flickers isn't the sweep" {
+  rows = "Vg,Id,Vd 1.000,1,0.001 1.001,2,0.499 1.000,1,1.002 1.001,2,1.498 1.000,1,2.003"
+  expect roles_of(rows) == "fixed measured swept"
+}

@@ -10,12 +10,16 @@ pub data ShownColumn { at: Size, title: Text, has_numbers: Bool }
 pub data Layout { names: List<Text>, shown: List<ShownColumn> }
 
 pub fn layout_of(block: SplitBlock) -> Layout {
-  var shown = List<ShownColumn>()
+  var shown = List<ShownColumn>(), taken = Set<Text>()
+  for title in ["line", "at_limit", "warning", "curve"] { taken.add(title) }
   for at, column in block.columns {
     has_numbers = has_cell(block, at, cell => cell.value is :number(_))
     is_status = block.roles.by_column[at] is :status
     if not is_status or has_cell(block, at, cell => cell.value is not :blank) {
-      shown.push(ShownColumn { at, title: column.title(), has_numbers })
+      var title = column.title()
+      while taken.has(title) { title += "_{at + 1}" }
+      taken.add(title)
+      shown.push(ShownColumn { at, title, has_numbers })
     }
   }
 

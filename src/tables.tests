@@ -27,3 +27,7 @@ test "a damaged cell is quoted in the warning, and a label is left in its column
     "4,2,,,no,,a",
   ]
 }
+
+test "no two columns have the same title" {
+  expect table_of("Vd,I,I,line\n0,1,2,3")[0] == "line,Vd,I,I_3,line_4,at_limit,warning,curve"
+}
