@@ -50,12 +50,8 @@ pub fn measure(values: [F64]) -> Pattern {
 
   // A program that adds up floats may write 0 as 5.5e-17.
   rounding = spread(values) * 1e-12
-  var moves = List<Move>()
-  for at in 1..values.size {
-    move = Move { from: values[at - 1], to: values[at] }
-    if move.size() > rounding { moves.push(move) }
-  }
-
+  floor = max(rounding, jitter(moves_over(values, rounding)))
+  moves = moves_over(values, floor)
   if moves.is_empty() {
     return Pattern {
       move_count: 0,
@@ -87,8 +83,38 @@ pub fn measure(values: [F64]) -> Pattern {
     even_count: even.size,
     spread: spread(values),
     score: count_exact(moves) + max(even.size, log_count),
-    tolerance: max(noise, rounding),
+    tolerance: max(noise, floor),
   }
+}
+
+fn moves_over(values: [F64], floor: F64) -> List<Move> {
+  var moves = List<Move>()
+  for at in 1..values.size {
+    move = Move { from: values[at - 1], to: values[at] }
+    if move.size() > floor { moves.push(move) }
+  }
+
+  moves
+}
+
+// A source that's read back jitters while it stays at one value, as it does at compliance. Returns
+// a size that's between those moves and the real ones, or 0 if there's no such gap.
+fn jitter(moves: [Move]) -> F64 {
+  sizes = moves.map(move => move.size()).sorted_by(size => size)
+  for at in reverse 1..sizes.size {
+    if sizes[at] < 20.0 * sizes[at - 1] { continue }
+    limit = 0.2 * sizes[at]
+    stays = moves.split_where(move => move.size() > limit).filter(stay => not stay.is_empty())
+    goes_nowhere = stays.all(stay => spread(stay.map(move => move.to) + [stay[0].from]) <= limit)
+    if goes_nowhere
+        and stays.any(
+          stay => stay.any(move => move.to > move.from) and stay.any(move => move.to < move.from)
+        ) {
+      return limit
+    }
+  }
+
+  0.0
 }
 
 // How far the usual steps stray, which shows the noise in a source that's read back. A step that

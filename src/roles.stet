@@ -82,10 +82,13 @@ fn choose_swept(block: Block, all: [Series]) -> Size? {
   candidates = all.filter(series => {
     number_role(block, series, is_held: false) is :measured
       and is_sweep_like(series)
+      and not (block.columns[series.column].is_response() and is_limited(block, series))
       and not all.any(other => flickers_beside(block, series, other))
   })
 
-  (most_regular(block, candidates) else uneven_voltage(block, candidates))
+  most_regular(block, candidates)
+    else uneven_voltage(block, candidates)
+    else slow_voltage(block, candidates)
     else all.first_where(series => block.columns[series.column].purpose() is :time)?.column
 }
 
@@ -106,6 +109,13 @@ fn uneven_voltage(block: Block, candidates: [Series]) -> Size? {
     block.columns[series.column].is_voltage()
       and 2 * series.pattern.move_count >= block.readings.size - 1
   })?.column
+}
+
+// A voltage moves at few readings if each point is read several times, or if compliance holds it.
+fn slow_voltage(block: Block, candidates: [Series]) -> Size? {
+  candidates
+    .filter(series => block.columns[series.column].is_voltage() and series.pattern.is_even())
+    .max_by(series => series.pattern.move_count)?.column
 }
 
 // Noise turns round at most readings. So does a sweep of a few points, but its steps are even or
@@ -175,15 +185,19 @@ fn step_places(block: Block, axis: Axis?) -> List<Bool> {
   })
 }
 
+fn is_limited(block: Block, series: Series) -> Bool {
+  block.readings.any(reading => reading.cells.get(series.column)?.is_at_limit() == true)
+}
+
 // Numbers the values that a column was held at, or returns none if it moved during a pass.
 fn held_levels(block: Block, series: Series, may_step: [Bool]) -> List<Int>? {
   column = block.columns[series.column]
   values = series.values
   if column.purpose() is :time or values.size == 1 and not column.is_voltage() { return none }
   is_source = column.is_source()
-  is_limited =
-    block.readings.any(reading => reading.cells.get(series.column)?.is_at_limit() == true)
-  if is_limited and not is_source { return none }  // A current at compliance only looks held.
+
+  // A current at compliance only looks held.
+  if is_limited(block, series) and not is_source { return none }
 
   var noise = 0.0
   for at in 1..values.size {

@@ -38,6 +38,7 @@ test "sources that are read back may be noisy" {
 
 test "a current that sits at compliance is still measured" {
   expect roles_of("Vd,Id 0,1C 1,1C 2,1C 0,2C 1,2C 2,2C") == "swept measured"
+  expect roles_of("V,I 0.001,1 1.002,10 1.997,100 2.001,100C 1.999,100C") == "swept measured"
   expect roles_of("Vd,Id 0,9.9e37 1,9.9e37") == "swept measured"
 }
 
@@ -65,4 +66,11 @@ test "a noisy sweep of three points isn't taken for noise" {
 test "a last digit that flickers isn't the sweep" {
   rows = "Vg,Id,Vd 1.000,1,0.001 1.001,2,0.499 1.000,1,1.002 1.001,2,1.498 1.000,1,2.003"
   expect roles_of(rows) == "fixed measured swept"
+}
+
+test "a noisy sweep may stay at each point, or stall at compliance" {
+  stays =
+    "0.001,1.3 -0.001,1.1 0.002,1.7 1.001,2.9 0.998,2.2 1.000,2.5 2.002,3.4 1.999,3.9 2.003,3.1"
+  stalls = "0.001,1.3 1.002,2.9 1.998,7.7 2.001,9C 1.997,9C 2.002,9C 2.000,9C 2.003,9C 1.999,9C"
+  expect roles_of("Vd,Id {each(stays, stalls)}") == "swept measured"
 }
