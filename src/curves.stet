@@ -95,11 +95,23 @@ fn find_starts(inferred: Roles, axis: roles.Axis) -> List<passes.Start?> {
   for to in 1..=axis.values.size {
     if to == axis.values.size
         or inferred.steps.any(steps => steps.levels[to] != steps.levels[to - 1]) {
-      starts.append(passes.find_starts(axis.values[starts.size..to], axis.tolerance))
+      values = axis.values[starts.size..to]
+      var of_step = passes.find_starts(values, axis.tolerance)
+      if not inferred.steps.is_empty() { mark_parking(edit of_step, values) }
+      starts.append(of_step)
     }
   }
 
   starts
+}
+
+// Some programs take one more reading back at the start before they step. That's a return pass of
+// one reading, and not a second sweep that was cut short.
+fn mark_parking(edit starts: List<passes.Start?>, values: [F64]) {
+  last = starts.size - 1
+  if starts.count(start => start is not none) == 2 and starts[last]?.starts_sweep == true {
+    starts[last] = passes.Start { pass: :back, starts_sweep: false, leaves: values[last - 1] }
+  }
 }
 
 // The run so far. `steps` has each step that it has moved to, in order.

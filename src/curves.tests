@@ -55,6 +55,11 @@ test "a step that stopped at its first reading is still a curve" {
   expect curves_of("{heading} {sweep_at(1)} 0,2,1.4 {sweep_at(3)}") == "0.1:3 0.2:1 0.3:3"
 }
 
+test "one reading back at the start of each step is its return" {
+  expect curves_of("{heading} {sweep_at(1)} 0,1,1.4 {sweep_at(2)} 0,2,1.2")
+    == "0.1:3 0.1<1 0.2:3 0.2<1"
+}
+
 test "a very short block is swept like its neighbors" {
   export =
     blocks.find("Vg,Vd,Id 1,0,1.3 Try=2 1,0,1.3 1,1,2.9 1,2,3.4".words().map(line => copy line))
