@@ -7,8 +7,14 @@ import ./headings
 import ./layout
 import ./units { Unit }
 
-// `line` counts from 1. A torn line has fewer cells than its block has columns.
-pub data Reading { line: Int, cells: List<Cell>, follows_heading: Bool = false }
+// `line` counts from 1. A torn line has fewer cells than its block has columns. A short last line
+// with no line ending `may_be_torn`, even if it looks whole, since 1.5E-12 becomes 1.5E-1.
+pub data Reading {
+  line: Int,
+  cells: List<Cell>,
+  follows_heading: Bool = false,
+  may_be_torn: Bool = false,
+}
 
 pub fn Reading.is_at_limit(self) -> Bool { @cells.any(cell => cell.is_at_limit()) }
 
@@ -31,6 +37,7 @@ data Stretch { from: Size, to: Size, columns: List<Column>, has_heading: Bool }
 
 data Draft { notes: List<Note>, stretches: List<Stretch> }
 
+// The last of `lines` is what follows the last line ending, so it's usually empty.
 pub fn find(lines: [Text]) -> Export {
   var drafts = List<Draft>(), notes = List<Note>(), from = 0
   for kinds in layout.classify(lines).chunks_by(kind => kind) {
@@ -149,11 +156,14 @@ fn finish(draft: Draft, lines: [Text]) -> Block {
     var shifted = copy named
     for at, column in stretch.columns { shifted[at].unit.shift = column.unit.shift }
     for at in stretch.from..stretch.to {
+      may_be_torn =
+        at == lines.size - 1 and at > stretch.from and lines[at].size < lines[at - 1].size
       follows_heading = stretch.has_heading and at == stretch.from
       readings.push(Reading {
         line: at + 1,
         cells: read_cells(lines[at], shifted),
         follows_heading,
+        may_be_torn,
       })
     }
   }

@@ -89,5 +89,9 @@ fn Layout.warnings(self, reading: Reading) -> List<Text> {
     }
   }
 
+  if reading.may_be_torn {
+    warnings.push("the file ends inside this line, which may be torn")
+  }
+
   warnings
 }
