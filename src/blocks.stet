@@ -79,7 +79,9 @@ fn read_stretch(
   from: Size,
   to: Size,
 ) -> Stretch {
-  width = lines[from..to].map(line => value_count(line)).max() else panic("a stretch has readings")
+  // The median, so that a damaged line doesn't cost the others their heading.
+  widths = lines[from..to].map(line => value_count(line)).sorted()
+  width = widths[widths.size / 2]
   separator = layout.reading_fields(lines[from]).separator
   if headings.find(notes.map(note => note.text[..]), separator, width) is some(heading) {
     for edit note in notes[heading.from..heading.to] { note.is_heading = true }
@@ -94,7 +96,7 @@ fn read_stretch(
 
   // With no heading, the last one still holds, unless this is plainly another table.
   least = previous.count(column => column.purpose() is not :status | :limit_flag)
-  is_same_table = width <= previous.size and (width >= least or to - from == 1)
+  is_same_table = least <= width <= previous.size or (to - from == 1 and not previous.is_empty())
   found = if is_same_table { copy previous } else { List.filled_by(width, at => unnamed(at)) }
   Stretch { from, to, columns: found, has_heading: false }
 }

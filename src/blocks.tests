@@ -38,9 +38,15 @@ test "a message in the middle of a sweep doesn't end the block, but a setting do
 }
 
 test "columns with no heading are numbered" {
-  expect shown("0,1\n1,2\n\n0,1,2")
-    == ["column 1,column 2 1:0,1 2:1,2", "column 1,column 2,column 3 4:0,1,2"]
+  expect shown("0,1\n1,2\n\n0,1,2\n1,2,3")
+    == ["column 1,column 2 1:0,1 2:1,2", "column 1,column 2,column 3 4:0,1,2 5:1,2,3"]
   expect shown("Vd,Id\n0,1\n1,2,C") == ["Vd,Id,column 3 2:0,1 3:1,2,!"]
+}
+
+test "one line with too many fields leaves the heading in force" {
+  expect shown("Vd Id(mA)\n0 1\n1 2 3\n2 4")
+    == ["Vd,Id (A),column 3 2:0,0.001 3:1,0.002,3 4:2,0.004"]
+  expect shown("Vd Id(mA)\n0 1\n\n1 2 3") == ["Vd,Id (A),column 3 2:0,0.001 4:1,0.002,3"]
 }
 
 test "a column takes its unit from its cells, and a stray V is then a status" {

@@ -20,15 +20,31 @@ pub table Status | meaning: Str                    | is_limit: Bool {
 table named_status(upper: Str) -> Status? {
   "N" or "W" or "E" or "OK" or "NORMAL"   => :normal
   "C" or "CMPL" or "COMP" or "COMPLIANCE" => :compliance
-  "LIMIT"                                 => :compliance
-  "T"                                     => :other_limit
+  "LIMIT" or "CT" or "TC" or "CX" or "XC" => :compliance
+  "T" or "TX" or "XT"                     => :other_limit
   "V" or "O" or "OL" or "OVF" or "OVFL"   => :over_range
   "OVERFLOW" or "OVERLOAD" or "OVERRANGE" => :over_range
+  ">"                                     => :over_range
   "X"                                     => :oscillation
   else                                    => none
 }
 
-pub fn status_of(code: Str) -> Status { named_status(code.upper_ascii()) else :unknown }
+pub fn status_of(code: Str) -> Status {
+  upper = code.upper_ascii()
+  named_status(upper) else described_status(upper)
+}
+
+// A column of statuses may have a phrase, such as "In compliance".
+fn described_status(upper: Str) -> Status {
+  if upper.words().any(word => word is "NO" | "NOT" | "없음") { return :unknown }
+  if ["COMPLIANCE", "컴플라이언스"].any(word => upper.contains(word)) { return :compliance }
+  joined = upper.replace(" ", "")
+  if ["OVERRANGE", "OVERFLOW", "초과"].any(word => joined.contains(word)) {
+    :over_range
+  } else {
+    :unknown
+  }
+}
 
 // Other letters before a number are more likely to name a setting, as in "W 10 L 2".
 pub fn may_stand_before_number(code: Str) -> Bool { code is "N" | "C" | "T" | "V" | "O" | "X" }
@@ -121,14 +137,24 @@ pub fn parse(text: Str, column: Unit) -> Cell {
     return Cell { value: :number(number.shifted(shift)), status }
   }
 
-  // A damaged number keeps its status.
-  if text[0] is '0'..='9' | '+' | '-' | '.' | '<' | '>' | '#' | '*'
-      and cut_trailing_status(text) is some((_, code))
-      and status_of(code).is_limit {
-    status.push(code)
-  }
-
+  for code in limit_marks(text) { status.push_unique(code) }
   Cell { value: :text(text), status }
+}
+
+// Finds the marks for a limit in a number that's damaged, or written in a way that we don't know.
+// A name such as "C1" and a time such as "2027-01-07T10:32" have none.
+fn limit_marks(text: Str) -> List<Text> {
+  is_like_number = text.bytes.any(byte => byte.is_digit())
+    and not text.has(':')
+    and (not text[0].is_letter() or text.find_in(ascii_set(". eEA")) is not none)
+  if not is_like_number { return [] }
+
+  // A V here is more likely to be the unit.
+  words = text.split_in(ascii_set("0123456789.+-,;#*()[]<> ")).filter(word => word is not "V" | "v")
+  var marks = words.filter(word => status_of(word).is_limit).map(word => copy word)
+  if text.starts_with(">") { marks.push(">") }
+  if cut_trailing_status(text) is some((_, code)) and code is "C" | "T" { marks.push_unique(code) }
+  marks
 }
 
 // Instruments write 9.9E37, 9.91E37 or 199.999E99 for a value that's beyond their range.

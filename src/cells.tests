@@ -74,6 +74,22 @@ test "a damaged number keeps its status" {
   expect shown("1.#E-2 C") == "text 1.#E-2 C/C"
 }
 
+test "a limit is kept even if it's written in a way that we can't read" {
+  text = each(
+    "C2e-3",
+    "C10mA",
+    "CMPL 2e-3",
+    "(C)1e-2",
+    "c 1e-2",
+    "1e-2 C overflow",
+    ">1e-2",
+    "1e-2 CT",
+    "1.#mAC",
+  )
+  expect parse(text, Unit { base: "A" }).is_at_limit()
+  expect not parse(each("C1", "T2", "2027-01-07T10:32", "1.#V"), Unit { base: "" }).is_at_limit()
+}
+
 test "names and dates aren't numbers" {
   expect not is_number(each("V1", "I2", "VDS 5", "SMU1", "2027-01-07", "10:32", "", "C", "10³"))
 }

@@ -150,6 +150,8 @@ fn is_at_limit(title: Str, text: Str) -> Bool {
 
 test "a column of statuses can report the limit" {
   expect is_at_limit(each("Status", "상태", "column 3"), "C")
+  expect is_at_limit("Status", each("In compliance", "Over range", "CT", "범위 초과"))
+  expect not is_at_limit("Status", "No compliance")
   expect is_at_limit("Status", each("8", "2.151600E+04", "1"))
   expect not is_at_limit("Status", each("0", "2.150800E+04", "N", ""))
   expect is_at_limit("Compliance", each("1", "TRUE", "Y", "T"))

@@ -170,7 +170,10 @@ fn form_of(written: [Text], separator: Separator) -> Form {
 fn is_value(text: Str) -> Bool {
   if cells.is_number(text) { return true }
   word = text.trim_start_chars(ascii_set("+-")).lower_ascii()
-  word is "nan" | "inf" or (word.size > 1 and cells.status_of(word) is :over_range)
+  word is "nan" | "inf"
+    or (word.size > 1
+      and cells.status_code(word) is not none
+      and cells.status_of(word) is :over_range)
 }
 
 fn is_torn(text: Str) -> Bool {
