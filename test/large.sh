@@ -1,0 +1,18 @@
+#!/bin/sh
+# Splits an export of 200,000 readings whose last sweep was cut short, and checks every row.
+set -eu
+
+awk 'BEGIN {
+  print "Vd (mV),Vg (V),Id (uA)"
+  for (gate = 0; gate <= 100; gate++)
+    for (at = 0; at < (gate < 100 ? 2000 : 300); at++)
+      printf "%d,%d,%.4f%s\n", (at < 1000 ? at : 1999 - at), gate, rand(), (at % 50 == 7 ? " C" : "")
+}' > in
+
+"$PROGRAM" in out > summary
+grep -qF 'Vd swept, Vg stepped, 201 curves, 4006 at the limit; cut short: sweep 101' summary
+
+# The files are in order, so their rows have to be the export's lines, with the same marks.
+awk 'NR > 1 { print NR, (/C/ ? "yes" : "no") }' in > expected
+awk -F, 'FNR > 1 { print $1, $5 }' out/run*.csv > found
+cmp expected found
