@@ -8,6 +8,12 @@ SPEC.md names no instrument and gives no sample, so these are guesses. Please tr
 - **Is a reading a line or a cell?** We take it to be a line: all that was read at one point.
 - **Which pass has the turning point?** The one that arrives there. If the instrument read the point
   twice, each pass gets one.
+- **Do the instruments write a status as a number?** In a column named Status we read bit 0 as over
+  range and bit 3 as compliance, as Keithley and Keysight do. If 1 means "good", that's a false alarm.
+- **Should a limit be inferred?** We only keep the marks on a reading's own line. A current that
+  equals the compliance setting but has no mark isn't flagged.
+- **Should a run that was aborted before its first reading be in the index?** It has no curve, so its
+  lines are only in settings.csv.
 
 ## Rules that must always hold
 1. Every reading is in exactly one curve: none is lost, repeated or reordered.
@@ -16,3 +22,41 @@ SPEC.md names no instrument and gives no sample, so these are guesses. Please tr
 4. A reading that was taken at the instrument's limit is always marked so.
 5. A run is never called complete when the file shows that it stopped early.
 6. My export and my earlier results are never overwritten, and I never get half a folder.
+
+## Other rules
+Reading the export:
+- The decimal mark is a point. Columns that repeat side by side aren't separated.
+- A line that starts with a word is a setting, unless it fits the table that it's in.
+- A damaged or torn line in a table is still a reading. A cell that can't be read, or is in the wrong
+  unit, is left blank and quoted in the warning, with any mark for the limit.
+- A last line that has no line ending and is shorter than the one above gets a warning.
+- A cell's own prefix replaces its heading's. A unit that we don't know isn't converted, and in a
+  compound unit such as mA/mm only the first prefix is. An overflow code is never converted.
+- A letter after a number is a unit if it's the column's unit, as V is for a voltage and C for a charge
+  or a temperature. Otherwise C, T and V are statuses.
+- A letter that's alone in a cell is a status, except in a column such as Die, Site or Device.
+- Between spaces, a status goes with the nearer number. Normal statuses (N, W, E) aren't reported.
+- A heading holds until the next one, or until a table of another width.
+
+Finding curves:
+- The swept column is the one that moves most regularly, and a voltage wins a close contest. Time is
+  swept only if nothing else is. With nothing swept, a block is one curve, called "unswept".
+- A stepped column holds still during each pass. Voltages and temperatures may be a little noisy.
+- A pass is outward if it moves away from where its sweep began, whether up or down. So
+  0 → 2 → -2 → 0 is four curves. A new step always begins with an outward pass.
+- A new run begins at new columns or settings, when the steps begin again, or at a heading between
+  sweeps. Headings don't count if each step has one, or if some fall inside a pass, as on pages.
+- A message in the middle of a sweep doesn't end it.
+- A voltage or a temperature that differs between blocks with the same columns labels their curves.
+
+Judging runs:
+- A planned stop, count or return only counts if it's in the run's own block, if it's clear which
+  column it's about, and if no other setting there disagrees.
+- If a run's sweeps were meant to differ in length, it's still called cut short, unless each returns.
+- A run that stopped exactly between two sweeps looks complete, unless its settings or another run
+  show more steps. The index's reason says what "complete" rests on.
+
+Writing:
+- A number keeps all of its digits and gains none, so 1.5 kΩ is written 1.5e3.
+- Text that a spreadsheet would run as a formula gets a ' in front. A repeated title gets its
+  column's number.
