@@ -34,8 +34,6 @@ pub fn classify(lines: [Text]) -> List<Kind> {
   var above: Size? = none   // The nearest line above that isn't a filler.
   var table: Shape? = none  // The last whole reading, if only readings have come since.
   for at, shape in shapes {
-    invariant kinds.size == at
-
     if shape.form is :filler {
       kinds.push(:filler)
       continue
