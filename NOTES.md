@@ -1,19 +1,7 @@
 # Notes
 
 ## Open questions
-SPEC.md names no instrument and gives no sample, so these are guesses. Please try real exports.
-
-- **Which letters mean "at the limit"?** We follow HP, Keysight and Keithley: C (compliance),
-  T (another channel at compliance), and V or O (over range). Any other letter is kept and reported.
-- **Is a reading a line or a cell?** We take it to be a line: all that was read at one point.
-- **Which pass has the turning point?** The one that arrives there. If the instrument read the point
-  twice, each pass gets one.
-- **Do the instruments write a status as a number?** In a column named Status we read bit 0 as over
-  range and bit 3 as compliance, as Keithley and Keysight do. If 1 means "good", that's a false alarm.
-- **Should a limit be inferred?** We only keep the marks on a reading's own line. A current that
-  equals the compliance setting but has no mark isn't flagged.
-- **Should a run that was aborted before its first reading be in the index?** It has no curve, so its
-  lines are only in settings.csv.
+None.
 
 ## Rules that must always hold
 1. Every reading is in exactly one curve: none is lost, repeated or reordered.
@@ -25,6 +13,12 @@ SPEC.md names no instrument and gives no sample, so these are guesses. Please tr
 
 ## Other rules
 Reading the export:
+- A reading is a line: all that was read at one point.
+- The letters for the limit are C (compliance), T (another channel at compliance), and V or O (over
+  range). Any other letter is kept and reported.
+- In a column named Status, a number's bit 0 means over range, and its bit 3 means compliance.
+- A limit is never inferred: only the marks on a reading's own line count. A current that equals the
+  compliance setting but has no mark isn't flagged.
 - The decimal mark is a point. Columns that repeat side by side aren't separated.
 - A line that starts with a word is a setting, unless it fits the table that it's in.
 - A damaged or torn line in a table is still a reading. A cell that can't be read, or is in the wrong
@@ -44,6 +38,7 @@ Finding curves:
 - A stepped column holds still during each pass. Voltages and temperatures may be a little noisy.
 - A pass is outward if it moves away from where its sweep began, whether up or down. So
   0 → 2 → -2 → 0 is four curves. A new step always begins with an outward pass.
+- A turning point is in the pass that arrives there. If it was read twice, each pass gets one.
 - A new run begins at new columns or settings, when the steps begin again, or at a heading between
   sweeps. Headings don't count if each step has one, or if some fall inside a pass, as on pages.
 - A message in the middle of a sweep doesn't end it.
@@ -57,6 +52,7 @@ Judging runs:
   show more steps. The index's reason says what "complete" rests on.
 
 Writing:
+- A run that was aborted before its first reading isn't in the index. Its lines are in settings.csv.
 - A number keeps all of its digits and gains none, so 1.5 kΩ is written 1.5e3.
 - Text that a spreadsheet would run as a formula gets a ' in front. A repeated title gets its
   column's number.

@@ -44,7 +44,7 @@ All files are CSV in UTF-8, and open in Excel.
 - A status beside a number (`10mA C`, `C 1.0E-2`, `CAI+1.0E-2`) or in its own column, and overflow
   codes such as `9.9E37`.
 
-NOTES.md has the finer rules, and the open questions.
+NOTES.md has the finer rules.
 
 ## What's proved, and what's tested
 Proved:
