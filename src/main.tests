@@ -67,6 +67,49 @@ test "a step that's only in the settings labels its curve" with scenarios {
   })
 }
 
+// The ranges of lines in the index, each after its curve's steps.
+fn indexed_curves() -> List<Text> {
+  lines_of("index.csv")[1..].map(line => {
+    row = line.split(',').list()
+    "{row[3]} {row[10]}-{row[11]}"
+  })
+}
+
+const short_returns = "Vd,Vg,Id\n0,1,0.01\n1,1,0.52\n2,1,0.71\n3,1,0.75\n2,1,0.72\n1,1,0.54\n"
+  + "0,2,0.02\n1,2,0.93\n2,2,1.41\n3,2,1.52\n2,2,1.43\n"
+
+test "returns may end one point before the start" with scenarios {
+  with_export(short_returns + "1,2,0.95\n", () => {
+    expect run_command("in out") == CommandResult {
+      stdout: "run 1 (lines 2-13): Vd swept, Vg stepped, 4 curves; "
+        + "complete: its sweeps match each other\n",
+    }
+
+    expect indexed_curves() == ["Vg=1 2-5", "Vg=1 6-7", "Vg=2 8-11", "Vg=2 12-13"]
+  })
+}
+
+test "a return that ends earlier than the others is cut short" with scenarios {
+  with_export(short_returns, () => {
+    expect run_command("in out") == CommandResult {
+      stdout: "run 1 (lines 2-12): Vd swept, Vg stepped, 4 curves; "
+        + "cut short: sweep 2 stops before sweep 1 does\n",
+    }
+  })
+}
+
+test "loops through both signs may end one point before the start" with scenarios {
+  export = "Vd,Vg,Id\n0,1,0.01\n1,1,0.52\n2,1,0.71\n1,1,0.55\n0,1,0.03\n-1,1,-0.48\n-2,1,-0.69\n"
+    + "-1,1,-0.51\n0,2,0.02\n1,2,0.93\n2,2,1.41\n1,2,0.97\n0,2,0.05\n-1,2,-0.88\n-2,2,-1.37\n"
+    + "-1,2,-0.94\n"
+  with_export(export, () => {
+    expect run_command("in out") == CommandResult {
+      stdout: "run 1 (lines 2-17): Vd swept, Vg stepped, 8 curves; "
+        + "complete: its sweeps match each other\n",
+    }
+  })
+}
+
 test "a name from the export can't lead out of the folder" with scenarios {
   with_export(
     "Die,Vd,Id\n../가:,0,1\n../가:,1,3\n{"b".repeat(300)},0,2\n{"b".repeat(300)},1,7".replace(
