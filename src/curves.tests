@@ -72,3 +72,53 @@ test "the user can choose the swept column" {
 }
 
 expect curves_of("Vd,Id 1,1.3 1,2.9 1,1.2 1,1.7 1,0.1 1,4.4 1,3.8") == "0.1:7"
+
+// Each digit is a reading, with 4 as the start.
+table Route   | digits: Str {
+  one_way     | "4567"
+  closed      | "4567654"
+  short       | "456765"
+  short_twice | "445566776655"
+  both_signs  | "456543234"
+  short_loop  | "45654323"
+}
+
+table Stepped | title: Str {
+  exact       | "Vg"
+  fine        | "Vg"
+  noisy       | "Vg"
+  current     | "Ib"
+  name        | "Die"
+}
+
+fn Stepped.text(self, step: Int, line: Int) -> Text {
+  match self {
+    :exact => "{step}"
+    :fine => "100.00{step}"
+    :noisy => "{step}.00{line % 2}"
+    :current => "{step}e-6"
+    :name => "D{step}"
+  }
+}
+
+type ReadingCount = Int where 2 <= it <= 12
+
+test "readings at different steps never share a curve, wherever each sweep stops" (
+  route: Route,
+  stepped: Stepped,
+  counts: [ReadingCount; 4],
+) {
+  var lines: List<Text> = ["Vd,{stepped.title},Id"], step_of_line = Map<Int, Int>()
+  for step, count in counts {
+    for digit in route.digits.bytes.first_items(count) {
+      lines.push("{Char(digit)},{stepped.text(step + 1, lines.size)},{lines.size}e-9")
+      step_of_line[lines.size] = step
+    }
+  }
+
+  [block] = split_all(blocks.find(lines).blocks, "Vd") else panic("it's one table")
+  expect block.roles.by_column[1] is :stepped
+  for curve in block.curves {
+    expect Set.of(curve.readings.map(reading => step_of_line.get(reading.line))).size == 1
+  }
+}

@@ -6,7 +6,7 @@ import ./layout
 
 type Points = Int where 3 <= it <= 12
 type StepCount = Int where 1 <= it <= 4
-type Route = one_way | there_and_back | turning_point_twice
+type Route = one_way | there_and_back | turning_point_twice | short_return | short_loop
 type Style = commas | tabs_with_units | spaces | tagged | three_letter_status
 type Headings = once | for_each_step | every_seven_lines
 
@@ -35,29 +35,38 @@ data Point {
 
 const compliance = 9000
 
+// The positions in each pass of a sweep. A short route ends one point before its start.
+fn Setup.passes(self) -> List<List<Int>> {
+  outward = List.filled_by(@points, at => at)
+  back = outward[..@points - 1].reversed()
+  short = outward[1..@points - 1].reversed()
+  match @route {
+    :one_way => [outward]
+    :there_and_back => [outward, back]
+    :turning_point_twice => [outward, outward.reversed()]
+    :short_return => [outward, short]
+    :short_loop => [outward, back, outward[1..].map(at => -at), short.map(at => -at)]
+  }
+}
+
 fn Setup.planned_points(self) -> List<Point> {
   var points = List<Point>(), curve = 0
-  outward = List.filled_by(@points, at => at)
-  back: List<Int> = match @route {
-    :one_way => []
-    :there_and_back => outward[..@points - 1].reversed()
-    :turning_point_twice => outward.reversed()
-  }
-
   for step in 0..@step_count {
-    for at, position in outward + back {
-      if at == 0 or at == @points { curve += 1 }
-      noise = if @is_read_back { points.size * points.size % 3 - points.size % 2 } else { 0 }
-      current = 300 * position * (step + 1) + (points.size + 3).pow(3) * 37 % 211
-      points.push(Point {
-        curve,
-        pass: if at < @points { "outward" } else { "return" },
-        step,
-        drain: (if @is_falling { 1000 - 500 * position } else { 500 * position }) + noise,
-        gate: 1000 * step - 1000 - noise,
-        current: min(current, compliance),
-        is_limited: current >= compliance,
-      })
+    for pass, positions in @passes() {
+      curve += 1
+      for position in positions {
+        noise = if @is_read_back { points.size * points.size % 3 - points.size % 2 } else { 0 }
+        current = 300 * position * (step + 1) + (points.size + 3).pow(3) * 37 % 211
+        points.push(Point {
+          curve,
+          pass: if pass % 2 == 0 { "outward" } else { "return" },
+          step,
+          drain: (if @is_falling { 1000 - 500 * position } else { 500 * position }) + noise,
+          gate: 1000 * step - 1000 - noise,
+          current: min(current, compliance),
+          is_limited: current >= compliance,
+        })
+      }
     }
   }
 
@@ -181,7 +190,9 @@ test "the files have the model's curves, lines, values and limits" (setup: Setup
     is_whole = points.size == planned.size
     is_evident = has_plan or (points.size > per_sweep and points.size % per_sweep != 0)
     status = cell(entry, "run_status")
-    if is_whole {
+    if is_whole and setup.step_count == 1 and setup.route is :short_return | :short_loop {
+      expect status == "cut short"
+    } else if is_whole {
       expect status == "complete"
         or (status == "unknown" and not has_plan and points.size == setup.points)
     }
