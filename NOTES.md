@@ -10,6 +10,7 @@ None.
 4. A reading that was taken at the instrument's limit is always marked so.
 5. A run is never called complete when the file shows that it stopped early.
 6. My export and my earlier results are never overwritten, and I never get half a folder.
+7. Readings that were taken at different steps never share a curve.
 
 ## Other rules
 Reading the export:
@@ -36,6 +37,8 @@ Finding curves:
 - The swept column is the one that moves most regularly, and a voltage wins a close contest. Time is
   swept only if nothing else is. With nothing swept, a block is one curve, called "unswept".
 - A stepped column holds still during each pass. Voltages and temperatures may be a little noisy.
+- A return may end before its start, and the reading after it then begins the next step. If a current
+  changes there, it has to keep its new value for a second reading to count as stepped.
 - A pass is outward if it moves away from where its sweep began, whether up or down. So
   0 → 2 → -2 → 0 is four curves. A new step always begins with an outward pass.
 - A turning point is in the pass that arrives there. If it was read twice, each pass gets one.
@@ -48,6 +51,7 @@ Judging runs:
 - A planned stop, count or return only counts if it's in the run's own block, if it's clear which
   column it's about, and if no other setting there disagrees.
 - If a run's sweeps were meant to differ in length, it's still called cut short, unless each returns.
+- Returns that all end at the same place before their start are complete. A lone one is cut short.
 - A run that stopped exactly between two sweeps looks complete, unless its settings or another run
   show more steps. The index's reason says what "complete" rests on.
 

@@ -122,3 +122,14 @@ test "readings at different steps never share a curve, wherever each sweep stops
     expect Set.of(curve.readings.map(reading => step_of_line.get(reading.line))).size == 1
   }
 }
+
+test "a step that stopped at its first reading isn't the end of a short return" {
+  expect curves_of("{heading} {sweep_at(1)} 1,1,3.1 0,2,1.4") == "0.1:3 0.1<1 0.2:1"
+  expect curves_of("{heading} {sweep_at(1)} 1,1,3.1 0,2,1.4 {sweep_at(3)}")
+    == "0.1:3 0.1<1 0.2:1 0.3:3"
+}
+
+test "a return keeps its last reading if the stepped voltage only flickers there" {
+  expect curves_of("{heading} {sweep_at(0)} 1,0,3.1 0,0.001,1.4 {sweep_at(1)} 1,1,3.1 0,1,1.4")
+    == "0.1:3 0.1<2 0.2:3 0.2<2"
+}

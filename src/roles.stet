@@ -1,5 +1,6 @@
 // Works out which of a block's columns were swept, stepped or measured.
 import ./blocks { Block }
+import ./columns { Column }
 import ./passes
 import ./patterns { Pattern }
 
@@ -30,7 +31,7 @@ pub fn infer(block: Block, chosen: Size?) -> Roles {
     Axis { column: series.column, values: series.values, tolerance: series.pattern.tolerance }
   })
 
-  may_step = step_places(block, axis)
+  places = step_places(block, axis)
 
   var by_column = List<Role>(), steps = List<Steps>()
   for column in 0..block.columns.size {
@@ -41,9 +42,9 @@ pub fn infer(block: Block, chosen: Size?) -> Roles {
     }
 
     levels = if series is some(own) {
-      held_levels(block, own, may_step)
+      held_levels(block, own, places)
     } else {
-      label_levels(block, column, may_step)
+      label_levels(block, column, places)
     }
 
     if levels is some(held) and held.any(level => level != held[0]) {
@@ -174,15 +175,28 @@ fn text_role(block: Block, column: Size) -> Role {
   if present.any(cell => not cell.status.is_empty()) { :status } else { :empty }
 }
 
-// For each reading, whether a stepped column could change there: it's not in the middle of a pass.
-fn step_places(block: Block, axis: Axis?) -> List<Bool> {
-  swept = axis else return List.filled(block.readings.size, false)
-  starts = passes.find_starts(swept.values, swept.tolerance)
-  List.filled_by(starts.size, at => {
-    at == 0
-      or starts[at] is not none
-      or (swept.values[at] - swept.values[at - 1]).abs() <= swept.tolerance
-  })
+// Whether a stepped column could change at a reading. The last point of a return may really be the
+// first of the next step: the swept values alone can't tell 0 1 2 1 0 | 1 from 0 1 2 1 | 0 1.
+type StepPlace = mid_pass | end_of_return | between_passes
+
+fn step_places(block: Block, axis: Axis?) -> List<StepPlace> {
+  var places = List.filled(block.readings.size, StepPlace.mid_pass)
+  swept = axis else return places
+  var is_returning = false, end_of_return: Size? = none
+  for at, start in passes.find_starts(swept.values, swept.tolerance) {
+    if start is some(next) {
+      if end_of_return.take() is some(end) { places[end] = :end_of_return }
+      is_returning = next.pass is :back
+      places[at] = :between_passes
+    } else if (swept.values[at] - swept.values[at - 1]).abs() <= swept.tolerance {
+      places[at] = :between_passes
+    } else if is_returning {
+      end_of_return = at
+    }
+  }
+
+  if end_of_return is some(end) { places[end] = :end_of_return }
+  places
 }
 
 fn is_limited(block: Block, series: Series) -> Bool {
@@ -190,27 +204,49 @@ fn is_limited(block: Block, series: Series) -> Bool {
 }
 
 // Numbers the values that a column was held at, or returns none if it moved during a pass.
-fn held_levels(block: Block, series: Series, may_step: [Bool]) -> List<Int>? {
+fn held_levels(block: Block, series: Series, places: [StepPlace]) -> List<Int>? {
   column = block.columns[series.column]
   values = series.values
   if column.purpose() is :time or values.size == 1 and not column.is_voltage() { return none }
-  is_source = column.is_source()
 
   // A current at compliance only looks held.
-  if is_limited(block, series) and not is_source { return none }
+  if is_limited(block, series) and not column.is_source() { return none }
 
-  var noise = 0.0
+  var noise = 0.0, noise_at_ends = 0.0, steps_at_end = false
   for at in 1..values.size {
-    if not may_step[at] { noise = max(noise, (values[at] - values[at - 1]).abs()) }
+    move = (values[at] - values[at - 1]).abs()
+    match places[at] {
+      :mid_pass => noise = max(noise, move)
+      :end_of_return => {
+        noise_at_ends = max(noise_at_ends, move)
+        if values.get(at + 1) is some(next) and move > gap_in_noises * (next - values[at]).abs() {
+          steps_at_end = true
+        }
+      }
+      :between_passes => {}
+    }
   }
 
+  // A move at the end of a return is a step if the column stays there. If it doesn't, it's noise,
+  // unless that's too much noise for a held column: then a step got only one reading.
+  if steps_at_end { return levels_within(column, series, noise) }
+  levels_within(column, series, max(noise, noise_at_ends))
+    else if column.is_response() { none } else { levels_within(column, series, noise) }
+}
+
+// Two steps are more than this many times the noise apart.
+const gap_in_noises = 5.0
+
+// The levels of a column that moves by up to `noise` while it's held, or none if that's too much.
+fn levels_within(column: Column, series: Series, noise: F64) -> List<Int>? {
+  values = series.values
   if noise == 0.0 { return cluster(values, 0.0) }
-  if not is_source { return none }
+  if not column.is_source() { return none }
 
   // A source that's read back wanders, but far less than its steps or its size.
   spread = series.pattern.spread
   if spread <= 0.002 * values[0].abs() { return List.filled(values.size, 0) }
-  levels = cluster(values, 5.0 * noise)
+  levels = cluster(values, gap_in_noises * noise)
   if spread >= 50.0 * noise and levels.any(level => level != 0) { levels } else { none }
 }
 
@@ -227,7 +263,7 @@ fn cluster(values: [F64], tolerance: F64) -> List<Int> {
 }
 
 // The same for a column of names, such as a device's.
-fn label_levels(block: Block, column: Size, may_step: [Bool]) -> List<Int>? {
+fn label_levels(block: Block, column: Size, places: [StepPlace]) -> List<Int>? {
   if text_role(block, column) is not :label { return none }
   var numbered = Map<Text, Int>(), levels = List<Int>()
   for at, reading in block.readings {
@@ -238,7 +274,7 @@ fn label_levels(block: Block, column: Size, may_step: [Bool]) -> List<Int>? {
     }
 
     level = numbered.get_or_insert(name, numbered.size)
-    if previous is not none and previous != level and not may_step[at] { return none }
+    if previous is not none and previous != level and places[at] is :mid_pass { return none }
     levels.push(level)
   }
 

@@ -74,3 +74,8 @@ test "a noisy sweep may stay at each point, or stall at compliance" {
   stalls = "0.001,1.3 1.002,2.9 1.998,7.7 2.001,9C 1.997,9C 2.002,9C 2.000,9C 2.003,9C 1.999,9C"
   expect roles_of("Vd,Id {each(stays, stalls)}") == "swept measured"
 }
+
+test "a flicker at the end of a return isn't a step" {
+  expect roles_of("Vd,Vg,Ig 0,1.000,0 1,1.000,0 2,1.000,0 1,1.000,0 0,1.001,1e-12")
+    == "swept fixed measured"
+}
