@@ -110,6 +110,31 @@ test "loops through both signs may end one point before the start" with scenario
   })
 }
 
+const two_sweeps = "Vd,Vg,Id\n0,1,0\n1,1,1e-3\n2,1,1.5e-3\n0,2,0\n1,2,2e-3\n2,2,3e-3\n"
+
+test "an abort message counts after other lines, and a denial doesn't" with scenarios {
+  export = "Sample: A\n{two_sweeps}End time: 10:32\nMeasurement aborted by user\n\n"
+    + "Sample: B\n{two_sweeps}End time: 10:40\nAborted: No\n"
+  with_export(export, () => {
+    expect run_command("in out") == CommandResult {
+      stdout: "run 1 (lines 3-8): Vd swept, Vg stepped, 2 curves; "
+        + "cut short: line 10 says that it was stopped\n"
+        + "run 2 (lines 14-19): Vd swept, Vg stepped, 2 curves; "
+        + "complete: its sweeps match each other\n",
+    }
+  })
+}
+
+test "a 0 or a \"not\" that's about something else denies no abort" with scenarios {
+  message = each("Aborted at Vg = 3 V, Vd = 0 V", "Aborted: sweep not finished")
+  with_export("{two_sweeps}{message}\n", () => {
+    expect run_command("in out") == CommandResult {
+      stdout: "run 1 (lines 2-7): Vd swept, Vg stepped, 2 curves; "
+        + "cut short: line 8 says that it was stopped\n",
+    }
+  })
+}
+
 test "a name from the export can't lead out of the folder" with scenarios {
   with_export(
     "Die,Vd,Id\n../가:,0,1\n../가:,1,3\n{"b".repeat(300)},0,2\n{"b".repeat(300)},1,7".replace(

@@ -81,6 +81,11 @@ test "the instrument may say that it was stopped" {
   expect verdicts_of("{heading} {sweep("01210")} Aborted:~no")[0].starts_with("complete")
 }
 
+test "a run that's aborted just before it's back at its start doesn't join the next" {
+  expect verdicts_of("{heading} {sweep("0121")} Aborted {heading} {sweep("01210")}")
+    == ["cut short: line 6 says that it was stopped", "complete: it returns to its start"]
+}
+
 test "a torn or lone reading raises a doubt" {
   expect verdicts_of("Stop=3 {heading} {sweep("012")} {each("3,1", "3,1,1.2E-")}")
     == ["possibly cut short: its last reading is incomplete"]
