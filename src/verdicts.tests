@@ -2,7 +2,11 @@ import ./curves
 
 // The lines are separated by spaces.
 fn verdicts_of(lines: Str) -> List<Text> {
-  export = blocks.find(lines.words().map(line => line.replace("~", " ")))
+  judge_lines(lines.words().map(line => line.replace("~", " ")))
+}
+
+fn judge_lines(lines: [Text]) -> List<Text> {
+  export = blocks.find(lines)
   split = curves.split_all(export.blocks, none)
   judge_all(runs.of_blocks(split), export.notes())
     .map(verdict => "{verdict.outcome.words}: {verdict.reason}")
@@ -90,4 +94,49 @@ test "a torn or lone reading raises a doubt" {
   expect verdicts_of("Stop=3 {heading} {sweep("012")} {each("3,1", "3,1,1.2E-")}")
     == ["possibly cut short: its last reading is incomplete"]
   expect verdicts_of("{heading} {sweep("0")}") == ["possibly cut short: it has only one reading"]
+}
+
+table Message      | text: Str                         | is_abort: Bool {
+  by_user          | "Measurement aborted by user"     | true
+  at_zero          | "Aborted at Vg = 3 V, Vd = 0 V"   | true
+  not_finished     | "Aborted: sweep not finished"     | true
+  no_contact       | "INTERRUPTED: no contact"         | true
+  output_off       | "Stopped by user, output off"     | true
+  after_no         | "Completed: No, Aborted: Yes"     | true
+  like_a_heading   | "Aborted at high voltage current" | true
+  no_answer        | "측정 중단: 응답 없음"            | true
+  denied           | "Aborted: No"                     | false
+  zero             | "Aborted = 0"                     | false
+  not_aborted      | "Not aborted"                     | false
+  denied_in_korean | "중단 없음"                       | false
+  stop_condition   | "중단 조건: 10 mA"                | false
+  end_time         | "End time: 10:32"                 | false
+  sentence         | "It is in the log"                | false
+  operator         | "Operator,Kim"                    | false
+  blank            | ""                                | false
+}
+
+// What follows the lines after a run. A message after a heading isn't that run's.
+table Sequel    | lines: Str {
+  end_of_file   | ""
+  another_run   | "Vd,Vg,Id 0,1,5 1,1,7 0,1,6"
+  no_heading    | "Try=2 0,1,5 1,1,7 0,1,6"
+  late_message  | "Vd,Vg,Id Aborted 0,1,5 1,1,7 0,1,6"
+  empty_run     | "Vd,Vg,Id Aborted Vd,Vg,Id 0,1,5 1,1,7 0,1,6"
+  other_columns | "No,Vb,Ib Aborted"
+}
+
+test "a run is cut short by the first abort message before the next heading or reading" (
+  messages: List<Message>,
+  sequel: Sequel,
+) {
+  lines = "{heading} {sweep("01210")}".words().map(line => copy line)
+    + messages.map(message => copy message.text)
+    + sequel.lines.words().map(line => copy line)
+  expect judge_lines(lines)[0]
+    == if messages.find_where(message => message.is_abort) is some(at) {
+      "cut short: line {7 + at} says that it was stopped"
+    } else {
+      "complete: it returns to its start"
+    }
 }
