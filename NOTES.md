@@ -8,7 +8,8 @@ None.
 2. Every reading carries the number of the line that it came from.
 3. Converting a unit prefix moves the decimal point, and never changes a digit.
 4. A reading that was taken at the instrument's limit is always marked so.
-5. A run is never called complete when the file shows that it stopped early.
+5. A run is never called complete when the file shows that it stopped early, as an abort message
+   after it does.
 6. My export and my earlier results are never overwritten, and I never get half a folder.
 7. Readings that were taken at different steps never share a curve.
 
@@ -44,7 +45,7 @@ Finding curves:
 - A turning point is in the pass that arrives there. If it was read twice, each pass gets one.
 - A new run begins at new columns or settings, when the steps begin again, or at a heading between
   sweeps. Headings don't count if each step has one, or if some fall inside a pass, as on pages.
-- A message in the middle of a sweep doesn't end it.
+- A message in the middle of a sweep doesn't end it, unless it's an abort message above a heading.
 - A voltage or a temperature that differs between blocks with the same columns labels their curves.
 
 Judging runs:
@@ -52,6 +53,8 @@ Judging runs:
   column it's about, and if no other setting there disagrees.
 - If a run's sweeps were meant to differ in length, it's still called cut short, unless each returns.
 - Returns that all end at the same place before their start are complete. A lone one is cut short.
+- A denial has to be the whole answer, so `Aborted: no contact` and `Aborted: 0 V` are abort messages.
+- An abort message under a heading that has no readings isn't charged to the run before.
 - A run that stopped exactly between two sweeps looks complete, unless its settings or another run
   show more steps. The index's reason says what "complete" rests on.
 

@@ -5,6 +5,7 @@ import ./columns { Column }
 import ./fields { Fields }
 import ./headings
 import ./layout
+import ./messages
 import ./units { Unit }
 
 // `line` counts from 1. A torn line has fewer cells than its block has columns. A short last line
@@ -113,17 +114,17 @@ fn Draft.goes_on_with(self, next: Stretch, notes: [Note], lines: [Text]) -> Bool
   last = @stretches.last() else panic("a draft starts with a stretch")
   if columns.titles(next.columns) != columns.titles(last.columns) { return false }
 
+  // A return that was aborted just short of its start would seem to go on into the next run.
+  heading_at = notes.find_where(note => note.is_heading) else 0
+  if notes[..heading_at].any(note => messages.is_abort(note.text)) { return false }
+
   // A message or a page's header in the middle of a sweep doesn't end it, but a new setting does.
   others = notes.filter(note => not note.is_heading)
   others.is_empty()
     or (is_mid_sweep(last, next, lines)
-      and others.all(note => is_remark(note.text) or @notes.any(seen => seen.text == note.text)))
-}
-
-fn is_remark(text: Str) -> Bool {
-  lower = text.lower_ascii()
-  ["warning", "error", "경고"].any(word => lower.contains(word))
-    or (text.find_in(ascii_set("=:,;\t")) is none and not text.bytes.any(byte => byte.is_digit()))
+      and others.all(
+        note => messages.is_remark(note.text) or @notes.any(seen => seen.text == note.text)
+      ))
 }
 
 // Whether some quantity takes the same step from one stretch into the next as it did just before.

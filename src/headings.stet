@@ -63,6 +63,17 @@ pub fn ends_evidently(lines: [Text]) -> Bool {
   read_titles(last, 0) is some(titles) and is_electrical(titles.map(title => columns.parse(title)))
 }
 
+// Whether a line can only be a heading. "Sweep voltage,Vd" and "It is in the log" might not be.
+pub fn has_only_titles(line: Str) -> Bool {
+  found = (read_titles(line, 0) else return false).map(title => columns.parse(title))
+  is_tagged(line)
+    or (is_electrical(found) and found.all(column => {
+      not column.unit.base.is_empty()
+        or (not column.name.has(' ')
+          and (column.is_source() or column.is_response() or column.purpose() is not :quantity))
+    }))
+}
+
 fn is_tagged(line: Str) -> Bool { line.starts_with("DataName") }
 
 // One such word isn't enough, since "Sweep, Vd" is a setting.

@@ -1,9 +1,10 @@
 // Decides whether each run was cut short, and says why.
 import ./blocks { Note, Reading }
 import ./columns
+import ./headings
+import ./messages
 import ./plans { Plan }
 import ./runs { Run }
-import ./settings
 import ./sweeps { Sweep }
 
 pub table Outcome    | words: Str {
@@ -15,14 +16,14 @@ pub table Outcome    | words: Str {
 
 pub data Verdict { outcome: Outcome, reason: Text }
 
-// All that's known about one run. `next` is the run after it, and `closing` is the line that
-// directly follows its readings.
+// All that's known about one run. `next` is the run after it, and `abort_line` has the first
+// message which says that it was stopped.
 data Case {
   run: read Run,
   sweeps: List<Sweep>,
   plan: read Plan,
   next: (read Run)?,
-  closing: (read Note)?,
+  abort_line: Int?,
 }
 
 // The furthest that any run with the same columns, origin and step got. `equals` counts the runs
@@ -39,21 +40,38 @@ data Record {
 // Returns a verdict for each run. `notes` are all of the export's, in order.
 pub fn judge_all(all: [Run], notes: [Note]) -> List<Verdict> {
   records = find_records(all)
+  known_headings = Set.of(notes.filter(note => note.is_heading).map(note => copy note.text))
   var verdicts = List<Verdict>(), plan: Plan? = none
   for at, run in all {
     if run.is_first_of_block() { plan = plans.of_block(run.block) }
     some(planned) = plan else panic("a block starts with its first run")
     next: (read Run)? = all.get(at + 1)
-    end = run.last_reading().line
-    closing = notes[notes.partition_point(note => note.line < end)..].first_items(1)
-      .first_where(note => note.line < (next?.first_reading().line else Int.max_value()))
-    case = Case { run, sweeps: sweeps.of_run(run), plan: planned, next, closing }
+    from = notes.partition_point(note => note.line < run.last_reading().line)
+    to = notes.partition_point(
+      note => note.line < (next?.first_reading().line else Int.max_value())
+    )
+    abort_line = find_abort(notes[from..to], known_headings)
+    case = Case { run, sweeps: sweeps.of_run(run), plan: planned, next, abort_line }
     verdicts.push(
       case.judge(if key_of(run, case.sweeps) is some(key) { records.get(key) } else { none })
     )
   }
 
   verdicts
+}
+
+// Looks through the notes between two runs, as far as the first heading.
+fn find_abort(between: [Note], known_headings: Set<Text>) -> Int? {
+  for note in between {
+    // A heading may have a column named Aborted, but a message may also have been taken for one.
+    if note.is_heading and headings.ends_evidently([note.text]) { break }
+    if messages.is_abort(note.text) { return note.line }
+
+    // A heading with no readings under it isn't marked as one.
+    if known_headings.has(note.text) or headings.has_only_titles(note.text) { break }
+  }
+
+  none
 }
 
 // Any sign that a run stopped early outweighs all signs that it didn't.
@@ -69,22 +87,12 @@ fn Case.judge(self, record: Record?) -> Verdict {
 }
 
 fn Case.sign_of_stopping(self) -> Text? {
-  if @closing is some(note) and is_abort_message(note.text) {
-    return "line {note.line} says that it was stopped"
-  }
+  if @abort_line is some(line) { return "line {line} says that it was stopped" }
 
   @short_of_plan()
     else @short_of_planned_steps()
     else @short_of_other_sweeps()
     else @short_of_other_steps()
-}
-
-fn is_abort_message(line: Str) -> Bool {
-  lower = line.lower_ascii()
-  is_denied = settings.words_of(lower)
-    .any(word => word is "no" | "not" | "false" | "off" | "0" | "없음" | "조건")
-  not is_denied
-    and ["aborted", "interrupted", "stopped by", "중단"].any(word => lower.contains(word))
 }
 
 fn Case.planned_stop(self) -> F64? { @plan.stops.get(try @run.block.roles.axis?.column) }

@@ -90,6 +90,13 @@ test "a run that's aborted just before it's back at its start doesn't join the n
     == ["cut short: line 6 says that it was stopped", "complete: it returns to its start"]
 }
 
+test "a message that's taken for a heading still counts, but a column's name doesn't" {
+  expect verdicts_of("Vd~Id 0~1 1~3 2~4 Try=2 Measurement~aborted 0~1 1~3 2~4")[0]
+    == "cut short: line 6 says that it was stopped"
+  expect verdicts_of("{heading} {sweep("01210")} Vd,Id,Aborted 0,1,0 1,3,0")[0]
+    == "complete: it returns to its start"
+}
+
 test "a torn or lone reading raises a doubt" {
   expect verdicts_of("Stop=3 {heading} {sweep("012")} {each("3,1", "3,1,1.2E-")}")
     == ["possibly cut short: its last reading is incomplete"]
