@@ -135,6 +135,31 @@ test "a 0 or a \"not\" that's about something else denies no abort" with scenari
   })
 }
 
+test "the last reading is kept if its first cell failed" with scenarios {
+  export = "Id,Vd,Vg\n1e-6,0,1\n1.1e-3,1,1\n1.7e-3,2,1\nN/A,3,1\n"
+    + "2e-6,0,2\n2.1e-3,1,2\n3.5e-3,2,2\nN/A,3,2\n"
+  with_export(export, () => {
+    expect run_command("in out") == CommandResult {
+      stdout: "run 1 (lines 2-9): Vd swept, Vg stepped, 2 curves; "
+        + "complete: its sweeps match each other\n",
+    }
+
+    expect lines_of("run01_curve02_Vg=2_outward.csv")[4]
+      == "9,,3,2,no,Id: unreadable (N/A),run 1 sweep 2 Vg=2 outward"
+  })
+}
+
+test "several readings in a row are kept if their first cells failed" with scenarios {
+  export = "Id,Vd,Vg\n1e-6,0,1\n1.1e-3,1,1\nERR,2,1\nERR,3,1\n"
+    + "2e-6,0,2\n2.1e-3,1,2\n3.5e-3,2,2\n4e-3,3,2\n"
+  with_export(export, () => {
+    expect run_command("in out") == CommandResult {
+      stdout: "run 1 (lines 2-9): Vd swept, Vg stepped, 2 curves; "
+        + "complete: its sweeps match each other\n",
+    }
+  })
+}
+
 test "a name from the export can't lead out of the folder" with scenarios {
   with_export(
     "Die,Vd,Id\n../가:,0,1\n../가:,1,3\n{"b".repeat(300)},0,2\n{"b".repeat(300)},1,7".replace(
