@@ -59,6 +59,56 @@ test "between spaces, a column of statuses doesn't move the others" {
   expect shown("Id Status Vd\n1 C 2\n3 4\n5 N 6") == ["Id,Status,Vd 2:1!,,2 3:3,,4 4:5,,6"]
 }
 
+table Written | text: Str {
+  number      | "1.5"
+  at_limit    | "2.5 C"
+  n_a         | "N/A"
+  err         | "ERR"
+  lower       | "err"
+}
+
+table Between | text: Str {
+  comma       | ","
+  tab         | "\t"
+  semicolon   | ";"
+  spaces      | "   "
+}
+
+type Width = Int where 2 <= it <= 5
+type Above = heading | heading_and_names | nothing
+
+// A table with no heading needs one whole line, to show that it's a table.
+test "a line of a table is a reading, whichever of its cells failed" (
+  rows: List<[Written; 5]>,
+  width: Width,
+  between: Between,
+  above: Above,
+  whole_at: u8,
+  after: Line,
+) {
+  var table = rows.map(row => row[..width].map(cell => copy cell.text))
+  if above is :nothing {
+    table.insert(Int(whole_at) % (rows.size + 1), List.filled(width, "7"))
+  } else {
+    table.insert(0, ["Id", "Vd", "Vg", "Ig", "Vb"][..width].map(title => copy title))
+  }
+
+  if above is :heading_and_names {
+    for at, edit row in table {
+      row.insert(0, if at == 0 { "Die" } else { "D1" })
+    }
+  }
+
+  lines = table.map(row => row.join(between.text))
+  readings = find(lines + [copy after.text]).blocks.flat_map(block => copy block.readings)
+  first = if above is :nothing { 0 } else { 1 }
+  expect readings.count(reading => reading.line <= lines.size) == lines.size - first
+  for at in first..lines.size {
+    reading = readings[at - first]
+    expect reading.cells.map(shown_cell) == table[at].map(text => text.replace(" C", "!"))
+  }
+}
+
 table Line      | text: Str        | is_reading: Bool {
   heading       | "Vd (V),Id (mA)" | false
   other_heading | "Vg Id Ig"       | false
