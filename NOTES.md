@@ -12,6 +12,7 @@ None.
    after it does.
 6. My export and my earlier results are never overwritten, and I never get half a folder.
 7. Readings that were taken at different steps never share a curve.
+8. The order of the columns never decides whether a reading with `N/A` or `ERR` is kept.
 
 ## Other rules
 Reading the export:
@@ -23,6 +24,8 @@ Reading the export:
   compliance setting but has no mark isn't flagged.
 - The decimal mark is a point. Columns that repeat side by side aren't separated.
 - A line that starts with a word is a setting, unless it fits the table that it's in.
+- `N/A` and `ERR` have to be the whole cell, apart from a status, so `Errors,0` is a setting. So is
+  `ERR,0` among other settings. A heading, a row of units or an abort message may start with them too.
 - A damaged or torn line in a table is still a reading. A cell that can't be read, or is in the wrong
   unit, is left blank and quoted in the warning, with any mark for the limit.
 - A last line that has no line ending and is shorter than the one above gets a warning.

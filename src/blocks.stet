@@ -81,7 +81,7 @@ fn read_stretch(
   to: Size,
 ) -> Stretch {
   // The median, so that a damaged line doesn't cost the others their heading.
-  widths = lines[from..to].map(line => value_count(line)).sorted()
+  widths = lines[from..to].map(line => layout.value_count(line)).sorted()
   width = widths[widths.size / 2]
   separator = layout.reading_fields(lines[from]).separator
   if headings.find(notes.map(note => note.text[..]), separator, width) is some(heading) {
@@ -103,12 +103,6 @@ fn read_stretch(
 }
 
 fn unnamed(at: Size) -> Column { Column { name: "column {at + 1}" } }
-
-// How many fields a reading has, apart from any statuses at its end.
-fn value_count(line: Str) -> Size {
-  texts = layout.reading_fields(line).texts
-  (texts.find_last_where(text => text.size > 1 or cells.status_code(text) is none) else -1) + 1
-}
 
 fn Draft.goes_on_with(self, next: Stretch, notes: [Note], lines: [Text]) -> Bool {
   last = @stretches.last() else panic("a draft starts with a stretch")

@@ -49,6 +49,10 @@ test "one line with too many fields leaves the heading in force" {
   expect shown("Vd Id(mA)\n0 1\n\n1 2 3") == ["Vd,Id (A),column 3 2:0,0.001 4:1,0.002,3"]
 }
 
+test "a failed cell keeps its mark for the limit" {
+  expect shown(each("Id,Vd\n1,0\nERR C,1", "Id Vd\n1 0\nERR C 1")) == ["Id,Vd 2:1,0 3:ERR C!,1"]
+}
+
 test "a column takes its unit from its cells, and a stray V is then a status" {
   expect shown("a,b\n1V,2mA\n2V,3V\n3V,4uA") == ["a (V),b (A) 2:1,0.002 3:2,3! 4:3,4e-6"]
   expect shown("Vd,Id\n0,2V\n1V,3V") == ["Vd (V),Id 2:0,2! 3:1,3!"]
@@ -98,6 +102,9 @@ test "a line of a table is a reading, whichever of its cells failed" (
       row.insert(0, if at == 0 { "Die" } else { "D1" })
     }
   }
+
+  // Like "Range,0,5", one named line between a heading and another table's numbers is a setting.
+  if above is :heading_and_names and rows.size == 1 and after.is_reading { return }
 
   lines = table.map(row => row.join(between.text))
   readings = find(lines + [copy after.text]).blocks.flat_map(block => copy block.readings)

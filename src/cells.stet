@@ -117,6 +117,20 @@ pub fn written_unit(text: Str) -> Unit? {
 
 pub fn is_number(text: Str) -> Bool { written_unit(text) is not none }
 
+// Whether it's N/A or ERR, which stand for a number that failed, alone or with a status after it.
+pub fn is_failed(text: Str) -> Bool {
+  word = text.first_bytes(3)
+  if not word.equals_no_case_ascii("N/A") and not word.equals_no_case_ascii("ERR") { return false }
+  rest = text[word.size..]
+
+  // "N/A V" is from a row of units.
+  rest.is_empty()
+    or (rest.starts_with(" ")
+      and status_code(rest) is some(code)
+      and code != "V"
+      and (code == "N" or status_of(code).is_limit))
+}
+
 // Reads a cell of a column whose heading has this unit. A cell's own prefix replaces the heading's.
 pub fn parse(text: Str, column: Unit) -> Cell {
   if text.is_empty() { return Cell { value: :blank } }
@@ -147,7 +161,7 @@ fn limit_marks(text: Str) -> List<Text> {
   is_like_number = text.bytes.any(byte => byte.is_digit())
     and not text.has(':')
     and (not text[0].is_letter() or text.find_in(ascii_set(". eEA")) is not none)
-  if not is_like_number { return [] }
+  if not is_like_number and not is_failed(text) { return [] }
 
   // A V here is more likely to be the unit.
   words = text.split_in(ascii_set("0123456789.+-,;#*()[]<> ")).filter(word => word is not "V" | "v")

@@ -25,6 +25,7 @@ fn with_bracketed_unit(title: Str) -> Column? {
 
 // Only the units that can't be a subscript count here, as those of V_GS and V_TH could.
 fn with_joined_unit(title: Str) -> Column? {
+  if cells.is_failed(title) { return none }  // N/A isn't in amperes.
   at = try title.bytes.find_last_where(byte => byte is '_' | '/' | ' ')
   name = title[..at].trim()
   unit = try units.parse(title[at + 1..])
@@ -133,7 +134,7 @@ test "a title's unit is found in each of its usual places" {
 }
 
 test "a subscript or an unknown unit stays in the name" {
-  title = each("V_GS", "V_TH", "V(GS)", "V_ms", "DrainI(1)", "Mu (cm2/Vs)", "(V)", "")
+  title = each("V_GS", "V_TH", "V(GS)", "V_ms", "DrainI(1)", "Mu (cm2/Vs)", "(V)", "N/A", "")
   expect parse(title) == Column { name: title }
 }
 

@@ -4,7 +4,8 @@ import ./cells
 
 pub type Separator = tab | semicolon | comma | spaces
 
-pub data Fields { separator: Separator, texts: List<Text> }
+// `padding` counts the blank fields at the end.
+pub data Fields { separator: Separator, texts: List<Text>, padding: Int }
 
 fn separator_of(line: Str) -> Separator {
   if line.trim().has('\t') and not line.contains(",\t") { return :tab }
@@ -23,9 +24,11 @@ pub fn split(line: Str) -> Fields {
     :spaces => split_at_spaces(line)
   }
 
+  padded_size = texts.size
   while texts.last() is some(last) and last.is_empty() { _ = texts.pop() }
 
-  Fields { separator, texts }
+  padding = padded_size - texts.size
+  Fields { separator, texts, padding }
 }
 
 fn split_at(line: Str, separator: csv.Separator) -> List<Text> {
@@ -69,9 +72,7 @@ fn split_at_spaces(line: Str) -> List<Text> {
       continue
     }
 
-    if edit texts.last() is some(last)
-        and cells.is_number(last)
-        and cells.is_number("{last} {word}") {
+    if edit texts.last() is some(last) and is_one_cell(last, word) {
       last.add(" {word}")
     } else {
       texts.push(word)
@@ -81,6 +82,11 @@ fn split_at_spaces(line: Str) -> List<Text> {
   }
 
   texts
+}
+
+fn is_one_cell(first: Str, next: Str) -> Bool {
+  (cells.is_number(first) and cells.is_number("{first} {next}"))
+    or (cells.is_failed(first) and cells.is_failed("{first} {next}"))
 }
 
 // A letter between two numbers goes with the nearer one. In a tie it goes with the first, unless

@@ -2,6 +2,7 @@
 import ./cells
 import ./fields { Fields, Separator }
 import ./headings
+import ./messages
 
 // A filler is a blank line, a ruled line or a page number, and means nothing.
 pub type Kind = filler | reading | other
@@ -14,7 +15,9 @@ type Form =
   | partial  // It has too few numbers to be sure, as a torn or damaged reading does.
   | labeled  // It has words and then numbers, as both "D1,0.5,1e-9" and "Range,0,5" do.
 
-data Shape { form: Form, separator: Separator = :spaces, width: Size = 0 }
+// A line that `has_failed` lacks the form of numbers for an N/A or an ERR. It's a reading if it
+// fits its table, whatever its form.
+data Shape { form: Form, separator: Separator = :spaces, width: Size = 0, has_failed: Bool = false }
 
 // Returns the fields of a reading, without any tag.
 pub fn reading_fields(line: Str) -> Fields {
@@ -26,6 +29,12 @@ pub fn reading_fields(line: Str) -> Fields {
   split
 }
 
+// How many fields a reading has, apart from any statuses at its end.
+pub fn value_count(line: Str) -> Size {
+  texts = reading_fields(line).texts
+  (texts.find_last_where(text => text.size > 1 or cells.status_code(text) is none) else -1) + 1
+}
+
 pub fn classify(lines: [Text]) -> List<Kind> {
   claim result.size == lines.size
 
@@ -33,6 +42,10 @@ pub fn classify(lines: [Text]) -> List<Kind> {
   var kinds = List<Kind>()
   var above: Size? = none   // The nearest line above that isn't a filler.
   var table: Shape? = none  // The last whole reading, if only readings have come since.
+  var around = Around {
+    is_all_failed: shapes.all(shape => shape.has_failed or shape.form is :filler | :text),
+  }
+
   for at, shape in shapes {
     if shape.form is :filler {
       kinds.push(:filler)
@@ -44,24 +57,93 @@ pub fn classify(lines: [Text]) -> List<Kind> {
       and shape.form is :partial | :labeled
       and above is some(last)
       and headings.ends_evidently(lines[max(last - 1, 0)..=last])
-    is_reading = match shape.form {
+    has_reading_form = match shape.form {
       :filler | :text => false
       :numbers => true
       :partial => is_partial_reading(shape, table, below, is_under_heading, above == at - 1)
       :labeled => is_labeled_reading(shape, table, below, is_under_heading)
     }
 
+    is_reading =
+      has_reading_form or (shape.has_failed and around.takes_failed(lines, shapes, at, above))
     kinds.push(if is_reading { :reading } else { :other })
     if not is_reading {
       table = none
-    } else if shape.form is not :partial or table is none {
+    } else if table is none {
+      // The word that a failed reading starts with may be in a column of names.
+      table = if shape.form is :text { Shape { ..shape, form: :labeled } } else { shape }
+    } else if shape.form is not :partial and not shape.has_failed {
       table = shape
     }
 
+    if is_reading and (shape.form is not :partial or shape.has_failed) { around.latest = at }
+    around.follows_setting =
+      not is_reading and (around.follows_setting or not messages.is_remark(lines[at]))
     above = at
   }
 
   kinds
+}
+
+// The lines that show which table a failed line would be in. `latest` is the last whole reading,
+// and `next` is the first line below that's neither a filler nor failed. If `is_all_failed`, the
+// export has no other readings to go by.
+data Around {
+  is_all_failed: Bool,
+  latest: Size? = none,
+  follows_setting: Bool = false,
+  next: Int = 0,
+}
+
+fn Around.takes_failed(edit self, lines: [Text], shapes: [Shape], at: Size, above: Size?) -> Bool {
+  line = lines[at]
+  number_count = fields.split(line).texts.count(text => is_value(text))
+
+  // It may be the units "N/A,V,mA", or the message "ERR,sweep aborted".
+  if number_count == 0
+      and (headings.ends_evidently(lines[max(at - 1, 0)..=at]) or messages.is_abort(line)) {
+    return false
+  }
+
+  // Among settings, "ERR,0" is one more. But two numbers would be a reading in any other order.
+  width = width_of(line)
+  if @latest is some(last)
+      and width.fits(width_of(lines[last]))
+      and (number_count >= 2 or not @follows_setting) {
+    return true
+  }
+
+  @next = max(@next, at)
+  while shapes.get(@next) is some(next) and (next.has_failed or next.form is :filler) { @next += 1 }
+
+  (shapes.get(@next)?.form == :numbers and width.fits(width_of(lines[@next])))
+    or (above is some(last) and width.fits_heading(lines[max(last - 1, 0)..=last]))
+    or (@is_all_failed and number_count >= 2)
+}
+
+// How many columns a line has, without and with any statuses and blanks at its end.
+data Width { separator: Separator, least: Size, most: Int }
+
+fn width_of(line: Str) -> Width {
+  split = reading_fields(line)
+  Width {
+    separator: split.separator,
+    least: value_count(line),
+    most: split.texts.size + split.padding,
+  }
+}
+
+fn Width.fits(self, other: Width) -> Bool {
+  @separator == other.separator and @least <= other.most and other.least <= @most
+}
+
+fn Width.fits_heading(self, lines: [Text]) -> Bool {
+  heading = headings.find(lines.map(line => line[..]), @separator, @least) else return false
+  @fits(Width {
+    separator: fields.split(lines[heading.from]).separator,
+    least: heading.columns.count(column => column.purpose() is not :status | :limit_flag),
+    most: heading.columns.size,
+  })
 }
 
 fn is_partial_reading(
@@ -105,16 +187,27 @@ fn is_labeled_reading(
 
 fn shape_of(line: Str) -> Shape {
   if is_filler(line) { return Shape { form: :filler } }
-  Fields { separator, texts } = fields.split(line)
+  Fields { separator, texts, .. } = fields.split(line)
   written = texts.filter(text => not text.is_empty())
   first = written.first() else return Shape { form: :filler }
   form: Form = match headings.tag_of(first) {
     some(:reading) => :numbers
-    some(:heading) | some(:setting) => :text
+    some(:heading) | some(:setting) => return Shape { form: :text, separator, width: texts.size }
     none => form_of(written, separator)
   }
 
-  Shape { form, separator, width: texts.size }
+  shape = Shape { form, separator, width: texts.size }
+  if form is :numbers or not written.any(text => cells.is_failed(text)) { return shape }
+
+  // See what it would have been, had no cell failed.
+  mended =
+    form_of(written.map(text => if cells.is_failed(text) { "0" } else { copy text }), separator)
+  is_assigned = written.get(1)?.starts_with("=") == true
+  Shape {
+    ..shape,
+    form: if mended is :labeled { mended } else { form },
+    has_failed: (mended is :numbers or cells.is_failed(first)) and not is_assigned,
+  }
 }
 
 fn is_filler(line: Str) -> Bool {

@@ -66,4 +66,31 @@ test "a line that starts with a word is a reading under a heading" {
 
 expect kinds("0,1,2\nerror,2,3\n2,3,4") == "RRR"
 
+test "a failed line has to have its table's separator and width" {
+  expect kinds("0,1,2\n{each("ERR,5", "ERR,1,2,3", "N/A;1;2", "N/A")}") == "R-"
+  expect kinds("Vd,Vg,Id\nERR,5\n0,1,2") == "--R"
+  expect kinds("0,1,2{each("", ",C")}\n{each("ERR,1,2", "ERR,1,2,C", "ERR,1,")}") == "RR"
+}
+
+test "other words don't make a failed reading" {
+  expect kinds("0,1\n{each("Stop,3", "Errors,0", "Operator,N/A", "ERR,sweep aborted")}") == "R-"
+  expect kinds("0 1 2\nERR = 0") == "R-"
+}
+
+test "a failed reading may follow a message, or a setting if it has two numbers" {
+  expect kinds("0,1\nWARNING: 10 mA\nERR,2") == "R-R"
+  expect kinds("0,1,2\nVg = 2\nERR,1,2") == "R-R"
+  expect kinds("0,1\nSample,B\nERR,0\nVd,Id\n0,1") == "R---R"
+}
+
+test "a heading or a row of units may start with the same words" {
+  expect kinds("0,1,2\nErr,Vd,Id\n0,1,2") == "R-R"
+  expect kinds("No,Vd,Id\nN/A,V,mA\n1,0,2".replace(",", each(",", " "))) == "--R"
+}
+
+test "the first cell may have failed in every reading" {
+  expect kinds("N/A,0,1\nN/A,1,1") == "RR"
+  expect kinds("Die,Vd,Id\nN/A,0,N/A\nD1,1,2") == "-RR"
+}
+
 test "any lines can be classified" (lines: List<Text>) { _ = classify(lines) }
