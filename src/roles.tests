@@ -79,3 +79,8 @@ test "a flicker at the end of a return isn't a step" {
   expect roles_of("Vd,Vg,Ig 0,1.000,0 1,1.000,0 2,1.000,0 1,1.000,0 0,1.001,1e-12")
     == "swept fixed measured"
 }
+
+test "a voltage that moves as often as the swept one, but at other readings, is stepped" {
+  expect roles_of("Vd,Vg,Id 0,1,1.3 0,2,2.9 0,3,3.3 1,3,5.2 2,3,5.4", chosen: 0)
+    == "swept stepped measured"
+}
