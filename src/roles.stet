@@ -150,7 +150,12 @@ fn is_swept_with(block: Block, own: Series, leader: Series) -> Bool {
       and own.pattern.move_count > 1
       and own.pattern.reversal_count == leader.pattern.reversal_count
       and own.pattern.score >= leader.pattern.score
-      and own.pattern.score > own.pattern.move_count)
+      and own.pattern.score > own.pattern.move_count
+      and every at in 1..own.values.size { own.moves_at(at) == leader.moves_at(at) })
+}
+
+fn Series.moves_at(self, at: Size) -> Bool {
+  (@values[at] - @values[at - 1]).abs() > @pattern.tolerance
 }
 
 fn number_role(block: Block, series: Series, is_held: Bool) -> Role {
