@@ -160,6 +160,27 @@ test "several readings in a row are kept if their first cells failed" with scena
   })
 }
 
+test "a quantity that wasn't measured marks no reading" with scenarios {
+  export = "Voltage (V),Current (A),Resistance (Ohm)\n0,1.0E-09,+9.910000E+37\n"
+    + "1,4.1E-05,+9.910000E+37\n2,1.0E-04 C,+9.910000E+37\n3,+9.900000E+37,+9.910000E+37\n"
+  with_export(export, () => {
+    expect run_command("in out") == CommandResult {
+      stdout: "run 1 (lines 2-5): Voltage swept, 1 curve, 2 at the limit; "
+        + "unknown: nothing says how far it should go\n",
+    }
+
+    rest = "Resistance: not measured,run 1 sweep 1 outward"
+    expect lines_of("run01_curve01_outward.csv") == [
+      "line,Voltage (V),Current (A),Resistance (Ω),at_limit,warning,curve",
+      "2,0,1.0e-9,,no,{rest}",
+      "3,1,4.1e-5,,no,{rest}",
+      "4,2,0.00010,,yes,Current: compliance (C); {rest}",
+      "5,3,9.900000e37,,yes,Current: over range (overflow); {rest}",
+    ]
+    expect lines_of("columns.csv")[3] == "1,Resistance,Ω,measured"
+  })
+}
+
 test "a name from the export can't lead out of the folder" with scenarios {
   with_export(
     "Die,Vd,Id\n../가:,0,1\n../가:,1,3\n{"b".repeat(300)},0,2\n{"b".repeat(300)},1,7".replace(
