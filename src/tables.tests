@@ -38,3 +38,53 @@ test "a short last line with no line ending may be torn" {
   expect table_of("Vd,Id\n0,1.1E-12\n1,1.5E-1")[2].contains("may be torn")
   expect not table_of("Vd,Id\n0,1.1E-12\n{each("1,1.5E-1\n", "1,1.5E-12")}")[2].contains("torn")
 }
+
+// The value is `digits` times 1e34.
+table Code     | digits: Str | is_overflow: Bool {
+  not_measured | "9910"      | false
+  overflow     | "9900"      | true
+  just_below   | "9909"      | true
+  just_above   | "9911"      | true
+  negative     | "9910"      | true
+  real         | "9800"      | false
+}
+
+table Mark   | text: Str | is_limit: Bool {
+  unmarked   | ""        | false
+  normal     | " N"      | false
+  compliance | " C"      | true
+  over_range | " O"      | true
+}
+
+table Prefix | text: Str {
+  base       | ""
+  milli      | "m"
+  kilo       | "k"
+  pico       | "p"
+}
+
+type Few = Int where 0 <= it <= 4
+
+// One way to write a code: where its point is, its extra zeros, its sign and its unit.
+data Spelling { point: Few, zeros: Few, has_plus: Bool, prefix: Prefix? }
+
+fn Spelling.write(self, code: Code) -> Text {
+  sign = if code is :negative { "-" } else if @has_plus { "+" } else { "" }
+  digits = "{code.digits[..@point]}.{code.digits[@point..]}{"0".repeat(@zeros)}"
+  unit = @prefix.map(prefix => " {prefix.text}A") else ""
+  "{sign}{digits}{if @has_plus { "E+" } else { "e" }}{38 - @point}{unit}"
+}
+
+test "a row is marked just when a cell overflowed or has a limit's letter" (
+  code: Code,
+  spelling: Spelling,
+  heading: Prefix,
+  own: Mark,
+  other: Mark,
+) {
+  line = "0{other.text},{spelling.write(code)}{own.text}"
+  row = table_of("Vd (V),Id ({heading.text}A)\n{line}\n")[1].split(',').list()
+  expect (row[3] == "yes") == (code.is_overflow or own.is_limit or other.is_limit)
+  expect row[2].is_empty() == (code is :not_measured)
+  expect row[4].contains("Id: not measured") == (code is :not_measured)
+}
