@@ -7,7 +7,8 @@ None.
 1. Every reading is in exactly one curve: none is lost, repeated or reordered.
 2. Every reading carries the number of the line that it came from.
 3. Converting a unit prefix moves the decimal point, and never changes a digit.
-4. A reading that was taken at the instrument's limit is always marked so.
+4. A reading that was taken at the instrument's limit is always marked so, and "not measured" alone
+   never marks one.
 5. A run is never called complete when the file shows that it stopped early, as an abort message
    after it does.
 6. My export and my earlier results are never overwritten, and I never get half a folder.
@@ -29,6 +30,7 @@ Reading the export:
 - A damaged or torn line in a table is still a reading. A cell that can't be read, or is in the wrong
   unit, is left blank and quoted in the warning, with any mark for the limit.
 - A last line that has no line ending and is shorter than the one above gets a warning.
+- Only a positive 9.91E37 means "not measured". With a minus sign, it's an overflow code.
 - A cell's own prefix replaces its heading's. A unit that we don't know isn't converted, and in a
   compound unit such as mA/mm only the first prefix is. An overflow code is never converted.
 - A letter after a number is a unit if it's the column's unit, as V is for a voltage and C for a charge
@@ -41,6 +43,8 @@ Finding curves:
 - The swept column is the one that moves most regularly, and a voltage wins a close contest. Time is
   swept only if nothing else is. With nothing swept, a block is one curve, called "unswept".
 - A stepped column holds still during each pass. Voltages and temperatures may be a little noisy.
+- Unless it's a voltage or a temperature, a column that's "not measured" in half of its readings or
+  more is never stepped or fixed.
 - A return may end before its start, and the reading after it then begins the next step. If a current
   changes there, it has to keep its new value for a second reading to count as stepped.
 - A pass is outward if it moves away from where its sweep began, whether up or down. So

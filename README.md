@@ -49,6 +49,9 @@ it's about the stop itself, as in `Aborted: No`, `Aborted = 0`, `Not aborted` or
 - Prefixes from atto to tera, in a title (`Id (mA)`), a row of units or a cell (`1.2uA`, `1.2㎂`).
 - A status beside a number (`10mA C`, `C 1.0E-2`, `CAI+1.0E-2`) or in its own column, and overflow
   codes such as `9.9E37`.
+- `9.91E37`, in any spelling and under any prefix, for a quantity that wasn't measured. Its cell is
+  left blank, with a warning such as `Resistance: not measured`. It doesn't mark the reading as at
+  the limit, though a limit's letter anywhere on the line still does.
 - `N/A` or `ERR`, in any letter case, for a cell that failed. The cell is left blank and quoted in the
   warning. Only these two words are sure to work in the first column, where the line has to have its
   table's separator and width. A line that starts with another word may be taken for a setting.

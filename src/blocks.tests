@@ -10,7 +10,7 @@ fn shown(text: Str) -> List<Text> {
 
 fn shown_cell(cell: Cell) -> Text {
   value: Text = match cell.value {
-    :blank => ""
+    :blank | :not_measured => ""
     :number(number) => number.text()
     :text(raw) => raw
   }

@@ -2,7 +2,7 @@
 import ./numbers { Number }
 import ./units { Unit }
 
-pub type Value = blank | number(Number) | text(Text)
+pub type Value = blank | number(Number) | not_measured | text(Text)
 
 // A number is in its column's base unit. `status` has each status as the instrument wrote it.
 pub data Cell { value: Value, status: List<Text> = [] }
@@ -142,6 +142,7 @@ pub fn parse(text: Str, column: Unit) -> Cell {
   if numbers.read_leading(leading?.1 else text) is some((number, suffix))
       and read_suffix(suffix.trim(), column.base) is some((unit, trailing)) {
     if trailing is some(code) { status.push(code) }
+    if means_not_measured(number) { return Cell { value: :not_measured, status } }
     if is_overflow_code(number) {
       if not status.any(code => status_of(code) is :over_range) { status.push("overflow") }
       return Cell { value: :number(number), status }  // It's a code, so it has no prefix.
@@ -171,11 +172,21 @@ fn limit_marks(text: Str) -> List<Text> {
   marks
 }
 
-// Instruments write 9.9E37, 9.91E37 or 199.999E99 for a value that's beyond their range.
+// Source meters write 9.91E37 for a quantity that they didn't measure.
+fn means_not_measured(number: Number) -> Bool {
+  number.digits.size + number.exponent == 38
+    and number.digits.trim_end_chars("0") == "991"
+    and not number.is_negative
+}
+
+// Instruments write codes such as 9.9E37 or 199.999E99 for a value that's beyond their range.
 pub fn is_overflow_code(number: Number) -> Bool {
   magnitude = number.digits.size + number.exponent
   magnitude > 38 or (magnitude == 38 and number.digits.starts_with("99"))
 }
+
+// Whether the instrument wrote a number here, even if it's only a code.
+pub fn Cell.is_numeric(self) -> Bool { @value is :number(_) | :not_measured }
 
 pub fn Cell.is_at_limit(self) -> Bool {
   claim if @status.any(code => code is "C" | "T" | "V" | "O") { result }

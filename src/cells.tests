@@ -3,6 +3,7 @@ fn shown(text: Str, unit: Str = "") -> Text {
   cell = parse(text, units.parse(unit) else Unit { base: "" })
   value = match cell.value {
     :blank => ""
+    :not_measured => "not measured"
     :number(number) => number.text()
     :text(raw) => "text {raw}"
   }
@@ -59,7 +60,7 @@ test "a number in the wrong unit isn't converted" {
 }
 
 test "an overflow code is at the limit" {
-  expect parse(each("9.9E37", "+9.910000E+37", "-199.999E+99", "OVFL"), Unit {
+  expect parse(each("9.9E37", "+9.900000E+37", "-199.999E+99", "OVFL"), Unit {
     base: "A",
     shift: -3,
   }).is_at_limit()
@@ -68,6 +69,8 @@ test "an overflow code is at the limit" {
 }
 
 expect shown("9.9E37", "mA") == "9.9e37/overflow"
+expect shown("+9.910000E+37", "mA") == "not measured"
+expect shown("CAI+9.91000E+37") == "not measured/C"
 
 test "a damaged number keeps its status" {
   expect shown("CAI+1.0E-") == "text CAI+1.0E-/C"

@@ -175,7 +175,7 @@ fn text_role(block: Block, column: Size) -> Role {
   if block.columns[column].purpose() is :status | :limit_flag { return :status }
   if block.columns[column].purpose() is :time { return :time }
   present = block.readings.filter_map(reading => reading.cells.get(column))
-  if present.any(cell => cell.value is :number(_)) { return :measured }  // It was all over range.
+  if present.any(cell => cell.is_numeric()) { return :measured }  // It has only codes.
   if present.any(cell => cell.value is :text(_)) { return :label }
   if present.any(cell => not cell.status.is_empty()) { :status } else { :empty }
 }
@@ -208,14 +208,22 @@ fn is_limited(block: Block, series: Series) -> Bool {
   block.readings.any(reading => reading.cells.get(series.column)?.is_at_limit() == true)
 }
 
+fn is_seldom_measured(block: Block, series: Series) -> Bool {
+  2 * block.readings.count(reading => {
+    reading.cells.get(series.column) is some(cell) and cell.value is :not_measured
+  }) >= block.readings.size
+}
+
 // Numbers the values that a column was held at, or returns none if it moved during a pass.
 fn held_levels(block: Block, series: Series, places: [StepPlace]) -> List<Int>? {
   column = block.columns[series.column]
   values = series.values
   if column.purpose() is :time or values.size == 1 and not column.is_voltage() { return none }
 
-  // A current at compliance only looks held.
-  if is_limited(block, series) and not column.is_source() { return none }
+  // A current at compliance only looks held, and so does a quantity that was seldom measured.
+  if not column.is_source() and (is_limited(block, series) or is_seldom_measured(block, series)) {
+    return none
+  }
 
   var noise = 0.0, noise_at_ends = 0.0, steps_at_end = false
   for at in 1..values.size {

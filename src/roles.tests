@@ -84,3 +84,7 @@ test "a voltage that moves as often as the swept one, but at other readings, is 
   expect roles_of("Vd,Vg,Id 0,1,1.3 0,2,2.9 0,3,3.3 1,3,5.2 2,3,5.4", chosen: 0)
     == "swept stepped measured"
 }
+
+test "a quantity that's measured once in each sweep isn't stepped" {
+  expect roles_of("Vd,R 0,50 1,9.91e37 2,9.91e37 0,60 1,9.91e37 2,9.91e37") == "swept measured"
+}

@@ -34,7 +34,7 @@ pub fn Run.show_value(self, curve: Curve, column: Size) -> Text? {
     match reading.cells.get(column)?.value {
       some(:number(number)) => return "{titled.name}={number.short_text()}{titled.unit.base}"
       some(:text(text)) => return "{titled.name}={text}"
-      some(:blank) | none => {}
+      some(:blank | :not_measured) | none => {}
     }
   }
 

@@ -13,7 +13,7 @@ pub fn layout_of(block: SplitBlock) -> Layout {
   var shown = List<ShownColumn>(), taken = Set<Text>()
   for title in ["line", "at_limit", "warning", "curve"] { taken.add(title) }
   for at, column in block.columns {
-    has_numbers = has_cell(block, at, cell => cell.value is :number(_))
+    has_numbers = has_cell(block, at, cell => cell.is_numeric())
     is_status = block.roles.by_column[at] is :status
     if not is_status or has_cell(block, at, cell => cell.value is not :blank) {
       var title = column.title()
@@ -64,7 +64,7 @@ fn Layout.row(self, reading: Reading, label: Str) -> List<Text> {
 fn ShownColumn.text_in(self, reading: Reading) -> Text {
   cell = reading.cells.get(@at) else return ""
   match cell.value {
-    :blank => ""
+    :blank | :not_measured => ""
     :number(number) => number.text()
     :text(text) => if @has_numbers { "" } else { text }
   }
@@ -79,6 +79,8 @@ fn Layout.warnings(self, reading: Reading) -> List<Text> {
       written = if code == status.meaning { "" } else { " ({code})" }
       warnings.push("{@names[at]}: {status.meaning}{written}")
     }
+
+    if cell.value is :not_measured { warnings.push("{@names[at]}: not measured") }
   }
 
   for column in @shown {

@@ -195,7 +195,7 @@ fn Case.doubt(self, record: Record?) -> Text? {
 }
 
 fn number_count(reading: Reading) -> Int {
-  reading.cells.count(cell => cell.value is :number(_) or cell.is_at_limit())
+  reading.cells.count(cell => cell.is_numeric() or cell.is_at_limit())
 }
 
 fn Case.has_incomplete_end(self) -> Bool {

@@ -97,6 +97,11 @@ test "a message that's taken for a heading still counts, but a column's name doe
     == "complete: it returns to its start"
 }
 
+test "a last reading isn't incomplete for a quantity that wasn't measured" {
+  expect verdicts_of("Stop=3 {heading} {sweep("012")} 3,1,9.91E37")
+    == ["complete: it matches its settings"]
+}
+
 test "a torn or lone reading raises a doubt" {
   expect verdicts_of("Stop=3 {heading} {sweep("012")} {each("3,1", "3,1,1.2E-")}")
     == ["possibly cut short: its last reading is incomplete"]
