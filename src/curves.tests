@@ -133,3 +133,8 @@ test "a return keeps its last reading if the stepped voltage only flickers there
   expect curves_of("{heading} {sweep_at(0)} 1,0,3.1 0,0.001,1.4 {sweep_at(1)} 1,1,3.1 0,1,1.4")
     == "0.1:3 0.1<2 0.2:3 0.2<2"
 }
+
+test "with short returns, a stepped voltage may flicker only where the sweep turns" {
+  expect curves_of("{heading} {sweep_at(1)} 1,1.001,3.1 {sweep_at(2)} 1,2,3.2")
+    == "0.1:3 0.1<1 0.2:3 0.2<1"
+}

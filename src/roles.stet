@@ -154,9 +154,7 @@ fn is_swept_with(block: Block, own: Series, leader: Series) -> Bool {
       and every at in 1..own.values.size { own.moves_at(at) == leader.moves_at(at) })
 }
 
-fn Series.moves_at(self, at: Size) -> Bool {
-  (@values[at] - @values[at - 1]).abs() > @pattern.tolerance
-}
+fn Series.moves_at(self, at: Size) -> Bool { move_to(@values, at) > @pattern.tolerance }
 
 fn number_role(block: Block, series: Series, is_held: Bool) -> Role {
   column = block.columns[series.column]
@@ -193,7 +191,7 @@ fn step_places(block: Block, axis: Axis?) -> List<StepPlace> {
       if end_of_return.take() is some(end) { places[end] = :end_of_return }
       is_returning = next.pass is :back
       places[at] = :between_passes
-    } else if (swept.values[at] - swept.values[at - 1]).abs() <= swept.tolerance {
+    } else if move_to(swept.values, at) <= swept.tolerance {
       places[at] = :between_passes
     } else if is_returning {
       end_of_return = at
@@ -225,30 +223,37 @@ fn held_levels(block: Block, series: Series, places: [StepPlace]) -> List<Int>? 
     return none
   }
 
-  var noise = 0.0, noise_at_ends = 0.0, steps_at_end = false
-  for at in 1..values.size {
-    move = (values[at] - values[at - 1]).abs()
-    match places[at] {
-      :mid_pass => noise = max(noise, move)
-      :end_of_return => {
-        noise_at_ends = max(noise_at_ends, move)
-        if values.get(at + 1) is some(next) and move > gap_in_noises * (next - values[at]).abs() {
-          steps_at_end = true
-        }
-      }
-      :between_passes => {}
-    }
-  }
+  at_ends = moves_in(values, places, :end_of_return).max() else 0.0
+  in_passes = moves_in(values, places, :mid_pass).max() else 0.0
+  flickers =
+    moves_in(values, places, :between_passes).filter(move => spread_in_noises * move <= at_ends)
+  noise = max(in_passes, flickers.max() else 0.0)
 
   // A move at the end of a return is a step if the column stays there. If it doesn't, it's noise,
   // unless that's too much noise for a held column: then a step got only one reading.
+  steps_at_end = any at in 1..values.size - 1 {
+    places[at] is :end_of_return and move_to(values, at) > gap_in_noises * move_to(values, at + 1)
+  }
+
   if steps_at_end { return levels_within(column, series, noise) }
-  levels_within(column, series, max(noise, noise_at_ends))
+  levels_within(column, series, max(in_passes, at_ends))
     else if column.is_response() { none } else { levels_within(column, series, noise) }
 }
 
-// Two steps are more than this many times the noise apart.
+fn move_to(values: [F64], at: Size) -> F64 { (values[at] - values[at - 1]).abs() }
+
+fn moves_in(values: [F64], places: [StepPlace], place: StepPlace) -> List<F64> {
+  var moves = List<F64>()
+  for at in 1..values.size {
+    if places[at] == place { moves.push(move_to(values, at)) }
+  }
+
+  moves
+}
+
+// How many times the noise it takes to separate two steps, and to span a stepped column.
 const gap_in_noises = 5.0
+const spread_in_noises = 50.0
 
 // The levels of a column that moves by up to `noise` while it's held, or none if that's too much.
 fn levels_within(column: Column, series: Series, noise: F64) -> List<Int>? {
@@ -260,7 +265,7 @@ fn levels_within(column: Column, series: Series, noise: F64) -> List<Int>? {
   spread = series.pattern.spread
   if spread <= 0.002 * values[0].abs() { return List.filled(values.size, 0) }
   levels = cluster(values, gap_in_noises * noise)
-  if spread >= 50.0 * noise and levels.any(level => level != 0) { levels } else { none }
+  if spread >= spread_in_noises * noise and levels.any(level => level != 0) { levels } else { none }
 }
 
 // Gives the same number to values that aren't separated by a gap of more than `tolerance`.
