@@ -45,8 +45,9 @@ Finding curves:
 - A stepped column holds still during each pass. Voltages and temperatures may be a little noisy.
 - Unless it's a voltage or a temperature, a column that's "not measured" in half of its readings or
   more is never stepped or fixed.
-- A return may end before its start, and the reading after it then begins the next step. If a current
-  changes there, it has to keep its new value for a second reading to count as stepped.
+- A return may end before its start, and the reading after it then begins the next step. If the column doesn't
+  keep its new value for a second reading, a change in a current, or one of under 2% (20 mV near 0),
+  is taken for noise.
 - A pass is outward if it moves away from where its sweep began, whether up or down. So
   0 → 2 → -2 → 0 is four curves. A new step always begins with an outward pass.
 - A turning point is in the pass that arrives there. If it was read twice, each pass gets one.

@@ -236,8 +236,11 @@ fn held_levels(block: Block, series: Series, places: [StepPlace]) -> List<Int>? 
   }
 
   if steps_at_end { return levels_within(column, series, noise) }
-  levels_within(column, series, max(in_passes, at_ends))
-    else if column.is_response() { none } else { levels_within(column, series, noise) }
+  if levels_within(column, series, max(in_passes, at_ends)) is some(levels) { return levels }
+
+  // One reading only shows a step of over 2%, or 20 mV near 0, and never in a current.
+  is_clear = spread_in_noises * series.pattern.spread > max(values[0].abs(), 1.0)
+  if is_clear and not column.is_response() { levels_within(column, series, noise) } else { none }
 }
 
 fn move_to(values: [F64], at: Size) -> F64 { (values[at] - values[at - 1]).abs() }

@@ -78,6 +78,7 @@ test "a noisy sweep may stay at each point, or stall at compliance" {
 test "a flicker at the end of a return isn't a step" {
   expect roles_of("Vd,Vg,Ig 0,1.000,0 1,1.000,0 2,1.000,0 1,1.000,0 0,1.001,1e-12")
     == "swept fixed measured"
+  expect roles_of("Vd,Vg,Vs 0,1,0 1,1,0 2,1,0 1,1,0 0,1.005,0.001") == "swept measured measured"
 }
 
 test "a voltage that moves as often as the swept one, but at other readings, is stepped" {
