@@ -70,6 +70,8 @@ Proved:
   a status. Finding a status in the text, and its other spellings, are only tested.
 
 Only tested: the columns' roles, where curves and runs begin, and each run's status, by examples and
-against a model instrument that writes five formats and stops anywhere. So is the rule that the
-folder appears whole or not at all and replaces nothing, under simulated kills, power cuts and disk
-failures. No export from a real instrument was available.
+against a model instrument that writes five formats and stops anywhere. Drawn cases also test that
+different steps share no curve, that an abort message counts, that a reading with `N/A` or `ERR` in
+any column is kept, and that "not measured" marks no reading. That the folder appears whole or not at
+all, and replaces nothing, is tested under simulated kills, power cuts and disk failures. No export
+from a real instrument was available.
