@@ -48,6 +48,7 @@ Finding curves:
 - A return may end before its start, and the reading after it then begins the next step. If the column doesn't
   keep its new value for a second reading, a change in a current, or one of under 2% (20 mV near 0),
   is taken for noise.
+- A reading whose swept or stepped cell failed is placed as if it had the value of the one above.
 - A pass is outward if it moves away from where its sweep began, whether up or down. So
   0 → 2 → -2 → 0 is four curves. A new step always begins with an outward pass.
 - A turning point is in the pass that arrives there. If it was read twice, each pass gets one.
