@@ -43,12 +43,15 @@ Finding curves:
 - The swept column is the one that moves most regularly, and a voltage wins a close contest. Time is
   swept only if nothing else is. With nothing swept, a block is one curve, called "unswept".
 - A stepped column holds still during each pass. Voltages and temperatures may be a little noisy.
-- Unless it's a voltage or a temperature, a column that's "not measured" in half of its readings or
-  more is never stepped or fixed.
+- Unless it's a voltage or a temperature, a column that failed or was "not measured" in half of its
+  readings or more is never stepped or fixed.
 - A return may end before its start, and the reading after it then begins the next step. If the column doesn't
   keep its new value for a second reading, a change in a current, or one of under 2% (20 mV near 0),
   is taken for noise.
-- A reading whose swept or stepped cell failed is placed as if it had the value of the one above.
+- A reading whose swept cell failed is placed as if it had the value of the one above.
+- If a reading's stepped cell failed between two steps, the swept values decide: a step begins and
+  ends like its neighbors. If they leave a doubt, the reading gets a sweep of its own.
+- A stepped column that's blank in half of its readings or more keeps the value that was last written.
 - A pass is outward if it moves away from where its sweep began, whether up or down. So
   0 → 2 → -2 → 0 is four curves. A new step always begins with an outward pass.
 - A turning point is in the pass that arrives there. If it was read twice, each pass gets one.

@@ -15,6 +15,15 @@ pub data SplitBlock { columns: List<Column>, notes: List<Note>, roles: Roles, cu
 
 pub fn Curve.pass(self) -> Pass? { @place.start?.pass }
 
+// A column's first value in the curve, passing over any cells that failed.
+pub fn Curve.first_value(self, column: Size) -> F64? {
+  for reading in @readings {
+    if reading.cells.get(column)?.approximate() is some(value) { return value }
+  }
+
+  none
+}
+
 // `swept_name` is the user's choice of swept column, for the blocks that have it.
 pub fn split_all(found: [Block], swept_name: Str?) -> List<SplitBlock> {
   // Every reading is in exactly one curve, unchanged and in its order.

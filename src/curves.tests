@@ -103,15 +103,25 @@ fn Stepped.text(self, step: Int, line: Int) -> Text {
 
 type ReadingCount = Int where 2 <= it <= 12
 
+// `length` cells in a row, from any reading.
+data Failure { from: u8, length: FailureLength }
+type FailureLength = Int where 0 <= it <= 3
+
+fn Failure.covers(self, at: Int, total: Int) -> Bool { 0 <= at - Int(@from) % total < @length }
+
 test "readings at different steps never share a curve, wherever each sweep stops" (
   route: Route,
   stepped: Stepped,
   counts: [ReadingCount; 4],
+  in_stepped: Failure,
 ) {
+  total = counts.sum(count => min(count, route.digits.size))
   var lines: List<Text> = ["Vd,{stepped.title},Id"], step_of_line = Map<Int, Int>()
   for step, count in counts {
     for digit in route.digits.bytes.first_items(count) {
-      lines.push("{Char(digit)},{stepped.text(step + 1, lines.size)},{lines.size}e-9")
+      at = lines.size - 1
+      held = if in_stepped.covers(at, total) { "N/A" } else { stepped.text(step + 1, lines.size) }
+      lines.push("{Char(digit)},{held},{lines.size}e-9")
       step_of_line[lines.size] = step
     }
   }
@@ -121,6 +131,33 @@ test "readings at different steps never share a curve, wherever each sweep stops
   for curve in block.curves {
     expect Set.of(curve.readings.map(reading => step_of_line.get(reading.line))).size == 1
   }
+}
+
+// Each digit of `drains` is a reading, with the same place in `gates` as its step. A ? has failed.
+fn curves_at(drains: Str, gates: Str) -> Text {
+  lines = List.filled_by(drains.size, at => {
+    "{drains[at..=at]},{gates[at..=at]},{(at + 3).pow(3) * 37 % 211}".replace("?", "N/A")
+  })
+
+  curves_of("{heading} {lines.join(" ")}".replace("_", ""))
+}
+
+test "a reading whose stepped cell failed goes where the other steps show that it belongs" {
+  expect curves_at(
+    "012101210121",
+    each("?11122223333", "111?22223333", "1111?2223333", "1111????3333"),
+  ) == "0.1:3 0.1<1 0.2:3 0.2<1 0.3:3 0.3<1"
+  expect curves_at("0121001210", each("1111?22222", "11111?2222", "111112222?"))
+    == "0.1:3 0.1<2 0.2:3 0.2<2"
+  expect curves_at("012101210", "11112222?") == "0.1:3 0.1<1 0.2:3 0.2<1 0.3:1"
+}
+
+test "a reading that could belong to either step joins neither" {
+  expect curves_at("012101210", "1111?2222") == "0.1:3 0.1<1 0.2:1 0.3:2 0.3<1 0.3:1"
+}
+
+test "a stepped column may be written only when it changes" {
+  expect curves_at("012012012012", "1_____2_____") == "0.1:3 0.2:3 0.3:3 0.4:3"
 }
 
 test "a step that stopped at its first reading isn't the end of a short return" {

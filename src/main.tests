@@ -110,6 +110,29 @@ test "loops through both signs may end one point before the start" with scenario
   })
 }
 
+test "a step keeps its first reading, though the stepped cell there failed" with scenarios {
+  var export = "Vg Stop = 3\nVd,Vg,Id\n"
+  for gate in 1..=3 {
+    for at, drain in ["0", "0.5", "1", "1.5", "2", "1.5", "1", "0.5"] {
+      export.add(
+        "{drain},{if gate == 2 and at == 0 { "N/A" } else { "{gate}" }},{gate}.{at * at}\n"
+      )
+    }
+  }
+
+  with_export(export, () => {
+    expect run_command("in out") == CommandResult {
+      stdout: "run 1 (lines 3-26): Vd swept, Vg stepped, 6 curves; "
+        + "complete: its sweeps match each other\n",
+    }
+
+    expect indexed_curves()
+      == ["Vg=1 3-7", "Vg=1 8-10", "Vg=2 11-15", "Vg=2 16-18", "Vg=3 19-23", "Vg=3 24-26"]
+    expect lines_of("run01_curve03_Vg=2_outward.csv")[1]
+      == "11,0,,2.0,no,Vg: unreadable (N/A),run 1 sweep 2 Vg=2 outward"
+  })
+}
+
 const two_sweeps = "Vd,Vg,Id\n0,1,0\n1,1,1e-3\n2,1,1.5e-3\n0,2,0\n1,2,2e-3\n2,2,3e-3\n"
 
 test "an abort message counts after other lines, and a denial doesn't" with scenarios {

@@ -1,6 +1,8 @@
 // Works out which of a block's columns were swept, stepped or measured.
-import ./blocks { Block }
+import ./blocks { Block, Reading }
+import ./cells
 import ./columns { Column }
+import ./gaps
 import ./passes
 import ./patterns { Pattern }
 
@@ -16,7 +18,7 @@ pub data Steps { column: Size, levels: List<Int> }
 pub data Roles { by_column: List<Role>, axis: Axis?, steps: List<Steps> }
 
 // A column of numbers. A reading that lacks one has the value of its neighbor.
-data Series { column: Size, values: List<F64>, pattern: Pattern }
+data Series { column: Size, values: List<F64>, is_known: List<Bool>, pattern: Pattern }
 
 // `chosen` is the swept column, if that's already known.
 pub fn infer(block: Block, chosen: Size?) -> Roles {
@@ -41,15 +43,17 @@ pub fn infer(block: Block, chosen: Size?) -> Roles {
       continue
     }
 
+    is_known = known_readings(block, column, series)
+    own_places = across_gaps(places, is_known)
     levels = if series is some(own) {
-      held_levels(block, own, places)
+      held_levels(block, own, own_places)
     } else {
-      label_levels(block, column, places)
+      label_levels(block, column, own_places)
     }
 
-    if levels is some(held) and held.any(level => level != held[0]) {
+    if swept is some(leader) and levels is some(held) and held.any(level => level != held[0]) {
       by_column.push(:stepped)
-      steps.push(Steps { column, levels: held })
+      steps.push(Steps { column, levels: gaps.settle(held, is_known, leader.track(places)) })
     } else {
       by_column.push(
         if series is some(own) {
@@ -75,7 +79,33 @@ fn series_of(block: Block, column: Size) -> Series? {
     values.push(last)
   }
 
-  Series { column, values, pattern: patterns.measure(values) }
+  is_known = known.map(value => value is not none)
+  Series { column, values, is_known, pattern: patterns.measure(values) }
+}
+
+fn Series.track(self, places: [StepPlace]) -> gaps.Track {
+  gaps.Track {
+    values: @values,
+    is_known: @is_known,
+    tolerance: @pattern.tolerance,
+    can_begin: places.map(place => place is not :mid_pass),
+  }
+}
+
+// Whether each reading shows what a column was at. A column that's mostly blank is only written
+// when it changes, so there a blank does.
+fn known_readings(block: Block, column: Size, series: (read Series)?) -> List<Bool> {
+  blanks = block.readings.map(reading => reading.cells.get(column)?.value is none | some(:blank))
+  is_sparse = 2 * blanks.count(is_blank => is_blank) >= blanks.size
+  List.filled_by(blanks.size, at => {
+    (is_sparse and blanks[at])
+      or (series?.is_known[at] else (name_in(block.readings[at], column) is not none))
+  })
+}
+
+fn name_in(reading: Reading, column: Size) -> Str? {
+  :text(name) = (try reading.cells.get(column)).value else return none
+  if cells.is_failed(name) { none } else { name[..] }
 }
 
 // A clock is as regular as a sweep, so it only counts as one if nothing else does.
@@ -202,13 +232,26 @@ fn step_places(block: Block, axis: Axis?) -> List<StepPlace> {
   places
 }
 
+// A change that shows after a gap could have been made at any reading in it.
+fn across_gaps(places: [StepPlace], is_known: [Bool]) -> List<StepPlace> {
+  var widened = copy places
+  for gap in gaps.find(is_known) {
+    if gap.to == places.size { break }
+    inside = places[gap.from..=gap.to]
+    if inside.has(:end_of_return) { widened[gap.to] = :end_of_return }
+    if inside.has(:between_passes) { widened[gap.to] = :between_passes }
+  }
+
+  widened
+}
+
 fn is_limited(block: Block, series: Series) -> Bool {
   block.readings.any(reading => reading.cells.get(series.column)?.is_at_limit() == true)
 }
 
 fn is_seldom_measured(block: Block, series: Series) -> Bool {
   2 * block.readings.count(reading => {
-    reading.cells.get(series.column) is some(cell) and cell.value is :not_measured
+    reading.cells.get(series.column) is some(cell) and cell.value is :not_measured | :text(_)
   }) >= block.readings.size
 }
 
@@ -289,7 +332,7 @@ fn label_levels(block: Block, column: Size, places: [StepPlace]) -> List<Int>? {
   var numbered = Map<Text, Int>(), levels = List<Int>()
   for at, reading in block.readings {
     previous = levels.last()
-    some(:text(name)) = reading.cells.get(column)?.value else {
+    name = name_in(reading, column) else {
       levels.push(previous else 0)
       continue
     }

@@ -88,4 +88,5 @@ test "a voltage that moves as often as the swept one, but at other readings, is 
 
 test "a quantity that's measured once in each sweep isn't stepped" {
   expect roles_of("Vd,R 0,50 1,9.91e37 2,9.91e37 0,60 1,9.91e37 2,9.91e37") == "swept measured"
+  expect roles_of("Vd,R 0,ERR 1,50 2,ERR 0,ERR 1,60 2,ERR") == "swept measured"
 }

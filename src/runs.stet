@@ -1,5 +1,6 @@
 // A run is one measurement, with all of its steps.
 import ./blocks { Reading }
+import ./cells
 import ./conditions { Condition }
 import ./curves { Curve, SplitBlock }
 
@@ -28,17 +29,19 @@ pub fn Run.last_reading(self) -> read Reading {
 }
 
 // Shows a column's first value in a curve, as in "Vg=1.5V". Returns none if it has none there.
+// A cell that failed is only shown if they all did.
 pub fn Run.show_value(self, curve: Curve, column: Size) -> Text? {
   titled = @block.columns[column]
+  var name: Str? = none
   for reading in curve.readings {
     match reading.cells.get(column)?.value {
       some(:number(number)) => return "{titled.name}={number.short_text()}{titled.unit.base}"
-      some(:text(text)) => return "{titled.name}={text}"
+      some(:text(text)) => if name is none or name.map(cells.is_failed) == true { name = text }
       some(:blank | :not_measured) | none => {}
     }
   }
 
-  none
+  "{titled.name}={try name}"
 }
 
 // The values that were stepped to for a curve, outermost first.

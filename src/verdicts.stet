@@ -123,7 +123,7 @@ fn Case.short_of_planned_steps(self) -> Text? {
   }
 
   for column, stop in @plan.stops {
-    values = @run.curves.filter_map(curve => curve.readings[0].cells.get(column)?.approximate())
+    values = @run.curves.filter_map(curve => curve.first_value(column))
     is_held = @run.block.roles.by_column[column] is :stepped | :fixed
     if is_held
         and not sweeps.reaches(values, stop, 0.002 * stop.abs())
