@@ -103,34 +103,52 @@ fn Stepped.text(self, step: Int, line: Int) -> Text {
 
 type ReadingCount = Int where 2 <= it <= 12
 
-// `length` cells in a row, from any reading.
-data Failure { from: u8, length: FailureLength }
+// Which cells fail, from any reading on: up to three stepped ones, a swept one, or one of each.
+type Failure = stepped(u8, FailureLength) | swept(u8) | both(u8)
 type FailureLength = Int where 0 <= it <= 3
 
-fn Failure.covers(self, at: Int, total: Int) -> Bool { 0 <= at - Int(@from) % total < @length }
+// Whether the swept and the stepped cell fail at this reading.
+fn Failure.at(self, at: Int, total: Int) -> (Bool, Bool) {
+  match self {
+    :stepped(from, length) => (false, 0 <= at - Int(from) % total < length)
+    :swept(from) => (at == Int(from) % total, false)
+    :both(from) => (at == Int(from) % total, at == Int(from) % total)
+  }
+}
 
-test "readings at different steps never share a curve, wherever each sweep stops" (
-  route: Route,
-  stepped: Stepped,
-  counts: [ReadingCount; 4],
-  in_stepped: Failure,
-) {
-  total = counts.sum(count => min(count, route.digits.size))
-  var lines: List<Text> = ["Vd,{stepped.title},Id"], step_of_line = Map<Int, Int>()
-  for step, count in counts {
-    for digit in route.digits.bytes.first_items(count) {
-      at = lines.size - 1
-      held = if in_stepped.covers(at, total) { "N/A" } else { stepped.text(step + 1, lines.size) }
-      lines.push("{Char(digit)},{held},{lines.size}e-9")
+// Each step stops after its count of readings.
+data Family { route: Route, stepped: Stepped, counts: [ReadingCount; 4], failure: Failure }
+
+fn Family.expect_steps_apart(self, swept_name: Str?, current: fn(Int) -> Int) {
+  total = @counts.sum(count => min(count, @route.digits.size))
+  var lines: List<Text> = ["Vd,{@stepped.title},Id"], step_of_line = Map<Int, Int>()
+  for step, count in @counts {
+    for digit in @route.digits.bytes.first_items(count) {
+      (swept_fails, stepped_fails) = @failure.at(lines.size - 1, total)
+      drain = if swept_fails { "ERR" } else { "{Char(digit)}" }
+      held = if stepped_fails { "N/A" } else { @stepped.text(step + 1, lines.size) }
+      lines.push("{drain},{held},{current(lines.size)}e-9")
       step_of_line[lines.size] = step
     }
   }
 
-  [block] = split_all(blocks.find(lines).blocks, "Vd") else panic("it's one table")
-  expect block.roles.by_column[1] is :stepped
+  [block] = split_all(blocks.find(lines).blocks, swept_name) else panic("it's one table")
+  expect block.roles.by_column[..2] == [:swept, :stepped]
+  if swept_name is none { expect block.roles.by_column[2] is :measured }
   for curve in block.curves {
     expect Set.of(curve.readings.map(reading => step_of_line.get(reading.line))).size == 1
   }
+}
+
+test "readings at different steps never share a curve, wherever each sweep stops" (family: Family) {
+  family.expect_steps_apart("Vd", line => line)
+}
+
+// With no whole sweep, Vg may move more than Vd does, and only the user can say which was swept.
+test "nor do they if the swept column has to be found" (family: Family, whole: u8) {
+  var longer = copy family
+  longer.counts[whole % 4] = 12
+  longer.expect_steps_apart(none, line => (line + 3).pow(3) * 37 % 211)
 }
 
 // Each digit of `drains` is a reading, with the same place in `gates` as its step. A ? has failed.
@@ -154,6 +172,25 @@ test "a reading whose stepped cell failed goes where the other steps show that i
 
 test "a reading that could belong to either step joins neither" {
   expect curves_at("012101210", "1111?2222") == "0.1:3 0.1<1 0.2:1 0.3:2 0.3<1 0.3:1"
+}
+
+test "a swept cell that failed inside an even pass changes no curve" {
+  drains = each("?12321012321", "0?2321012321", "01?321012321", "0123?1012321", "??2321012321")
+  expect curves_at(drains, "111111222222") == "0.1:4 0.1<2 0.2:4 0.2<2"
+}
+
+test "steps stay apart though the first swept cells failed, up to a turn" {
+  expect curves_at("??654323456543234565", "11111111222222223333").ends_with(":3 0.3<1")
+}
+
+test "a noisy step is found though a failed cell leaves no pass to judge it by" {
+  expect curves_of("{heading} ERR,1.001,5 1,1.000,9 0,2.001,4 1,2.000,7 0,3.001,2 1,3.000,8", "Vd")
+    == "0.1:2 0.2:2 0.3:2"
+}
+
+test "a current isn't stepped just because a failed cell leaves no pass to judge it by" {
+  expect curves_at("0?2", "111") == "0.1:3"
+  expect curves_at("0?01", "1122") == "0.1:2 0.2:2"
 }
 
 test "a stepped column may be written only when it changes" {

@@ -1,5 +1,5 @@
-// Decides which step a reading belongs to if its stepped cell failed. The swept values show where a
-// step begins, since each one usually begins and ends like its neighbors.
+// Decides where a reading belongs if its swept or stepped cell failed. What's guessed here only
+// places the reading, and is never written.
 
 // The readings `from..to` have no value in some column.
 pub data Gap { from: Size, to: Size }
@@ -14,16 +14,58 @@ pub fn find(is_known: [Bool]) -> List<Gap> {
   gaps
 }
 
-// What the swept column shows at each reading. A step can't begin in the middle of a pass.
+// `values` hold still through each gap. Where the column moves evenly beside a gap and would have
+// crossed it at that pace, this has it do so.
+pub fn bridge(edit values: [F64], is_known: [Bool]) {
+  for Gap { from, to } in find(is_known) {
+    if to == values.size { break }
+    before = move_from(values, is_known, from - 2)
+    after = move_from(values, is_known, to)
+    pace = if from == 0 {
+      after else continue
+    } else {
+      (values[to] - values[from - 1]) / F64(to - from + 1)
+    }
+
+    beside = if from == 0 { [move_from(values, is_known, to + 1), none] } else { [before, after] }
+    if beside.any(
+      move => move is some(size) and (size.abs() - pace.abs()).abs() < 0.1 * pace.abs()
+    ) {
+      for at in from..to { values[at] = values[to] - pace * F64(to - at) }
+    }
+  }
+}
+
+fn move_from(values: [F64], is_known: [Bool], at: Int) -> F64? {
+  if try is_known.get(at) and try is_known.get(at + 1) { values[at + 1] - values[at] } else { none }
+}
+
+// What the swept column shows at each reading. It shows where a step begins, since each one usually
+// begins and ends like its neighbors, and none begins in the middle of a pass.
 pub data Track { values: [F64], is_known: [Bool], tolerance: F64, can_begin: List<Bool> }
 
 // A value that failed could have been anything.
-fn Track.could_match(self, at: Int, other: Int) -> Bool {
+pub fn Track.could_match(self, at: Int, other: Int) -> Bool {
   0 <= min(at, other)
     and max(at, other) < @values.size
     and (not @is_known[at]
       or not @is_known[other]
       or (@values[at] - @values[other]).abs() <= @tolerance)
+}
+
+// Readings whose value the sweep may have started at. If its first cells failed, later sweeps show
+// what comes that far before the first value that didn't. A loop passes that up to four times.
+pub fn Track.possible_origins(self) -> List<Int> {
+  first = @is_known.find(true) else return []
+  var origins: List<Int> = [first]
+  for at in first + 1..@values.size - first {
+    if origins.size > 4 { break }
+    if @is_known[at] and @is_known[at + first] and @could_match(at + first, first) {
+      origins.push(at)
+    }
+  }
+
+  origins
 }
 
 // `neighbors` are where the nearest steps are known to begin.

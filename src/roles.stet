@@ -34,6 +34,7 @@ pub fn infer(block: Block, chosen: Size?) -> Roles {
   })
 
   places = step_places(block, axis)
+  wider = swept?.in_doubt(places)
 
   var by_column = List<Role>(), steps = List<Steps>()
   for column in 0..block.columns.size {
@@ -44,16 +45,17 @@ pub fn infer(block: Block, chosen: Size?) -> Roles {
     }
 
     is_known = known_readings(block, column, series)
-    own_places = across_gaps(places, is_known)
-    levels = if series is some(own) {
-      held_levels(block, own, own_places)
+    lenient = if wider is some(open) {
+      levels_of(block, column, series, open, is_known)
     } else {
-      label_levels(block, column, own_places)
+      none
     }
 
+    levels = seldom_changing(lenient) else levels_of(block, column, series, places, is_known)
     if swept is some(leader) and levels is some(held) and held.any(level => level != held[0]) {
       by_column.push(:stepped)
-      steps.push(Steps { column, levels: gaps.settle(held, is_known, leader.track(places)) })
+      track = leader.track(wider else places)
+      steps.push(Steps { column, levels: gaps.settle(held, is_known, track) })
     } else {
       by_column.push(
         if series is some(own) {
@@ -69,6 +71,27 @@ pub fn infer(block: Block, chosen: Size?) -> Roles {
   Roles { by_column, axis, steps }
 }
 
+fn levels_of(
+  block: Block,
+  column: Size,
+  series: (read Series)?,
+  places: [StepPlace],
+  is_known: [Bool],
+) -> List<Int>? {
+  own_places = across_gaps(places, is_known)
+  if series is some(own) {
+    held_levels(block, own, own_places)
+  } else {
+    label_levels(block, column, own_places)
+  }
+}
+
+// If a step may begin nearly anywhere, any column could pass for a stepped one.
+fn seldom_changing(take found: List<Int>?) -> List<Int>? {
+  levels = try found
+  if 2 * levels.chunks_by(level => level).size <= levels.size { levels } else { none }
+}
+
 fn series_of(block: Block, column: Size) -> Series? {
   if block.columns[column].purpose() is :status | :limit_flag { return none }
   known = block.readings.map(reading => reading.cells.get(column)?.approximate())
@@ -80,6 +103,7 @@ fn series_of(block: Block, column: Size) -> Series? {
   }
 
   is_known = known.map(value => value is not none)
+  gaps.bridge(edit values, is_known)
   Series { column, values, is_known, pattern: patterns.measure(values) }
 }
 
@@ -212,6 +236,25 @@ fn text_role(block: Block, column: Size) -> Role {
 // first of the next step: the swept values alone can't tell 0 1 2 1 0 | 1 from 0 1 2 1 | 0 1.
 type StepPlace = mid_pass | end_of_return | between_passes
 
+// A swept cell that failed can put the passes out from there on. So a step may then also begin just
+// after one, at any turn, or wherever the sweep could be starting again.
+fn Series.in_doubt(self, places: [StepPlace]) -> List<StepPlace>? {
+  if not @is_known.has(false) { return none }
+  track = @track(places)
+  origins = track.possible_origins()
+  List.filled_by(places.size, at => {
+    is_open = @is_known[max(at - 2, 0)..=at].has(false)
+      or @turns_at(at)
+      or origins.any(origin => track.could_match(at, origin))
+    if is_open and places[at] is :mid_pass { StepPlace.between_passes } else { places[at] }
+  })
+}
+
+fn Series.turns_at(self, at: Size) -> Bool {
+  0 < at < @values.size - 1
+    and (@values[at] - @values[at - 1]) * (@values[at + 1] - @values[at]) < 0.0
+}
+
 fn step_places(block: Block, axis: Axis?) -> List<StepPlace> {
   var places = List.filled(block.readings.size, StepPlace.mid_pass)
   swept = axis else return places
@@ -268,8 +311,16 @@ fn held_levels(block: Block, series: Series, places: [StepPlace]) -> List<Int>? 
 
   at_ends = moves_in(values, places, :end_of_return).max() else 0.0
   in_passes = moves_in(values, places, :mid_pass).max() else 0.0
+
+  // With no pass to judge a source by, its noise is what's far less than its steps.
+  scale = if column.is_source() and not places.has(:mid_pass) {
+    series.pattern.spread
+  } else {
+    at_ends
+  }
+
   flickers =
-    moves_in(values, places, :between_passes).filter(move => spread_in_noises * move <= at_ends)
+    moves_in(values, places, :between_passes).filter(move => spread_in_noises * move <= scale)
   noise = max(in_passes, flickers.max() else 0.0)
 
   // A move at the end of a return is a step if the column stays there. If it doesn't, it's noise,
@@ -279,7 +330,7 @@ fn held_levels(block: Block, series: Series, places: [StepPlace]) -> List<Int>? 
   }
 
   if steps_at_end { return levels_within(column, series, noise) }
-  if levels_within(column, series, max(in_passes, at_ends)) is some(levels) { return levels }
+  if levels_within(column, series, max(noise, at_ends)) is some(levels) { return levels }
 
   // One reading only shows a step of over 2%, or 20 mV near 0, and never in a current.
   is_clear = spread_in_noises * series.pattern.spread > max(values[0].abs(), 1.0)
