@@ -6,14 +6,17 @@ import ./layout
 
 type Points = Int where 3 <= it <= 12
 type StepCount = Int where 1 <= it <= 4
+type OuterCount = Int where 1 <= it <= 3
 type Route = one_way | there_and_back | turning_point_twice | short_return | short_loop
 type Style = commas | tabs_with_units | spaces | tagged | three_letter_status
 type Headings = once | for_each_step | every_seven_lines
 
-// The measurement stops after `stop_after` readings, if it has more than that.
+// The measurement stops after `stop_after` readings, if it has more than that. If `outer_count` is
+// over 1, there's a column for Vb, and all the steps of Vg are taken at each of its steps.
 data Setup {
   points: Points,
   step_count: StepCount,
+  outer_count: OuterCount,
   route: Route,
   is_falling: Bool,
   is_read_back: Bool,
@@ -29,6 +32,7 @@ data Point {
   step: Int,
   drain: Int,
   gate: Int,
+  body: Int?,
   current: Int,
   is_limited: Bool,
 }
@@ -49,9 +53,11 @@ fn Setup.passes(self) -> List<List<Int>> {
   }
 }
 
+fn Setup.sweep_count(self) -> Int { @step_count * @outer_count }
+
 fn Setup.planned_points(self) -> List<Point> {
   var points = List<Point>(), curve = 0
-  for step in 0..@step_count {
+  for step in 0..@sweep_count() {
     for pass, positions in @passes() {
       curve += 1
       for position in positions {
@@ -62,7 +68,8 @@ fn Setup.planned_points(self) -> List<Point> {
           pass: if pass % 2 == 0 { "outward" } else { "return" },
           step,
           drain: (if @is_falling { 1000 - 500 * position } else { 500 * position }) + noise,
-          gate: 1000 * step - 1000 - noise,
+          gate: 1000 * (step % @step_count) - 1000 - noise,
+          body: if @outer_count > 1 { 2000 * (step / @step_count + 1) + noise } else { none },
           current: min(current, compliance),
           is_limited: current >= compliance,
         })
@@ -73,12 +80,28 @@ fn Setup.planned_points(self) -> List<Point> {
   points
 }
 
-table heading_in(style: Style) -> Str {
-  :commas              => "Id (nA),Vg (mV),Vd (mV)"
-  :tabs_with_units     => "Vd\tId\tVg"
-  :spaces              => "  Vg    Vd    Id\n  mV    mV    nA"
-  :tagged              => "DataName, Vd, Vg, Id, Status"
-  :three_letter_status => "Vd,Vg,Id"
+fn Setup.taken_points(self) -> List<Point> {
+  var points = @planned_points()
+  if @stop_after > 0 { points.truncate(@stop_after) }
+  points
+}
+
+fn Setup.plan(self) -> Text {
+  outer = if @outer_count > 1 { "\nVb Stop = {2 * @outer_count} V" } else { "" }
+  "Points = {@passes().sum(pass => pass.size)}\nVAR2 Points = {@step_count}{outer}"
+}
+
+table heading_in(style: Style, is_nested: Bool) -> Str {
+  :commas              | false => "Id (nA),Vg (mV),Vd (mV)"
+  :commas              | true  => "Id (nA),Vg (mV),Vd (mV),Vb (mV)"
+  :tabs_with_units     | false => "Vd\tId\tVg"
+  :tabs_with_units     | true  => "Vb\tVd\tId\tVg"
+  :spaces              | false => "  Vg    Vd    Id\n  mV    mV    nA"
+  :spaces              | true  => "  Vg    Vb    Vd    Id\n  mV    mV    mV    nA"
+  :tagged              | false => "DataName, Vd, Vg, Id, Status"
+  :tagged              | true  => "DataName, Vd, Vb, Vg, Id, Status"
+  :three_letter_status | false => "Vd,Vg,Id"
+  :three_letter_status | true  => "Vd,Vg,Id,Vb"
 }
 
 fn signed(number: Int, power: Int) -> Text {
@@ -88,13 +111,21 @@ fn signed(number: Int, power: Int) -> Text {
 fn Point.line_in(self, style: Style) -> Text {
   mark = if @is_limited { "C" } else { "" }
   letter = if @is_limited { "C" } else { "N" }
+  body = @body.map(value => match style {
+    :commas => ",{value}"
+    :tabs_with_units => "{value} mV\t"
+    :spaces => "{value}   "
+    :tagged => "{value}E-03, "
+    :three_letter_status => ",NDV{signed(value, -3)}"
+  }) else ""
+
   match style {
-    :commas => "{@current}{mark},{@gate},{@drain}"
-    :tabs_with_units => "{@drain} mV\t{@current}nA {mark}\t{@gate}mV"
-    :spaces => "  {@gate}   {@drain}   {mark} {@current}"
-    :tagged => "DataValue, {@drain}E-03, {@gate}E-03, {@current}E-09, {letter}"
+    :commas => "{@current}{mark},{@gate},{@drain}{body}"
+    :tabs_with_units => "{body}{@drain} mV\t{@current}nA {mark}\t{@gate}mV"
+    :spaces => "  {@gate}   {body}{@drain}   {mark} {@current}"
+    :tagged => "DataValue, {@drain}E-03, {body}{@gate}E-03, {@current}E-09, {letter}"
     :three_letter_status =>
-      "NCV{signed(@drain, -3)},NBV{signed(@gate, -3)},{letter}CI{signed(@current, -9)}"
+      "NCV{signed(@drain, -3)},NBV{signed(@gate, -3)},{letter}CI{signed(@current, -9)}{body}"
   }
 }
 
@@ -108,7 +139,7 @@ fn Setup.write(self, points: [Point], settings: Str) -> (Text, List<Int>) {
       :every_seven_lines => at % 7 == 0
     }
 
-    if has_heading { text.add("\n{heading_in(@style)}\n") }
+    if has_heading { text.add("\n{heading_in(@style, @outer_count > 1)}\n") }
     lines.push(text.count("\n") + 1)
     text.add("{point.line_in(@style)}\r\n")
   }
@@ -148,9 +179,11 @@ fn cell(row: Map<Text, Text>, title: Str) -> Text {
   row.get(title) else panic("there's no {title}")
 }
 
-// Each row of each curve, with its row in the index and that row's number.
-fn readings_in(files: Map<Text, Table>) -> List<(Int, Map<Text, Text>, Map<Text, Text>)> {
-  var found = List<(Int, Map<Text, Text>, Map<Text, Text>)>()
+// A curve's number, its row in the index, and one of its own rows.
+type Row = (Int, Map<Text, Text>, Map<Text, Text>)
+
+fn readings_in(files: Map<Text, Table>) -> List<Row> {
+  var found = List<Row>()
   for at, entry in files.get("index.csv") else panic("there's no index") {
     for row in files.get(cell(entry, "file")) else panic("a file is missing") {
       found.push((at + 1, entry, row))
@@ -160,44 +193,81 @@ fn readings_in(files: Map<Text, Table>) -> List<(Int, Map<Text, Text>, Map<Text,
   found
 }
 
-test "the files have the model's curves, lines, values and limits" (setup: Setup, has_plan: Bool) {
-  planned = setup.planned_points()
-  points =
-    planned.first_items(if setup.stop_after == 0 { planned.size } else { Int(setup.stop_after) })
-  per_sweep = planned.size / setup.step_count
-  plan = if has_plan { "Points = {per_sweep}\nVAR2 Points = {setup.step_count}" } else { "" }
-  (text, lines) = setup.write(points, plan)
-  found = readings_in(files_for(text))
+// The rows of one run have to be the model's points, which were written on `lines`.
+fn Setup.expect_rows(self, found: [Row], lines: [Int]) {
+  points = @taken_points()
+  per_sweep = @passes().sum(pass => pass.size)
   expect found.size == points.size
   for at, (curve, entry, row) in found {
     point = points[at]
     expect cell(row, "line") == "{lines[at]}"
     expect cell(row, "Vd").to_float() == "{point.drain}e-3".to_float()
     expect cell(row, "Vg").to_float() == "{point.gate}e-3".to_float()
+    expect row.get("Vb")?.to_float() == (point.body.map(body => "{body}e-3".to_float()) else none)
     expect cell(row, "Id").to_float() == "{point.current}e-9".to_float()
     expect (cell(row, "at_limit") == "yes") == point.is_limited
 
     // A turning point that was read twice, with nothing after it, doesn't show a return yet.
-    is_undecided = setup.route is :turning_point_twice
-      and at == points.size - 1
-      and at % per_sweep == setup.points
+    is_undecided =
+      @route is :turning_point_twice and at == points.size - 1 and at % per_sweep == @points
     pass = if points.size == 1 { "unswept" } else { point.pass[..] }
-    if not is_undecided { expect (curve, cell(entry, "pass")) == (point.curve, pass) }
-
-    expect cell(entry, "run") == "1"
-    if points.size > 2 { expect cell(entry, "swept").starts_with("Vd") }
-
-    is_whole = points.size == planned.size
-    is_evident = has_plan or (points.size > per_sweep and points.size % per_sweep != 0)
-    status = cell(entry, "run_status")
-    if is_whole and setup.step_count == 1 and setup.route is :short_return | :short_loop {
-      expect status == "cut short"
-    } else if is_whole {
-      expect status == "complete"
-        or (status == "unknown" and not has_plan and points.size == setup.points)
+    if not is_undecided {
+      expect (curve - found[0].0 + 1, cell(entry, "pass")) == (point.curve, pass)
     }
 
-    if not is_whole and is_evident { expect status.ends_with("cut short") }
+    expect cell(entry, "sweep") == "{point.step + 1}"
+    if points.size > 2 { expect cell(entry, "swept").starts_with("Vd") }
+  }
+}
+
+// The steps that label a curve are those that moved in the run, with the outer one first.
+fn Setup.expect_labels(self, found: [Row]) {
+  points = @taken_points()
+  last = points[points.size - 1]
+  for at, (curve, entry, row) in found {
+    if at > 0 and curve == found[at - 1].0 { continue }
+    var names = List<Str>()
+    if last.step >= @step_count { names.push("Vb") }
+    if last.step > 0 and @step_count > 1 { names.push("Vg") }
+    labels = cell(entry, "steps").words().map(label => copy label)
+    expect labels.map(label => label.cut('=').0) == names
+    for label in labels {
+      (name, value) = label.cut('=')
+      expect value?.trim_suffix("V").to_float() == cell(row, name).to_float()
+    }
+  }
+}
+
+fn Setup.is_whole(self) -> Bool { @taken_points().size == @planned_points().size }
+
+// Whether the readings alone show that it stopped: in a later sweep, or in a later step of Vb.
+fn Setup.is_visibly_short(self) -> Bool {
+  taken = @taken_points().size
+  per_sweep = @passes().sum(pass => pass.size)
+  [per_sweep, per_sweep * @step_count].any(whole => taken > whole and taken % whole != 0)
+}
+
+fn Setup.has_lone_short_return(self) -> Bool {
+  @sweep_count() == 1 and @route is :short_return | :short_loop
+}
+
+test "the files have the model's curves, lines, values and limits" (setup: Setup, has_plan: Bool) {
+  points = setup.taken_points()
+  (text, lines) = setup.write(points, if has_plan { setup.plan() } else { "" })
+  found = readings_in(files_for(text))
+  setup.expect_rows(found, lines)
+  setup.expect_labels(found)
+  for (_, entry, _) in found {
+    expect cell(entry, "run") == "1"
+    status = cell(entry, "run_status")
+    if setup.is_whole() and setup.has_lone_short_return() {
+      expect status == "cut short"
+    } else if setup.is_whole() {
+      expect status == "complete"
+        or (status == "unknown" and not has_plan and points.size == setup.points)
+    } else if has_plan or setup.is_visibly_short() {
+      expect status.ends_with("cut short")
+    }
   }
 }
 
