@@ -58,6 +58,7 @@ Finding curves:
 - A turning point is in the pass that arrives there. If it was read twice, each pass gets one.
 - A new run begins at new columns or settings, when the steps begin again, or at a heading between
   sweeps. Headings don't count if each step has one, or if some fall inside a pass, as on pages.
+  One where the sweep sets out again as it first did isn't inside a pass, even after a short return.
 - A message in the middle of a sweep doesn't end it, unless it's an abort message above a heading.
 - A voltage or a temperature that differs between blocks with the same columns labels their curves.
 

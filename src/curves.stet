@@ -98,11 +98,12 @@ pub fn find_column(block: Block, name: Str?) -> Size? {
 // The values of all the stepped columns at one reading.
 fn step_at(inferred: Roles, at: Size) -> List<Int> { inferred.steps.map(steps => steps.levels[at]) }
 
-// A new step always starts a new sweep.
-fn find_starts(inferred: Roles, axis: roles.Axis) -> List<passes.Start?> {
+// A new step always starts a new sweep, and so does each reading that `restarts`.
+fn find_starts(inferred: Roles, axis: roles.Axis, restarts: Set<Int>) -> List<passes.Start?> {
   var starts = List<passes.Start?>()
   for to in 1..=axis.values.size {
     if to == axis.values.size
+        or restarts.has(to)
         or inferred.steps.any(steps => steps.levels[to] != steps.levels[to - 1]) {
       values = axis.values[starts.size..to]
       var of_step = passes.find_starts(values, axis.tolerance)
@@ -134,12 +135,32 @@ fn Progress.ends_before(self, step: [Int], follows_heading: Bool) -> Bool {
     or (follows_heading and not @has_heading_for_each_step)
 }
 
+// The readings under a heading where the sweep sets out as it first did. Such a reading would also
+// close a return that ended one point early, which would then seem whole.
+fn find_restarts(block: Block, axis: roles.Axis) -> Set<Int> {
+  var restarts = Set<Int>()
+  origin = axis.values[0]
+  second =
+    axis.values.first_where(value => (value - origin).abs() > axis.tolerance) else return restarts
+  for at in 1..axis.values.size - 1 {
+    if block.readings[at].follows_heading
+        and (axis.values[at] - origin).abs() <= axis.tolerance
+        and (axis.values[at + 1] - second).abs() <= axis.tolerance {
+      restarts.add(at)
+    }
+  }
+
+  restarts
+}
+
 fn find_places(block: Block, inferred: Roles) -> List<Place?> {
   axis = inferred.axis else return places_without_sweep(block)
-  starts = find_starts(inferred, axis)
+  var starts = find_starts(inferred, axis, find_restarts(block, axis))
 
   // Headings that fall inside passes are at the tops of pages, and say nothing about runs.
   is_paged = any at in 0..starts.size { block.readings[at].follows_heading and starts[at] is none }
+  if is_paged { starts = find_starts(inferred, axis, Set()) }
+
   var places = List<Place?>(), run = 0, sweep = 0
   var progress = Progress { steps: [step_at(inferred, 0)] }
   for at, start in starts {

@@ -104,6 +104,8 @@ table heading_in(style: Style, is_nested: Bool) -> Str {
   :three_letter_status | true  => "Vd,Vg,Id,Vb"
 }
 
+fn Setup.heading(self) -> Str { heading_in(@style, @outer_count > 1) }
+
 fn signed(number: Int, power: Int) -> Text {
   "{if number < 0 { "-" } else { "+" }}{number.abs()}.E{power}"
 }
@@ -131,7 +133,13 @@ fn Point.line_in(self, style: Style) -> Text {
 
 // Returns the export, and the line that each point is on.
 fn Setup.write(self, points: [Point], settings: Str) -> (Text, List<Int>) {
-  var text = "시료: A-7\n{settings}\n", lines = List<Int>()
+  var text = "시료: A-7\n{settings}\n"
+  lines = @append(edit text, points)
+  (text, lines)
+}
+
+fn Setup.append(self, edit text: Text, points: [Point]) -> List<Int> {
+  var lines = List<Int>(), line = text.count("\n")
   for at, point in points {
     has_heading = at == 0 or match @headings {
       :once => false
@@ -139,12 +147,13 @@ fn Setup.write(self, points: [Point], settings: Str) -> (Text, List<Int>) {
       :every_seven_lines => at % 7 == 0
     }
 
-    if has_heading { text.add("\n{heading_in(@style, @outer_count > 1)}\n") }
-    lines.push(text.count("\n") + 1)
-    text.add("{point.line_in(@style)}\r\n")
+    heading = if has_heading { "\n{@heading()}\n" } else { "" }
+    line += heading.count("\n") + 1
+    lines.push(line)
+    text.add("{heading}{point.line_in(@style)}\r\n")
   }
 
-  (text, lines)
+  lines
 }
 
 type Table = List<Map<Text, Text>>
@@ -193,8 +202,9 @@ fn readings_in(files: Map<Text, Table>) -> List<Row> {
   found
 }
 
-// The rows of one run have to be the model's points, which were written on `lines`.
-fn Setup.expect_rows(self, found: [Row], lines: [Int]) {
+// The rows of one run have to be the model's points, which were written on `lines`. A lone reading
+// is only known to be swept from a longer run with the same columns.
+fn Setup.expect_rows(self, found: [Row], lines: [Int], has_longer_neighbor: Bool = false) {
   points = @taken_points()
   per_sweep = @passes().sum(pass => pass.size)
   expect found.size == points.size
@@ -210,7 +220,7 @@ fn Setup.expect_rows(self, found: [Row], lines: [Int]) {
     // A turning point that was read twice, with nothing after it, doesn't show a return yet.
     is_undecided =
       @route is :turning_point_twice and at == points.size - 1 and at % per_sweep == @points
-    pass = if points.size == 1 { "unswept" } else { point.pass[..] }
+    pass = if points.size == 1 and not has_longer_neighbor { "unswept" } else { point.pass[..] }
     if not is_undecided {
       expect (curve - found[0].0 + 1, cell(entry, "pass")) == (point.curve, pass)
     }
@@ -269,6 +279,63 @@ test "the files have the model's curves, lines, values and limits" (setup: Setup
       expect status.ends_with("cut short")
     }
   }
+}
+
+// One of several runs in a file.
+data Appended { setup: Setup, has_plan: Bool, is_aborted: Bool }
+
+// `settings` gives the lines above each run, apart from its plan.
+fn expect_runs(session: [Appended], settings: fn(Int) -> Text) {
+  var text = "", lines = List<List<Int>>()
+  for at, Appended { setup, has_plan, is_aborted } in session {
+    text.add(settings(at))
+    if has_plan { text.add("{setup.plan()}\n") }
+    lines.push(setup.append(edit text, setup.taken_points()))
+    if is_aborted { text.add("Measurement aborted by user\n") }
+  }
+
+  rows = readings_in(files_for(text))
+  by_run = rows.chunks_by(((_, entry, _)) => cell(entry, "run"))
+  expect by_run.size == session.size
+  for at, Appended { setup, has_plan, is_aborted } in session {
+    setup.expect_rows(by_run[at], lines[at], session.any(other => {
+      other.setup.heading() == setup.heading() and other.setup.taken_points().size > 2
+    }))
+
+    status = cell(by_run[at][0].1, "run_status")
+    expect by_run[at].all(((_, entry, _)) => cell(entry, "run_status") == status)
+    if is_aborted {
+      expect status == "cut short"
+    } else if not setup.is_whole() and (has_plan or setup.is_visibly_short()) {
+      expect status.ends_with("cut short")
+    } else if setup.is_whole() and has_plan and not setup.has_lone_short_return() {
+      expect status == "complete"
+    }
+  }
+}
+
+type Session = List<Appended> where 2 <= it.size <= 3
+
+test "runs of any kind can be appended to one file" (session: Session) {
+  expect_runs(session, at => "시료: A-{at}\n")
+}
+
+// One reading under a heading could as well be the last of the return before it.
+data Try { stop_after: u8, is_aborted: Bool } where stop_after != 1
+
+test "a measurement can be repeated, with only its heading or the same settings in between" (
+  setup: Setup,
+  tries: [Try; 3],
+  has_plan: Bool,
+) {
+  if setup.headings is :every_seven_lines { return }  // Then a heading doesn't show a new run.
+  session = tries.map(each_try => Appended {
+    setup: Setup { ..setup, stop_after: each_try.stop_after },
+    has_plan,
+    is_aborted: each_try.is_aborted,
+  })
+
+  expect_runs(session, _ => "")
 }
 
 test "a damaged export still accounts for each line once" (setup: Setup, damage: List<(u16, u8)>) {

@@ -90,6 +90,11 @@ test "a run that's aborted just before it's back at its start doesn't join the n
     == ["cut short: line 6 says that it was stopped", "complete: it returns to its start"]
 }
 
+test "nor does one that only has a heading after it" {
+  expect verdicts_of("{heading} {sweep("0121")} {heading} {sweep("01210")}")
+    == ["cut short: the return doesn't get back to its start", "complete: it returns to its start"]
+}
+
 test "a message that's taken for a heading still counts, but a column's name doesn't" {
   expect verdicts_of("Vd~Id 0~1 1~3 2~4 Try=2 Measurement~aborted 0~1 1~3 2~4")[0]
     == "cut short: line 6 says that it was stopped"
