@@ -65,6 +65,8 @@ Finding curves:
 Judging runs:
 - A planned stop, count or return only counts if it's in the run's own block, if it's clear which
   column it's about, and if no other setting there disagrees.
+- A block that holds a column short of its planned stop is cut short, unless the next block takes
+  that column nearer to the stop.
 - If a run's sweeps were meant to differ in length, it's still called cut short, unless each returns.
 - Returns that all end at the same place before their start are complete. A lone one is cut short.
 - A denial has to be the whole answer, so `Aborted: no contact` and `Aborted: 0 V` are abort messages.

@@ -127,7 +127,7 @@ fn Case.short_of_planned_steps(self) -> Text? {
     is_held = @run.block.roles.by_column[column] is :stepped | :fixed
     if is_held
         and not sweeps.reaches(values, stop, 0.002 * stop.abs())
-        and not @is_stepped_on(column) {
+        and not @is_stepped_on(column, stop) {
       return "{@run.block.columns[column].name} doesn't reach the planned stop at {stop}"
     }
   }
@@ -135,12 +135,15 @@ fn Case.short_of_planned_steps(self) -> Text? {
   none
 }
 
-// Some instruments write each step as a block of its own, with all the settings again.
-fn Case.is_stepped_on(self, column: Size) -> Bool {
+// Some instruments write each step as a block of its own, with all the settings again. The next one
+// is then nearer to the stop, by more than a source that's read back wanders.
+fn Case.is_stepped_on(self, column: Size, stop: F64) -> Bool {
   next = @next else return false
+  own = @run.curves[0].first_value(column) else return false
+  following = next.curves[0].first_value(column) else return false
   @run.block.roles.by_column[column] is :fixed
     and columns.titles(next.block.columns) == columns.titles(@run.block.columns)
-    and next.show_value(next.curves[0], column) != @run.show_value(@run.curves[0], column)
+    and (stop - own).abs() - (stop - following).abs() > 0.002 * max(own.abs(), stop.abs())
 }
 
 fn Case.short_of_other_sweeps(self) -> Text? {

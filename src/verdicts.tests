@@ -61,6 +61,13 @@ test "steps that each have a block aren't cut short" {
     .all(verdict => verdict.starts_with("complete"))
 }
 
+test "a block isn't the next step if it starts over, or only differs by noise" {
+  start = "Vg_Stop=3 Stop=2 {heading}"
+  next = each("1", "2", "2.001")
+  expect verdicts_of("{start} {sweep("012", "2")} {start} {sweep("012", next)}")[0]
+    == "cut short: Vg doesn't reach the planned stop at 3"
+}
+
 test "an outer step may lack some inner ones" {
   lines = ["1,5", "2,5", "3,5", "1,6", "2,6"].map(steps => sweep("012", steps)).join(" ")
   expect verdicts_of("Vd,Vg,Vb,Id {lines}") == ["cut short: a step of Vb has 2 of 3 sweeps"]
