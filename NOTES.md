@@ -29,6 +29,8 @@ Reading the export:
   `ERR,0` among other settings. A heading, a row of units or an abort message may start with them too.
 - A damaged or torn line in a table is still a reading. A cell that can't be read, or is in the wrong
   unit, is left blank and quoted in the warning, with any mark for the limit.
+- A line that damage leaves with other separators, or with a word or a `#` in front, may be taken for
+  a setting. So may a table's first line if only one number is left of it. It's then in settings.csv.
 - A last line that has no line ending and is shorter than the one above gets a warning.
 - Only a positive 9.91E37 means "not measured". With a minus sign, it's an overflow code.
 - A cell's own prefix replaces its heading's. A unit that we don't know isn't converted, and in a

@@ -66,6 +66,12 @@ pub fn classify(lines: [Text]) -> List<Kind> {
 
     is_reading =
       has_reading_form or (shape.has_failed and around.takes_failed(lines, shapes, at, above))
+    if not is_reading and [at - 1, at + 1].any(other => is_garbled(lines, shapes, at, other)) {
+      kinds.push(:reading)
+      above = at
+      continue
+    }
+
     kinds.push(if is_reading { :reading } else { :other })
     if not is_reading {
       table = none
@@ -119,6 +125,37 @@ fn Around.takes_failed(edit self, lines: [Text], shapes: [Shape], at: Size, abov
   (shapes.get(@next)?.form == :numbers and width.fits(width_of(lines[@next])))
     or (above is some(last) and width.fits_heading(lines[max(last - 1, 0)..=last]))
     or (@is_all_failed and number_count >= 2)
+}
+
+// Whether a line is laid out like the whole reading at `other` apart from one stray character, or
+// is torn just after the same kind of status, as "NAV+1" is.
+fn is_garbled(lines: [Text], shapes: [Shape], at: Size, other: Int) -> Bool {
+  model = shapes.get(other) else return false
+  if model.form is not :numbers { return false }
+  line = lines[at].trim()
+  word = leading_word(lines[other].trim())
+  if leading_word(line).size != word.size or word == "DataValue" { return false }
+
+  usual = Set.of(lines[other].char_list() + "0123456789+-.".char_list())
+  stray_count = line.char_list().count(character => not usual.has(character))
+  if shapes[at].width == 1 {
+    return other < at
+      and stray_count == 0
+      and line.get(word.size) is some('+' | '-')
+      and word.size > 0
+  }
+
+  (shapes[at].separator, shapes[at].width) == (model.separator, model.width)
+    and stray_count <= 1
+    and fields.split(line).texts.any(text => is_value(text))
+    and (model.width > 2 or usual.has(Char(line[0])))
+}
+
+const word_set = ascii_set_where(c => c is 'A'..='Z' | 'a'..='z' | '#' | '%')
+
+// A comment's mark counts as a word.
+fn leading_word(line: Str) -> [u8] {
+  line.bytes[..line.bytes.find_where(byte => byte < 0x80 and not word_set.has(byte)) else line.size]
 }
 
 // How many columns a line has, without and with any statuses and blanks at its end.

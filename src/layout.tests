@@ -53,6 +53,13 @@ test "a torn or damaged line in a table is a reading" {
   expect kinds("Vd,Id\n{line}") == "-R"
 }
 
+test "a line with one stray character is a reading beside a whole one" {
+  expect kinds("0,1,2\n{each("4=4,1,2", "=4,1,2", "4:,1,2")}") == "RR"
+  expect kinds("-1x0 1\n-100 2\n-1x0 3") == "RRR"
+  expect kinds("NAV+1.0,NAI+2.0\nNAV+1=0,NAI+2.0") == "RR"
+  expect kinds("0 1\n{each("V1 5", "* 5", "[1] 5", "압1 5")}") == "R-"
+}
+
 test "a lone number above a table isn't a reading" {
   expect kinds("Vd,Id\n11\n0,1") == "--R"
   expect kinds("0,1\n\n11\n0,1") == "R.-R"

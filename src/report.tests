@@ -352,3 +352,73 @@ test "a damaged export still accounts for each line once" (setup: Setup, damage:
 
   expect readings.is_sorted() and (readings + notes).sorted() == expected
 }
+
+// The lines that the curves' rows name, in the order of the index.
+fn reading_lines(bytes: [u8]) -> List<Int> {
+  readings_in(files_for(bytes)).filter_map(((_, _, row)) => cell(row, "line").to_int())
+}
+
+// The model says which lines are readings here, and the program's own idea of that isn't asked.
+test "damage to other lines costs no reading its place or its line number" (
+  setup: Setup,
+  damage: List<(u8, u8, u8)>,
+) {
+  (text, written_at) = setup.write(setup.planned_points().first_items(20), "Stop = 2 V")
+  var lines = text.lines().map(line => copy line.bytes), is_damaged = Set<Int>()
+  for (line, position, byte) in damage {
+    at = Int(line) % lines.size
+    edit bytes = lines[at]
+    if bytes.is_empty() or at == 0 { continue }  // Two bytes at the top could make it UTF-16.
+    bytes[Int(position) % bytes.size] = byte
+    is_damaged.add(at)
+  }
+
+  // A line that got a line ending has become several. CRs just before an LF are part of it.
+  var whole = List<Int>(), others = List<Int>(), number = 1
+  for at, line in lines {
+    if not is_damaged.has(at) {
+      if written_at.has(at + 1) { whole.push(number) } else { others.push(number) }
+    }
+
+    for piece in line.split('\n') {
+      number += 1 + piece.trim_end_chars("\r").count(byte => byte == '\r')
+    }
+  }
+
+  found = reading_lines(lines.flat_map(line => line + ['\n']))
+  expect found.filter(line => whole.has(line)) == whole
+  expect not found.any(line => others.has(line))
+}
+
+test "a reading is kept if a byte in one of its numbers is damaged" (
+  setup: Setup,
+  which: u8,
+  position: u8,
+  byte: u8,
+) {
+  (text, written_at) =
+    Setup { ..setup, headings: :once }.write(setup.planned_points().first_items(20), "")
+  var lines = text.lines().map(line => copy line.bytes)
+  edit line = lines[written_at[Int(which) % written_at.size] - 1]
+  digits = List.filled_by(line.size, at => at).filter(at => line[at].is_digit())
+  at = digits[Int(position) % digits.size]
+  line[at] = byte
+
+  // NOTES.md lets these be taken for settings: other separators, or a word or a comment in front.
+  if byte is '\n' | '\r' | '\t' | ' ' | ',' | ';' { return }
+  if line[..at].trim().is_empty() and (byte.is_letter() or byte is '#' | '%' | 0x80..=0xff) {
+    return
+  }
+
+  expect reading_lines(lines.flat_map(bytes => bytes + ['\n'])) == written_at
+}
+
+test "a reading is kept if it's torn after its first number" (setup: Setup, which: u8, size: u8) {
+  (text, written_at) =
+    Setup { ..setup, headings: :once }.write(setup.planned_points().first_items(20), "")
+  var lines = text.lines().map(line => copy line)
+  edit line = lines[written_at[1 + Int(which) % (written_at.size - 1)] - 1]
+  least = (line.bytes.find_where(byte => byte.is_digit()) else 0) + 1
+  line.truncate(least + Int(size) % (line.size - least))
+  expect reading_lines(lines.join("\n")) == written_at
+}
