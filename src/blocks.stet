@@ -30,7 +30,32 @@ pub data Export { blocks: List<Block>, last_notes: List<Note> }
 
 // All the lines that are neither readings nor fillers, in order.
 pub fn Export.notes(self) -> List<Note> {
+  claim line_numbers(result) == note_lines(self)
+
   @blocks.flat_map(block => copy block.notes) + @last_notes
+}
+
+pub spec fn line_numbers(notes: [Note]) -> [Int] { notes.map(note => note.line) }
+
+pub spec fn note_lines(export: Export) -> [Int] {
+  export.blocks.flat_map(block => line_numbers(block.notes)) + line_numbers(export.last_notes)
+}
+
+pub spec fn lines_in(block: Block) -> [Int] { block.readings.map(reading => reading.line) }
+
+// The numbers of the lines of one kind, counting from 1.
+pub spec fn lines_of_kind(kinds: [layout.Kind], wanted: layout.Kind) -> [Int] {
+  claim every line in result { 1 <= line <= kinds.size and kinds[line - 1] == wanted }
+  claim every at, kind in kinds {
+    if kind == wanted { result.has(at + 1) }
+  }
+
+  claim every later in 0..result.size {
+    every at in 0..later { result[at] < result[later] }
+  }
+
+  last = kinds.last() else return []
+  lines_of_kind(kinds[..kinds.size - 1], wanted) + if last == wanted { [kinds.size] } else { [] }
 }
 
 // The readings on the lines `from..to`, with the columns as their heading gave them.
@@ -38,21 +63,86 @@ data Stretch { from: Size, to: Size, columns: List<Column>, has_heading: Bool }
 
 data Draft { notes: List<Note>, stretches: List<Stretch> }
 
+spec fn covered(stretches: [Stretch]) -> [Int] {
+  stretches.flat_map(stretch => range_list(stretch.from + 1, stretch.to + 1))
+}
+
+spec fn drafted_readings(drafts: [Draft]) -> [Int] {
+  drafts.flat_map(draft => covered(draft.stretches))
+}
+
+spec fn drafted_notes(drafts: [Draft]) -> [Int] {
+  drafts.flat_map(draft => line_numbers(draft.notes))
+}
+
+proof fn same_kind(
+  kinds: [layout.Kind],
+  from: Int,
+  to: Int,
+  kind: layout.Kind,
+  wanted: layout.Kind,
+) {
+  require 0 <= from <= to <= kinds.size, every at in from..to { kinds[at] == kind }
+  claim lines_of_kind(kinds[..to], wanted)
+    == lines_of_kind(kinds[..from], wanted)
+      + if kind == wanted { range_list(from + 1, to + 1) } else { [] }
+  decreases to
+
+  if from < to { same_kind(kinds, from, to - 1, kind, wanted) }
+}
+
 // The last of `lines` is what follows the last line ending, so it's usually empty.
 pub fn find(lines: [Text]) -> Export {
+  // Each line that's classed as a reading is one reading of one block, in order and with its
+  // number.
+  claim result.blocks.flat_map(block => lines_in(block))
+    == lines_of_kind(layout.classify(lines), :reading)
+
+  // Each other line is one note, unless it's a filler.
+  claim note_lines(result) == lines_of_kind(layout.classify(lines), :other)
+
+  kinds = layout.classify(lines)
   var drafts = List<Draft>(), notes = List<Note>(), from = 0
-  for kinds in layout.classify(lines).chunks_by(kind => kind) {
-    to = from + kinds.size
-    match kinds[0] {
+  while from < kinds.size {
+    invariant 0 <= from <= kinds.size
+    invariant drafted_readings(drafts) == lines_of_kind(kinds[..from], :reading)
+    invariant drafted_notes(drafts) + line_numbers(notes) == lines_of_kind(kinds[..from], :other)
+
+    to = from + (kinds[from..].find_where(kind => kind != kinds[from]) else (kinds.size - from))
+    proof same_kind(kinds, from, to, kinds[from], :reading)
+    proof same_kind(kinds, from, to, kinds[from], :other)
+    match kinds[from] {
       :filler => {}
-      :other => for at in from..to { notes.push(Note { line: at + 1, text: lines[at].trim() }) }
+      :other => notes.append(notes_on(lines, from, to))
       :reading => add_stretch(edit drafts, replace(edit notes, []), lines, from, to)
     }
 
     from = to
   }
 
-  Export { blocks: drafts.map(draft => finish(draft, lines)), last_notes: notes }
+  Export { blocks: finish_all(drafts, lines), last_notes: notes }
+}
+
+fn finish_all(drafts: [Draft], lines: [Text]) -> List<Block> {
+  claim result.flat_map(block => lines_in(block)) == drafted_readings(drafts)
+  claim result.flat_map(block => line_numbers(block.notes)) == drafted_notes(drafts)
+
+  var found = List<Block>()
+  for at, draft in drafts {
+    invariant found.flat_map(block => lines_in(block)) == drafted_readings(drafts[..at])
+    invariant found.flat_map(block => line_numbers(block.notes)) == drafted_notes(drafts[..at])
+
+    found.push(finish(draft, lines))
+  }
+
+  found
+}
+
+fn notes_on(lines: [Text], from: Size, to: Size) -> List<Note> {
+  require from <= to
+  claim line_numbers(result) == range_list(from + 1, to + 1)
+
+  List.filled_by(to - from, at => Note { line: from + at + 1, text: lines[from + at].trim() })
 }
 
 fn add_stretch(
@@ -62,6 +152,9 @@ fn add_stretch(
   from: Size,
   to: Size,
 ) {
+  claim drafted_readings(drafts) == drafted_readings(old drafts) + range_list(from + 1, to + 1)
+  claim drafted_notes(drafts) == drafted_notes(old drafts) + line_numbers(old notes)
+
   previous = drafts.last()?.stretches.last()?.columns
   stretch = read_stretch(edit notes, previous else [], lines, from, to)
   if edit drafts.last() is some(draft) and draft.goes_on_with(stretch, notes, lines) {
@@ -80,6 +173,9 @@ fn read_stretch(
   from: Size,
   to: Size,
 ) -> Stretch {
+  claim result.from == from and result.to == to
+  claim line_numbers(notes) == line_numbers(old notes)
+
   // The median, so that a damaged line doesn't cost the others their heading.
   widths = lines[from..to].map(line => layout.value_count(line)).sorted()
   width = widths[widths.size / 2]
@@ -140,6 +236,8 @@ fn is_mid_sweep(last: Stretch, next: Stretch, lines: [Text]) -> Bool {
 }
 
 fn finish(draft: Draft, lines: [Text]) -> Block {
+  claim lines_in(result) == covered(draft.stretches) and result.notes == draft.notes
+
   var named = copy draft.stretches[0].columns
   for at, tally in tally_units(draft, lines) {
     if at == named.size { named.push(unnamed(at)) }
@@ -149,23 +247,39 @@ fn finish(draft: Draft, lines: [Text]) -> Block {
   }
 
   var readings = List<Reading>()
-  for stretch in draft.stretches {
+  for done, stretch in draft.stretches {
+    invariant readings.map(reading => reading.line) == covered(draft.stretches[..done])
+
     var shifted = copy named
     for at, column in stretch.columns { shifted[at].unit.shift = column.unit.shift }
-    for at in stretch.from..stretch.to {
-      may_be_torn =
-        at == lines.size - 1 and at > stretch.from and lines[at].size < lines[at - 1].size
-      follows_heading = stretch.has_heading and at == stretch.from
-      readings.push(Reading {
-        line: at + 1,
-        cells: read_cells(lines[at], shifted),
-        follows_heading,
-        may_be_torn,
-      })
-    }
+    stretch.read_into(edit readings, lines, shifted)
   }
 
   Block { columns: named, notes: draft.notes, readings }
+}
+
+fn Stretch.read_into(self, edit readings: List<Reading>, lines: [Text], titled: [Column]) {
+  claim readings.map(reading => reading.line)
+    == (old readings).map(reading => reading.line) + range_list(@from + 1, @to + 1)
+
+  for at in @from..@to {
+    invariant readings.map(reading => reading.line)
+      == (old readings).map(reading => reading.line) + range_list(@from + 1, at + 1)
+
+    readings.push(@read_line(lines, at, titled))
+  }
+}
+
+fn Stretch.read_line(self, lines: [Text], at: Size, titled: [Column]) -> Reading {
+  // A reading's cells come from the line whose number it has.
+  claim result.line == at + 1 and result.cells == read_cells(lines[result.line - 1], titled)
+
+  Reading {
+    line: at + 1,
+    cells: read_cells(lines[at], titled),
+    follows_heading: @has_heading and at == @from,
+    may_be_torn: at == lines.size - 1 and at > @from and lines[at].size < lines[at - 1].size,
+  }
 }
 
 // For each field, counts the cells that are written in each unit, or in none as "".

@@ -38,6 +38,16 @@ pub fn value_count(line: Str) -> Size {
 pub fn classify(lines: [Text]) -> List<Kind> {
   claim result.size == lines.size
 
+  // Whatever is around it, a line that starts with two numbers is a reading, and only a line with
+  // nothing to say is dropped.
+  claim every at, line in lines {
+    if starts_with_two_numbers(line) { result[at] is :reading }
+  }
+
+  claim every at, line in lines {
+    if result[at] is :filler { is_empty_line(line) }
+  }
+
   shapes = lines.map(line => shape_of(line))
   var kinds = List<Kind>()
   var above: Size? = none   // The nearest line above that isn't a filler.
@@ -47,6 +57,15 @@ pub fn classify(lines: [Text]) -> List<Kind> {
   }
 
   for at, shape in shapes {
+    invariant kinds.size == at
+    invariant every done in 0..at {
+      if shapes[done].form is :numbers { kinds[done] is :reading }
+    }
+
+    invariant every done in 0..at {
+      if kinds[done] is :filler { shapes[done].form is :filler }
+    }
+
     if shape.form is :filler {
       kinds.push(:filler)
       continue
@@ -89,6 +108,17 @@ pub fn classify(lines: [Text]) -> List<Kind> {
   }
 
   kinds
+}
+
+fn starts_with_two_numbers(line: Str) -> Bool {
+  not is_filler(line)
+    and fields.split(line).texts is [first, second, ..]
+    and cells.is_number(first)
+    and cells.is_number(second)
+}
+
+fn is_empty_line(line: Str) -> Bool {
+  is_filler(line) or fields.split(line).texts.all(text => text.is_empty())
 }
 
 // The lines that show which table a failed line would be in. `latest` is the last whole reading,
@@ -223,6 +253,9 @@ fn is_labeled_reading(
 }
 
 fn shape_of(line: Str) -> Shape {
+  claim if starts_with_two_numbers(line) { result.form is :numbers }
+  claim if result.form is :filler { is_empty_line(line) }
+
   if is_filler(line) { return Shape { form: :filler } }
   Fields { separator, texts, .. } = fields.split(line)
   written = texts.filter(text => not text.is_empty())
@@ -256,9 +289,19 @@ fn is_filler(line: Str) -> Bool {
 }
 
 fn form_of(written: [Text], separator: Separator) -> Form {
+  claim result is not :filler
+  claim if written is [first, second, ..] and cells.is_number(first) and cells.is_number(second) {
+    result is :numbers
+  }
+
   // Statuses that have fields of their own count for neither side.
   var texts = List<Text>()
   for at, text in written {
+    invariant if written.size >= 2 and is_value(written[0]) and is_value(written[1]) {
+      (if at <= 2 { texts.size == at } else { texts.size >= 2 })
+        and every kept in 0..min(at, 2) { texts[kept] == written[kept] }
+    }
+
     is_status = cells.status_code(text) is not none
       and (at > 0 or text.size > 1 or cells.may_stand_before_number(text))
     if is_value(text) or not is_status { texts.push(text) }
@@ -266,6 +309,7 @@ fn form_of(written: [Text], separator: Separator) -> Form {
 
   are_values = texts.map(text => is_value(text))
   count = are_values.count(is_one => is_one)
+  prove if are_values is [true, true, ..] { count >= 2 }
   first = texts.first() else return :text
   if count == 0 {
     return if texts.size == 1 and is_torn(first) { :partial } else { :text }
