@@ -10,14 +10,29 @@ import ./verdicts { Verdict }
 
 // Passes each file's name and contents to `save`. `judged` has a verdict for each run.
 pub fn write_files<E>(all: [Run], judged: [Verdict], notes: [Note], save: fn(Str, Str) fails E) {
+  // Each curve is saved once and in order.
+  claim if succeeds { save_curve.calls.size == runs.curves_in(all).size }
+  claim before save_curve(_, curve, _, _, _) {
+    save_curve.calls.size < runs.curves_in(all).size
+      and identical(curve, runs.curves_in(all)[save_curve.calls.size])
+  }
+
   var index = List<List<Text>>()
   var layout: tables.Layout? = none
-  for run in all {
-    if run.is_first_of_block() { layout = tables.layout_of(run.block) }
+  for done, run in all {
+    invariant save_curve.calls.size == runs.curves_in(all[..done]).size
+
+    prove identical(
+      runs.curves_in(all),
+      runs.curves_in(all[..done]) + run.curves + runs.curves_in(all[done + 1..]),
+    )
+    if run.is_first_of_block { layout = tables.layout_of(run.block) }
     columns = layout else panic("a block starts with its first run")
     for at, curve in run.curves {
+      invariant save_curve.calls.size == runs.curves_in(all[..done]).size + at
+
       name = file_name(run, at, all.size)
-      save(name, as_csv(columns.titles(), columns.rows(curve, label(run, curve))))
+      save_curve(name, curve, columns, label(run, curve), save)
       index.push(index_row(run, judged[run.number - 1], curve, name))
     }
   }
@@ -25,6 +40,16 @@ pub fn write_files<E>(all: [Run], judged: [Verdict], notes: [Note], save: fn(Str
   save("index.csv", as_csv(index_titles(), index))
   save("columns.csv", as_csv(["run", "column", "unit", "role"], column_rows(all)))
   save("settings.csv", as_csv(["line", "run", "kind", "text"], setting_rows(all, notes)))
+}
+
+fn save_curve<E>(
+  name: Str,
+  curve: Curve,
+  layout: tables.Layout,
+  shown_as: Str,
+  save: fn(Str, Str) fails E,
+) {
+  save(name, as_csv(layout.titles(), layout.rows(curve, shown_as)))
 }
 
 // Excel needs the byte-order mark to show Korean. `Writer.for_people` would quote every number in a

@@ -5,21 +5,63 @@ import ./conditions { Condition }
 import ./curves { Curve, SplitBlock }
 
 // `number` counts from 1 through the whole export. `conditions` were stepped between blocks.
-pub data Run { number: Int, block: read SplitBlock, curves: [Curve], conditions: List<Condition> }
+pub data Run {
+  number: Int,
+  block: read SplitBlock,
+  is_first_of_block: Bool,
+  curves: [Curve],
+  conditions: List<Condition>,
+}
+
+pub spec fn curves_in(all: [Run]) -> [Curve] { all.flat_map(run => run.curves) }
+
+// What's worked out for a block's first run can be kept for those that follow it.
+pub spec fn is_in_order(all: [Run]) -> Bool {
+  every at in 0..all.size {
+    all[at].number == at + 1
+      and (all[at].is_first_of_block or (at > 0 and identical(all[at].block, all[at - 1].block)))
+  }
+}
 
 pub fn of_blocks(split: [SplitBlock]) -> List<Run> {
+  // Every curve is in exactly one run, unchanged and in its order.
+  claim identical(curves_in(result), split.flat_map(block => block.curves))
+  claim is_in_order(result)
+
   var runs = List<Run>()
   stepped = conditions.stepped_between(split)
   for at, block in split {
-    for chunk in block.curves.chunks_by(curve => curve.place.run) {
-      runs.push(Run { number: runs.size + 1, block, curves: chunk, conditions: stepped[at] })
-    }
+    invariant identical(curves_in(runs), split[..at].flat_map(done => done.curves))
+    invariant is_in_order(runs)
+
+    add_runs(edit runs, block, stepped[at])
   }
 
   runs
 }
 
-pub fn Run.is_first_of_block(self) -> Bool { @curves[0].from == 0 }
+fn add_runs(edit runs: List<Run>, block: SplitBlock, stepped: [Condition]) {
+  from block
+
+  proved require is_in_order(runs)
+  claim identical(curves_in(runs), curves_in(old runs) + block.curves)
+  claim is_in_order(runs)
+
+  chunks = block.curves.chunks_by(curve => curve.place.run)
+  for at, chunk in chunks {
+    invariant identical(curves_in(runs), curves_in(old runs) + chunks[..at].flat_map(done => done))
+    invariant is_in_order(runs)
+    invariant at == 0 or (runs.size > 0 and identical(runs[runs.size - 1].block, block))
+
+    runs.push(Run {
+      number: runs.size + 1,
+      block,
+      is_first_of_block: at == 0,
+      curves: chunk,
+      conditions: stepped,
+    })
+  }
+}
 
 pub fn Run.first_reading(self) -> read Reading { @curves[0].readings[0] }
 

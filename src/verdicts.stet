@@ -43,7 +43,7 @@ pub fn judge_all(all: [Run], notes: [Note]) -> List<Verdict> {
   known_headings = Set.of(notes.filter(note => note.is_heading).map(note => copy note.text))
   var verdicts = List<Verdict>(), plan: Plan? = none
   for at, run in all {
-    if run.is_first_of_block() { plan = plans.of_block(run.block) }
+    if run.is_first_of_block { plan = plans.of_block(run.block) }
     some(planned) = plan else panic("a block starts with its first run")
     next: (read Run)? = all.get(at + 1)
     from = notes.partition_point(note => note.line < run.last_reading().line)
