@@ -37,21 +37,59 @@ data Record {
   sweep_count_run: Int,
 }
 
-// Returns a verdict for each run. `notes` are all of the export's, in order.
+// Returns a verdict for each run. `notes` are all of the export's.
 pub fn judge_all(all: [Run], notes: [Note]) -> List<Verdict> {
+  proved require runs.is_in_order(all) and is_by_line(notes)
+  claim result.size == all.size
+
+  // A run that an abort message follows is cut short.
+  claim every at in 0..all.size {
+    if has_abort_after(all, at, notes) { result[at].outcome is :cut_short }
+  }
+
+  // A complete run falls short of neither its settings nor itself.
+  claim every at in 0..all.size {
+    if result[at].outcome is :complete {
+      shows_no_stop(all[at], sweeps.of_run(all[at]), plans.of_block(all[at].block), all.get(at + 1))
+    }
+  }
+
   records = find_records(all)
   known_headings = Set.of(notes.filter(note => note.is_heading).map(note => copy note.text))
+  prove every text in known_headings {
+    any note in notes { note.is_heading and note.text == text }
+  }
+
   var verdicts = List<Verdict>(), plan: Plan? = none
   for at, run in all {
+    invariant verdicts.size == at
+    invariant at == 0 or (plan is some(kept) and identical(kept, plans.of_block(all[at - 1].block)))
+    invariant every done in 0..at {
+      if has_abort_after(all, done, notes) { verdicts[done].outcome is :cut_short }
+    }
+
+    invariant every done in 0..at {
+      if verdicts[done].outcome is :complete {
+        shows_no_stop(
+          all[done],
+          sweeps.of_run(all[done]),
+          plans.of_block(all[done].block),
+          all.get(done + 1),
+        )
+      }
+    }
+
     if run.is_first_of_block { plan = plans.of_block(run.block) }
     some(planned) = plan else panic("a block starts with its first run")
-    next: (read Run)? = all.get(at + 1)
-    from = notes.partition_point(note => note.line < run.last_reading().line)
-    to = notes.partition_point(
-      note => note.line < (next?.first_reading().line else Int.max_value())
-    )
-    abort_line = find_abort(notes[from..to], known_headings)
-    case = Case { run, sweeps: sweeps.of_run(run), plan: planned, next, abort_line }
+    abort_line = abort_after(all, at, notes, known_headings)
+    case = Case {
+      run,
+      sweeps: sweeps.of_run(run),
+      plan: planned,
+      next: all.get(at + 1),
+      abort_line,
+    }
+
     verdicts.push(
       case.judge(if key_of(run, case.sweeps) is some(key) { records.get(key) } else { none })
     )
@@ -60,8 +98,39 @@ pub fn judge_all(all: [Run], notes: [Note]) -> List<Verdict> {
   verdicts
 }
 
+fn abort_after(all: [Run], at: Size, notes: [Note], known_headings: Set<Text>) -> Int? {
+  proved require is_by_line(notes)
+  proved require every text in known_headings {
+    any note in notes { note.is_heading and note.text == text }
+  }
+
+  claim if has_abort_after(all, at, notes) { result is not none }
+
+  end = all[at].last_reading().line
+  next = all.get(at + 1)?.first_reading().line
+  from = notes.partition_point(note => note.line < end)
+  to = if next is some(line) { notes.partition_point(note => note.line < line) } else { notes.size }
+  prove every index, note in notes { (index < from) == (note.line < end) }
+  prove every index, note in notes {
+    (index < to) == (if next is some(line) { note.line < line } else { true })
+  }
+
+  find_abort(notes[from..to], known_headings)
+}
+
 // Looks through the notes between two runs, as far as the first heading.
 fn find_abort(between: [Note], known_headings: Set<Text>) -> Int? {
+  claim if result is none {
+    every at, message in between {
+      if messages.is_abort(message.text) {
+        (message.is_heading and headings.ends_evidently([message.text]))
+          or any note in between[..at] {
+            note.is_heading or known_headings.has(note.text) or headings.has_only_titles(note.text)
+          }
+      }
+    }
+  }
+
   for note in between {
     // A heading may have a column named Aborted, but a message may also have been taken for one.
     if note.is_heading and headings.ends_evidently([note.text]) { break }
@@ -76,6 +145,9 @@ fn find_abort(between: [Note], known_headings: Set<Text>) -> Int? {
 
 // Any sign that a run stopped early outweighs all signs that it didn't.
 fn Case.judge(self, record: Record?) -> Verdict {
+  claim if @abort_line is not none { result.outcome is :cut_short }
+  claim if result.outcome is :complete { shows_no_stop(@run, @sweeps, @plan, @next) }
+
   if @sign_of_stopping() is some(reason) { return Verdict { outcome: :cut_short, reason } }
   if @doubt(record) is some(reason) { return Verdict { outcome: :possibly_cut_short, reason } }
   if @sign_of_finishing() is some(reason) { return Verdict { outcome: :complete, reason } }
@@ -98,6 +170,8 @@ fn Case.sign_of_stopping(self) -> Text? {
 fn Case.planned_stop(self) -> F64? { @plan.stops.get(try @run.block.roles.axis?.column) }
 
 fn Case.short_of_plan(self) -> Text? {
+  claim (result is none) == meets_plan(@run, @sweeps, @plan)
+
   total = @sweeps.sum(sweep => sweep.values.size)
   for sweep in @sweeps {
     // Some instruments count the points of the whole run.
@@ -118,16 +192,17 @@ fn Case.short_of_plan(self) -> Text? {
 }
 
 fn Case.short_of_planned_steps(self) -> Text? {
+  claim (result is none) == meets_planned_steps(@run, @sweeps, @plan, @next)
+
   if @plan.sweep_count is some(count) and 0 < @sweeps.size < count {
     return "it has {@sweeps.size} of {count} planned sweeps"
   }
 
   for column, stop in @plan.stops {
-    values = @run.curves.filter_map(curve => curve.first_value(column))
     is_held = @run.block.roles.by_column[column] is :stepped | :fixed
     if is_held
-        and not sweeps.reaches(values, stop, 0.002 * stop.abs())
-        and not @is_stepped_on(column, stop) {
+        and not reaches_step(@run, column, stop)
+        and not is_stepped_on(@run, @next, column, stop) {
       return "{@run.block.columns[column].name} doesn't reach the planned stop at {stop}"
     }
   }
@@ -135,18 +210,28 @@ fn Case.short_of_planned_steps(self) -> Text? {
   none
 }
 
+fn reaches_step(run: Run, column: Size, stop: F64) -> Bool {
+  sweeps.reaches(
+    run.curves.filter_map(curve => curve.first_value(column)),
+    stop,
+    0.002 * stop.abs(),
+  )
+}
+
 // Some instruments write each step as a block of its own, with all the settings again. The next one
 // is then nearer to the stop, by more than a source that's read back wanders.
-fn Case.is_stepped_on(self, column: Size, stop: F64) -> Bool {
-  next = @next else return false
-  own = @run.curves[0].first_value(column) else return false
-  following = next.curves[0].first_value(column) else return false
-  @run.block.roles.by_column[column] is :fixed
-    and columns.titles(next.block.columns) == columns.titles(@run.block.columns)
-    and (stop - own).abs() - (stop - following).abs() > 0.002 * max(own.abs(), stop.abs())
+fn is_stepped_on(run: Run, following: (read Run)?, column: Size, stop: F64) -> Bool {
+  next = following else return false
+  own = run.curves[0].first_value(column) else return false
+  theirs = next.curves[0].first_value(column) else return false
+  run.block.roles.by_column[column] is :fixed
+    and columns.titles(next.block.columns) == columns.titles(run.block.columns)
+    and (stop - own).abs() - (stop - theirs).abs() > 0.002 * max(own.abs(), stop.abs())
 }
 
 fn Case.short_of_other_sweeps(self) -> Text? {
+  claim if result is none { are_alike(@sweeps) }
+
   longest = try @sweeps.max_by(sweep => (sweep.pass_count, sweep.distance))
   if @sweeps.first_where(sweep => sweep.is_short_of(longest.pass_count, longest.distance))
       is some(short) {
@@ -163,16 +248,23 @@ fn Case.short_of_other_sweeps(self) -> Text? {
 
 // With nested steps, each outer step should have as many sweeps as the first.
 fn Case.short_of_other_steps(self) -> Text? {
-  all_steps = @run.block.roles.steps[..]
-  for depth in 1..all_steps.size {
-    groups = @sweeps.chunks_by(sweep => all_steps[..depth].map(steps => steps.levels[sweep.from]))
-    if groups.first_where(group => group.size < groups[0].size) is some(short) {
-      name = @run.block.columns[all_steps[depth - 1].column].name
-      return "a step of {name} has {short.size} of {groups[0].size} sweeps"
+  claim (result is none) == has_whole_steps(@run, @sweeps)
+
+  for depth in 1..@run.block.roles.steps.size {
+    counts = sweeps_per_step(@run, @sweeps, depth)
+    if counts.first_where(count => count < counts[0]) is some(short) {
+      name = @run.block.columns[@run.block.roles.steps[depth - 1].column].name
+      return "a step of {name} has {short} of {counts[0]} sweeps"
     }
   }
 
   none
+}
+
+// How many sweeps were taken at each step of the outermost `depth` columns.
+fn sweeps_per_step(run: Run, measured: [Sweep], depth: Int) -> List<Int> {
+  outer = run.block.roles.steps[..depth]
+  measured.chunks_by(sweep => outer.map(steps => steps.levels[sweep.from])).map(group => group.size)
 }
 
 // Another run may simply have been set to go further, so comparing with it only raises a doubt.
@@ -253,4 +345,81 @@ fn find_records(all: [Run]) -> Map<Text, Record> {
   }
 
   records
+}
+
+// What the claims mean by a sign of stopping. None of this runs.
+
+pub spec fn is_by_line(notes: [Note]) -> Bool {
+  every later in 0..notes.size {
+    every at in 0..later { notes[at].line < notes[later].line }
+  }
+}
+
+// Whether an abort message stands after the run's last reading, and before any heading or reading.
+spec fn has_abort_after(all: [Run], at: Int, notes: [Note]) -> Bool {
+  if not 0 <= at < all.size { return false }
+  end = all[at].last_reading().line
+  any message in notes {
+    messages.is_abort(message.text)
+      and end < message.line
+      and (at + 1 == all.size or message.line < all[at + 1].first_reading().line)
+      and not (message.is_heading and headings.ends_evidently([message.text]))
+      and every note in notes {
+        if end <= note.line < message.line { not may_be_heading(note, notes) }
+      }
+  }
+}
+
+spec fn may_be_heading(note: Note, notes: [Note]) -> Bool {
+  headings.has_only_titles(note.text)
+    or any other in notes { other.is_heading and other.text == note.text }
+}
+
+spec fn shows_no_stop(run: Run, measured: [Sweep], plan: Plan, next: (read Run)?) -> Bool {
+  meets_plan(run, measured, plan)
+    and meets_planned_steps(run, measured, plan, next)
+    and are_alike(measured)
+    and has_whole_steps(run, measured)
+}
+
+// Each sweep has its planned points, stop and return. The points may be those of the whole run.
+spec fn meets_plan(run: Run, measured: [Sweep], plan: Plan) -> Bool {
+  every sweep in measured {
+    (if plan.points is some(points) {
+      sweep.values.size >= points or measured.sum(each_one => each_one.values.size) == points
+    })
+      and (if run.block.roles.axis is some(axis) and plan.stops.get(axis.column) is some(stop) {
+        sweeps.reaches(sweep.values, stop, sweep.tolerance)
+      })
+      and (if plan.has_return { sweep.pass_count >= 2 })
+  }
+}
+
+// It has its planned sweeps, and each column that it holds reaches its stop or is stepped on.
+spec fn meets_planned_steps(run: Run, measured: [Sweep], plan: Plan, next: (read Run)?) -> Bool {
+  (if plan.sweep_count is some(count) and measured.size > 0 { measured.size >= count })
+    and every column, stop in plan.stops {
+      if run.block.roles.by_column.get(column) is some(:stepped | :fixed) {
+        reaches_step(run, column, stop) or is_stepped_on(run, next, column, stop)
+      }
+    }
+}
+
+// No sweep has fewer passes than another, a lone return gets back, and an open sweep goes as far.
+// Readings are finite, so no real distance is NaN.
+spec fn are_alike(measured: [Sweep]) -> Bool {
+  (measured.any(sweep => sweep.distance.is_nan()) or every sweep in measured {
+    every other in measured {
+      sweep.pass_count == other.pass_count
+        and (sweep.is_closed() or not sweep.distance < other.distance - 2.0 * sweep.tolerance)
+    }
+  }) and (if measured is [only] and only.ends_in_return { only.is_closed() })
+}
+
+// With nested steps, no outer step has fewer sweeps than the first.
+spec fn has_whole_steps(run: Run, measured: [Sweep]) -> Bool {
+  every depth in 1..run.block.roles.steps.size {
+    counts = sweeps_per_step(run, measured, depth)
+    every count in counts { count >= counts[0] }
+  }
 }
