@@ -30,10 +30,15 @@ pub fn split_all(found: [Block], swept_name: Str?) -> List<SplitBlock> {
   claim result.size == found.size
   claim every at in 0..found.size { is_cut_from(result[at].curves, found[at].readings) }
 
+  // Readings that were taken at different steps never share a curve.
+  claim every at in 0..found.size {
+    every curve in result[at].curves { is_at_one_step(curve, found[at].readings, result[at].roles) }
+  }
+
   inferred = infer_roles(found, swept_name)
   var split = List<SplitBlock>()
   for at, block in found {
-    curves = cut(block.readings, find_places(block, inferred[at]))
+    curves = cut_block(block, inferred[at])
     split.push(SplitBlock {
       columns: block.columns,
       notes: block.notes,
@@ -50,13 +55,73 @@ spec fn is_cut_from(curves: [Curve], readings: [Reading]) -> Bool {
     and every curve in curves { curve.readings.size > 0 }
 }
 
+// `readings` are the block's, and each stepped column has a level for each of them.
+spec fn is_at_one_step(curve: Curve, readings: [Reading], inferred: Roles) -> Bool {
+  is_stretch_of(curve, readings) and every steps in inferred.steps {
+    every at in curve.from..curve.from + curve.readings.size {
+      steps.levels.get(at) == steps.levels.get(curve.from)
+    }
+  }
+}
+
+spec fn is_stretch_of(curve: Curve, readings: [Reading]) -> Bool {
+  curve.from + curve.readings.size <= readings.size
+    and curve.readings == readings[curve.from..curve.from + curve.readings.size]
+}
+
+// Whether some stepped column has another level here than at the reading before.
+spec fn is_new_step(inferred: Roles, at: Int) -> Bool {
+  any steps in inferred.steps { steps.levels.get(at) != steps.levels.get(at - 1) }
+}
+
+spec fn has_no_place_inside(curve: Curve, places: [Place?]) -> Bool {
+  every at in curve.from + 1..curve.from + curve.readings.size {
+    at < places.size and places[at] is none
+  }
+}
+
+proof fn holds_one_level(levels: [Int], from: Int, to: Int) {
+  require every at in from + 1..to { levels.get(at) == levels.get(at - 1) }
+  claim every at in from..to { levels.get(at) == levels.get(from) }
+  decreases to - from
+
+  if from + 1 < to { holds_one_level(levels, from, to - 1) }
+}
+
+fn cut_block(block: Block, inferred: Roles) -> List<Curve> {
+  proved require if inferred.axis is none { inferred.steps.is_empty() }
+  claim is_cut_from(result, block.readings)
+  claim every curve in result { is_at_one_step(curve, block.readings, inferred) }
+
+  curves = cut(block.readings, find_places(block, inferred))
+  prove every curve in curves {
+    every steps in inferred.steps {
+      every at in curve.from..curve.from + curve.readings.size {
+        steps.levels.get(at) == steps.levels.get(curve.from)
+      }
+    }
+  } by {
+    holds_one_level(steps.levels, curve.from, curve.from + curve.readings.size)
+  }
+
+  curves
+}
+
 // Starts a curve at each reading that has a place.
 fn cut(readings: [Reading], places: [Place?]) -> List<Curve> {
   claim is_cut_from(result, readings)
+  claim every curve in result {
+    is_stretch_of(curve, readings) and has_no_place_inside(curve, places)
+  }
 
   var curves = List<Curve>()
   for at, reading in readings {
     invariant is_cut_from(curves, readings[..at])
+    invariant every curve in curves {
+      is_stretch_of(curve, readings) and has_no_place_inside(curve, places)
+    }
+
+    invariant if curves.last() is some(last) { last.from + last.readings.size == at }
 
     if places[at] is some(place) {
       curves.push(Curve { place, from: at, readings: [reading] })
@@ -71,6 +136,10 @@ fn cut(readings: [Reading], places: [Place?]) -> List<Curve> {
 
 // One or two readings can't show a pattern, so such a block follows a longer one with its columns.
 fn infer_roles(found: [Block], swept_name: Str?) -> List<Roles> {
+  claim every each_one in result {
+    if each_one.axis is none { each_one.steps.is_empty() }
+  }
+
   var inferred = found.map(block => roles.infer(block, find_column(block, swept_name)))
   var usual = Map<List<Text>, Size>()
   for at, block in found {
@@ -100,8 +169,21 @@ fn step_at(inferred: Roles, at: Size) -> List<Int> { inferred.steps.map(steps =>
 
 // A new step always starts a new sweep, and so does each reading that `restarts`.
 fn find_starts(inferred: Roles, axis: roles.Axis, restarts: Set<Int>) -> List<passes.Start?> {
+  claim every at in 1..result.size {
+    if is_new_step(inferred, at) { result[at] is not none }
+  }
+
   var starts = List<passes.Start?>()
-  for to in 1..=axis.values.size {
+  for to in 1..axis.values.size + 1 {
+    invariant starts.size < to
+    invariant every at in 1..starts.size {
+      if is_new_step(inferred, at) { starts[at] is not none }
+    }
+
+    invariant every at in starts.size + 1..min(to, axis.values.size) {
+      not is_new_step(inferred, at)
+    }
+
     if to == axis.values.size
         or restarts.has(to)
         or inferred.steps.any(steps => steps.levels[to] != steps.levels[to - 1]) {
@@ -118,6 +200,11 @@ fn find_starts(inferred: Roles, axis: roles.Axis, restarts: Set<Int>) -> List<pa
 // Some programs take one more reading back at the start before they step. That's a return pass of
 // one reading, and not a second sweep that was cut short.
 fn mark_parking(edit starts: List<passes.Start?>, values: [F64]) {
+  claim starts.size == (old starts).size
+  claim every at, start in old starts {
+    if start is not none { starts[at] is not none }
+  }
+
   last = starts.size - 1
   if starts.count(start => start is not none) == 2 and starts[last]?.starts_sweep == true {
     starts[last] = passes.Start { pass: :back, starts_sweep: false, leaves: values[last - 1] }
@@ -154,6 +241,11 @@ fn find_restarts(block: Block, axis: roles.Axis) -> Set<Int> {
 }
 
 fn find_places(block: Block, inferred: Roles) -> List<Place?> {
+  proved require if inferred.axis is none { inferred.steps.is_empty() }
+  claim every at in 1..result.size {
+    if is_new_step(inferred, at) { result[at] is not none }
+  }
+
   axis = inferred.axis else return places_without_sweep(block)
   var starts = find_starts(inferred, axis, find_restarts(block, axis))
 
@@ -164,6 +256,9 @@ fn find_places(block: Block, inferred: Roles) -> List<Place?> {
   var places = List<Place?>(), run = 0, sweep = 0
   var progress = Progress { steps: [step_at(inferred, 0)] }
   for at, start in starts {
+    invariant places.size == at
+    invariant every done in 0..at { (places[done] is none) == (starts[done] is none) }
+
     if start?.starts_sweep == true {
       step = step_at(inferred, at)
       follows_heading = block.readings[at].follows_heading and not is_paged

@@ -5,10 +5,18 @@
 pub data Gap { from: Size, to: Size }
 
 pub fn find(is_known: [Bool]) -> List<Gap> {
-  var gaps = List<Gap>(), from = 0
-  for chunk in is_known.chunks_by(is_one => is_one) {
-    if not chunk[0] { gaps.push(Gap { from, to: from + chunk.size }) }
-    from += chunk.size
+  claim every gap in result {
+    gap.to <= is_known.size and every at in gap.from..gap.to { not is_known[at] }
+  }
+
+  var gaps = List<Gap>()
+  for at, is_one in is_known {
+    if is_one { continue }
+    if edit gaps.last() is some(last) and last.to == at {
+      last.to += 1
+    } else {
+      gaps.push(Gap { from: at, to: at + 1 })
+    }
   }
 
   gaps
@@ -94,6 +102,12 @@ fn Track.starts_in(self, gap: Gap, neighbors: [Int]) -> List<Int> {
 
 // Gives each reading in a gap the level above it or the one below, or else a new one below 0.
 pub fn settle(take levels: List<Int>, is_known: [Bool], track: Track) -> List<Int> {
+  // No guess moves a reading whose own cell was read.
+  claim result.size == (old levels).size
+  claim every at in 0..min(result.size, is_known.size) {
+    if is_known[at] { result[at] == (old levels)[at] }
+  }
+
   var known_starts: List<Int> = [0]
   for at in 1..levels.size {
     if is_known[at - 1] and is_known[at] and levels[at] != levels[at - 1] { known_starts.push(at) }

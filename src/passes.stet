@@ -12,6 +12,8 @@ pub data Start { pass: Pass, starts_sweep: Bool, leaves: F64 }
 data Level { value: F64, from: Size, count: Size }
 
 fn levels_of(values: [F64], tolerance: F64) -> List<Level> {
+  claim values.is_empty() or not result.is_empty()
+
   var levels = List<Level>()
   for at, value in values {
     if edit levels.last() is some(last) and (value - last.value).abs() <= tolerance {
@@ -67,6 +69,7 @@ fn Sweep.turn(self, moves: Moves, previous: F64, value: F64, tolerance: F64) -> 
 // count as the same.
 pub fn find_starts(values: [F64], tolerance: F64) -> List<Start?> {
   claim result.size == values.size
+  claim values.is_empty() or result[0] is not none
 
   var starts: List<Start?> = List.filled(values.size, none)
   levels = levels_of(values, tolerance)

@@ -22,6 +22,8 @@ data Series { column: Size, values: List<F64>, is_known: List<Bool>, pattern: Pa
 
 // `chosen` is the swept column, if that's already known.
 pub fn infer(block: Block, chosen: Size?) -> Roles {
+  claim if result.axis is none { result.steps.is_empty() }
+
   var all = List<Series>()
   for column in 0..block.columns.size {
     if series_of(block, column) is some(series) { all.push(series) }
