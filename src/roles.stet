@@ -369,9 +369,40 @@ fn levels_within(column: Column, series: Series, noise: F64) -> List<Int>? {
 
 // Gives the same number to values that aren't separated by a gap of more than `tolerance`.
 fn cluster(values: [F64], tolerance: F64) -> List<Int> {
+  // With no noise, two values are never taken for one step.
+  claim result.size == values.size
+  claim if tolerance == 0.0 and values.all(value => value.is_finite()) {
+    every at in 0..values.size {
+      every other in 0..values.size {
+        if result[at] == result[other] { values[at] == values[other] }
+      }
+    }
+  }
+
+  if values.is_empty() { return [] }
   order = List.filled_by(values.size, at => at).sorted_by(at => values[at])
+  prove every at in order { 0 <= at < values.size }
+  prove every at in 0..values.size { order.has(at) }
+  prove every a in 0..order.size {
+    every b in 0..a { order[a] != order[b] }
+  }
+
+  prove if values.all(value => value.is_finite()) {
+    every a in 1..order.size { values[order[a - 1]] <= values[order[a]] }
+  }
+
   var levels = List.filled(values.size, 0)
   for rank in 1..order.size {
+    invariant levels.size == values.size
+    invariant every done in 0..rank { levels[order[done]] <= levels[order[rank - 1]] }
+    invariant if tolerance == 0.0 and values.all(value => value.is_finite()) {
+      every a in 0..rank {
+        every b in 0..rank {
+          if levels[order[a]] == levels[order[b]] { values[order[a]] == values[order[b]] }
+        }
+      }
+    }
+
     is_gap = values[order[rank]] - values[order[rank - 1]] > tolerance
     levels[order[rank]] = levels[order[rank - 1]] + if is_gap { 1 } else { 0 }
   }
@@ -381,9 +412,23 @@ fn cluster(values: [F64], tolerance: F64) -> List<Int> {
 
 // The same for a column of names, such as a device's.
 fn label_levels(block: Block, column: Size, places: [StepPlace]) -> List<Int>? {
+  // Two names are never taken for one step.
+  claim if result is some(levels) {
+    levels.size == block.readings.size and keeps_names_apart(block, column, levels)
+  }
+
   if text_role(block, column) is not :label { return none }
   var numbered = Map<Text, Int>(), levels = List<Int>()
   for at, reading in block.readings {
+    invariant levels.size == at
+    invariant every name, level in numbered {
+      level < numbered.size and every other, its in numbered { other == name or its != level }
+    }
+
+    invariant every done in 0..at {
+      if name_in(block.readings[done], column) is some(name) { numbered.get(name) == levels[done] }
+    }
+
     previous = levels.last()
     name = name_in(reading, column) else {
       levels.push(previous else 0)
@@ -396,4 +441,15 @@ fn label_levels(block: Block, column: Size, places: [StepPlace]) -> List<Int>? {
   }
 
   levels
+}
+
+spec fn keeps_names_apart(block: Block, column: Size, levels: [Int]) -> Bool {
+  every at in 0..min(levels.size, block.readings.size) {
+    every other in 0..at {
+      if name_in(block.readings[at], column) is some(name)
+          and name_in(block.readings[other], column) is some(another) {
+        (levels[at] == levels[other]) == (name == another)
+      }
+    }
+  }
 }
