@@ -111,7 +111,7 @@ fn cut_trailing_status(text: Str) -> (Str, Str)? {
 
 // Returns the unit that's written in a cell, or none if the cell isn't a number.
 pub fn written_unit(text: Str) -> Unit? {
-  (_, suffix) = try numbers.read_leading(cut_leading_status(text)?.1 else text)
+  (_, suffix) = try number_in(text)
   (try read_suffix(suffix.trim(), if suffix.trim().starts_with("V") { "V" } else { "" })).0
 }
 
@@ -133,6 +133,25 @@ pub fn is_failed(text: Str) -> Bool {
 
 // Reads a cell of a column whose heading has this unit. A cell's own prefix replaces the heading's.
 pub fn parse(text: Str, column: Unit) -> Cell {
+  // A number has the digits and the sign that were written, and only its power is changed.
+  claim if result.value is :number(number) {
+    number_in(text) is some((written, suffix))
+      and number.digits == written.digits
+      and number.is_negative == written.is_negative
+      and (if is_overflow_code(written) {
+        number.exponent == written.exponent
+      } else {
+        is_shift_for(suffix.trim(), column, number.exponent - written.exponent)
+      })
+  }
+
+  // A number is read if it's bare, or is in its column's unit under any prefix.
+  claim if number_in(text) is some((_, suffix))
+      and is_plain(suffix.trim(), column)
+      and status_code(text) is none {
+    result.is_numeric()
+  }
+
   if text.is_empty() { return Cell { value: :blank } }
   if status_code(text) is some(code) { return Cell { value: :blank, status: [code] } }
 
@@ -154,6 +173,41 @@ pub fn parse(text: Str, column: Unit) -> Cell {
 
   for code in limit_marks(text) { status.push_unique(code) }
   Cell { value: :text(text), status }
+}
+
+// The number in a cell, after any status, and the text that follows it.
+fn number_in(text: Str) -> (Number, Str)? {
+  numbers.read_leading(cut_leading_status(text)?.1 else text)
+}
+
+spec fn is_plain(suffix: Str, column: Unit) -> Bool {
+  suffix == "" or (units.parse(suffix) is some(unit) and unit.base == column.base)
+}
+
+// The heading's prefix holds for a number with nothing or only a status after it. Otherwise the
+// cell's own does, which may have a status after it too.
+spec fn is_shift_for(suffix: Str, column: Unit, shift: Int) -> Bool {
+  if suffix == "" { return shift == column.shift }
+  if units.parse(suffix) is some(unit) and unit.base == column.base and unit.base != "" {
+    return shift == unit.shift
+  }
+
+  if status_code(suffix) is not none
+      and units.parse(suffix) is none
+      and units.parse_prefix(suffix) is none {
+    return shift == column.shift
+  }
+
+  is_own_shift(suffix, column, shift)
+    or (status_code(suffix) is not none and shift == column.shift)
+    or (cut_trailing_status(suffix) is some((before, _)) and is_own_shift(before, column, shift))
+}
+
+spec fn is_own_shift(written: Str, column: Unit, shift: Int) -> Bool {
+  (written == "" and shift == column.shift)
+    or (written == "C" and column.base == "°C" and shift == 0)
+    or units.parse(written)?.shift == shift
+    or units.parse_prefix(written)?.shift == shift
 }
 
 // Finds the marks for a limit in a number that's damaged, or written in a way that we don't know.

@@ -259,6 +259,14 @@ fn shape_of(line: Str) -> Shape {
   if is_filler(line) { return Shape { form: :filler } }
   Fields { separator, texts, .. } = fields.split(line)
   written = texts.filter(text => not text.is_empty())
+
+  // A number is neither blank nor a tag. These steps keep the proof quick.
+  prove if starts_with_two_numbers(line) { not texts[0].is_empty() and not texts[1].is_empty() }
+  prove if starts_with_two_numbers(line) {
+    written.size >= 2 and written[0] == texts[0] and written[1] == texts[1]
+  }
+
+  prove if starts_with_two_numbers(line) { headings.tag_of(texts[0]) is none }
   first = written.first() else return Shape { form: :filler }
   form: Form = match headings.tag_of(first) {
     some(:reading) => :numbers

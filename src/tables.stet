@@ -43,6 +43,15 @@ pub fn Layout.rows(self, curve: Curve, label: Str) -> List<List<Text>> {
   claim result.size == curve.readings.size
   claim every at in 0..result.size { result[at][0] == "{curve.readings[at].line}" }
 
+  // A number is written in its column with just its own sign, digits and power.
+  claim every at in 0..result.size {
+    every place, column in @shown {
+      if curve.readings[at].cells.get(column.at)?.value is some(:number(number)) {
+        result[at][place + 1] == number.text()
+      }
+    }
+  }
+
   // A row is marked if any of its cells has a status for the limit, even a cell that isn't shown.
   claim every at in 0..result.size {
     result[at][@shown.size + 1]

@@ -88,3 +88,65 @@ test "a row is marked just when a cell overflowed or has a limit's letter" (
   expect row[2].is_empty() == (code is :not_measured)
   expect row[4].contains("Id: not measured") == (code is :not_measured)
 }
+
+table Scale  | symbol: Str | power: Int {
+  atto       | "a"         | -18
+  femto      | "f"         | -15
+  pico       | "p"         | -12
+  nano       | "n"         | -9
+  micro      | "u"         | -6
+  micro_sign | "\u{b5}"    | -6
+  milli      | "m"         | -3
+  base       | ""          | 0
+  kilo       | "k"         | 3
+  mega       | "M"         | 6
+  giga       | "G"         | 9
+  tera       | "T"         | 12
+}
+
+type UnitPlace = title | joined_title | row_of_units
+
+fn UnitPlace.heading(self, scale: Scale) -> Text {
+  match self {
+    :title => "Vd (V),R ({scale.symbol}Ω)"
+    :joined_title => "Vd_V,R/{scale.symbol}Ohm"
+    :row_of_units => "Vd,R\nV,{scale.symbol}Ω"
+  }
+}
+
+// One reading under a heading of its own.
+data Scaled {
+  place: UnitPlace,
+  heading: Scale,
+  own: Scale?,
+  mark: Mark,
+  digits: u32,
+  decimals: Few,
+}
+
+test "a value moves by its cell's prefix, or else by that of the heading above it" (
+  readings: [Scaled; 3],
+) {
+  var text = ""
+  for at, reading in readings {
+    padded = Int(reading.digits).zero_pad(5)
+    point = padded.size - reading.decimals
+    unit = reading.own.map(scale => " {scale.symbol}Ω") else ""
+    text.add("{reading.place.heading(reading.heading)}\n")
+    text.add("{at},{padded[..point]}.{padded[point..]}{unit}{reading.mark.text}\n")
+  }
+
+  rows = table_of(text)
+  expect rows.size == 4 and rows[0].starts_with("line,Vd (V),R (Ω),")
+  for at, reading in readings {
+    row = rows[at + 1].split(',').list()
+    (mantissa, exponent) = row[2].cut('e')
+    power = (reading.own else reading.heading).power - reading.decimals
+    expect mantissa.replace(".", "").to_int() == reading.digits
+    if reading.digits != 0 {
+      expect (exponent else "0").to_int() == power + (mantissa.cut('.').1 else "").size
+    }
+
+    expect (row[3] == "yes") == reading.mark.is_limit
+  }
+}

@@ -5,6 +5,15 @@ import unicode
 // `base` is empty for a prefix that stands alone, as in "4.7n".
 pub data Unit { base: Text, shift: Int = 0 }
 
+// The SI prefixes, each a thousand times the one before. The claims go by this, and not by the
+// table.
+pub const si_prefixes: [Str; 11] = ["a", "f", "p", "n", "u", "m", "", "k", "M", "G", "T"]
+
+pub spec fn is_si(prefix: Str, shift: Int) -> Bool {
+  usual = if prefix == "μ" { "u" } else if prefix == "K" { "k" } else { prefix }
+  any at in 0..11 { si_prefixes[at] == usual and shift == 3 * (at - 6) }
+}
+
 table prefix_shift(prefix: Str) -> Int? {
   "a"        => -18
   "f"        => -15
@@ -44,6 +53,10 @@ fn usual_spelling(text: Str) -> Text {
 
 // Reads a unit such as "V", "mA" or "uA/um". Only the prefix in front is converted.
 pub fn parse(text: Str) -> Unit? {
+  claim if result is some(unit) {
+    is_si("", unit.shift) or is_si(usual_spelling(text).cut('/').0.first_chars(1), unit.shift)
+  }
+
   spelled = usual_spelling(text)
   (numerator, denominator) = spelled.cut('/')
   unit = try parse_simple(numerator)
@@ -51,6 +64,13 @@ pub fn parse(text: Str) -> Unit? {
 }
 
 fn parse_simple(text: Str) -> Unit? {
+  // What's read is a prefix or none, and then a base unit, and the shift is that prefix's.
+  claim if result is some(unit) {
+    any prefix in ["", text.first_chars(1)] {
+      is_si(prefix, unit.shift) and base_unit(text[prefix.size..]) == unit.base
+    }
+  }
+
   if base_unit(text) is some(base) { return Unit { base } }
   prefix = text.first_chars(1)
   Unit { base: try base_unit(text[prefix.size..]), shift: try prefix_shift(prefix) }
@@ -58,8 +78,19 @@ fn parse_simple(text: Str) -> Unit? {
 
 // Reads a prefix that stands alone.
 pub fn parse_prefix(text: Str) -> Unit? {
+  claim if result is some(unit) { is_si(usual_spelling(text), unit.shift) }
+
   Unit { base: "", shift: try prefix_shift(usual_spelling(text)) }
 }
+
+const knows_every_prefix: Bool = ["V", "A", "Ω", "F", "S", "H", "W", "s", "Hz", "m"].all(base => {
+  every at in 0..11 {
+    parse("{si_prefixes[at]}{base}") == Unit { base, shift: 3 * (at - 6) }
+  }
+})
+
+// Each prefix is read before each of the usual units, as its power of ten.
+pub proof fn prefixes_are_read() { claim knows_every_prefix }
 
 test "each prefix has its shift" {
   shifts = ["aA", "fA", "pA", "nA", "uA", "mA", "A", "kA", "MA", "GA", "TA"].filter_map(
