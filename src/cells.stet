@@ -2,6 +2,8 @@
 import ./numbers { Number }
 import ./units { Unit }
 
+part proofs/cells
+
 pub type Value = blank | number(Number) | not_measured | text(Text)
 
 // A number is in its column's base unit. `status` has each status as the instrument wrote it.
@@ -152,32 +154,118 @@ pub fn parse(text: Str, column: Unit) -> Cell {
     result.is_numeric()
   }
 
+  // An overflow code is at the limit, whatever is written around it.
+  claim if number_in(text) is some((written, _)) and status_code(text) is none {
+    if is_at_least_99e36(written) and not is_991e35(written) { result.is_at_limit() }
+  }
+
+  // So is a limit's letter, alone or on either side of a number, unless it's the column's unit.
+  claim if is_limit_letter(text) { result.is_at_limit() }
+  claim if cut_leading_status(text) is some((code, _)) and is_limit_letter(code) {
+    result.is_at_limit()
+  }
+
+  claim if number_in(text) is some((_, suffix))
+      and is_limit_letter(suffix.trim())
+      and status_code(text) is none {
+    is_unit_of(column, suffix.trim()) or result.is_at_limit()
+  }
+
+  // A number with no status isn't at the limit unless it overflowed, and "not measured" didn't.
+  claim if number_in(text) is some((written, suffix))
+      and cut_leading_status(text) is none
+      and is_plain(suffix.trim(), column)
+      and status_code(text) is none {
+    (result.value is :not_measured) == is_991e35(written)
+      and (if is_991e35(written) or not is_overflow_code(written) { not result.is_at_limit() })
+  }
+
   if text.is_empty() { return Cell { value: :blank } }
   if status_code(text) is some(code) { return Cell { value: :blank, status: [code] } }
 
   var status = List<Text>()
-  leading = cut_leading_status(text)
-  if leading is some((code, _)) { status.push(code) }
-  if numbers.read_leading(leading?.1 else text) is some((number, suffix))
-      and read_suffix(suffix.trim(), column.base) is some((unit, trailing)) {
-    if trailing is some(code) { status.push(code) }
-    if means_not_measured(number) { return Cell { value: :not_measured, status } }
-    if is_overflow_code(number) {
-      if not status.any(code => status_of(code) is :over_range) { status.push("overflow") }
-      return Cell { value: :number(number), status }  // It's a code, so it has no prefix.
+  if cut_leading_status(text) is some((code, _)) { status.push(code) }
+  (number, suffix) = number_in(text) else return unreadable(text, status)
+  (shift, trailing) = read_shift(suffix.trim(), column) else {
+    if is_overflow_code(number) and not means_not_measured(number) {
+      status.push("overflow")
+      prove has_limit(status) by { prove status_of(status[status.size - 1]).is_limit }
     }
 
-    shift = if unit == Unit { base: "" } { column.shift } else { unit.shift }
-    return Cell { value: :number(number.shifted(shift)), status }
+    return unreadable(text, status)
   }
 
-  for code in limit_marks(text) { status.push_unique(code) }
+  if trailing is some(code) { status.push(code) }
+  numeric(number, shift, status)
+}
+
+// How far a number with this after it is shifted, and any status there.
+fn read_shift(suffix: Str, column: Unit) -> (Int, Str?)? {
+  claim if result is some((shift, _)) { is_shift_for(suffix, column, shift) }
+  claim if is_plain(suffix, column) { result is some((_, none)) }
+  claim if is_limit_letter(suffix) and not is_unit_of(column, suffix) {
+    result is some((_, some(code))) and code == suffix
+  }
+
+  (unit, code) = try read_suffix(suffix, column.base)
+  (if unit == Unit { base: "" } { column.shift } else { unit.shift }, code)
+}
+
+fn numeric(number: Number, shift: Int, take status: List<Text>) -> Cell {
+  claim result.is_numeric() and (result.value is :not_measured) == is_991e35(number)
+  claim if result.value is :number(read_as) {
+    read_as.digits == number.digits
+      and read_as.is_negative == number.is_negative
+      and read_as.exponent == number.exponent + if is_overflow_code(number) { 0 } else { shift }
+  }
+
+  claim result.is_at_limit()
+    == (has_limit(old status) or (is_overflow_code(number) and not is_991e35(number)))
+
+  if means_not_measured(number) { return Cell { value: :not_measured, status } }
+  if is_overflow_code(number) {
+    if not status.any(code => status_of(code) is :over_range) { status.push("overflow") }
+    return Cell { value: :number(number), status }  // It's a code, so it has no prefix.
+  }
+
+  Cell { value: :number(number.shifted(shift)), status }
+}
+
+fn unreadable(text: Str, take status: List<Text>) -> Cell {
+  claim result.value is :text(_)
+  claim if has_limit(old status) { result.is_at_limit() }
+
+  for code in limit_marks(text) {
+    invariant if has_limit(old status) { has_limit(status) }
+
+    status.push_unique(code)
+  }
+
   Cell { value: :text(text), status }
 }
 
 // The number in a cell, after any status, and the text that follows it.
 fn number_in(text: Str) -> (Number, Str)? {
   numbers.read_leading(cut_leading_status(text)?.1 else text)
+}
+
+spec fn is_limit_letter(text: Str) -> Bool { text is "C" | "T" | "V" | "O" }
+
+spec fn is_unit_of(column: Unit, letter: Str) -> Bool {
+  letter == column.base or (letter == "C" and column.base == "°C")
+}
+
+// These go by a number's value, however it's spelled. Each power of ten is on the side where it's
+// whole.
+pub spec fn is_at_least_99e36(number: Number) -> Bool {
+  value_of_digits(number.digits, 10) * 10.power(number.exponent - 36)
+    >= 99 * 10.power(36 - number.exponent)
+}
+
+pub spec fn is_991e35(number: Number) -> Bool {
+  not number.is_negative
+    and value_of_digits(number.digits, 10) * 10.power(number.exponent - 35)
+      == 991 * 10.power(35 - number.exponent)
 }
 
 spec fn is_plain(suffix: Str, column: Unit) -> Bool {
@@ -222,12 +310,21 @@ fn limit_marks(text: Str) -> List<Text> {
   words = text.split_in(ascii_set("0123456789.+-,;#*()[]<> ")).filter(word => word is not "V" | "v")
   var marks = words.filter(word => status_of(word).is_limit).map(word => copy word)
   if text.starts_with(">") { marks.push(">") }
-  if cut_trailing_status(text) is some((_, code)) and code is "C" | "T" { marks.push_unique(code) }
+  if cut_trailing_status(text) is some((_, code))
+      and code is "C" | "T"
+      and text.last_bytes(3) is not "ADC" | "VDC" {
+    marks.push_unique(code)
+  }
+
   marks
 }
 
 // Source meters write 9.91E37 for a quantity that they didn't measure.
 fn means_not_measured(number: Number) -> Bool {
+  claim result == is_991e35(number) by {
+    compares_by_digits(number.digits, number.exponent - 35, "991")
+  }
+
   number.digits.size + number.exponent == 38
     and number.digits.trim_end_chars("0") == "991"
     and not number.is_negative
@@ -235,6 +332,10 @@ fn means_not_measured(number: Number) -> Bool {
 
 // Instruments write codes such as 9.9E37 or 199.999E99 for a value that's beyond their range.
 pub fn is_overflow_code(number: Number) -> Bool {
+  claim number.digits == "0" or result == is_at_least_99e36(number) by {
+    compares_by_digits(number.digits, number.exponent - 36, "99")
+  }
+
   magnitude = number.digits.size + number.exponent
   magnitude > 38 or (magnitude == 38 and number.digits.starts_with("99"))
 }
@@ -244,10 +345,16 @@ pub fn Cell.is_numeric(self) -> Bool { @value is :number(_) | :not_measured }
 
 pub fn Cell.is_at_limit(self) -> Bool {
   claim if @status.any(code => code is "C" | "T" | "V" | "O") { result }
-  claim if @status.is_empty() { not result }
+  claim if @status.any(code => code is "CMPL" | "OVFL" | "OL" | ">" | "overflow" | "compliance") {
+    result
+  }
 
-  @status.any(code => status_of(code).is_limit)
+  claim if @status.all(code => code is "N" | "W" | "E" | "X") { not result }
+
+  has_limit(@status)
 }
+
+fn has_limit(status: [Text]) -> Bool { status.any(code => status_of(code).is_limit) }
 
 // The cell's number as a float, unless it has none that was really measured.
 pub fn Cell.approximate(self) -> F64? {

@@ -68,6 +68,12 @@ test "an overflow code is at the limit" {
   expect not parse("9.8E37", Unit { base: "" }).is_at_limit()
 }
 
+test "an overflow code is at the limit even if what follows it can't be read" {
+  expect parse(each("+9.900000E+37ADC", "9.9E37 Hz", "NAI+199.999E+99?"), Unit { base: "A" })
+    .is_at_limit()
+  expect not parse("+9.910000E+37ADC", Unit { base: "A" }).is_at_limit()
+}
+
 expect shown("9.9E37", "mA") == "9.9e37/overflow"
 expect shown("+9.910000E+37", "mA") == "not measured"
 expect shown("CAI+9.91000E+37") == "not measured/C"

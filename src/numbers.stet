@@ -11,7 +11,7 @@ pub type Number {
 }
   claim are_digits(@digits) and @digits.size > 0 and (@digits[0] != '0' or @digits == "0")
 
-spec fn are_digits(text: [u8]) -> Bool {
+pub spec fn are_digits(text: [u8]) -> Bool {
   every byte in text { '0' <= byte <= '9' }
 }
 
