@@ -98,6 +98,29 @@ pub fn Column.is_response(self) -> Bool {
 
 // Reads one of this column's cells.
 pub fn Column.read(self, purpose: Purpose, text: Str) -> Cell {
+  // Only a column of names can drop a mark for the limit, and a quantity's cell is as it was
+  // parsed.
+  claim if purpose is :quantity | :counter | :time { result == cells.parse(text, @unit) }
+  claim if purpose is :status | :limit_flag and cells.parse(text, Unit { base: "" }).is_at_limit() {
+    result.is_at_limit() or (purpose is :limit_flag and text.lower_ascii() is "false" | "f")
+  }
+
+  // A status word marks the limit if it has bit 0 or bit 3, and otherwise it adds no status.
+  claim every word: u32 {
+    if purpose is :status and word > 0 and result.value is :number(number) and number.equals(word) {
+      if word % 2 == 1 or word / 8 % 2 == 1 {
+        result.is_at_limit()
+      } else {
+        result == cells.parse(text, Unit { base: "" })
+      }
+    }
+  }
+
+  // So does a yes in a column named Compliance.
+  claim if purpose is :limit_flag and text.lower_ascii() is "true" | "yes" | "y" {
+    result.is_at_limit()
+  }
+
   if text.is_empty() { return Cell { value: :blank } }
   match purpose {
     :quantity | :counter | :time => cells.parse(text, @unit)
@@ -109,9 +132,18 @@ pub fn Column.read(self, purpose: Purpose, text: Str) -> Cell {
 
 // In the status words of both Keithley and Keysight, bit 0 is over range and bit 3 is compliance.
 fn read_status(text: Str) -> Cell {
+  claim if cells.parse(text, Unit { base: "" }).is_at_limit() { result.is_at_limit() }
+  claim if result.value is :number(number) and number.whole_part() is some(word) and word > 0 {
+    if word % 2 == 1 or word / 8 % 2 == 1 {
+      result.is_at_limit()
+    } else {
+      result == cells.parse(text, Unit { base: "" })
+    }
+  }
+
   var cell = cells.parse(text, Unit { base: "" })
   if cell.value is :text(_) { cell.status.push(text) }
-  if cell.value is :number(number) and number.approximate()?.to_int() is some(word) and word > 0 {
+  if cell.value is :number(number) and number.whole_part() is some(word) and word > 0 {
     if (word & 1) != 0 { cell.status.push("overflow") }
     if (word & 8) != 0 { cell.status.push("compliance") }
   }

@@ -185,6 +185,30 @@ pub fn Number.text(self) -> Text {
   "{sign}0.{zeros}{@digits}"
 }
 
+// Whether its value is `word`, however it's spelled.
+pub spec fn Number.equals(self, word: Int) -> Bool {
+  not @is_negative
+    and value_of_digits(@digits, 10) * 10.power(@exponent) == word * 10.power(-@exponent)
+}
+
+// What comes before the decimal point, or none if it's negative or too large.
+pub fn Number.whole_part(self) -> Int? {
+  claim every word: u32 {
+    if word > 0 and @equals(word) { result == Int(word) }
+  } by {
+    prove 10.power(10) == 10_000_000_000
+    if word > 0 and @equals(word) { whole_digits(@digits, @exponent, word) }
+  }
+
+  point = @digits.size + @exponent
+  if @is_negative or @exponent > 18 { return none }
+  if point <= 0 { return 0 }
+  if @exponent < 0 { return @digits[..point].to_int() }
+  padded = @digits + "0".repeat(@exponent)
+  prove padded == @digits.bytes + repeated_byte('0', @exponent)
+  padded.to_int()
+}
+
 // The nearest float, or none if it's too large. This is for finding patterns, and never for output.
 pub fn Number.approximate(self) -> F64? {
   size = try "{@digits}e{@exponent}".to_float()

@@ -49,3 +49,10 @@ test "a label has no trailing zeros" {
   )
   expect labels == ["0", "1.5", "300", "1e6", "-0.05"]
 }
+
+test "a whole part is exact" {
+  expect parse(each("21516", "2.151600E+04", "21516.9"))?.whole_part() == 21516
+  expect parse("9007199254740993")?.whole_part() == 9_007_199_254_740_993
+  expect parse("0.5")?.whole_part() == 0
+  expect parse(each("-8", "1e19", "1e999"))?.whole_part() is none
+}

@@ -150,3 +150,10 @@ test "a value moves by its cell's prefix, or else by that of the heading above i
     expect (row[3] == "yes") == reading.mark.is_limit
   }
 }
+
+test "a row is marked just when its status word has bit 0 or bit 3" (word: u32, spelling: Few) {
+  digits = "{word}"
+  written = [digits, "+{digits}", "{digits}.00", "{digits}0e-1", "0.{digits}E+{digits.size}"]
+  row = table_of("Vd,Id,Status\n0,1,{written[spelling]}\n")[1].split(',').list()
+  expect (row[4] == "yes") == ((word & 0b1001) != 0)
+}

@@ -50,3 +50,70 @@ proof fn written_power(power: Int) {
   decimal_back(power.abs())
   signed_power(if power < 0 { "-" } else { "" }, decimal(power.abs()))
 }
+
+pub spec fn value(digits: [u8]) -> Int { value_of_digits(digits, 10) }
+
+pub proof fn powers_add(a: Int, b: Int) {
+  require a >= 0, b >= 0
+  claim 10.power(a + b) == 10.power(a) * 10.power(b)
+  decreases a
+
+  if a > 0 { powers_add(a - 1, b) }
+}
+
+pub proof fn powers_grow(a: Int, b: Int) {
+  require a <= b
+  claim 10.power(a) <= 10.power(b)
+  decreases b - a
+
+  if a < b { powers_grow(a, b - 1) }
+}
+
+pub proof fn value_joins(high: [u8], low: [u8]) {
+  claim value(high + low) == value(high) * 10.power(low.size) + value(low)
+  decreases low.size
+
+  if low.size > 0 {
+    value_joins(high, low[..low.size - 1])
+    prove (high + low)[..high.size + low.size - 1] == high + low[..low.size - 1]
+  }
+}
+
+pub proof fn value_bounds(digits: [u8]) {
+  require are_digits(digits)
+  claim 0 <= value(digits) < 10.power(digits.size)
+  claim (value(digits) == 0) == every digit in digits { digit == '0' }
+  claim if digits.size > 0 and digits[0] != '0' { value(digits) >= 10.power(digits.size - 1) }
+  decreases digits.size
+
+  if digits.size > 0 { value_bounds(digits[..digits.size - 1]) }
+}
+
+proof fn whole_digits(digits: [u8], exponent: Int, word: Int) {
+  require are_digits(digits), digits.size > 0, 0 < word < 10.power(10)
+  require value(digits) * 10.power(exponent) == word * 10.power(-exponent)
+  claim exponent < 10 and digits.size + exponent > 0
+  claim if exponent >= 0 {
+    value(digits + repeated_byte('0', exponent)) == word
+  } else {
+    value(digits[..digits.size + exponent]) == word
+  }
+
+  value_bounds(digits)
+  if exponent >= 0 {
+    prove value(digits) >= 1
+    if exponent >= 10 { powers_grow(10, exponent) }
+    value_bounds(repeated_byte('0', exponent))
+    value_joins(digits, repeated_byte('0', exponent))
+  } else if digits.size + exponent <= 0 {
+    powers_grow(digits.size, -exponent)
+    prove word * 10.power(-exponent) >= 10.power(-exponent)
+  } else {
+    head = digits[..digits.size + exponent]
+    tail = digits[digits.size + exponent..]
+    prove head + tail == digits
+    value_joins(head, tail)
+    value_bounds(tail)
+    prove (word - value(head)) * 10.power(-exponent) == value(tail)
+  }
+}
