@@ -11,6 +11,20 @@ import ./report
 import ./runs { Run }
 import ./verdicts { Verdict }
 
+// Apart from reading, all that it does to the disk is save one folder, which may replace nothing.
+claim never uses files except [
+  files.read,
+  file_trees.save_tree_with,
+  file_trees.TreeWriter.add_file,
+]
+
+claim before file_trees.save_tree_with(_, options, _) {
+  not options.replace_target
+    and options.durable
+    and options.duplicates is :reject
+    and not file_trees.save_tree_with called
+}
+
 // Splits an instrument's export into one table for each curve, with an index of its runs.
 data Options {
   export: cli.File,  // the instrument's file
