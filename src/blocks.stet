@@ -104,7 +104,6 @@ pub fn find(lines: [Text]) -> Export {
   kinds = layout.classify(lines)
   var drafts = List<Draft>(), notes = List<Note>(), from = 0
   while from < kinds.size {
-    invariant 0 <= from <= kinds.size
     invariant drafted_readings(drafts) == lines_of_kind(kinds[..from], :reading)
     invariant drafted_notes(drafts) + line_numbers(notes) == lines_of_kind(kinds[..from], :other)
 
@@ -128,12 +127,7 @@ fn finish_all(drafts: [Draft], lines: [Text]) -> List<Block> {
   claim result.flat_map(block => line_numbers(block.notes)) == drafted_notes(drafts)
 
   var found = List<Block>()
-  for at, draft in drafts {
-    invariant found.flat_map(block => lines_in(block)) == drafted_readings(drafts[..at])
-    invariant found.flat_map(block => line_numbers(block.notes)) == drafted_notes(drafts[..at])
-
-    found.push(finish(draft, lines))
-  }
+  for draft in drafts { found.push(finish(draft, lines)) }
 
   found
 }
@@ -262,12 +256,7 @@ fn Stretch.read_into(self, edit readings: List<Reading>, lines: [Text], titled: 
   claim readings.map(reading => reading.line)
     == (old readings).map(reading => reading.line) + range_list(@from + 1, @to + 1)
 
-  for at in @from..@to {
-    invariant readings.map(reading => reading.line)
-      == (old readings).map(reading => reading.line) + range_list(@from + 1, at + 1)
-
-    readings.push(@read_line(lines, at, titled))
-  }
+  for at in @from..@to { readings.push(@read_line(lines, at, titled)) }
 }
 
 fn Stretch.read_line(self, lines: [Text], at: Size, titled: [Column]) -> Reading {

@@ -235,11 +235,7 @@ fn unreadable(text: Str, take status: List<Text>) -> Cell {
   claim result.value is :text(_)
   claim if has_limit(old status) { result.is_at_limit() }
 
-  for code in limit_marks(text) {
-    invariant if has_limit(old status) { has_limit(status) }
-
-    status.push_unique(code)
-  }
+  for code in limit_marks(text) { status.push_unique(code) }
 
   Cell { value: :text(text), status }
 }

@@ -80,31 +80,12 @@ spec fn has_no_place_inside(curve: Curve, places: [Place?]) -> Bool {
   }
 }
 
-proof fn holds_one_level(levels: [Int], from: Int, to: Int) {
-  require every at in from + 1..to { levels.get(at) == levels.get(at - 1) }
-  claim every at in from..to { levels.get(at) == levels.get(from) }
-  decreases to - from
-
-  if from + 1 < to { holds_one_level(levels, from, to - 1) }
-}
-
 fn cut_block(block: Block, inferred: Roles) -> List<Curve> {
   proved require if inferred.axis is none { inferred.steps.is_empty() }
   claim is_cut_from(result, block.readings)
   claim every curve in result { is_at_one_step(curve, block.readings, inferred) }
 
-  curves = cut(block.readings, find_places(block, inferred))
-  prove every curve in curves {
-    every steps in inferred.steps {
-      every at in curve.from..curve.from + curve.readings.size {
-        steps.levels.get(at) == steps.levels.get(curve.from)
-      }
-    }
-  } by {
-    holds_one_level(steps.levels, curve.from, curve.from + curve.readings.size)
-  }
-
-  curves
+  cut(block.readings, find_places(block, inferred))
 }
 
 // Starts a curve at each reading that has a place.
@@ -116,11 +97,6 @@ fn cut(readings: [Reading], places: [Place?]) -> List<Curve> {
 
   var curves = List<Curve>()
   for at, reading in readings {
-    invariant is_cut_from(curves, readings[..at])
-    invariant every curve in curves {
-      is_stretch_of(curve, readings) and has_no_place_inside(curve, places)
-    }
-
     invariant if curves.last() is some(last) { last.from + last.readings.size == at }
 
     if places[at] is some(place) {
@@ -175,11 +151,6 @@ fn find_starts(inferred: Roles, axis: roles.Axis, restarts: Set<Int>) -> List<pa
 
   var starts = List<passes.Start?>()
   for to in 1..axis.values.size + 1 {
-    invariant starts.size < to
-    invariant every at in 1..starts.size {
-      if is_new_step(inferred, at) { starts[at] is not none }
-    }
-
     invariant every at in starts.size + 1..min(to, axis.values.size) {
       not is_new_step(inferred, at)
     }
@@ -256,9 +227,6 @@ fn find_places(block: Block, inferred: Roles) -> List<Place?> {
   var places = List<Place?>(), run = 0, sweep = 0
   var progress = Progress { steps: [step_at(inferred, 0)] }
   for at, start in starts {
-    invariant places.size == at
-    invariant every done in 0..at { (places[done] is none) == (starts[done] is none) }
-
     if start?.starts_sweep == true {
       step = step_at(inferred, at)
       follows_heading = block.readings[at].follows_heading and not is_paged

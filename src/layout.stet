@@ -62,10 +62,6 @@ pub fn classify(lines: [Text]) -> List<Kind> {
       if shapes[done].form is :numbers { kinds[done] is :reading }
     }
 
-    invariant every done in 0..at {
-      if kinds[done] is :filler { shapes[done].form is :filler }
-    }
-
     if shape.form is :filler {
       kinds.push(:filler)
       continue

@@ -82,7 +82,6 @@ pub fn read_leading(text: Str) -> (Number, Str)? {
   prove after_whole == point + fraction + after_fraction
   prove text == sign + whole + point + fraction + tail + rest
   prove text.bytes[..text.size - rest.size] == sign + whole + point + fraction + tail
-  prove are_digits(written)
   prove digits == significant(whole.bytes + fraction.bytes)
   proof parts_spell(sign, whole, point, fraction, tail)
   (Number { is_negative, digits, exponent: power - fraction.size }, rest)
@@ -126,7 +125,6 @@ fn cut_exponent(text: Str) -> (Int, Str)? {
   (digits, rest) = cut_digits(unsigned)
   power = Int(try i32.of(try digits.to_int()))
   spec sign = marked.bytes[..marked.size - unsigned.size]
-  prove text.bytes[1..text.size - rest.size] == sign + digits
   proof signed_power(sign, digits)
   (if is_negative { -power } else { power }, rest)
 }
@@ -179,7 +177,6 @@ pub fn Number.text(self) -> Text {
   }
 
   zeros = "0".repeat(-point)
-  prove zeros.size == -point and every digit in zeros.bytes { digit == '0' }
   prove significant("0".bytes + (zeros.bytes + @digits.bytes)) == @digits
   proof parts_spell(sign, "0", ".", zeros.bytes + @digits.bytes, "")
   "{sign}0.{zeros}{@digits}"
@@ -196,7 +193,6 @@ pub fn Number.whole_part(self) -> Int? {
   claim every word: u32 {
     if word > 0 and @equals(word) { result == Int(word) }
   } by {
-    prove 10.power(10) == 10_000_000_000
     if word > 0 and @equals(word) { whole_digits(@digits, @exponent, word) }
   }
 

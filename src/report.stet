@@ -22,10 +22,6 @@ pub fn write_files<E>(all: [Run], judged: [Verdict], notes: [Note], save: fn(Str
   for done, run in all {
     invariant save_curve.calls.size == runs.curves_in(all[..done]).size
 
-    prove identical(
-      runs.curves_in(all),
-      runs.curves_in(all[..done]) + run.curves + runs.curves_in(all[done + 1..]),
-    )
     if run.is_first_of_block { layout = tables.layout_of(run.block) }
     columns = layout else panic("a block starts with its first run")
     for at, curve in run.curves {

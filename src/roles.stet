@@ -382,7 +382,6 @@ fn cluster(values: [F64], tolerance: F64) -> List<Int> {
   if values.is_empty() { return [] }
   order = List.filled_by(values.size, at => at).sorted_by(at => values[at])
   prove every at in order { 0 <= at < values.size }
-  prove every at in 0..values.size { order.has(at) }
   prove every a in 0..order.size {
     every b in 0..a { order[a] != order[b] }
   }
@@ -393,7 +392,6 @@ fn cluster(values: [F64], tolerance: F64) -> List<Int> {
 
   var levels = List.filled(values.size, 0)
   for rank in 1..order.size {
-    invariant levels.size == values.size
     invariant every done in 0..rank { levels[order[done]] <= levels[order[rank - 1]] }
     invariant if tolerance == 0.0 and values.all(value => value.is_finite()) {
       every a in 0..rank {

@@ -30,12 +30,7 @@ pub fn of_blocks(split: [SplitBlock]) -> List<Run> {
 
   var runs = List<Run>()
   stepped = conditions.stepped_between(split)
-  for at, block in split {
-    invariant identical(curves_in(runs), split[..at].flat_map(done => done.curves))
-    invariant is_in_order(runs)
-
-    add_runs(edit runs, block, stepped[at])
-  }
+  for at, block in split { add_runs(edit runs, block, stepped[at]) }
 
   runs
 }
@@ -50,7 +45,6 @@ fn add_runs(edit runs: List<Run>, block: SplitBlock, stepped: [Condition]) {
   chunks = block.curves.chunks_by(curve => curve.place.run)
   for at, chunk in chunks {
     invariant identical(curves_in(runs), curves_in(old runs) + chunks[..at].flat_map(done => done))
-    invariant is_in_order(runs)
     invariant at == 0 or (runs.size > 0 and identical(runs[runs.size - 1].block, block))
 
     runs.push(Run {

@@ -110,10 +110,6 @@ fn abort_after(all: [Run], at: Size, notes: [Note], known_headings: Set<Text>) -
   next = all.get(at + 1)?.first_reading().line
   from = notes.partition_point(note => note.line < end)
   to = if next is some(line) { notes.partition_point(note => note.line < line) } else { notes.size }
-  prove every index, note in notes { (index < from) == (note.line < end) }
-  prove every index, note in notes {
-    (index < to) == (if next is some(line) { note.line < line } else { true })
-  }
 
   find_abort(notes[from..to], known_headings)
 }

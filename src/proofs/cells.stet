@@ -23,6 +23,8 @@ proof fn compares_by_digits(digits: [u8], power: Int, code: [u8]) {
   prove numbers.value("99") == 99 and numbers.value("991") == 991
   up = max(power, 0)
   down = max(-power, 0)
+
+  // The side with more digits before its point is the larger. With as many, the first ones decide.
   if digits == "0" {
     prove left == 0
   } else if digits.size + power > code.size {

@@ -18,19 +18,12 @@ proof fn parts_spell(sign: [u8], whole: [u8], point: [u8], fraction: [u8], tail:
 
   mantissa = sign + whole + point + fraction
   text = mantissa + tail
-  prove every byte in mantissa { byte != 'e' and byte != 'E' }
-  prove (text.find_where(byte => byte == 'e' or byte == 'E') else text.size) == mantissa.size
-  prove text[..mantissa.size] == mantissa
-  prove every byte in sign + whole { byte != '.' }
-  prove mantissa.find_where(byte => byte == '.')
-    == if point == "" { none } else { some(sign.size + whole.size) }
   prove digits_in(sign) == []
   prove digits_in(point) == []
   prove digits_in(whole) == whole
   prove digits_in(fraction) == fraction
   prove digits_in(mantissa) == whole + fraction
   prove has_minus(text) == has_minus(sign)
-  prove if tail != "" { text[mantissa.size + 1..] == tail[1..] }
 }
 
 proof fn signed_power(sign: [u8], digits: [u8]) {
@@ -38,8 +31,6 @@ proof fn signed_power(sign: [u8], digits: [u8]) {
   claim power_in(sign + digits)
     == if has_minus(sign) { -value_of_digits(digits, 10) } else { value_of_digits(digits, 10) }
 
-  prove digits_in(sign) == []
-  prove digits_in(digits) == digits
   prove digits_in(sign + digits) == digits
   prove has_minus(sign + digits) == has_minus(sign)
 }
@@ -47,7 +38,6 @@ proof fn signed_power(sign: [u8], digits: [u8]) {
 proof fn written_power(power: Int) {
   claim power_in(signed_decimal(power)) == power
 
-  decimal_back(power.abs())
   signed_power(if power < 0 { "-" } else { "" }, decimal(power.abs()))
 }
 
@@ -73,10 +63,7 @@ pub proof fn value_joins(high: [u8], low: [u8]) {
   claim value(high + low) == value(high) * 10.power(low.size) + value(low)
   decreases low.size
 
-  if low.size > 0 {
-    value_joins(high, low[..low.size - 1])
-    prove (high + low)[..high.size + low.size - 1] == high + low[..low.size - 1]
-  }
+  if low.size > 0 { value_joins(high, low[..low.size - 1]) }
 }
 
 pub proof fn value_bounds(digits: [u8]) {
@@ -101,19 +88,14 @@ proof fn whole_digits(digits: [u8], exponent: Int, word: Int) {
 
   value_bounds(digits)
   if exponent >= 0 {
-    prove value(digits) >= 1
     if exponent >= 10 { powers_grow(10, exponent) }
     value_bounds(repeated_byte('0', exponent))
-    value_joins(digits, repeated_byte('0', exponent))
   } else if digits.size + exponent <= 0 {
     powers_grow(digits.size, -exponent)
-    prove word * 10.power(-exponent) >= 10.power(-exponent)
   } else {
     head = digits[..digits.size + exponent]
     tail = digits[digits.size + exponent..]
-    prove head + tail == digits
     value_joins(head, tail)
     value_bounds(tail)
-    prove (word - value(head)) * 10.power(-exponent) == value(tail)
   }
 }
