@@ -43,6 +43,16 @@ pub spec fn note_lines(export: Export) -> [Int] {
 
 pub spec fn lines_in(block: Block) -> [Int] { block.readings.map(reading => reading.line) }
 
+pub spec fn are_read_from(readings: [Reading], lines: [Text]) -> Bool {
+  every reading in readings { is_read_from(reading, lines) }
+}
+
+spec fn is_read_from(reading: Reading, lines: [Text]) -> Bool {
+  opaque
+  1 <= reading.line <= lines.size
+    and any titled: List<Column> { reading.cells == read_cells(lines[reading.line - 1], titled) }
+}
+
 // The numbers of the lines of one kind, counting from 1.
 pub spec fn lines_of_kind(kinds: [layout.Kind], wanted: layout.Kind) -> [Int] {
   claim every line in result { 1 <= line <= kinds.size and kinds[line - 1] == wanted }
@@ -98,6 +108,9 @@ pub fn find(lines: [Text]) -> Export {
   claim result.blocks.flat_map(block => lines_in(block))
     == lines_of_kind(layout.classify(lines), :reading)
 
+  // Its cells are those of the line whose number it has.
+  claim every block in result.blocks { are_read_from(block.readings, lines) }
+
   // Each other line is one note, unless it's a filler.
   claim note_lines(result) == lines_of_kind(layout.classify(lines), :other)
 
@@ -125,6 +138,7 @@ pub fn find(lines: [Text]) -> Export {
 fn finish_all(drafts: [Draft], lines: [Text]) -> List<Block> {
   claim result.flat_map(block => lines_in(block)) == drafted_readings(drafts)
   claim result.flat_map(block => line_numbers(block.notes)) == drafted_notes(drafts)
+  claim every block in result { are_read_from(block.readings, lines) }
 
   var found = List<Block>()
   for draft in drafts { found.push(finish(draft, lines)) }
@@ -231,6 +245,7 @@ fn is_mid_sweep(last: Stretch, next: Stretch, lines: [Text]) -> Bool {
 
 fn finish(draft: Draft, lines: [Text]) -> Block {
   claim lines_in(result) == covered(draft.stretches) and result.notes == draft.notes
+  claim are_read_from(result.readings, lines)
 
   var named = copy draft.stretches[0].columns
   for at, tally in tally_units(draft, lines) {
@@ -243,6 +258,7 @@ fn finish(draft: Draft, lines: [Text]) -> Block {
   var readings = List<Reading>()
   for done, stretch in draft.stretches {
     invariant readings.map(reading => reading.line) == covered(draft.stretches[..done])
+    invariant are_read_from(readings, lines)
 
     var shifted = copy named
     for at, column in stretch.columns { shifted[at].unit.shift = column.unit.shift }
@@ -252,16 +268,16 @@ fn finish(draft: Draft, lines: [Text]) -> Block {
   Block { columns: named, notes: draft.notes, readings }
 }
 
-fn Stretch.read_into(self, edit readings: List<Reading>, lines: [Text], titled: [Column]) {
+fn Stretch.read_into(self, edit readings: List<Reading>, lines: [Text], titled: List<Column>) {
   claim readings.map(reading => reading.line)
     == (old readings).map(reading => reading.line) + range_list(@from + 1, @to + 1)
+  claim if are_read_from(old readings, lines) { are_read_from(readings, lines) }
 
   for at in @from..@to { readings.push(@read_line(lines, at, titled)) }
 }
 
-fn Stretch.read_line(self, lines: [Text], at: Size, titled: [Column]) -> Reading {
-  // A reading's cells come from the line whose number it has.
-  claim result.line == at + 1 and result.cells == read_cells(lines[result.line - 1], titled)
+fn Stretch.read_line(self, lines: [Text], at: Size, titled: List<Column>) -> Reading {
+  claim result.line == at + 1 and is_read_from(result, lines)
 
   Reading {
     line: at + 1,
