@@ -66,7 +66,8 @@ Finding curves:
 
 Judging runs:
 - A planned stop, count or return only counts if it's in the run's own block, if it's clear which
-  column it's about, and if no other setting there disagrees.
+  column it's about, and if no other setting there disagrees. A count of points may be for each sweep
+  or for the whole run.
 - A block that holds a column short of its planned stop is cut short, unless the next block takes
   that column nearer to the stop.
 - If a run's sweeps were meant to differ in length, it's still called cut short, unless each returns.
