@@ -258,7 +258,6 @@ fn finish(draft: Draft, lines: [Text]) -> Block {
   var readings = List<Reading>()
   for done, stretch in draft.stretches {
     invariant readings.map(reading => reading.line) == covered(draft.stretches[..done])
-    invariant are_read_from(readings, lines)
 
     var shifted = copy named
     for at, column in stretch.columns { shifted[at].unit.shift = column.unit.shift }

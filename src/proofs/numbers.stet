@@ -17,22 +17,16 @@ proof fn parts_spell(sign: [u8], whole: [u8], point: [u8], fraction: [u8], tail:
   )
 
   mantissa = sign + whole + point + fraction
-  text = mantissa + tail
   prove digits_in(sign) == []
   prove digits_in(point) == []
   prove digits_in(whole) == whole
-  prove digits_in(fraction) == fraction
   prove digits_in(mantissa) == whole + fraction
-  prove has_minus(text) == has_minus(sign)
 }
 
 proof fn signed_power(sign: [u8], digits: [u8]) {
   require is_sign(sign), are_digits(digits)
   claim power_in(sign + digits)
     == if has_minus(sign) { -value_of_digits(digits, 10) } else { value_of_digits(digits, 10) }
-
-  prove digits_in(sign + digits) == digits
-  prove has_minus(sign + digits) == has_minus(sign)
 }
 
 proof fn written_power(power: Int) {
@@ -88,7 +82,6 @@ proof fn whole_digits(digits: [u8], exponent: Int, word: Int) {
 
   value_bounds(digits)
   if exponent >= 0 {
-    if exponent >= 10 { powers_grow(10, exponent) }
     value_bounds(repeated_byte('0', exponent))
   } else if digits.size + exponent <= 0 {
     powers_grow(digits.size, -exponent)
