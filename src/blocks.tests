@@ -139,3 +139,12 @@ test "every line is a reading of one block, or else a note" (lines: List<Line>) 
     number => not lines[number - 1].is_reading and lines[number - 1] is not :blank
   )
 }
+
+test "a semicolon in a cell doesn't cost a reading its commas" {
+  expect shown("Vd,Id,Status\n0,1,OK\n1,2,{each(`"Compliance; hot"`, "Compliance; hot")}")
+    == ["Vd,Id,Status 2:0,1, 3:1,2,Compliance; hot!"]
+}
+
+test "a current stays in its column if the cells before it are blank" {
+  expect shown("Vd\tId\n0\t1\n\t4") == ["Vd,Id 2:0,1 3:,4"]
+}
