@@ -148,3 +148,24 @@ test "a semicolon in a cell doesn't cost a reading its commas" {
 test "a current stays in its column if the cells before it are blank" {
   expect shown("Vd\tId\n0\t1\n\t4") == ["Vd,Id 2:0,1 3:,4"]
 }
+
+table Remark | written: Str | text: Str {
+  nothing    | ""           | ""
+  word       | "hot"        | "hot"
+  comma      | `"a, b"`     | "a, b"
+  semicolon  | `"a; b"`     | "a; b"
+  tab        | "\"a\tb\""   | "a\tb"
+}
+
+test "each cell stays in its column, whatever is blank or quoted on its line" (
+  between: Between,
+  is_blank: [Bool; 2],
+  remark: Remark,
+) {
+  if between is :spaces { return }  // Spaces can't show a blank.
+  numbers = List.filled_by(3, at => if is_blank.get(at) == true { "" } else { "{at}.5" })
+  above = "Vd,Vg,Id,Note\n0,1,2,cold\n".replace(",", between.text)
+  blocks = export_of("{above}{numbers.join(between.text)}{between.text}{remark.written}").blocks
+  expect blocks[0].readings.get(1)?.cells.map(shown_cell).join("|")
+    == "{numbers.join("|")}|{remark.text}".trim_suffix("|")
+}
