@@ -23,6 +23,8 @@ Reading the export:
 - In a column named Status, a number's bit 0 means over range, and its bit 3 means compliance.
 - A limit is never inferred: only the marks on a reading's own line count. A current that equals the
   compliance setting but has no mark isn't flagged.
+- Tabs in front of a line's only cell stand for blank cells. In front of cells that have another
+  separator, they're an indent.
 - The decimal mark is a point. Columns that repeat side by side aren't separated.
 - A line that starts with a word is a setting, unless it fits the table that it's in.
 - `N/A` and `ERR` have to be the whole cell, apart from a status, so `Errors,0` is a setting. So is

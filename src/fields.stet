@@ -8,10 +8,31 @@ pub type Separator = tab | semicolon | comma | spaces
 pub data Fields { separator: Separator, texts: List<Text>, padding: Int }
 
 fn separator_of(line: Str) -> Separator {
+  if line.has('"') and mark_in(without_quoted_text(line)) is some(outside) { return outside }
+  if mark_in(line) is some(separator) { return separator }
+
+  // Tabs in front of a lone cell stand for blank cells. In front of several, they're an indent.
+  if line.starts_with("\t") and split_at_spaces(line).size == 1 { :tab } else { :spaces }
+}
+
+fn mark_in(line: Str) -> Separator? {
   if line.trim().has('\t') and not line.contains(",\t") { return :tab }
-  if line.has(';') { return :semicolon }
-  if line.has(',') { return :comma }
-  :spaces
+  if line.cut(';') is (before, some(_)) and not is_between_commas(before) { return :semicolon }
+  if line.has(',') { :comma } else { none }
+}
+
+// It takes two commas, since one may be a decimal mark.
+fn is_between_commas(text: Str) -> Bool {
+  text.count(",") >= 2 and text.split(',').list().count(field => cells.is_number(field.trim())) >= 2
+}
+
+fn without_quoted_text(line: Str) -> Text {
+  var outside = ""
+  for at, piece in line.split('"').list() {
+    outside.add(if at % 2 == 0 { piece } else { `""` })
+  }
+
+  outside
 }
 
 // Blank fields at the end are left out, since a spreadsheet pads every line with them.
