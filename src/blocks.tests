@@ -103,9 +103,6 @@ test "a line of a table is a reading, whichever of its cells failed" (
     }
   }
 
-  // Like "Range,0,5", one named line between a heading and another table's numbers is a setting.
-  if above is :heading_and_names and rows.size == 1 and after.is_reading { return }
-
   lines = table.map(row => row.join(between.text))
   readings = find(lines + [copy after.text]).blocks.flat_map(block => copy block.readings)
   first = if above is :nothing { 0 } else { 1 }

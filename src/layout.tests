@@ -101,3 +101,27 @@ test "the first cell may have failed in every reading" {
 }
 
 test "any lines can be classified" (lines: List<Text>) { _ = classify(lines) }
+
+test "a table whose lines start with a name goes on after a message or a setting" {
+  expect kinds("Die,Vd,Id\nD1,0,1\n{each("WARNING: hot", "Vg = 2")}\nD1,1,3\nD1,2,4 C") == "-R-RR"
+  expect kinds("Die,Vd,Id\nVg = 2\nD1,0,1\nD1,1,3") == "--RR"
+}
+
+test "it also goes on after a remark, or a cell that's blank, torn or damaged" {
+  line = each("D1,1,3,In compliance", "D1,1,", "D1,1", "D1,1,3.#", "D1,1,3,8")
+  expect kinds("Die,Vd,Id,Status\nD1,0,1\n{line}\nD1,2,4") == "-RRR"
+}
+
+test "a reading may have more words than numbers" {
+  expect kinds("No,Lot,Wafer,Die,Device,Vd,Id\n1,L1,W1,D1,M1,0,1\n2,L1,W1,D1,M1,1,3") == "-RR"
+  expect kinds("2027-01-07 10:32:01,1,3,OK\n2027-01-07 10:32:02,2,4,In compliance") == "RR"
+}
+
+test "a line of a table is a reading though it has decimal commas" {
+  expect kinds("Vd;Id\n0;0\n0,5;1,2\n1;2") == "-RRR"
+}
+
+test "a setting isn't a reading just because a table of names is above it" {
+  expect kinds("Die,Vd,Id\nD1,0,1\n{each("Range,0,5,7,8", "Stop,3", "D2,Vg,2")}") == "-R-"
+  expect kinds("Die,Vd,Id\nD1,0,1\nName,Start,Stop\nSMU1,0,1\nSMU2,0,2") == "-R---"
+}
