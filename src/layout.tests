@@ -125,3 +125,46 @@ test "a setting isn't a reading just because a table of names is above it" {
   expect kinds("Die,Vd,Id\nD1,0,1\n{each("Range,0,5,7,8", "Stop,3", "D2,Vg,2")}") == "-R-"
   expect kinds("Die,Vd,Id\nD1,0,1\nName,Start,Stop\nSMU1,0,1\nSMU2,0,2") == "-R---"
 }
+
+// What a table has before or after its numbers. A # is the sweep's number.
+table Beside | texts: Str {
+  nothing    | ""
+  name       | "D#"
+  korean     | "소자#"
+  size       | "W=#0"
+  date       | "2027-01-07|10:32:0#"
+  many       | "#|L1|W1|D#|M1"
+  verdict    | "PASS"
+}
+
+table Interruption | text: Str {
+  blank            | ""
+  message          | "WARNING: hot"
+  assigned         | "Vg = 2"
+  listed           | "Stop|3"
+  like_a_heading   | "Sweep voltage|Vd"
+}
+
+data Written { before: Beside, after: Beside, above_sweeps: [Interruption; 3] }
+
+test "readings are found whatever is beside their numbers or between their sweeps" (
+  written: Written,
+) {
+  (before, after) = (written.before.texts, written.after.texts)
+  var lines: List<Text> = ["{titles_for(before)}|Vd|Id|{titles_for(after)}"], expected = "-"
+  for sweep, interruption in written.above_sweeps {
+    lines.push(interruption.text)
+    for point in 0..3 {
+      lines.push("{before}|{point}|1.{point}e-3|{after}".replace("#", "{sweep + 1}"))
+    }
+
+    expected.add(if interruption is :blank { ".RRR" } else { "-RRR" })
+  }
+
+  text = lines.map(line => line.trim_chars("|")).join("\n")
+  expect kinds(text.replace("|", each(",", ";", "\t", "  "))) == expected
+}
+
+fn titles_for(texts: Str) -> Text {
+  texts.split('|').map(text => if text.is_empty() { "" } else { "Label" }).join("|")
+}
