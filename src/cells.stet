@@ -119,6 +119,14 @@ pub fn written_unit(text: Str) -> Unit? {
 
 pub fn is_number(text: Str) -> Bool { written_unit(text) is not none }
 
+// A number, or what an instrument writes when it can't give one.
+pub fn is_value(text: Str) -> Bool {
+  if is_number(text) { return true }
+  word = text.trim_start_chars(ascii_set("+-")).lower_ascii()
+  word is "nan" | "inf"
+    or (word.size > 1 and status_code(word) is not none and status_of(word) is :over_range)
+}
+
 // Whether it's N/A or ERR, which stand for a number that failed, alone or with a status after it.
 pub fn is_failed(text: Str) -> Bool {
   word = text.first_bytes(3)

@@ -96,6 +96,11 @@ pub fn Column.is_response(self) -> Bool {
     or lower.contains("전류")
 }
 
+// Whether the title alone shows that the column holds numbers.
+pub fn Column.is_known_quantity(self) -> Bool {
+  not @unit.base.is_empty() or @is_voltage() or @is_response()
+}
+
 // Reads one of this column's cells.
 pub fn Column.read(self, purpose: Purpose, text: Str) -> Cell {
   // Only a column of names can drop a mark for the limit, and a quantity's cell is as it was

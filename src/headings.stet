@@ -57,10 +57,17 @@ pub fn read_plain(line: Str, separator: Separator, width: Size) -> List<Column>?
 }
 
 // Whether these lines end with what would be a heading for some table, whatever is below it.
-pub fn ends_evidently(lines: [Text]) -> Bool {
-  last = lines.last() else return false
-  if lines.size > 1 and read_with_units(lines[lines.size - 2], last, 0) is not none { return true }
-  read_titles(last, 0) is some(titles) and is_electrical(titles.map(title => columns.parse(title)))
+pub fn ends_evidently(lines: [Text]) -> Bool { evident_columns(lines) is not none }
+
+// The columns of such a heading.
+pub fn evident_columns(lines: [Text]) -> List<Column>? {
+  last = try lines.last()
+  if lines.size > 1 and read_with_units(lines[lines.size - 2], last, 0) is some(with_units) {
+    return with_units
+  }
+
+  found = (try read_titles(last, 0)).map(title => columns.parse(title))
+  if is_electrical(found) { found } else { none }
 }
 
 // Whether a line can only be a heading. "Sweep voltage,Vd" and "It is in the log" might not be.
@@ -77,11 +84,7 @@ pub fn has_only_titles(line: Str) -> Bool {
 fn is_tagged(line: Str) -> Bool { line.starts_with("DataName") }
 
 // One such word isn't enough, since "Sweep, Vd" is a setting.
-fn is_electrical(found: [Column]) -> Bool {
-  found.count(
-    column => not column.unit.base.is_empty() or column.is_voltage() or column.is_response()
-  ) >= 2
-}
+fn is_electrical(found: [Column]) -> Bool { found.count(column => column.is_known_quantity()) >= 2 }
 
 fn without_comment_mark(line: Str) -> fields.Fields {
   is_counter = line.starts_with("#,") or line.starts_with("#\t") or line.starts_with("#;")

@@ -1,6 +1,7 @@
 // Decides which lines of an export are readings.
 import ./cells
 import ./fields { Fields, Separator }
+import ./frames { Frame }
 import ./headings
 import ./messages
 
@@ -52,6 +53,7 @@ pub fn classify(lines: [Text]) -> List<Kind> {
   var kinds = List<Kind>()
   var above: Size? = none   // The nearest line above that isn't a filler.
   var table: Shape? = none  // The last whole reading, if only readings have come since.
+  var guide = Guide {}
   var around = Around {
     is_all_failed: shapes.all(shape => shape.has_failed or shape.form is :filler | :text),
   }
@@ -76,12 +78,21 @@ pub fn classify(lines: [Text]) -> List<Kind> {
       :filler | :text => false
       :numbers => true
       :partial => is_partial_reading(shape, table, below, is_under_heading, above == at - 1)
-      :labeled => is_labeled_reading(shape, table, below, is_under_heading)
+      :labeled => is_labeled_reading(
+        shape,
+        table,
+        below,
+        is_under_heading,
+        () => starts_like_neighbor(lines, at),
+      )
     }
 
     is_reading =
       has_reading_form or (shape.has_failed and around.takes_failed(lines, shapes, at, above))
-    if not is_reading and [at - 1, at + 1].any(other => is_garbled(lines, shapes, at, other)) {
+    follows_reading = above is some(last) and kinds[last] is :reading
+    if not is_reading
+        and ([at - 1, at + 1].any(other => is_garbled(lines, shapes, at, other))
+          or guide.takes(lines, shapes, at, follows_reading)) {
       kinds.push(:reading)
       above = at
       continue
@@ -95,6 +106,12 @@ pub fn classify(lines: [Text]) -> List<Kind> {
       table = if shape.form is :text { Shape { ..shape, form: :labeled } } else { shape }
     } else if shape.form is not :partial and not shape.has_failed {
       table = shape
+    }
+
+    if not is_reading {
+      guide.pass_note(lines, at)
+    } else if shape.form is :numbers | :labeled {
+      guide.pass_reading(at)
     }
 
     if is_reading and (shape.form is not :partial or shape.has_failed) { around.latest = at }
@@ -129,7 +146,7 @@ data Around {
 
 fn Around.takes_failed(edit self, lines: [Text], shapes: [Shape], at: Size, above: Size?) -> Bool {
   line = lines[at]
-  number_count = fields.split(line).texts.count(text => is_value(text))
+  number_count = fields.split(line).texts.count(text => cells.is_value(text))
 
   // It may be the units "N/A,V,mA", or the message "ERR,sweep aborted".
   if number_count == 0
@@ -153,6 +170,88 @@ fn Around.takes_failed(edit self, lines: [Text], shapes: [Shape], at: Size, abov
     or (@is_all_failed and number_count >= 2)
 }
 
+// What shows the layout of the table that a line may be in, even past messages and settings.
+// `model` is the last whole reading, and `is_heading_new` if none has come since the last heading.
+data Guide {
+  model: Size? = none,
+  headings: List<Frame> = [],
+  is_heading_new: Bool = false,
+  is_right_under_heading: Bool = false,
+}
+
+fn Guide.pass_reading(edit self, at: Size) {
+  @model = at
+  @is_heading_new = false
+  @is_right_under_heading = false
+}
+
+// The heading before is kept too, since a setting such as "Sweep voltage,Vd" looks like one.
+fn Guide.pass_note(edit self, lines: [Text], at: Size) {
+  @is_right_under_heading = false
+  titled = headings.evident_columns(lines[max(at - 1, 0)..=at]) else return
+  frame = frames.of_heading(titled, fields.split(lines[at]).separator) else return
+  @headings = @headings.last_items(1) + [frame]
+  @is_heading_new = true
+  @is_right_under_heading = true
+}
+
+// Whether a line that isn't a reading by its form is one because it fits the table.
+fn Guide.takes(edit self, lines: [Text], shapes: [Shape], at: Size, follows_reading: Bool) -> Bool {
+  own = fields.split(lines[at])
+  if is_plainly_a_setting(own.texts) { return false }
+  distance = shapes[at + 1..].find_where(next => next.form is not :filler)
+  below = fields.split(if distance is some(skipped) { lines[at + 1 + skipped][..] } else { "" })
+  fit = @fit_with_model(lines, shapes, own, below, follows_reading)
+    else @headings.filter_map(frame => @fit_with_heading(frame, own, below)).last()
+  if fit == :whole { @pass_reading(at) }
+  fit is not none
+}
+
+// "Range,0,5" fits under "D1,0,1" too, so a name has to be like the model's. A new one will do in a
+// table of names, if it comes right after a reading or the next line has it too.
+fn Guide.fit_with_model(
+  self,
+  lines: [Text],
+  shapes: [Shape],
+  own: Fields,
+  below: Fields,
+  follows_reading: Bool,
+) -> frames.Fit? {
+  at = try @model
+  model = fields.split(lines[at])
+  frame = try frames.of_reading(model)
+  fit = try frame.fit(own)
+  name = frame.name_in(own)
+  is_familiar = frames.are_alike(name, frame.name_in(model))
+  is_repeated = frame.name_in(below) == name and frame.fit(below) is not none
+  belongs = match fit {
+    :whole => is_familiar or (shapes[at].form is not :numbers and (follows_reading or is_repeated))
+    :in_part => (is_familiar and follows_reading) or (is_repeated and frame.fit(below) == :whole)
+  }
+
+  if belongs { fit } else { none }
+}
+
+// A table's first reading is right under its heading, or else is like the line below. After that
+// it takes the very same name, since settings such as SMU1 and SMU2 are alike too.
+fn Guide.fit_with_heading(self, frame: Frame, own: Fields, below: Fields) -> frames.Fit? {
+  fit = try frame.fit(own)
+  if fit is :whole and @is_right_under_heading { return fit }
+  next = try frame.fit(below)
+  (name, next_name) = (frame.name_in(own), frame.name_in(below))
+  is_like_next = if @is_heading_new { frames.are_alike(name, next_name) } else { name == next_name }
+  if is_like_next and (fit is :whole or next is :whole) { fit } else { none }
+}
+
+// A lone cell, and a line that starts with N/A or ERR, have rules of their own.
+fn is_plainly_a_setting(texts: [Text]) -> Bool {
+  [first, _, ..] = texts else return true
+  first is "#" | "%"
+    or headings.tag_of(first) is not none
+    or cells.is_failed(first)
+    or texts.any(text => text.ends_with("=") or text.ends_with(":"))
+}
+
 // Whether a line is laid out like the whole reading at `other` apart from one stray character, or
 // is torn just after the same kind of status, as "NAV+1" is.
 fn is_garbled(lines: [Text], shapes: [Shape], at: Size, other: Int) -> Bool {
@@ -173,7 +272,7 @@ fn is_garbled(lines: [Text], shapes: [Shape], at: Size, other: Int) -> Bool {
 
   (shapes[at].separator, shapes[at].width) == (model.separator, model.width)
     and stray_count <= 1
-    and fields.split(line).texts.any(text => is_value(text))
+    and fields.split(line).texts.any(text => cells.is_value(text))
     and (model.width > 2 or usual.has(Char(line[0])))
 }
 
@@ -241,11 +340,26 @@ fn is_labeled_reading(
   table: Shape?,
   below: (read Shape)?,
   is_under_heading: Bool,
+  has_namesake: fn() -> Bool,
 ) -> Bool {
   goes_on = below is some(next) and next.form is :numbers and next.width == shape.width
   last = table else return is_under_heading and (goes_on or below?.form != :numbers)
   shape.separator == last.separator
-    and (last.form is :labeled or (goes_on and shape.width == last.width))
+    and if shape.width == last.width {
+      last.form is :labeled or goes_on
+    } else {
+      last.form is :labeled and has_namesake()
+    }
+}
+
+// Whether a line starts like the one above it or the one below.
+fn starts_like_neighbor(lines: [Text], at: Size) -> Bool {
+  own = fields.split(lines[at]).texts
+  [at - 1, at + 1].any(other => {
+    lines.get(other) is some(line)
+      and fields.split(line).texts is [first, ..]
+      and frames.are_alike(own[0], first)
+  })
 }
 
 fn shape_of(line: Str) -> Shape {
@@ -301,17 +415,17 @@ fn form_of(written: [Text], separator: Separator) -> Form {
   // Statuses that have fields of their own count for neither side.
   var texts = List<Text>()
   for at, text in written {
-    invariant if written.size >= 2 and is_value(written[0]) and is_value(written[1]) {
+    invariant if written.size >= 2 and cells.is_value(written[0]) and cells.is_value(written[1]) {
       (if at <= 2 { texts.size == at } else { texts.size >= 2 })
         and every kept in 0..min(at, 2) { texts[kept] == written[kept] }
     }
 
     is_status = cells.status_code(text) is not none
       and (at > 0 or text.size > 1 or cells.may_stand_before_number(text))
-    if is_value(text) or not is_status { texts.push(text) }
+    if cells.is_value(text) or not is_status { texts.push(text) }
   }
 
-  are_values = texts.map(text => is_value(text))
+  are_values = texts.map(text => cells.is_value(text))
   count = are_values.count(is_one => is_one)
   prove if are_values is [true, true, ..] { count >= 2 }
   first = texts.first() else return :text
@@ -340,16 +454,6 @@ fn form_of(written: [Text], separator: Separator) -> Form {
 
   is_damaged = starts_with_digit or (first[0] is '+' | '-' | '.' | '#' | '?' | '*' | '<' | '>')
   if is_damaged and separator is not :spaces and not first.has(' ') { :partial } else { :text }
-}
-
-// A number, or what an instrument writes when it can't give one.
-fn is_value(text: Str) -> Bool {
-  if cells.is_number(text) { return true }
-  word = text.trim_start_chars(ascii_set("+-")).lower_ascii()
-  word is "nan" | "inf"
-    or (word.size > 1
-      and cells.status_code(word) is not none
-      and cells.status_of(word) is :over_range)
 }
 
 fn is_torn(text: Str) -> Bool {
