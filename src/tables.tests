@@ -157,3 +157,31 @@ test "a row is marked just when its status word has bit 0 or bit 3" (word: u32, 
   row = table_of("Vd,Id,Status\n0,1,{written[spelling]}\n")[1].split(',').list()
   expect (row[4] == "yes") == ((word & 0b1001) != 0)
 }
+
+// Whether the last reading is marked as at the limit.
+fn ends_at_limit(text: Str) -> Bool {
+  [block] = blocks.find(encodings.lines(text)).blocks else panic("it's one table")
+  last = block.readings[block.readings.size - 1]
+  expect last.line == text.lines().size
+  last.is_at_limit()
+}
+
+test "a limit's mark is kept where there's no number beside it" {
+  expect ends_at_limit("Vd,Id (A)\n0,1\n1,{each("OVFL C", "+OVFL", "NaN C", "C N/A", "1.# V")}")
+  expect not ends_at_limit("Vd,Id,Name\n0,1,a\n1,2,{each("Chip C", "C1", "A-C")}")
+}
+
+test "a status counts with other punctuation, or beside another" {
+  expect ends_at_limit("Vd,Id,Status\n0,1,{each("Over-range", "C/X", `"Compliance, not settled"`)}")
+  expect ends_at_limit("Vd,Id,Compliance\n0,1,In compliance")
+  expect not ends_at_limit(
+    "Vd,Id,{each("Status", "Compliance")}\n0,1," + each(
+      "Compliance: No",
+      "Not in compliance",
+      "no_overflow",
+      "Within limit",
+      "N/A",
+      "I/O error",
+    )
+  )
+}
