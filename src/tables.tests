@@ -185,3 +185,42 @@ test "a status counts with other punctuation, or beside another" {
     )
   )
 }
+
+table Stand | text: Str {
+  number    | "1.5e-3"
+  damaged   | "1.#e-3"
+  n_a       | "N/A"
+  err       | "ERR"
+  nan       | "NaN"
+  infinite  | "-Inf"
+  overflow  | "+OVFL"
+}
+
+test "a limit's letter marks its reading, whatever stands for the number and in any column" (
+  stand: Stand,
+  column: u8,
+) {
+  var row: List<Text> = ["1", "2", "3"]
+  row[column % 3] =
+    each("_ @", "@ _", "_(@)", "_ [@]").replace("@", each("C", "T", "O")).replace("_", stand.text)
+  expect ends_at_limit("Id,Ig,Ib\n0,0,0\n{row.join(",")}")
+}
+
+table Phrase  | text: Str       | is_limit: Bool {
+  letter      | "C"             | true
+  compliance  | "In compliance" | true
+  over_range  | "Over range"    | true
+  short       | "Cmpl."         | true
+  normal      | "OK"            | false
+  oscillation | "X"             | false
+  unsettled   | "not settled"   | false
+  denied      | "No compliance" | false
+}
+
+test "a list of statuses marks its reading just when one of them does" (phrases: [Phrase; 2]) {
+  space = each(" ", "_", "-")
+  text =
+    phrases.map(phrase => phrase.text.replace(" ", space)).join(each(", ", "; ", "/", "|", "+"))
+  expect ends_at_limit("Vd,Id,{each("Status", "Compliance")}\n0,1,\"{text}\"")
+    == phrases.any(phrase => phrase.is_limit)
+}
