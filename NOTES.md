@@ -20,6 +20,8 @@ Reading the export:
 - A reading is a line: all that was read at one point.
 - The letters for the limit are C (compliance), T (another channel at compliance), and V or O (over
   range). Any other letter is kept and reported.
+- A column named Status or Compliance may have phrases, or lists such as `C/X`. A "no" or a "not"
+  denies only its own item.
 - In a column named Status, a number's bit 0 means over range, and its bit 3 means compliance.
 - A limit is never inferred: only the marks on a reading's own line count. A current that equals the
   compliance setting but has no mark isn't flagged.

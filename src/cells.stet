@@ -36,15 +36,28 @@ pub fn status_of(code: Str) -> Status {
   named_status(upper) else described_status(upper)
 }
 
-// A column of statuses may have a phrase, such as "In compliance".
+// A column of statuses may have a phrase, such as "In compliance", or a list, such as "C/X".
 fn described_status(upper: Str) -> Status {
-  if upper.words().any(word => word is "NO" | "NOT" | "없음") { return :unknown }
-  if ["COMPLIANCE", "컴플라이언스"].any(word => upper.contains(word)) { return :compliance }
-  joined = upper.replace(" ", "")
-  if ["OVERRANGE", "OVERFLOW", "초과"].any(word => joined.contains(word)) {
+  items = upper.split_in(ascii_set(",;/|+"))
+  for item in items {
+    // The O of "I/O" and the C of "N/C" aren't statuses.
+    if item.size == 1 and (upper.starts_with("I/") or upper.starts_with("N/")) { continue }
+    status = status_in_phrase(item)
+    if status.is_limit { return status }
+  }
+
+  :unknown
+}
+
+fn status_in_phrase(upper: Str) -> Status {
+  words = upper.split_in(ascii_set(" _-.:=()[]"))
+  if words.any(word => word is "NO" | "NOT" | "없음") { return :unknown }
+  joined = words.join("")
+  if ["COMPLIANCE", "컴플라이언스"].any(word => joined.contains(word)) { return :compliance }
+  if ["OVERRANGE", "OVERFLOW", "OVERLOAD", "초과"].any(word => joined.contains(word)) {
     :over_range
   } else {
-    :unknown
+    named_status(joined) else :unknown
   }
 }
 
@@ -71,6 +84,9 @@ fn cut_leading_status(text: Str) -> (Str, Str)? {
   starts_number = is_signed or (rest.get(0) is some(first) and first.is_digit())
   if (is_single or is_header) and starts_number { (text[..1], rest) } else { none }
 }
+
+// Whether it starts as a number with a status does, even if the rest is damaged.
+pub fn has_leading_status(text: Str) -> Bool { cut_leading_status(text) is not none }
 
 // A letter such as V, C or m can mean two things, so the column's unit decides.
 fn read_unit(text: Str, column_unit: Str) -> Unit? {
@@ -122,23 +138,27 @@ pub fn is_number(text: Str) -> Bool { written_unit(text) is not none }
 // A number, or what an instrument writes when it can't give one.
 pub fn is_value(text: Str) -> Bool {
   if is_number(text) { return true }
-  word = text.trim_start_chars(ascii_set("+-")).lower_ascii()
-  word is "nan" | "inf"
-    or (word.size > 1 and status_code(word) is not none and status_of(word) is :over_range)
+  word = without_status(text).trim_start_chars(ascii_set("+-")).upper_ascii()
+  word is "NAN" | "INF" or (word.size > 1 and status_code(word).map(status_of) == :over_range)
 }
 
-// Whether it's N/A or ERR, which stand for a number that failed, alone or with a status after it.
+// Whether it's N/A or ERR, which stand for a number that failed, alone or with a status.
 pub fn is_failed(text: Str) -> Bool {
-  word = text.first_bytes(3)
-  if not word.equals_no_case_ascii("N/A") and not word.equals_no_case_ascii("ERR") { return false }
-  rest = text[word.size..]
+  word = without_status(text)
+  word.equals_no_case_ascii("N/A") or word.equals_no_case_ascii("ERR")
+}
 
-  // "N/A V" is from a row of units.
-  rest.is_empty()
-    or (rest.starts_with(" ")
-      and status_code(rest) is some(code)
-      and code != "V"
-      and (code == "N" or status_of(code).is_limit))
+// Takes the status from beside a word, as in "ERR C", "ERR(C)" or "C ERR".
+fn without_status(text: Str) -> Str {
+  at = text.find_in(ascii_set(" ([")) else return text
+  (first, rest) = (text[..at], text[at..].trim_start())
+  if may_stand_before_number(first) and may_stand_beside_word(first) { return rest }
+  if at > 0 and may_stand_beside_word(rest) { first } else { text }
+}
+
+// "N/A V" is from a row of units.
+fn may_stand_beside_word(text: Str) -> Bool {
+  status_code(text) is some(code) and code != "V" and (code == "N" or status_of(code).is_limit)
 }
 
 // Reads a cell of a column whose heading has this unit. A cell's own prefix replaces the heading's.
@@ -193,14 +213,14 @@ pub fn parse(text: Str, column: Unit) -> Cell {
 
   var status = List<Text>()
   if cut_leading_status(text) is some((code, _)) { status.push(code) }
-  (number, suffix) = number_in(text) else return unreadable(text, status)
+  (number, suffix) = number_in(text) else return unreadable(text, column, status)
   (shift, trailing) = read_shift(suffix.trim(), column) else {
     if is_overflow_code(number) and not means_not_measured(number) {
       status.push("overflow")
       prove has_limit(status) by { prove status_of(status[status.size - 1]).is_limit }
     }
 
-    return unreadable(text, status)
+    return unreadable(text, column, status)
   }
 
   if trailing is some(code) { status.push(code) }
@@ -239,11 +259,11 @@ fn numeric(number: Number, shift: Int, take status: List<Text>) -> Cell {
   Cell { value: :number(number.shifted(shift)), status }
 }
 
-fn unreadable(text: Str, take status: List<Text>) -> Cell {
+fn unreadable(text: Str, column: Unit, take status: List<Text>) -> Cell {
   claim result.value is :text(_)
   claim if has_limit(old status) { result.is_at_limit() }
 
-  for code in limit_marks(text) { status.push_unique(code) }
+  for code in limit_marks(text, column) { status.push_unique(code) }
 
   Cell { value: :text(text), status }
 }
@@ -304,16 +324,17 @@ spec fn is_own_shift(written: Str, column: Unit, shift: Int) -> Bool {
 
 // Finds the marks for a limit in a number that's damaged, or written in a way that we don't know.
 // A name such as "C1" and a time such as "2027-01-07T10:32" have none.
-fn limit_marks(text: Str) -> List<Text> {
+fn limit_marks(text: Str, column: Unit) -> List<Text> {
   is_like_number = text.bytes.any(byte => byte.is_digit())
     and not text.has(':')
     and (not text[0].is_letter() or text.find_in(ascii_set(". eEA")) is not none)
-  if not is_like_number and not is_failed(text) { return [] }
+  if not is_like_number and not is_failed(text) and not is_value(text) { return [] }
 
-  // A V here is more likely to be the unit.
+  // A V here is more likely to be the unit, unless the column has another.
   words = text.split_in(ascii_set("0123456789.+-,;#*()[]<> ")).filter(word => word is not "V" | "v")
   var marks = words.filter(word => status_of(word).is_limit).map(word => copy word)
   if text.starts_with(">") { marks.push(">") }
+  if text.ends_with(" V") and column.base is not "" | "V" { marks.push("V") }
   if cut_trailing_status(text) is some((_, code))
       and code is "C" | "T"
       and text.last_bytes(3) is not "ADC" | "VDC" {

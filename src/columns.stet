@@ -158,7 +158,8 @@ fn read_status(text: Str) -> Cell {
 
 fn read_limit_flag(text: Str) -> Cell {
   lower = text.lower_ascii()
-  cell = cells.parse(text, Unit { base: "" })
+  var cell = cells.parse(text, Unit { base: "" })
+  if cell.value is :text(_) and cells.status_of(text).is_limit { cell.status.push(text) }
   is_one = cell.value is :number(number) and number.approximate() == 1.0
   if is_one or lower is "true" | "yes" | "y" { return Cell { ..cell, status: ["compliance"] } }
   if lower is "false" | "f" { Cell { value: :text(text) } } else { cell }

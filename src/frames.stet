@@ -39,7 +39,7 @@ pub fn Frame.fit(self, split: Fields) -> Fit? {
 
   written =
     @places.filter_map(at => split.texts.get(at)?.trim()).filter(text => not text.is_empty())
-  count = written.count(text => is_in_place_of_number(text))
+  count = written.count(text => is_in_place_of_number(text) or cells.has_leading_status(text))
   if count == @places.size { return :whole }
   if count == 0 or not surplus.is_empty() { return none }
 
