@@ -60,7 +60,7 @@ test "a column takes its unit from its cells, and a stray V is then a status" {
 }
 
 test "between spaces, a column of statuses doesn't move the others" {
-  expect shown("Id Status Vd\n1 C 2\n3 4\n5 N 6") == ["Id,Status,Vd 2:1!,,2 3:3,,4 4:5,,6"]
+  expect shown("Id Status Vd\n1 C 2\n3 4\n5 N 6") == ["Id,Status,Vd 2:1,!,2 3:3,,4 4:5,,6"]
 }
 
 table Written | text: Str {
@@ -165,4 +165,22 @@ test "each cell stays in its column, whatever is blank or quoted on its line" (
   blocks = export_of("{above}{numbers.join(between.text)}{between.text}{remark.written}").blocks
   expect blocks[0].readings.get(1)?.cells.map(shown_cell).join("|")
     == "{numbers.join("|")}|{remark.text}".trim_suffix("|")
+}
+
+test "between spaces, a status isn't swallowed by the cell before it" {
+  expect shown("Vd Id Site Status\n0 1 3 C") == ["Vd,Id,Site,Status 2:0,1,3,!"]
+  expect shown("Vd Site Id\n0 3 C 1") == ["Vd,Site,Id 2:0,3,1!"]
+  expect shown("Vd Id T(°C) Status\n0 1 25 C") == ["Vd,Id,T (°C),Status 2:0,1,25,!"]
+  expect shown("Vd Id Compliance\n0 1 Y") == ["Vd,Id,Compliance 2:0,1,!"]
+  expect shown("Vd Id Status\n0 1 Over range") == ["Vd,Id,Status 2:0,1,Over range!"]
+}
+
+test "between spaces, a name isn't taken for a status, and nor is a unit" {
+  expect shown("Vd Id(mA) Die\n0 1 C") == ["Vd,Id (A),Die 2:0,0.001,C"]
+  expect shown("Vd Id(mA) Status\n0 1 A") == ["Vd,Id (A),Status 2:0,1"]
+  expect shown("Id Vd Status\n1 mA 2 V") == ["Id (A),Vd (V),Status 2:0.001,2"]
+}
+
+test "between spaces, a column of statuses doesn't run the other titles together" {
+  expect shown("Vd Id(mA) Status\n2 1 N") == ["Vd,Id (A),Status 2:2,0.001,"]
 }
