@@ -184,3 +184,33 @@ test "between spaces, a name isn't taken for a status, and nor is a unit" {
 test "between spaces, a column of statuses doesn't run the other titles together" {
   expect shown("Vd Id(mA) Status\n2 1 N") == ["Vd,Id (A),Status 2:2,0.001,"]
 }
+
+table Neighbor | title: Str | text: Str {
+  current      | "Ig(mA)"   | "1.5"
+  with_unit    | "Ig"       | "1.5 mA"
+  voltage      | "Vs(V)"    | "3.9"
+  temperature  | "T(°C)"    | "25"
+  site         | "Site"     | "3"
+  die          | "Die"      | "C1"
+}
+
+table Flag | title: Str   | text: Str       | is_limit: Bool {
+  normal   | "Status"     | "N"             | false
+  letter   | "Status"     | "C"             | true
+  volts    | "Status"     | "V"             | true
+  word     | "Status"     | "8"             | true
+  phrase   | "Status"     | "Over range"    | true
+  denied   | "Status"     | "No compliance" | false
+  yes      | "Compliance" | "Y"             | true
+  no       | "Compliance" | "N"             | false
+}
+
+test "a line between spaces has the cells and the mark that it has between commas" (
+  neighbor: Neighbor,
+  flag: Flag,
+) {
+  text = "Vd,Id(mA),{neighbor.title},{flag.title}\n0,1,{neighbor.text},{flag.text}"
+  spaced = text.replace(",", each(" ", "    "))
+  expect export_of(spaced).blocks[0].readings[0].is_at_limit() == flag.is_limit
+  expect shown(spaced) == shown(text)
+}
