@@ -45,7 +45,10 @@ Reading the export:
 - A letter after a number is a unit if it's the column's unit, as V is for a voltage and C for a charge
   or a temperature. Otherwise C, T and V are statuses.
 - A letter that's alone in a cell is a status, except in a column such as Die, Site or Device.
-- Between spaces, a status goes with the nearer number. Normal statuses (N, W, E) aren't reported.
+- Between spaces, a letter goes with the nearer number, unless the heading has a column of statuses
+  or names for it. A V there is still the unit if the line's other numbers have theirs. A C that could
+  be either a name or a status is a status.
+- Normal statuses (N, W, E) aren't reported.
 - A heading holds until the next one, or until a table of another width.
 
 Finding curves:

@@ -1,8 +1,8 @@
 // Separates an export into blocks. A block is a table of readings that were taken with the same
 // columns and settings. It goes on past blank lines and repeats of its heading.
+import ./alignment { aligned }
 import ./cells { Cell }
 import ./columns { Column }
-import ./fields { Fields }
 import ./headings
 import ./layout
 import ./messages
@@ -200,7 +200,7 @@ fn read_stretch(
   }
 
   // With no heading, the last one still holds, unless this is plainly another table.
-  least = previous.count(column => column.purpose() is not :status | :limit_flag)
+  least = alignment.fewest_fields(previous, separator)
   is_same_table = least <= width <= previous.size or (to - from == 1 and not previous.is_empty())
   found = if is_same_table { copy previous } else { List.filled_by(width, at => unnamed(at)) }
   Stretch { from, to, columns: found, has_heading: false }
@@ -308,18 +308,6 @@ fn usual_unit(column: Column, tally: Map<Text, Int>) -> Text {
   written =
     tally.entry_list().filter(entry => entry.key != "" and (entry.key != "V" or may_be_volts))
   written.max_by(entry => entry.value)?.key else ""
-}
-
-// Between spaces, a status has joined its number or is blank, so its own column has no field.
-fn aligned(take split: Fields, titled: [Column]) -> List<Text> {
-  if split.separator is not :spaces { return split.texts }
-  for at, column in titled {
-    if at < split.texts.size < titled.size and column.purpose() is :status | :limit_flag {
-      split.texts.insert(at, "")
-    }
-  }
-
-  split.texts
 }
 
 // A cell beyond the last column is read as a bare quantity.

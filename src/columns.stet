@@ -67,6 +67,8 @@ pub fn Column.purpose(self) -> Purpose {
   named_purpose(lower)
 }
 
+pub fn Column.holds_statuses(self) -> Bool { @purpose() is :status | :limit_flag }
+
 // Whether the name is like "Vg", "V_DS" or "GateV(1)", when `symbol` is "V".
 fn Column.has_symbol(self, symbol: Str) -> Bool {
   stem = @name.cut('(').0

@@ -12,9 +12,7 @@ pub type Fit = whole | in_part
 
 // Between spaces, a status joins its number, so its column has no field.
 pub fn of_heading(titled: [Column], separator: Separator) -> Frame? {
-  with_fields = titled.filter(
-    column => separator is not :spaces or column.purpose() is not :status | :limit_flag
-  )
+  with_fields = titled.filter(column => separator is not :spaces or not column.holds_statuses())
   of_flags(with_fields.map(column => column.is_known_quantity()), separator)
 }
 

@@ -1,4 +1,5 @@
 // Finds the heading of a table among the lines above it.
+import ./alignment
 import ./cells
 import ./columns { Column }
 import ./fields { Separator }
@@ -42,10 +43,10 @@ pub fn find(lines: [Str], separator: Separator, width: Size) -> Heading? {
 }
 
 // Lines may leave off their last cells, or add some. But between spaces any sentence has enough
-// words, so there only statuses may be left off, unless the one line was torn.
+// words, so there only statuses and names may change the count, unless the one line was torn.
 fn may_differ(found: [Column], separator: Separator, width: Size, is_last: Bool) -> Bool {
   if separator is not :spaces { return is_last or found.size > width }
-  width < 2 or found.count(column => column.purpose() is not :status | :limit_flag) == width
+  width < 2 or alignment.allows_width(found, width)
 }
 
 // Reads the line right above a table as its heading, though it names nothing that we know.
@@ -114,6 +115,10 @@ fn titles_between_spaces(line: Str, words: [Text], width: Size) -> List<Text> {
   up_to_units = joined(words, (title, _) => not title.ends_with(")") and not title.ends_with("]"))
   if with_units.size == width { return with_units }
   if widely_spaced.size == width { return widely_spaced }
+  if alignment.allows_width(with_units.map(title => columns.parse(title)), width) {
+    return with_units
+  }
+
   if up_to_units.size == width { up_to_units } else { with_units }
 }
 

@@ -303,7 +303,7 @@ fn Width.fits_heading(self, lines: [Text]) -> Bool {
   heading = headings.find(lines.map(line => line[..]), @separator, @least) else return false
   @fits(Width {
     separator: fields.split(lines[heading.from]).separator,
-    least: heading.columns.count(column => column.purpose() is not :status | :limit_flag),
+    least: heading.columns.count(column => not column.holds_statuses()),
     most: heading.columns.size,
   })
 }

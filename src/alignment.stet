@@ -1,0 +1,108 @@
+// Lines up a reading's fields with its columns. Between spaces, a letter has joined the nearest
+// number, and only the heading can show that it has a column of its own.
+import ./cells
+import ./columns { Column }
+import ./fields { Fields, Separator }
+
+// How few fields a whole line can have before it's lined up. Only a name after the last quantity is
+// allowed for, since one before it may be the first word of a title, as in "Channel current".
+pub fn fewest_fields(titled: [Column], separator: Separator) -> Int {
+  others = titled.filter(column => not column.holds_statuses())
+  if separator is not :spaces { return others.size }
+  (others.find_last_where(column => column.purpose() is not :label) else -1) + 1
+}
+
+// Whether lines between spaces can have this many fields. A last status may have two words.
+pub fn allows_width(titled: [Column], width: Size) -> Bool {
+  most = titled.size + if titled.last()?.holds_statuses() == true { 1 } else { 0 }
+  fewest_fields(titled, :spaces) <= width <= most
+}
+
+pub fn aligned(take split: Fields, titled: [Column]) -> List<Text> {
+  if split.separator is not :spaces { return split.texts }
+  var texts = take split.texts
+  for at, column in titled {
+    match column.purpose() {
+      :status | :limit_flag => if texts.size < titled.size { add_status(edit texts, at) }
+      :label => {
+        needed = at + titled[at..].count(later => not later.holds_statuses())
+        if texts.size < needed { add_name(edit texts, at) }
+        pass_status_on(edit texts, at, titled)
+      }
+      :quantity | :counter | :time => {}
+    }
+  }
+
+  // A last status may be a phrase.
+  if titled.last()?.holds_statuses() == true
+      and texts.size > titled.size
+      and is_phrase(texts[titled.size - 1..]) {
+    phrase = texts.split_off(titled.size - 1).join(" ")
+    texts.push(phrase)
+  }
+
+  texts
+}
+
+// "C probe slipped" is a status and a remark.
+fn is_phrase(words: [Text]) -> Bool {
+  cells.status_code(words[0]) is none and not words.any(word => cells.is_number(word))
+}
+
+// Gives a column of statuses its field, which is blank unless the field before had taken it.
+fn add_status(edit texts: List<Text>, at: Size) {
+  if texts.get(at - 1)?.find_last(' ') is some(space)
+      and is_status(texts[at - 1][space + 1..], has_units(texts, except: at - 1)) {
+    cut_in_two(edit texts, at - 1, space)
+  } else if at < texts.size {
+    texts.insert(at, "")
+  }
+}
+
+fn is_status(word: Str, line_has_units: Bool) -> Bool {
+  if word is "V" | "W" { return not line_has_units }
+  word == "Y" or cells.status_of(word) is not :unknown
+}
+
+// An instrument writes units beside all of its numbers or none.
+fn has_units(texts: [Text], except: Int) -> Bool {
+  any at, text in texts {
+    at != except and cells.written_unit(text) is some(unit) and not unit.base.is_empty()
+  }
+}
+
+// A name such as C or A has joined the number after it, or the one before.
+fn add_name(edit texts: List<Text>, at: Size) {
+  if texts.get(at) is some(own) and own.get(1) == ' ' and own[0].is_letter() {
+    cut_in_two(edit texts, at, 1)
+    return
+  }
+
+  before = texts.get(at - 1) else return
+  space = if has_units(texts, except: at - 1) { before.find_last(' ') } else { before.find(' ') }
+  if space is some(found) and before[found + 1].is_letter() {
+    cut_in_two(edit texts, at - 1, found)
+  }
+}
+
+// A name has no status, so one that it took is from the column beside it.
+fn pass_status_on(edit texts: List<Text>, at: Size, titled: [Column]) {
+  own = copy (texts.get(at) else return)
+  (first, some(second)) = own.cut(' ') else return
+  if at > 0 and cells.may_stand_before_number(first) {
+    texts[at - 1].add(" {first}")
+    texts[at] = second
+  } else if cells.status_code(second) is not none {
+    cut_in_two(edit texts, at, first.size)
+    if titled.get(at + 1)?.purpose() == :quantity and at + 2 < texts.size {
+      number = texts.remove(at + 2)
+      texts[at + 1].add(" {number}")
+    }
+  }
+}
+
+fn cut_in_two(edit texts: List<Text>, at: Int, space: Size) {
+  second = copy texts[at][space + 1..]
+  texts[at].truncate(space)
+  texts.insert(at + 1, second)
+}
