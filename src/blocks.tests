@@ -214,3 +214,25 @@ test "a line between spaces has the cells and the mark that it has between comma
   expect export_of(spaced).blocks[0].readings[0].is_at_limit() == flag.is_limit
   expect shown(spaced) == shown(text)
 }
+
+test "a message in a sweep doesn't replace its heading" {
+  expect shown("Vd Id(mA)\n0 1\n1 3\n{each("probe lifted", "Current in compliance")}\n2 4\n3 5")
+    == ["Vd,Id (A) 2:0,0.001 3:1,0.003 5:2,0.004 6:3,0.005"]
+}
+
+test "nor does a setting that gets a new value, but another table's titles do" {
+  above = "Sample,A1\nVd,Id (mA)\n2,1\n1,3\n"
+  expect shown("{above}Sample,B2\n0,4\n1,5")[1] == "Vd,Id (A) 6:0,0.004 7:1,0.005"
+  expect shown("{above}x,y\n0,4\n1,5".replace(",", each(",", " ")))[1] == "x,y 6:0,4 7:1,5"
+}
+
+test "a heading with a colon or an equals sign replaces the prefix above it" {
+  titles = each("SMU1: Vd (V),SMU2: Id (pA)", "Vd (V),Id@Vg=2 (pA)")
+  expect shown("Vd (V),Id (mA)\n0,1\n{titles}\n0,1").last()?.ends_with("4:0,1e-12") == true
+  setting = each("Vg=1 (V),Vb=2 (V)", "Vd (V),Vg=1", "Start: 0 (V),Stop: 2 (V)")
+  expect shown("Vd (V),Id (mA)\n0,1\n{setting}\n0,1")[1] == "Vd (V),Id (A) 4:0,0.001"
+}
+
+test "an unknown unit doesn't cost the others in its row their prefixes" {
+  expect shown("Vd,Id,P\nV,mA,Torr\n0,1,5") == ["Vd (V),Id (A),P (Torr) 3:0,0.001,5"]
+}
