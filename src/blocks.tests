@@ -236,3 +236,31 @@ test "a heading with a colon or an equals sign replaces the prefix above it" {
 test "an unknown unit doesn't cost the others in its row their prefixes" {
   expect shown("Vd,Id,P\nV,mA,Torr\n0,1,5") == ["Vd (V),Id (A),P (Torr) 3:0,0.001,5"]
 }
+
+// Each of these gives the second column in nA.
+table Titles | text: Str {
+  plain      | "Vd (V),Id (nA),P"
+  channels   | "SMU1: Vd (V),SMU2: Id (nA),P"
+  condition  | "Vd [V],Id@Vg=2 [nA],P"
+  odd_unit   | "Vd,Id,P\nV,nA,%"
+  new_unit   | "Vd,Id,P\nV,nA,Torr"
+}
+
+table Aside | text: Str {
+  nothing   | ""
+  words     | "probe was lifted"
+  warning   | "Warning,chuck,hot"
+  sentence  | "voltage is low"
+}
+
+test "a value has the prefix of the last heading, whatever is said during its sweep" (
+  titles: Titles,
+  aside: Aside,
+  between: Between,
+) {
+  text = "Vd (V),Id (mA),P\n0,7,5\n{titles.text}\n0,7,5\n1,7,5\n{aside.text}\n2,7,5\n3,7,5"
+  readings =
+    export_of(text.replace(",", between.text)).blocks.flat_map(block => copy block.readings)
+  expect readings.map(reading => shown_cell(reading.cells[1]))
+    == ["0.007", "7e-9", "7e-9", "7e-9", "7e-9"]
+}
