@@ -49,7 +49,10 @@ Reading the export:
   or names for it. A V there is still the unit if the line's other numbers have theirs. A C that could
   be either a name or a status is a status.
 - Normal statuses (N, W, E) aren't reported.
-- A heading holds until the next one, or until a table of another width.
+- A heading holds until the next one, or until a table of another width. Any words that are laid out
+  like the table below are its heading, unless they're a message in the middle of a sweep, or a
+  setting that the block above had too.
+- A title may have a colon or an equals sign only if it ends with its unit in brackets.
 
 Finding curves:
 - The swept column is the one that moves most regularly, and a voltage wins a close contest. Time is

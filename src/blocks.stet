@@ -163,8 +163,7 @@ fn add_stretch(
   claim drafted_readings(drafts) == drafted_readings(old drafts) + range_list(from + 1, to + 1)
   claim drafted_notes(drafts) == drafted_notes(old drafts) + line_numbers(old notes)
 
-  previous = drafts.last()?.stretches.last()?.columns
-  stretch = read_stretch(edit notes, previous else [], lines, from, to)
+  stretch = read_stretch(edit notes, drafts.last(), lines, from, to)
   if edit drafts.last() is some(draft) and draft.goes_on_with(stretch, notes, lines) {
     draft.notes.append(notes)
     draft.stretches.push(stretch)
@@ -176,7 +175,7 @@ fn add_stretch(
 // Works out the columns of the readings on `from..to`, and marks their heading among the notes.
 fn read_stretch(
   edit notes: List<Note>,
-  previous: [Column],
+  draft: (read Draft)?,
   lines: [Text],
   from: Size,
   to: Size,
@@ -188,28 +187,46 @@ fn read_stretch(
   widths = lines[from..to].map(line => layout.value_count(line)).sorted()
   width = widths[widths.size / 2]
   separator = layout.reading_fields(lines[from]).separator
-  if headings.find(notes.map(note => note.text[..]), separator, width) is some(heading) {
+  previous = draft?.stretches.last()?.columns else []
+  fits_previous = alignment.fewest_fields(previous, separator) <= width <= previous.size
+  continued = Stretch { from, to, columns: previous, has_heading: false }
+  if headings.find_or_guess(notes.map(note => note.text[..]), separator, width) is some(heading) {
+    if fits_previous
+        and draft is some(above)
+        and above.passes_over(heading.columns, notes[heading.from].text, continued, lines) {
+      return continued
+    }
+
     for edit note in notes[heading.from..heading.to] { note.is_heading = true }
     return Stretch { from, to, columns: heading.columns, has_heading: true }
   }
 
-  if edit notes.last() is some(last)
-      and headings.read_plain(last.text, separator, width) is some(plain) {
-    last.is_heading = true
-    return Stretch { from, to, columns: plain, has_heading: true }
+  // With no heading, the last one still holds, unless this is plainly another table.
+  if fits_previous or (to - from == 1 and not previous.is_empty()) { return continued }
+  Stretch { from, to, columns: List.filled_by(width, at => unnamed(at)), has_heading: false }
+}
+
+// Whether a line that could be titles with no units is only a message in the middle of a sweep, or
+// an earlier setting with a new value.
+fn Draft.passes_over(self, titled: [Column], text: Str, next: Stretch, lines: [Text]) -> Bool {
+  if titled == next.columns
+      or titled.any(column => not column.unit.base.is_empty())
+      or headings.has_only_titles(text) {
+    return false
   }
 
-  // With no heading, the last one still holds, unless this is plainly another table.
-  least = alignment.fewest_fields(previous, separator)
-  is_same_table = least <= width <= previous.size or (to - from == 1 and not previous.is_empty())
-  found = if is_same_table { copy previous } else { List.filled_by(width, at => unnamed(at)) }
-  Stretch { from, to, columns: found, has_heading: false }
+  (messages.is_remark(text) and runs_through(@last_stretch(), next, lines))
+    or @notes.any(note => not note.is_heading and headings.is_same_setting(note.text, text))
+}
+
+fn Draft.last_stretch(self) -> read Stretch {
+  @stretches.last() else panic("a draft starts with a stretch")
 }
 
 fn unnamed(at: Size) -> Column { Column { name: "column {at + 1}" } }
 
 fn Draft.goes_on_with(self, next: Stretch, notes: [Note], lines: [Text]) -> Bool {
-  last = @stretches.last() else panic("a draft starts with a stretch")
+  last = @last_stretch()
   if columns.titles(next.columns) != columns.titles(last.columns) { return false }
 
   // A return that was aborted just short of its start would seem to go on into the next run.
@@ -227,20 +244,37 @@ fn Draft.goes_on_with(self, next: Stretch, notes: [Note], lines: [Text]) -> Bool
 
 // Whether some quantity takes the same step from one stretch into the next as it did just before.
 fn is_mid_sweep(last: Stretch, next: Stretch, lines: [Text]) -> Bool {
-  if last.to - last.from < 2 { return false }
+  not steps_into(last, next, lines).is_empty()
+}
+
+// Whether it also goes on that way. If it turns at once, a new sweep may have begun where a return
+// would have ended.
+fn runs_through(last: Stretch, next: Stretch, lines: [Text]) -> Bool {
+  second = read_cells(lines[min(next.from + 1, next.to - 1)], next.columns)
+  steps_into(last, next, lines).any(step => {
+    onward = second.get(step.column)?.approximate() else step.to
+    (onward - step.to) * (step.to - step.from) >= 0.0
+  })
+}
+
+data Step { column: Size, from: F64, to: F64 }
+
+fn steps_into(last: Stretch, next: Stretch, lines: [Text]) -> List<Step> {
+  if last.to - last.from < 2 { return [] }
   rows = [
     read_cells(lines[last.to - 2], last.columns),
     read_cells(lines[last.to - 1], last.columns),
     read_cells(lines[next.from], next.columns),
   ]
+  var steps = List<Step>()
   for at, column in next.columns {
     [a, b, c] = rows.filter_map(row => row.get(at)?.approximate()) else continue
     if column.purpose() is :quantity and ((c - b) - (b - a)).abs() < 0.02 * (b - a).abs() {
-      return true
+      steps.push(Step { column: at, from: b, to: c })
     }
   }
 
-  false
+  steps
 }
 
 fn finish(draft: Draft, lines: [Text]) -> Block {

@@ -10,7 +10,7 @@ pub fn parse(title: Str) -> Column {
   (with_bracketed_unit(title) else with_joined_unit(title)) else Column { name: title }
 }
 
-fn with_bracketed_unit(title: Str) -> Column? {
+pub fn with_bracketed_unit(title: Str) -> Column? {
   opener: Ascii = if title.ends_with("]") { '[' } else { '(' }
   (before, inside) = (try (title.strip_suffix(")") else title.strip_suffix("]"))).cut_last(opener)
   unit = try units.parse((try inside).trim())
@@ -92,7 +92,7 @@ pub fn Column.is_source(self) -> Bool {
 // Whether the name alone suggests a current or a capacitance.
 pub fn Column.is_response(self) -> Bool {
   lower = @name.lower_ascii()
-  @has_symbol("I")
+  (@has_symbol("I") and @name is not "in" | "is" | "it")
     or @name is "C" | "Cp" | "Cs"
     or lower.contains("current")
     or lower.contains("전류")

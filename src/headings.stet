@@ -22,7 +22,6 @@ pub table tag_of(first_field: Str) -> Tag? {
 
 // Looks for the heading of a table with `width` values on a line. A setting such as "Operator, Kim"
 // looks like a heading too, so the nearest line that names a unit, a voltage or a current wins.
-// Failing that, the last line will do if it's laid out like the table.
 pub fn find(lines: [Str], separator: Separator, width: Size) -> Heading? {
   for at in reverse 0..lines.size {
     if at > 0 and read_with_units(lines[at - 1], lines[at], width) is some(found) {
@@ -42,6 +41,21 @@ pub fn find(lines: [Str], separator: Separator, width: Size) -> Heading? {
   none
 }
 
+// Failing that, the last line will do if it's laid out like the table.
+pub fn find_or_guess(lines: [Str], separator: Separator, width: Size) -> Heading? {
+  if find(lines, separator, width) is some(heading) { return heading }
+  plain = try read_plain(try lines.last(), separator, width)
+  Heading { columns: plain, from: lines.size - 1, to: lines.size }
+}
+
+// Whether `text` sets what an earlier line did, as "Sample,B2" does after "Sample,A1".
+pub fn is_same_setting(earlier: Str, text: Str) -> Bool {
+  fields.split(text).texts is [name, _]
+    and fields.split(earlier).texts is [same, _]
+    and name == same
+    and not columns.parse(name).is_known_quantity()
+}
+
 // Lines may leave off their last cells, or add some. But between spaces any sentence has enough
 // words, so there only statuses and names may change the count, unless the one line was torn.
 fn may_differ(found: [Column], separator: Separator, width: Size, is_last: Bool) -> Bool {
@@ -50,7 +64,7 @@ fn may_differ(found: [Column], separator: Separator, width: Size, is_last: Bool)
 }
 
 // Reads the line right above a table as its heading, though it names nothing that we know.
-pub fn read_plain(line: Str, separator: Separator, width: Size) -> List<Column>? {
+fn read_plain(line: Str, separator: Separator, width: Size) -> List<Column>? {
   titles = try read_titles(line, width)
   fits = titles.size == width or (separator is not :spaces and titles.size > width)
   if not fits or without_comment_mark(line).separator != separator { return none }
@@ -98,13 +112,25 @@ fn read_titles(line: Str, width: Size) -> List<Text>? {
     return if tag is :heading { copy split.texts[1..] } else { none }
   }
 
-  is_setting = line.has('=') or split.texts.any(text => text.ends_with(":") or text.contains(": "))
-  if is_setting or split.texts.size < 2 or split.texts.any(text => cells.is_number(text)) {
-    return none
+  if split.texts.size < 2 or split.texts.any(text => cells.is_number(text)) { return none }
+  titles = if split.separator is :spaces {
+    titles_between_spaces(line.trim_start_chars(ascii_set("#%!")), split.texts, width)
+  } else {
+    copy split.texts
   }
 
-  if split.separator is not :spaces { return split.texts }
-  titles_between_spaces(line.trim_start_chars(ascii_set("#%!")), split.texts, width)
+  if are_settings(titles) { none } else { titles }
+}
+
+// A title that ends in its unit may have a colon or an equals sign, as "SMU1: Vd (V)" and
+// "Id@Vg=2 (mA)" do. But a line that starts with "Vg=2 (V)" sets a value.
+fn are_settings(texts: [Text]) -> Bool {
+  assigned = texts.filter(text => text.has('=') or text.ends_with(":") or text.contains(": "))
+  if assigned.is_empty() { return false }
+  first = columns.with_bracketed_unit(texts[0])?.name else copy texts[0]
+  first.split_in(ascii_set("=:")).any(piece => cells.is_number(piece.trim()))
+    or assigned.any(text => columns.with_bracketed_unit(text) is none)
+    or not is_electrical(texts.map(text => columns.parse(text)))
 }
 
 // A title may have spaces in it, so this tries each way of grouping the words.
@@ -148,11 +174,12 @@ fn read_with_units(title_line: Str, unit_line: Str, width: Size) -> List<Column>
   odd = row.texts.count(text => is_odd_unit(text))
 
   // "V, C" is how a capacitance is headed.
-  if known == 0 or unknown > odd or row.texts == ["V", "C"] { return none }
+  if known == 0 or row.texts == ["V", "C"] { return none }
   titles = try read_titles(title_line, width)
   if titles.size < max(written.size, width) { return none }
 
-  var found = titles.map(title => columns.parse(title)), next = 0
+  named = titles.map(title => columns.parse(title))
+  var found = copy named, next = 0
   for edit column in found {
     // Between spaces, a column with no unit leaves no field.
     is_skipped = row.separator is :spaces
@@ -168,7 +195,17 @@ fn read_with_units(title_line: Str, unit_line: Str, width: Size) -> List<Column>
     }
   }
 
-  found
+  has_number = written.any(text => cells.is_value(text))
+  if unknown <= odd or (not has_number and suit_their_titles(named, found)) { found } else { none }
+}
+
+// Whether each voltage got volts and each current got a unit. That shows a row of units, whatever
+// else is in it.
+fn suit_their_titles(named: [Column], with_units: [Column]) -> Bool {
+  is_electrical(named) and every at, column in named {
+    base = with_units[at].unit.base
+    if column.is_voltage() { base == "V" } else { not (column.is_response() and base.is_empty()) }
+  }
 }
 
 // Whether this is written like a unit, though it's not one that we convert.
