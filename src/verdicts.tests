@@ -164,3 +164,9 @@ test "a run is cut short by the first abort message before the next heading or r
       "complete: it returns to its start"
     }
 }
+
+test "a run isn't complete for matching one that was cut short" {
+  same = "{heading} {sweep("012")}"
+  expect verdicts_of(each("{same} Aborted {same}", "Stop=5 {same} Try=2 {same}"))[1]
+    == "unknown: nothing says how far it should go"
+}
