@@ -170,3 +170,24 @@ test "a run isn't complete for matching one that was cut short" {
   expect verdicts_of(each("{same} Aborted {same}", "Stop=5 {same} Try=2 {same}"))[1]
     == "unknown: nothing says how far it should go"
 }
+
+table Ending  | above: Str | below: Str {
+  unexplained | ""         | ""
+  aborted     | ""         | "Aborted"
+  under_plan  | "Stop=5"   | ""
+  as_planned  | "Stop=2"   | ""
+}
+
+test "a lone sweep is complete just when an equal one shows no sign of stopping" (
+  endings: [Ending; 3],
+) {
+  lines = endings.map(ending => "Try=1 {ending.above} {heading} {sweep("012")} {ending.below}")
+  unstopped = endings.count(ending => ending is :unexplained | :as_planned)
+  for at, verdict in verdicts_of(lines.join(" ")) {
+    expect verdict.cut(':').0 == match endings[at] {
+      :unexplained => if unstopped > 1 { "complete" } else { "unknown" }
+      :aborted | :under_plan => "cut short"
+      :as_planned => "complete"
+    }
+  }
+}
