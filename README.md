@@ -34,7 +34,7 @@ All files are CSV in UTF-8, and open in Excel.
 |-|-|
 | cut short | it falls short of its settings or of its own other sweeps, it has one sweep whose return falls short, or an abort message follows it |
 | possibly cut short | a similar run goes further, it has one reading, or its last reading is incomplete |
-| complete | none of those holds, and it matches its settings, its other sweeps or another run, or returns to its start |
+| complete | none of those holds, and it matches its settings, its other sweeps or another run of which none holds, or returns to its start |
 | unknown | nothing in the file says how far it should have gone |
 
 An abort message is a line with `aborted`, `interrupted`, `stopped by` or `중단`, in any letter case.

@@ -26,16 +26,8 @@ data Case {
   abort_line: Int?,
 }
 
-// The furthest that any run with the same columns, origin and step got. `equals` counts the runs
-// that got as far.
-data Record {
-  distance: F64,
-  pass_count: Size,
-  run: Int,
-  equals: Int,
-  sweep_count: Size,
-  sweep_count_run: Int,
-}
+// The furthest that any run with the same columns, origin and step got.
+data Record { distance: F64, pass_count: Size, run: Int, sweep_count: Size, sweep_count_run: Int }
 
 // Returns a verdict for each run. `notes` are all of the export's.
 pub fn judge_all(all: [Run], notes: [Note]) -> List<Verdict> {
@@ -60,7 +52,7 @@ pub fn judge_all(all: [Run], notes: [Note]) -> List<Verdict> {
     any note in notes { note.is_heading and note.text == text }
   }
 
-  var verdicts = List<Verdict>(), plan: Plan? = none
+  var verdicts = List<Verdict>(), furthest = List<Text?>(), plan: Plan? = none
   for at, run in all {
     invariant verdicts.size == at
     invariant at == 0 or (plan is some(kept) and identical(kept, plans.of_block(all[at - 1].block)))
@@ -69,7 +61,7 @@ pub fn judge_all(all: [Run], notes: [Note]) -> List<Verdict> {
     }
 
     invariant every done in 0..at {
-      if verdicts[done].outcome is :complete {
+      if verdicts[done].outcome is :complete | :unknown {
         shows_no_stop(
           all[done],
           sweeps.of_run(all[done]),
@@ -90,12 +82,40 @@ pub fn judge_all(all: [Run], notes: [Note]) -> List<Verdict> {
       abort_line,
     }
 
-    verdicts.push(
-      case.judge(if key_of(run, case.sweeps) is some(key) { records.get(key) } else { none })
-    )
+    key = key_of(run, case.sweeps)
+    record: Record? = if key is some(known) { records.get(known) } else { none }
+    verdicts.push(case.judge(record))
+    furthest.push(if record is some(best) and case.gets_as_far_as(best) { key } else { none })
   }
 
+  match_up(edit verdicts, furthest)
   verdicts
+}
+
+// Runs that got equally far bear each other out, but only those with no sign of stopping.
+// `furthest` has the key of each run that got as far as any with that key.
+fn match_up(edit verdicts: List<Verdict>, furthest: [Text?]) {
+  claim verdicts.size == (old verdicts).size
+  claim every at, verdict in old verdicts {
+    verdict.outcome is :unknown or verdicts[at].outcome == verdict.outcome
+  }
+
+  var counts = Map<Text, Int>()
+  for at, verdict in verdicts {
+    if verdict.outcome is :complete | :unknown and furthest[at] is some(key) {
+      counts.increment(key)
+    }
+  }
+
+  for at, edit verdict in verdicts {
+    if verdict.outcome is :unknown and furthest[at] is some(key) and counts.get(key) != 1 {
+      verdict = Verdict { outcome: :complete, reason: "it matches another run" }
+    }
+  }
+}
+
+fn Case.gets_as_far_as(self, best: Record) -> Bool {
+  @sweeps.first() is some(first) and first.distance >= best.distance - 2.0 * first.tolerance
 }
 
 fn abort_after(all: [Run], at: Size, notes: [Note], known_headings: Set<Text>) -> Int? {
@@ -142,15 +162,11 @@ fn find_abort(between: [Note], known_headings: Set<Text>) -> Int? {
 // Any sign that a run stopped early outweighs all signs that it didn't.
 fn Case.judge(self, record: Record?) -> Verdict {
   claim if @abort_line is not none { result.outcome is :cut_short }
-  claim if result.outcome is :complete { shows_no_stop(@run, @sweeps, @plan, @next) }
+  claim if result.outcome is :complete | :unknown { shows_no_stop(@run, @sweeps, @plan, @next) }
 
   if @sign_of_stopping() is some(reason) { return Verdict { outcome: :cut_short, reason } }
   if @doubt(record) is some(reason) { return Verdict { outcome: :possibly_cut_short, reason } }
   if @sign_of_finishing() is some(reason) { return Verdict { outcome: :complete, reason } }
-  if record is some(best) and best.equals > 1 {
-    return Verdict { outcome: :complete, reason: "it matches another run" }
-  }
-
   Verdict { outcome: :unknown, reason: "nothing says how far it should go" }
 }
 
@@ -316,7 +332,6 @@ fn find_records(all: [Run]) -> Map<Text, Record> {
       distance: first.distance,
       pass_count: first.pass_count,
       run: run.number,
-      equals: 0,
       sweep_count: measured.size,
       sweep_count_run: run.number,
     }
@@ -326,17 +341,8 @@ fn find_records(all: [Run]) -> Map<Text, Record> {
       best = Record { ..best, sweep_count: own.sweep_count, sweep_count_run: run.number }
     }
 
-    gain = own.distance - best.distance
-    if gain > 2.0 * first.tolerance {
-      best = Record {
-        ..best,
-        distance: own.distance,
-        pass_count: own.pass_count,
-        run: run.number,
-        equals: 1,
-      }
-    } else if gain >= -2.0 * first.tolerance {
-      best.equals += 1
+    if own.distance - best.distance > 2.0 * first.tolerance {
+      best = Record { ..best, distance: own.distance, pass_count: own.pass_count, run: run.number }
     }
   }
 
