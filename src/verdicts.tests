@@ -191,3 +191,23 @@ test "a lone sweep is complete just when an equal one shows no sign of stopping"
     }
   }
 }
+
+test "an aborted return doesn't join the next run, though no heading is between them" {
+  expect verdicts_of("{heading} {sweep("0121")} Aborted {sweep("01210")}")
+    == ["cut short: line 6 says that it was stopped", "complete: it returns to its start"]
+  expect verdicts_of("{heading} {sweep("01")} Interrupted {sweep("23210")}")
+    == ["complete: it returns to its start"]
+}
+
+test "an abort message counts if it starts with a number, or is on the last reading's line" {
+  expect verdicts_of("{heading} {sweep("01210")} -410,Sweep~interrupted")
+    == ["cut short: line 7 says that it was stopped"]
+  expect verdicts_of("{heading},Status {sweep("01210")},Aborted")
+    == ["cut short: line 6 says that it was stopped"]
+}
+
+// 중단 also means the middle one of three.
+test "a name that a whole sweep has isn't an abort message" {
+  expect verdicts_of("Vd,Site,Id {sweep("012", "상단")} {sweep("012", "중단")}")
+    == ["complete: its sweeps match each other"]
+}
