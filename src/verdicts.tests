@@ -211,3 +211,17 @@ test "a name that a whole sweep has isn't an abort message" {
   expect verdicts_of("Vd,Site,Id {sweep("012", "상단")} {sweep("012", "중단")}")
     == ["complete: its sweeps match each other"]
 }
+
+type Taken = Int where 3 <= it <= 7
+
+test "a run that's aborted and tried again ends at the message, wherever it stopped" (
+  taken: Taken,
+  code: u8?,
+  has_heading: Bool,
+) {
+  whole = "0123210"
+  message = if code is some(number) { "{number},Aborted" } else { "Aborted" }
+  again = if has_heading { heading } else { "" }
+  expect verdicts_of("{heading} {sweep(whole[..taken])} {message} {again} {sweep(whole)}")
+    == ["cut short: line {taken + 2} says that it was stopped", "complete: it returns to its start"]
+}
