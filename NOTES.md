@@ -74,7 +74,8 @@ Finding curves:
 - A new run begins at new columns or settings, when the steps begin again, or at a heading between
   sweeps. Headings don't count if each step has one, or if some fall inside a pass, as on pages.
   One where the sweep sets out again as it first did isn't inside a pass, even after a short return.
-- A message in the middle of a sweep doesn't end it, unless it's an abort message above a heading.
+- A message in the middle of a sweep doesn't end it, unless it's an abort message, and a heading
+  follows it or the sweep sets out again.
 - A voltage or a temperature that differs between blocks with the same columns labels their curves.
 
 Judging runs:

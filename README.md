@@ -38,10 +38,10 @@ All files are CSV in UTF-8, and open in Excel.
 | unknown | nothing in the file says how far it should have gone |
 
 An abort message is a line with `aborted`, `interrupted`, `stopped by` or `중단`, in any letter case.
-It counts for a run if it stands anywhere after the run's last reading, and before the next heading
-or reading. So a message above a run's heading is charged to the run before. A denial counts only if
-it's about the stop itself, as in `Aborted: No`, `Aborted = 0`, `Not aborted` or `중단 없음`, and
-`중단 조건` is a setting.
+It counts for a run if it's on the line of the run's last reading, or anywhere after that and before
+the next heading or reading. So a message above a run's heading is charged to the run before. A denial
+counts only if it's about the stop itself, as in `Aborted: No`, `Aborted = 0`, `Not aborted` or
+`중단 없음`, and `중단 조건` is a setting.
 
 ## What it reads
 - Text in UTF-8, UTF-16, EUC-KR or Latin-1, separated by commas, tabs, semicolons or spaces, with or

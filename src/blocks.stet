@@ -230,8 +230,11 @@ fn Draft.goes_on_with(self, next: Stretch, notes: [Note], lines: [Text]) -> Bool
   if columns.titles(next.columns) != columns.titles(last.columns) { return false }
 
   // A return that was aborted just short of its start would seem to go on into the next run.
-  heading_at = notes.find_where(note => note.is_heading) else 0
-  if notes[..heading_at].any(note => messages.is_abort(note.text)) { return false }
+  heading_at = notes.find_where(note => note.is_heading) else notes.size
+  if notes[..heading_at].any(note => messages.is_abort(note.text))
+      and (next.has_heading or not runs_through(last, next, lines)) {
+    return false
+  }
 
   // A message or a page's header in the middle of a sweep doesn't end it, but a new setting does.
   others = notes.filter(note => not note.is_heading)

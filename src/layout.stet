@@ -77,7 +77,8 @@ pub fn classify(lines: [Text]) -> List<Kind> {
     has_reading_form = match shape.form {
       :filler | :text => false
       :numbers => true
-      :partial => is_partial_reading(shape, table, below, is_under_heading, above == at - 1)
+      :partial => not messages.is_abort(lines[at])
+        and is_partial_reading(shape, table, below, is_under_heading, above == at - 1)
       :labeled => is_labeled_reading(
         shape,
         table,

@@ -171,12 +171,27 @@ fn Case.judge(self, record: Record?) -> Verdict {
 }
 
 fn Case.sign_of_stopping(self) -> Text? {
-  if @abort_line is some(line) { return "line {line} says that it was stopped" }
+  if (@abort_line else abort_in_last_reading(@run)) is some(line) {
+    return "line {line} says that it was stopped"
+  }
 
   @short_of_plan()
     else @short_of_planned_steps()
     else @short_of_other_sweeps()
     else @short_of_other_steps()
+}
+
+// The message may be a status, or have been written onto a torn line. A text that the reading above
+// has too is a name.
+fn abort_in_last_reading(run: Run) -> Int? {
+  readings = run.curves[run.curves.size - 1].readings[..]
+  above = readings.get(readings.size - 2)
+  last = run.last_reading()
+  says_so = any at, cell in last.cells {
+    cell.value is :text(text) and messages.is_abort(text) and above?.cells.get(at) != cell
+  }
+
+  if says_so { last.line } else { none }
 }
 
 fn Case.planned_stop(self) -> F64? { @plan.stops.get(try @run.block.roles.axis?.column) }
