@@ -212,3 +212,9 @@ test "with short returns, a stepped voltage may flicker only where the sweep tur
   expect curves_of("{heading} {sweep_at(1)} 1,1.001,3.1 {sweep_at(2)} 1,2,3.2")
     == "0.1:3 0.1<1 0.2:3 0.2<1"
 }
+
+test "an uneven sweep may be read back with noise" {
+  first = "0.0101,1,13 0.1000,1,29 1.0001,1,34 0.9999,1,36 0.1001,1,27 0.0099,1,11"
+  second = "0.0100,2,17 0.0999,2,49 1.0000,2,68 1.0002,2,71 0.1002,2,45 0.0102,2,19"
+  expect curves_of("{heading} {first} {second}") == "0.1:3 0.1<3 0.2:3 0.2<3"
+}
