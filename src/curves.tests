@@ -218,3 +218,46 @@ test "an uneven sweep may be read back with noise" {
   second = "0.0100,2,17 0.0999,2,49 1.0000,2,68 1.0002,2,71 0.1002,2,45 0.0102,2,19"
   expect curves_of("{heading} {first} {second}") == "0.1:3 0.1<3 0.2:3 0.2<3"
 }
+
+// The points of a sweep, in mV.
+table Spacing | points: Str {
+  even        | "0 200 400 600 800"
+  logarithmic | "10 32 100 316 1000"
+  listed      | "0 50 200 500 1500"
+}
+
+table Return | positions: Str {
+  no_return  | ""
+  to_start   | "3210"
+  from_turn  | "43210"
+  ends_early | "321"
+}
+
+// Three whole sweeps, each at its own Vg.
+data Whole { spacing: Spacing, back: Return }
+
+// `write` gives the swept cell for a reading's position and its voltage in uV.
+fn Whole.curves(self, write: fn(Int, Int) -> Text) -> Text {
+  points = @spacing.points.words().filter_map(word => word.to_int())
+  var lines = List<Text>()
+  for gate in 1..=3 {
+    for digit in "01234{@back.positions}".bytes {
+      at = lines.size
+      lines.push("{write(at, 1000 * points[digit - '0'])},{gate},{(at + 3).pow(3) * 37 % 211}")
+    }
+  }
+
+  curves_of("Vd(uV),Vg,Id {lines.join(" ")}")
+}
+
+fn Whole.expected(self) -> Text {
+  size = @back.positions.size
+  [1, 2, 3].map(sweep => "0.{sweep}:5" + if size > 0 { " 0.{sweep}<{size}" } else { "" }).join(" ")
+}
+
+test "noise in the swept column changes no curve, however its points are spaced" (
+  whole: Whole,
+  noise: [i8; 30],
+) {
+  expect whole.curves((at, drain) => "{drain + noise[at]}") == whole.expected()
+}
