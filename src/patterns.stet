@@ -69,7 +69,12 @@ pub fn measure(values: [F64]) -> Pattern {
   log_count = moves.count(move => is_near(log_step, move.log_size(), 0.1))
 
   is_even = 2 * even.size >= moves.size and even.size >= log_count
-  noise = if is_even { min(0.3 * step, 10.0 * unevenness(moves, step)) } else { 0.0 }
+  noise = if is_even {
+    min(0.3 * step, 10.0 * unevenness(moves, step))
+  } else {
+    scatter(values, moves)
+  }
+
   var reversal_count = 0
   for at in 1..moves.size {
     if (moves[at - 1].to > moves[at - 1].from) != (moves[at].to > moves[at].from) {
@@ -129,6 +134,31 @@ fn unevenness(moves: [Move], step: F64) -> F64 {
   }
 
   largest
+}
+
+// An uneven sweep shows its noise when it comes back to a point and misses it by far less than any
+// step. Returns a size that's between the two, or 0 if it never does.
+fn scatter(values: [F64], moves: [Move]) -> F64 {
+  var finest = F64.infinity()
+  for at, move in moves {
+    if not is_second_reading(moves, at) { finest = min(finest, move.size()) }
+  }
+
+  gaps = moves_over(values.sorted_by(value => value), 0.0).map(gap => gap.size())
+  min(0.3 * finest, 10.0 * gaps.filter(size => 10.0 * size < finest).sum())
+}
+
+// Whether a move is only from one reading of a turning point to another. The sweep then goes back
+// to the point that it came from.
+fn is_second_reading(moves: [Move], at: Size) -> Bool {
+  before = moves.get(at - 1) else return false
+  limit = 20.0 * moves[at].size()
+  before.size() >= limit
+    and if moves.get(at + 1) is some(after) {
+      (after.to - before.from).abs() < 0.1 * before.size()
+    } else {
+      true
+    }
 }
 
 // Counts the moves that are as large as a neighbor, or that are made again elsewhere, as those of a
