@@ -261,3 +261,7 @@ test "noise in the swept column changes no curve, however its points are spaced"
 ) {
   expect whole.curves((at, drain) => "{drain + noise[at]}") == whole.expected()
 }
+
+test "a list of only three voltages is still the sweep" {
+  expect curves_at("014014014", "111222333") == "0.1:3 0.2:3 0.3:3"
+}
