@@ -265,3 +265,12 @@ test "noise in the swept column changes no curve, however its points are spaced"
 test "a list of only three voltages is still the sweep" {
   expect curves_at("014014014", "111222333") == "0.1:3 0.2:3 0.3:3"
 }
+
+type Rise = Int where 1 <= it <= 4
+
+test "any short rising list is the sweep, if each step repeats it" (rises: [Rise; 2], extra: Rise) {
+  drains = "0{rises[0]}{rises[0] + rises[1]}"
+  steps = List.filled_by(extra + 2, at => at + 1)
+  expect curves_at(drains.repeat(steps.size), steps.map(step => "{step}".repeat(3)).join(""))
+    == steps.map(step => "0.{step}:3").join(" ")
+}
