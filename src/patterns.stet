@@ -92,6 +92,25 @@ pub fn measure(values: [F64]) -> Pattern {
   }
 }
 
+// After how many readings the values all come round again, as a sweep's do at each step. Only the
+// first few returns of the first few values are tried, so that this takes linear time.
+pub fn period(values: [F64], is_known: [Bool], tolerance: F64) -> Int? {
+  known = List.filled_by(values.size, at => at).filter(at => is_known[at])
+  var lengths = List<Int>()
+  for start in known.first_items(3) {
+    returns = known.filter(at => at > start + 1 and (values[at] - values[start]).abs() <= tolerance)
+    for at in returns.first_items(4) { lengths.push(at - start) }
+  }
+
+  lengths
+    .filter(length => {
+      firsts = known.filter(at => is_known.get(at + length) == true)
+      firsts.all(at => (values[at + length] - values[at]).abs() <= tolerance)
+        and spread(firsts.map(at => values[at])) > tolerance
+    })
+    .min()
+}
+
 fn moves_over(values: [F64], floor: F64) -> List<Move> {
   var moves = List<Move>()
   for at in 1..values.size {

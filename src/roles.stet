@@ -176,13 +176,14 @@ fn slow_voltage(block: Block, candidates: [Series]) -> Size? {
 }
 
 // Noise turns round at most readings. So does a sweep of a few points, but its steps are even or
-// repeat exactly.
+// repeat.
 fn is_sweep_like(series: Series) -> Bool {
   pattern = series.pattern
   if pattern.move_count == 0 { return false }
   2 * pattern.reversal_count < pattern.move_count
     or pattern.is_even()
     or 2 * pattern.score > 3 * pattern.move_count
+    or patterns.period(series.values, series.is_known, pattern.tolerance) is not none
 }
 
 // A last digit that flickers makes even, exact steps. It's known by a voltage beside it that moves
