@@ -168,3 +168,10 @@ test "readings are found whatever is beside their numbers or between their sweep
 fn titles_for(texts: Str) -> Text {
   texts.split('|').map(text => if text.is_empty() { "" } else { "Label" }).join("|")
 }
+
+test "a table is remembered though each of its lines looks damaged by itself" {
+  line = "2027-01-07,10:32:01,0,1e-3,PASS"
+  setting = "Sweep voltage,Vd"
+  lines = ["Day,Time,Vd,Id,Result", setting, line, setting, line, "Stop,3", line]
+  expect kinds(lines.join("\n")) == "--R-R-R"
+}
