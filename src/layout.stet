@@ -109,10 +109,10 @@ pub fn classify(lines: [Text]) -> List<Kind> {
       table = shape
     }
 
-    if not is_reading {
+    if is_reading {
+      guide.pass_reading(at, is_whole: shape.form is :numbers | :labeled)
+    } else {
       guide.pass_note(lines, at)
-    } else if shape.form is :numbers | :labeled {
-      guide.pass_reading(at)
     }
 
     if is_reading and (shape.form is not :partial or shape.has_failed) { around.latest = at }
@@ -180,8 +180,9 @@ data Guide {
   is_right_under_heading: Bool = false,
 }
 
-fn Guide.pass_reading(edit self, at: Size) {
-  @model = at
+// A table's first reading has to do until a whole one comes.
+fn Guide.pass_reading(edit self, at: Size, is_whole: Bool) {
+  if is_whole or @is_heading_new { @model = at }
   @is_heading_new = false
   @is_right_under_heading = false
 }
@@ -204,7 +205,7 @@ fn Guide.takes(edit self, lines: [Text], shapes: [Shape], at: Size, follows_read
   below = fields.split(if distance is some(skipped) { lines[at + 1 + skipped][..] } else { "" })
   fit = @fit_with_model(lines, shapes, own, below, follows_reading)
     else @headings.filter_map(frame => @fit_with_heading(frame, own, below)).last()
-  if fit == :whole { @pass_reading(at) }
+  if fit == :whole { @pass_reading(at, is_whole: true) }
   fit is not none
 }
 
