@@ -274,3 +274,8 @@ test "any short rising list is the sweep, if each step repeats it" (rises: [Rise
   expect curves_at(drains.repeat(steps.size), steps.map(step => "{step}".repeat(3)).join(""))
     == steps.map(step => "0.{step}:3").join(" ")
 }
+
+test "a swept cell that failed at a sweep's start or end makes up no pass" {
+  expect curves_at(each("0123?123", "012?0123"), "11112222") == "0.1:4 0.2:4"
+  expect curves_at("012301?123", "1111223333") == "0.1:4 0.2:2 0.3:4"
+}

@@ -225,3 +225,8 @@ test "a run that's aborted and tried again ends at the message, wherever it stop
   expect verdicts_of("{heading} {sweep(whole[..taken])} {message} {again} {sweep(whole)}")
     == ["cut short: line {taken + 2} says that it was stopped", "complete: it returns to its start"]
 }
+
+test "a whole run isn't cut short for a swept cell that failed at a sweep's end" {
+  expect verdicts_of("{heading} {sweep("012")} N/A,1,7.5 {sweep("0123", "2")}")
+    == ["complete: its sweeps match each other"]
+}
