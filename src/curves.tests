@@ -279,3 +279,9 @@ test "a swept cell that failed at a sweep's start or end makes up no pass" {
   expect curves_at(each("0123?123", "012?0123"), "11112222") == "0.1:4 0.2:4"
   expect curves_at("012301?123", "1111223333") == "0.1:4 0.2:2 0.3:4"
 }
+
+test "a swept cell may fail anywhere in a run of whole sweeps" (whole: Whole, failed: u8) {
+  total = 3 * (5 + whole.back.positions.size)
+  expect whole.curves((at, drain) => if at == Int(failed) % total { "N/A" } else { "{drain}" })
+    == whole.expected()
+}
