@@ -63,8 +63,9 @@ Finding curves:
 - A return may end before its start, and the reading after it then begins the next step. If the column doesn't
   keep its new value for a second reading, a change in a current, or one of under 2% (20 mV near 0),
   is taken for noise.
-- A reading whose swept cell failed is placed as if an even sweep had gone on through it. At a turn,
-  or if the sweep isn't even, it's placed as if it had the value of the one above.
+- A reading whose swept cell failed is placed as if it had the value that the block's other sweeps
+  have there, or else as if an even sweep had gone on through it. Failing both, it's placed as if it
+  had the value of the one above, so a lone sweep whose last cell failed hasn't reached its stop.
 - If a reading's stepped cell failed between two steps, the swept values decide: a step begins and
   ends like its neighbors. If they leave a doubt, the reading gets a sweep of its own.
 - A stepped column that's blank in half of its readings or more keeps the value that was last written.

@@ -1,5 +1,6 @@
 // Decides where a reading belongs if its swept or stepped cell failed. What's guessed here only
 // places the reading, and is never written.
+import ./patterns
 
 // The readings `from..to` have no value in some column.
 pub data Gap { from: Size, to: Size }
@@ -40,6 +41,40 @@ pub fn bridge(edit values: [F64], is_known: [Bool]) {
       move => move is some(size) and (size.abs() - pace.abs()).abs() < 0.1 * pace.abs()
     ) {
       for at in from..to { values[at] = values[to] - pace * F64(to - at) }
+    }
+  }
+}
+
+// Gives each gap the values that other sweeps have at the same place. If the sweeps differ in
+// length, that place is only known where a sweep starts.
+pub fn fill_from_other_sweeps(edit values: [F64], is_known: [Bool]) {
+  if not is_known.has(false) { return }
+  tolerance = patterns.measure(values).tolerance
+  period = patterns.period(values, is_known, tolerance) else {
+    fill_starts(edit values, is_known, tolerance)
+    return
+  }
+
+  var usual: List<F64?> = List.filled(period, none)
+  for at in 0..values.size {
+    if is_known[at] { usual[at % period] = values[at] }
+  }
+
+  for at in 0..values.size {
+    if not is_known[at] and usual[at % period] is some(value) { values[at] = value }
+  }
+}
+
+// A gap is at a sweep's start if the move after it is the one that came as far into the first.
+fn fill_starts(edit values: [F64], is_known: [Bool], tolerance: F64) {
+  for Gap { from, to } in find(is_known) {
+    length = to - from
+    own = move_from(values, is_known, to) else continue
+    first = move_from(values, is_known, length) else continue
+    if first.abs() > tolerance
+        and (own - first).abs() <= tolerance
+        and (values[to] - values[length]).abs() <= tolerance {
+      for at in from..to { values[at] = values[at - from] }
     }
   }
 }

@@ -167,17 +167,13 @@ fn scatter(values: [F64], moves: [Move]) -> F64 {
   min(0.3 * finest, 10.0 * gaps.filter(size => 10.0 * size < finest).sum())
 }
 
-// Whether a move is only from one reading of a turning point to another. The sweep then goes back
-// to the point that it came from.
+// Whether a move is only from one reading of a turning point to another.
 fn is_second_reading(moves: [Move], at: Size) -> Bool {
   before = moves.get(at - 1) else return false
   limit = 20.0 * moves[at].size()
-  before.size() >= limit
-    and if moves.get(at + 1) is some(after) {
-      (after.to - before.from).abs() < 0.1 * before.size()
-    } else {
-      true
-    }
+  if before.size() < limit { return false }
+  after = moves.get(at + 1) else return true
+  after.size() >= limit and (after.to > after.from) != (before.to > before.from)
 }
 
 // Counts the moves that are as large as a neighbor, or that are made again elsewhere, as those of a

@@ -17,7 +17,7 @@ pub data Steps { column: Size, levels: List<Int> }
 // `steps` has the outermost first.
 pub data Roles { by_column: List<Role>, axis: Axis?, steps: List<Steps> }
 
-// A column of numbers. A reading that lacks one has the value of its neighbor.
+// A column of numbers. A reading that lacks one has a guess.
 data Series { column: Size, values: List<F64>, is_known: List<Bool>, pattern: Pattern }
 
 // `chosen` is the swept column, if that's already known.
@@ -106,6 +106,7 @@ fn series_of(block: Block, column: Size) -> Series? {
 
   is_known = known.map(value => value is not none)
   gaps.bridge(edit values, is_known)
+  gaps.fill_from_other_sweeps(edit values, is_known)
   Series { column, values, is_known, pattern: patterns.measure(values) }
 }
 
