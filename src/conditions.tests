@@ -25,3 +25,8 @@ test "a column that each block holds at another value is a step" {
 test "blocks with other columns aren't compared" {
   expect labels_of("Vb=1 {table_text} Vb=2 Vg,Ig 0,1.3 1,2.9") == ["", ""]
 }
+
+test "a block keeps its label if its first cell there failed" {
+  expect labels_of("Vd,Vg,Id 0,1,1.3 1,1,2.9 2,1,3.4 Next=1 0,N/A,1.1 1,2,3.7 2,2,4.5")
+    == ["Vg=1", "Vg=2"]
+}

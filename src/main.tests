@@ -252,3 +252,10 @@ test "whatever fails, the folder is whole or missing" with scenarios {
 test "two commands at once act as if one ran after the other" with scenarios {
   with_export(family, () => check_concurrent("in out", "in out --swept Id", busy: ["busy"]))
 }
+
+test "a curve is labeled with its step, though its first cell there overflowed" with scenarios {
+  with_export("Vd,Vg,Id\n0,1,1\n1,1,3\n2,1,4\n0,9.9E37,2\n1,2,5\n2,2,7\n", () => {
+    expect run_command("in out").exit_code == 0
+    expect indexed_curves() == ["Vg=1 2-4", "Vg=2 5-7"]
+  })
+}
