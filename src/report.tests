@@ -422,3 +422,19 @@ test "a reading is kept if it's torn after its first number" (setup: Setup, whic
   line.truncate(least + Int(size) % (line.size - least))
   expect reading_lines(lines.join("\n")) == written_at
 }
+
+test "the index gives only steps and ranges that were really read" (failed: u8, has_blocks: Bool) {
+  code = each("9.9E37", "-199.999E99", "9.91E37", "N/A")
+  column = each(0, 1)
+  var text = "Vd,Vg,Id\n"
+  for at in 0..15 {
+    if has_blocks and at % 5 == 0 { text.add("Try = {at}\n") }
+    var row: List<Text> = ["{at % 5}", "{at / 5 + 1}", "{(at + 3).pow(3) * 37 % 211}"]
+    if at == failed % 15 { row[column] = code }
+    text.add("{row.join(",")}\n")
+  }
+
+  index = files_for(text).get("index.csv") else panic("there's no index")
+  expect index.map(entry => cell(entry, "steps")) == ["Vg=1", "Vg=2", "Vg=3"]
+  expect index.all(entry => cell(entry, "from") is "0" | "1" and cell(entry, "to") is "3" | "4")
+}
