@@ -381,8 +381,10 @@ pub fn Cell.is_at_limit(self) -> Bool {
 
 fn has_limit(status: [Text]) -> Bool { status.any(code => status_of(code).is_limit) }
 
-// The cell's number as a float, unless it has none that was really measured.
-pub fn Cell.approximate(self) -> F64? {
+// The cell's number, unless it has none that was really measured.
+pub fn Cell.measured(self) -> read Number? {
   :number(number) = @value else return none
-  if is_overflow_code(number) { none } else { number.approximate() }
+  if is_overflow_code(number) { none } else { number }
 }
+
+pub fn Cell.approximate(self) -> F64? { @measured()?.approximate() }

@@ -40,7 +40,7 @@ fn in_columns(block: SplitBlock) -> List<Condition> {
   for at, column in block.columns {
     if block.roles.by_column[at] is :fixed
         and column.is_source()
-        and block.curves[0].readings[0].cells.get(at)?.value is some(:number(value)) {
+        and block.curves.filter_map(curve => curve.first_number(at)) is [value, ..] {
       found.push(Condition { name: column.name, value, unit: column.unit.base, column: at })
     }
   }

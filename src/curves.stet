@@ -1,6 +1,7 @@
 // Cuts each block into runs, sweeps and curves. A curve is one pass of one sweep.
 import ./blocks { Block, Note, Reading }
 import ./columns { Column }
+import ./numbers { Number }
 import ./passes { Pass }
 import ./roles { Roles }
 
@@ -16,13 +17,15 @@ pub data SplitBlock { columns: List<Column>, notes: List<Note>, roles: Roles, cu
 pub fn Curve.pass(self) -> Pass? { @place.start?.pass }
 
 // A column's first value in the curve, passing over any cells that failed.
-pub fn Curve.first_value(self, column: Size) -> F64? {
+pub fn Curve.first_number(self, column: Size) -> Number? {
   for reading in @readings {
-    if reading.cells.get(column)?.approximate() is some(value) { return value }
+    if reading.cells.get(column)?.measured() is some(number) { return number }
   }
 
   none
 }
+
+pub fn Curve.first_value(self, column: Size) -> F64? { @first_number(column)?.approximate() }
 
 // `swept_name` is the user's choice of swept column, for the blocks that have it.
 pub fn split_all(found: [Block], swept_name: Str?) -> List<SplitBlock> {

@@ -108,10 +108,7 @@ fn index_row(run: Run, verdict: Verdict, curve: Curve, name: Str) -> List<Text> 
   claim (result[1] == "complete") == (verdict.outcome is :complete)
 
   swept = run.block.roles.axis?.column
-  values = curve.readings.filter_map(reading => {
-    :number(number) = (try reading.cells.get(try swept)).value else return none
-    number.text()
-  })
+  values = curve.readings.filter_map(reading => reading.cells.get(try swept)?.measured()?.text())
 
   [
     "{run.number}",

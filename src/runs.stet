@@ -68,13 +68,14 @@ pub fn Run.last_reading(self) -> read Reading {
 // A cell that failed is only shown if they all did.
 pub fn Run.show_value(self, curve: Curve, column: Size) -> Text? {
   titled = @block.columns[column]
+  if curve.first_number(column) is some(number) {
+    return "{titled.name}={number.short_text()}{titled.unit.base}"
+  }
+
   var name: Str? = none
   for reading in curve.readings {
-    match reading.cells.get(column)?.value {
-      some(:number(number)) => return "{titled.name}={number.short_text()}{titled.unit.base}"
-      some(:text(text)) => if name is none or name.map(cells.is_failed) == true { name = text }
-      some(:blank | :not_measured) | none => {}
-    }
+    some(:text(text)) = reading.cells.get(column)?.value else continue
+    if name is none or name.map(cells.is_failed) == true { name = text }
   }
 
   "{titled.name}={try name}"
