@@ -231,6 +231,18 @@ test "each failure has its exit code, and writes nothing" with scenarios {
   })
 }
 
+test "a column with no numbers can't be chosen as swept" with scenarios {
+  with_export("Die,Vd,Id,R,Status\nD1,0,1,N/A,0\nD1,1,3,9.91E37,8\n", () => {
+    name = each("Die", "R", "Status")
+    expect run_command("in out --swept {name}") == CommandResult {
+      exit_code: 2,
+      stderr: "sweepsplit: the column {name} has no values that could have been swept\n",
+    }
+
+    expect read_file("out/index.csv") is none
+  })
+}
+
 test "neither the export nor earlier results are overwritten" with scenarios {
   with_export(family, () => {
     expect run_command("in out").exit_code == 0
