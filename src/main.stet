@@ -52,6 +52,10 @@ fn split(options: Options) {
   }
 
   split_blocks = curves.split_all(export.blocks, options.swept)
+  if options.swept is some(name) and not is_swept_somewhere(name, export.blocks, split_blocks) {
+    fail Failure.bad_input("the column {name} has no values that could have been swept")
+  }
+
   all = runs.of_blocks(split_blocks)
   notes = export.notes()
   judged = verdicts.judge_all(all, notes)
@@ -67,6 +71,13 @@ fn split(options: Options) {
 
   for at, run in all {
     Console.print(printf.replace_control_chars(report.summary(run, judged[at])))
+  }
+}
+
+fn is_swept_somewhere(name: Str, found: [blocks.Block], split_blocks: [curves.SplitBlock]) -> Bool {
+  any at, block in found {
+    curves.find_column(block, name) is some(column)
+      and split_blocks[at].roles.axis?.column == column
   }
 }
 
