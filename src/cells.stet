@@ -37,22 +37,29 @@ pub fn status_of(code: Str) -> Status {
 }
 
 // A column of statuses may have a phrase, such as "In compliance", or a list, such as "C/X".
+// This builds no List, so that the claims about limits know that it returns.
 fn described_status(upper: Str) -> Status {
-  items = upper.split_in(ascii_set(",;/|+"))
-  for item in items {
-    // The O of "I/O" and the C of "N/C" aren't statuses.
-    if item.size == 1 and (upper.starts_with("I/") or upper.starts_with("N/")) { continue }
-    status = status_in_phrase(item)
-    if status.is_limit { return status }
-  }
+  // The O of "I/O" and the C of "N/C" aren't statuses.
+  is_abbreviation = upper.starts_with("I/") or upper.starts_with("N/")
+  items = upper.replace(";", ",").replace("/", ",").replace("|", ",").replace("+", ",")
+  limit = items.split(',').first_where(item => {
+    (item.size > 1 or not is_abbreviation) and status_in_phrase(item).is_limit
+  })
 
-  :unknown
+  if limit is some(item) { status_in_phrase(item) } else { :unknown }
 }
 
 fn status_in_phrase(upper: Str) -> Status {
-  words = upper.split_in(ascii_set(" _-.:=()[]"))
-  if words.any(word => word is "NO" | "NOT" | "없음") { return :unknown }
-  joined = words.join("")
+  spaced = upper
+    .replace("_", " ")
+    .replace("-", " ")
+    .replace(".", " ")
+    .replace(":", " ")
+    .replace("=", " ")
+    .replace("(", " ")
+    .replace(")", " ")
+  if spaced.words().any(word => word is "NO" | "NOT" | "없음") { return :unknown }
+  joined = spaced.replace(" ", "")
   if ["COMPLIANCE", "컴플라이언스"].any(word => joined.contains(word)) { return :compliance }
   if ["OVERRANGE", "OVERFLOW", "OVERLOAD", "초과"].any(word => joined.contains(word)) {
     :over_range

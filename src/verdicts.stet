@@ -52,7 +52,7 @@ pub fn judge_all(all: [Run], notes: [Note]) -> List<Verdict> {
     any note in notes { note.is_heading and note.text == text }
   }
 
-  var verdicts = List<Verdict>(), furthest = List<Text?>(), plan: Plan? = none
+  var verdicts = List<Verdict>(), plan: Plan? = none
   for at, run in all {
     invariant verdicts.size == at
     invariant at == 0 or (plan is some(kept) and identical(kept, plans.of_block(all[at - 1].block)))
@@ -82,13 +82,16 @@ pub fn judge_all(all: [Run], notes: [Note]) -> List<Verdict> {
       abort_line,
     }
 
-    key = key_of(run, case.sweeps)
-    record: Record? = if key is some(known) { records.get(known) } else { none }
-    verdicts.push(case.judge(record))
-    furthest.push(if record is some(best) and case.gets_as_far_as(best) { key } else { none })
+    verdict =
+      case.judge(if key_of(run, case.sweeps) is some(key) { records.get(key) } else { none })
+    prove if verdict.outcome is :complete | :unknown {
+      shows_no_stop(all[at], sweeps.of_run(all[at]), plans.of_block(all[at].block), all.get(at + 1))
+    }
+
+    verdicts.push(verdict)
   }
 
-  match_up(edit verdicts, furthest)
+  match_up(edit verdicts, all.map(run => key_if_furthest(run, records)))
   verdicts
 }
 
@@ -114,8 +117,11 @@ fn match_up(edit verdicts: List<Verdict>, furthest: [Text?]) {
   }
 }
 
-fn Case.gets_as_far_as(self, best: Record) -> Bool {
-  @sweeps.first() is some(first) and first.distance >= best.distance - 2.0 * first.tolerance
+fn key_if_furthest(run: Run, records: Map<Text, Record>) -> Text? {
+  measured = sweeps.of_run(run)
+  key = try key_of(run, measured)
+  best = records.get(key) else panic("each key has a record")
+  if measured[0].distance >= best.distance - 2.0 * measured[0].tolerance { key } else { none }
 }
 
 fn abort_after(all: [Run], at: Size, notes: [Note], known_headings: Set<Text>) -> Int? {
