@@ -104,3 +104,7 @@ test "names and dates aren't numbers" {
 }
 
 test "any text can be read as a cell" (text: Text, unit: Text) { _ = shown(text, unit) }
+
+test "zero isn't an overflow code, whatever its power" {
+  expect not parse("0E+40", Unit { base: "A" }).is_at_limit()
+}
