@@ -364,7 +364,7 @@ fn means_not_measured(number: Number) -> Bool {
 
 // Instruments write codes such as 9.9E37 or 199.999E99 for a value that's beyond their range.
 pub fn is_overflow_code(number: Number) -> Bool {
-  claim number.digits == "0" or result == is_at_least_99e36(number) by {
+  claim result == is_at_least_99e36(number) by {
     compares_by_digits(number.digits, number.exponent - 36, "99")
   }
 
