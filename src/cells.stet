@@ -368,6 +368,7 @@ pub fn is_overflow_code(number: Number) -> Bool {
     compares_by_digits(number.digits, number.exponent - 36, "99")
   }
 
+  if number.digits == "0" { return false }
   magnitude = number.digits.size + number.exponent
   magnitude > 38 or (magnitude == 38 and number.digits.starts_with("99"))
 }
