@@ -264,3 +264,9 @@ test "a value has the prefix of the last heading, whatever is said during its sw
   expect readings.map(reading => shown_cell(reading.cells[1]))
     == ["0.007", "7e-9", "7e-9", "7e-9", "7e-9"]
 }
+
+test "a heading that was appended to a torn line starts a block" {
+  expect shown("Vd,Id (mA)\n0,1\n1,3.Vg,Ig (pA)\n0,2\n1,5").get(1)
+    == "Vg,Ig (A) 4:0,2e-12 5:1,5e-12"
+  expect shown("a,b,Force,Sense\n0,1,Vd,Id\n1,3,Vd,Id\n2,4,Vd,Id").size == 1
+}
