@@ -270,3 +270,12 @@ test "a heading that was appended to a torn line starts a block" {
     == "Vg,Ig (A) 4:0,2e-12 5:1,5e-12"
   expect shown("a,b,Force,Sense\n0,1,Vd,Id\n1,3,Vd,Id\n2,4,Vd,Id").size == 1
 }
+
+test "a new table has its own heading, wherever the last line above it was torn" (
+  between: Between,
+) {
+  rest = ",1.5e-3"
+  torn = "2.5,7{rest[..each(0..=rest.size)]}"
+  text = "Vd,Vg,Id(mA)\n1.5,7,1e-3\n{torn}Vd,Vg,Id(pA)\n0,7,2\n1,7,5"
+  expect shown(text.replace(",", between.text)).get(1)?.ends_with("4:0,7,2e-12 5:1,7,5e-12") == true
+}
