@@ -38,6 +38,8 @@ Reading the export:
   unit, is left blank and quoted in the warning, with any mark for the limit.
 - A line that damage leaves with other separators, or with a word or a `#` in front, may be taken for
   a setting. So may a table's first line if only one number is left of it. It's then in settings.csv.
+- A heading that was appended to a torn reading starts a new run. That line stays a reading, and
+  isn't in settings.csv.
 - A last line that has no line ending and is shorter than the one above gets a warning.
 - Only a positive 9.91E37 means "not measured". With a minus sign, it's an overflow code.
 - A cell's own prefix replaces its heading's. A unit that we don't know isn't converted, and in a

@@ -120,7 +120,7 @@ pub fn find(lines: [Text]) -> Export {
     invariant drafted_readings(drafts) == lines_of_kind(kinds[..from], :reading)
     invariant drafted_notes(drafts) + line_numbers(notes) == lines_of_kind(kinds[..from], :other)
 
-    to = from + (kinds[from..].find_where(kind => kind != kinds[from]) else (kinds.size - from))
+    to = end_of_stretch(kinds, lines, from)
     proof same_kind(kinds, from, to, kinds[from], :reading)
     proof same_kind(kinds, from, to, kinds[from], :other)
     match kinds[from] {
@@ -133,6 +133,24 @@ pub fn find(lines: [Text]) -> Export {
   }
 
   Export { blocks: finish_all(drafts, lines), last_notes: notes }
+}
+
+fn end_of_stretch(kinds: [layout.Kind], lines: [Text], from: Size) -> Size {
+  require from < kinds.size
+  claim from < result <= kinds.size and every at in from..result { kinds[at] == kinds[from] }
+
+  for to in from + 1..kinds.size {
+    if kinds[to] != kinds[from]
+        or (kinds[to] is :reading and heading_in_line_above(lines, to) is not none) {
+      return to
+    }
+  }
+
+  kinds.size
+}
+
+fn heading_in_line_above(lines: [Text], at: Size) -> Str? {
+  headings.appended_to(try lines.get(at - 1), () => layout.value_count(lines[at]))
 }
 
 fn finish_all(drafts: [Draft], lines: [Text]) -> List<Block> {
@@ -187,6 +205,12 @@ fn read_stretch(
   widths = lines[from..to].map(line => layout.value_count(line)).sorted()
   width = widths[widths.size / 2]
   separator = layout.reading_fields(lines[from]).separator
+  if notes.is_empty()
+      and heading_in_line_above(lines, from) is some(titles)
+      and headings.find([titles], separator, width) is some(heading) {
+    return Stretch { from, to, columns: heading.columns, has_heading: true }
+  }
+
   previous = draft?.stretches.last()?.columns else []
   fits_previous = alignment.fewest_fields(previous, separator) <= width <= previous.size
   continued = Stretch { from, to, columns: previous, has_heading: false }
@@ -228,6 +252,7 @@ fn unnamed(at: Size) -> Column { Column { name: "column {at + 1}" } }
 fn Draft.goes_on_with(self, next: Stretch, notes: [Note], lines: [Text]) -> Bool {
   last = @last_stretch()
   if columns.titles(next.columns) != columns.titles(last.columns) { return false }
+  if last.to == next.from { return false }  // The heading was appended to a torn line.
 
   // A return that was aborted just short of its start would seem to go on into the next run.
   heading_at = notes.find_where(note => note.is_heading) else notes.size

@@ -96,6 +96,28 @@ pub fn has_only_titles(line: Str) -> Bool {
     }))
 }
 
+// The heading at the end of a reading's line, for a table of `width` values. It's there if the
+// instrument died in the middle of that line, and a later run was appended.
+pub fn appended_to(line: Str, width: fn() -> Size) -> Str? {
+  last_word =
+    line[(line.bytes.find_last_where(byte => byte is ',' | ';' | '\t' | ' ') else -1) + 1..]
+  if last_word.size < 2 or last_word[0].is_digit() or cells.is_number(last_word) { return none }
+  for at in 1..line.size {
+    if may_start_title(line, at) and has_only_titles(line[at..]) {
+      return if (try read_titles(line[at..], 0)).size >= width() { line[at..] } else { none }
+    }
+  }
+
+  none
+}
+
+// It may follow the E of a torn exponent, but no other letter.
+fn may_start_title(line: Str, at: Size) -> Bool {
+  follows_letter = line[at - 1].is_letter() or line[at - 1] >= 0x80
+  follows_exponent = line[at - 1] is 'e' | 'E' and line.get(at - 2) is some('0'..='9' | '.')
+  (line[at].is_letter() or line[at] >= 0xc0) and (follows_exponent or not follows_letter)
+}
+
 fn is_tagged(line: Str) -> Bool { line.starts_with("DataName") }
 
 // One such word isn't enough, since "Sweep, Vd" is a setting.

@@ -93,6 +93,7 @@ pub fn classify(lines: [Text]) -> List<Kind> {
     follows_reading = above is some(last) and kinds[last] is :reading
     if not is_reading
         and ([at - 1, at + 1].any(other => is_garbled(lines, shapes, at, other))
+          or (follows_reading and is_torn_by_heading(lines[at], shape))
           or guide.takes(lines, shapes, at, follows_reading)) {
       kinds.push(:reading)
       above = at
@@ -276,6 +277,10 @@ fn is_garbled(lines: [Text], shapes: [Shape], at: Size, other: Int) -> Bool {
     and stray_count <= 1
     and fields.split(line).texts.any(text => cells.is_value(text))
     and (model.width > 2 or usual.has(Char(line[0])))
+}
+
+fn is_torn_by_heading(line: Str, shape: Shape) -> Bool {
+  shape.form is :partial and headings.appended_to(line, () => 2) is not none
 }
 
 const word_set = ascii_set_where(c => c is 'A'..='Z' | 'a'..='z' | '#' | '%')
