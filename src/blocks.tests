@@ -279,3 +279,9 @@ test "a new table has its own heading, wherever the last line above it was torn"
   text = "Vd,Vg,Id(mA)\n1.5,7,1e-3\n{torn}Vd,Vg,Id(pA)\n0,7,2\n1,7,5"
   expect shown(text.replace(",", between.text)).get(1)?.ends_with("4:0,7,2e-12 5:1,7,5e-12") == true
 }
+
+test "a word in the row of units doesn't change what a column is for" {
+  word = each("bool", "(flag)", "y/n", "#")
+  title = each("Compliance", "Flag", "Die", "No")
+  expect shown("Vd,Id,{title}\nV,A,{word}\n0,1,1") == shown("Vd,Id,{title}\nV,A\n0,1,1")
+}
