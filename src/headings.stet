@@ -212,7 +212,7 @@ fn read_with_units(title_line: Str, unit_line: Str, width: Size) -> List<Column>
     next += 1
     if units.parse(text) is some(unit) {
       column.unit = unit
-    } else if not text.is_empty() and text != "-" {
+    } else if text is not "" | "-" and column.purpose() is :quantity | :time {
       column.name += " ({text})"
     }
   }
