@@ -1,7 +1,18 @@
 # Notes
 
 ## Open questions
-None.
+1. Should a V after a few of a column's voltages, or a C after a few of its temperatures, mark the
+   limit? Today it's the unit, unless a Status column comes next. The other way would falsely mark
+   files that write the unit on only some lines.
+2. Which other marks do your instruments write for the limit? `0x08`, `CV`, `Current limit` and `*`
+   are reported as unknown, and `Inf`, or `ON` under Compliance, as unreadable or as text. None marks
+   its reading, and nor does a phrase in a column such as Remark.
+3. Should a line that's too damaged to fit its table stay in settings.csv? It does today, with no
+   warning. The other way is to keep any line between two readings as a reading, messages too.
+4. Right after `D1,2,4`, the setting `Range,0,5` is taken for a reading of a die named Range. Should
+   one line with a new name be a setting? That would lose a die that got only one reading.
+5. Do you have decimal commas, or UTF-16 that lacks its mark or was appended to other text? None is
+   read today. Such lines get unreadable cells or wrong columns, or go to settings.csv.
 
 ## Rules that must always hold
 1. Every reading is in exactly one curve: none is lost, repeated or reordered.

@@ -14,7 +14,8 @@ prints
 
 The folder has to be new or empty. If the wrong column is taken as swept, name the right one, as in
 `--swept Vd`. The exit code is 1 if there are no readings, 2 for a wrong argument or a file that
-can't be read, and 3 if the folder can't be written. A million readings take about 4 s and 800 MB.
+can't be read, and 3 if the folder can't be written. If only the summary can't be printed, it's 101
+or 141, and the folder is whole. A million readings take about 4 s and 800 MB.
 
 ## What it writes
 All files are CSV in UTF-8, and open in Excel.
@@ -39,13 +40,14 @@ All files are CSV in UTF-8, and open in Excel.
 
 An abort message is a line with `aborted`, `interrupted`, `stopped by` or `중단`, in any letter case.
 It counts for a run if it's on the line of the run's last reading, or anywhere after that and before
-the next heading or reading. So a message above a run's heading is charged to the run before. A denial
-counts only if it's about the stop itself, as in `Aborted: No`, `Aborted = 0`, `Not aborted` or
-`중단 없음`, and `중단 조건` is a setting.
+the next heading or reading. So a message above a run's heading is charged to the run before. A
+denial counts only if it's about the stop itself, as in `Aborted: No`, `Aborted = 0`, `Not aborted`
+or `중단 없음`, and `중단 조건` is a setting.
 
 ## What it reads
 - Text in UTF-8, UTF-16, EUC-KR or Latin-1, separated by commas, tabs, semicolons or spaces, with or
   without headings or EasyEXPERT's `DataName` and `DataValue` tags.
+- Names, dates and remarks before or after the numbers, as under `Die,Vd,Id,Result`.
 - Prefixes from atto to tera, in a title (`Id (mA)`), a row of units or a cell (`1.2uA`, `1.2㎂`).
 - A status beside a number (`10mA C`, `C 1.0E-2`, `CAI+1.0E-2`) or in its own column, and overflow
   codes such as `9.9E37`.
@@ -65,11 +67,11 @@ is only tested. No rule is left to a check at run time.
 
 | Rule | Proved | Only tested |
 |-|-|-|
-| 1. No reading is lost | A line whose first two fields are numbers is a reading, unless it's a ruled line or a page number. Each line that's taken for a reading is in one block, one curve and one run, in order, and each curve is saved once, with a row for each reading. Every other line is kept as a note, unless it's blank, ruled or a page number. | Splitting a line into fields, telling a number or a filler, which other lines are readings, and the text of the CSV files |
+| 1. No reading is lost | A line whose first two fields are numbers is a reading, unless it's a ruled line or a page number. Each line that's taken for a reading is in one block, one curve and one run, in order, and each curve is saved once, with a row for each reading. Every other line is kept as a note, unless it's blank, ruled or a page number. | Splitting a line into fields, telling a number or a filler, which other lines are readings (such as all that start with a name), and the text of the CSV files |
 | 2. Line numbers | A reading has the number of the line that its cells were read from, and its row starts with that number. | Decoding the file and splitting it into lines |
-| 3. Exact shifts | Reading and writing a number keep its sign, its digits and its power of ten, except that 0 drops a positive power. A cell changes only the power: by the heading's shift if the number is bare, by its own if it's in the column's unit, and not at all for an overflow code. Each prefix that's converted has its SI power. | Finding the unit of a heading or a column, which of the two shifts applies if the cell also has a status, and which columns are shown |
-| 4. Limits | Outside a column of names, a cell is marked by an overflow code in any spelling, or by C, T, V or O alone, before a number or right after one, unless that letter is the column's unit. A 32-bit word in a Status column is marked if it has bit 0 or 3. 9.91E37, bare or in the column's unit, is "not measured", and isn't marked. A row says `yes` just when one of its cells is marked. | Cutting a status from the front of a cell or from behind a unit, the statuses that are words, marks in damaged cells, and what a column's title makes it |
-| 5. Never falsely complete | A run is cut short if an abort message follows it before the next heading or reading. A complete run has its planned points, stops, return and sweeps, no sweep that stops before another, no lone return that's short, and no outer step with fewer sweeps than the first, with the allowances that NOTES.md gives. | Telling an abort message or a heading, reading the plan, measuring a sweep and whether it reaches a stop, where runs begin, and that a whole run is called complete |
+| 3. Exact shifts | Reading and writing a number keep its sign, its digits and its power of ten, except that 0 drops a positive power. A cell changes only the power: by the heading's shift if the number is bare, by its own if it's in the column's unit, and not at all for an overflow code. Each prefix that's converted has its SI power. | Finding a table's heading and each column's unit, which of the two shifts applies if the cell also has a status, and which columns are shown |
+| 4. Limits | Outside a column of names, a cell is marked by an overflow code in any spelling, or by C, T, V or O alone, before a number or right after one, unless that letter is the column's unit. A 32-bit word in a Status column is marked if it has bit 0 or 3. 9.91E37, bare or in the column's unit, is "not measured", and isn't marked. A row says `yes` just when one of its cells is marked. | Lining cells up with their columns, cutting a status from the front of a cell or from behind a unit, the statuses that are words, marks in damaged cells, and what a column's title makes it |
+| 5. Never falsely complete | A run is cut short if an abort message follows it before the next heading or reading. A complete run has its planned points, stops, return and sweeps, no sweep that stops before another, no lone return that's short, and no outer step with fewer sweeps than the first, with the allowances that NOTES.md gives. | Telling an abort message or a heading, a message on a reading's own line, comparing two runs, reading the plan, measuring a sweep and whether it reaches a stop, where runs begin, and that a whole run is called complete |
 | 6. Nothing is overwritten | The command's only change to the disk is one save of a folder, with replacing turned off. | That the save keeps to that, and appears whole or not at all, under simulated kills, power cuts and disk failures |
 | 7. Steps stay apart | No curve spans two steps of a column that was found to be stepped. When the steps are numbered, two names never get the same number, and nor do two values if no noise is allowed for. | Finding the stepped columns and their noise, and placing a reading whose swept or stepped cell failed |
 | 8. Column order | Nothing | Drawn tables with `N/A` or `ERR` in any cells |
@@ -80,4 +82,5 @@ readings. No export from a real instrument was available.
 
 Rule 7 is tested with one swept cell that failed, or up to three stepped ones in a row. If many of a
 short block's swept cells fail, its columns can get the wrong roles, and steps can then share a
-curve. The summary line shows which roles were found.
+curve. That can also happen to a sweep of only a few points if its sources are read back with noise.
+The summary line shows which roles were found.
