@@ -69,12 +69,8 @@ pub fn measure(values: [F64]) -> Pattern {
   log_count = moves.count(move => is_near(log_step, move.log_size(), 0.1))
 
   is_even = 2 * even.size >= moves.size and even.size >= log_count
-  noise = if is_even {
-    min(0.3 * step, 10.0 * unevenness(moves, step))
-  } else {
-    scatter(values, moves)
-  }
-
+  in_steps = if is_even { min(0.3 * step, 10.0 * unevenness(moves, step)) } else { 0.0 }
+  noise = if in_steps > rounding { in_steps } else { scatter(values, moves) }
   var reversal_count = 0
   for at in 1..moves.size {
     if (moves[at - 1].to > moves[at - 1].from) != (moves[at].to > moves[at].from) {
@@ -155,7 +151,7 @@ fn unevenness(moves: [Move], step: F64) -> F64 {
   largest
 }
 
-// An uneven sweep shows its noise when it comes back to a point and misses it by far less than any
+// A sweep also shows its noise when it comes back to a point and misses it by far less than any
 // step. Returns a size that's between the two, or 0 if it never does.
 fn scatter(values: [F64], moves: [Move]) -> F64 {
   var finest = F64.infinity()
