@@ -288,6 +288,6 @@ test "a swept cell may fail anywhere in a run of whole sweeps" (whole: Whole, fa
 
 test "an even sweep may flicker only where it starts again" {
   first = "0,1,13 1,1,29 2,1,34 1,1,27 0,1,11"
-  second = "0.001,2,17 1,2,49 2,2,68 1,2,45 0,2,19"
+  second = "0.001,2,17 {each("1", "1.00001")},2,49 2,2,68 1,2,45 0,2,19"
   expect curves_of("{heading} {first} {second}") == "0.1:3 0.1<2 0.2:3 0.2<2"
 }
