@@ -70,7 +70,7 @@ pub fn measure(values: [F64]) -> Pattern {
 
   is_even = 2 * even.size >= moves.size and even.size >= log_count
   in_steps = if is_even { min(0.3 * step, 10.0 * unevenness(moves, step)) } else { 0.0 }
-  noise = if in_steps > rounding { in_steps } else { scatter(values, moves) }
+  noise = max(in_steps, scatter(values, moves))
   var reversal_count = 0
   for at in 1..moves.size {
     if (moves[at - 1].to > moves[at - 1].from) != (moves[at].to > moves[at].from) {
