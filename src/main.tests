@@ -271,3 +271,35 @@ test "a curve is labeled with its step, though its first cell there overflowed" 
     expect indexed_curves() == ["Vg=1 2-4", "Vg=2 5-7"]
   })
 }
+
+const is_unknown = "unknown: nothing says how far it should go\n"
+
+test "a phrase or a hexadecimal word under Status marks the limit" with scenarios {
+  export = "Vd (V),Id (mA),Status\n0,0.01,OK\n1,0.52,No current limit\n2,0.83,0x00\n"
+    + "3,1.0,Current limit\n4,1.0,0x08\n5,1.0,VOLTAGE LIMIT\n"
+  with_export(export, () => {
+    expect run_command("in out") == CommandResult {
+      stdout: "run 1 (lines 2-7): Vd swept, 1 curve, 3 at the limit; {is_unknown}",
+    }
+
+    expect lines_of("run01_curve01_outward.csv")[3..6] == [
+      "4,2,0.00083,0x00,no,,run 1 sweep 1 outward",
+      "5,3,0.0010,Current limit,yes,Status: compliance (Current limit),run 1 sweep 1 outward",
+      "6,4,0.0010,0x08,yes,Status: compliance,run 1 sweep 1 outward",
+    ]
+  })
+}
+
+test "so do ON under Compliance, and the Korean words" with scenarios {
+  export = "Vd (V),Id (mA),Compliance\n0,0.01,OFF\n1,0.52,off\n2,1.0,ON\n3,1.0,On\n\n"
+    + "게이트 전압 (V),드레인 전류 (㎂),상태\n0,0.1,정상\n1,5.2,제한 없음\n2,8.3,정상\n"
+    + "3,10.0,제한\n4,10.0,한계\n"
+  with_export(export, () => {
+    expect run_command("in out") == CommandResult {
+      stdout: "run 1 (lines 2-5): Vd swept, 1 curve, 2 at the limit; {is_unknown}"
+        + "run 2 (lines 8-12): 게이트 전압 swept, 1 curve, 2 at the limit; {is_unknown}",
+    }
+
+    expect lines_of("run02_curve01_outward.csv")[1] == "8,0,1e-7,,no,,run 2 sweep 1 outward"
+  })
+}
