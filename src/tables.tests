@@ -224,3 +224,68 @@ test "a list of statuses marks its reading just when one of them does" (phrases:
   expect ends_at_limit("Vd,Id,{each("Status", "Compliance")}\n0,1,\"{text}\"")
     == phrases.any(phrase => phrase.is_limit)
 }
+
+// The words that README.md lists for a column of statuses, and some that mustn't mark.
+table Word     | title: Str   | text: Str          | is_limit: Bool {
+  letter       | "Status"     | "C"                | true
+  compliance   | "Status"     | "In compliance"    | true
+  over_range   | "Status"     | "Over range"       | true
+  current      | "Status"     | "Current limit"    | true
+  voltage      | "Status"     | "Voltage limit"    | true
+  restricted   | "Status"     | "제한"             | true
+  bound        | "Status"     | "한계"             | true
+  exceeded     | "Status"     | "범위 초과"        | true
+  decimal      | "Status"     | "8"                | true
+  hex          | "Status"     | "0x08"             | true
+  other_bits   | "Status"     | "0xC0"             | false
+  ok           | "Status"     | "OK"               | false
+  normal       | "Status"     | "정상"             | false
+  denied       | "Status"     | "No current limit" | false
+  unrestricted | "Status"     | "제한 없음"        | false
+  on           | "Compliance" | "On"               | true
+  yes          | "Compliance" | "Yes"              | true
+  one          | "Compliance" | "0x01"             | true
+  phrase       | "Compliance" | "Current limit"    | true
+  off          | "Compliance" | "Off"              | false
+  zero         | "Compliance" | "0"                | false
+}
+
+type Third = Int where 0 <= it <= 2
+
+test "a listed word marks its reading, in any case or column and between any separators" (
+  drawn: [Word; 4],
+  column: Third,
+  letter_case: Third,
+) {
+  words = drawn.filter(word => word.title == drawn[0].title)
+  var rows: List<List<Text>> = [["Vd(V)", "Id(mA)"]]
+  rows[0].insert(column, words[0].title)
+  for at, word in words {
+    rows.push(["{at}", "7"])
+    spellings = [copy word.text, word.text.lower_ascii(), word.text.upper_ascii()]
+    rows[at + 1].insert(column, if word is :letter { "C" } else { spellings[letter_case] })
+  }
+
+  separator = each(",", "\t", ";", " ")
+  found = blocks.find(rows.map(row => row.join(separator))).blocks
+  readings = found.flat_map(block => copy block.readings)
+  expect readings.map(reading => reading.is_at_limit()) == words.map(word => word.is_limit)
+  current = if column == 2 { 1 } else { 2 }
+  expect readings.all(reading => reading.cells.get(current)?.approximate() == 0.007)
+}
+
+test "a hexadecimal status has the marks and warnings of the decimal one" (word: u32) {
+  above = "Vd,Id,{each("Status", "Compliance")}\n0,1,{each("0", "0x0", "OK")}\n1,3,"
+  hex = each("0x{Int(word).hex(2)}", "0X{Int(word).hex(8).upper_ascii()}")
+  row = table_of("{above}{hex}\n")[2].split(',').list()
+  expect row[3] == hex
+  expect row[4..] == table_of("{above}{word}\n")[2].split(',').list()[4..]
+}
+
+test "other words mark nothing, and nor do the phrases under Remark" {
+  expect not ends_at_limit(
+    "Vd,Id,Status\n0,1,{each("CV", "*", "Inf", "ON", "무제한", "제한없음", "Within current limit")}"
+  )
+  remark = each("Current limit", "제한", "한계 10 mA", "정상", "0x08", "ON")
+  expect table_of("Vd,Id,Remark\n0,1,{remark}\n")[1] == "2,0,1,{remark},no,,a"
+}
