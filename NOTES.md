@@ -1,25 +1,17 @@
 # Notes
 
 ## Open questions
-1. Should a V after a few of a column's voltages, or a C after a few of its temperatures, mark the
-   limit? Today it's the unit, unless a Status column comes next. The other way would falsely mark
-   files that write the unit on only some lines.
-2. Which other marks do your instruments write for the limit? `0x08`, `CV`, `Current limit` and `*`
-   are reported as unknown, and `Inf`, or `ON` under Compliance, as unreadable or as text. None marks
-   its reading, and nor does a phrase in a column such as Remark.
-3. Should a line that's too damaged to fit its table stay in settings.csv? It does today, with no
+1. Should a line that's too damaged to fit its table stay in settings.csv? It does today, with no
    warning. The other way is to keep any line between two readings as a reading, messages too.
-4. Right after `D1,2,4`, the setting `Range,0,5` is taken for a reading of a die named Range. Should
-   one line with a new name be a setting? That would lose a die that got only one reading.
-5. Do you have decimal commas, or UTF-16 that lacks its mark or was appended to other text? None is
+2. Do you have decimal commas, or UTF-16 that lacks its mark or was appended to other text? None is
    read today. Such lines get unreadable cells or wrong columns, or go to settings.csv.
 
 ## Rules that must always hold
 1. Every reading is in exactly one curve: none is lost, repeated or reordered.
 2. Every reading carries the number of the line that it came from.
 3. Converting a unit prefix moves the decimal point, and never changes a digit.
-4. A reading that was taken at the instrument's limit is always marked so, and "not measured" alone
-   never marks one.
+4. A reading with any mark that README.md lists is always marked as at the limit, and "not measured"
+   alone never marks one.
 5. A run is never called complete when the file shows that it stopped early, as an abort message
    after it does.
 6. My export and my earlier results are never overwritten, and I never get half a folder.
@@ -32,8 +24,9 @@ Reading the export:
 - The letters for the limit are C (compliance), T (another channel at compliance), and V or O (over
   range). Any other letter is kept and reported.
 - A column named Status or Compliance may have phrases, or lists such as `C/X`. A "no" or a "not"
-  denies only its own item.
-- In a column named Status, a number's bit 0 means over range, and its bit 3 means compliance.
+  denies only its own item. `Current limit`, `Voltage limit`, `제한` and `한계` are also denied by
+  within, below, off, 이내 or 아님, and the Korean two have to be whole words.
+- A hexadecimal status starts with `0x`, and is written as it came.
 - A limit is never inferred: only the marks on a reading's own line count. A current that equals the
   compliance setting but has no mark isn't flagged.
 - Tabs in front of a line's only cell stand for blank cells. In front of cells that have another
@@ -61,7 +54,6 @@ Reading the export:
 - Between spaces, a letter goes with the nearer number, unless the heading has a column of statuses
   or names for it. A V there is still the unit if the line's other numbers have theirs. A C that could
   be either a name or a status is a status.
-- Normal statuses (N, W, E) aren't reported.
 - A heading holds until the next one, or until a table of another width. Any words that are laid out
   like the table below are its heading, unless they're a message in the middle of a sweep, or a
   setting that the block above had too.

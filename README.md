@@ -58,6 +58,26 @@ or `중단 없음`, and `중단 조건` is a setting.
   warning. Only these two words are sure to work in the first column, where the line has to have its
   table's separator and width. A line that starts with another word may be taken for a setting.
 
+### The marks for the limit
+A reading with any of these says `yes` under `at_limit`. Words may be in any letter case.
+
+| Where | Compliance | Over range |
+|-|-|-|
+| Beside a number, or alone in a cell of any column but one of names | `C`, `CMPL`, `COMP`, `Compliance`, `Limit`, `CT`, `TC`, `CX`, `XC`, and for another channel `T`, `TX`, `XT` | `V`, `O`, `OL`, `OVF`, `OVFL`, `Overflow`, `Overload`, `Overrange`, `>` |
+| In place of a number | | 9.9E37 or more, with either sign, apart from +9.91E37 |
+| Under Status, 상태 or Compliance, alone or in a phrase | `Compliance`, `Current limit`, `Voltage limit`, `컴플라이언스`, `제한`, `한계` | `Over range`, `Overflow`, `Overload`, `초과` |
+| Under Status or 상태, a decimal or hexadecimal number | with bit 3, as in `8` or `0x08` | with bit 0, as in `1` or `0x01` |
+| Under Compliance | `ON`, `Yes`, `Y`, `True`, `1`, `0x01` | |
+
+A denial, such as `No current limit` or `제한 없음`, doesn't mark. Nor do `OFF`, `CV`, `*`, `Inf`, or a
+phrase under Remark. `N`, `W`, `E`, `OK`, `Normal` and `정상` are normal, and aren't reported.
+
+### Limits
+- A V after a voltage, or a C after a temperature, is its unit and not a mark. Between spaces, it can
+  still be a mark if a Status column comes next.
+- `Range,0,5` right after `D1,2,4` is a reading, of a die named Range.
+- A column that's `N/A` in every row stays text, so its cells aren't left blank.
+
 NOTES.md has the finer rules.
 
 ## What's proved, and what's tested
@@ -70,7 +90,7 @@ is only tested. No rule is left to a check at run time.
 | 1. No reading is lost | A line whose first two fields are numbers is a reading, unless it's a ruled line or a page number. Each line that's taken for a reading is in one block, one curve and one run, in order, and each curve is saved once, with a row for each reading. Every other line is kept as a note, unless it's blank, ruled or a page number. | Splitting a line into fields, telling a number or a filler, which other lines are readings (such as all that start with a name), and the text of the CSV files |
 | 2. Line numbers | A reading has the number of the line that its cells were read from, and its row starts with that number. | Decoding the file and splitting it into lines |
 | 3. Exact shifts | Reading and writing a number keep its sign, its digits and its power of ten, except that 0 drops a positive power. A cell changes only the power: by the heading's shift if the number is bare, by its own if it's in the column's unit, and not at all for an overflow code. Each prefix that's converted has its SI power. | Finding a table's heading and each column's unit, which of the two shifts applies if the cell also has a status, and which columns are shown |
-| 4. Limits | Outside a column of names, a cell is marked by an overflow code in any spelling, or by C, T, V or O alone, before a number or right after one, unless that letter is the column's unit. A 32-bit word in a Status column is marked if it has bit 0 or 3. 9.91E37, bare or in the column's unit, is "not measured", and isn't marked. A row says `yes` just when one of its cells is marked. | Lining cells up with their columns, cutting a status from the front of a cell or from behind a unit, the statuses that are words, marks in damaged cells, and what a column's title makes it |
+| 4. Limits | Outside a column of names, a cell is marked by an overflow code in any spelling, or by C, T, V or O alone, before a number or right after one, unless that letter is the column's unit. A 32-bit word in a Status column, decimal or hexadecimal, is marked if it has bit 0 or 3, and so is ON, Yes, Y or True under Compliance. 9.91E37, bare or in the column's unit, is "not measured", and isn't marked. A row says `yes` just when one of its cells is marked. | Lining cells up with their columns, cutting a status from the front of a cell or from behind a unit, the other statuses that are words or phrases, the value of a hexadecimal word, marks in damaged cells, and what a column's title makes it |
 | 5. Never falsely complete | A run is cut short if an abort message follows it before the next heading or reading. A complete run has its planned points, stops, return and sweeps, no sweep that stops before another, no lone return that's short, and no outer step with fewer sweeps than the first, with the allowances that NOTES.md gives. | Telling an abort message or a heading, a message on a reading's own line, comparing two runs, reading the plan, measuring a sweep and whether it reaches a stop, where runs begin, and that a whole run is called complete |
 | 6. Nothing is overwritten | The command's only change to the disk is one save of a folder, with replacing turned off. | That the save keeps to that, and appears whole or not at all, under simulated kills, power cuts and disk failures |
 | 7. Steps stay apart | No curve spans two steps of a column that was found to be stepped. When the steps are numbered, two names never get the same number, and nor do two values if no noise is allowed for. | Finding the stepped columns and their noise, and placing a reading whose swept or stepped cell failed |

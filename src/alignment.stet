@@ -12,9 +12,9 @@ pub fn fewest_fields(titled: [Column], separator: Separator) -> Int {
   (others.find_last_where(column => column.purpose() is not :label) else -1) + 1
 }
 
-// Whether lines between spaces can have this many fields. A last status may have two words.
+// Whether lines between spaces can have this many fields. A status may have three words.
 pub fn allows_width(titled: [Column], width: Size) -> Bool {
-  most = titled.size + if titled.last()?.holds_statuses() == true { 1 } else { 0 }
+  most = titled.size + if titled.any(column => column.holds_statuses()) { 2 } else { 0 }
   fewest_fields(titled, :spaces) <= width <= most
 }
 
@@ -23,7 +23,10 @@ pub fn aligned(take split: Fields, titled: [Column]) -> List<Text> {
   var texts = take split.texts
   for at, column in titled {
     match column.purpose() {
-      :status | :limit_flag => if texts.size < titled.size { add_status(edit texts, at) }
+      :status | :limit_flag => {
+        if texts.size < titled.size { add_status(edit texts, at) }
+        if texts.size > titled.size { join_phrase(edit texts, at, titled) }
+      }
       :label => {
         needed = at + titled[at..].count(later => not later.holds_statuses())
         if texts.size < needed { add_name(edit texts, at) }
@@ -33,20 +36,23 @@ pub fn aligned(take split: Fields, titled: [Column]) -> List<Text> {
     }
   }
 
-  // A last status may be a phrase.
-  if titled.last()?.holds_statuses() == true
-      and texts.size > titled.size
-      and is_phrase(texts[titled.size - 1..]) {
-    phrase = texts.split_off(titled.size - 1).join(" ")
-    texts.push(phrase)
-  }
-
   texts
 }
 
-// "C probe slipped" is a status and a remark.
+// A status may be a phrase, which takes the line's spare words.
+fn join_phrase(edit texts: List<Text>, at: Size, titled: [Column]) {
+  end = at + 1 + texts.size - titled.size
+  if titled.get(at + 1)?.purpose() == :status or not is_phrase(texts[at..end]) { return }
+  texts[at] = texts[at..end].join(" ")
+  texts.remove_range(at + 1, end)
+}
+
+// "C probe slipped" and "ON probe slipped" are a status and a remark.
 fn is_phrase(words: [Text]) -> Bool {
-  cells.status_code(words[0]) is none and not words.any(word => cells.is_number(word))
+  cells.status_code(words[0]) is none
+    and cells.hexadecimal(words[0]) is none
+    and not columns.is_yes(words[0])
+    and not words.any(word => cells.is_number(word))
 }
 
 // Gives a column of statuses its field, which is blank unless the field before had taken it.

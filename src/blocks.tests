@@ -285,3 +285,8 @@ test "a word in the row of units doesn't change what a column is for" {
   title = each("Compliance", "Flag", "Die", "No")
   expect shown("Vd,Id,{title}\nV,A,{word}\n0,1,1") == shown("Vd,Id,{title}\nV,A\n0,1,1")
 }
+
+test "between spaces, a no isn't a prefix and a status, and a remark doesn't hide a yes" {
+  expect shown("Vd Status Id\n2 no current limit 7") == ["Vd,Status,Id 2:2,no current limit,7"]
+  expect shown("Vd Id Compliance Note\n2 7 ON probe slipped")[0].contains("2:2,7,ON!,")
+}

@@ -33,23 +33,31 @@ table named_status(upper: Str) -> Status? {
 
 pub fn status_of(code: Str) -> Status {
   upper = code.upper_ascii()
-  named_status(upper) else described_status(upper)
+  named_status(upper) else described_status(upper, is_under_status: true)
+}
+
+// The same for a word in any other column, where "한계 10 mA" is only a remark.
+fn is_limit_anywhere(word: Str) -> Bool {
+  upper = word.upper_ascii()
+  (named_status(upper) else described_status(upper, is_under_status: false)).is_limit
 }
 
 // A column of statuses may have a phrase, such as "In compliance", or a list, such as "C/X".
 // This builds no List, so that the claims about limits know that it returns.
-fn described_status(upper: Str) -> Status {
+fn described_status(upper: Str, is_under_status: Bool) -> Status {
+  if upper == "정상" { return :normal }
+
   // The O of "I/O" and the C of "N/C" aren't statuses.
   is_abbreviation = upper.starts_with("I/") or upper.starts_with("N/")
   items = upper.replace(";", ",").replace("/", ",").replace("|", ",").replace("+", ",")
   limit = items.split(',').first_where(item => {
-    (item.size > 1 or not is_abbreviation) and status_in_phrase(item).is_limit
+    (item.size > 1 or not is_abbreviation) and status_in_phrase(item, is_under_status).is_limit
   })
 
-  if limit is some(item) { status_in_phrase(item) } else { :unknown }
+  if limit is some(item) { status_in_phrase(item, is_under_status) } else { :unknown }
 }
 
-fn status_in_phrase(upper: Str) -> Status {
+fn status_in_phrase(upper: Str, is_under_status: Bool) -> Status {
   spaced = upper
     .replace("_", " ")
     .replace("-", " ")
@@ -59,6 +67,7 @@ fn status_in_phrase(upper: Str) -> Status {
     .replace("(", " ")
     .replace(")", " ")
   if spaced.words().any(word => word is "NO" | "NOT" | "없음") { return :unknown }
+  if is_under_status and names_a_limit(spaced) { return :compliance }
   joined = spaced.replace(" ", "")
   if ["COMPLIANCE", "컴플라이언스"].any(word => joined.contains(word)) { return :compliance }
   if ["OVERRANGE", "OVERFLOW", "OVERLOAD", "초과"].any(word => joined.contains(word)) {
@@ -66,6 +75,21 @@ fn status_in_phrase(upper: Str) -> Status {
   } else {
     named_status(joined) else :unknown
   }
+}
+
+// A Korean word has to stand alone, since 무제한 means unlimited.
+fn names_a_limit(spaced: Str) -> Bool {
+  if spaced.words().any(word => word is "WITHIN" | "BELOW" | "OFF" | "이내" | "아님") {
+    return false
+  }
+
+  spaced.words().any(word => word is "제한" | "한계")
+    or ["CURRENTLIMIT", "VOLTAGELIMIT"].any(words => spaced.replace(" ", "").contains(words))
+}
+
+// The value of a status word such as 0x08.
+pub fn hexadecimal(text: Str) -> Int? {
+  (try (text.strip_prefix("0x") else text.strip_prefix("0X"))).parse_digits(16)
 }
 
 // Other letters before a number are more likely to name a setting, as in "W 10 L 2".
@@ -339,7 +363,7 @@ fn limit_marks(text: Str, column: Unit) -> List<Text> {
 
   // A V here is more likely to be the unit, unless the column has another.
   words = text.split_in(ascii_set("0123456789.+-,;#*()[]<> ")).filter(word => word is not "V" | "v")
-  var marks = words.filter(word => status_of(word).is_limit).map(word => copy word)
+  var marks = words.filter(word => is_limit_anywhere(word)).map(word => copy word)
   if text.starts_with(">") { marks.push(">") }
   if text.ends_with(" V") and column.base is not "" | "V" { marks.push("V") }
   if cut_trailing_status(text) is some((_, code))

@@ -106,10 +106,12 @@ pub fn Column.is_known_quantity(self) -> Bool {
 // Reads one of this column's cells.
 pub fn Column.read(self, purpose: Purpose, text: Str) -> Cell {
   // Only a column of names can drop a mark for the limit, and a quantity's cell is as it was
-  // parsed.
+  // parsed. The C in 0xC0 is a digit.
   claim if purpose is :quantity | :counter | :time { result == cells.parse(text, @unit) }
   claim if purpose is :status | :limit_flag and cells.parse(text, Unit { base: "" }).is_at_limit() {
-    result.is_at_limit() or (purpose is :limit_flag and text.lower_ascii() is "false" | "f")
+    result.is_at_limit()
+      or (purpose is :limit_flag and text.lower_ascii() is "false" | "f")
+      or cells.hexadecimal(text) is not none
   }
 
   // A status word marks the limit if it has bit 0 or bit 3, and otherwise it adds no status.
@@ -123,8 +125,16 @@ pub fn Column.read(self, purpose: Purpose, text: Str) -> Cell {
     }
   }
 
+  claim if purpose is :status and cells.hexadecimal(text) is some(word) {
+    result.is_at_limit() == (word % 2 == 1 or word / 8 % 2 == 1)
+  }
+
   // So does a yes in a column named Compliance.
-  claim if purpose is :limit_flag and text.lower_ascii() is "true" | "yes" | "y" {
+  claim if purpose is :limit_flag and cells.hexadecimal(text) is some(word) {
+    result.is_at_limit() == (word == 1)
+  }
+
+  claim if purpose is :limit_flag and text.lower_ascii() is "true" | "yes" | "y" | "on" {
     result.is_at_limit()
   }
 
@@ -137,9 +147,20 @@ pub fn Column.read(self, purpose: Purpose, text: Str) -> Cell {
   }
 }
 
-// In the status words of both Keithley and Keysight, bit 0 is over range and bit 3 is compliance.
+// Whether this is a column of statuses, and `text` is one that it's known to have.
+pub fn Column.knows_status(self, text: Str) -> Bool {
+  affirmed = text.lower_ascii().trim_prefix("no ").trim_suffix(" 없음")
+  @holds_statuses()
+    and (@read(@purpose(), affirmed).is_at_limit()
+      or cells.status_of(text) is :normal
+      or (@purpose() is :limit_flag and affirmed is "false" | "no" | "off"))
+}
+
 fn read_status(text: Str) -> Cell {
-  claim if cells.parse(text, Unit { base: "" }).is_at_limit() { result.is_at_limit() }
+  claim if cells.parse(text, Unit { base: "" }).is_at_limit() and cells.hexadecimal(text) is none {
+    result.is_at_limit()
+  }
+
   claim if result.value is :number(number) and number.whole_part() is some(word) and word > 0 {
     if word % 2 == 1 or word / 8 % 2 == 1 {
       result.is_at_limit()
@@ -148,22 +169,40 @@ fn read_status(text: Str) -> Cell {
     }
   }
 
+  if cells.hexadecimal(text) is some(word) { return with_bits(Cell { value: :text(text) }, word) }
   var cell = cells.parse(text, Unit { base: "" })
-  if cell.value is :text(_) { cell.status.push(text) }
+  if cell.value is :text(_) {
+    cell.status.push(text)
+    if cells.status_of(text) is :normal { cell.value = :blank }
+  }
+
   if cell.value is :number(number) and number.whole_part() is some(word) and word > 0 {
-    if (word & 1) != 0 { cell.status.push("overflow") }
-    if (word & 8) != 0 { cell.status.push("compliance") }
+    return with_bits(cell, word)
   }
 
   cell
 }
 
+// In the status words of both Keithley and Keysight, bit 0 is over range and bit 3 is compliance.
+fn with_bits(take cell: Cell, word: Int) -> Cell {
+  if (word & 1) != 0 { cell.status.push("overflow") }
+  if (word & 8) != 0 { cell.status.push("compliance") }
+  cell
+}
+
+pub fn is_yes(text: Str) -> Bool { text.lower_ascii() is "true" | "yes" | "y" | "on" }
+
 fn read_limit_flag(text: Str) -> Cell {
+  if cells.hexadecimal(text) is some(word) {
+    return Cell { value: :text(text), status: if word == 1 { ["compliance"] } else { [] } }
+  }
+
   lower = text.lower_ascii()
   var cell = cells.parse(text, Unit { base: "" })
   if cell.value is :text(_) and cells.status_of(text).is_limit { cell.status.push(text) }
   is_one = cell.value is :number(number) and number.approximate() == 1.0
-  if is_one or lower is "true" | "yes" | "y" { return Cell { ..cell, status: ["compliance"] } }
+  if is_one or is_yes(text) { return Cell { ..cell, status: ["compliance"] } }
+
   if lower is "false" | "f" { Cell { value: :text(text) } } else { cell }
 }
 

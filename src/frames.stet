@@ -1,5 +1,6 @@
 // Compares a line with the table that it may be in. That finds the readings that look like settings
 // by themselves, because they have names, dates or remarks beside their numbers.
+import ./alignment
 import ./cells
 import ./columns { Column }
 import ./fields { Fields, Separator }
@@ -46,6 +47,17 @@ pub fn Frame.fit(self, split: Fields) -> Fit? {
     and @places[0] > 0
     and (count >= 2 or is_in_place_of_number(written[0]) or not written[0][0].is_letter())
   if count == written.size or has_one_damaged { :in_part } else { none }
+}
+
+// Whether a line has a status where these columns start with one, and then all of their numbers.
+pub fn fits_after_status(titled: [Column], split: Fields) -> Bool {
+  if titled.first()?.holds_statuses() != true { return false }
+  texts = alignment.aligned(split, titled)
+  1 <= texts.size <= titled.size
+    and titled[0].knows_status(texts[0])
+    and every at, column in titled {
+      not column.is_known_quantity() or texts.get(at).map(is_in_place_of_number) == true
+    }
 }
 
 // What a line has before the table's first number, such as a device's name or a date.

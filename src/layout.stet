@@ -1,5 +1,6 @@
 // Decides which lines of an export are readings.
 import ./cells
+import ./columns { Column }
 import ./fields { Fields, Separator }
 import ./frames { Frame }
 import ./headings
@@ -177,6 +178,7 @@ fn Around.takes_failed(edit self, lines: [Text], shapes: [Shape], at: Size, abov
 data Guide {
   model: Size? = none,
   headings: List<Frame> = [],
+  latest_titles: List<Column> = [],
   is_heading_new: Bool = false,
   is_right_under_heading: Bool = false,
 }
@@ -194,6 +196,7 @@ fn Guide.pass_note(edit self, lines: [Text], at: Size) {
   titled = headings.evident_columns(lines[max(at - 1, 0)..=at]) else return
   frame = frames.of_heading(titled, fields.split(lines[at]).separator) else return
   @headings = @headings.last_items(1) + [frame]
+  @latest_titles = titled
   @is_heading_new = true
   @is_right_under_heading = true
 }
@@ -202,6 +205,11 @@ fn Guide.pass_note(edit self, lines: [Text], at: Size) {
 fn Guide.takes(edit self, lines: [Text], shapes: [Shape], at: Size, follows_reading: Bool) -> Bool {
   own = fields.split(lines[at])
   if is_plainly_a_setting(own.texts) { return false }
+  if frames.fits_after_status(@latest_titles, own) {
+    @pass_reading(at, is_whole: true)
+    return true
+  }
+
   distance = shapes[at + 1..].find_where(next => next.form is not :filler)
   below = fields.split(if distance is some(skipped) { lines[at + 1 + skipped][..] } else { "" })
   fit = @fit_with_model(lines, shapes, own, below, follows_reading)

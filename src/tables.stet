@@ -13,8 +13,9 @@ pub fn layout_of(block: SplitBlock) -> Layout {
   var shown = List<ShownColumn>(), taken = Set<Text>()
   for title in ["line", "at_limit", "warning", "curve"] { taken.add(title) }
   for at, column in block.columns {
-    has_numbers = has_cell(block, at, cell => cell.is_numeric())
     is_status = block.roles.by_column[at] is :status
+    has_numbers = has_cell(block, at, cell => cell.is_numeric())
+      and not (is_status and has_cell(block, at, is_hexadecimal))
     if not is_status or has_cell(block, at, cell => cell.value is not :blank) {
       var title = column.title()
       while taken.has(title) { title += "_{at + 1}" }
@@ -24,6 +25,10 @@ pub fn layout_of(block: SplitBlock) -> Layout {
   }
 
   Layout { names: block.columns.map(column => copy column.name), shown }
+}
+
+fn is_hexadecimal(cell: Cell) -> Bool {
+  cell.value is :text(text) and cells.hexadecimal(text) is not none
 }
 
 fn has_cell(block: SplitBlock, at: Size, is_wanted: fn(Cell) -> Bool) -> Bool {
