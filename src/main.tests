@@ -303,3 +303,31 @@ test "so do ON under Compliance, and the Korean words" with scenarios {
     expect lines_of("run02_curve01_outward.csv")[1] == "8,0,1e-7,,no,,run 2 sweep 1 outward"
   })
 }
+
+test "a sample's name doesn't become the heading of the readings below it" with scenarios {
+  export = "Vd (V),Id (mA)\n0,0.01\n1,0.52\n2,0.71\n3,0.75\n"
+    + "Sample,B2\n0,0.02\n1,0.61\n2,0.83\n3,0.88\n"
+  with_export(export, () => {
+    expect run_command("in out") == CommandResult {
+      stdout: "run 1 (lines 2-5): Vd swept, 1 curve; complete: it matches another run\n"
+        + "run 2 (lines 7-10): Vd swept, 1 curve; complete: it matches another run\n",
+    }
+
+    expect lines_of("run02_curve01_outward.csv")[2] == "8,1,0.00061,no,,run 2 sweep 1 outward"
+    expect lines_of("settings.csv")[2] == `6,2,setting,"Sample,B2"`
+  })
+}
+
+test "nor does an abort message" with scenarios {
+  export = "Vd(V) Vg(V) Id(mA)\n0 1 0.01\n1 1 0.52\n2 1 0.71\n0 2 0.02\n1 2 0.82\n2 2 0.91\n"
+    + "Measurement was aborted\n0 1 0.02\n1 1 0.53\n2 1 0.72\n0 2 0.03\n1 2 0.84\n2 2 0.93\n"
+    + "0 3 0.04\n1 3 1.12\n2 3 1.37\n"
+  with_export(export, () => {
+    expect run_command("in out") == CommandResult {
+      stdout: "run 1 (lines 2-7): Vd swept, Vg stepped, 2 curves; "
+        + "cut short: line 8 says that it was stopped\n"
+        + "run 2 (lines 9-17): Vd swept, Vg stepped, 3 curves; "
+        + "complete: its sweeps match each other\n",
+    }
+  })
+}
