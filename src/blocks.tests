@@ -290,3 +290,58 @@ test "between spaces, a no isn't a prefix and a status, and a remark doesn't hid
   expect shown("Vd Status Id\n2 no current limit 7") == ["Vd,Status,Id 2:2,no current limit,7"]
   expect shown("Vd Id Compliance Note\n2 7 ON probe slipped")[0].contains("2:2,7,ON!,")
 }
+
+table Named | text: Str {
+  sample    | "Sample,B2"
+  device    | "DEVICE,INV1"
+  wafer     | "wafer,W"
+  operator  | "Operator,Im"
+  korean    | "시료,가"
+  letter    | "Sample,A"
+  material  | "Sample,IGZO"
+  comment   | "# Sample,VO2"
+  aborted   | "Measurement was aborted"
+  status    | "Status,Aborted"
+  stopped   | "측정,중단"
+  sentence  | "It was interrupted"
+  via       | "Aborted via GPIB"
+  voltage   | "Voltage sweep aborted"
+  cause     | "Aborted,Overcurrent"
+  place     | "Status,Aborted at 3 V"
+}
+
+// Each of these gives the second column in thousandths, and has `rest` after it.
+table Earlier | heading: Str          | rest: Str {
+  two         | "Vd(V),Id(mA)"        | ""
+  three       | "Vd(V),Id(mA),Vg(V)"  | ",1"
+  unit_row    | "Vd,Id\nV,mA"         | ""
+  one_unit    | "x,y(mA)"             | ""
+  phrase      | "Vd(V),Id(mA),Status" | ",Current limit"
+}
+
+test "a sample's name or an abort message changes no value, wherever it stands" (
+  named: Named,
+  earlier: Earlier,
+  between: Between,
+) {
+  var lines = earlier.heading.lines().map(line => copy line)
+  for at in 0..6 { lines.push("{at % 3},7{earlier.rest}") }
+  place = each(0..=lines.size)
+  lines.insert(place, named.text)
+  export = find(lines.map(line => line.replace(",", between.text)))
+  readings = export.blocks.flat_map(block => copy block.readings)
+  expect readings.map(reading => shown_cell(reading.cells[1])) == List.filled(6, "0.007")
+  expect export.notes().first_where(note => note.line == place + 1)?.is_heading == false
+}
+
+test "such a line is still a heading if it names a voltage, a current or a unit" {
+  titles = each("Device,Id", "Wafer,Vth", "시료,전류", "Sample,R (Ω)", "Time (s),Aborted")
+  expect shown("Vd,Id (mA)\n0,1\n{titles}\n0,4")[1] == "{titles} 4:0,4"
+  expect shown("Vd,Id (mA),P\n0,1,2\nVg,Ig,Aborted\n0,4,0")[1] == "Vg,Ig,Aborted 4:0,4,0"
+  expect shown("Vg,Gm,Aborted\n0,4,0") == ["Vg,Gm,Aborted 2:0,4,0"]
+}
+
+test "the heading holds past a setting above the name, and over cells that it has no title for" {
+  expect shown("Vd,Id (mA)\n0,1\nLot,A7\nSample,B2\n0,4")[1] == "Vd,Id (A) 5:0,0.004"
+  expect shown("Vd,Id (mA)\n0,1,5\nSample,B2\n0,4,5")[1] == "Vd,Id (A),column 3 4:0,0.004,5"
+}
