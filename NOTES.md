@@ -17,6 +17,8 @@
 6. My export and my earlier results are never overwritten, and I never get half a folder.
 7. Readings that were taken at different steps never share a curve.
 8. The order of the columns never decides whether a reading with `N/A` or `ERR` is kept.
+9. A sample's name, in the forms that README.md gives, or an abort message never changes the units of
+   the readings below it.
 
 ## Other rules
 Reading the export:
@@ -56,7 +58,11 @@ Reading the export:
   be either a name or a status is a status.
 - A heading holds until the next one, or until a table of another width. Any words that are laid out
   like the table below are its heading, unless they're a message in the middle of a sweep, or a
-  setting that the block above had too.
+  setting that the block above had too. README.md excepts samples' names and abort messages.
+- In those two, a V or an I names a voltage or a current only with a terminal, a number or a usual
+  subscript (Vds, V2, Ion). So `Sample,IGZO` and `Sample,A` are settings, and `Sample,V2` is a heading.
+- A line with a word for a stop is a heading only if its other cells give a unit or name two voltages
+  or currents. One symbol such as Vd will do too, but not between spaces.
 - A title may have a colon or an equals sign only if it ends with its unit in brackets.
 
 Finding curves:

@@ -76,6 +76,10 @@ phrase under Remark. `N`, `W`, `E`, `OK`, `Normal` and `정상` are normal, and 
 - A V after a voltage, or a C after a temperature, is its unit and not a mark. Between spaces, it can
   still be a mark if a Status column comes next.
 - `Range,0,5` right after `D1,2,4` is a reading, of a die named Range.
+- A line that names no voltage, current or unit is never a heading if it's an abort message, or if it
+  has two cells and the first is Sample, Device, Wafer, Operator or 시료, in any letter case. It goes
+  to settings.csv, and any earlier heading holds. Other words right above readings, such as `Lot,A7`,
+  can still become their heading if they're laid out like them. The earlier prefix is then lost.
 - A column that's `N/A` in every row stays text, so its cells aren't left blank.
 
 NOTES.md has the finer rules.
@@ -95,6 +99,7 @@ is only tested. No rule is left to a check at run time.
 | 6. Nothing is overwritten | The command's only change to the disk is one save of a folder, with replacing turned off. | That the save keeps to that, and appears whole or not at all, under simulated kills, power cuts and disk failures |
 | 7. Steps stay apart | No curve spans two steps of a column that was found to be stepped. When the steps are numbered, two names never get the same number, and nor do two values if no noise is allowed for. | Finding the stepped columns and their noise, and placing a reading whose swept or stepped cell failed |
 | 8. Column order | Nothing | Drawn tables with `N/A` or `ERR` in any cells |
+| 9. Names and aborts keep the units | Nothing | Drawn names and abort messages, on any line of a table |
 
 The tests include a model instrument that writes five formats, nests two steps, stops anywhere and
 appends several runs to one file. The model also says which lines of a damaged export have to be

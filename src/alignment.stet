@@ -6,16 +6,16 @@ import ./fields { Fields, Separator }
 
 // How few fields a whole line can have before it's lined up. Only a name after the last quantity is
 // allowed for, since one before it may be the first word of a title, as in "Channel current".
-pub fn fewest_fields(titled: [Column], separator: Separator) -> Int {
+fn fewest_fields(titled: [Column], separator: Separator) -> Int {
   others = titled.filter(column => not column.holds_statuses())
   if separator is not :spaces { return others.size }
   (others.find_last_where(column => column.purpose() is not :label) else -1) + 1
 }
 
-// Whether lines between spaces can have this many fields. A status may have three words.
-pub fn allows_width(titled: [Column], width: Size) -> Bool {
-  most = titled.size + if titled.any(column => column.holds_statuses()) { 2 } else { 0 }
-  fewest_fields(titled, :spaces) <= width <= most
+// Whether lines can have this many fields. Between spaces, a status may have three words.
+pub fn allows_width(titled: [Column], separator: Separator, width: Size) -> Bool {
+  has_phrases = separator is :spaces and titled.any(column => column.holds_statuses())
+  fewest_fields(titled, separator) <= width <= titled.size + if has_phrases { 2 } else { 0 }
 }
 
 pub fn aligned(take split: Fields, titled: [Column]) -> List<Text> {

@@ -3,6 +3,7 @@
 import ./alignment { aligned }
 import ./cells { Cell }
 import ./columns { Column }
+import ./fields { Separator }
 import ./headings
 import ./layout
 import ./messages
@@ -68,8 +69,9 @@ pub spec fn lines_of_kind(kinds: [layout.Kind], wanted: layout.Kind) -> [Int] {
   lines_of_kind(kinds[..kinds.size - 1], wanted) + if last == wanted { [kinds.size] } else { [] }
 }
 
-// The readings on the lines `from..to`, with the columns as their heading gave them.
-data Stretch { from: Size, to: Size, columns: List<Column>, has_heading: Bool }
+// The readings on the lines `from..to`, with the columns as their heading gave them. `width` is how
+// many values most of them have.
+data Stretch { from: Size, to: Size, width: Size, columns: List<Column>, has_heading: Bool }
 
 data Draft { notes: List<Note>, stretches: List<Stretch> }
 
@@ -208,26 +210,36 @@ fn read_stretch(
   if notes.is_empty()
       and heading_in_line_above(lines, from) is some(titles)
       and headings.find([titles], separator, width) is some(heading) {
-    return Stretch { from, to, columns: heading.columns, has_heading: true }
+    return Stretch { from, to, width, columns: heading.columns, has_heading: true }
   }
 
   previous = draft?.stretches.last()?.columns else []
-  fits_previous = alignment.fewest_fields(previous, separator) <= width <= previous.size
-  continued = Stretch { from, to, columns: previous, has_heading: false }
-  if headings.find_or_guess(notes.map(note => note.text[..]), separator, width) is some(heading) {
+  fits_previous = draft?.last_stretch().is_as_wide_as(lines[from..to], separator, width) == true
+  continued = Stretch { from, to, width, columns: previous, has_heading: false }
+  guess = headings.find_or_guess(notes.map(note => note.text[..]), separator, width, fits_previous)
+  if guess is some(heading) {
     if fits_previous
         and draft is some(above)
         and above.passes_over(heading.columns, notes[heading.from].text, continued, lines) {
       return continued
     }
 
-    for edit note in notes[heading.from..heading.to] { note.is_heading = true }
-    return Stretch { from, to, columns: heading.columns, has_heading: true }
+    notes[heading.from].is_heading = true
+    notes[heading.to - 1].is_heading = true
+    return Stretch { from, to, width, columns: heading.columns, has_heading: true }
   }
 
   // With no heading, the last one still holds, unless this is plainly another table.
   if fits_previous or (to - from == 1 and not previous.is_empty()) { return continued }
-  Stretch { from, to, columns: List.filled_by(width, at => unnamed(at)), has_heading: false }
+  Stretch { from, to, width, columns: List.filled_by(width, at => unnamed(at)), has_heading: false }
+}
+
+// Spare fields are another table's, unless this one has them too or they're the words of a status.
+fn Stretch.is_as_wide_as(self, next: [Text], separator: Separator, width: Size) -> Bool {
+  width == @width
+    or (alignment.allows_width(@columns, separator, width)
+      and (width <= @columns.size
+        or next.any(line => aligned(layout.reading_fields(line), @columns).size == @columns.size)))
 }
 
 // Whether a line that could be titles with no units is only a message in the middle of a sweep, or

@@ -298,6 +298,7 @@ table Named | text: Str {
   operator  | "Operator,Im"
   korean    | "시료,가"
   letter    | "Sample,A"
+  lettered  | "Sample,TFT_A"
   material  | "Sample,IGZO"
   comment   | "# Sample,VO2"
   aborted   | "Measurement was aborted"
@@ -344,4 +345,10 @@ test "such a line is still a heading if it names a voltage, a current or a unit"
 test "the heading holds past a setting above the name, and over cells that it has no title for" {
   expect shown("Vd,Id (mA)\n0,1\nLot,A7\nSample,B2\n0,4")[1] == "Vd,Id (A) 5:0,0.004"
   expect shown("Vd,Id (mA)\n0,1,5\nSample,B2\n0,4,5")[1] == "Vd,Id (A),column 3 4:0,0.004,5"
+}
+
+test "between spaces, it holds over the words of a status, but not over a wider table" {
+  above = "Vd Id(mA) Status\n0 1 N\nSample B2\n"
+  expect shown("{above}0 4 Current limit")[1] == "Vd,Id (A),Status 4:0,0.004,Current limit!"
+  expect shown("{above}0 4 5 6\n1 7 8 9")[1].ends_with("column 4 4:0,4,5,6 5:1,7,8,9")
 }

@@ -103,6 +103,27 @@ pub fn Column.is_known_quantity(self) -> Bool {
   not @unit.base.is_empty() or @is_voltage() or @is_response()
 }
 
+// The same, but stricter, for a word that may be a name such as IGZO, VO2 or Im.
+pub fn Column.is_surely_quantity(self) -> Bool {
+  lower = @name.lower_ascii()
+  not @unit.base.is_empty()
+    or @is_usual_symbol()
+    or ["volt", "bias", "current", "전압", "전류"].any(word => lower.contains(word))
+}
+
+const terminals = ascii_set("dgsbce0123456789")
+
+// Whether it's a V or an I with a terminal or a usual subscript, as in Vds, I_on or GateV.
+pub fn Column.is_usual_symbol(self) -> Bool {
+  stem = @name.cut('(').0.replace("_", "").replace(" ", "").lower_ascii()
+  ["v", "i"].any(symbol => {
+    subscript = (stem.strip_prefix(symbol) else stem.strip_suffix(symbol)) else return false
+    (stem.starts_with(symbol) and subscript.size <= 2 and subscript.trim_chars(terminals) == "")
+      or subscript is "th" | "on" | "off" | "in" | "out" | "sub" | "sat" | "tg"
+      or subscript is "gate" | "drain" | "source"
+  })
+}
+
 // Reads one of this column's cells.
 pub fn Column.read(self, purpose: Purpose, text: Str) -> Cell {
   // Only a column of names can drop a mark for the limit, and a quantity's cell is as it was

@@ -3,9 +3,11 @@ import ./alignment
 import ./cells
 import ./columns { Column }
 import ./fields { Separator }
+import ./messages
 import ./units
 
 // `from..to` are the positions of the heading's lines: its titles, and perhaps a row of units.
+// Any lines between the two are asides.
 pub data Heading { columns: List<Column>, from: Size, to: Size }
 
 // Keysight's EasyEXPERT starts each line with a word that says what it is.
@@ -24,8 +26,10 @@ pub table tag_of(first_field: Str) -> Tag? {
 // looks like a heading too, so the nearest line that names a unit, a voltage or a current wins.
 pub fn find(lines: [Str], separator: Separator, width: Size) -> Heading? {
   for at in reverse 0..lines.size {
-    if at > 0 and read_with_units(lines[at - 1], lines[at], width) is some(found) {
-      return Heading { columns: found, from: at - 1, to: at + 1 }
+    if is_aside(lines[at]) { continue }
+    if lines[..at].find_last_where(line => not is_aside(line)) is some(above)
+        and read_with_units(lines[above], lines[at], width) is some(found) {
+      return Heading { columns: found, from: above, to: at + 1 }
     }
 
     titles = read_titles(lines[at], width) else continue
@@ -41,11 +45,63 @@ pub fn find(lines: [Str], separator: Separator, width: Size) -> Heading? {
   none
 }
 
-// Failing that, the last line will do if it's laid out like the table.
-pub fn find_or_guess(lines: [Str], separator: Separator, width: Size) -> Heading? {
+// Failing that, the last line that isn't an aside will do, if it's laid out like the table. If
+// `has_earlier`, the heading of the table above would fit too.
+pub fn find_or_guess(
+  lines: [Str],
+  separator: Separator,
+  width: Size,
+  has_earlier: Bool,
+) -> Heading? {
   if find(lines, separator, width) is some(heading) { return heading }
-  plain = try read_plain(try lines.last(), separator, width)
-  Heading { columns: plain, from: lines.size - 1, to: lines.size }
+  at = try lines.find_last_where(line => not is_aside(line))
+  plain = try read_plain(lines[at], separator, width)
+
+  // Above "Sample,B2", a line such as "Lot,A7" is one more setting.
+  may_be_setting = at < lines.size - 1
+    and not plain[0].is_surely_quantity()
+    and plain.all(column => column.unit.base.is_empty())
+  if has_earlier and may_be_setting {
+    none
+  } else {
+    Heading { columns: plain, from: at, to: at + 1 }
+  }
+}
+
+// An aside is a sample's name or an abort message. It may be laid out like titles, but is no part
+// of a heading.
+fn is_aside(line: Str) -> Bool {
+  names_a_sample(line) or (messages.is_abort(line) and not has_column_for_aborts(line))
+}
+
+fn names_a_sample(line: Str) -> Bool {
+  [key, name] = (read_titles(line, 2) else []) else return false
+
+  // Capitals alone are a name or initials, as in "Sample,A", "Sample,Chip A" and "Operator,KS".
+  is_unit = units.parse(without_brackets(name)) is not none
+    and (is_bracketed(name) or name != name.upper_ascii())
+  stem = if name.last_bytes(2) is " A" | "_A" | " F" | "_F" {
+    name[..name.size - 2]
+  } else {
+    name[..]
+  }
+
+  key.lower_ascii() is "sample" | "device" | "wafer" | "operator" | "시료"
+    and not is_unit
+    and not columns.parse(stem).is_surely_quantity()
+}
+
+// Whether a line that has a word for a stop is a heading all the same, as "Vd,Id,Aborted" is.
+// "Vd sweep aborted" and "Aborted,Overcurrent" aren't.
+fn has_column_for_aborts(line: Str) -> Bool {
+  named = (read_titles(line, 0) else return false)
+    .filter(title => not messages.is_abort(title))
+    .map(title => columns.parse(title))
+    .filter(column => column.is_surely_quantity())
+  may_be_sentence = without_comment_mark(line).separator is :spaces
+  is_tagged(line) or named.size >= 2 or named.any(column => {
+    not column.unit.base.is_empty() or (column.is_usual_symbol() and not may_be_sentence)
+  })
 }
 
 // Whether `text` sets what an earlier line did, as "Sample,B2" does after "Sample,A1".
@@ -60,7 +116,7 @@ pub fn is_same_setting(earlier: Str, text: Str) -> Bool {
 // words, so there only statuses and names may change the count, unless the one line was torn.
 fn may_differ(found: [Column], separator: Separator, width: Size, is_last: Bool) -> Bool {
   if separator is not :spaces { return is_last or found.size > width }
-  width < 2 or alignment.allows_width(found, width)
+  width < 2 or alignment.allows_width(found, separator, width)
 }
 
 // Reads the line right above a table as its heading, though it names nothing that we know.
@@ -163,7 +219,7 @@ fn titles_between_spaces(line: Str, words: [Text], width: Size) -> List<Text> {
   up_to_units = joined(words, (title, _) => not title.ends_with(")") and not title.ends_with("]"))
   if with_units.size == width { return with_units }
   if widely_spaced.size == width { return widely_spaced }
-  if alignment.allows_width(with_units.map(title => columns.parse(title)), width) {
+  if alignment.allows_width(with_units.map(title => columns.parse(title)), :spaces, width) {
     return with_units
   }
 
