@@ -331,3 +331,25 @@ test "nor does an abort message" with scenarios {
     }
   })
 }
+
+test "a damaged line keeps its reading and its mark" with scenarios {
+  export = "Vd (V),Vg (V),Id (mA)\n0,1,0.01\n1,1,0.52\nxx,2,1,1.0 C\n3,1,0.98\n4,1,0.99\n"
+    + "0,2,0.02\n1,2,0.63\n2,2,0.85\n3|2|1.0 C\n4,2,0.93\n"
+  with_export(export, () => {
+    expect run_command("in out") == CommandResult {
+      stdout: "run 1 (lines 2-11): Vd swept, Vg stepped, 2 curves, 2 at the limit; "
+        + "complete: its sweeps match each other\n",
+    }
+
+    expect lines_of("run01_curve02_Vg=2V_outward.csv")[4]
+      == "10,3,2,0.0010,yes,Id: compliance (C); damaged line (3|2|1.0 C),run 1 sweep 2 Vg=2V outward"
+    expect lines_of("settings.csv").size == 2
+  })
+}
+
+test "a damaged line doesn't split its run" with scenarios {
+  with_export("Vd (V),Id (mA)\n0,0.01\n1,0.52\n2,0.76\n3,0.88\nxx 4,0.93\n5,0.96\n6,0.97\n", () => {
+    expect run_command("in out")
+      == CommandResult { stdout: "run 1 (lines 2-8): Vd swept, 1 curve; {is_unknown}" }
+  })
+}
