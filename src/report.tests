@@ -438,3 +438,57 @@ test "the index gives only steps and ranges that were really read" (failed: u8, 
   expect index.map(entry => cell(entry, "steps")) == ["Vg=1", "Vg=2", "Vg=3"]
   expect index.all(entry => cell(entry, "from") is "0" | "1" and cell(entry, "to") is "3" | "4")
 }
+
+table Front | text: Str {
+  nothing   | ""
+  cell      | "xx,"
+  word      | "xx "
+  digits    | "x7q 77;"
+  comment   | "# "
+  joined    | "?"
+  name      | "Range: "
+  noise     | "\u{1}압\u{fffd}\t"
+}
+
+table Joint | text: Str {
+  comma     | ","
+  bar       | "|"
+  tab       | "\t"
+  semicolon | ";"
+  tilde     | "~"
+  slash     | " / "
+  word      | " zz "
+}
+
+data Mishap { point: u8, front: Front, joint: Joint? }
+
+fn Mishap.damage(self, line: Str, style: Style) -> Text {
+  separator = match style {
+    :tabs_with_units => "\t"
+    :spaces => "   "
+    :commas | :tagged | :three_letter_status => ","
+  }
+
+  "{@front.text}{line.trim().replace(separator, @joint?.text else separator)}"
+}
+
+test "lines that still end with their numbers keep their passes, values and marks" (
+  drawn: Setup,
+  mishaps: [Mishap; 2],
+) {
+  setup = Setup { ..drawn, stop_after: 0 }
+  points = setup.taken_points()
+  inner = List
+    .filled_by(points.size - 2, at => at + 1)
+    .filter(at => points[at - 1].curve == points[at + 1].curve)
+  (text, written_at) = setup.write(points, "")
+  var lines = text.lines().map(line => copy line)
+  for mishap in mishaps {
+    at = inner[Int(mishap.point) % inner.size]
+    lines[written_at[at] - 1] = mishap.damage(points[at].line_in(setup.style), setup.style)
+  }
+
+  files = files_for(lines.join("\n") + "\n")
+  setup.expect_rows(readings_in(files), written_at)
+  expect files.get("index.csv") == files_for(text).get("index.csv")
+}
