@@ -57,12 +57,17 @@ fn is_phrase(words: [Text]) -> Bool {
 
 // Gives a column of statuses its field, which is blank unless the field before had taken it.
 fn add_status(edit texts: List<Text>, at: Size) {
-  if texts.get(at - 1)?.find_last(' ') is some(space)
-      and is_status(texts[at - 1][space + 1..], has_units(texts, except: at - 1)) {
+  if space_before_status(texts, at - 1) is some(space) {
     cut_in_two(edit texts, at - 1, space)
   } else if at < texts.size {
     texts.insert(at, "")
   }
+}
+
+// Where to cut a field that has taken the status of the column after it.
+pub fn space_before_status(texts: [Text], at: Int) -> Size? {
+  space = try texts.get(at)?.find_last(' ')
+  if is_status(texts[at][space + 1..], has_units(texts, except: at)) { space } else { none }
 }
 
 fn is_status(word: Str, line_has_units: Bool) -> Bool {

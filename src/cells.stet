@@ -66,7 +66,7 @@ fn status_in_phrase(upper: Str, is_under_status: Bool) -> Status {
     .replace("=", " ")
     .replace("(", " ")
     .replace(")", " ")
-  if spaced.words().any(word => word is "NO" | "NOT" | "없음") { return :unknown }
+  if is_denial(spaced) { return :unknown }
   if is_under_status and names_a_limit(spaced) { return :compliance }
   joined = spaced.replace(" ", "")
   if ["COMPLIANCE", "컴플라이언스"].any(word => joined.contains(word)) { return :compliance }
@@ -76,6 +76,8 @@ fn status_in_phrase(upper: Str, is_under_status: Bool) -> Status {
     named_status(joined) else :unknown
   }
 }
+
+pub fn is_denial(upper: Str) -> Bool { upper.words().any(word => word is "NO" | "NOT" | "없음") }
 
 // A Korean word has to stand alone, since 무제한 means unlimited.
 fn names_a_limit(spaced: Str) -> Bool {

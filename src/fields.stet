@@ -106,7 +106,7 @@ fn split_at_spaces(line: Str) -> List<Text> {
 }
 
 fn is_one_cell(first: Str, next: Str) -> Bool {
-  if next == "no" { return false }  // It would be read as nano and the status O.
+  if next is "no" | "at" { return false }  // Each would be read as a prefix and a status.
   (cells.is_number(first) and cells.is_number("{first} {next}"))
     or (cells.is_failed(first) and cells.is_failed("{first} {next}"))
 }
