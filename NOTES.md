@@ -1,8 +1,8 @@
 # Notes
 
 ## Open questions
-1. Should a line that's too damaged to fit its table stay in settings.csv? It does today, with no
-   warning. The other way is to keep any line between two readings as a reading, messages too.
+1. Should a damaged line at the start or end of a pass be a reading too, if its swept value suits? The
+   ticket asks only for those inside a pass, so a turning point and the point after it can still be lost.
 2. Do you have decimal commas, or UTF-16 that lacks its mark or was appended to other text? None is
    read today. Such lines get unreadable cells or wrong columns, or go to settings.csv.
 
@@ -19,6 +19,7 @@
 8. The order of the columns never decides whether a reading with `N/A` or `ERR` is kept.
 9. A sample's name, in the forms that README.md gives, or an abort message never changes the units of
    the readings below it.
+10. A damaged line inside a pass stays in that pass, if it still ends with all of its numbers.
 
 ## Other rules
 Reading the export:
@@ -42,8 +43,14 @@ Reading the export:
   `ERR,0` among other settings. A heading, a row of units or an abort message may start with them too.
 - A damaged or torn line in a table is still a reading. A cell that can't be read, or is in the wrong
   unit, is left blank and quoted in the warning, with any mark for the limit.
-- A line that damage leaves with other separators, or with a word or a `#` in front, may be taken for
-  a setting. So may a table's first line if only one number is left of it. It's then in settings.csv.
+- A damaged line's swept value has to lie between its neighbors' if its numbers touch other text, if
+  anything but `, ; |`, tabs, spaces and statuses comes between them, if a heading or a setting is beside
+  it, or if it looked like a reading or a heading already. Beside both a heading and a new setting, it's
+  a setting.
+- A damaged line's number that isn't between its neighbors' is written, but doesn't place the reading.
+  Its names, dates and status words are left blank. A `-` before a number is always its sign.
+- A line whose cells are in their columns isn't repaired if the damage is in a number, as in `2.#` or
+  `#.5`. Nor is one with a spare number, if its swept value suits as it stands.
 - A heading that was appended to a torn reading starts a new run. That line stays a reading, and
   isn't in settings.csv.
 - A last line that has no line ending and is shorter than the one above gets a warning.

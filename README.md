@@ -58,6 +58,19 @@ or `중단 없음`, and `중단 조건` is a setting.
   warning. Only these two words are sure to work in the first column, where the line has to have its
   table's separator and width. A line that starts with another word may be taken for a setting.
 
+### Damaged lines
+A line between two readings of one pass is a reading if it ends with as many numbers as they have,
+statuses aside, whatever separates the numbers or stands in front of them: `xx,2,1,1.0 C`, `3|2|1.0`.
+Those numbers fill its cells, it keeps any mark, and its warning quotes it, as in
+`damaged line (3|2|1.0)`. So `Range,0,5` in the middle of a pass of two columns is a reading too.
+
+- An abort message stays a message.
+- A line that could be a sentence, a time or a setting (`SMU 2 at 10 mA`, `10:32`, `SMU1,5`) is only in
+  the pass if its swept value lies between its neighbors'. NOTES.md says which lines those are.
+- Other damaged lines stay as they are, such as one that lost a number, or the first or last of a pass.
+  If it still looks like a reading, it is one, with its unreadable cells left blank and quoted.
+  Otherwise it goes to settings.csv with no warning, and may split its run.
+
 ### The marks for the limit
 A reading with any of these says `yes` under `at_limit`. Words may be in any letter case.
 
@@ -100,6 +113,7 @@ is only tested. No rule is left to a check at run time.
 | 7. Steps stay apart | No curve spans two steps of a column that was found to be stepped. When the steps are numbered, two names never get the same number, and nor do two values if no noise is allowed for. | Finding the stepped columns and their noise, and placing a reading whose swept or stepped cell failed |
 | 8. Column order | Nothing | Drawn tables with `N/A` or `ERR` in any cells |
 | 9. Names and aborts keep the units | Nothing | Drawn names and abort messages, on any line of a table |
+| 10. Damaged lines stay in their pass | Nothing | The model's exports with two damaged lines, and damaged lines with each kind of status |
 
 The tests include a model instrument that writes five formats, nests two steps, stops anywhere and
 appends several runs to one file. The model also says which lines of a damaged export have to be

@@ -50,9 +50,8 @@ fn join_phrase(edit texts: List<Text>, at: Size, titled: [Column]) {
 // "C probe slipped" and "ON probe slipped" are a status and a remark.
 fn is_phrase(words: [Text]) -> Bool {
   cells.status_code(words[0]) is none
-    and cells.hexadecimal(words[0]) is none
     and not columns.is_yes(words[0])
-    and not words.any(word => cells.is_number(word))
+    and not words.any(word => cells.is_number(word) or cells.hexadecimal(word) is not none)
 }
 
 // Gives a column of statuses its field, which is blank unless the field before had taken it.

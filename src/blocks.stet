@@ -7,15 +7,18 @@ import ./fields { Separator }
 import ./headings
 import ./layout
 import ./messages
+import ./salvage
 import ./units { Unit }
 
 // `line` counts from 1. A torn line has fewer cells than its block has columns. A short last line
 // with no line ending `may_be_torn`, even if it looks whole, since 1.5E-12 becomes 1.5E-1.
+// A reading that was repaired has its `damaged_line` as it was written.
 pub data Reading {
   line: Int,
   cells: List<Cell>,
   follows_heading: Bool = false,
   may_be_torn: Bool = false,
+  damaged_line: Text? = none,
 }
 
 pub fn Reading.is_at_limit(self) -> Bool { @cells.any(cell => cell.is_at_limit()) }
@@ -104,19 +107,20 @@ proof fn same_kind(
 }
 
 // The last of `lines` is what follows the last line ending, so it's usually empty.
-pub fn find(lines: [Text]) -> Export {
+pub fn find(lines: [Text]) -> Export { group(lines, layout.classify(lines)) }
+
+// `kinds` says what each line is.
+pub fn group(lines: [Text], kinds: [layout.Kind]) -> Export {
   // Each line that's classed as a reading is one reading of one block, in order and with its
   // number.
-  claim result.blocks.flat_map(block => lines_in(block))
-    == lines_of_kind(layout.classify(lines), :reading)
+  claim result.blocks.flat_map(block => lines_in(block)) == lines_of_kind(kinds, :reading)
 
   // Its cells are those of the line whose number it has.
   claim every block in result.blocks { are_read_from(block.readings, lines) }
 
   // Each other line is one note, unless it's a filler.
-  claim note_lines(result) == lines_of_kind(layout.classify(lines), :other)
+  claim note_lines(result) == lines_of_kind(kinds, :other)
 
-  kinds = layout.classify(lines)
   var drafts = List<Draft>(), notes = List<Note>(), from = 0
   while from < kinds.size {
     invariant drafted_readings(drafts) == lines_of_kind(kinds[..from], :reading)
@@ -215,6 +219,7 @@ fn read_stretch(
 
   previous = draft?.stretches.last()?.columns else []
   fits_previous = draft?.last_stretch().is_as_wide_as(lines[from..to], separator, width) == true
+    or draft?.last_stretch().width == widths[(widths.size - 1) / 2]  // One of two may be damaged.
   continued = Stretch { from, to, width, columns: previous, has_heading: false }
   guess = headings.find_or_guess(notes.map(note => note.text[..]), separator, width, fits_previous)
   if guess is some(heading) {
@@ -243,23 +248,39 @@ fn Stretch.is_as_wide_as(self, next: [Text], separator: Separator, width: Size) 
 }
 
 // Whether a line that could be titles with no units is only a message in the middle of a sweep, or
-// an earlier setting with a new value.
+// an earlier setting with a new value. A damaged reading can look like titles too.
 fn Draft.passes_over(self, titled: [Column], text: Str, next: Stretch, lines: [Text]) -> Bool {
-  if titled == next.columns
-      or titled.any(column => not column.unit.base.is_empty())
-      or headings.has_only_titles(text) {
-    return false
-  }
+  if titled == next.columns or headings.has_only_titles(text) { return false }
+  if is_point_between(text, @last_stretch(), next, lines) { return true }
+  if titled.any(column => not column.unit.base.is_empty()) { return false }
 
   (messages.is_remark(text) and runs_through(@last_stretch(), next, lines))
     or @notes.any(note => not note.is_heading and headings.is_same_setting(note.text, text))
+}
+
+// Whether a line ends with numbers that take some quantity on from one stretch to the next.
+fn is_point_between(text: Str, last: Stretch, next: Stretch, lines: [Text]) -> Bool {
+  rows = [max(last.to - 2, last.from), last.to - 1, next.from].map(
+    at => read_cells(lines[at], last.columns)
+  )
+  places = List.filled_by(last.columns.size, at => Int(at)).filter(at => {
+    not last.columns[at].holds_statuses() and rows[1].get(at)?.is_numeric() == true
+  })
+
+  found = salvage.of_line(text, salvage.Wanted { titled: last.columns, places, names: [] })
+    else return false
+  places.any(at => {
+    [before, above, below] = rows.filter_map(row => row.get(at)?.approximate()) else return false
+    own = cells.parse(found.texts[at], last.columns[at].unit).approximate() else return false
+    (own - above) * (below - own) > 0.0 and (above - before) * (own - above) >= 0.0
+  })
 }
 
 fn Draft.last_stretch(self) -> read Stretch {
   @stretches.last() else panic("a draft starts with a stretch")
 }
 
-fn unnamed(at: Size) -> Column { Column { name: "column {at + 1}" } }
+pub fn unnamed(at: Size) -> Column { Column { name: "column {at + 1}" } }
 
 fn Draft.goes_on_with(self, next: Stretch, notes: [Note], lines: [Text]) -> Bool {
   last = @last_stretch()

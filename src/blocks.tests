@@ -223,6 +223,7 @@ test "a message in a sweep doesn't replace its heading" {
 test "nor does a setting that gets a new value, but another table's titles do" {
   above = "Sample,A1\nVd,Id (mA)\n2,1\n1,3\n"
   expect shown("{above}Sample,B2\n0,4\n1,5")[1] == "Vd,Id (A) 6:0,0.004 7:1,0.005"
+  expect shown("{above}Ch 1,Ch 9\n3,4\n2,5")[1] == "Ch 1,Ch 9 6:3,4 7:2,5"
   expect shown("{above}x,y\n0,4\n1,5".replace(",", each(",", " ")))[1] == "x,y 6:0,4 7:1,5"
 }
 

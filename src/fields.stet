@@ -52,6 +52,16 @@ pub fn split(line: Str) -> Fields {
   Fields { separator, texts, padding }
 }
 
+// Writes numbers as a line. Spaces can't show a blank, so tabs then take their place.
+pub fn join(texts: [Text], separator: Separator) -> Text {
+  texts.join(match separator {
+    :tab => "\t"
+    :semicolon => ";"
+    :comma => ","
+    :spaces => if texts.has("") { "\t" } else { "  " }
+  })
+}
+
 fn split_at(line: Str, separator: csv.Separator) -> List<Text> {
   if line.has('"') {
     repaired = csv.repair(line, separator, csv.Leniency { trim_around_quotes: true })

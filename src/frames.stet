@@ -49,9 +49,9 @@ pub fn Frame.fit(self, split: Fields) -> Fit? {
   if count == written.size or has_one_damaged { :in_part } else { none }
 }
 
-// Whether a line has a status where these columns start with one, and then all of their numbers.
-pub fn fits_after_status(titled: [Column], split: Fields) -> Bool {
-  if titled.first()?.holds_statuses() != true { return false }
+// Whether a line has a status where the heading starts with one, and then all of its numbers.
+pub fn Frame.fits_after_status(self, titled: [Column], split: Fields) -> Bool {
+  if split.separator != @separator or titled.first()?.holds_statuses() != true { return false }
   texts = alignment.aligned(split, titled)
   1 <= texts.size <= titled.size
     and titled[0].knows_status(texts[0])

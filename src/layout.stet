@@ -205,7 +205,7 @@ fn Guide.pass_note(edit self, lines: [Text], at: Size) {
 fn Guide.takes(edit self, lines: [Text], shapes: [Shape], at: Size, follows_reading: Bool) -> Bool {
   own = fields.split(lines[at])
   if is_plainly_a_setting(own.texts) { return false }
-  if frames.fits_after_status(@latest_titles, own) {
+  if @headings.last()?.fits_after_status(@latest_titles, own) == true {
     @pass_reading(at, is_whole: true)
     return true
   }

@@ -7,6 +7,7 @@ import system
 import ./blocks { Note }
 import ./curves
 import ./encodings
+import ./exports
 import ./report
 import ./runs { Run }
 import ./verdicts { Verdict }
@@ -41,7 +42,7 @@ type Failure = no_readings(Text) | bad_input(Text) | write_failed(Text)
 
 fn split(options: Options) {
   bytes = io.reader(options.export.path()).read_all() catch e { fail Failure.bad_input("{e}") }
-  export = blocks.find(encodings.lines(bytes))
+  export = exports.read(encodings.lines(bytes), options.swept)
   if export.blocks.is_empty() {
     fail Failure.no_readings("found no readings in {options.export.text()}")
   }

@@ -1,7 +1,7 @@
 // A model instrument writes exports whose curves are known, and the files have to agree with it.
-import ./blocks
 import ./curves
 import ./encodings
+import ./exports
 import ./layout
 
 type Points = Int where 3 <= it <= 12
@@ -159,7 +159,7 @@ fn Setup.append(self, edit text: Text, points: [Point]) -> List<Int> {
 type Table = List<Map<Text, Text>>
 
 fn files_for(bytes: [u8]) -> Map<Text, Table> {
-  export = blocks.find(encodings.lines(bytes))
+  export = exports.read(encodings.lines(bytes), none)
   split = curves.split_all(export.blocks, none)
   all = runs.of_blocks(split)
   notes = export.notes()

@@ -96,7 +96,7 @@ fn seldom_changing(take found: List<Int>?) -> List<Int>? {
 
 fn series_of(block: Block, column: Size) -> Series? {
   if block.columns[column].purpose() is :status | :limit_flag { return none }
-  known = block.readings.map(reading => reading.cells.get(column)?.approximate())
+  known = trusted_values(block, column)
   var last = try known.filter_map(value => value).first()
   var values = List<F64>()
   for value in known {
@@ -108,6 +108,25 @@ fn series_of(block: Block, column: Size) -> Series? {
   gaps.bridge(edit values, is_known)
   gaps.fill_from_other_sweeps(edit values, is_known)
   Series { column, values, is_known, pattern: patterns.measure(values) }
+}
+
+// A damaged line's number may be wrong, so it only counts if it's between its neighbors'.
+fn trusted_values(block: Block, column: Size) -> List<F64?> {
+  var values = block.readings.map(reading => reading.cells.get(column)?.approximate())
+  for gap in gaps.find(block.readings.map(reading => reading.damaged_line is none)) {
+    var above = values.get(gap.from - 1) else none
+    below = values.get(gap.to) else none
+    for at in gap.from..gap.to {
+      if is_between(values[at], above, below) { above = values[at] } else { values[at] = none }
+    }
+  }
+
+  values
+}
+
+fn is_between(value: F64?, above: F64?, below: F64?) -> Bool {
+  (some(own), some(a), some(b)) = (value, above, below) else return false
+  min(a, b) <= own <= max(a, b)
 }
 
 fn Series.track(self, places: [StepPlace]) -> gaps.Track {

@@ -138,7 +138,8 @@ fn Wanted.marks_in(self, pieces: [Text], skipped: [Column]) -> List<Text> {
       not cells.is_number(piece) and (not is_denial or word.size == 1 or columns.is_yes(word))
     })
 
-    mark_in(piece, skipped, @names)
+    phrase = piece.words().filter(word => cells.hexadecimal(word) is none).join(" ")
+    mark_in(phrase, skipped, @names)
       else words
         .filter(word => word != ">")
         .filter_map(word => mark_in(word, skipped, @names))
@@ -152,7 +153,9 @@ fn mark_in(text: Str, skipped: [Column], names: [Text]) -> Text? {
     .filter(column => column.holds_statuses())
     .map(column => column.read(column.purpose(), text))
   is_name = names.has(text) and skipped.any(column => column.purpose() is :label)
-  if not is_name and (text.size > 1 or text == text.upper_ascii()) {
+  if not is_name
+      and cells.hexadecimal(text) is none
+      and (text.size > 1 or text == text.upper_ascii()) {
     read_as.push(cells.parse(text, Unit { base: "V" }))
   }
 

@@ -105,6 +105,7 @@ fn Layout.warnings(self, reading: Reading) -> List<Text> {
     }
   }
 
+  if reading.damaged_line is some(line) { warnings.push("damaged line ({line})") }
   if reading.may_be_torn {
     warnings.push("the file ends inside this line, which may be torn")
   }

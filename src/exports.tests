@@ -1,0 +1,101 @@
+import ./curves
+
+// Shows each curve as its line numbers. A repaired line has its cells too, and a ! if it's marked.
+fn shown(text: Str) -> List<Text> {
+  export = read(text.lines().map(line => copy line), none)
+  curves.split_all(export.blocks, none).flat_map(block => {
+    block.curves.map(curve => curve.readings.map(shown_reading).join(" "))
+  })
+}
+
+fn shown_reading(reading: Reading) -> Text {
+  if reading.damaged_line is none { return "{reading.line}" }
+  numbers = reading.cells.filter_map(cell => cell.measured()?.text()).join(",")
+  "{reading.line}:{numbers}{if reading.is_at_limit() { "!" } else { "" }}"
+}
+
+fn in_a_pass(line: Str) -> List<Text> { shown("Vd,Id\n0,1\n1,8\n{line}\n3,11\n4,20") }
+
+test "a line that was taken for a reading or a heading gets its numbers into their cells" {
+  line = each("#2,9 C", "1x,2,9 C", "77,2,9 C", "?,2,9 C", "7 2 9 C", "2|9,C", "xx,2|9 C")
+  expect in_a_pass(line) == ["2 3 4:2,9! 5 6"]
+}
+
+test "what's left of a damaged number isn't read, and a spare one at the end stays there" {
+  expect in_a_pass(each("2.#,9", "1#2,9", "2,#.9", "2,2#9", "2,N/A", "2,>9", "2,1.5,7"))
+    == ["2 3 4 5 6"]
+}
+
+test "a line stays in its pass though its numbers don't suit it" {
+  expect in_a_pass("Range,0,5") == ["2 3 4:0,5 5 6"]
+  expect shown("Vd,Vg,Id\n0,1,1\nxx,-1,7,3\n2,1,4\n0,2,2\n1,2,5\n2,2,7")
+    == ["2 3:-1,7,3 4", "5 6 7"]
+}
+
+test "an abort message, a sentence, a time or a line that lacks a number stays a note" {
+  line = each("Aborted,2,9", "Warning at Vd = 1 V, Id = 10 mA", "Time 10:32", "xx,9 C", "xx,2,9,yy")
+  expect in_a_pass(line).join(" ") == "2 3 5 6"
+}
+
+test "so does a line that isn't between two readings of one pass" {
+  line = each("xx,3,9", "Range,0,5", "xx,1.5,9")
+  expect shown("Vd,Id\n0,1\n1,8\n2,9\n{line}\n0,2\n1,4\n2,11") == ["2 3 4", "6 7 8"]
+  expect shown("Vd,Id\n0,1\n1,8\n2,9\n{line}") == ["2 3 4"]
+  expect shown("Vd,Id\n{line}\n0,1\n1,8\n2,9") == ["3 4 5"]
+  expect shown("Vd,Id\n0,1\n1,8\nPoints,2\n{line}\nVd,Id\n4,2\n5,4") == ["2 3", "7 8"]
+}
+
+test "a pass may be logarithmic, read each point twice or have no heading" {
+  expect shown("Vd,Id\n0.1,1\n1,8\n10~9\n100,11") == ["2 3 4:10,9 5"]
+  expect shown("Vd,Id\n0,1\n0,2\n1,8\n1~9\n2,11\n2,10") == ["2 3 4 5:1,9 6 7"]
+  expect shown("0,1\n1,8\nxx,2,9\n3,11") == ["1 2 3:2,9 4"]
+}
+
+test "a table of names keeps the reading below a damaged line" {
+  expect shown("Die,Vd,Id\nD1,0,1\nD1,1,8\nD1|2|9\nD1,3,11") == ["2 3 4:2,9 5"]
+}
+
+table Flag | title: Str   | usual: Str | text: Str          | is_limit: Bool {
+  letter   | "Status"     | "N"        | "C"                | true
+  volts    | "Status"     | "N"        | "V"                | true
+  overflow | "Status"     | "OK"       | "OVFL"             | true
+  phrase   | "Status"     | "OK"       | "Current limit"    | true
+  denied   | "Status"     | "OK"       | "No current limit" | false
+  korean   | "상태"       | "정상"     | "한계"             | true
+  word     | "Status"     | "0"        | "8"                | true
+  zero     | "Status"     | "0"        | "0"                | false
+  hex      | "Status"     | "0x00"     | "0x08"             | true
+  high     | "Status"     | "0x00"     | "0xC0"             | false
+  on       | "Compliance" | "OFF"      | "ON"               | true
+  off      | "Compliance" | "OFF"      | "OFF"              | false
+  yes      | "Compliance" | "N"        | "Y"                | true
+}
+
+test "a damaged line keeps its status, in any column and between any separators" (flag: Flag) {
+  column = each(0..3)
+  separator = each(",", " ")
+  var lines = List<Text>()
+  for at, numbers in ["Vd,Id", "0,1", "1,8", "2,9", "3,11"] {
+    var row = numbers.split(',').list()
+    row.insert(column, if at == 0 { flag.title } else if at == 3 { flag.text } else { flag.usual })
+    lines.push(if at == 3 { "xx {row.join(each("|", " ", "~"))}" } else { row.join(separator) })
+  }
+
+  reading = read(lines, none).blocks[0].readings[2]
+
+  // Between spaces, a word in front of a phrase just makes a longer phrase.
+  is_whole = separator == " " and lines[3] is "xx Current limit 2 9" | "xx 한계 2 9"
+  expect reading.damaged_line == if is_whole { none } else { lines[3] }
+  expect reading.is_at_limit() == flag.is_limit
+  expect reading.cells[if column == 2 { 1 } else { 2 }].approximate() == 9.0
+}
+
+test "two damaged lines may come together" {
+  expect shown("Vd Id\nV A\n0 1\n1 8\nVd Id\nV A\nxx\t2\t9\n3~11\n4 20") == ["3 4 7:2,9 8:3,11 9"]
+  expect shown("Vd,Id\n0,1\n1,8\nxx 2,9\n3 zz 11\n4,20") == ["2 3 4:2,9 5:3,11 6"]
+  expect shown("Vd,Id\n0,1\nxx 1,8\n{each("2 zz 9", "?2,9")}\n3,11\n4,20") == ["2 3:1,8 4:2,9 5 6"]
+}
+
+test "a line isn't lined up just because its units give it enough fields" {
+  expect shown("Vd,Id\n0 mV,1 A\n1 mV|8A\n2 mV,9 A") == ["2 3:0.001,8 4"]
+}
