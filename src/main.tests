@@ -353,3 +353,30 @@ test "a damaged line doesn't split its run" with scenarios {
       == CommandResult { stdout: "run 1 (lines 2-8): Vd swept, 1 curve; {is_unknown}" }
   })
 }
+
+test "decimal commas are refused" with scenarios {
+  with_export("Vd (V)\tId (mA)\n0,0\t0,01\n0,5\t0,31\n1,0\t0,52\n1,5\t0,61\n", () => {
+    expect run_command("in out") == CommandResult {
+      exit_code: 2,
+      stderr: "sweepsplit: line 2 has a decimal comma, so export the file again with points\n",
+    }
+
+    expect read_file("out/index.csv") is none
+  })
+}
+
+test "so are readings that were appended as UTF-16" with scenarios {
+  var export = "Vd,Id\n0,0.01\n1,0.52\n2,0.71\n"
+  for character in "Vd,Id\r\n0,0.02\r\n1,0.61\r\n2,0.83\r\n".chars {
+    export.add("{character}\u{0}")
+  }
+
+  with_export(export, () => {
+    expect run_command("in out") == CommandResult {
+      exit_code: 2,
+      stderr: "sweepsplit: line 5 is in UTF-16, so save the whole file as UTF-8\n",
+    }
+
+    expect read_file("out/index.csv") is none
+  })
+}
