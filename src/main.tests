@@ -380,3 +380,63 @@ test "so are readings that were appended as UTF-16" with scenarios {
     expect read_file("out/index.csv") is none
   })
 }
+
+// `complaint` is how the message starts, or none if the export has to be accepted.
+fn expect_refusal(complaint: Text?) {
+  outcome = run_command("in out")
+  expect outcome.exit_code == if complaint is none { 0 } else { 2 }
+  if complaint is some(words) {
+    expect outcome.stderr.starts_with("sweepsplit: {words}")
+    expect outcome.stdout == "" and read_file("out/index.csv") is none
+  }
+}
+
+table Between | text: Str {
+  tab         | "\t"
+  semicolon   | ";"
+  spaces      | "  "
+  comma       | ","
+}
+
+table Title | text: Str | is_quantity: Bool {
+  voltage   | "Vg"      | true
+  current   | "전류"    | true
+  unit      | "R(kΩ)"   | true
+  die       | "Die"     | false
+  other     | "Place"   | false
+}
+
+table Fraction | text: Str {
+  plain        | "3,4"
+  power        | "-1,5E-03"
+  with_unit    | "0,31mA"
+  with_status  | "0,31C"
+}
+
+data Foreign { between: Between, title: Title, cells: [Fraction?; 4], is_appended: Bool }
+
+test "a table is refused just when most of a quantity's cells have decimal commas" (
+  foreign: Foreign,
+) with scenarios {
+  var rows: List<Text> = ["Vd|{foreign.title.text}"]
+  if foreign.is_appended { rows += ["0|1", "1|3", "2|4", "3|8", copy rows[0]] }
+  first = rows.size + 1 + (foreign.cells.find_where(cell => cell is not none) else 0)
+  quote = if foreign.between is :comma { "\"" } else { "" }
+  for at, cell in foreign.cells { rows.push("{at}|{quote}{cell?.text else "7"}{quote}") }
+
+  is_refused = foreign.title.is_quantity and foreign.cells.count(cell => cell is not none) > 2
+  with_export(rows.join("\n").replace("|", foreign.between.text), () => {
+    expect_refusal(if is_refused { "line {first} has a decimal comma" } else { none })
+  })
+}
+
+test "UTF-16 is refused in either byte order, and zero bytes that only pad are accepted" (zeros: u8)
+    with scenarios {
+  above = each("", "Vd,Id\n0,1\n1,3\n")
+  (before, after) = each(("", "\u{0}"), ("\u{0}", ""), ("", ""))
+  padding = "\u{0}".repeat(zeros)
+  appended = "2,4.5\r\n".char_list().map(character => "{before}{character}{after}").join("")
+  with_export("{above}{padding}{appended}3,5{padding}", () => {
+    expect_refusal(if before == after { none } else { "line {above.count("\n") + 1} is in UTF-16" })
+  })
+}
