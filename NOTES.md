@@ -3,8 +3,9 @@
 ## Open questions
 1. Should a damaged line at the start or end of a pass be a reading too, if its swept value suits? The
    ticket asks only for those inside a pass, so a turning point and the point after it can still be lost.
-2. Do you have decimal commas, or UTF-16 that lacks its mark or was appended to other text? None is
-   read today. Such lines get unreadable cells or wrong columns, or go to settings.csv.
+2. Should a message such as `SMU 2 at 10 mA` inside a pass always be a reading? It ends with two numbers,
+   as the ticket asks. Today it's one only if its swept value lies between its neighbors'.
+3. Do you name samples V2 or I1? `Sample,V2` names a voltage, so it can still become a heading.
 
 ## Rules that must always hold
 1. Every reading is in exactly one curve: none is lost, repeated or reordered.
@@ -34,7 +35,9 @@ Reading the export:
   compliance setting but has no mark isn't flagged.
 - Tabs in front of a line's only cell stand for blank cells. In front of cells that have another
   separator, they're an indent.
-- The decimal mark is a point. Columns that repeat side by side aren't separated.
+- Decimal commas are counted among a column's cells that aren't blank, as far as the next heading or
+  new setting.
+- Columns that repeat side by side aren't separated.
 - A line that starts with a word is a setting, unless it fits the table that it's in: it has numbers
   where the heading or the last whole reading has. After a message or a setting, its name has to be
   like that reading's (D1, D2), or be on the next line too. Such a table needs a heading that names

@@ -14,7 +14,7 @@ prints
 
 The folder has to be new or empty. If the wrong column is taken as swept, name the right one, as in
 `--swept Vd`. The exit code is 1 if there are no readings, 2 for a wrong argument or a file that
-can't be read, and 3 if the folder can't be written. If only the summary can't be printed, it's 101
+can't be read or is refused, and 3 if the folder can't be written. If only the summary can't be printed, it's 101
 or 141, and the folder is whole. A million readings take about 4 s and 800 MB.
 
 ## What it writes
@@ -45,8 +45,8 @@ denial counts only if it's about the stop itself, as in `Aborted: No`, `Aborted 
 or `중단 없음`, and `중단 조건` is a setting.
 
 ## What it reads
-- Text in UTF-8, UTF-16, EUC-KR or Latin-1, separated by commas, tabs, semicolons or spaces, with or
-  without headings or EasyEXPERT's `DataName` and `DataValue` tags.
+- Text in UTF-8, marked UTF-16, EUC-KR or Latin-1, separated by commas, tabs, semicolons or spaces,
+  with or without headings or EasyEXPERT's `DataName` and `DataValue` tags.
 - Names, dates and remarks before or after the numbers, as under `Die,Vd,Id,Result`.
 - Prefixes from atto to tera, in a title (`Id (mA)`), a row of units or a cell (`1.2uA`, `1.2㎂`).
 - A status beside a number (`10mA C`, `C 1.0E-2`, `CAI+1.0E-2`) or in its own column, and overflow
@@ -57,6 +57,15 @@ or `중단 없음`, and `중단 조건` is a setting.
 - `N/A` or `ERR`, in any letter case, for a cell that failed. The cell is left blank and quoted in the
   warning. Only these two words are sure to work in the first column, where the line has to have its
   table's separator and width. A line that starts with another word may be taken for a setting.
+
+### What it refuses
+For two formats it exits with 2, names the first such line on standard error, prints no summary and
+writes no folder.
+- `decimal comma`: more than half of a column's cells in one table are numbers such as `0,31`, and its
+  title names a voltage, a current or a unit. A Die column of `3,4` is fine. Between commas, a decimal
+  comma only shows if it's in quotes.
+- `UTF-16`: a line has zero bytes alternating with four or more other characters, as UTF-16 does if
+  it's unmarked or was appended to other text. Zero bytes that only pad a torn file are accepted.
 
 ### Damaged lines
 A line between two readings of one pass is a reading if it ends with as many numbers as they have,
@@ -93,6 +102,7 @@ phrase under Remark. `N`, `W`, `E`, `OK`, `Normal` and `정상` are normal, and 
   has two cells and the first is Sample, Device, Wafer, Operator or 시료, in any letter case. It goes
   to settings.csv, and any earlier heading holds. Other words right above readings, such as `Lot,A7`,
   can still become their heading if they're laid out like them. The earlier prefix is then lost.
+- Between spaces, a comma in a cell splits its line there, even in a name such as `3,4`.
 - A column that's `N/A` in every row stays text, so its cells aren't left blank.
 
 NOTES.md has the finer rules.

@@ -27,8 +27,14 @@ pub fn Reading.is_at_limit(self) -> Bool { @cells.any(cell => cell.is_at_limit()
 pub data Note { line: Int, text: Text, is_heading: Bool = false }
 
 // The columns are as the first heading gave them, but the values have been converted already.
-// `notes` are the lines that led up to the block or interrupted it.
-pub data Block { columns: List<Column>, notes: List<Note>, readings: List<Reading> }
+// `notes` are the lines that led up to the block or interrupted it. `titled` are the same columns
+// before any took a unit from its cells.
+pub data Block {
+  columns: List<Column>,
+  titled: List<Column> = [],
+  notes: List<Note>,
+  readings: List<Reading>,
+}
 
 pub data Export { blocks: List<Block>, last_notes: List<Note> }
 
@@ -359,7 +365,7 @@ fn finish(draft: Draft, lines: [Text]) -> Block {
     stretch.read_into(edit readings, lines, shifted)
   }
 
-  Block { columns: named, notes: draft.notes, readings }
+  Block { columns: named, titled: draft.stretches[0].columns, notes: draft.notes, readings }
 }
 
 fn Stretch.read_into(self, edit readings: List<Reading>, lines: [Text], titled: List<Column>) {

@@ -7,7 +7,7 @@ pub type Separator = tab | semicolon | comma | spaces
 // `padding` counts the blank fields at the end.
 pub data Fields { separator: Separator, texts: List<Text>, padding: Int }
 
-fn separator_of(line: Str) -> Separator {
+pub fn separator_of(line: Str) -> Separator {
   if line.has('"') and mark_in(without_quoted_text(line)) is some(outside) { return outside }
   if mark_in(line) is some(separator) { return separator }
 

@@ -8,6 +8,7 @@ import ./blocks { Note }
 import ./curves
 import ./encodings
 import ./exports
+import ./formats
 import ./report
 import ./runs { Run }
 import ./verdicts { Verdict }
@@ -26,6 +27,9 @@ claim before file_trees.save_tree_with(_, options, _) {
     and not file_trees.save_tree_with called
 }
 
+// Nothing is saved for an export in a format that we don't read.
+claim before file_trees.save_tree_with(_, _, _) { formats.first_unread returned none }
+
 // Splits an instrument's export into one table for each curve, with an index of its runs.
 data Options {
   export: cli.File,  // the instrument's file
@@ -42,7 +46,12 @@ type Failure = no_readings(Text) | bad_input(Text) | write_failed(Text)
 
 fn split(options: Options) {
   bytes = io.reader(options.export.path()).read_all() catch e { fail Failure.bad_input("{e}") }
-  export = exports.read(encodings.lines(bytes), options.swept)
+  lines = encodings.lines(bytes)
+  if formats.first_unread(lines) is some((line, format)) {
+    fail Failure.bad_input("line {line} {format.complaint}")
+  }
+
+  export = exports.read(lines, options.swept)
   if export.blocks.is_empty() {
     fail Failure.no_readings("found no readings in {options.export.text()}")
   }

@@ -418,14 +418,19 @@ data Foreign { between: Between, title: Title, cells: [Fraction?; 4], is_appende
 test "a table is refused just when most of a quantity's cells have decimal commas" (
   foreign: Foreign,
 ) with scenarios {
-  var rows: List<Text> = ["Vd|{foreign.title.text}"]
-  if foreign.is_appended { rows += ["0|1", "1|3", "2|4", "3|8", copy rows[0]] }
+  var rows: List<Text> = ["Vd|Id|{foreign.title.text}"]
+  if foreign.is_appended { rows += ["0|2|1", "1|2|3", "2|2|4", "3|2|8", copy rows[0]] }
   first = rows.size + 1 + (foreign.cells.find_where(cell => cell is not none) else 0)
   quote = if foreign.between is :comma { "\"" } else { "" }
-  for at, cell in foreign.cells { rows.push("{at}|{quote}{cell?.text else "7"}{quote}") }
+  for at, cell in foreign.cells { rows.push("{at}|2|{quote}{cell?.text else "7"}{quote}") }
 
   is_refused = foreign.title.is_quantity and foreign.cells.count(cell => cell is not none) > 2
-  with_export(rows.join("\n").replace("|", foreign.between.text), () => {
+  lines = rows.map(row => row.replace("|", foreign.between.text))
+  expect (formats.first_unread(lines) is not none) == is_refused
+
+  // Between spaces, a name's comma isn't refused, but README.md says that it splits its line.
+  if foreign.between is :spaces and not is_refused { return }
+  with_export(lines.join("\n"), () => {
     expect_refusal(if is_refused { "line {first} has a decimal comma" } else { none })
   })
 }
