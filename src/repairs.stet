@@ -90,8 +90,9 @@ fn count_cells(found: [Block], at: Size, is_wanted: fn(Cell) -> Bool) -> Int {
 fn Table.repairs(self, lines: [Text], swept_name: Str?) -> List<Repair> {
   var kept = List<Repair>(), likely = List<Repair>(), from = 0
   for at, block in @blocks {
-    joining = if @blocks.get(at - 1)?.readings.last() is some(above) {
-      @among_notes(block, above, block.readings[0])
+    joining = if @blocks.get(at - 1)?.readings.last_items(2) is some(last) {
+      @among_notes(block, last[last.size - 1], block.readings[0])
+        .filter(repair => repair.is_sure or @could_go_on(last, repair.salvage, block.readings[0]))
     } else {
       []
     }
@@ -110,6 +111,18 @@ fn Table.repairs(self, lines: [Text], swept_name: Str?) -> List<Repair> {
   }
 
   kept + @confirmed(@blocks[from..], likely, swept_name)
+}
+
+// Whether any column could be swept from the `last` readings through this line. Most settings
+// between two sweeps fail this, which saves trying them.
+fn Table.could_go_on(self, last: [Reading], found: Salvage, next: Reading) -> Bool {
+  @places.any(at => {
+    own = cells.parse(found.texts[at], @titled[at].unit).approximate() else return false
+    [before, above, below] = (last + [copy next]).filter_map(
+      reading => reading.cells.get(at)?.approximate()
+    ) else return true
+    (own - above) * (below - own) >= 0.0 and (above - before) * (below - above) >= 0.0
+  })
 }
 
 // The likely lines between two readings. A heading that comes with settings starts a new run.

@@ -1,12 +1,14 @@
 #!/bin/sh
 # Splits an export of 200,000 readings whose last sweep was cut short, and checks every row.
+# One line in 25 is damaged, and half of those have a mark.
 set -eu
 
 awk 'BEGIN {
   print "Vd (mV),Vg (V),Id (uA)"
   for (gate = 0; gate <= 100; gate++)
     for (at = 0; at < (gate < 100 ? 2000 : 300); at++)
-      printf "%d,%d,%.4f%s\n", (at < 1000 ? at : 1999 - at), gate, rand(), (at % 50 == 7 ? " C" : "")
+      printf "%s%d,%d,%.4f%s\n", (at % 25 == 7 ? "xx," : ""),
+        (at < 1000 ? at : 1999 - at), gate, rand(), (at % 50 == 7 ? " C" : "")
 }' > in
 
 "$PROGRAM" in out > summary
