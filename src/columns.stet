@@ -206,6 +206,10 @@ fn read_status(text: Str) -> Cell {
 
 // In the status words of both Keithley and Keysight, bit 0 is over range and bit 3 is compliance.
 fn with_bits(take cell: Cell, word: Int) -> Cell {
+  require word >= 0
+  claim result.value == (old cell).value
+  claim if word % 2 == 1 or word / 8 % 2 == 1 { result.is_at_limit() } else { result == old cell }
+
   if (word & 1) != 0 { cell.status.push("overflow") }
   if (word & 8) != 0 { cell.status.push("compliance") }
   cell
