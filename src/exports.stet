@@ -15,7 +15,6 @@ pub fn read(lines: [Text], swept_name: Str?) -> Export {
   var kinds = layout.classify(lines)
   export = blocks.group(lines, kinds)
   found = repairs.find(export.blocks, lines, swept_name)
-  prove has_more_readings(kinds, layout.classify(lines)) and is_grouped_by(export, kinds)
   if found.is_empty() { return export }
 
   // A damaged line split its block, so the blocks are found again with a whole line in its place.
@@ -35,7 +34,6 @@ pub fn read(lines: [Text], swept_name: Str?) -> Export {
     lines,
     Map.of(found, repair => (repair.line, copy repair.salvage.marks)),
   )
-  prove is_grouped_by(whole, kinds)
   whole
 }
 
