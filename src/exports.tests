@@ -99,3 +99,17 @@ test "two damaged lines may come together" {
 test "a line isn't lined up just because its units give it enough fields" {
   expect shown("Vd,Id\n0 mV,1 A\n1 mV|8A\n2 mV,9 A") == ["2 3:0.001,8 4"]
 }
+
+test "a status word doesn't stand in for a number that was lost" {
+  usual = each("0", "OK")
+  var row: List<Text> = ["2", "1", "9", "8"]
+  row[each(0..3)] = each("(", "zz", "#")
+  text = "Vd,Vg,Id,Status\n0,1,1,0\n1,1,8,{usual}\n{row.join(",")}\n3,1,11,{usual}\n4,1,20,0"
+  reading = read(text.lines().map(line => copy line), none).blocks[0].readings[2]
+  expect reading.line == 4 and reading.is_at_limit() and reading.damaged_line is none
+  expect shown("Vd,Id,Status\n0,1,0\n1,8,0\nxx,2,8\n3,11,0").join(" ") == "2 3 5"
+}
+
+test "nor does a number in front push the last one under Status" {
+  expect shown("Vd,Id,Status\n0,1,OK\n1,8,OK\n77,2,9,OK\n3,11,OK") == ["2 3 4:2,9 5"]
+}
