@@ -51,7 +51,8 @@ Reading the export:
   it, or if it looked like a reading or a heading already. Beside both a heading and a new setting, it's
   a setting.
 - A damaged line's number that isn't between its neighbors' is written, but doesn't place the reading.
-  Its names, dates and status words are left blank. A `-` before a number is always its sign.
+  Its other cells, such as names and dates, are left blank. A `-` before a number is always its sign.
+  Where statuses are numbers, it has to have its status too.
 - A line whose cells are in their columns isn't repaired if the damage is in a number, as in `2.#` or
   `#.5`. Nor is one with a spare number, if its swept value suits as it stands.
 - A heading that was appended to a torn reading starts a new run. That line stays a reading, and

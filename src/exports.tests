@@ -103,11 +103,11 @@ test "a line isn't lined up just because its units give it enough fields" {
 test "a status word doesn't stand in for a number that was lost" {
   usual = each("0", "OK")
   var row: List<Text> = ["2", "1", "9", "8"]
-  row[each(0..3)] = each("(", "zz", "#")
+  row[each(0..3)] = each("(", "zz", "?")
   text = "Vd,Vg,Id,Status\n0,1,1,0\n1,1,8,{usual}\n{row.join(",")}\n3,1,11,{usual}\n4,1,20,0"
   reading = read(text.lines().map(line => copy line), none).blocks[0].readings[2]
   expect reading.line == 4 and reading.is_at_limit() and reading.damaged_line is none
-  expect shown("Vd,Id,Status\n0,1,0\n1,8,0\nxx,2,8\n3,11,0").join(" ") == "2 3 5"
+  expect shown("Vd,Id,Status\n0,1,0\n1,8,0\nxx|2|8\n3,11,0").join(" ") == "2 3 5"
 }
 
 test "nor does a number in front push the last one under Status" {

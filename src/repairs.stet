@@ -151,8 +151,9 @@ fn Table.among_notes(self, block: Block, above: Reading, below: Reading) -> List
 
 // A line such as "1x,2,0.5" or "#2,0.5" is a reading already, but its numbers aren't in its cells.
 fn Table.for_misread(self, reading: Reading, above: Reading, lines: [Text]) -> Repair? {
-  is_wider = count_numbers(reading, from: 0) > @with_statuses.size
-    and count_numbers(reading, from: titled_count(@titled)) > 0
+  usual_count = max(@places.size, min(count_numbers(above, from: 0), @with_statuses.size))
+  is_wider =
+    count_numbers(reading, from: 0) > usual_count and reading.cells.size > titled_count(@titled)
   unread = @places.first_where(at => {
     reading.cells.get(at)?.value is some(:text(text))
       and not cells.is_failed(text)
@@ -161,7 +162,7 @@ fn Table.for_misread(self, reading: Reading, above: Reading, lines: [Text]) -> R
 
   if not is_wider and unread is none { return none }
   line = lines[reading.line - 1]
-  found = try @salvage(line, above)
+  found = try @salvage(line, above, reading.cells)
 
   // Otherwise the damage is in a number, as in "2.#" or "1#5", and what's left isn't what was read.
   has_whole_numbers = is_wider
@@ -201,15 +202,25 @@ fn is_damaged_in_front(first: Cell, number: Str) -> Bool {
     and front.trim() is not "<" | ">"
 }
 
-fn Table.salvage(self, line: Str, above: Reading) -> Salvage? {
+// `own` are the line's cells, if it was taken for a reading.
+fn Table.salvage(self, line: Str, above: Reading, own: [Cell] = []) -> Salvage? {
   if messages.is_abort(line) { return none }
   var names = List<Text>()
   for at, cell in above.cells {
     if cell.value is :text(name) and not @places.has(at) { names.push(name) }
   }
 
-  salvage.of_line(line, Wanted { titled: @titled, places: @with_statuses, names })
-    else salvage.of_line(line, Wanted { titled: @titled, places: @places, names })
+  whole = salvage.of_line(line, Wanted { titled: @titled, places: @with_statuses, names })
+  if whole is not none { return whole }
+
+  // Where statuses are numbers, a line that's one short may have lost any of them.
+  found = try salvage.of_line(line, Wanted { titled: @titled, places: @places, names })
+  expects_number = @with_statuses.any(at => {
+    not @places.has(at)
+      and (above.cells.get(at)?.is_numeric() == true or own.get(at)?.is_numeric() == true)
+  })
+
+  if expects_number and not found.has_worded_status { none } else { found }
 }
 
 fn Table.confirmed(self, joined: [Block], likely: [Repair], swept_name: Str?) -> List<Repair> {

@@ -14,7 +14,13 @@ pub data Wanted { titled: [Column], places: [Int], names: [Text] }
 // `texts` has a cell for each column up to the last place. `marks` are those for the limit that
 // stand apart from the numbers. A line `is_plain` if only the usual separators and statuses come
 // between them, so that it can't be a sentence, a date or a time.
-pub data Salvage { texts: List<Text>, marks: List<Text>, is_plain: Bool, has_spare_number: Bool }
+pub data Salvage {
+  texts: List<Text>,
+  marks: List<Text>,
+  is_plain: Bool,
+  has_spare_number: Bool,
+  has_worded_status: Bool,
+}
 
 pub fn of_line(line: Str, wanted: Wanted) -> Salvage? {
   found = try wanted.fill(pieces_of(line, word => if wanted.names.has(word) {
@@ -90,6 +96,7 @@ fn Wanted.fill(self, take pieces: List<Text>) -> Salvage? {
   if not @may_end_with(pieces[chosen[chosen.size - 1] + 1..], last_place) { return none }
 
   var texts: List<Text> = List.filled(last_place + 1, ""), marks = List<Text>(), is_plain = true
+  var has_worded_status = false
   marks.append(@marks_in(pieces[..chosen[0]], @titled[..@places[0]]))
   for rank, at in chosen {
     var loose = copy pieces[at + 1..chosen.get(rank + 1) else pieces.size]
@@ -107,9 +114,12 @@ fn Wanted.fill(self, take pieces: List<Text>) -> Salvage? {
     }
 
     marks.append(@marks_in(loose, skipped))
+    if not loose.is_empty() and skipped.any(column => column.holds_statuses()) {
+      has_worded_status = true
+    }
   }
 
-  Salvage { texts, marks, is_plain, has_spare_number: found.size > chosen.size }
+  Salvage { texts, marks, is_plain, has_spare_number: found.size > chosen.size, has_worded_status }
 }
 
 // Only statuses may follow the last number. In their own column they may be any words.
