@@ -353,3 +353,8 @@ test "between spaces, it holds over the words of a status, but not over a wider 
   expect shown("{above}0 4 Current limit")[1] == "Vd,Id (A),Status 4:0,0.004,Current limit!"
   expect shown("{above}0 4 5 6\n1 7 8 9")[1].ends_with("column 4 4:0,4,5,6 5:1,7,8,9")
 }
+
+test "between spaces, a line with a spare field doesn't cost the others their statuses" {
+  expect shown("Vd Id Status\n0 1 8\n1 3 0 5\n2 4 8")
+    == ["Vd,Id,Status,column 4 2:0,1,8! 3:1,3,0,5 4:2,4,8!"]
+}

@@ -256,8 +256,10 @@ test "a listed word marks its reading, in any case or column and between any sep
   drawn: [Word; 4],
   column: Third,
   letter_case: Third,
+  has_wide_line: Bool,
 ) {
-  words = drawn.filter(word => word.title == drawn[0].title)
+  var words = drawn.filter(word => word.title == drawn[0].title)
+  if has_wide_line { words += [drawn[0], :zero] }
   var rows: List<List<Text>> = [["Vd(V)", "Id(mA)"]]
   rows[0].insert(column, words[0].title)
   for at, word in words {
@@ -266,6 +268,7 @@ test "a listed word marks its reading, in any case or column and between any sep
     rows[at + 1].insert(column, if word is :letter { "C" } else { spellings[letter_case] })
   }
 
+  if has_wide_line { rows[words.size].push("5") }
   separator = each(",", "\t", ";", " ")
   found = blocks.find(rows.map(row => row.join(separator))).blocks
   readings = found.flat_map(block => copy block.readings)
