@@ -286,7 +286,17 @@ fn Draft.last_stretch(self) -> read Stretch {
   @stretches.last() else panic("a draft starts with a stretch")
 }
 
-pub fn unnamed(at: Size) -> Column { Column { name: "column {at + 1}" } }
+fn unnamed(at: Size) -> Column { Column { name: "column {at + 1}" } }
+
+// How many columns there are, without those that were added for spare fields.
+pub fn titled_count(all: [Column]) -> Size {
+  var count = all.size
+  while count > 0 and all[count - 1].name.strip_prefix("column ")?.to_int() == Int(count) {
+    count -= 1
+  }
+
+  count
+}
 
 fn Draft.goes_on_with(self, next: Stretch, notes: [Note], lines: [Text]) -> Bool {
   last = @last_stretch()
@@ -413,7 +423,7 @@ fn usual_unit(column: Column, tally: Map<Text, Int>) -> Text {
 
 // A cell beyond the last column is read as a bare quantity.
 fn read_cells(line: Str, titled: [Column]) -> List<Cell> {
-  texts = aligned(layout.reading_fields(line), titled)
+  texts = aligned(layout.reading_fields(line), titled[..titled_count(titled)])
   List.filled_by(texts.size, at => {
     if titled.get(at) is some(column) {
       column.read(column.purpose(), texts[at])

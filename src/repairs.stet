@@ -1,7 +1,7 @@
 // Finds the damaged lines that are readings: those between two readings of one pass that still end
 // with all of their numbers. A missing reading can hide a pass, so each likely line is tried in its
 // table, and is kept if a curve then runs through it.
-import ./blocks { Block, Reading }
+import ./blocks { Block, Reading, titled_count }
 import ./cells { Cell }
 import ./columns { Column }
 import ./curves { Curve }
@@ -37,12 +37,6 @@ fn is_same_table(above: Block, below: Block) -> Bool {
 
 fn given_names(block: Block) -> List<Text> {
   block.columns[..titled_count(block.columns)].map(column => copy column.name)
-}
-
-fn titled_count(all: [Column]) -> Size {
-  var count = all.size
-  while count > 0 and all[count - 1].name == blocks.unnamed(count - 1).name { count -= 1 }
-  count
 }
 
 // Neighboring blocks with the same columns. `places` are those of the numbers, statuses aside.
