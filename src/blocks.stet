@@ -213,9 +213,12 @@ fn read_stretch(
   claim result.from == from and result.to == to
   claim line_numbers(notes) == line_numbers(old notes)
 
-  // The median, so that a damaged line doesn't cost the others their heading.
+  // The median, so that a damaged line doesn't cost the others their heading. In a tie it's the
+  // wider, unless the first and last lines agree on the other.
   widths = lines[from..to].map(line => layout.value_count(line)).sorted()
-  width = widths[widths.size / 2]
+  narrower = widths[(widths.size - 1) / 2]
+  is_at_both_ends = [from, to - 1].all(at => layout.value_count(lines[at]) == narrower)
+  width = if is_at_both_ends { narrower } else { widths[widths.size / 2] }
   separator = layout.reading_fields(lines[from]).separator
   if notes.is_empty()
       and heading_in_line_above(lines, from) is some(titles)
@@ -225,7 +228,7 @@ fn read_stretch(
 
   previous = draft?.stretches.last()?.columns else []
   fits_previous = draft?.last_stretch().is_as_wide_as(lines[from..to], separator, width) == true
-    or draft?.last_stretch().width == widths[(widths.size - 1) / 2]  // One of two may be damaged.
+    or draft?.last_stretch().width == narrower  // One of two may be damaged.
   continued = Stretch { from, to, width, columns: previous, has_heading: false }
   guess = headings.find_or_guess(notes.map(note => note.text[..]), separator, width, fits_previous)
   if guess is some(heading) {
@@ -264,22 +267,36 @@ fn Draft.passes_over(self, titled: [Column], text: Str, next: Stretch, lines: [T
     or @notes.any(note => not note.is_heading and headings.is_same_setting(note.text, text))
 }
 
-// Whether a line ends with numbers that take some quantity on from one stretch to the next.
+// Whether a line ends with numbers that take some quantity on from one stretch to the next. Lines
+// of another width may be damaged too, so they don't count.
 fn is_point_between(text: Str, last: Stretch, next: Stretch, lines: [Text]) -> Bool {
-  rows = [max(last.to - 2, last.from), last.to - 1, next.from].map(
-    at => read_cells(lines[at], last.columns)
-  )
+  ending = last.whole_rows(lines[last.from..last.to].last_items(5))
+  start = next.whole_rows(lines[next.from..next.to].first_items(5))
   places = List.filled_by(last.columns.size, at => Int(at)).filter(at => {
-    not last.columns[at].holds_statuses() and rows[1].get(at)?.is_numeric() == true
+    not last.columns[at].holds_statuses() and ending.any(row => row.get(at)?.is_numeric() == true)
   })
 
-  found = salvage.of_line(text, salvage.Wanted { titled: last.columns, places, names: [] })
-    else return false
+  wanted = salvage.Wanted { titled: last.columns, places, names: [] }
+  found = salvage.of_line(text, wanted) else return false
+  is_like_titles = not found.is_plain
+    and fields.split(text).texts
+      .all(title => title.get(0) is none | some('A'..='Z' | 'a'..='z' | 0x80..=0xff))
   places.any(at => {
-    [before, above, below] = rows.filter_map(row => row.get(at)?.approximate()) else return false
+    before = ending.filter_map(row => row.get(at)?.approximate())
+    after = start.filter_map(row => row.get(at)?.approximate())
     own = cells.parse(found.texts[at], last.columns[at].unit).approximate() else return false
-    (own - above) * (below - own) > 0.0 and (above - before) * (own - above) >= 0.0
+    above = before.last() else return false
+    below = after.first() else return false
+
+    // Where a sweep flies back, the 1 of the titles "Ch 1,Ch 2" may be between its ends.
+    flies_back = (above - before[max(before.size - 2, 0)]) * (below - above) < 0.0
+      and (after[min(1, after.size - 1)] - below) * (below - above) <= 0.0
+    (own - above) * (below - own) > 0.0 and not (is_like_titles and flies_back)
   })
+}
+
+fn Stretch.whole_rows(self, lines: [Text]) -> List<List<Cell>> {
+  lines.filter(line => layout.value_count(line) == @width).map(line => read_cells(line, @columns))
 }
 
 fn Draft.last_stretch(self) -> read Stretch {

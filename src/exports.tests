@@ -91,6 +91,9 @@ test "a damaged line keeps its status, in any column and between any separators"
 }
 
 test "two damaged lines may come together" {
+  expect shown("Vd Id\n0 1A\n1 zz 8A\n2 zz 9A\n3 11A") == ["2 3:1,8 4:2,9 5"]
+  expect shown("Id,Vd\n1,0\n8,1\nxx 3|2\n9 zz 3\n4,4\n7,5") == ["2 3 4:3,2 5:9,3 6 7"]
+  expect shown("Vd Id(mA)\n0 1\n1 zz 8\n2 zz 9\n3 11") == ["2 3:1,0.008 4:2,0.009 5"]
   expect shown("Vd Id\nV A\n0 1\n1 8\nVd Id\nV A\nxx\t2\t9\n3~11\n4 20") == ["3 4 7:2,9 8:3,11 9"]
   expect shown("Vd,Id\n0,1\n1,8\nxx 2,9\n3 zz 11\n4,20") == ["2 3 4:2,9 5:3,11 6"]
   expect shown("Vd,Id\n0,1\nxx 1,8\n{each("2 zz 9", "?2,9")}\n3,11\n4,20") == ["2 3:1,8 4:2,9 5 6"]
@@ -111,5 +114,21 @@ test "a status word doesn't stand in for a number that was lost" {
 }
 
 test "nor does a number in front push the last one under Status" {
+  expect shown("Vd,Id,Status\n0,1,OK\n1,8,OK\n7,7,2,9.5\n3,11,OK") == ["2 3 4:2,9.5 5"]
   expect shown("Vd,Id,Status\n0,1,OK\n1,8,OK\n77,2,9,OK\n3,11,OK") == ["2 3 4:2,9 5"]
+}
+
+test "neither a short return nor noise at a sweep's start hides the pass after it" {
+  expect shown("Vd,Vg,Id\n0,1,1\n1,1,8\n2,1,9\n1,1,7\n0,2,3\n1~2.001~60\n2,2,11\n1,2,5")
+    == ["2 3 4", "5", "6 7:1,2.001,60 8", "9"]
+  expect shown("Vd,Id\n0,1\n1,8\n2,9\n1,7\n0.001,2\n0,3\n1~6\n2,11\n1,5\n0,1")
+    == ["2 3 4", "5 6", "7 8:1,6 9", "10 11"]
+}
+
+test "a sweep's second line isn't made a heading by the jump before it" {
+  expect shown("Vd,Id\n0,1\n1,8\n2,9\n0,2\nxx,1|30\n2,11") == ["2 3 4", "5 6:1,30 7"]
+}
+
+test "nor is one that has a turn on both sides" {
+  expect shown("Vd,Id\n0,1\n1,8\n2,9\n0,2\nxx,1~30\n2,11\n0,3\n1,5\n2,6")[1] == "5 6:1,30 7"
 }

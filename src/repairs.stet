@@ -70,7 +70,8 @@ fn has_numbers(found: [Block], column: Column, at: Size) -> Bool {
   if 2 * numeric > total { return true }
   numeric > 0
     and (column.holds_statuses()
-      or (column.is_known_quantity()
+      or (at < titled_count(found[0].columns)
+        and column.is_known_quantity()
         and 2 * count_cells(found, at, cell => cell != Cell { value: :blank }) >= total))
 }
 
@@ -84,7 +85,7 @@ fn count_cells(found: [Block], at: Size, is_wanted: fn(Cell) -> Bool) -> Int {
 fn Table.repairs(self, lines: [Text], swept_name: Str?) -> List<Repair> {
   var kept = List<Repair>(), likely = List<Repair>(), from = 0
   for at, block in @blocks {
-    joining = if @blocks.get(at - 1)?.readings.last_items(2) is some(last) {
+    joining = if @blocks.get(at - 1)?.readings.last_items(3) is some(last) {
       @among_notes(block, last[last.size - 1], block.readings[0])
         .filter(repair => repair.is_sure or @could_go_on(last, repair.salvage, block.readings[0]))
     } else {
@@ -112,10 +113,16 @@ fn Table.repairs(self, lines: [Text], swept_name: Str?) -> List<Repair> {
 fn Table.could_go_on(self, last: [Reading], found: Salvage, next: Reading) -> Bool {
   @places.any(at => {
     own = cells.parse(found.texts[at], @titled[at].unit).approximate() else return false
-    [before, above, below] = (last + [copy next]).filter_map(
+    [earlier, before, above, below] = (last + [copy next]).filter_map(
       reading => reading.cells.get(at)?.approximate()
     ) else return true
-    (own - above) * (below - own) >= 0.0 and (above - before) * (below - above) >= 0.0
+
+    // The last move may be only noise, and a new step may set out where a short return ended.
+    step = max((above - before).abs(), (before - earlier).abs())
+    flies_back = (above - earlier) * (below - above) < 0.0
+      and 2.0 * (above - before).abs() > step
+      and (below - above).abs() > 2.0 * step * F64(next.line - last[2].line)
+    (own - above) * (below - own) >= 0.0 and not flies_back
   })
 }
 
@@ -205,7 +212,10 @@ fn Table.salvage(self, line: Str, above: Reading, own: [Cell] = []) -> Salvage? 
   }
 
   whole = salvage.of_line(line, Wanted { titled: @titled, places: @with_statuses, names })
-  if whole is not none { return whole }
+  if whole is some(found)
+      and @with_statuses.all(at => @places.has(at) or is_status_word(found.texts[at])) {
+    return whole
+  }
 
   // Where statuses are numbers, a line that's one short may have lost any of them.
   found = try salvage.of_line(line, Wanted { titled: @titled, places: @places, names })
@@ -214,8 +224,10 @@ fn Table.salvage(self, line: Str, above: Reading, own: [Cell] = []) -> Salvage? 
       and (above.cells.get(at)?.is_numeric() == true or own.get(at)?.is_numeric() == true)
   })
 
-  if expects_number and not found.has_worded_status { none } else { found }
+  if whole is none and expects_number and not found.has_worded_status { none } else { found }
 }
+
+fn is_status_word(text: Str) -> Bool { text.to_float() is some(word) and word == word.floor() }
 
 fn Table.confirmed(self, joined: [Block], likely: [Repair], swept_name: Str?) -> List<Repair> {
   if likely.is_empty() { return [] }
