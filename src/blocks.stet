@@ -214,12 +214,15 @@ fn read_stretch(
   claim line_numbers(notes) == line_numbers(old notes)
 
   // The median, so that a damaged line doesn't cost the others their heading. In a tie it's the
-  // wider, unless the first and last lines agree on the other.
+  // wider, unless only the other has a heading.
   widths = lines[from..to].map(line => layout.value_count(line)).sorted()
-  narrower = widths[(widths.size - 1) / 2]
-  is_at_both_ends = [from, to - 1].all(at => layout.value_count(lines[at]) == narrower)
-  width = if is_at_both_ends { narrower } else { widths[widths.size / 2] }
+  (narrower, wider) = (widths[(widths.size - 1) / 2], widths[widths.size / 2])
   separator = layout.reading_fields(lines[from]).separator
+  width = [wider, narrower].first_where(tried => {
+    narrower == wider
+      or headings.find(notes.map(note => note.text[..]), separator, tried) is not none
+  }) else wider
+
   if notes.is_empty()
       and heading_in_line_above(lines, from) is some(titles)
       and headings.find([titles], separator, width) is some(heading) {
@@ -245,6 +248,14 @@ fn read_stretch(
 
   // With no heading, the last one still holds, unless this is plainly another table.
   if fits_previous or (to - from == 1 and not previous.is_empty()) { return continued }
+
+  // It isn't if that heading was repeated, and not every line below it is damaged.
+  if draft is some(above)
+      and widths.has(above.last_stretch().width)
+      and notes.any(note => above.notes.any(seen => seen.is_heading and seen.text == note.text)) {
+    return continued
+  }
+
   Stretch { from, to, width, columns: List.filled_by(width, at => unnamed(at)), has_heading: false }
 }
 

@@ -91,6 +91,8 @@ test "a damaged line keeps its status, in any column and between any separators"
 }
 
 test "two damaged lines may come together" {
+  expect shown("Vd Id(mA)\n0 1\n1 zz 8\nxx 2 9\n3 11") == ["2 3:1,0.008 4:2,0.009 5"]
+  expect shown("Vd,Id\n0,1\n1,8\nVd,Id\n2 zz 9\n3 zz 11\n4,20") == ["2 3 5:2,9 6:3,11 7"]
   expect shown("Vd Id\n0 1A\n1 zz 8A\n2 zz 9A\n3 11A") == ["2 3:1,8 4:2,9 5"]
   expect shown("Id,Vd\n1,0\n8,1\nxx 3|2\n9 zz 3\n4,4\n7,5") == ["2 3 4:3,2 5:9,3 6 7"]
   expect shown("Vd Id(mA)\n0 1\n1 zz 8\n2 zz 9\n3 11") == ["2 3:1,0.008 4:2,0.009 5"]
