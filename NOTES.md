@@ -1,11 +1,12 @@
 # Notes
 
 ## Open questions
-1. Should a damaged line at the start or end of a pass be a reading too, if its swept value suits? The
-   ticket asks only for those inside a pass, so a turning point and the point after it can still be lost.
-2. Should a message such as `SMU 2 at 10 mA` inside a pass always be a reading? It ends with two numbers,
-   as the ticket asks. Today it's one only if its swept value lies between its neighbors'.
-3. Do you name samples V2 or I1? `Sample,V2` names a voltage, so it can still become a heading.
+1. Does an instrument repeat all of its settings above each sweep? Each sweep is then a run of its
+   own, so each is labeled with the first step and called cut short.
+2. Should a run that's repeated under one set of settings, with a heading for each sweep, start its
+   steps again? Today it's one run with too many sweeps, so its steps are unknown.
+3. Do your settings and headings name one voltage in two ways, as `Vds Start` over a column Vd does?
+   Today they're two quantities, so Vds would be taken as stepped.
 
 ## Rules that must always hold
 1. Every reading is in exactly one curve: none is lost, repeated or reordered.
@@ -14,13 +15,16 @@
 4. A reading with any mark that README.md lists is always marked as at the limit, and "not measured"
    alone never marks one.
 5. A run is never called complete when the file shows that it stopped early, as an abort message
-   after it does.
+   after it does. Only `--steps` can overrule the file, and only its count of sweeps.
 6. My export and my earlier results are never overwritten, and I never get half a folder.
 7. Readings that were taken at different steps never share a curve.
 8. The order of the columns never decides whether a reading with `N/A` or `ERR` is kept.
 9. A sample's name, in the forms that README.md gives, or an abort message never changes the units of
    the readings below it.
 10. A damaged line inside a pass stays in that pass, if it still ends with all of its numbers.
+11. A curve carries just the names that held at each of its readings.
+12. A worked-out step is exact, and never lies beyond the plan.
+13. Labeling never changes a reading's values, line number or marks.
 
 ## Other rules
 Reading the export:
@@ -100,6 +104,27 @@ Finding curves:
 - A message in the middle of a sweep doesn't end it, unless it's an abort message, and a heading
   follows it or the sweep sets out again.
 - A voltage or a temperature that differs between blocks with the same columns labels their curves.
+
+Names:
+- A key starts its cell, apart from a comment's mark, or follows another setting's value and has `:` or
+  `=`. So `T=300K Sample=A` gives a name, and `Points per sample: 10` doesn't.
+- Quotes around a whole cell aren't part of a name. A heading gives no name, even with no readings under it.
+- A first name and a cleared one are changes too. A name that's given again as it was isn't.
+- A name is never read as a value, so `Sample: 300K` labels its curves only once.
+- Names and steps share 120 bytes of a file's name. The longest names are shortened first.
+
+Steps from settings or by hand:
+- A plan with no quantity's name, or for Primary or VAR1, is the swept column's. So is one that starts
+  as that column does, if its title is only Voltage or V, or is missing.
+- A number with no unit is in base units, even beside one with a prefix. Two different units disagree.
+- A count for VAR2 has to agree with the stepped quantity's. `Dimension2` needn't: the larger counts.
+- A count that isn't a whole number from 1 up, or a power of ten beyond ±1000, leaves the steps unknown.
+- `Channel` lines that contradict each other name nothing.
+- A block in which nothing was swept gets no steps, and can't use `--steps`.
+- Headings and planned points divide a block in the same way whether or not its steps are known.
+- Without planned points, a reading at the start that follows a return is that return's last.
+- A run whose steps are unknown has no row for them in columns.csv, and is judged by its own settings,
+  whatever `--steps` says.
 
 Judging runs:
 - A planned stop, count or return only counts if it's in the run's own block, if it's clear which
