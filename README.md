@@ -116,7 +116,7 @@ is only tested. No rule is left to a check at run time.
 | Rule | Proved | Only tested |
 |-|-|-|
 | 1. No reading is lost | A line whose first two fields are numbers is a reading, unless it's a ruled line or a page number. Each line that's taken for a reading is in one block, one curve and one run, in order, and each curve is saved once, with a row for each reading. Every other line is kept as a note, unless it's blank, ruled or a page number. | Splitting a line into fields, telling a number or a filler, which other lines are readings (such as all that start with a name), and the text of the CSV files |
-| 2. Line numbers | A reading has the number of the line that its cells were read from, after any repair, and its row starts with that number. | Decoding the file, splitting it into lines, and that a repair changes only its own line |
+| 2. Line numbers | Through all of reading the export, a reading has the cells of the line whose number it has, as that line was written. Only a repaired line is let off, and its reading then quotes it. A row starts with its reading's number. | Decoding the file, splitting it into lines, and the cells of a repaired line |
 | 3. Exact shifts | Reading and writing a number keep its sign, its digits and its power of ten, except that 0 drops a positive power. A cell changes only the power: by the heading's shift if the number is bare, by its own if it's in the column's unit, and not at all for an overflow code. Each prefix that's converted has its SI power. | Finding a table's heading and each column's unit, which of the two shifts applies if the cell also has a status, and which columns are shown |
 | 4. Limits | Outside a column of names, a cell is marked by an overflow code in any spelling, or by C, T, V or O alone, before a number or right after one, unless that letter is the column's unit. A 32-bit word in a Status column, decimal or hexadecimal, is marked if it has bit 0 or 3, and so is ON, Yes, Y or True under Compliance. 9.91E37, bare or in the column's unit, is "not measured", and isn't marked. A row says `yes` just when one of its cells is marked. | Lining cells up with their columns, cutting a status from the front of a cell or from behind a unit, the other statuses that are words or phrases, the value of a hexadecimal word, marks in damaged cells, and what a column's title makes it |
 | 5. Never falsely complete | A run is cut short if an abort message follows it before the next heading or reading. A complete run has its planned points, stops, return and sweeps, no sweep that stops before another, no lone return that's short, and no outer step with fewer sweeps than the first, with the allowances that NOTES.md gives. | Telling an abort message or a heading, a message on a reading's own line, comparing two runs, reading the plan, measuring a sweep and whether it reaches a stop, where runs begin, and that a whole run is called complete |

@@ -57,10 +57,16 @@ pub spec fn are_read_from(readings: [Reading], lines: [Text]) -> Bool {
   every reading in readings { is_read_from(reading, lines) }
 }
 
-spec fn is_read_from(reading: Reading, lines: [Text]) -> Bool {
+pub spec fn is_read_from(reading: Reading, lines: [Text]) -> Bool {
   opaque
   1 <= reading.line <= lines.size
-    and any titled: List<Column> { reading.cells == read_cells(lines[reading.line - 1], titled) }
+    and reading.damaged_line is none
+    and are_cells_of(reading.cells, lines[reading.line - 1])
+}
+
+spec fn are_cells_of(found: [Cell], line: Str) -> Bool {
+  opaque
+  any titled: List<Column> { found == read_cells(line, titled) }
 }
 
 // The numbers of the lines of one kind, counting from 1.
