@@ -7,6 +7,7 @@ import ./fields { Separator }
 import ./headings
 import ./layout
 import ./messages
+import ./names { Names }
 import ./salvage
 import ./units { Unit }
 
@@ -28,12 +29,13 @@ pub data Note { line: Int, text: Text, is_heading: Bool = false }
 
 // The columns are as the first heading gave them, but the values have been converted already.
 // `notes` are the lines that led up to the block or interrupted it. `titled` are the same columns
-// before any took a unit from its cells.
+// before any took a unit from its cells. It has no `names` until `samples.divide` gives them.
 pub data Block {
   columns: List<Column>,
   titled: List<Column> = [],
   notes: List<Note>,
   readings: List<Reading>,
+  names: Names = Names {},
 }
 
 pub data Export { blocks: List<Block>, last_notes: List<Note> }

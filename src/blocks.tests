@@ -336,6 +336,20 @@ test "a sample's name or an abort message changes no value, wherever it stands" 
   expect export.notes().first_where(note => note.line == place + 1)?.is_heading == false
 }
 
+test "nor does a line of several names" (earlier: Earlier) {
+  named = each(
+    "Wafer,W3,Device,D1",
+    "Sample,IGZO,Device,INV1",
+    "Wafer:W3,Device:D1",
+    "TestRecord.TestTarget,B2",
+  )
+  var lines = earlier.heading.lines().map(line => copy line)
+  for at in 0..6 { lines.push("{at % 3},7{earlier.rest}") }
+  lines.insert(each(0..=lines.size), named)
+  readings = find(lines).blocks.flat_map(block => copy block.readings)
+  expect readings.map(reading => shown_cell(reading.cells[1])) == List.filled(6, "0.007")
+}
+
 test "such a line is still a heading if it names a voltage, a current or a unit" {
   titles = each("Device,Id", "Wafer,Vth", "시료,전류", "Sample,R (Ω)", "Time (s),Aborted")
   expect shown("Vd,Id (mA)\n0,1\n{titles}\n0,4")[1] == "{titles} 4:0,4"

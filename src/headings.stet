@@ -4,6 +4,7 @@ import ./cells
 import ./columns { Column }
 import ./fields { Separator }
 import ./messages
+import ./names
 import ./units
 
 // `from..to` are the positions of the heading's lines: its titles, and perhaps a row of units.
@@ -75,8 +76,22 @@ fn is_aside(line: Str) -> Bool {
 }
 
 fn names_a_sample(line: Str) -> Bool {
-  [key, name] = (read_titles(line, 2) else []) else return false
+  titles = read_titles(line, 2) else return false
+  if titles is [key, name]
+      and key.lower_ascii() is "sample" | "device" | "wafer" | "operator" | "시료" {
+    return is_plain_name(name)
+  }
 
+  has_only_names(line) and names.given_in(line).all(given => is_plain_name(given.name))
+}
+
+// As "Wafer,W3,Device,D1" does, and the titles "Device,Vd,Id" don't.
+pub fn has_only_names(line: Str) -> Bool {
+  rest = names.without_names(line)
+  rest.size < line.size and rest.trim_chars(ascii_set(" ,;\t\"#%!")).is_empty()
+}
+
+fn is_plain_name(name: Str) -> Bool {
   // Capitals alone are a name or initials, as in "Sample,A", "Sample,Chip A" and "Operator,KS".
   is_unit = units.parse(without_brackets(name)) is not none
     and (is_bracketed(name) or name != name.upper_ascii())
@@ -86,9 +101,7 @@ fn names_a_sample(line: Str) -> Bool {
     name[..]
   }
 
-  key.lower_ascii() is "sample" | "device" | "wafer" | "operator" | "시료"
-    and not is_unit
-    and not columns.parse(stem).is_surely_quantity()
+  not is_unit and not columns.parse(stem).is_surely_quantity()
 }
 
 // Whether a line that has a word for a stop is a heading all the same, as "Vd,Id,Aborted" is.
