@@ -2,6 +2,7 @@
 // holds in a column or states in a setting, and that differs among the blocks with those columns.
 import ./columns { Column }
 import ./curves { SplitBlock }
+import ./names
 import ./numbers { Number }
 import ./plans
 import ./settings
@@ -53,7 +54,7 @@ fn in_settings(block: SplitBlock) -> List<Condition> {
   var found = Map<Text, Condition>()
   for note in block.notes {
     if note.is_heading or note.line > block.curves[0].readings[0].line { continue }
-    for setting in settings.parse(note.text) {
+    for setting in settings.parse(names.without_names(note.text)) {
       is_source = Column { name: setting.name, unit: units.Unit { base: setting.unit } }.is_source()
       is_column = block.columns.any(column => column.name == setting.name)
       if is_source and not is_column and not plans.is_about_plan(setting) {

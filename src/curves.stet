@@ -1,6 +1,7 @@
 // Cuts each block into runs, sweeps and curves. A curve is one pass of one sweep.
 import ./blocks { Block, Note, Reading }
 import ./columns { Column }
+import ./names { Names }
 import ./numbers { Number }
 import ./passes { Pass }
 import ./roles { Roles }
@@ -12,7 +13,13 @@ pub data Place { run: Int, sweep: Int, start: passes.Start? }
 // `from` is the position of the first reading in its block.
 pub data Curve { place: Place, from: Size, readings: List<Reading> }
 
-pub data SplitBlock { columns: List<Column>, notes: List<Note>, roles: Roles, curves: List<Curve> }
+pub data SplitBlock {
+  columns: List<Column>,
+  notes: List<Note>,
+  names: Names,
+  roles: Roles,
+  curves: List<Curve>,
+}
 
 pub fn Curve.pass(self) -> Pass? { @place.start?.pass }
 
@@ -33,6 +40,9 @@ pub fn split_all(found: [Block], swept_name: Str?) -> List<SplitBlock> {
   claim result.size == found.size
   claim every at in 0..found.size { is_cut_from(result[at].curves, found[at].readings) }
 
+  // The curves keep their block's names.
+  claim every at in 0..found.size { result[at].names == found[at].names }
+
   // Readings that were taken at different steps never share a curve.
   claim every at in 0..found.size {
     every curve in result[at].curves { is_at_one_step(curve, found[at].readings, result[at].roles) }
@@ -45,6 +55,7 @@ pub fn split_all(found: [Block], swept_name: Str?) -> List<SplitBlock> {
     split.push(SplitBlock {
       columns: block.columns,
       notes: block.notes,
+      names: block.names,
       roles: inferred[at],
       curves,
     })

@@ -11,6 +11,7 @@ import ./exports
 import ./formats
 import ./report
 import ./runs { Run }
+import ./samples
 import ./verdicts { Verdict }
 
 // Apart from reading, all that it does to the disk is save one folder, which may replace nothing.
@@ -61,13 +62,15 @@ fn split(options: Options) {
     fail Failure.bad_input("no column is named {name}")
   }
 
-  split_blocks = curves.split_all(export.blocks, options.swept)
-  if options.swept is some(name) and not is_swept_somewhere(name, export.blocks, split_blocks) {
+  notes = export.notes()
+  changes = samples.find_changes(export.blocks, lines)
+  named = samples.divide(take export.blocks, changes)
+  split_blocks = curves.split_all(named, options.swept)
+  if options.swept is some(name) and not is_swept_somewhere(name, named, split_blocks) {
     fail Failure.bad_input("the column {name} has no values that could have been swept")
   }
 
   all = runs.of_blocks(split_blocks)
-  notes = export.notes()
   judged = verdicts.judge_all(all, notes)
   save_folder(options.folder.path(), all, judged, notes) catch e {
     fail Failure.write_failed(

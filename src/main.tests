@@ -31,21 +31,21 @@ fn lines_of(name: Str) -> List<Text> {
 test "an export becomes curves, an index, columns and settings" with scenarios {
   with_export(family, () => {
     expect run_command("in out") == CommandResult {
-      stdout: "run 1 (lines 3-10): Vd swept, Vg stepped, 3 curves, 1 at the limit; "
+      stdout: "run 1 (lines 3-10): Vd swept, Vg stepped, Sample=NMOS-7, 3 curves, 1 at the limit; "
         + "cut short: sweep 2 stops before sweep 1 does\n",
     }
 
-    reason = "sweep 2 stops before sweep 1 does"
+    rest = "sweep 2 stops before sweep 1 does,,NMOS-7,"
     expect lines_of("index.csv") == [
-      "run,run_status,sweep,steps,pass,swept,from,to,readings,at_limit,first_line,last_line,file,reason",
-      "1,cut short,1,Vg=1V,outward,Vd (V),0,2,3,0,3,5,run01_curve01_Vg=1V_outward.csv,{reason}",
-      "1,cut short,1,Vg=1V,return,Vd (V),1,0,2,0,6,7,run01_curve02_Vg=1V_return.csv,{reason}",
-      "1,cut short,2,Vg=2V,outward,Vd (V),0,1,2,1,9,10,run01_curve03_Vg=2V_outward.csv,{reason}",
+      "run,run_status,sweep,steps,pass,swept,from,to,readings,at_limit,first_line,last_line,file,reason,wafer,sample,device",
+      "1,cut short,1,Vg=1V,outward,Vd (V),0,2,3,0,3,5,run01_curve01_Sample=NMOS-7_Vg=1V_outward.csv,{rest}",
+      "1,cut short,1,Vg=1V,return,Vd (V),1,0,2,0,6,7,run01_curve02_Sample=NMOS-7_Vg=1V_return.csv,{rest}",
+      "1,cut short,2,Vg=2V,outward,Vd (V),0,1,2,1,9,10,run01_curve03_Sample=NMOS-7_Vg=2V_outward.csv,{rest}",
     ]
-    expect lines_of("run01_curve03_Vg=2V_outward.csv") == [
+    expect lines_of("run01_curve03_Sample=NMOS-7_Vg=2V_outward.csv") == [
       "line,Vd (V),Vg (V),Id (A),at_limit,warning,curve",
-      "9,0,2,3e-6,no,,run 1 sweep 2 Vg=2V outward",
-      "10,1,2,0.001000,yes,Id: compliance (C),run 1 sweep 2 Vg=2V outward",
+      "9,0,2,3e-6,no,,run 1 sweep 2 Sample=NMOS-7 Vg=2V outward",
+      "10,1,2,0.001000,yes,Id: compliance (C),run 1 sweep 2 Sample=NMOS-7 Vg=2V outward",
     ]
     expect lines_of("columns.csv")
       == ["run,column,unit,role", "1,Vd,V,swept", "1,Vg,V,stepped", "1,Id,A,measured"]
@@ -140,9 +140,9 @@ test "an abort message counts after other lines, and a denial doesn't" with scen
     + "Sample: B\n{two_sweeps}End time: 10:40\nAborted: No\n"
   with_export(export, () => {
     expect run_command("in out") == CommandResult {
-      stdout: "run 1 (lines 3-8): Vd swept, Vg stepped, 2 curves; "
+      stdout: "run 1 (lines 3-8): Vd swept, Vg stepped, Sample=A, 2 curves; "
         + "cut short: line 10 says that it was stopped\n"
-        + "run 2 (lines 14-19): Vd swept, Vg stepped, 2 curves; "
+        + "run 2 (lines 14-19): Vd swept, Vg stepped, Sample=B, 2 curves; "
         + "complete: its sweeps match each other\n",
     }
   })
@@ -310,10 +310,11 @@ test "a sample's name doesn't become the heading of the readings below it" with 
   with_export(export, () => {
     expect run_command("in out") == CommandResult {
       stdout: "run 1 (lines 2-5): Vd swept, 1 curve; complete: it matches another run\n"
-        + "run 2 (lines 7-10): Vd swept, 1 curve; complete: it matches another run\n",
+        + "run 2 (lines 7-10): Vd swept, Sample=B2, 1 curve; complete: it matches another run\n",
     }
 
-    expect lines_of("run02_curve01_outward.csv")[2] == "8,1,0.00061,no,,run 2 sweep 1 outward"
+    expect lines_of("run02_curve01_Sample=B2_outward.csv")[2]
+      == "8,1,0.00061,no,,run 2 sweep 1 Sample=B2 outward"
     expect lines_of("settings.csv")[2] == `6,2,setting,"Sample,B2"`
   })
 }
@@ -443,5 +444,49 @@ test "UTF-16 is refused in either byte order, and zero bytes that only pad are a
   appended = "2,4.5\r\n".char_list().map(character => "{before}{character}{after}").join("")
   with_export("{above}{padding}{appended}3,5{padding}", () => {
     expect_refusal(if before == after { none } else { "line {above.count("\n") + 1} is in UTF-16" })
+  })
+}
+
+const titles = "Vd (V),Id (mA)\n"
+const first_sweep = "0,0.01\n1,0.52\n2,0.71\n"
+const second_sweep = "0,0.02\n1,0.63\n2,0.85\n"
+const third_sweep = "0,0.03\n1,0.74\n2,0.99\n"
+
+test "names label their runs, which are still compared with each other" with scenarios {
+  export = "# Wafer: W3, Device: D1\n시료: 산화막 A\nSample rate: 10\n{titles}{first_sweep}"
+    + "DEVICE = D2\n{titles}{second_sweep}Sample,B2\n{titles}{third_sweep}"
+    + "Device: D1\nWafer: W4\n{titles}0,0.04\n1,0.58\n"
+  matches = "1 curve; complete: it matches another run\n"
+  with_export(export, () => {
+    expect run_command("in out") == CommandResult {
+      stdout: "run 1 (lines 5-7): Vd swept, Wafer=W3, Sample=산화막 A, Device=D1, {matches}"
+        + "run 2 (lines 10-12): Vd swept, Wafer=W3, Sample=산화막 A, Device=D2, {matches}"
+        + "run 3 (lines 15-17): Vd swept, Wafer=W3, Sample=B2, {matches}"
+        + "run 4 (lines 21-22): Vd swept, Wafer=W4, Device=D1, 1 curve; "
+        + "possibly cut short: it stops before run 1 does\n",
+    }
+
+    expect lines_of("index.csv")[2].ends_with(",W3,산화막 A,D2")
+    expect lines_of("run02_curve01_Wafer=W3_Sample=산화막_A_Device=D2_outward.csv")[1]
+      .ends_with(",run 2 sweep 1 Wafer=W3 Sample=산화막 A Device=D2 outward")
+  })
+}
+
+test "names come before values, and are never among the steps" with scenarios {
+  export = "Sample: 5V, T=300K\n{titles}{first_sweep}Sample: 7V\nDevice: D, T=77K\n{second_sweep}"
+  with_export(export, () => {
+    expect run_command("in out").stdout.contains("Vd swept, Sample=7V, Device=D, T=77K, 1 curve")
+    expect indexed_curves() == ["T=300K 3-5", "T=77K 8-10"]
+    expect lines_of("run01_curve01_Sample=5V_T=300K_outward.csv").size == 4
+  })
+}
+
+test "a long name is shortened before a short one or a step, and is whole in the index"
+    with scenarios {
+  long = "가".repeat(200)
+  with_export("Wafer: {long}\nDevice: ../D1\n{two_sweeps}", () => {
+    expect run_command("in out").exit_code == 0
+    expect lines_of("run01_curve02_Wafer={"가".repeat(31)}_Device=.._D1_Vg=2_outward.csv").size == 4
+    expect lines_of("index.csv")[1].ends_with(",{long},,../D1")
   })
 }

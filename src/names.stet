@@ -26,6 +26,11 @@ pub fn Names.get(self, key: Key) -> Str {
   }
 }
 
+// Such as "Sample=A", for each name that holds.
+pub fn Names.labels(self) -> List<Text> {
+  Key.all.filter(key => not @get(key).is_empty()).map(key => "{key.title}={@get(key)}")
+}
+
 // The names so far. `fresh` has the keys that were given since the last reading.
 pub data Naming { names: Names = Names {}, fresh: List<Key> = [] }
 

@@ -75,24 +75,45 @@ fn pass_name(curve: Curve) -> Str {
 }
 
 fn label(run: Run, curve: Curve) -> Text {
-  steps = run.steps_of(curve).map(step => " {step}").join("")
-  "run {run.number} sweep {curve.place.sweep}{steps} {pass_name(curve)}"
+  labels = (run.block.names.labels() + run.steps_of(curve)).map(text => " {text}").join("")
+  "run {run.number} sweep {curve.place.sweep}{labels} {pass_name(curve)}"
 }
 
 // This leaves room for the rest of a name, which most disks limit to 255 bytes.
-const max_step_bytes_in_name = 120
+const max_label_bytes_in_name = 120
 
 // The numbers alone make the name unique, and are padded so that names sort in order.
 fn file_name(run: Run, at: Size, run_count: Size) -> Text {
   curve = run.curves[at]
-  var steps = ""
-  for character in run.steps_of(curve).map(step => "_{step}").join("").chars {
+  steps = run.steps_of(curve).map(step => safe_part(step)).join("")
+  kept = steps.first_bytes(max_label_bytes_in_name)
+  names = shortened(
+    run.block.names.labels().map(name => safe_part(name)),
+    max_label_bytes_in_name - kept.size,
+  )
+  numbered = "run{padded(run.number, run_count)}_curve{padded(at + 1, run.curves.size)}"
+  "{numbered}{names}{kept}_{pass_name(curve)}.csv"
+}
+
+fn safe_part(text: Str) -> Text {
+  var safe = "_"
+  for character in text.chars {
     is_safe = character is '0'..='9' | '=' | '.' | '+' | '-' or unicode.is_letter(character)
-    steps.push_char(if is_safe { character } else { '_' })
+    safe.push_char(if is_safe { character } else { '_' })
   }
 
-  numbered = "run{padded(run.number, run_count)}_curve{padded(at + 1, run.curves.size)}"
-  "{numbered}{steps.first_bytes(max_step_bytes_in_name)}_{pass_name(curve)}.csv"
+  safe
+}
+
+// Cuts the longest names until they all fit, so that one long name doesn't crowd out the others.
+fn shortened(names: [Text], room: Size) -> Text {
+  var limit = room
+  while names.sum(name => min(name.size, limit)) > room { limit -= 1 }
+
+  names
+    .map(name => name.first_bytes(limit))
+    .filter(name => name.cut('=').1 is not none | some(""))
+    .join("")
 }
 
 fn padded(number: Int, largest: Int) -> Text { number.zero_pad(max("{largest}".size, 2)) }
@@ -100,12 +121,16 @@ fn padded(number: Int, largest: Int) -> Text { number.zero_pad(max("{largest}".s
 fn index_titles() -> List<Text> {
   [
     "run", "run_status", "sweep", "steps", "pass", "swept", "from", "to", "readings", "at_limit",
-    "first_line", "last_line", "file", "reason",
+    "first_line", "last_line", "file", "reason", "wafer", "sample", "device",
   ]
 }
 
 fn index_row(run: Run, verdict: Verdict, curve: Curve, name: Str) -> List<Text> {
   claim (result[1] == "complete") == (verdict.outcome is :complete)
+  claim result is [.., wafer, sample, device]
+    and wafer == run.block.names.wafer
+    and sample == run.block.names.sample
+    and device == run.block.names.device
 
   swept = run.block.roles.axis?.column
   values = curve.readings.filter_map(reading => reading.cells.get(try swept)?.measured()?.text())
@@ -125,6 +150,9 @@ fn index_row(run: Run, verdict: Verdict, curve: Curve, name: Str) -> List<Text> 
     "{curve.readings[curve.readings.size - 1].line}",
     name,
     verdict.reason,
+    run.block.names.wafer,
+    run.block.names.sample,
+    run.block.names.device,
   ]
 }
 
@@ -166,8 +194,9 @@ pub fn summary(run: Run, verdict: Verdict) -> Text {
   lines = "lines {run.first_reading().line}-{run.last_reading().line}"
   limited = run.curves.sum(curve => curve.readings.count(reading => reading.is_at_limit()))
   warning = if limited > 0 { ", {limited} at the limit" } else { "" }
+  named = block.names.labels().map(name => ", {name}").join("")
   held = run.conditions.map(condition => ", {condition.label()}").join("")
   count = run.curves.size.with_noun("curve", "curves")
-  "run {run.number} ({lines}): {swept} swept{stepped}{held}, {count}{warning}; "
+  "run {run.number} ({lines}): {swept} swept{stepped}{named}{held}, {count}{warning}; "
     + "{verdict.outcome.words}: {verdict.reason}"
 }

@@ -3,6 +3,7 @@ import ./curves
 import ./encodings
 import ./exports
 import ./layout
+import ./samples
 
 type Points = Int where 3 <= it <= 12
 type StepCount = Int where 1 <= it <= 4
@@ -159,8 +160,10 @@ fn Setup.append(self, edit text: Text, points: [Point]) -> List<Int> {
 type Table = List<Map<Text, Text>>
 
 fn files_for(bytes: [u8]) -> Map<Text, Table> {
-  export = exports.read(encodings.lines(bytes), none)
-  split = curves.split_all(export.blocks, none)
+  lines = encodings.lines(bytes)
+  export = exports.read(lines, none)
+  named = samples.divide(export.blocks, samples.find_changes(export.blocks, lines))
+  split = curves.split_all(named, none)
   all = runs.of_blocks(split)
   notes = export.notes()
   var files = Map<Text, Table>()
@@ -491,4 +494,23 @@ test "lines that still end with their numbers keep their passes, values and mark
   files = files_for(lines.join("\n") + "\n")
   setup.expect_rows(readings_in(files), written_at)
   expect files.get("index.csv") == files_for(text).get("index.csv")
+}
+
+test "a file's name is safe and keeps its step, whatever the names are" (
+  given: [Text; 3],
+  times: u8,
+) {
+  var text = ""
+  for at, key in ["Wafer", "Sample", "Device"] {
+    name = given[at].split_in(ascii_set("\r\n,;\t")).list().join("").first_bytes(20) + `/\:*?"<>|`
+    text.add("{key}: {name.repeat(times)}\n")
+  }
+
+  index = files_for(text + "Vd,Vg,Id\n0,1,1\n1,1,3\n2,1,4\n0,2,2\n1,2,5\n2,2,7\n").get("index.csv")
+    else panic("there's no index")
+  name = cell(index[1], "file")
+  expect name.size <= 255
+    and name.starts_with("run01_curve02_")
+    and name.ends_with("_Vg=2_outward.csv")
+  expect name.bytes.all(byte => byte > ' ' and not `/\:*?"<>|`.bytes.has(byte))
 }
