@@ -1,4 +1,6 @@
 // Exact decimal numbers. A number keeps the digits that the instrument wrote, trailing zeros too.
+import big { Integer, Nat }
+
 part proofs/numbers
 
 const digit_set = ascii_set("0123456789")
@@ -222,4 +224,29 @@ pub fn Number.short_text(self) -> Text {
   }
 
   Number { ..self, digits, exponent }.text()
+}
+
+// Its value as a whole number of 10^`power`, for a power that's no more than its own.
+pub spec fn Number.in_units(self, power: Int) -> Int {
+  size = value_of_digits(@digits, 10) * 10.power(@exponent - power)
+  if @is_negative { -size } else { size }
+}
+
+pub fn Number.to_units(self, power: Int) -> Integer {
+  require power <= @exponent
+  claim result.value() == @in_units(power)
+
+  padded = @digits + "0".repeat(@exponent - power)
+  prove padded == @digits.bytes + repeated_byte('0', @exponent - power)
+  proof value_joins(@digits, repeated_byte('0', @exponent - power))
+  proof value_bounds(repeated_byte('0', @exponent - power))
+  size = Nat.parse_decimal(padded, padded.size) else panic("a number has only digits")
+  Integer.from_sign_and_magnitude(@is_negative, size)
+}
+
+pub fn of_units(count: Integer, power: Int) -> Number {
+  claim result.exponent == power and result.in_units(power) == count.value()
+
+  proof decimal_back(count.magnitude.value())
+  Number { is_negative: count.negative, digits: count.magnitude.decimal(), exponent: power }
 }
