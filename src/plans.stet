@@ -7,9 +7,9 @@ import ./settings { Setting }
 // `stops` has the last value that was planned for a column, by the column's position.
 pub data Plan { stops: Map<Size, F64>, points: Int?, sweep_count: Int?, has_return: Bool }
 
-type Topic = start | step | stop | points | count | steps
+pub type Topic = start | step | stop | points | count | steps
 
-table topic_of(word: Str) -> Topic? {
+pub table topic_of(word: Str) -> Topic? {
   "start" or "시작"             => :start
   "step" or "간격"              => :step
   "stop" or "종료"              => :stop
@@ -20,7 +20,7 @@ table topic_of(word: Str) -> Topic? {
 }
 
 // These words don't say which column a setting is about.
-table is_filler(word: Str) -> Bool {
+pub table is_filler(word: Str) -> Bool {
   "" or "v" or "voltage" or "전압" or "value" => true
   "n" or "no" or "num" or "number" or "of" or "수" => true
   "testparameter" or "measurement"            => true
@@ -28,7 +28,7 @@ table is_filler(word: Str) -> Bool {
 }
 
 // A setting, with the words of its name that say what it's about.
-data Entry { topic: Topic, subject: List<Text>, setting: Setting }
+pub data Entry { topic: Topic, subject: List<Text>, setting: Setting }
 
 fn name_words(name: Str) -> List<Text> {
   // "VdStop" is two words.
@@ -45,7 +45,7 @@ pub fn is_about_plan(setting: Setting) -> Bool {
 }
 
 // In "Vg Start=0 Stop=2", the stop is Vg's too.
-fn entries_of(line: Str) -> List<Entry> {
+pub fn entries_of(line: Str) -> List<Entry> {
   var entries = List<Entry>()
   for setting in settings.parse(line) {
     words = name_words(setting.name)
@@ -66,9 +66,17 @@ fn Entry.names(self, column: Column) -> Bool {
     )
 }
 
-fn Entry.is_primary(self) -> Bool { @subject.all(word => word is "sweep" | "primary" | "var1") }
+// Whether a column's title has all the words of this name, as "Gate Voltage" has those of "Gate".
+pub fn names_column(name: Str, column: Column) -> Bool {
+  words = name_words(name)
+  not words.is_empty() and words.all(word => name_words(column.name).has(word))
+}
 
-fn Entry.is_secondary(self) -> Bool {
+pub fn Entry.is_count(self) -> Bool { @topic is :points | :count | :steps }
+
+pub fn Entry.is_primary(self) -> Bool { @subject.all(word => word is "sweep" | "primary" | "var1") }
+
+pub fn Entry.is_secondary(self) -> Bool {
   not @subject.is_empty() and @subject.all(word => word is "secondary" | "var2")
 }
 
@@ -111,7 +119,7 @@ pub fn of_block(block: SplitBlock) -> Plan {
     entry.topic is :points or (entry.topic is :count and not entry.subject.is_empty())
   }))
 
-  sweep_count = agreed_count(for_steps.filter(entry => entry.topic is :points | :count | :steps))
+  sweep_count = agreed_count(for_steps.filter(entry => entry.is_count()))
   Plan {
     stops,
     points: [points, dimension(lines, "Dimension1")].filter_map(count => count).max(),

@@ -1,0 +1,219 @@
+// The steps of a quantity that has no column, as a block's settings plan them.
+import ./blocks { Block }
+import ./columns { Column }
+import ./fields
+import ./ladders { Ladder }
+import ./messages
+import ./names
+import ./numbers { Number }
+import ./plans { Entry }
+import ./roles { Axis, Roles }
+import ./settings
+
+// Steps are unknown if their settings disagree, or never land on the stop.
+pub type Steps = planned(Ladder) | unknown
+
+// `unit` is a base unit, or empty if none was given.
+pub data Schedule { name: Text, unit: Text, steps: Steps }
+
+pub fn Schedule.count(self) -> Int? {
+  match @steps {
+    :planned(ladder) => ladder.count
+    :unknown => none
+  }
+}
+
+// Sweeps count from 1.
+pub fn Schedule.at(self, sweep: Int) -> Number? {
+  claim (result is not none) == (@count() is some(count) and 1 <= sweep <= count)
+
+  match @steps {
+    :planned(ladder) => ladder.at(sweep)
+    :unknown => none
+  }
+}
+
+pub fn Schedule.label(self, sweep: Int) -> Text? {
+  "{@name}={(try @at(sweep)).short_text()}{@unit}"
+}
+
+pub fn of_block(block: Block, inferred: Roles) -> Schedule? {
+  axis = try inferred.axis
+  if not inferred.steps.is_empty() { return none }
+  lines =
+    block.notes.filter(note => not note.is_heading).map(note => names.without_names(note.text))
+  if not lines.any(line => line.lower_ascii().contains("start") or line.contains("시작")) {
+    return none
+  }
+
+  entries = lines.flat_map(line => plans.entries_of(with_topics_apart(line)))
+  [only] = quantities_in(entries, lines).filter(quantity => {
+    quantity.has_whole_plan()
+      and not is_taken(quantity.titled.name, block, lines)
+      and not quantity.could_be_swept(block, axis)
+  }) else return none
+
+  only.schedule(entries.filter(entry => entry.is_secondary() and entry.is_count()))
+}
+
+// All that the settings say about one quantity.
+data Quantity { titled: Column, entries: List<Entry> }
+
+fn quantities_in(entries: [Entry], lines: [Text]) -> List<Quantity> {
+  var by_subject = Map<List<Text>, List<Entry>>()
+  for entry in entries {
+    if entry.is_primary() or entry.subject.any(word => word is "primary" | "var1") { continue }
+    by_subject.get_or_insert(entry.subject, []).push(entry)
+  }
+
+  var by_name = Map<Text, Quantity>()
+  for _, about in by_subject {
+    titled = columns.parse(name_in(about[0].setting.name) else secondary_name(lines) else "VAR2")
+    by_name.get_or_insert(spelling(titled.name), Quantity { titled, entries: [] }).entries
+      .extend(about)
+  }
+
+  by_name.values()
+}
+
+// "VgStep" is two words.
+fn with_topics_apart(line: Str) -> Text {
+  var spaced = copy line
+  for topic in ["Start", "Step", "Stop", "Points", "Count"] {
+    for word in [copy topic, topic.lower_ascii(), topic.upper_ascii()] {
+      spaced = spaced.replace(word, " {word}")
+    }
+  }
+
+  spaced
+}
+
+// The "Vg" of "Vg Start" or of "SMU2 Vg Start", as it was written.
+fn name_in(setting_name: Str) -> Text? {
+  words = setting_name.split_in(ascii_set(" ."))
+    .map(word => copy word.trim_chars(ascii_set("_-")))
+    .filter(word => {
+      lower = word.lower_ascii()
+      bare = lower.trim_chars(ascii_set("[]"))
+      bare is "v" | "voltage" | "전압"
+        or not (plans.is_filler(bare)
+          or plans.topic_of(bare) is not none
+          or bare is "sweep" | "secondary" | "var2")
+    })
+
+  last = try words.last()
+  if words.all(word => plans.is_filler(word.lower_ascii())) { return none }
+  if last.size > 1 and Column { name: last }.is_usual_symbol() { last } else { words.join(" ") }
+}
+
+// EasyEXPERT lists each channel's function, mode and names in the same order.
+fn secondary_name(lines: [Text]) -> Text? {
+  at = try (try channels(lines, "channel.func")).find_where(
+    text => text.equals_no_case_ascii("VAR2")
+  )
+  is_current = channels(lines, "channel.mode")?.get(at)?.equals_no_case_ascii("I") == true
+  listed = try channels(lines, if is_current { "channel.iname" } else { "channel.vname" })
+  name = try listed.get(at)
+  if name.is_empty() { none } else { name }
+}
+
+fn channels(lines: [Text], key: Str) -> List<Text>? {
+  lists = lines.filter_map(line => {
+    after =
+      line[try line.lower_ascii().find_bytes(key)..][key.size..].trim_start_chars(ascii_set(" \""))
+    is_separated = after.get(0) is some(':' | '=' | ',' | ';' | '\t')
+    fields.split(if is_separated { after[1..] } else { after }).texts
+  })
+
+  first = try lists.first()
+  if lists.all(list => list == first) { first } else { none }
+}
+
+// Vg, VG and V_g are one quantity.
+fn spelling(name: Str) -> Text { name.lower_ascii().replace("_", "").replace(".", " ") }
+
+// "Fixed Vg" and "TestParameter.Vg" both end with Vg.
+fn ends_with_name(text: Str, name: Str) -> Bool {
+  " {spelling(text)}".ends_with(" {spelling(name)}")
+}
+
+// Whether the block has a column for this quantity, or sets it as in "Vg = 1 V".
+fn is_taken(name: Str, block: Block, lines: [Text]) -> Bool {
+  block.columns.any(column => {
+    ends_with_name(column.name, name)
+      or (plans.names_column(name, column) and not column.is_response())
+  })
+    or lines.any(line => {
+      not messages.is_remark(line)
+        and not messages.is_abort(line)
+        and settings.parse(line)
+          .any(setting => ends_with_name(setting.name, name) and not plans.is_about_plan(setting))
+    })
+}
+
+fn Quantity.has_whole_plan(self) -> Bool {
+  @entries.any(entry => entry.topic is :start)
+    and @entries.any(entry => entry.topic is :step)
+    and @entries.any(entry => entry.topic is :stop or entry.is_count())
+}
+
+// A title such as Voltage doesn't say which one was swept, so its values have to.
+fn Quantity.could_be_swept(self, block: Block, axis: Axis) -> Bool {
+  is_vague = axis.column >= blocks.titled_count(block.columns)
+    or plans.is_filler(block.columns[axis.column].name.lower_ascii())
+  start = @values(:start)[0].approximate() else return false
+  step = @values(:step)[0].approximate() else return false
+  second =
+    axis.values.first_where(value => (value - start).abs() > 0.1 * step.abs()) else (start + step)
+  is_vague and second != axis.values[0] and (second - start - step).abs() <= 0.1 * step.abs()
+}
+
+// The name may have the unit, as in "Vg (mV) Start=100 Stop=300".
+fn Quantity.values(self, topic: plans.Topic) -> List<Number> {
+  @entries.filter(entry => entry.topic == topic).map(entry => {
+    entry.setting.value.shifted(if entry.setting.unit.is_empty() { @titled.unit.shift } else { 0 })
+  })
+}
+
+// `sweep_counts` are those for VAR2, which is this quantity whatever its name.
+fn Quantity.schedule(self, sweep_counts: [Entry]) -> Schedule {
+  units = @entries.filter(entry => not entry.is_count()).map(entry => copy entry.setting.unit)
+  unit = common_unit(units + [copy @titled.unit.base])
+  steps: Steps = if unit is not none and @ladder(sweep_counts) is some(ladder) {
+    :planned(ladder)
+  } else {
+    :unknown
+  }
+
+  Schedule { name: @titled.name, unit: unit else "", steps }
+}
+
+fn Quantity.ladder(self, sweep_counts: [Entry]) -> Ladder? {
+  stops = @values(:stop)
+  counts = (@entries.filter(entry => entry.is_count()) + sweep_counts).map(
+    entry => copy entry.setting.value
+  )
+  ladders.of_plan(
+    try agreed(@values(:start)),
+    try agreed(@values(:step)),
+    if stops.is_empty() { none } else { try agreed(stops) },
+    if counts.is_empty() { none } else { try whole(try agreed(counts)) },
+  )
+}
+
+fn agreed(values: [Number]) -> Number? {
+  first = try values.first()
+  if values.all(value => value.short_text() == first.short_text()) { first } else { none }
+}
+
+fn whole(number: Number) -> Int? {
+  zeros = number.digits.size - number.digits.trim_end_chars("0").size
+  if number.exponent + zeros >= 0 { number.whole_part() } else { none }
+}
+
+// Returns none if two units differ. A value with no unit takes the others'.
+fn common_unit(units: [Text]) -> Text? {
+  given = units.filter(unit => not unit.is_empty())
+  first = given.first() else return ""
+  if given.all(unit => unit == first) { first } else { none }
+}
