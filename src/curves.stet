@@ -5,6 +5,7 @@ import ./names { Names }
 import ./numbers { Number }
 import ./passes { Pass }
 import ./roles { Roles }
+import ./schedules { Schedule }
 
 // Where a curve belongs. Runs count from 0 in their block, and sweeps from 1 in their run.
 // `start` is none if nothing was swept.
@@ -13,11 +14,13 @@ pub data Place { run: Int, sweep: Int, start: passes.Start? }
 // `from` is the position of the first reading in its block.
 pub data Curve { place: Place, from: Size, readings: List<Reading> }
 
+// `schedule` has the steps of a block with no stepped column.
 pub data SplitBlock {
   columns: List<Column>,
   notes: List<Note>,
   names: Names,
   roles: Roles,
+  schedule: Schedule?,
   curves: List<Curve>,
 }
 
@@ -51,12 +54,14 @@ pub fn split_all(found: [Block], swept_name: Str?) -> List<SplitBlock> {
   inferred = infer_roles(found, swept_name)
   var split = List<SplitBlock>()
   for at, block in found {
+    schedule = schedules.of_block(block, inferred[at])
     curves = cut_block(block, inferred[at])
     split.push(SplitBlock {
       columns: block.columns,
       notes: block.notes,
       names: block.names,
       roles: inferred[at],
+      schedule,
       curves,
     })
   }

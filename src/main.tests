@@ -490,3 +490,73 @@ test "a long name is shortened before a short one or a step, and is whole in the
     expect lines_of("index.csv")[1].ends_with(",{long},,../D1")
   })
 }
+
+// EasyEXPERT's settings for three terminals, of which the first is swept and the last is stepped.
+fn easy_expert(terminals: [Str], mode: Str, step: Str, target: Str, readings: Str) -> Text {
+  parameters: List<Text> = [
+    "Channel.VName, {terminals.map(terminal => "V{terminal}").join(", ")}",
+    "Channel.IName, {terminals.map(terminal => "I{terminal}").join(", ")}",
+    "Channel.Mode, V, COMMON, {mode}",
+    "Channel.Func, VAR1, CONST, VAR2",
+    "Measurement.Primary.Start, 0",
+    "Measurement.Primary.Stop, 2",
+    "Measurement.Primary.Step, 1",
+    "Measurement.Secondary.Start, {step}",
+    "Measurement.Secondary.Step, {step}",
+    "Measurement.Secondary.Count, 3",
+  ]
+  parameters.map(line => "TestParameter, {line}\n").join("")
+    + "MetaData, TestRecord.TestTarget, {target}\nDataName, V{terminals[0]}, I{terminals[0]}\n"
+    + readings.lines().map(line => "DataValue, {line.replace(",", ", ")}\n").join("")
+}
+
+test "EasyEXPERT's secondary sweep labels the curves" with scenarios {
+  export = easy_expert(
+    ["d", "s", "g"],
+    "V",
+    "0.1",
+    "NMOS-7",
+    first_sweep + second_sweep + third_sweep,
+  ) + easy_expert(["c", "e", "b"], "I", "1E-05", "", first_sweep + second_sweep)
+  with_export(export, () => {
+    expect run_command("in out") == CommandResult {
+      stdout: "run 1 (lines 13-21): Vd swept, Vg stepped, Sample=NMOS-7, 3 curves; "
+        + "complete: it matches its settings\n"
+        + "run 2 (lines 34-39): Vc swept, Ib stepped, 2 curves; "
+        + "cut short: it has 2 of 3 planned sweeps\n",
+    }
+
+    expect indexed_curves()
+      == ["Vg=0.1 13-15", "Vg=0.2 16-18", "Vg=0.3 19-21", "Ib=1e-5 34-36", "Ib=2e-5 37-39"]
+  })
+}
+
+test "a run with too few sweeps is labeled and cut short, and its tables gain no column"
+    with scenarios {
+  export = "Vg Start=1 V Stop=2 V Step=500 mV\n{titles}{first_sweep}0,0.02\n1,0.83\n2,1.0 C\n"
+  with_export(export, () => {
+    expect run_command("in out") == CommandResult {
+      stdout: "run 1 (lines 3-8): Vd swept, Vg stepped, 2 curves, 1 at the limit; "
+        + "cut short: it has 2 of 3 planned sweeps\n",
+    }
+
+    expect lines_of("run01_curve02_Vg=1.5V_outward.csv")[3]
+      == "8,2,0.0010,yes,Id: compliance (C),run 1 sweep 2 Vg=1.5V outward"
+    expect lines_of("columns.csv")[1..]
+      == ["1,Vd,V,swept", "1,Id,A,measured", "1,Vg,V,stepped in settings"]
+  })
+}
+
+test "a run with too many sweeps gets no steps, and nor does the next block" with scenarios {
+  table = titles + first_sweep + second_sweep + third_sweep
+  rest = "3 curves; complete: its sweeps match each other\n"
+  with_export("Sample: A\nVg Start=1 V Stop=2 V Step=1 V\n{table}Sample: B\n{table}", () => {
+    expect run_command("in out") == CommandResult {
+      stdout: "run 1 (lines 4-12): Vd swept, Vg steps unknown, Sample=A, {rest}"
+        + "run 2 (lines 15-23): Vd swept, Sample=B, {rest}",
+    }
+
+    expect indexed_curves() == [" 4-6", " 7-9", " 10-12", " 15-17", " 18-20", " 21-23"]
+    expect lines_of("columns.csv").size == 5
+  })
+}

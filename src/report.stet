@@ -164,6 +164,10 @@ fn column_rows(all: [Run]) -> List<List<Text>> {
       role = if is_stepped { "stepped between runs" } else { run.block.roles.by_column[at].name }
       rows.push(["{run.number}", column.name, column.unit.base, role])
     }
+
+    if run.block.schedule is some(schedule) and run.scheduled_count() is not none {
+      rows.push(["{run.number}", schedule.name, schedule.unit, "stepped in settings"])
+    }
   }
 
   rows
@@ -191,12 +195,14 @@ pub fn summary(run: Run, verdict: Verdict) -> Text {
   block = run.block
   swept = block.roles.axis.map(axis => block.columns[axis.column].name) else "nothing"
   stepped = block.roles.steps.map(steps => ", {block.columns[steps.column].name} stepped").join("")
+  known = if run.scheduled_count() is none { "steps unknown" } else { "stepped" }
+  scheduled = if block.schedule is some(schedule) { ", {schedule.name} {known}" } else { "" }
   lines = "lines {run.first_reading().line}-{run.last_reading().line}"
   limited = run.curves.sum(curve => curve.readings.count(reading => reading.is_at_limit()))
   warning = if limited > 0 { ", {limited} at the limit" } else { "" }
   named = block.names.labels().map(name => ", {name}").join("")
   held = run.conditions.map(condition => ", {condition.label()}").join("")
   count = run.curves.size.with_noun("curve", "curves")
-  "run {run.number} ({lines}): {swept} swept{stepped}{named}{held}, {count}{warning}; "
+  "run {run.number} ({lines}): {swept} swept{stepped}{scheduled}{named}{held}, {count}{warning}; "
     + "{verdict.outcome.words}: {verdict.reason}"
 }

@@ -81,8 +81,25 @@ pub fn Run.show_value(self, curve: Curve, column: Size) -> Text? {
   "{titled.name}={try name}"
 }
 
+// How many steps the block's schedule has for this run. With more sweeps than that, there's no
+// telling which was at which step, so it has none.
+pub fn Run.scheduled_count(self) -> Int? {
+  count = try @block.schedule?.count()
+  if (try @curves.last()).place.sweep <= count { count } else { none }
+}
+
+fn Run.scheduled_step(self, curve: Curve) -> Text? {
+  // A sweep is never labeled with a step that the plan doesn't have.
+  claim if result is not none {
+    @block.schedule?.count() is some(count) and 1 <= curve.place.sweep <= count
+  }
+
+  if @scheduled_count() is none { none } else { @block.schedule?.label(curve.place.sweep) }
+}
+
 // The values that were stepped to for a curve, outermost first.
 pub fn Run.steps_of(self, curve: Curve) -> List<Text> {
   @conditions.map(condition => condition.label())
     + @block.roles.steps.filter_map(steps => @show_value(curve, steps.column))
+    + [@scheduled_step(curve)].filter_map(step => step)
 }

@@ -224,10 +224,16 @@ fn Case.short_of_plan(self) -> Text? {
   none
 }
 
+// A schedule's count stands in for `VAR2 Points`, so `Dimension2` may still ask for more.
+fn Case.planned_sweeps(self) -> Int? {
+  count = @run.scheduled_count() else return @plan.sweep_count
+  max(count, @plan.sweep_count else count)
+}
+
 fn Case.short_of_planned_steps(self) -> Text? {
   claim (result is none) == meets_planned_steps(@run, @sweeps, @plan, @next)
 
-  if @plan.sweep_count is some(count) and 0 < @sweeps.size < count {
+  if @planned_sweeps() is some(count) and 0 < @sweeps.size < count {
     return "it has {@sweeps.size} of {count} planned sweeps"
   }
 
@@ -308,7 +314,7 @@ fn Case.doubt(self, record: Record?) -> Text? {
   }
 
   best = try record
-  has_planned_steps = @plan.sweep_count is not none
+  has_planned_steps = @planned_sweeps() is not none
     or @run.block.roles.steps.any(steps => @plan.stops.has(steps.column))
   if @sweeps.size < best.sweep_count and not has_planned_steps {
     return "it has {@sweeps.size} of the {best.sweep_count} sweeps that run {best.sweep_count_run} has"
@@ -421,6 +427,7 @@ spec fn meets_plan(run: Run, measured: [Sweep], plan: Plan) -> Bool {
 // It has its planned sweeps, and each column that it holds reaches its stop or is stepped on.
 spec fn meets_planned_steps(run: Run, measured: [Sweep], plan: Plan, next: (read Run)?) -> Bool {
   (if plan.sweep_count is some(count) and measured.size > 0 { measured.size >= count })
+    and (if run.scheduled_count() is some(count) and measured.size > 0 { measured.size >= count })
     and every column, stop in plan.stops {
       if run.block.roles.by_column.get(column) is some(:stepped | :fixed) {
         reaches_step(run, column, stop) or is_stepped_on(run, next, column, stop)

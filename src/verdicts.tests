@@ -230,3 +230,13 @@ test "a whole run isn't cut short for a swept cell that failed at a sweep's end"
   expect verdicts_of("{heading} {sweep("012")} N/A,1,7.5 {sweep("0123", "2")}")
     == ["complete: its sweeps match each other"]
 }
+
+test "steps in the settings give the count of sweeps, unless they're unknown" {
+  two = "Vd,Id 0,1 1,8 2,9 0,2 1,5 2,11"
+  expect verdicts_of("Vg~Start=1~Stop=2~Step=1 {two} Try=2 {two} 0,3 1,4 2,17")[0]
+    == "complete: its sweeps match each other"
+  expect verdicts_of("Vg~Start=1~Stop=2~Step=0.3 {two} Try=2 {two} 0,3 1,4 2,17")[0]
+    == "possibly cut short: it has 2 of the 3 sweeps that run 2 has"
+  expect verdicts_of("Vg~Start=1~Stop=2~Step=1 {each("Dimension2,3", "VAR2~Points=3")} {two}")
+    == ["cut short: it has 2 of 3 planned sweeps"]
+}
