@@ -4,6 +4,7 @@ import ./columns { Column }
 import ./names { Names }
 import ./numbers { Number }
 import ./passes { Pass }
+import ./plans
 import ./roles { Roles }
 import ./schedules { Schedule }
 
@@ -55,7 +56,7 @@ pub fn split_all(found: [Block], swept_name: Str?) -> List<SplitBlock> {
   var split = List<SplitBlock>()
   for at, block in found {
     schedule = schedules.of_block(block, inferred[at])
-    curves = cut_block(block, inferred[at])
+    curves = cut_block(block, inferred[at], schedule)
     split.push(SplitBlock {
       columns: block.columns,
       notes: block.notes,
@@ -99,12 +100,12 @@ spec fn has_no_place_inside(curve: Curve, places: [Place?]) -> Bool {
   }
 }
 
-fn cut_block(block: Block, inferred: Roles) -> List<Curve> {
+fn cut_block(block: Block, inferred: Roles, schedule: Schedule?) -> List<Curve> {
   proved require if inferred.axis is none { inferred.steps.is_empty() }
   claim is_cut_from(result, block.readings)
   claim every curve in result { is_at_one_step(curve, block.readings, inferred) }
 
-  cut(block.readings, find_places(block, inferred))
+  cut(block.readings, find_places(block, inferred, schedule))
 }
 
 // Starts a curve at each reading that has a place.
@@ -162,8 +163,14 @@ pub fn find_column(block: Block, name: Str?) -> Size? {
 // The values of all the stepped columns at one reading.
 fn step_at(inferred: Roles, at: Size) -> List<Int> { inferred.steps.map(steps => steps.levels[at]) }
 
-// A new step always starts a new sweep, and so does each reading that `restarts`.
-fn find_starts(inferred: Roles, axis: roles.Axis, restarts: Set<Int>) -> List<passes.Start?> {
+// A new step always starts a new sweep, and so does each reading that `restarts`. A stretch with
+// just the planned `points` is one step.
+fn find_starts(
+  inferred: Roles,
+  axis: roles.Axis,
+  restarts: Set<Int>,
+  points: Int? = none,
+) -> List<passes.Start?> {
   claim every at in 1..result.size {
     if is_new_step(inferred, at) { result[at] is not none }
   }
@@ -179,7 +186,10 @@ fn find_starts(inferred: Roles, axis: roles.Axis, restarts: Set<Int>) -> List<pa
         or inferred.steps.any(steps => steps.levels[to] != steps.levels[to - 1]) {
       values = axis.values[starts.size..to]
       var of_step = passes.find_starts(values, axis.tolerance)
-      if not inferred.steps.is_empty() { mark_parking(edit of_step, values) }
+      if not inferred.steps.is_empty() or values.size == points {
+        mark_parking(edit of_step, values)
+      }
+
       starts.append(of_step)
     }
   }
@@ -214,7 +224,7 @@ fn Progress.ends_before(self, step: [Int], follows_heading: Bool) -> Bool {
 
 // The readings under a heading where the sweep sets out as it first did. Such a reading would also
 // close a return that ended one point early, which would then seem whole.
-fn find_restarts(block: Block, axis: roles.Axis) -> Set<Int> {
+fn find_restarts(block: Block, axis: roles.Axis, is_scheduled: Bool) -> Set<Int> {
   var restarts = Set<Int>()
   origin = axis.values[0]
   second =
@@ -227,28 +237,114 @@ fn find_restarts(block: Block, axis: roles.Axis) -> Set<Int> {
     }
   }
 
+  // If earlier steps had their own headings, so has one that stopped at its first reading.
+  last = axis.values.size - 1
+  if is_scheduled
+      and not restarts.is_empty()
+      and block.readings[last].follows_heading
+      and is_level(axis, 0, last) {
+    restarts.add(last)
+  }
+
   restarts
 }
 
-fn find_places(block: Block, inferred: Roles) -> List<Place?> {
+fn is_level(axis: roles.Axis, at: Int, other: Int) -> Bool {
+  (axis.values[at] - axis.values[other]).abs() <= axis.tolerance
+}
+
+// Where each sweep but the first begins.
+fn later_sweeps(starts: [passes.Start?]) -> List<Int> {
+  List
+    .filled_by(starts.size, at => Int(at))
+    .filter(at => at > 0 and starts[at]?.starts_sweep == true)
+}
+
+fn has_heading_for_each(block: Block, later: [Int]) -> Bool {
+  not later.is_empty() and later.all(at => block.readings[at].follows_heading)
+}
+
+// The swept values alone can't tell 0 1 2 1 0 | 1 from 0 1 2 1 | 0 1. So a sweep ends after its
+// planned points, if only readings at its start lie between there and where it seems to end.
+fn planned_restarts(
+  block: Block,
+  axis: roles.Axis,
+  later: [Int],
+  points: Int,
+  sweep_count: Int?,
+) -> Set<Int> {
+  size = axis.values.size
+  are_headed = later.all(at => block.readings[at].follows_heading and is_level(axis, 0, at))
+  var restarts = Set<Int>(), from = 0
+  for seeming in later + [size] {
+    // The points may be the whole run's, but half of a loop that stopped there doesn't show that.
+    var lengths: List<Int> = [points]
+    if sweep_count is some(count)
+        and points % count == 0
+        and (seeming < size or restarts.has(points / count)) {
+      lengths.push(points / count)
+    }
+
+    planned = lengths.filter(length => 1 < length < size - from).map(length => from + length)
+    end = planned.first_where(to => {
+      every at in min(to, seeming)..max(to + 1, seeming) { is_level(axis, from, at) }
+    }) else {
+      from = seeming
+      continue
+    }
+
+    // If the next sweep has a start of its own, either a run stopped after one more reading, or the
+    // points counted the moves.
+    has_own_start = end < seeming < size and is_level(axis, from, seeming)
+    if has_own_start and (are_headed or not block.readings[seeming].follows_heading) {
+      return Set()
+    }
+
+    restarts.add(end)
+    from = if has_own_start { seeming } else { end }
+  }
+
+  restarts
+}
+
+// Headings that fall inside passes are at the tops of pages, and say nothing about runs.
+fn is_paged(block: Block, starts: [passes.Start?]) -> Bool {
+  any at in 0..starts.size { block.readings[at].follows_heading and starts[at] is none }
+}
+
+fn find_places(block: Block, inferred: Roles, schedule: Schedule?) -> List<Place?> {
   proved require if inferred.axis is none { inferred.steps.is_empty() }
   claim every at in 1..result.size {
     if is_new_step(inferred, at) { result[at] is not none }
   }
 
   axis = inferred.axis else return places_without_sweep(block)
-  var starts = find_starts(inferred, axis, find_restarts(block, axis))
+  var restarts = find_restarts(block, axis, schedule is not none)
+  var starts = find_starts(inferred, axis, restarts)
+  var ignores_headings = is_paged(block, starts)
+  if ignores_headings {
+    restarts = Set()
+    starts = find_starts(inferred, axis, restarts)
+  }
 
-  // Headings that fall inside passes are at the tops of pages, and say nothing about runs.
-  is_paged = any at in 0..starts.size { block.readings[at].follows_heading and starts[at] is none }
-  if is_paged { starts = find_starts(inferred, axis, Set()) }
+  if schedule is some(stepping) {
+    if plans.of_notes(block.notes, block.columns, inferred).points is some(points) {
+      later = later_sweeps(starts)
+      restarts.add_all(planned_restarts(block, axis, later, points, stepping.count()))
+      starts = find_starts(inferred, axis, restarts, points)
+    }
+
+    ignores_headings = ignores_headings
+      or is_paged(block, starts)
+      or has_heading_for_each(block, later_sweeps(starts))
+  }
 
   var places = List<Place?>(), run = 0, sweep = 0
   var progress = Progress { steps: [step_at(inferred, 0)] }
   for at, start in starts {
     if start?.starts_sweep == true {
       step = step_at(inferred, at)
-      follows_heading = block.readings[at].follows_heading and not is_paged
+      follows_heading = block.readings[at].follows_heading and not ignores_headings
       if at > 0 and progress.ends_before(step, follows_heading) {
         run += 1
         sweep = 0

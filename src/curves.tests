@@ -291,3 +291,33 @@ test "an even sweep may flicker only where it starts again" {
   second = "0.001,2,17 {each("1", "1.00001")},2,49 2,2,68 1,2,45 0,2,19"
   expect curves_of("{heading} {first} {second}") == "0.1:3 0.1<2 0.2:3 0.2<2"
 }
+
+// Each digit of `drains` is a reading, and an H is a heading. The settings plan two steps.
+fn scheduled_curves(drains: Str, points: Int? = none) -> Text {
+  lines = List.filled_by(drains.size, at => if drains[at] == 'H' {
+    "Vd,Id"
+  } else {
+    "{drains[at..=at]},{(at + 3).pow(3) * 37 % 211}"
+  })
+
+  planned = points.map(count => "Points={count}") else ""
+  curves_of("{planned} Vg_Start=1,Stop=2,Step=1 Vd,Id {lines.join(" ")}")
+}
+
+test "with steps in the settings, a heading begins a run unless each sweep has one" {
+  expect scheduled_curves("012H012") == "0.1:3 0.2:3"
+  expect scheduled_curves("012H012012") == "0.1:3 1.1:3 1.2:3"
+  expect scheduled_curves("0121H0121H0") == "0.1:3 0.1<1 0.2:3 0.2<1 0.3:1"
+}
+
+test "the points of a sweep or of a run say where each return ends" {
+  expect scheduled_curves("01210121", each(4, 8)) == "0.1:3 0.1<1 0.2:3 0.2<1"
+  expect scheduled_curves("0121001210", each(3, 4, 5, 10)) == "0.1:3 0.1<2 0.2:3 0.2<2"
+  expect scheduled_curves("01210H01210", 4) == "0.1:3 0.1<2 0.2:3 0.2<2"
+  expect scheduled_curves("01210H012100", 5) == "0.1:3 0.1<2 1.1:3 1.1<2 1.2:1"
+  expect scheduled_curves("01210H121", 4) == "0.1:3 0.1<1 0.2:3 0.2<1"
+  expect scheduled_curves("01200120", 4) == "0.1:3 0.1<1 0.2:3 0.2<1"
+  expect scheduled_curves("01210", 4) == "0.1:3 0.1<1 0.2:1"
+  expect scheduled_curves("01210", each(-1, 0, 1, 5, 8)) == "0.1:3 0.1<2"
+  expect scheduled_curves("01210H01210121", 4) == "0.1:3 0.1<1 0.2:1 1.1:3 1.1<1 1.2:3 1.2<1"
+}

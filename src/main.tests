@@ -560,3 +560,29 @@ test "a run with too many sweeps gets no steps, and nor does the next block" wit
     expect lines_of("columns.csv").size == 5
   })
 }
+
+test "a heading for each sweep doesn't begin a run, if the settings give the steps" with scenarios {
+  export = "Vd Start=0 V Stop=2 V Step=1 V\nVg Start=0.1 V Stop=-0.1 V Step=-0.1 V\n"
+    + "{titles}{third_sweep}{titles}{second_sweep}{titles}{first_sweep}"
+  with_export(export, () => {
+    expect run_command("in out") == CommandResult {
+      stdout: "run 1 (lines 4-14): Vd swept, Vg stepped, 3 curves; "
+        + "complete: it matches its settings\n",
+    }
+
+    expect indexed_curves() == ["Vg=0.1V 4-6", "Vg=0V 8-10", "Vg=-0.1V 12-14"]
+  })
+}
+
+test "the planned points show that a return ends one reading before its start" with scenarios {
+  export = "Vd Points=6\nVg Start=1 V Stop=2 V Step=1 V\n{titles}{first_sweep}3,0.75\n2,0.72\n"
+    + "1,0.54\n0,0.02\n1,0.93\n2,1.41\n3,1.52\n2,1.43\n1,0.95\n"
+  with_export(export, () => {
+    expect run_command("in out") == CommandResult {
+      stdout: "run 1 (lines 4-15): Vd swept, Vg stepped, 4 curves; "
+        + "complete: it matches its settings\n",
+    }
+
+    expect indexed_curves() == ["Vg=1V 4-7", "Vg=1V 8-9", "Vg=2V 10-13", "Vg=2V 14-15"]
+  })
+}

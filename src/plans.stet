@@ -1,7 +1,9 @@
 // What a block's settings say that its runs were meant to do. A setting only counts if it's clear
 // which column it's about, since a wrong guess would call a good run cut short.
+import ./blocks { Note }
 import ./columns { Column }
 import ./curves { SplitBlock }
+import ./roles { Roles }
 import ./settings { Setting }
 
 // `stops` has the last value that was planned for a column, by the column's position.
@@ -91,15 +93,17 @@ fn agreed_count(entries: [Entry]) -> Int? {
   (try agreed(entries.map(entry => entry.setting))).to_int()
 }
 
-pub fn of_block(block: SplitBlock) -> Plan {
-  lines = block.notes.filter(note => not note.is_heading).map(note => copy note.text)
+pub fn of_block(block: SplitBlock) -> Plan { of_notes(block.notes, block.columns, block.roles) }
+
+pub fn of_notes(notes: [Note], titled: [Column], inferred: Roles) -> Plan {
+  lines = notes.filter(note => not note.is_heading).map(note => copy note.text)
   entries = lines.flat_map(line => entries_of(line))
-  swept = block.roles.axis?.column
-  only_stepped = if block.roles.steps is [steps] { some(steps.column) } else { none }
+  swept = inferred.axis?.column
+  only_stepped = if inferred.steps is [steps] { some(steps.column) } else { none }
   var stops = Map<Size, F64>()
   var for_swept = List<Entry>()
   var for_steps = entries.filter(entry => entry.is_secondary())
-  for at, column in block.columns {
+  for at, column in titled {
     about = entries.filter(entry => {
       entry.names(column)
         or (at == swept and entry.is_primary())

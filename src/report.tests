@@ -514,3 +514,39 @@ test "a file's name is safe and keeps its step, whatever the names are" (
     and name.ends_with("_Vg=2_outward.csv")
   expect name.bytes.all(byte => byte > ' ' and not `/\:*?"<>|`.bytes.has(byte))
 }
+
+// The model's export without its column for Vg, and the line that each point is on.
+fn Setup.write_without_gate(self, settings: Str) -> (List<Text>, List<Int>) {
+  (text, written_at) = Setup { ..self, style: :commas }.write(@taken_points(), settings)
+  lines = text.lines().map(line => if line.split(',').list() is [current, _, drain] {
+    "{current},{drain}"
+  } else {
+    copy line
+  })
+
+  (lines, written_at)
+}
+
+fn Setup.gate_plan(self) -> Text {
+  "Points = {@passes().sum(pass => pass.size)}\nVg Start=-1 V Step=1000 mV Stop={@step_count - 2}"
+}
+
+test "each reading is labeled with the model's step, though only the settings give it" (
+  drawn: Setup,
+) {
+  setup = Setup { ..drawn, outer_count: 1 }
+  points = setup.taken_points()
+  (lines, written_at) = setup.write_without_gate(setup.gate_plan())
+  found = readings_in(files_for(lines.join("\n") + "\n"))
+  expect found.size == points.size
+  for at, (_, entry, row) in found {
+    point = points[at]
+    expect cell(row, "line") == "{written_at[at]}"
+    expect cell(row, "Vd").to_float() == "{point.drain}e-3".to_float()
+    expect cell(row, "Id").to_float() == "{point.current}e-9".to_float()
+    expect (cell(row, "at_limit") == "yes") == point.is_limited
+    expect cell(entry, "steps") == if points.size == 1 { "" } else { "Vg={point.step - 1}V" }
+    expect (cell(entry, "run_status") == "complete")
+      == (setup.is_whole() and not setup.has_lone_short_return())
+  }
+}
