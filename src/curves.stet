@@ -38,8 +38,9 @@ pub fn Curve.first_number(self, column: Size) -> Number? {
 
 pub fn Curve.first_value(self, column: Size) -> F64? { @first_number(column)?.approximate() }
 
-// `swept_name` is the user's choice of swept column, for the blocks that have it.
-pub fn split_all(found: [Block], swept_name: Str?) -> List<SplitBlock> {
+// `swept_name` is the user's choice of swept column, for the blocks that have it. `by_hand` has the
+// user's steps, for the blocks that can use them.
+pub fn split_all(found: [Block], swept_name: Str?, by_hand: Schedule? = none) -> List<SplitBlock> {
   // Every reading is in exactly one curve, unchanged and in its order.
   claim result.size == found.size
   claim every at in 0..found.size { is_cut_from(result[at].curves, found[at].readings) }
@@ -55,7 +56,7 @@ pub fn split_all(found: [Block], swept_name: Str?) -> List<SplitBlock> {
   inferred = infer_roles(found, swept_name)
   var split = List<SplitBlock>()
   for at, block in found {
-    schedule = schedules.of_block(block, inferred[at])
+    schedule = schedules.of_block(block, inferred[at], by_hand)
     curves = cut_block(block, inferred[at], schedule)
     split.push(SplitBlock {
       columns: block.columns,

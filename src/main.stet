@@ -1,4 +1,4 @@
-// sweepsplit EXPORT FOLDER [--swept NAME]
+// sweepsplit EXPORT FOLDER [--swept NAME] [--steps NAME=VALUE,...]
 import cli
 import file_trees
 import io
@@ -12,6 +12,7 @@ import ./formats
 import ./report
 import ./runs { Run }
 import ./samples
+import ./schedules { Schedule }
 import ./verdicts { Verdict }
 
 // Apart from reading, all that it does to the disk is save one folder, which may replace nothing.
@@ -36,16 +37,18 @@ data Options {
   export: cli.File,  // the instrument's file
   folder: cli.File,  // where to write, which has to be new or empty
   swept: Text?,      // the swept column, if the wrong one is inferred
+  steps: Text?,      // the steps of a quantity that has no column, as in Vg=1V,2500mV,5V
 }
 
 Options is cli.Cli {
-  export as "EXPORT", folder as "FOLDER", swept as "--swept NAME"
+  export as "EXPORT", folder as "FOLDER", swept as "--swept NAME", steps as "--steps LIST"
 }
 
 // The ways that the command can fail. Each one holds the message for the user.
 type Failure = no_readings(Text) | bad_input(Text) | write_failed(Text)
 
 fn split(options: Options) {
+  by_hand = listed_steps(options)
   bytes = io.reader(options.export.path()).read_all() catch e { fail Failure.bad_input("{e}") }
   lines = encodings.lines(bytes)
   if formats.first_unread(lines) is some((line, format)) {
@@ -65,9 +68,16 @@ fn split(options: Options) {
   notes = export.notes()
   changes = samples.find_changes(export.blocks, lines)
   named = samples.divide(take export.blocks, changes)
-  split_blocks = curves.split_all(named, options.swept)
+  split_blocks = curves.split_all(named, options.swept, by_hand)
   if options.swept is some(name) and not is_swept_somewhere(name, named, split_blocks) {
     fail Failure.bad_input("the column {name} has no values that could have been swept")
+  }
+
+  if by_hand is some(listed)
+      and not split_blocks.any(block => block.schedule?.is_by_hand() == true) {
+    fail Failure.bad_input(
+      "no block can use --steps, which needs sweeps with no stepped column, and no column or setting for {listed.name}"
+    )
   }
 
   all = runs.of_blocks(split_blocks)
@@ -85,6 +95,12 @@ fn split(options: Options) {
   for at, run in all {
     Console.print(printf.replace_control_chars(report.summary(run, judged[at])))
   }
+}
+
+fn listed_steps(options: Options) -> Schedule? {
+  listed = schedules.parse(try options.steps)
+    else fail Failure.bad_input("--steps needs a name and numbers in one unit, as in Vg=1V,2500mV")
+  listed
 }
 
 fn is_swept_somewhere(name: Str, found: [blocks.Block], split_blocks: [curves.SplitBlock]) -> Bool {

@@ -586,3 +586,56 @@ test "the planned points show that a return ends one reading before its start" w
     expect indexed_curves() == ["Vg=1V 4-7", "Vg=1V 8-9", "Vg=2V 10-13", "Vg=2V 14-15"]
   })
 }
+
+test "steps can be listed by hand" with scenarios {
+  export = "Device: D1\n{titles}{first_sweep}{second_sweep}{third_sweep}"
+    + "Device: D2\n{titles}{first_sweep}0,0.02\n1,0.83\n2,1.0 C\n"
+  with_export(export, () => {
+    expect run_command("in out --steps Vg=1V,2500mV,5V") == CommandResult {
+      stdout: "run 1 (lines 3-11): Vd swept, Vg stepped, Device=D1, 3 curves; "
+        + "complete: its sweeps match each other\n"
+        + "run 2 (lines 14-19): Vd swept, Vg stepped, Device=D2, 2 curves, 1 at the limit; "
+        + "cut short: it has 2 of 3 planned sweeps\n",
+    }
+
+    expect indexed_curves()
+      == ["Vg=1V 3-5", "Vg=2.5V 6-8", "Vg=5V 9-11", "Vg=1V 14-16", "Vg=2.5V 17-19"]
+  })
+}
+
+test "they replace a block's steps and count, but not a value that it sets" with scenarios {
+  table = titles + first_sweep + second_sweep
+  plan = each("Vg Start=1 Stop=3 Step=1", "VAR2 Start=1 Step=1 Points=3", "Dimension2, 3")
+  with_export("{plan}\n{table}Vg = 1 V\n{table}", () => {
+    expect run_command("in out --steps Vg=7,8").stdout.count("; complete") == 2
+    expect indexed_curves() == ["Vg=7 3-5", "Vg=8 6-8", " 11-13", " 14-16"]
+  })
+}
+
+test "a list that's too short leaves a run to be judged by its settings" with scenarios {
+  with_export("VAR2 Points=3\n{titles}{first_sweep}{second_sweep}", () => {
+    expect run_command("in out --steps Vg=7").stdout
+      .ends_with("Vg steps unknown, 2 curves; cut short: it has 2 of 3 planned sweeps\n")
+  })
+}
+
+fn expect_steps_refused(list: Str) {
+  outcome = run_command("in out --steps {list}")
+  expect outcome.exit_code == 2 and outcome.stdout == "" and outcome.stderr.contains("--steps")
+  expect read_file("out/index.csv") is none
+}
+
+test "a malformed list is refused" with scenarios {
+  list = each("", "Vg", "Vg=", "=1", "Vg=1,,2", "Vg=1,", "Vg=x", "Vg=1x", "Vg=1V,2A", "Vg=1,Vb=2")
+  with_export(titles + first_sweep, () => expect_steps_refused(list))
+}
+
+test "so is one that no block can use" with scenarios {
+  export: Text = each(
+    "Vd (V),Vg (V),Id (mA)\n0,3,0.01\n1,3,0.52\n2,3,0.71\n0,4,0.02\n1,4,0.63\n2,4,0.85\n",
+    "Vd,Vb,Id\n0,3,0.01\n1,3,0.52\n2,3,0.71\n0,4,0.02\n1,4,0.63\n2,4,0.85\n",
+    "Vd,vg,Id\n0,3,0.01\n1,3,0.52\n2,3,0.71\n",
+    "Vg = 1 V\nVd,Id\n0,0.01\n1,0.52\n2,0.71\n",
+  )
+  with_export(export, () => expect_steps_refused("Vg=1V,2V"))
+}

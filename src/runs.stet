@@ -88,6 +88,10 @@ pub fn Run.scheduled_count(self) -> Int? {
   if (try @curves.last()).place.sweep <= count { count } else { none }
 }
 
+pub fn Run.is_stepped_by_hand(self) -> Bool {
+  @block.schedule?.is_by_hand() == true and @scheduled_count() is not none
+}
+
 fn Run.scheduled_step(self, curve: Curve) -> Text? {
   // A sweep is never labeled with a step that the plan doesn't have.
   claim if result is not none {

@@ -1,4 +1,5 @@
-// The steps of a quantity that has no column, as a block's settings plan them.
+// The steps of a quantity that has no column, as a block's settings plan them or the user lists
+// them.
 import ./blocks { Block }
 import ./columns { Column }
 import ./fields
@@ -9,9 +10,10 @@ import ./numbers { Number }
 import ./plans { Entry }
 import ./roles { Axis, Roles }
 import ./settings
+import ./units
 
 // Steps are unknown if their settings disagree, or never land on the stop.
-pub type Steps = planned(Ladder) | unknown
+pub type Steps = planned(Ladder) | listed(List<Number>) | unknown
 
 // `unit` is a base unit, or empty if none was given.
 pub data Schedule { name: Text, unit: Text, steps: Steps }
@@ -19,6 +21,7 @@ pub data Schedule { name: Text, unit: Text, steps: Steps }
 pub fn Schedule.count(self) -> Int? {
   match @steps {
     :planned(ladder) => ladder.count
+    :listed(values) => values.size
     :unknown => none
   }
 }
@@ -29,6 +32,7 @@ pub fn Schedule.at(self, sweep: Int) -> Number? {
 
   match @steps {
     :planned(ladder) => ladder.at(sweep)
+    :listed(values) => values.get(sweep - 1)
     :unknown => none
   }
 }
@@ -37,11 +41,38 @@ pub fn Schedule.label(self, sweep: Int) -> Text? {
   "{@name}={(try @at(sweep)).short_text()}{@unit}"
 }
 
-pub fn of_block(block: Block, inferred: Roles) -> Schedule? {
+pub fn Schedule.is_by_hand(self) -> Bool { @steps is :listed(_) }
+
+// Reads a list such as "Vg=1V,2500mV,5V".
+pub fn parse(text: Str) -> Schedule? {
+  (name, some(list)) = text.cut('=') else return none
+  if name.is_blank() or name.has(',') { return none }
+  titled = columns.parse(name.trim())
+  var values = List<Number>(), bases: List<Text> = [titled.unit.base]
+  for item in list.split(',') {
+    (number, suffix) = try numbers.read_leading(item.trim())
+    written = if suffix.starts_with(" ") {
+      units.parse(suffix.trim())
+    } else {
+      settings.unit_of(suffix)
+    }
+
+    unit = if suffix.is_empty() { titled.unit } else { try written }
+    values.push(number.shifted(unit.shift))
+    bases.push(unit.base)
+  }
+
+  Schedule { name: titled.name, unit: try common_unit(bases), steps: :listed(values) }
+}
+
+pub fn of_block(block: Block, inferred: Roles, by_hand: Schedule? = none) -> Schedule? {
   axis = try inferred.axis
   if not inferred.steps.is_empty() { return none }
   lines =
     block.notes.filter(note => not note.is_heading).map(note => names.without_names(note.text))
+  if by_hand is some(listed) and not is_taken(listed.name, block, lines) { return listed }
+
+  // Most blocks plan nothing, and this saves parsing their settings.
   if not lines.any(line => line.lower_ascii().contains("start") or line.contains("시작")) {
     return none
   }
@@ -177,8 +208,8 @@ fn Quantity.values(self, topic: plans.Topic) -> List<Number> {
 
 // `sweep_counts` are those for VAR2, which is this quantity whatever its name.
 fn Quantity.schedule(self, sweep_counts: [Entry]) -> Schedule {
-  units = @entries.filter(entry => not entry.is_count()).map(entry => copy entry.setting.unit)
-  unit = common_unit(units + [copy @titled.unit.base])
+  bases = @entries.filter(entry => not entry.is_count()).map(entry => copy entry.setting.unit)
+  unit = common_unit(bases + [copy @titled.unit.base])
   steps: Steps = if unit is not none and @ladder(sweep_counts) is some(ladder) {
     :planned(ladder)
   } else {
@@ -212,8 +243,8 @@ fn whole(number: Number) -> Int? {
 }
 
 // Returns none if two units differ. A value with no unit takes the others'.
-fn common_unit(units: [Text]) -> Text? {
-  given = units.filter(unit => not unit.is_empty())
+fn common_unit(bases: [Text]) -> Text? {
+  given = bases.filter(unit => not unit.is_empty())
   first = given.first() else return ""
   if given.all(unit => unit == first) { first } else { none }
 }

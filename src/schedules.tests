@@ -82,3 +82,11 @@ test "the channels name the secondary sweep" {
   expect shown(listed + secondary) == "{name}=1 {name}=2"
   expect shown(listed + secondary, "Vd,Id,{name}", ",1") is none
 }
+
+test "a list by hand is in base units, and has a unit only if it gives one" {
+  expect parse(each("Vg=1V,-2500mV", " Vg = 1, -2.50 V", "Vg (mV)=1e3,-2500")).map(labels_of)
+    == "Vg=1V Vg=-2.5V"
+  expect parse("Ib=10u").map(labels_of) == "Ib=1e-5"
+  expect parse("T=77K,77").map(labels_of) == "T=77K T=77K"
+  expect parse("B=0.5 T,1 T").map(labels_of) == "B=0.5T B=1T"
+}

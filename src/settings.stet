@@ -24,8 +24,13 @@ pub fn words_of(line: Str) -> List<Text> {
 fn read_value(word: Str) -> (Number, Unit?)? {
   (number, suffix) = try numbers.read_leading(word)
   if suffix.is_empty() { return (number, none) }
-  if suffix == "K" { return (number, Unit { base: "K" }) }
-  (number, try (units.parse_prefix(suffix) else units.parse(suffix)))
+  (number, try unit_of(suffix))
+}
+
+// Reads the unit or the prefix that follows a value.
+pub fn unit_of(suffix: Str) -> Unit? {
+  if suffix == "K" { return Unit { base: "K" } }
+  units.parse_prefix(suffix) else units.parse(suffix)
 }
 
 // A name with several different values, as in "Stop, 2, 5", is left out.

@@ -224,10 +224,11 @@ fn Case.short_of_plan(self) -> Text? {
   none
 }
 
-// A schedule's count stands in for `VAR2 Points`, so `Dimension2` may still ask for more.
+// A schedule's count stands in for `VAR2 Points`, so `Dimension2` may still ask for more. Only a
+// list from the user replaces them both.
 fn Case.planned_sweeps(self) -> Int? {
   count = @run.scheduled_count() else return @plan.sweep_count
-  max(count, @plan.sweep_count else count)
+  if @run.is_stepped_by_hand() { count } else { max(count, @plan.sweep_count else count) }
 }
 
 fn Case.short_of_planned_steps(self) -> Text? {
@@ -426,7 +427,9 @@ spec fn meets_plan(run: Run, measured: [Sweep], plan: Plan) -> Bool {
 
 // It has its planned sweeps, and each column that it holds reaches its stop or is stepped on.
 spec fn meets_planned_steps(run: Run, measured: [Sweep], plan: Plan, next: (read Run)?) -> Bool {
-  (if plan.sweep_count is some(count) and measured.size > 0 { measured.size >= count })
+  (if plan.sweep_count is some(count) and measured.size > 0 and not run.is_stepped_by_hand() {
+    measured.size >= count
+  })
     and (if run.scheduled_count() is some(count) and measured.size > 0 { measured.size >= count })
     and every column, stop in plan.stops {
       if run.block.roles.by_column.get(column) is some(:stepped | :fixed) {
