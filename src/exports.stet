@@ -5,8 +5,9 @@ import ./columns { Column }
 import ./fields { Separator }
 import ./layout
 import ./repairs { Repair }
+import ./schedules { Schedule }
 
-pub fn read(lines: [Text], swept_name: Str?) -> Export {
+pub fn read(lines: [Text], swept_name: Str?, by_hand: Schedule? = none) -> Export {
   // Each line is still one reading or one note, in order, and a repair only ever makes a reading.
   claim any final: List<layout.Kind> {
     has_more_readings(final, layout.classify(lines)) and is_grouped_by(result, final)
@@ -19,14 +20,14 @@ pub fn read(lines: [Text], swept_name: Str?) -> Export {
   claim every block in result.blocks {
     every reading in block.readings {
       blocks.is_read_from(reading, lines)
-        or repairs.find(blocks.find(lines).blocks, lines, swept_name)
+        or repairs.find(blocks.find(lines).blocks, lines, swept_name, by_hand)
           .any(repair => repair.line == reading.line)
     }
   }
 
   var kinds = layout.classify(lines)
   export = blocks.group(lines, kinds)
-  found = repairs.find(export.blocks, lines, swept_name)
+  found = repairs.find(export.blocks, lines, swept_name, by_hand)
   if found.is_empty() { return export }
 
   // A damaged line split its block, so the blocks are found again with a whole line in its place.

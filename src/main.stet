@@ -55,7 +55,7 @@ fn split(options: Options) {
     fail Failure.bad_input("line {line} {format.complaint}")
   }
 
-  export = exports.read(lines, options.swept)
+  export = exports.read(lines, options.swept, by_hand)
   if export.blocks.is_empty() {
     fail Failure.no_readings("found no readings in {options.export.text()}")
   }

@@ -639,3 +639,15 @@ test "so is one that no block can use" with scenarios {
   )
   with_export(export, () => expect_steps_refused("Vg=1V,2V"))
 }
+
+test "a damaged line is kept if it's inside a pass either with or without the steps"
+    with scenarios {
+  (plan, option) = each(("Vg Start=1 Stop=2 Step=1", ""), ("", " --steps Vg=1,2"))
+  var rows =
+    "0,1 1,52 2,71 3,75 2,72 1,54 0,2 1,93 2,141 3,152 2,143 1,95".words().map(row => copy row)
+  rows[each(5, 7)].insert(0, "xx,")
+  with_export("Vd Points=6\n{plan}\n{titles}{rows.join("\n")}\n", () => {
+    expect run_command("in out{option}").exit_code == 0
+    expect indexed_curves() == ["Vg=1 4-7", "Vg=1 8-9", "Vg=2 10-13", "Vg=2 14-15"]
+  })
+}

@@ -10,17 +10,21 @@ import ./messages
 import ./numbers
 import ./roles { Axis }
 import ./salvage { Salvage, Wanted }
+import ./schedules { Schedule }
 
 // `line` counts from 1. If it `is_sure`, the line needs no help from its swept value to show that
 // it's a reading. `rival` has the cells that it was read as already, if they could be right and its
 // spare number be at its end.
 pub data Repair { line: Int, salvage: Salvage, is_sure: Bool = false, rival: List<Cell> = [] }
 
-pub fn find(found: [Block], lines: [Text], swept_name: Str?) -> List<Repair> {
+pub fn find(found: [Block], lines: [Text], swept_name: Str?, by_hand: Schedule?) -> List<Repair> {
   var kept = List<Repair>(), from = 0
   for to in 1..=found.size {
     if to < found.size and is_same_table(found[to - 1], found[to]) { continue }
-    if table_of(found[from..to]) is some(table) { kept.append(table.repairs(lines, swept_name)) }
+    if table_of(found[from..to]) is some(table) {
+      kept.append(table.repairs(lines, swept_name, by_hand))
+    }
+
     from = to
   }
 
@@ -82,7 +86,7 @@ fn count_cells(found: [Block], at: Size, is_wanted: fn(Cell) -> Bool) -> Int {
 }
 
 // Two blocks are tried as one only if a likely line stands between them, or starts the second.
-fn Table.repairs(self, lines: [Text], swept_name: Str?) -> List<Repair> {
+fn Table.repairs(self, lines: [Text], swept_name: Str?, by_hand: Schedule?) -> List<Repair> {
   var kept = List<Repair>(), likely = List<Repair>(), from = 0
   for at, block in @blocks {
     joining = if @blocks.get(at - 1)?.readings.last_items(3) is some(last) {
@@ -93,7 +97,7 @@ fn Table.repairs(self, lines: [Text], swept_name: Str?) -> List<Repair> {
     }
 
     if joining.is_empty() and @for_misread(block.readings[0], block.readings[0], lines) is none {
-      kept.append(@confirmed(@blocks[from..at], replace(edit likely, []), swept_name))
+      kept.append(@confirmed(@blocks[from..at], replace(edit likely, []), swept_name, by_hand))
       from = at
     }
 
@@ -105,7 +109,7 @@ fn Table.repairs(self, lines: [Text], swept_name: Str?) -> List<Repair> {
     }
   }
 
-  kept + @confirmed(@blocks[from..], likely, swept_name)
+  kept + @confirmed(@blocks[from..], likely, swept_name, by_hand)
 }
 
 // Whether any column could be swept from the `last` readings through this line. Most settings
@@ -229,11 +233,36 @@ fn Table.salvage(self, line: Str, above: Reading, own: [Cell] = []) -> Salvage? 
 
 fn is_status_word(text: Str) -> Bool { text.to_float() is some(word) and word == word.floor() }
 
-fn Table.confirmed(self, joined: [Block], likely: [Repair], swept_name: Str?) -> List<Repair> {
+fn Table.confirmed(
+  self,
+  joined: [Block],
+  likely: [Repair],
+  swept_name: Str?,
+  by_hand: Schedule?,
+) -> List<Repair> {
   if likely.is_empty() { return [] }
-  split = curves.split_all([@with_lines(joined, likely)], swept_name)
-  axis = split[0].roles.axis else return []
-  split[0].curves.flat_map(curve => inside(curve, axis, likely))
+  var tried = [@with_lines(joined, likely)]
+  (kept, has_schedule) = inside_passes(tried, likely, swept_name, by_hand)
+  if not has_schedule { return kept }
+
+  // Planned points may end a pass sooner, but labeling the steps mustn't cost a reading.
+  tried[0].notes.clear()
+  var either = kept + inside_passes(tried, likely, swept_name, none).0
+  either.sort_by_int(repair => repair.line)
+  either.dedup_by(repair => repair.line)
+  either
+}
+
+// `tried` has one block. This also says whether its steps came from a schedule.
+fn inside_passes(
+  tried: [Block],
+  likely: [Repair],
+  swept_name: Str?,
+  by_hand: Schedule?,
+) -> (List<Repair>, Bool) {
+  split = curves.split_all(tried, swept_name, by_hand)
+  axis = split[0].roles.axis else return ([], false)
+  (split[0].curves.flat_map(curve => inside(curve, axis, likely)), split[0].schedule is not none)
 }
 
 fn Table.with_lines(self, joined: [Block], likely: [Repair]) -> Block {
@@ -251,7 +280,7 @@ fn Table.with_lines(self, joined: [Block], likely: [Repair]) -> Block {
   // The sort is stable, so a line's repair takes the place of its misreading.
   readings.sort_by_int(reading => reading.line)
   readings.dedup_by(reading => reading.line)
-  Block { columns: @titled, notes: [], readings }
+  Block { columns: @titled, notes: joined[0].notes, readings }
 }
 
 // The likely lines that have whole readings of this curve on both sides.
