@@ -70,7 +70,11 @@ pub fn of_block(block: Block, inferred: Roles, by_hand: Schedule? = none) -> Sch
   if not inferred.steps.is_empty() { return none }
   lines =
     block.notes.filter(note => not note.is_heading).map(note => names.without_names(note.text))
-  if by_hand is some(listed) and not is_taken(listed.name, block, lines) { return listed }
+  if by_hand is some(listed)
+      and not has_column(block, listed.name)
+      and not is_among(set_in(lines), listed.name) {
+    return listed
+  }
 
   // Most blocks plan nothing, and this saves parsing their settings.
   if not lines.any(line => line.lower_ascii().contains("start") or line.contains("시작")) {
@@ -78,12 +82,15 @@ pub fn of_block(block: Block, inferred: Roles, by_hand: Schedule? = none) -> Sch
   }
 
   entries = lines.flat_map(line => plans.entries_of(with_topics_apart(line)))
-  [only] = quantities_in(entries, lines).filter(quantity => {
+  planned = quantities_in(entries, lines).filter(quantity => {
     quantity.has_whole_plan()
-      and not is_taken(quantity.titled.name, block, lines)
+      and not has_column(block, quantity.titled.name)
       and not quantity.could_be_swept(block, axis)
-  }) else return none
+  })
 
+  if planned.is_empty() { return none }
+  set = set_in(lines)
+  [only] = planned.filter(quantity => not is_among(set, quantity.titled.name)) else return none
   only.schedule(entries.filter(entry => entry.is_secondary() and entry.is_count()))
 }
 
@@ -168,18 +175,22 @@ fn ends_with_name(text: Str, name: Str) -> Bool {
   " {spelling(text)}".ends_with(" {spelling(name)}")
 }
 
-// Whether the block has a column for this quantity, or sets it as in "Vg = 1 V".
-fn is_taken(name: Str, block: Block, lines: [Text]) -> Bool {
+// What these lines set, as "Vg = 1 V" does. A message only reports a value.
+fn set_in(lines: [Text]) -> List<Text> {
+  lines
+    .filter(line => not messages.is_remark(line) and not messages.is_abort(line))
+    .flat_map(line => settings.parse(line))
+    .filter(setting => not plans.is_about_plan(setting))
+    .map(setting => copy setting.name)
+}
+
+fn is_among(set: [Text], name: Str) -> Bool { set.any(setting => ends_with_name(setting, name)) }
+
+fn has_column(block: Block, name: Str) -> Bool {
   block.columns.any(column => {
     ends_with_name(column.name, name)
       or (plans.names_column(name, column) and not column.is_response())
   })
-    or lines.any(line => {
-      not messages.is_remark(line)
-        and not messages.is_abort(line)
-        and settings.parse(line)
-          .any(setting => ends_with_name(setting.name, name) and not plans.is_about_plan(setting))
-    })
 }
 
 fn Quantity.has_whole_plan(self) -> Bool {
