@@ -109,6 +109,7 @@ Names:
 - A key starts its cell, apart from a comment's mark, or follows another setting's value and has `:` or
   `=`. So `T=300K Sample=A` gives a name, and `Points per sample: 10` doesn't.
 - Quotes around a whole cell aren't part of a name. A heading gives no name, even with no readings under it.
+- A tab ends a name even right after a colon, so `Sample:` and a tab clear the sample.
 - A first name and a cleared one are changes too. A name that's given again as it was isn't.
 - A name is never read as a value, so `Sample: 300K` labels its curves only once.
 - Names and steps share 120 bytes of a file's name. The longest names are shortened first.
@@ -122,7 +123,9 @@ Steps from settings or by hand:
 - `Channel` lines that contradict each other name nothing.
 - A block in which nothing was swept gets no steps, and can't use `--steps`.
 - Headings and planned points divide a block in the same way whether or not its steps are known.
-- Without planned points, a reading at the start that follows a return is that return's last.
+- A heading still begins a run if the reading above it says that it was aborted.
+- A damaged line is a reading if it's inside a pass either with the planned points or without them.
+- Without planned points or a heading, a reading at the start that follows a return is that return's last.
 - A run whose steps are unknown has no row for them in columns.csv, and is judged by its own settings,
   whatever `--steps` says.
 

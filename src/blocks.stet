@@ -24,6 +24,16 @@ pub data Reading {
 
 pub fn Reading.is_at_limit(self) -> Bool { @cells.any(cell => cell.is_at_limit()) }
 
+// The message may be a status, or have been written onto a torn line. A text that the reading above
+// has too is a name.
+pub fn ends_with_abort(readings: [Reading]) -> Bool {
+  last = readings.last() else return false
+  above = readings.get(readings.size - 2)
+  any at, cell in last.cells {
+    cell.value is :text(text) and messages.is_abort(text) and above?.cells.get(at) != cell
+  }
+}
+
 // A line that isn't a reading.
 pub data Note { line: Int, text: Text, is_heading: Bool = false }
 

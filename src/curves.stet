@@ -345,7 +345,10 @@ fn find_places(block: Block, inferred: Roles, schedule: Schedule?) -> List<Place
   for at, start in starts {
     if start?.starts_sweep == true {
       step = step_at(inferred, at)
-      follows_heading = block.readings[at].follows_heading and not ignores_headings
+
+      // With no stepped column, only the heading shows that the steps began again after an abort.
+      is_retried = schedule is not none and blocks.ends_with_abort(block.readings[..at])
+      follows_heading = block.readings[at].follows_heading and (is_retried or not ignores_headings)
       if at > 0 and progress.ends_before(step, follows_heading) {
         run += 1
         sweep = 0

@@ -187,17 +187,9 @@ fn Case.sign_of_stopping(self) -> Text? {
     else @short_of_other_steps()
 }
 
-// The message may be a status, or have been written onto a torn line. A text that the reading above
-// has too is a name.
 fn abort_in_last_reading(run: Run) -> Int? {
   readings = run.curves[run.curves.size - 1].readings[..]
-  above = readings.get(readings.size - 2)
-  last = run.last_reading()
-  says_so = any at, cell in last.cells {
-    cell.value is :text(text) and messages.is_abort(text) and above?.cells.get(at) != cell
-  }
-
-  if says_so { last.line } else { none }
+  if blocks.ends_with_abort(readings) { run.last_reading().line } else { none }
 }
 
 fn Case.planned_stop(self) -> F64? { @plan.stops.get(try @run.block.roles.axis?.column) }

@@ -240,3 +240,9 @@ test "steps in the settings give the count of sweeps, unless they're unknown" {
   expect verdicts_of("Vg~Start=1~Stop=2~Step=1 {each("Dimension2,3", "VAR2~Points=3")} {two}")
     == ["cut short: it has 2 of 3 planned sweeps"]
 }
+
+test "an abort on a reading's line ends its run, though each sweep has a heading" {
+  table = "Vd,Id,Status 0,1 1,8 2,9"
+  expect verdicts_of("Vg~Start=1~Stop=2~Step=1 {table},Aborted {table}")
+    == ["cut short: line 5 says that it was stopped", "cut short: it has 1 of 2 planned sweeps"]
+}
