@@ -68,7 +68,10 @@ fn pieces_of(take block: Block, changes: [Change]) -> List<Block> {
 
   Block { columns, titled, notes, readings, .. } = take block
   var pieces = List<Block>(), noted = 0
-  for reading in take readings {
+  for at, reading in take readings {
+    // This keeps the proof quick.
+    invariant readings_in(pieces) == (old block).readings[..at]
+
     held = held_at(changes, reading.line)
     from = noted
     while noted < notes.size and notes[noted].line < reading.line { noted += 1 }
