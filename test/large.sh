@@ -18,3 +18,14 @@ grep -qF 'Vd swept, Vg stepped, 201 curves, 4006 at the limit; cut short: sweep 
 awk 'NR > 1 { print NR, (/C/ ? "yes" : "no") }' in > expected
 awk -F, 'FNR > 1 { print $1, $5 }' out/run*.csv > found
 cmp expected found
+
+# The same size, with the steps only in the settings and returns that end one reading early.
+awk 'BEGIN {
+  print "Sample: A\nVd Points=1998\nVg Start=-5 V Stop=4.9 V Step=100 mV\nVd (mV),Id (uA)"
+  for (gate = 0; gate < 100; gate++)
+    for (at = 0; at < 1998; at++) printf "%d,%.4f\n", (at < 1000 ? at : 1998 - at), rand()
+}' > planned
+
+"$PROGRAM" planned labeled > summary
+grep -qF 'Vd swept, Vg stepped, Sample=A, 200 curves; complete' summary
+test "$(wc -l < 'labeled/run01_curve199_Sample=A_Vg=4.9V_outward.csv')" -eq 1001
