@@ -9,11 +9,12 @@ from return passes, and says which runs were cut short.
 
 prints
 
-    run 1 (lines 4-14): Vd swept, Vg stepped, 4 curves, 1 at the limit; complete: it matches its settings
-    run 2 (lines 19-21): Vd swept, 1 curve; cut short: sweep 1 doesn't reach the planned stop at 2
+    run 1 (lines 4-14): Vd swept, Vg stepped, Sample=NMOS-7, 4 curves, 1 at the limit; complete: it matches its settings
+    run 2 (lines 19-21): Vd swept, Sample=NMOS-8, 1 curve; cut short: sweep 1 doesn't reach the planned stop at 2
 
 The folder has to be new or empty. If the wrong column is taken as swept, name the right one, as in
-`--swept Vd`. The exit code is 1 if there are no readings, 2 for a wrong argument or a file that
+`--swept Vd`. If the export doesn't give the steps, list them, as in `--steps Vg=1V,2500mV,5V`.
+The exit code is 1 if there are no readings, 2 for a wrong argument or a file that
 can't be read or is refused, and 3 if the folder can't be written. If only the summary can't be printed, it's 101
 or 141, and the folder is whole. A million readings take about 4 s and 800 MB.
 With damaged lines to repair, they take two or three times as long, and 1.2 GB.
@@ -23,14 +24,14 @@ All files are CSV in UTF-8, and open in Excel.
 
 | File | Has a row for each |
 |-|-|
-| `run01_curve03_Vg=2V_outward.csv` and the like | reading of that curve: its source line, its values in base units, and its warnings |
-| `index.csv` | curve: its run's status and the reason, its steps, range, lines and file |
-| `columns.csv` | column of each run: its unit and role |
+| `run01_curve03_Sample=NMOS-7_Vg=2V_outward.csv` and the like | reading of that curve: its source line, its values in base units, and its warnings |
+| `index.csv` | curve: its run's status and the reason, its steps, range, lines and file, and last its wafer, sample and device |
+| `columns.csv` | column of each run: its unit and role. A stepped quantity with no column has the role `stepped in settings` |
 | `settings.csv` | other line of the export, apart from blank lines, ruled lines and page numbers |
 
     line,Vd (V),Vg (V),Id (A),at_limit,warning,curve
-    11,1,2,0.0009300,no,,run 1 sweep 2 Vg=2V outward
-    12,2,2,0.0010000,yes,Id: compliance (C),run 1 sweep 2 Vg=2V outward
+    11,1,2,0.0009300,no,,run 1 sweep 2 Sample=NMOS-7 Vg=2V outward
+    12,2,2,0.0010000,yes,Id: compliance (C),run 1 sweep 2 Sample=NMOS-7 Vg=2V outward
 
 | A run is | If |
 |-|-|
@@ -44,6 +45,35 @@ It counts for a run if it's on the line of the run's last reading, or anywhere a
 the next heading or reading. So a message above a run's heading is charged to the run before. A
 denial counts only if it's about the stop itself, as in `Aborted: No`, `Aborted = 0`, `Not aborted`
 or `중단 없음`, and `중단 조건` is a setting.
+
+### Names
+A setting gives a name by a key, then `:`, `=`, a comma, a semicolon or a tab, as in
+`# Wafer: W3, Device: D1`. The keys are Wafer, Sample and Device, in any letter case, and 시료 and
+`TestRecord.TestTarget` mean Sample. The name ends at the next comma, semicolon or tab.
+
+- A name holds until its key is given again, and an empty one clears it. A change always begins a run.
+- A changed wafer clears the sample and the device, and a changed sample clears the device, apart from
+  names that were given since the last reading.
+- Labels have `Wafer=W3`, `Sample=A` and `Device=D1` before any step. In a file's name, unsafe
+  characters become `_`, and names are shortened before steps are. index.csv has the whole names.
+
+### Steps with no column
+A block with no stepped column takes its steps from its own settings, if they give a start, a step, and
+a stop or a count for just one quantity that's neither a column nor set as in `Vg = 1 V`. Examples are
+`Vg Start=1 V Stop=2 V Step=500 mV`, and `Measurement.Secondary.Start` with `.Step` and `.Count`.
+Secondary, or VAR2, is named by EasyEXPERT's `Channel` lines, or else is called VAR2.
+
+- Sweep k is at start + (k − 1) × step, exactly, and has a unit only if the settings give one.
+- If each sweep has its own heading, those headings don't begin runs.
+- The planned points decide whether a return ends at its start or one reading before. With neither
+  points nor headings, a short return takes the next step's first reading.
+- A run with too few sweeps is labeled and cut short. One with too many gets no steps, and its summary
+  says `Vg steps unknown`. So does one whose settings disagree, or never land on their stop.
+- `--steps Vg=1V,2500mV,5V` replaces the steps and the count of every swept block that has no stepped
+  column, no Vg column and no setting for Vg. If it's malformed or no block can use it, the command
+  exits with 2 and writes nothing.
+- Each run starts at the first step. So if a message or a lost line splits a run, the later part has
+  no steps, or with `--steps` starts the list again.
 
 ## What it reads
 - Text in UTF-8, marked UTF-16, EUC-KR or Latin-1, separated by commas, tabs, semicolons or spaces,
@@ -100,7 +130,9 @@ phrase under Remark. `N`, `W`, `E`, `OK`, `Normal` and `정상` are normal, and 
   still be a mark if a Status column comes next.
 - `Range,0,5` right after `D1,2,4` is a reading, of a die named Range.
 - A line that names no voltage, current or unit is never a heading if it's an abort message, or if it
-  has two cells and the first is Sample, Device, Wafer, Operator or 시료, in any letter case. It goes
+  has two cells and the first is Sample, Device, Wafer, Operator or 시료, in any letter case, or if it
+  has only keys and their names, as `Wafer,W3,Device,D1` does. `Sample,V2` names a voltage, so it can
+  become a heading, and then gives no name. The others go
   to settings.csv, and any earlier heading holds. Other words right above readings, such as `Lot,A7`,
   can still become their heading if they're laid out like them. The earlier prefix is then lost.
 - Between spaces, a comma in a cell splits its line there, even in a name such as `3,4`.
@@ -119,12 +151,15 @@ is only tested. No rule is left to a check at run time.
 | 2. Line numbers | Through all of reading the export, a reading has the cells of the line whose number it has, as that line was written. Only a repaired line is let off, and its reading then quotes it. A row starts with its reading's number. | Decoding the file, splitting it into lines, and the cells of a repaired line |
 | 3. Exact shifts | Reading and writing a number keep its sign, its digits and its power of ten, except that 0 drops a positive power. A cell changes only the power: by the heading's shift if the number is bare, by its own if it's in the column's unit, and not at all for an overflow code. Each prefix that's converted has its SI power. | Finding a table's heading and each column's unit, which of the two shifts applies if the cell also has a status, and which columns are shown |
 | 4. Limits | Outside a column of names, a cell is marked by an overflow code in any spelling, or by C, T, V or O alone, before a number or right after one, unless that letter is the column's unit. A 32-bit word in a Status column, decimal or hexadecimal, is marked if it has bit 0 or 3, and so is ON, Yes, Y or True under Compliance. 9.91E37, bare or in the column's unit, is "not measured", and isn't marked. A row says `yes` just when one of its cells is marked. | Lining cells up with their columns, cutting a status from the front of a cell or from behind a unit, the other statuses that are words or phrases, the value of a hexadecimal word, marks in damaged cells, and what a column's title makes it |
-| 5. Never falsely complete | A run is cut short if an abort message follows it before the next heading or reading. A complete run has its planned points, stops, return and sweeps, no sweep that stops before another, no lone return that's short, and no outer step with fewer sweeps than the first, with the allowances that NOTES.md gives. | Telling an abort message or a heading, a message on a reading's own line, comparing two runs, reading the plan, measuring a sweep and whether it reaches a stop, where runs begin, and that a whole run is called complete |
+| 5. Never falsely complete | A run is cut short if an abort message follows it before the next heading or reading. A complete run has its planned points, stops, return and sweeps (those of `--steps`, if that labels it), no sweep that stops before another, no lone return that's short, and no outer step with fewer sweeps than the first, with the allowances that NOTES.md gives. | Telling an abort message or a heading, a message on a reading's own line, comparing two runs, reading the plan, measuring a sweep and whether it reaches a stop, where runs begin, and that a whole run is called complete |
 | 6. Nothing is overwritten | The command's only change to the disk is one save of a folder, with replacing turned off. | That the save keeps to that, and appears whole or not at all, under simulated kills, power cuts and disk failures |
-| 7. Steps stay apart | No curve spans two steps of a column that was found to be stepped. When the steps are numbered, two names never get the same number, and nor do two values if no noise is allowed for. | Finding the stepped columns and their noise, and placing a reading whose swept or stepped cell failed |
+| 7. Steps stay apart | No curve spans two steps of a column that was found to be stepped. When the steps are numbered, two names never get the same number, and nor do two values if no noise is allowed for. | Finding the stepped columns and their noise, placing a reading whose swept or stepped cell failed, and steps with no column |
 | 8. Column order | Nothing | Drawn tables with `N/A` or `ERR` in any cells |
-| 9. Names and aborts keep the units | Nothing | Drawn names and abort messages, on any line of a table |
+| 9. Names and aborts keep the units | Nothing | Drawn names in cells, as Limits lists them, and abort messages, on any line of a table |
 | 10. Damaged lines stay in their pass | Repairing lines never costs another line its place as a reading. | The rule itself: which lines are repaired, their numbers, their marks and their passes |
+| 11. A curve's names | Giving a name sets it, and clears just the names that it should. Given the list of changes, each reading is in a block with just the names that it has for that line. The block's curves keep them, and their rows in the index end with them. | Finding the names in a line, listing the changes and looking a line up in them, which names were given since the last reading, and the labels and file names |
+| 12. Exact steps | A worked-out step is exactly start + (k − 1) × step, for k from 1 to the count and no other. The count is the planned one, the last step is exactly the planned stop, and no step is beyond it. | Reading the plan and `--steps`, that a sound plan is accepted, numbering the sweeps, and the label's text |
+| 13. Labels change no reading | Dividing blocks by their names, and cutting them into curves at any steps, leave every reading as it was. | That names and plans change nothing while the export is read |
 
 It's also proved that nothing is saved once a refused format was found. Finding one is only tested.
 
