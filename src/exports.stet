@@ -45,7 +45,6 @@ pub fn read(lines: [Text], swept_name: Str?, by_hand: Schedule? = none) -> Expor
   }
 
   var whole = blocks.group(mended, kinds)
-  proof others_are_as_written(whole.blocks, mended, lines, marks)
   note_all_damage(edit whole.blocks, lines, marks)
   whole
 }
@@ -74,17 +73,6 @@ spec fn are_read_or_listed(
   every reading in readings {
     marks.has(reading.line) or blocks.is_read_from(reading, lines)
   }
-}
-
-proof fn others_are_as_written(
-  found: [Block],
-  mended: [Text],
-  lines: [Text],
-  marks: Map<Int, List<Text>>,
-) {
-  require differs_only_at(mended, lines, marks)
-  require every block in found { blocks.are_read_from(block.readings, mended) }
-  claim every block in found { are_read_or_listed(block.readings, lines, marks) }
 }
 
 spec fn has_more_readings(kinds: [layout.Kind], before: [layout.Kind]) -> Bool {

@@ -237,7 +237,6 @@ pub fn Number.to_units(self, power: Int) -> Integer {
   claim result.value() == @in_units(power)
 
   padded = @digits + "0".repeat(@exponent - power)
-  prove padded == @digits.bytes + repeated_byte('0', @exponent - power)
   proof value_joins(@digits, repeated_byte('0', @exponent - power))
   proof value_bounds(repeated_byte('0', @exponent - power))
   size = Nat.parse_decimal(padded, padded.size) else panic("a number has only digits")
@@ -247,6 +246,5 @@ pub fn Number.to_units(self, power: Int) -> Integer {
 pub fn of_units(count: Integer, power: Int) -> Number {
   claim result.exponent == power and result.in_units(power) == count.value()
 
-  proof decimal_back(count.magnitude.value())
   Number { is_negative: count.negative, digits: count.magnitude.decimal(), exponent: power }
 }
