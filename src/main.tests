@@ -651,3 +651,56 @@ test "a damaged line is kept if it's inside a pass either with or without the st
     expect indexed_curves() == ["Vg=1 4-7", "Vg=1 8-9", "Vg=2 10-13", "Vg=2 14-15"]
   })
 }
+
+// Whole sweeps of Vd from 0 to 3.
+const low_sweep = first_sweep + "3,0.75\n"
+const middle_sweep = "0,0.02\n1,0.93\n2,1.41\n3,1.52\n"
+const high_sweep = "0,0.03\n1,1.34\n2,2.12\n3,2.29\n"
+
+fn expect_summary(export: Str, summary: [Str], options: Str = "") {
+  with_export(export, () => {
+    expect run_command("in out {options}")
+      == CommandResult { stdout: summary.map(line => "{line}\n").join("") }
+  })
+}
+
+test "a plan for Vds is the plan of the column Vd" with scenarios {
+  expect_summary("Vds Start=0 V Stop=3 V Step=1 V\n{titles}{low_sweep}", [
+    "run 1 (lines 3-6): Vd swept, 1 curve; complete: it matches its settings",
+  ])
+}
+
+test "it judges the sweeps, and leaves the steps to the gate's plan" with scenarios {
+  expect_summary(
+    "Sample: A\nVds Start=0 V Stop=3 V Step=1 V\nVgs Start=1 V Stop=3 V Step=1 V\n"
+      + "{titles}{low_sweep}{middle_sweep}{high_sweep}"
+      + "Sample: B\nDrain voltage Start=0 V Stop=5 V Step=1 V\n{titles}{low_sweep}",
+    [
+      "run 1 (lines 5-16): Vd swept, Vgs stepped, Sample=A, 3 curves; complete: it matches its settings",
+      "run 2 (lines 20-23): Vd swept, Sample=B, 1 curve; cut short: sweep 1 doesn't reach the planned stop at 5",
+    ],
+  )
+}
+
+test "the gate's plan gives steps though it has the drain's values" with scenarios {
+  expect_summary(
+    "Vd Start=0 V Stop=3 V Step=1 V\nGate Start=0 V Stop=3 V Step=1 V\n"
+      + "DrainV (V),DrainI (mA)\n{low_sweep}{middle_sweep}",
+    [
+      "run 1 (lines 4-11): DrainV swept, Gate stepped, 2 curves; cut short: it has 2 of 4 planned sweeps",
+    ],
+  )
+}
+
+test "a channel's plan gives no steps if the swept column follows it" with scenarios {
+  expect_summary(
+    "SMU1 Start=0 V Stop=3 V Step=1 V\nSMU2 Start=1 V Stop=2 V Step=1 V\n"
+      + "{titles}{low_sweep}{middle_sweep}",
+    ["run 1 (lines 4-11): Vd swept, SMU2 stepped, 2 curves; complete: its sweeps match each other"],
+  )
+}
+
+test "a list for Vgs is refused if there's a column Vg" with scenarios {
+  export = "Vd (V),Vg (V),Id (mA)\n0,3,0.01\n1,3,0.52\n2,3,0.71\n0,3,0.02\n1,3,0.53\n2,3,0.72\n"
+  with_export(export, () => expect_steps_refused("Vgs=1V,2V"))
+}
