@@ -5,8 +5,6 @@
    own, so each is labeled with the first step and called cut short.
 2. Should a run that's repeated under one set of settings, with a heading for each sweep, start its
    steps again? Today it's one run with too many sweeps, so its steps are unknown.
-3. Do your settings and headings name one voltage in two ways, as `Vds Start` over a column Vd does?
-   Today they're two quantities, so Vds would be taken as stepped.
 
 ## Rules that must always hold
 1. Every reading is in exactly one curve: none is lost, repeated or reordered.
@@ -25,6 +23,8 @@
 11. A curve carries just the names that held at each of its readings.
 12. A worked-out step is exact, and never lies beyond the plan.
 13. Labeling never changes a reading's values, line number or marks.
+14. Changing a plan's name to another spelling of its quantity changes nothing but that spelling,
+    unless the table has columns under two of them.
 
 ## Other rules
 Reading the export:
@@ -116,7 +116,14 @@ Names:
 
 Steps from settings or by hand:
 - A plan with no quantity's name, or for Primary or VAR1, is the swept column's. So is one that starts
-  as that column does, if its title is only Voltage or V, or is missing.
+  as that column does, if its title is only Voltage or V, or is missing, unless it's VAR2's.
+- A plan may have a channel in front of a voltage's name, as in `SMU2 Gate`, and its label leaves that
+  out. With another word, as in `Back gate`, it's another quantity.
+- A column holds such a voltage if its title has one of the names, as `Gate bias` has, and a setting sets
+  it if its name ends with one. `Gate (nA)`, `Gate leakage` and `Gate = 10 mA` aren't voltages.
+- If a voltage has columns under two names, a plan under a third judges neither, and gives no steps.
+- For a plan such as Bias to give way to the swept column, their units mustn't differ. That column has
+  a plan of its own only if it has a start, and a step or a stop.
 - A number with no unit is in base units, even beside one with a prefix. Two different units disagree.
 - A count for VAR2 has to agree with the stepped quantity's. `Dimension2` needn't: the larger counts.
 - A count that isn't a whole number from 1 up, or a power of ten beyond ±1000, leaves the steps unknown.

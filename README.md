@@ -63,6 +63,12 @@ a stop or a count for just one quantity that's neither a column nor set as in `V
 `Vg Start=1 V Stop=2 V Step=500 mV`, and `Measurement.Secondary.Start` with `.Step` and `.Count`.
 Secondary, or VAR2, is named by EasyEXPERT's `Channel` lines, or else is called VAR2.
 
+- Vd, Vds, DrainV, Drain and Drain voltage are one quantity, in any letter case. So are Vg, Vgs, GateV,
+  Gate and Gate voltage; Vc and Vce; and Vb and Vbe. That holds for `--steps` and for judging runs too,
+  and a label keeps the spelling that was given. If a table has columns under two of them, a plan goes
+  only with the one that it spells.
+- A plan whose name is neither one of those nor a symbol such as V2, like Bias or SMU1, gives no steps
+  if the swept column starts and steps as it does and has no plan of its own. VAR2's always does.
 - Sweep k is at start + (k − 1) × step, exactly, and has a unit only if the settings give one.
 - If each sweep has its own heading, those headings don't begin runs.
 - The planned points decide whether a return ends at its start or one reading before. With neither
@@ -160,6 +166,7 @@ is only tested. No rule is left to a check at run time.
 | 11. A curve's names | Giving a name sets it, and clears just the names that it should. Given the list of changes, each reading is in a block with just the names that it has for that line. The block's curves keep them, and their rows in the index end with them. | Finding the names in a line, listing the changes and looking a line up in them, which names were given since the last reading, and the labels and file names |
 | 12. Exact steps | A worked-out step is exactly start + (k − 1) × step, for k from 1 to the count and no other. The count is the planned one, the last step is exactly the planned stop, and no step is beyond it. | Reading the plan and `--steps`, that a sound plan is accepted, numbering the sweeps, and the label's text |
 | 13. Labels change no reading | Dividing blocks by their names, and cutting them into curves at any steps, leave every reading as it was. | That names and plans change nothing while the export is read |
+| 14. Spellings | Nothing | Drawn spellings in plans, headings, values and `--steps` |
 
 It's also proved that nothing is saved once a refused format was found. Finding one is only tested.
 

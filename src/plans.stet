@@ -5,6 +5,7 @@ import ./columns { Column }
 import ./curves { SplitBlock }
 import ./roles { Roles }
 import ./settings { Setting }
+import ./spellings { Spelling }
 
 // `stops` has the last value that was planned for a column, by the column's position.
 pub data Plan { stops: Map<Size, F64>, points: Int?, sweep_count: Int?, has_return: Bool }
@@ -29,16 +30,38 @@ pub table is_filler(word: Str) -> Bool {
   else                                        => false
 }
 
-// A setting, with the words of its name that say what it's about.
-pub data Entry { topic: Topic, subject: List<Text>, setting: Setting }
+fn is_about_role(word: Str) -> Bool { word is "sweep" | "primary" | "var1" | "secondary" | "var2" }
 
-fn name_words(name: Str) -> List<Text> {
-  // "VdStop" is two words.
-  spaced = name.lower_ascii()
+// As SMU2 and CH1 are.
+pub fn is_channel(word: Str) -> Bool { word.bytes.last()?.is_digit() == true }
+
+// A setting, with the words of its name that say what it's about. It has a `spelling` if that's a
+// voltage with several names.
+pub data Entry { topic: Topic, subject: List<Text>, spelling: Spelling?, setting: Setting }
+
+// "VdStop" is two words.
+fn spaced(name: Str) -> Text {
+  name.lower_ascii()
     .replace("stop", " stop")
     .replace("start", " start")
     .replace("points", " points")
-  spaced.split_in(ascii_set(" ._-[]")).filter(word => not is_filler(word)).map(word => copy word)
+}
+
+fn name_words(name: Str) -> List<Text> {
+  spaced(name)
+    .split_in(ascii_set(" ._-[]"))
+    .filter(word => not is_filler(word))
+    .map(word => copy word)
+}
+
+// The voltage of a plan such as "Vds Stop" or "SMU2 Gate", but not of "Back gate" or "Gate delay".
+pub fn voltage_in(name: Str, unit: Str = "") -> Spelling? {
+  found = try spellings.find(spaced(name), unit)
+  is_alone = (found.before + found.after).all(word => {
+    is_filler(word) or topic_of(word) is not none or is_about_role(word) or is_channel(word)
+  })
+
+  if is_alone { found } else { none }
 }
 
 // Whether a setting describes a sweep, as "Vd Stop" does.
@@ -54,18 +77,27 @@ pub fn entries_of(line: Str) -> List<Entry> {
     topic = words.filter_map(word => topic_of(word)).last() else continue
     own = words.filter(word => topic_of(word) is none)
     subject = if own.is_empty() { entries.last()?.subject else [] } else { own }
-    entries.push(Entry { topic, subject, setting })
+    spelling = if own.is_empty() {
+      entries.last()?.spelling
+    } else {
+      voltage_in(setting.name, setting.unit)
+    }
+
+    entries.push(Entry { topic, subject, spelling, setting })
   }
 
   entries
 }
 
-fn Entry.names(self, column: Column) -> Bool {
-  words = name_words(column.name)
+fn Entry.names(self, titled: [Column], spelled: [Spelling?], at: Size) -> Bool {
+  words = name_words(titled[at].name)
+  if @spelling is some(own) {
+    return own.goes_with(spelled, at)
+      and @subject.all(word => words.has(word) or is_about_role(word) or not is_channel(word))
+  }
+
   @subject.any(word => words.has(word))
-    and @subject.all(
-      word => words.has(word) or word is "sweep" | "primary" | "var1" | "secondary" | "var2"
-    )
+    and @subject.all(word => words.has(word) or is_about_role(word))
 }
 
 // Whether a column's title has all the words of this name, as "Gate Voltage" has those of "Gate".
@@ -100,12 +132,13 @@ pub fn of_notes(notes: [Note], titled: [Column], inferred: Roles) -> Plan {
   entries = lines.flat_map(line => entries_of(line))
   swept = inferred.axis?.column
   only_stepped = if inferred.steps is [steps] { some(steps.column) } else { none }
+  spelled = spellings.of_columns(titled, inferred.by_column)
   var stops = Map<Size, F64>()
   var for_swept = List<Entry>()
   var for_steps = entries.filter(entry => entry.is_secondary())
   for at, column in titled {
     about = entries.filter(entry => {
-      entry.names(column)
+      entry.names(titled, spelled, at)
         or (at == swept and entry.is_primary())
         or (at == only_stepped and entry.is_secondary())
     })

@@ -40,3 +40,18 @@ test "a return pass may be planned" {
   expect plan_of(each("Measurement.Primary.Locus, Double", "Dual Sweep: ON")).has_return
   expect not plan_of(each("Dual Sweep: OFF", "Gate = dual")).has_return
 }
+
+test "a stop is found under any name of its voltage" {
+  expect plan_of(each("Vds Stop=2", "V_DS stop: 2", "DrainVStop,2", "VAR2 Drain Stop=2")).stops
+      .get(0)
+    == 2.0
+  expect plan_of(each("Drain current Stop=2", "Drain delay Stop=2", "Back gate Stop=2")).stops
+    .is_empty()
+}
+
+test "of two columns for one voltage, a plan goes only with the one that it spells" {
+  (first, second, third) = each(("Vd", "Vds", "Drain"), ("Gate voltage", "Gate", "Vg"))
+  heading = "{first} (V),{second} (V),Id"
+  expect plan_of("{first} Stop=2\n{second} Stop=5\n{third} Stop=7", heading).stops
+    == Map.of_pairs([(0, 2.0), (1, 5.0)])
+}

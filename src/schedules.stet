@@ -9,7 +9,8 @@ import ./names
 import ./numbers { Number }
 import ./plans { Entry }
 import ./roles { Axis, Roles }
-import ./settings
+import ./settings { Setting }
+import ./spellings { Spelling }
 import ./units
 
 // Steps are unknown if their settings disagree, or never land on the stop.
@@ -70,10 +71,11 @@ pub fn of_block(block: Block, inferred: Roles, by_hand: Schedule? = none) -> Sch
   if not inferred.steps.is_empty() { return none }
   lines =
     block.notes.filter(note => not note.is_heading).map(note => names.without_names(note.text))
-  if by_hand is some(listed)
-      and not has_column(block, listed.name)
-      and not is_among(set_in(lines), listed.name) {
-    return listed
+  if by_hand is some(listed) {
+    subject = Subject.new(listed.name, listed.unit)
+    if not subject.is_column(block, inferred) and not subject.is_among(set_in(lines)) {
+      return listed
+    }
   }
 
   // Most blocks plan nothing, and this saves parsing their settings.
@@ -82,32 +84,39 @@ pub fn of_block(block: Block, inferred: Roles, by_hand: Schedule? = none) -> Sch
   }
 
   entries = lines.flat_map(line => plans.entries_of(with_topics_apart(line)))
-  planned = quantities_in(entries, lines).filter(quantity => {
+  quantities = quantities_in(entries, lines)
+  planned = quantities.filter(quantity => {
     quantity.has_whole_plan()
-      and not has_column(block, quantity.titled.name)
-      and not quantity.could_be_swept(block, axis)
+      and not quantity.subject.is_column(block, inferred)
+      and not (quantity.is_followed_by(axis)
+        and quantity.could_be_swept(block, axis, plans_swept(block, inferred, entries, quantities)))
   })
 
   if planned.is_empty() { return none }
   set = set_in(lines)
-  [only] = planned.filter(quantity => not is_among(set, quantity.titled.name)) else return none
+  [only] = planned.filter(quantity => not quantity.subject.is_among(set)) else return none
   only.schedule(entries.filter(entry => entry.is_secondary() and entry.is_count()))
 }
 
 // All that the settings say about one quantity.
-data Quantity { titled: Column, entries: List<Entry> }
+data Quantity { titled: Column, subject: Subject, entries: List<Entry> }
+
+fn is_for_primary(entry: Entry) -> Bool {
+  entry.is_primary() or entry.subject.any(word => word is "primary" | "var1")
+}
 
 fn quantities_in(entries: [Entry], lines: [Text]) -> List<Quantity> {
   var by_subject = Map<List<Text>, List<Entry>>()
   for entry in entries {
-    if entry.is_primary() or entry.subject.any(word => word is "primary" | "var1") { continue }
+    if is_for_primary(entry) { continue }
     by_subject.get_or_insert(entry.subject, []).push(entry)
   }
 
   var by_name = Map<Text, Quantity>()
   for _, about in by_subject {
     titled = columns.parse(name_in(about[0].setting.name) else secondary_name(lines) else "VAR2")
-    by_name.get_or_insert(spelling(titled.name), Quantity { titled, entries: [] }).entries
+    subject = Subject.new(titled.name, unit_of(about, titled) else "")
+    by_name.get_or_insert(subject.key(), Quantity { titled, subject, entries: [] }).entries
       .extend(about)
   }
 
@@ -141,7 +150,13 @@ fn name_in(setting_name: Str) -> Text? {
 
   last = try words.last()
   if words.all(word => plans.is_filler(word.lower_ascii())) { return none }
-  if last.size > 1 and Column { name: last }.is_usual_symbol() { last } else { words.join(" ") }
+  if last.size > 1 and Column { name: last }.is_usual_symbol() { return last }
+  whole = words.join(" ")
+  if plans.voltage_in(whole) is some(found) and found.after.is_empty() {
+    return words[(words.find_last_where(word => plans.is_channel(word)) else -1) + 1..].join(" ")
+  }
+
+  whole
 }
 
 // EasyEXPERT lists each channel's function, mode and names in the same order.
@@ -168,29 +183,63 @@ fn channels(lines: [Text], key: Str) -> List<Text>? {
 }
 
 // Vg, VG and V_g are one quantity.
-fn spelling(name: Str) -> Text { name.lower_ascii().replace("_", "").replace(".", " ") }
+fn plain(name: Str) -> Text { name.lower_ascii().replace("_", "").replace(".", " ") }
 
 // "Fixed Vg" and "TestParameter.Vg" both end with Vg.
-fn ends_with_name(text: Str, name: Str) -> Bool {
-  " {spelling(text)}".ends_with(" {spelling(name)}")
-}
+fn ends_with_name(text: Str, name: Str) -> Bool { " {plain(text)}".ends_with(" {plain(name)}") }
 
 // What these lines set, as "Vg = 1 V" does. A message only reports a value.
-fn set_in(lines: [Text]) -> List<Text> {
+fn set_in(lines: [Text]) -> List<Setting> {
   lines
     .filter(line => not messages.is_remark(line) and not messages.is_abort(line))
     .flat_map(line => settings.parse(line))
     .filter(setting => not plans.is_about_plan(setting))
-    .map(setting => copy setting.name)
 }
 
-fn is_among(set: [Text], name: Str) -> Bool { set.any(setting => ends_with_name(setting, name)) }
+// What a plan or a list is for. It has a `spelling` if that's a voltage with several names.
+data Subject { name: Text, spelling: Spelling? }
 
-fn has_column(block: Block, name: Str) -> Bool {
-  block.columns.any(column => {
-    ends_with_name(column.name, name)
-      or (plans.names_column(name, column) and not column.is_response())
-  })
+fn Subject.new(name: Str, unit: Str) -> Subject {
+  Subject { name, spelling: plans.voltage_in(name, unit) }
+}
+
+// This is the same for all the names of one quantity.
+fn Subject.key(self) -> Text {
+  if @spelling is some(own) { own.voltage.name } else { plain(@name) }
+}
+
+fn Subject.is_among(self, set: [Setting]) -> Bool {
+  own = @spelling else return set.any(setting => ends_with_name(setting.name, @name))
+  set
+    .filter_map(setting => spellings.find(setting.name, setting.unit))
+    .any(found => found.voltage == own.voltage and found.after.is_empty())
+}
+
+// A voltage that has columns under two other names is neither's, but still has no steps.
+fn Subject.is_column(self, block: Block, inferred: Roles) -> Bool {
+  own = @spelling else return any at in 0..block.columns.size { @names(block, inferred, at) }
+  spellings.of_columns(block.columns, inferred.by_column)
+    .any(found => found?.voltage == own.voltage)
+}
+
+fn Subject.names(self, block: Block, inferred: Roles, at: Size) -> Bool {
+  if @spelling is some(own) {
+    return own.goes_with(spellings.of_columns(block.columns, inferred.by_column), at)
+  }
+
+  column = block.columns[at]
+  ends_with_name(column.name, @name)
+    or (plans.names_column(@name, column) and not column.is_response())
+}
+
+// Whether the swept column has a plan of its own. A count, or a line such as "Step: 2", isn't one.
+fn plans_swept(block: Block, inferred: Roles, entries: [Entry], quantities: [Quantity]) -> Bool {
+  swept = inferred.axis?.column else return false
+  own = entries.filter(entry => is_for_primary(entry))
+    + quantities
+      .filter(quantity => quantity.subject.names(block, inferred, swept))
+      .flat_map(quantity => copy quantity.entries)
+  own.any(entry => entry.topic is :start) and own.any(entry => entry.topic is :step | :stop)
 }
 
 fn Quantity.has_whole_plan(self) -> Bool {
@@ -199,15 +248,28 @@ fn Quantity.has_whole_plan(self) -> Bool {
     and @entries.any(entry => entry.topic is :stop or entry.is_count())
 }
 
-// A title such as Voltage doesn't say which one was swept, so its values have to.
-fn Quantity.could_be_swept(self, block: Block, axis: Axis) -> Bool {
-  is_vague = axis.column >= blocks.titled_count(block.columns)
-    or plans.is_filler(block.columns[axis.column].name.lower_ascii())
+// Whether the names leave it open, as a title such as Voltage or a plan for Bias or SMU1 does.
+fn Quantity.could_be_swept(self, block: Block, axis: Axis, has_own_plan: Bool) -> Bool {
+  if @entries.any(entry => entry.subject.any(word => word is "secondary" | "var2")) { return false }
+  column = block.columns[axis.column]
+  if axis.column >= blocks.titled_count(block.columns)
+      or plans.is_filler(column.name.lower_ascii()) {
+    return true
+  }
+
+  @subject.spelling is none
+    and not Column { name: @titled.name }.is_usual_symbol()
+    and not has_own_plan
+    and common_unit([unit_of(@entries, @titled) else "", column.unit.base]) is not none
+}
+
+// Whether the swept values start and step as this plan does.
+fn Quantity.is_followed_by(self, axis: Axis) -> Bool {
   start = @values(:start)[0].approximate() else return false
   step = @values(:step)[0].approximate() else return false
   second =
     axis.values.first_where(value => (value - start).abs() > 0.1 * step.abs()) else (start + step)
-  is_vague and second != axis.values[0] and (second - start - step).abs() <= 0.1 * step.abs()
+  second != axis.values[0] and (second - start - step).abs() <= 0.1 * step.abs()
 }
 
 // The name may have the unit, as in "Vg (mV) Start=100 Stop=300".
@@ -219,8 +281,7 @@ fn Quantity.values(self, topic: plans.Topic) -> List<Number> {
 
 // `sweep_counts` are those for VAR2, which is this quantity whatever its name.
 fn Quantity.schedule(self, sweep_counts: [Entry]) -> Schedule {
-  bases = @entries.filter(entry => not entry.is_count()).map(entry => copy entry.setting.unit)
-  unit = common_unit(bases + [copy @titled.unit.base])
+  unit = unit_of(@entries, @titled)
   steps: Steps = if unit is not none and @ladder(sweep_counts) is some(ladder) {
     :planned(ladder)
   } else {
@@ -251,6 +312,11 @@ fn agreed(values: [Number]) -> Number? {
 fn whole(number: Number) -> Int? {
   zeros = number.digits.size - number.digits.trim_end_chars("0").size
   if number.exponent + zeros >= 0 { number.whole_part() } else { none }
+}
+
+fn unit_of(entries: [Entry], titled: Column) -> Text? {
+  bases = entries.filter(entry => not entry.is_count()).map(entry => copy entry.setting.unit)
+  common_unit(bases + [copy titled.unit.base])
 }
 
 // Returns none if two units differ. A value with no unit takes the others'.

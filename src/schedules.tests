@@ -90,3 +90,41 @@ test "a list by hand is in base units, and has a unit only if it gives one" {
   expect parse("T=77K,77").map(labels_of) == "T=77K T=77K"
   expect parse("B=0.5 T,1 T").map(labels_of) == "B=0.5T B=1T"
 }
+
+test "a channel in front of a voltage is left out of its name, and another word isn't" {
+  name = each("Vgs", "Gate", "Gate voltage")
+  expect shown("SMU2 {name} Start=1 Stop=2 Step=1") == "{name}=1 {name}=2"
+  expect shown("SMU1 {name} Start=1 Stop=2 Step=1", "Vg,Id") is none
+  expect shown("Back gate Start=1 Stop=2 Step=1", "Vg,Id") == "Back gate=1 Back gate=2"
+}
+
+test "a terminal's current isn't its voltage" {
+  name = each("Vg", "Gate")
+  steps = "{name} Start=1 Stop=2 Step=1"
+  expect shown(steps, "Vd,Id,{each("Gate (nA)", "Gate current", "Gate leakage")}", ",1")
+    == "{name}=1 {name}=2"
+  expect shown("{steps}\nCompliance, Gate = 10 mA") == "{name}=1 {name}=2"
+  expect shown(steps, "Vd,Id,{each("Gate", "Gate bias", "V_GS", "SMU2 Vgs")}", ",1") is none
+  expect shown("Gate Start=1 A Stop=2 A Step=1 A", "Vd,Id,Vg", ",1") == "Gate=1A Gate=2A"
+}
+
+test "a voltage with columns under two names has no steps under any" {
+  expect shown("{each("Vg", "Vgs", "Gate")} Start=1 Stop=2 Step=1", "Vd,Id,Vg,Vgs", ",1,1") is none
+}
+
+test "a plan such as Bias is the swept column's if that follows it and has no other" {
+  name = each("Bias", "SMU1", "드레인 전압")
+  followed = "{name} Start=0 Stop=2 Step=1"
+  expect shown("{each("", "Points=3", "Step: 1", "Vb Start=0 Stop=2")}\n{followed}") is none
+  expect shown("{each("", "VAR1", "Vds", "SMU3 Drain")} Start=0 Stop=2\n{followed}")
+    == "{name}=0 {name}=1 {name}=2"
+  expect shown("{name} Start=0 Stop=2 Step=2") == "{name}=0 {name}=2"
+  expect shown("{name} Start=1 Stop=2 Step=1") == "{name}=1 {name}=2"
+  expect shown("{name} Start=0 K Stop=1 K Step=1 K") == "{name}=0K {name}=1K"
+}
+
+test "a symbol or VAR2 gives steps though the swept column follows its plan" {
+  expect shown("V2 Start=0 Stop=1 Step=1") == "V2=0 V2=1"
+  heading = each("Vd,Id", "Voltage,Current")
+  expect shown("{each("VAR2", "Secondary")} Start=0 Stop=1 Step=1", heading) == "VAR2=0 VAR2=1"
+}
