@@ -657,9 +657,9 @@ const low_sweep = first_sweep + "3,0.75\n"
 const middle_sweep = "0,0.02\n1,0.93\n2,1.41\n3,1.52\n"
 const high_sweep = "0,0.03\n1,1.34\n2,2.12\n3,2.29\n"
 
-fn expect_summary(export: Str, summary: [Str], options: Str = "") {
+fn expect_summary(export: Str, summary: [Str]) {
   with_export(export, () => {
-    expect run_command("in out {options}")
+    expect run_command("in out")
       == CommandResult { stdout: summary.map(line => "{line}\n").join("") }
   })
 }
@@ -703,4 +703,48 @@ test "a channel's plan gives no steps if the swept column follows it" with scena
 test "a list for Vgs is refused if there's a column Vg" with scenarios {
   export = "Vd (V),Vg (V),Id (mA)\n0,3,0.01\n1,3,0.52\n2,3,0.71\n0,3,0.02\n1,3,0.53\n2,3,0.72\n"
   with_export(export, () => expect_steps_refused("Vgs=1V,2V"))
+}
+
+test "a run goes on past repeated settings, and past a line with the time" with scenarios {
+  gate = "Vg Start=1 V Stop=3 V Step=1 V\n"
+  again = "Sample: A\n{gate}{titles}"
+  export = "{again}{low_sweep}{again}{middle_sweep}{again}{high_sweep}Sample: B\n{gate}"
+    + "Time: 10:30\n{titles}{low_sweep}Time: 10:31\n{titles}{middle_sweep}"
+    + "Time: 10:32\n{titles}{high_sweep}"
+  rest = "3 curves; complete: its sweeps match each other"
+  expect_summary(export, [
+    "run 1 (lines 4-21): Vd swept, Vg stepped, Sample=A, {rest}",
+    "run 2 (lines 26-41): Vd swept, Vg stepped, Sample=B, {rest}",
+  ])
+}
+
+test "so does one whose steps are listed by hand" with scenarios {
+  export = "Device: D1\nTime: 10:30\n{titles}{low_sweep}Time: 10:31\n{titles}{middle_sweep}"
+    + "Time: 10:32\n{titles}{high_sweep}Device: D2\nTime: 10:40\n{titles}{low_sweep}"
+    + "Time: 10:41\n{titles}{middle_sweep}"
+  with_export(export, () => {
+    expect run_command("in out --steps Vg=1V,2500mV,5V") == CommandResult {
+      stdout: "run 1 (lines 4-19): Vd swept, Vg stepped, Device=D1, 3 curves; "
+        + "complete: its sweeps match each other\n"
+        + "run 2 (lines 23-32): Vd swept, Vg stepped, Device=D2, 2 curves; "
+        + "cut short: it has 2 of 3 planned sweeps\n",
+    }
+
+    expect indexed_curves()
+      == ["Vg=1V 4-7", "Vg=2.5V 10-13", "Vg=5V 16-19", "Vg=1V 23-26", "Vg=2.5V 29-32"]
+    expect lines_of("settings.csv")[4] == "8,1,setting,Time: 10:31"
+  })
+}
+
+test "a run doesn't go on if it stopped, or if the next has too many sweeps" with scenarios {
+  again = "Vd Start=0 V Stop=3 V Step=1 V\nVg Start=1 V Stop=3 V Step=1 V\n{titles}"
+  export = "{again}{first_sweep}{again}{low_sweep}Aborted by user\n{again}{low_sweep}"
+    + "{again}{low_sweep}{middle_sweep}{high_sweep}"
+  short = "Vd swept, Vg stepped, 1 curve; cut short:"
+  expect_summary(export, [
+    "run 1 (lines 4-6): {short} sweep 1 doesn't reach the planned stop at 3",
+    "run 2 (lines 10-13): {short} line 14 says that it was stopped",
+    "run 3 (lines 18-21): {short} it has 1 of 3 planned sweeps",
+    "run 4 (lines 25-36): Vd swept, Vg stepped, 3 curves; complete: it matches its settings",
+  ])
 }
