@@ -1,10 +1,11 @@
 # Notes
 
 ## Open questions
-1. Does an instrument repeat all of its settings above each sweep? Each sweep is then a run of its
-   own, so each is labeled with the first step and called cut short.
-2. Should a run that's repeated under one set of settings, with a heading for each sweep, start its
-   steps again? Today it's one run with too many sweeps, so its steps are unknown.
+1. Does a value such as `T=300K` still hold for a later sweep that doesn't repeat it? Today it does when
+   runs are joined, so the sweeps under `Time:` lines get their steps, and are labeled `T=300K` too. A
+   value that only the later part gives begins a run.
+2. Should another setting that changes, such as `Ib = 20 uA` or `Frequency = 1 MHz`, keep two runs
+   apart? Today only voltages and temperatures count as values there, as in labels.
 
 ## Rules that must always hold
 1. Every reading is in exactly one curve: none is lost, repeated or reordered.
@@ -25,6 +26,8 @@
 13. Labeling never changes a reading's values, line number or marks.
 14. Changing a plan's name to another spelling of its quantity changes nothing but that spelling,
     unless the table has columns under two of them.
+15. A run that the file shows to have stopped is never joined to its retry.
+16. Joining runs never puts readings from both sides in one curve.
 
 ## Other rules
 Reading the export:
@@ -129,12 +132,27 @@ Steps from settings or by hand:
 - A count that isn't a whole number from 1 up, or a power of ten beyond ±1000, leaves the steps unknown.
 - `Channel` lines that contradict each other name nothing.
 - A block in which nothing was swept gets no steps, and can't use `--steps`.
-- Headings and planned points divide a block in the same way whether or not its steps are known.
+- Headings and planned points divide a block in the same way whether or not its steps are known. Only
+  then are its runs joined. So a run that's repeated under one set of settings, with a heading for each
+  sweep, is one run with too many sweeps.
 - A heading still begins a run if the reading above it says that it was aborted.
 - A damaged line is a reading if it's inside a pass either with the planned points or without them.
 - Without planned points or a heading, a reading at the start that follows a return is that return's last.
 - A run whose steps are unknown has no row for them in columns.csv, and is judged by its own settings,
   whatever `--steps` says.
+
+Joining runs:
+- The next run repeats the plan if its settings change nothing when they're read along with the first
+  one's. So a new or changed stop, count of points or return for the sweep begins a run too. With
+  `--steps`, their steps and counts of sweeps don't matter.
+- Values within 0.2% are the same. A value or a name that a column holds has to be the same too.
+- A column with no title, as a mark for the limit may add, doesn't make the columns differ.
+- Any abort message between them keeps them apart, even under a heading. So does a heading that was
+  appended to a torn reading.
+- A return that ends before its start doesn't keep them apart, unless another goes further. Nor do too
+  few points, if that many at each step would make the planned number.
+- A swept cell that failed is placed by its own part alone, so at a part's first or last reading it
+  can keep the runs apart.
 
 Judging runs:
 - A planned stop, count or return only counts if it's in the run's own block, if it's clear which

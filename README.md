@@ -78,8 +78,21 @@ Secondary, or VAR2, is named by EasyEXPERT's `Channel` lines, or else is called 
 - `--steps Vg=1V,2500mV,5V` replaces the steps and the count of every swept block that has no stepped
   column, no Vg column and no setting for Vg. If it's malformed or no block can use it, the command
   exits with 2 and writes nothing.
-- Each run starts at the first step. So if a message or a lost line splits a run, the later part has
-  no steps, or with `--steps` starts the list again.
+
+Each run starts at the first step. Repeated settings or a line such as `Time: 10:31` usually begin a run,
+but one that has such steps, and too few sweeps for them, goes on into the next run if all of these hold:
+- Both have the same columns, names and values such as `T=300K`, and their sweeps start at the same value.
+- The next one repeats the plan or has none, and doesn't set the stepped quantity.
+- Together they have no more sweeps than there are steps.
+- No abort message follows the first, and none of its sweeps falls short of its settings or of another
+  sweep in the two.
+
+The later part then begins a new sweep at the next step, and the whole is numbered, labeled and judged as
+if only a heading came between its sweeps. The lines between are in settings.csv, under that run.
+
+The file can't always tell a next step from a retry, so **a retry after a silent stop between two sweeps
+can be taken for the next step.** And if a message or a lost line splits a run in the middle of a sweep,
+the later part has no steps, or with `--steps` starts the list again.
 
 ## What it reads
 - Text in UTF-8, marked UTF-16, EUC-KR or Latin-1, separated by commas, tabs, semicolons or spaces,

@@ -1,7 +1,10 @@
 // Finds what was stepped from one block to the next: a voltage or a temperature that each block
 // holds in a column or states in a setting, and that differs among the blocks with those columns.
+import ./blocks { Note }
+import ./cells
 import ./columns { Column }
-import ./curves { SplitBlock }
+import ./curves { Curve, SplitBlock }
+import ./messages
 import ./names
 import ./numbers { Number }
 import ./plans
@@ -15,7 +18,7 @@ pub fn Condition.label(self) -> Text { "{@name}={@value.short_text()}{@unit}" }
 
 // Returns a list for each block.
 pub fn stepped_between(split: [SplitBlock]) -> List<List<Condition>> {
-  var held = split.map(block => in_columns(block) + in_settings(block))
+  var held = split.map(block => in_columns(block) + in_settings(block, block.notes))
   var seen = Map<(List<Text>, Text), (F64, F64)>()
   for at, block in split {
     for condition in held[at] {
@@ -29,11 +32,65 @@ pub fn stepped_between(split: [SplitBlock]) -> List<List<Condition>> {
   for at, block in split {
     held[at].retain(condition => {
       (low, high) = seen.get((columns.titles(block.columns), condition.name)) else return false
-      high - low > 0.002 * max(low.abs(), high.abs())  // A source that's read back wanders.
+      differ(low, high)
     })
   }
 
   held
+}
+
+// A source that's read back wanders.
+fn differ(a: F64, b: F64) -> Bool { (a - b).abs() > 0.002 * max(a.abs(), b.abs()) }
+
+// Whether a block holds all that the one `above` does, and nothing new. A setting needn't be
+// repeated.
+pub fn are_kept(above: SplitBlock, block: SplitBlock) -> Bool {
+  shared = min(above.columns.size, block.columns.size)
+  if any at in 0..shared { is_changed(above, block, at) } { return false }
+
+  later = stated_in(block)
+  if later.is_empty() { return true }
+  earlier = stated_in(above)
+  later.all(own => earlier.any(other => own.is_same_as(other)))
+}
+
+fn Condition.is_same_as(self, other: Condition) -> Bool {
+  (some(a), some(b)) = (@value.approximate(), other.value.approximate()) else return self == other
+  @name == other.name and @unit == other.unit and not differ(a, b)
+}
+
+// A message only reports a value.
+fn stated_in(block: SplitBlock) -> List<Condition> {
+  in_settings(block, block.notes.filter(note => not messages.is_remark(note.text)))
+}
+
+// Whether a column is held at another value or name. A current may be still in one sweep by chance,
+// and one reading can't show that anything is held.
+fn is_changed(above: SplitBlock, block: SplitBlock, at: Size) -> Bool {
+  (first, next) = (above.curves[0], block.curves[0])
+  if above.roles.by_column[at] is :label {
+    return held_name(first, at) is some(name)
+      and held_name(next, at) is some(other)
+      and name != other
+  }
+
+  was_held = above.roles.by_column[at] is :fixed
+  is_held = block.roles.by_column[at] is :fixed and not block.has_one_reading()
+  (if above.columns[at].is_source() { was_held or is_held } else { was_held and is_held })
+    and first.first_value(at) is some(a)
+    and next.first_value(at) is some(b)
+    and differ(a, b)
+}
+
+fn held_name(curve: Curve, at: Size) -> Text? {
+  var found = Set<Text>()
+  for reading in curve.readings {
+    if reading.cells.get(at)?.value is some(:text(name)) and not cells.is_failed(name) {
+      found.add(name)
+    }
+  }
+
+  if found.keys() is [only] { only } else { none }
 }
 
 fn in_columns(block: SplitBlock) -> List<Condition> {
@@ -50,9 +107,9 @@ fn in_columns(block: SplitBlock) -> List<Condition> {
 }
 
 // If a name is set twice, the later one counts. A column speaks for itself.
-fn in_settings(block: SplitBlock) -> List<Condition> {
+fn in_settings(block: SplitBlock, notes: [Note]) -> List<Condition> {
   var found = Map<Text, Condition>()
-  for note in block.notes {
+  for note in notes {
     if note.is_heading or note.line > block.curves[0].readings[0].line { continue }
     for setting in settings.parse(names.without_names(note.text)) {
       is_source = Column { name: setting.name, unit: units.Unit { base: setting.unit } }.is_source()

@@ -25,6 +25,11 @@ pub data SplitBlock {
   curves: List<Curve>,
 }
 
+pub fn SplitBlock.has_one_reading(self) -> Bool { @curves is [only] and only.readings.size == 1 }
+
+// The position after its last reading.
+pub fn Curve.end(self) -> Int { @from + @readings.size }
+
 pub fn Curve.pass(self) -> Pass? { @place.start?.pass }
 
 // A column's first value in the curve, passing over any cells that failed.
@@ -107,6 +112,23 @@ fn cut_block(block: Block, inferred: Roles, schedule: Schedule?) -> List<Curve> 
   claim every curve in result { is_at_one_step(curve, block.readings, inferred) }
 
   cut(block.readings, find_places(block, inferred, schedule))
+}
+
+// Cuts one run as if it stood under the settings `above`, whose planned `points` may end its sweeps
+// elsewhere. `axis` has just the run's values, and the new curves' positions are in that.
+pub fn cut_again(run: [Curve], axis: roles.Axis, above: SplitBlock, points: Int?) -> List<Curve> {
+  if points is not none {
+    readings = run.flat_map(curve => copy curve.readings)
+    again = cut_block(
+      Block { columns: above.columns, notes: above.notes, readings },
+      Roles { by_column: above.roles.by_column, axis, steps: [] },
+      above.schedule,
+    )
+
+    if again.all(curve => curve.place.run == 0) { return again }
+  }
+
+  run.map(curve => Curve { ..curve, from: curve.from - run[0].from })
 }
 
 // Starts a curve at each reading that has a place.

@@ -9,6 +9,7 @@ import ./curves
 import ./encodings
 import ./exports
 import ./formats
+import ./joins
 import ./report
 import ./runs { Run }
 import ./samples
@@ -80,7 +81,8 @@ fn split(options: Options) {
     )
   }
 
-  all = runs.of_blocks(split_blocks)
+  joined = joins.join_runs(split_blocks)
+  all = runs.of_blocks(joined)
   judged = verdicts.judge_all(all, notes)
   save_folder(options.folder.path(), all, judged, notes) catch e {
     fail Failure.write_failed(

@@ -2,6 +2,7 @@
 import ./curves
 import ./encodings
 import ./exports
+import ./joins
 import ./layout
 import ./samples
 import ./schedules
@@ -165,7 +166,7 @@ fn files_for(bytes: [u8], listed_steps: Str = "") -> Map<Text, Table> {
   by_hand = schedules.parse(listed_steps)
   export = exports.read(lines, none, by_hand)
   named = samples.divide(export.blocks, samples.find_changes(export.blocks, lines))
-  split = curves.split_all(named, none, by_hand)
+  split = joins.join_runs(curves.split_all(named, none, by_hand))
   all = runs.of_blocks(split)
   notes = export.notes()
   var files = Map<Text, Table>()

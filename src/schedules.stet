@@ -44,6 +44,13 @@ pub fn Schedule.label(self, sweep: Int) -> Text? {
 
 pub fn Schedule.is_by_hand(self) -> Bool { @steps is :listed(_) }
 
+// Whether both are for one quantity, and from one source. VAR2 may have been named only once.
+pub fn Schedule.could_repeat(self, first: Schedule) -> Bool {
+  @is_by_hand() == first.is_by_hand()
+    and (@name == "VAR2"
+      or Subject.new(@name, @unit).key() == Subject.new(first.name, first.unit).key())
+}
+
 // Reads a list such as "Vg=1V,2500mV,5V".
 pub fn parse(text: Str) -> Schedule? {
   (name, some(list)) = text.cut('=') else return none

@@ -17,14 +17,17 @@ pub data Sweep {
 
 // There are none if nothing was swept.
 pub fn of_run(run: Run) -> List<Sweep> {
-  if run.block.roles.axis is some(axis) {
-    return run.curves.chunks_by(curve => curve.place.sweep).map(passes => measure(passes, axis))
-  }
+  if run.block.roles.axis is some(axis) { return of_curves(run.curves, axis) }
 
   []
 }
 
-fn end_of(curve: Curve) -> Int { curve.from + curve.readings.size }
+// `all` are the curves of one run.
+pub fn of_curves(all: [Curve], axis: Axis) -> List<Sweep> {
+  from axis, all
+
+  all.chunks_by(curve => curve.place.sweep).map(passes => measure(passes, axis))
+}
 
 fn leaves(curve: Curve) -> F64 {
   curve.place.start?.leaves else panic("a swept curve has a start")
@@ -38,9 +41,9 @@ fn measure(passes: [Curve], axis: Axis) -> Sweep {
   Sweep {
     number: first.place.sweep,
     from: first.from,
-    values: axis.values[first.from..end_of(last)],
+    values: axis.values[first.from..last.end()],
     origin: leaves(first),
-    distance: passes.sum(curve => (axis.values[end_of(curve) - 1] - leaves(curve)).abs()),
+    distance: passes.sum(curve => (axis.values[curve.end() - 1] - leaves(curve)).abs()),
     pass_count: passes.size,
     ends_in_return: last.pass() == :back,
     tolerance: axis.tolerance,
@@ -73,6 +76,42 @@ pub fn Sweep.is_closed(self) -> Bool {
 // A closed loop isn't short just because another loop is wider.
 pub fn Sweep.is_short_of(self, pass_count: Size, distance: F64) -> Bool {
   @pass_count < pass_count or (not @is_closed() and @distance < distance - 2.0 * @tolerance)
+}
+
+// The extremes of some sweeps, which spare a long run from comparing every pair. `shortest` leaves
+// out the closed loops.
+pub data Span {
+  count: Int = 0,
+  lowest_origin: F64 = F64.infinity(),
+  highest_origin: F64 = -F64.infinity(),
+  fewest_passes: Size = Size.largest(),
+  most_passes: Size = 0,
+  shortest: F64 = F64.infinity(),
+  longest: F64 = 0.0,
+}
+
+pub fn Span.including(self, measured: [Sweep]) -> Span {
+  var span = self
+  for sweep in measured {
+    span.count += 1
+    span.lowest_origin = min(span.lowest_origin, sweep.origin)
+    span.highest_origin = max(span.highest_origin, sweep.origin)
+    span.fewest_passes = min(span.fewest_passes, sweep.pass_count)
+    span.most_passes = max(span.most_passes, sweep.pass_count)
+    if not sweep.is_closed() { span.shortest = min(span.shortest, sweep.distance) }
+    span.longest = max(span.longest, sweep.distance)
+  }
+
+  span
+}
+
+pub fn Span.has_one_origin(self, tolerance: F64) -> Bool {
+  @highest_origin - @lowest_origin <= tolerance
+}
+
+// Whether one of these sweeps is short of one of the others.
+pub fn Span.is_short_of(self, others: Span, tolerance: F64) -> Bool {
+  @fewest_passes < others.most_passes or @shortest < others.longest - 2.0 * tolerance
 }
 
 // Sweeps with the same origin and first step have the same key, nearly always even with noise.

@@ -199,18 +199,24 @@ fn Case.short_of_plan(self) -> Text? {
 
   total = @sweeps.sum(sweep => sweep.values.size)
   for sweep in @sweeps {
-    // Some instruments count the points of the whole run.
-    if @plan.points is some(points) and sweep.values.size < points and total != points {
-      return "sweep {sweep.number} has {sweep.values.size} of {points} planned points"
-    }
+    if shortfall(sweep, @plan, @planned_stop(), total) is some(reason) { return reason }
+  }
 
-    if @planned_stop() is some(stop) and not sweeps.reaches(sweep.values, stop, sweep.tolerance) {
-      return "sweep {sweep.number} doesn't reach the planned stop at {stop}"
-    }
+  none
+}
 
-    if @plan.has_return and sweep.pass_count < 2 {
-      return "sweep {sweep.number} lacks its planned return"
-    }
+// How a sweep falls short of its plan. Some instruments count the whole run's `total` of points.
+pub fn shortfall(sweep: Sweep, plan: Plan, planned_stop: F64?, total: Int) -> Text? {
+  if plan.points is some(points) and sweep.values.size < points and total != points {
+    return "sweep {sweep.number} has {sweep.values.size} of {points} planned points"
+  }
+
+  if planned_stop is some(stop) and not sweeps.reaches(sweep.values, stop, sweep.tolerance) {
+    return "sweep {sweep.number} doesn't reach the planned stop at {stop}"
+  }
+
+  if plan.has_return and sweep.pass_count < 2 {
+    return "sweep {sweep.number} lacks its planned return"
   }
 
   none

@@ -1,4 +1,5 @@
 import ./curves
+import ./joins
 
 // The lines are separated by spaces.
 fn verdicts_of(lines: Str) -> List<Text> {
@@ -7,7 +8,7 @@ fn verdicts_of(lines: Str) -> List<Text> {
 
 fn judge_lines(lines: [Text]) -> List<Text> {
   export = blocks.find(lines)
-  split = curves.split_all(export.blocks, none)
+  split = joins.join_runs(curves.split_all(export.blocks, none))
   judge_all(runs.of_blocks(split), export.notes())
     .map(verdict => "{verdict.outcome.words}: {verdict.reason}")
 }
