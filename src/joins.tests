@@ -134,3 +134,9 @@ test "a later part begins a sweep, though it could have closed the return above"
 test "an uneven sweep may start with noise that only shows beside the next" {
   expect runs_of("P H 0.0101,13 0.1,29 1.0001,34 T H 0.01,17 0.0999,49 1,68") == together
 }
+
+test "a return that stopped just short of its start isn't joined to its retry under the same settings" {
+  expect runs_of("P H 0121 P H 01210") == "1:3 1<1 | 1:3 1<2"
+  expect runs_of("Points=5 P H 0121 Points=5 P H 0121") == "1:3 1<1 | 1:3 1<1"
+  expect runs_of("P H 0121 P H 0121") == "1:3 1<1 2:3 2<1"
+}
