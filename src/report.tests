@@ -787,3 +787,20 @@ test "a run goes on into the next just when the rule says, and never after it st
     "run {cell(entry, "run")}, sweep {cell(entry, "sweep")}, {cell(entry, "readings")} readings, {step}"
   }) == expected
 }
+
+test "a retry under the same settings starts at the first step, wherever its sweep had stopped" (
+  drawn: Setup,
+  has_points: Bool,
+) {
+  retry = Setup { ..drawn, step_count: 1, outer_count: 1, headings: :once, stop_after: 0 }
+  size = retry.planned_points().size
+  stopped = Setup { ..retry, stop_after: u8(size - 1 - Int(drawn.stop_after) % (size - 2)) }
+  settings = "{if has_points { "Points = {size}" } else { "" }}\nVg Start=1 Stop=3 Step=1"
+  lines = stopped.write_without_gate(settings).0 + retry.write_without_gate(settings).0
+  found = readings_in(files_for(lines.join("\n") + "\n"))
+  expect found.size == Int(stopped.stop_after) + size
+  for at, (_, entry, _) in found {
+    expect cell(entry, "run") == if at < stopped.stop_after { "1" } else { "2" }
+    expect cell(entry, "steps") == "Vg=1"
+  }
+}
