@@ -142,6 +142,8 @@ Steps from settings or by hand:
   whatever `--steps` says.
 
 Joining runs:
+- Where the steps are known, settings that are repeated between sweeps begin a run unless it's joined,
+  even after a return that ended one point early. Those at the tops of pages don't.
 - The next run repeats the plan if its settings change nothing when they're read along with the first
   one's. So a new or changed stop, count of points or return for the sweep begins a run too. With
   `--steps`, their steps and counts of sweeps don't matter.

@@ -1,6 +1,7 @@
 // Cuts each block into runs, sweeps and curves. A curve is one pass of one sweep.
 import ./blocks { Block, Note, Reading }
 import ./columns { Column }
+import ./messages
 import ./names { Names }
 import ./numbers { Number }
 import ./passes { Pass }
@@ -245,15 +246,28 @@ fn Progress.ends_before(self, step: [Int], follows_heading: Bool) -> Bool {
     or (follows_heading and not @has_heading_for_each_step)
 }
 
-// The readings under a heading where the sweep sets out as it first did. Such a reading would also
-// close a return that ended one point early, which would then seem whole.
-fn find_restarts(block: Block, axis: roles.Axis, is_scheduled: Bool) -> Set<Int> {
+// The readings that come after a repeated setting, which was taken for a page's header.
+fn after_settings(block: Block) -> Set<Int> {
+  Set.of(
+    block.notes
+      .filter(
+        note => note.line > block.readings[0].line
+          and not note.is_heading
+          and not messages.is_remark(note.text)
+      )
+      .map(note => Int(block.readings.partition_point(reading => reading.line < note.line)))
+  )
+}
+
+// The readings under a heading or among the `reset`, where the sweep sets out as it first did. Such
+// a reading would also close a return that ended one point early, which would then seem whole.
+fn find_restarts(block: Block, axis: roles.Axis, is_scheduled: Bool, reset: Set<Int>) -> Set<Int> {
   var restarts = Set<Int>()
   origin = axis.values[0]
   second =
     axis.values.first_where(value => (value - origin).abs() > axis.tolerance) else return restarts
   for at in 1..axis.values.size - 1 {
-    if block.readings[at].follows_heading
+    if (block.readings[at].follows_heading or reset.has(at))
         and (axis.values[at] - origin).abs() <= axis.tolerance
         and (axis.values[at + 1] - second).abs() <= axis.tolerance {
       restarts.add(at)
@@ -342,11 +356,13 @@ fn find_places(block: Block, inferred: Roles, schedule: Schedule?) -> List<Place
   }
 
   axis = inferred.axis else return places_without_sweep(block)
-  var restarts = find_restarts(block, axis, schedule is not none)
+  var reset = if schedule?.count() is none { Set<Int>() } else { after_settings(block) }
+  var restarts = find_restarts(block, axis, schedule is not none, reset)
   var starts = find_starts(inferred, axis, restarts)
   var ignores_headings = is_paged(block, starts)
   if ignores_headings {
     restarts = Set()
+    reset = Set()
     starts = find_starts(inferred, axis, restarts)
   }
 
@@ -371,7 +387,10 @@ fn find_places(block: Block, inferred: Roles, schedule: Schedule?) -> List<Place
       // With no stepped column, only the heading shows that the steps began again after an abort.
       is_retried = schedule is not none and blocks.ends_with_abort(block.readings[..at])
       follows_heading = block.readings[at].follows_heading and (is_retried or not ignores_headings)
-      if at > 0 and progress.ends_before(step, follows_heading) {
+
+      // Settings between sweeps may be a retry's, so it's for `joins` to say whether the run goes
+      // on.
+      if at > 0 and (reset.has(at) or progress.ends_before(step, follows_heading)) {
         run += 1
         sweep = 0
         progress = Progress { steps: [step] }

@@ -136,7 +136,7 @@ test "an uneven sweep may start with noise that only shows beside the next" {
 }
 
 test "a return that stopped just short of its start isn't joined to its retry under the same settings" {
-  expect runs_of("P H 0121 P H 01210") == "1:3 1<1 | 1:3 1<2"
+  expect runs_of("P H 0121 P {each("H", "")} 01210") == "1:3 1<1 | 1:3 1<2"
   expect runs_of("Points=5 P H 0121 Points=5 P H 0121") == "1:3 1<1 | 1:3 1<1"
   expect runs_of("P H 0121 P H 0121") == "1:3 1<1 2:3 2<1"
 }
