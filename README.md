@@ -17,7 +17,8 @@ The folder has to be new or empty. If the wrong column is taken as swept, name t
 The exit code is 1 if there are no readings, 2 for a wrong argument or a file that
 can't be read or is refused, and 3 if the folder can't be written. If only the summary can't be printed, it's 101
 or 141, and the folder is whole. A million readings take about 4 s and 800 MB.
-With damaged lines to repair, they take two or three times as long, and 1.2 GB.
+With damaged lines to repair, they take two or three times as long, and 1.2 GB. Joining tens of
+thousands of short runs takes up to three times as long too.
 
 ## What it writes
 All files are CSV in UTF-8, and open in Excel.
@@ -180,6 +181,8 @@ is only tested. No rule is left to a check at run time.
 | 12. Exact steps | A worked-out step is exactly start + (k − 1) × step, for k from 1 to the count and no other. The count is the planned one, the last step is exactly the planned stop, and no step is beyond it. | Reading the plan and `--steps`, that a sound plan is accepted, numbering the sweeps, and the label's text |
 | 13. Labels change no reading | Dividing blocks by their names, and cutting them into curves at any steps, leave every reading as it was. | That names and plans change nothing while the export is read |
 | 14. Spellings | Nothing | Drawn spellings in plans, headings, values and `--steps` |
+| 15. No joined retries | Nothing | Drawn steps and retries, against a model of the rule for joining |
+| 16. Joins keep curves apart | Joining runs leaves every reading as it was, in order. A join adds no reading to a curve of the earlier part, and never takes curves from a block with other names or a stepped column. | That the later part begins a new sweep, its numbers and labels, and that it has the settings that it's judged by |
 
 It's also proved that nothing is saved once a refused format was found. Finding one is only tested.
 

@@ -118,6 +118,8 @@ fn cut_block(block: Block, inferred: Roles, schedule: Schedule?) -> List<Curve> 
 // Cuts one run as if it stood under the settings `above`, whose planned `points` may end its sweeps
 // elsewhere. `axis` has just the run's values, and the new curves' positions are in that.
 pub fn cut_again(run: [Curve], axis: roles.Axis, above: SplitBlock, points: Int?) -> List<Curve> {
+  claim result.flat_map(curve => curve.readings) == run.flat_map(curve => curve.readings)
+
   if points is not none {
     readings = run.flat_map(curve => copy curve.readings)
     again = cut_block(

@@ -14,13 +14,19 @@ import ./sweeps { Span, Sweep }
 import ./verdicts
 
 pub fn join_runs(take split: List<SplitBlock>) -> List<SplitBlock> {
+  // No reading is lost, moved or changed.
+  claim readings_in(result) == readings_in(old split)
+
   var joined = List<SplitBlock>(), unfinished: Unfinished? = none
-  for block in take split {
+  for at, block in take split {
+    invariant readings_in(joined) == readings_in((old split)[..at])
+
     var rest = block
     if unfinished.take() is some(run) and edit joined.last() is some(above) {
       unfinished = move_first_runs(edit above, run, edit rest)
     }
 
+    prove readings_in(joined) + readings_of(rest.curves) == readings_in((old split)[..at + 1])
     if not rest.curves.is_empty() {
       unfinished = join_own_runs(edit rest)
       joined.push(rest)
@@ -29,6 +35,15 @@ pub fn join_runs(take split: List<SplitBlock>) -> List<SplitBlock> {
 
   joined
 }
+
+spec fn readings_of(all: [Curve]) -> [Reading] { all.flat_map(curve => curve.readings) }
+
+spec fn readings_in(split: [SplitBlock]) -> [Reading] {
+  split.flat_map(block => readings_of(block.curves))
+}
+
+// Each curve's own readings.
+spec fn contents(all: [Curve]) -> [List<Reading>] { all.map(curve => curve.readings) }
 
 // A run that has too few sweeps for its steps, none of which falls short of its plan.
 data Unfinished { plan: Plan, swept: Size, step_count: Int, span: Span = Span {} }
@@ -70,6 +85,10 @@ fn is_stopped_between(last: Curve, next: Curve, notes: [Note]) -> Bool {
 
 // Joins the runs of one block, and returns the last if it could go on.
 fn join_own_runs(edit block: SplitBlock) -> Unfinished? {
+  // No curve gains or loses a reading.
+  claim readings_of(block.curves) == readings_of((old block).curves)
+  claim contents(block.curves) == contents((old block).curves) and block.names == (old block).names
+
   step_count = try block.schedule?.count()
   if block.curves
       .chunks_by(curve => curve.place.run)
@@ -80,7 +99,8 @@ fn join_own_runs(edit block: SplitBlock) -> Unfinished? {
   axis = try block.roles.axis
   fresh = Unfinished { plan: plans.of_block(block), swept: axis.column, step_count }
   var unfinished: Unfinished? = none, from = 0
-  for size in block.curves.chunks_by(curve => curve.place.run).map(run => run.size) {
+  while from < block.curves.size {
+    size = run_at(block.curves, from).size
     measured = sweeps.of_curves(block.curves[from..from + size], axis)
     if unfinished.take() is some(run)
         and run.goes_on_with(measured, axis.tolerance)
@@ -97,8 +117,16 @@ fn join_own_runs(edit block: SplitBlock) -> Unfinished? {
   unfinished
 }
 
+// The curves of the run that starts at `from`.
+fn run_at(all: [Curve], from: Int) -> [Curve] {
+  rest = all[from..]
+  rest[..rest.find_where(curve => curve.place.run != rest[0].place.run) else rest.size]
+}
+
 // Makes the run in `from..to` the next sweeps of the one before it.
 fn number_on(edit all: List<Curve>, from: Int, to: Int) {
+  claim contents(all) == contents(old all) and readings_of(all) == readings_of(old all)
+
   last = all[from - 1].place
   for at in from..to {
     all[at].place.run = last.run
@@ -114,10 +142,27 @@ fn move_first_runs(
   take first: Unfinished,
   edit block: SplitBlock,
 ) -> Unfinished? {
+  claim readings_of(above.curves) + readings_of(block.curves)
+    == readings_of((old above).curves) + readings_of((old block).curves)
+
+  // The curves that were there gain no reading, so none has readings from both sides.
+  claim above.curves.size >= (old above).curves.size
+    and contents(above.curves)[..(old above).curves.size] == contents((old above).curves)
+
+  // Readings keep their names, and those of a stepped column stay in their curves.
+  claim above.names == (old above).names and block.names == (old block).names
+  claim if block.names != above.names or not (old block).roles.steps.is_empty() {
+    identical(above, old above) and identical(block, old block)
+  }
+
   axis = try block.roles.axis
   if not is_same_measurement(above, first, block) { return none }
   var unfinished: Unfinished? = first, moved = 0
-  for part in block.curves.chunks_by(curve => curve.place.run) {
+  while moved < block.curves.size {
+    invariant readings_of(above.curves)
+      == readings_of((old above).curves) + readings_of(block.curves[..moved])
+
+    part = run_at(block.curves, moved)
     run = unfinished.take() else break
     last = above.curves[above.curves.size - 1]
     if is_stopped_between(last, part[0], block.notes) { break }
@@ -151,6 +196,10 @@ fn last_sweep_start(all: [Curve]) -> Size {
 }
 
 fn append(edit above: SplitBlock, take later: List<Curve>, later_axis: Axis) {
+  claim contents(above.curves) == contents((old above).curves) + contents(old later)
+  claim readings_of(above.curves) == readings_of((old above).curves) + readings_of(old later)
+  claim above.names == (old above).names
+
   edit axis = above.roles.axis else panic("it has steps, so it was swept")
   axis.values.extend(later_axis.values)
   axis.tolerance = later_axis.tolerance
