@@ -29,3 +29,13 @@ awk 'BEGIN {
 "$PROGRAM" planned labeled > summary
 grep -qF 'Vd swept, Vg stepped, Sample=A, 200 curves; complete' summary
 test "$(wc -l < 'labeled/run01_curve199_Sample=A_Vg=4.9V_outward.csv')" -eq 1001
+
+# The same again, with the time and a heading above each sweep.
+awk 'NR <= 4 { print; next }
+  NR > 5 && (NR - 5) % 1998 == 0 { print "Time: 10:" 10 + NR % 50 "\nVd (mV),Id (uA)" }
+  { print }' planned > timed
+
+"$PROGRAM" timed joined > summary
+grep -qF 'Vd swept, Vg stepped, Sample=A, 200 curves; complete' summary
+test "$(ls joined)" = "$(ls labeled)"
+test "$(cut -d, -f2- joined/run*.csv | cksum)" = "$(cut -d, -f2- labeled/run*.csv | cksum)"
