@@ -122,8 +122,9 @@ Steps from settings or by hand:
   as that column does, if its title is only Voltage or V, or is missing, unless it's VAR2's.
 - A plan may have a channel in front of a voltage's name, as in `SMU2 Gate`, and its label leaves that
   out. With another word, as in `Back gate`, it's another quantity.
-- A column holds such a voltage if its title has one of the names, as `Gate bias` has, and a setting sets
-  it if its name ends with one. `Gate (nA)`, `Gate leakage` and `Gate = 10 mA` aren't voltages.
+- A column holds such a voltage if its title has one of the names, as `Gate bias` and `GateV(1)` have, and
+  a setting sets it if its name ends with one. `Gate (nA)`, `Gate leakage` and `Gate = 10 mA` aren't
+  voltages.
 - If a voltage has columns under two names, a plan under a third judges neither, and gives no steps.
 - For a plan such as Bias to give way to the swept column, their units mustn't differ. That column has
   a plan of its own only if it has a start, and a step or a stop.

@@ -104,7 +104,8 @@ test "a terminal's current isn't its voltage" {
   expect shown(steps, "Vd,Id,{each("Gate (nA)", "Gate current", "Gate leakage")}", ",1")
     == "{name}=1 {name}=2"
   expect shown("{steps}\nCompliance, Gate = 10 mA") == "{name}=1 {name}=2"
-  expect shown(steps, "Vd,Id,{each("Gate", "Gate bias", "V_GS", "SMU2 Vgs")}", ",1") is none
+  expect shown(steps, "Vd,Id,{each("Gate", "Gate bias", "V_GS", "SMU2 Vgs", "GateV(1)")}", ",1")
+    is none
   expect shown("Gate Start=1 A Stop=2 A Step=1 A", "Vd,Id,Vg", ",1") == "Gate=1A Gate=2A"
 }
 

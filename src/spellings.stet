@@ -38,7 +38,7 @@ fn Spelling.is_terminal(self) -> Bool { @text is "drain" | "gate" }
 pub fn of_columns(titled: [Column], by_column: [Role]) -> List<Spelling?> {
   List.filled_by(titled.size, at => {
     column = titled[at]
-    found = try find(column.name)
+    found = try (find(column.name) else find(column.name.cut('(').0))  // As in GateV(1).
     holds_it = not found.is_terminal()
       or column.is_voltage()
       or column.title().equals_no_case_ascii(found.text)
