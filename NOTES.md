@@ -1,18 +1,16 @@
 # Notes
 
 ## Open questions
-1. Does a value such as `T=300K` still hold for a later sweep that doesn't repeat it? Today it does when
-   runs are joined, so the sweeps under `Time:` lines get their steps, and are labeled `T=300K` too. A
-   value that only the later part gives begins a run.
-2. Should another setting that changes, such as `Ib = 20 uA` or `Frequency = 1 MHz`, keep two runs
-   apart? Today only voltages and temperatures count as values there, as in labels.
+1. Which of a reading's warnings should `--at` repeat as remarks? The ticket names none. Today it gives
+   `at the limit`, as rule 4 asks, and `damaged line` and `may be torn`, since the value may then be wrong.
+   Other statuses, such as oscillation, are only in the table.
 
 ## Rules that must always hold
 1. Every reading is in exactly one curve: none is lost, repeated or reordered.
 2. Every reading carries the number of the line that it came from.
 3. Converting a unit prefix moves the decimal point, and never changes a digit.
-4. A reading with any mark that README.md lists is always marked as at the limit, and "not measured"
-   alone never marks one.
+4. A reading with any mark that README.md lists is always marked as at the limit, in its table and
+   wherever `--at` shows it, and "not measured" alone never marks one.
 5. A run is never called complete when the file shows that it stopped early, as an abort message
    after it does. Only `--steps` can overrule the file, and only its count of sweeps.
 6. My export and my earlier results are never overwritten, and I never get half a folder.
@@ -28,6 +26,8 @@
     unless the table has columns under two of them.
 15. A run that the file shows to have stopped is never joined to its retry.
 16. Joining runs never puts readings from both sides in one curve.
+17. Every value that `--at` shows is the one in that curve's table, on the line that's named.
+18. `--at` changes no file and no summary line.
 
 ## Other rules
 Reading the export:
@@ -148,6 +148,8 @@ Joining runs:
 - The next run repeats the plan if its settings change nothing when they're read along with the first
   one's. So a new or changed stop, count of points or return for the sweep begins a run too. With
   `--steps`, their steps and counts of sweeps don't matter.
+- A value such as `T=300K` still holds for a later part that doesn't repeat it, and labels its curves too.
+  A value that only the later part gives begins a run.
 - Values within 0.2% are the same. A value or a name that a column holds has to be the same too.
 - A column with no title, as a mark for the limit may add, doesn't make the columns differ.
 - Any abort message between them keeps them apart, even under a heading. So does a heading that was
@@ -175,3 +177,14 @@ Writing:
 - A number keeps all of its digits and gains none, so 1.5 kΩ is written 1.5e3.
 - Text that a spreadsheet would run as a formula gets a ' in front. A repeated title gets its
   column's number.
+
+Readings at one bias:
+- Distances are worked out in exact decimals, so a reading at just 1% is shown, and 0.2 is a tie between
+  0.1 and 0.3. A curve with only one swept value has to be exactly at VALUE.
+- A VALUE with no unit is in base units, whatever prefix the heading had.
+- The swept values are the numbers in the curve's table, a damaged line's too. A reading whose swept cell
+  is blank or has an overflow code is never taken, and doesn't count as the lowest or the highest.
+- The roles are those in columns.csv, so a column that's `stepped between runs` is only in the label.
+  A second swept column isn't shown.
+- A repeated title keeps its column's number, as in `Id_3=0.002A`.
+- A reading's remarks come before its run's, and `no reading there` has only the run's.
