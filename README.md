@@ -95,6 +95,10 @@ The file can't always tell a next step from a retry, so **a retry after a silent
 can be taken for the next step.** And if a message or a lost line splits a run in the middle of a sweep,
 the later part has no steps, or with `--steps` starts the list again.
 
+Only voltages and temperatures count as values in the settings. So **a changed current or frequency in
+the settings doesn't keep two runs apart:** a sweep under `Ib = 20 uA` or `Frequency = 1 MHz` can be
+joined to one that was measured at another, and labeled with its next step.
+
 ## What it reads
 - Text in UTF-8, marked UTF-16, EUC-KR or Latin-1, separated by commas, tabs, semicolons or spaces,
   with or without headings or EasyEXPERT's `DataName` and `DataValue` tags.

@@ -99,6 +99,11 @@ test "so does a value or a name in a column" {
   expect runs_of("P {heading} 012+{first} T {heading} 012+{other}") == apart
 }
 
+test "a changed current or frequency in the settings doesn't keep two runs apart" {
+  (first, other) = each(("Ib=10uA", "Ib=20uA"), ("Frequency=1kHz", "Frequency=1MHz"))
+  expect runs_of("{first} P H 012 {other} {each("", "P")} H 012") == together
+}
+
 test "a later sweep may be the first with a mark, or with a current that moves" {
   [marked] = joined_blocks("P H 012 T H 01 2+C") else panic("it's one run")
   expect marked.roles.by_column == [:swept, :measured, :status] and marked.columns.size == 3
