@@ -58,19 +58,25 @@ pub fn parse(text: Str) -> Schedule? {
   titled = columns.parse(name.trim())
   var values = List<Number>(), bases: List<Text> = [titled.unit.base]
   for item in list.split(',') {
-    (number, suffix) = try numbers.read_leading(item.trim())
-    written = if suffix.starts_with(" ") {
-      units.parse(suffix.trim())
-    } else {
-      settings.unit_of(suffix)
-    }
-
-    unit = if suffix.is_empty() { titled.unit } else { try written }
-    values.push(number.shifted(unit.shift))
-    bases.push(unit.base)
+    (value, base) = try parse_value(item, titled.unit)
+    values.push(value)
+    bases.push(base)
   }
 
   Schedule { name: titled.name, unit: try common_unit(bases), steps: :listed(values) }
+}
+
+// Reads one item of a list, and returns its value and its base unit. A bare number is in `implied`.
+pub fn parse_value(item: Str, implied: units.Unit) -> (Number, Text)? {
+  (number, suffix) = try numbers.read_leading(item.trim())
+  written = if suffix.starts_with(" ") {
+    units.parse(suffix.trim())
+  } else {
+    settings.unit_of(suffix)
+  }
+
+  unit = if suffix.is_empty() { implied } else { try written }
+  (number.shifted(unit.shift), unit.base)
 }
 
 pub fn of_block(block: Block, inferred: Roles, by_hand: Schedule? = none) -> Schedule? {
