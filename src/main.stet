@@ -1,9 +1,10 @@
-// sweepsplit EXPORT FOLDER [--swept NAME] [--steps NAME=VALUE,...]
+// sweepsplit EXPORT FOLDER [--swept NAME] [--steps NAME=VALUE,...] [--at VALUE]
 import cli
 import file_trees
 import io
 import printf
 import system
+import ./biases { Bias }
 import ./blocks { Note }
 import ./curves
 import ./encodings
@@ -39,10 +40,15 @@ data Options {
   folder: cli.File,  // where to write, which has to be new or empty
   swept: Text?,      // the swept column, if the wrong one is inferred
   steps: Text?,      // the steps of a quantity that has no column, as in Vg=1V,2500mV,5V
+  at: Text?,         // also print what each curve reads at this swept value, as in 500mV
 }
 
 Options is cli.Cli {
-  export as "EXPORT", folder as "FOLDER", swept as "--swept NAME", steps as "--steps LIST"
+  export as "EXPORT",
+  folder as "FOLDER",
+  swept as "--swept NAME",
+  steps as "--steps LIST",
+  at as "--at VALUE"
 }
 
 // The ways that the command can fail. Each one holds the message for the user.
@@ -50,6 +56,7 @@ type Failure = no_readings(Text) | bad_input(Text) | write_failed(Text)
 
 fn split(options: Options) {
   by_hand = listed_steps(options)
+  bias = chosen_bias(options)
   bytes = io.reader(options.export.path()).read_all() catch e { fail Failure.bad_input("{e}") }
   lines = encodings.lines(bytes)
   if formats.first_unread(lines) is some((line, format)) {
@@ -94,8 +101,8 @@ fn split(options: Options) {
     )
   }
 
-  for at, run in all {
-    Console.print(printf.replace_control_chars(report.summary(run, judged[at])))
+  for line in report.printed_lines(all, judged, bias) {
+    Console.print(printf.replace_control_chars(line))
   }
 }
 
@@ -103,6 +110,12 @@ fn listed_steps(options: Options) -> Schedule? {
   listed = schedules.parse(try options.steps)
     else fail Failure.bad_input("--steps needs a name and numbers in one unit, as in Vg=1V,2500mV")
   listed
+}
+
+fn chosen_bias(options: Options) -> Bias? {
+  bias = biases.parse(try options.at)
+    else fail Failure.bad_input("--at needs one number, as in 2, -1V or 500mV")
+  bias
 }
 
 fn is_swept_somewhere(name: Str, found: [blocks.Block], split_blocks: [curves.SplitBlock]) -> Bool {

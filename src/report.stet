@@ -1,7 +1,8 @@
-// Makes the files of the output folder.
+// Makes the files of the output folder, and the lines for the terminal.
 import csv
 import unicode
-import ./blocks { Note }
+import ./biases { Bias }
+import ./blocks { Note, Reading }
 import ./curves { Curve }
 import ./numbers
 import ./runs { Run }
@@ -160,7 +161,7 @@ fn column_rows(all: [Run]) -> List<List<Text>> {
   var rows = List<List<Text>>()
   for run in all {
     for at, column in run.block.columns {
-      is_stepped = run.conditions.any(condition => condition.column == at)
+      is_stepped = run.is_stepped_between(at)
       role = if is_stepped { "stepped between runs" } else { run.block.roles.by_column[at].name }
       rows.push(["{run.number}", column.name, column.unit.base, role])
     }
@@ -190,8 +191,22 @@ fn setting_rows(all: [Run], notes: [Note]) -> List<List<Text>> {
   rows
 }
 
-// One line for each run, for the terminal.
-pub fn summary(run: Run, verdict: Verdict) -> Text {
+// Each run's summary, and under it a line for each of its curves if there's a bias.
+pub fn printed_lines(all: [Run], judged: [Verdict], bias: Bias?) -> List<Text> {
+  var lines = List<Text>()
+  var layout: tables.Layout? = none
+  for at, run in all {
+    lines.push(summary(run, judged[at]))
+    wanted = bias else continue
+    if run.is_first_of_block { layout = tables.layout_of(run.block) }
+    columns = layout else panic("a block starts with its first run")
+    for curve in run.curves { lines.push(line_at(wanted, run, judged[at], curve, columns)) }
+  }
+
+  lines
+}
+
+fn summary(run: Run, verdict: Verdict) -> Text {
   block = run.block
   swept = block.roles.axis.map(axis => block.columns[axis.column].name) else "nothing"
   stepped = block.roles.steps.map(steps => ", {block.columns[steps.column].name} stepped").join("")
@@ -205,4 +220,41 @@ pub fn summary(run: Run, verdict: Verdict) -> Text {
   count = run.curves.size.with_noun("curve", "curves")
   "run {run.number} ({lines}): {swept} swept{stepped}{scheduled}{named}{held}, {count}{warning}; "
     + "{verdict.outcome.words}: {verdict.reason}"
+}
+
+// These lines are copied out alone, so each has its own warnings.
+fn line_at(bias: Bias, run: Run, verdict: Verdict, curve: Curve, layout: tables.Layout) -> Text {
+  found = if bias.find_in(curve, run.block) is some(at) {
+    show_reading(curve.readings[at], run, layout)
+  } else {
+    "no reading there"
+  }
+
+  is_short = verdict.outcome is :cut_short | :possibly_cut_short
+  "  {label(run, curve)}: {found}{remark(is_short, verdict.outcome.words)}"
+}
+
+fn show_reading(reading: Reading, run: Run, layout: tables.Layout) -> Text {
+  swept = layout.shown.filter(column => column.at == run.block.roles.axis?.column)
+  others = layout.shown.filter(column => {
+    run.block.roles.by_column[column.at] is :measured | :fixed
+      and not run.is_stepped_between(column.at)
+  })
+
+  values = (swept + others).map(column => show_cell(reading, column, run)).join(", ")
+  "{values} (line {reading.line})"
+    + remark(reading.is_at_limit(), "at the limit")
+    + remark(reading.damaged_line is not none, "damaged line")
+    + remark(reading.may_be_torn, "may be torn")
+}
+
+fn show_cell(reading: Reading, column: tables.ShownColumn, run: Run) -> Text {
+  text = without_formula(column.text_in(reading))
+  if text.is_empty() { return "{column.name}=?" }
+  unit = if column.has_numbers { run.block.columns[column.at].unit.base[..] } else { "" }
+  "{column.name}={text}{unit}"
+}
+
+fn remark(applies: Bool, words: Str) -> Text {
+  if applies { "; {words}" } else { "" }
 }

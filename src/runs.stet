@@ -64,6 +64,10 @@ pub fn Run.last_reading(self) -> read Reading {
   readings[readings.size - 1]
 }
 
+pub fn Run.is_stepped_between(self, column: Size) -> Bool {
+  @conditions.any(condition => condition.column == column)
+}
+
 // Shows a column's first value in a curve, as in "Vg=1.5V". Returns none if it has none there.
 // A cell that failed is only shown if they all did.
 pub fn Run.show_value(self, curve: Curve, column: Size) -> Text? {

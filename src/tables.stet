@@ -4,8 +4,9 @@ import ./cells { Cell }
 import ./curves { Curve, SplitBlock }
 
 // A column of the block that has something to show. In a column of numbers, text goes in the
-// warning, so that a plotting program finds only numbers there.
-pub data ShownColumn { at: Size, title: Text, has_numbers: Bool }
+// warning, so that a plotting program finds only numbers there. `name` is its title without the
+// unit.
+pub data ShownColumn { at: Size, name: Text, title: Text, has_numbers: Bool }
 
 pub data Layout { names: List<Text>, shown: List<ShownColumn> }
 
@@ -17,10 +18,11 @@ pub fn layout_of(block: SplitBlock) -> Layout {
     has_numbers = has_cell(block, at, cell => cell.is_numeric())
       and not (is_status and has_cell(block, at, is_hexadecimal))
     if not is_status or has_cell(block, at, cell => cell.value is not :blank) {
-      var title = column.title()
-      while taken.has(title) { title += "_{at + 1}" }
+      var suffix = ""
+      while taken.has(column.title() + suffix) { suffix += "_{at + 1}" }
+      title = column.title() + suffix
       taken.add(title)
-      shown.push(ShownColumn { at, title, has_numbers })
+      shown.push(ShownColumn { at, name: column.name + suffix, title, has_numbers })
     }
   }
 
@@ -75,7 +77,7 @@ fn Layout.row(self, reading: Reading, label: Str) -> List<Text> {
   row
 }
 
-fn ShownColumn.text_in(self, reading: Reading) -> Text {
+pub fn ShownColumn.text_in(self, reading: Reading) -> Text {
   cell = reading.cells.get(@at) else return ""
   match cell.value {
     :blank | :not_measured => ""
