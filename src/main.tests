@@ -919,3 +919,19 @@ test "so is one that's stepped between runs" with scenarios {
     + "Sample: B\n{heading}0,2,0,0.02\n1,2,0,0.63\n2,2,0,0.85\n"
   expect_readings(export, "1", ["Vd=1, Vb=0, Id=0.52 (line 4)", "Vd=1, Vb=0, Id=0.63 (line 9)"])
 }
+
+test "--at changes no file, no summary line and no exit code" with scenarios {
+  with_export(each(family, short_returns), () => {
+    plain = run_command("in out")
+    shown = run_command("in other --at {each("1", "2V", "-7", "1mA")}")
+    summaries = shown.stdout.lines().filter(line => not line.starts_with("  "))
+    expect CommandResult { ..shown, stdout: summaries.join("\n") + "\n" } == plain
+
+    tables = lines_of("index.csv")[1..].filter_map(line => copy line.split(',').get(12))
+    for name in tables + ["index.csv", "columns.csv", "settings.csv"] {
+      expect read_file("other/{name}") is some(text) and read_file("out/{name}") == text
+    }
+
+    expect run_command("in out --at 1") == run_command("in out")
+  })
+}

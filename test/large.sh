@@ -19,6 +19,17 @@ awk 'NR > 1 { print NR, (/C/ ? "yes" : "no") }' in > expected
 awk -F, 'FNR > 1 { print $1, $5 }' out/run*.csv > found
 cmp expected found
 
+# With --at, the folder and the summary are the same, and each curve has the export's line at 507 mV.
+"$PROGRAM" in biased --at 507mV > printed
+diff -r out biased
+grep -v '^  ' printed | cmp - summary
+awk -F, '$1 == 507 || ($1 == "xx" && $2 == 507) { print NR, (/C/ ? "yes" : "no") }' in > expected
+awk -F'[()]' '/^  .*Vd=0.507V.*; cut short$/ {
+  print substr($2, 6), (/at the limit/ ? "yes" : "no")
+}' printed > found
+cmp expected found
+test "$(tail -n 1 printed)" = '  run 1 sweep 101 Vg=100V outward: no reading there; cut short'
+
 # The same size, with the steps only in the settings and returns that end one reading early.
 awk 'BEGIN {
   print "Sample: A\nVd Points=1998\nVg Start=-5 V Stop=4.9 V Step=100 mV\nVd (mV),Id (uA)"
