@@ -224,6 +224,14 @@ fn summary(run: Run, verdict: Verdict) -> Text {
 
 // These lines are copied out alone, so each has its own warnings.
 fn line_at(bias: Bias, run: Run, verdict: Verdict, curve: Curve, layout: tables.Layout) -> Text {
+  claim if verdict.outcome is :cut_short { result.ends_with("; cut short") }
+  claim if verdict.outcome is :possibly_cut_short { result.ends_with("; possibly cut short") }
+
+  // A reading that's shown names its own line, and keeps its warning for the limit.
+  claim if bias.find_in(curve, run.block) is some(at) {
+    result.contains(source_of(curve.readings[at]))
+  }
+
   found = if bias.find_in(curve, run.block) is some(at) {
     show_reading(curve.readings[at], run, layout)
   } else {
@@ -235,6 +243,8 @@ fn line_at(bias: Bias, run: Run, verdict: Verdict, curve: Curve, layout: tables.
 }
 
 fn show_reading(reading: Reading, run: Run, layout: tables.Layout) -> Text {
+  claim result.contains(source_of(reading))
+
   swept = layout.shown.filter(column => column.at == run.block.roles.axis?.column)
   others = layout.shown.filter(column => {
     run.block.roles.by_column[column.at] is :measured | :fixed
@@ -248,11 +258,24 @@ fn show_reading(reading: Reading, run: Run, layout: tables.Layout) -> Text {
     + remark(reading.may_be_torn, "may be torn")
 }
 
+spec fn source_of(reading: Reading) -> [u8] {
+  " (line {reading.line})".bytes + if reading.is_at_limit() { "; at the limit".bytes } else { [] }
+}
+
 fn show_cell(reading: Reading, column: tables.ShownColumn, run: Run) -> Text {
-  text = without_formula(column.text_in(reading))
+  // A number is written as in its table, and a cell that's blank there shows no number.
+  claim if column.has_numbers {
+    if reading.cells.get(column.at)?.value is some(:number(number)) {
+      result == "{column.name}={number.text()}{run.block.columns[column.at].unit.base}"
+    } else {
+      result == "{column.name}=?"
+    }
+  }
+
+  text = column.text_in(reading)
   if text.is_empty() { return "{column.name}=?" }
-  unit = if column.has_numbers { run.block.columns[column.at].unit.base[..] } else { "" }
-  "{column.name}={text}{unit}"
+  if not column.has_numbers { return "{column.name}={without_formula(text)}" }
+  "{column.name}={text}{run.block.columns[column.at].unit.base}"
 }
 
 fn remark(applies: Bool, words: Str) -> Text {
