@@ -26,7 +26,7 @@ pub spec fn scale(power: Int) -> Int {
 pub spec fn total_of(terms: [Term]) -> Int { terms.sum(each_one => each_one.exact()) }
 
 pub fn term(factor: Int, number: Number) -> Term {
-  claim result.exact() == factor * exact(number) by { unfold exact(number) }
+  claim result.exact() == factor * exact(number)
 
   Term { count: number.to_units(number.exponent).mul_int(factor), power: number.exponent }
 }

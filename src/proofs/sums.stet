@@ -8,10 +8,6 @@ spec fn width_of(terms: [Term]) -> Int {
 proof fn scales_join(power: Int, gap: Int) {
   require power >= Int.min_value(), gap >= 0
   claim scale(power + gap) == 10.power(gap) * scale(power)
-
-  unfold scale(power)
-  unfold scale(power + gap)
-  numbers.powers_add(gap, power - Int.min_value())
 }
 
 // `big` has a power function of its own.
@@ -36,10 +32,7 @@ proof fn total_bound(terms: [Term], power: Int) {
     scales_join(last.power, power - last.power)
     powers_agree(bits)
     numbers.powers_add(width_of(front), bits)
-    prove last.count.magnitude.value() < big.power(2, bits)
-    prove last.count.value().abs() <= 10.power(bits) - 1
     prove last.exact().abs() <= (10.power(bits) - 1) * scale(power)
-    prove width_of(terms) == width_of(front) + bits
     prove 10.power(width_of(front)) + 10.power(bits) - 1 <= 10.power(width_of(terms))
   }
 }
@@ -51,7 +44,5 @@ proof fn rest_is_small(terms: [Term], at: Int, gap: Int) {
   claim (total_of(terms) - total_of(terms[..at])).abs() < 10.power(gap) * scale(terms[at].power)
 
   total_bound(terms[at..], terms[at].power)
-  prove terms == terms[..at] + terms[at..]
-  prove width_of(terms[at..]) <= gap
   numbers.powers_grow(width_of(terms[at..]), gap)
 }
