@@ -181,7 +181,8 @@ Writing:
 Readings at one bias:
 - Distances are worked out in exact decimals, so a reading at just 1% is shown, and 0.2 is a tie between
   0.1 and 0.3. A curve with only one swept value has to be exactly at VALUE.
-- A VALUE with no unit is in base units, whatever prefix the heading had.
+- A VALUE with no unit is in base units, whatever prefix the heading had. If `--at` is given twice, the
+  last one counts.
 - The swept values are the numbers in the curve's table, a damaged line's too. A reading whose swept cell
   is blank or has an overflow code is never taken, and doesn't count as the lowest or the highest.
 - The roles are those in columns.csv, so a column that's `stepped between runs` is only in the label.

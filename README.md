@@ -14,6 +14,7 @@ prints
 
 The folder has to be new or empty. If the wrong column is taken as swept, name the right one, as in
 `--swept Vd`. If the export doesn't give the steps, list them, as in `--steps Vg=1V,2500mV,5V`.
+To see what each curve reads at one bias, add `--at 2V`.
 The exit code is 1 if there are no readings, 2 for a wrong argument or a file that
 can't be read or is refused, and 3 if the folder can't be written. If only the summary can't be printed, it's 101
 or 141, and the folder is whole. A million readings take about 4 s and 800 MB.
@@ -99,6 +100,26 @@ Only voltages and temperatures count as values in the settings. So **a changed c
 the settings doesn't keep two runs apart:** a sweep under `Ib = 20 uA` or `Frequency = 1 MHz` can be
 joined to one that was measured at another, and labeled with its next step.
 
+## Readings at one bias
+`--at VALUE` prints a line for each curve under its run's summary, and changes nothing else. VALUE is one
+number, written like those of `--steps`: `2`, `-1V` or `500mV`. For anything else, the command exits
+with 2 and writes nothing. With `--at 2V`, the example above also prints
+
+      run 1 sweep 1 Sample=NMOS-7 Vg=1V outward: Vd=2V, Id=0.000710A (line 6)
+      run 1 sweep 1 Sample=NMOS-7 Vg=1V return: no reading there
+      run 1 sweep 2 Sample=NMOS-7 Vg=2V outward: Vd=2V, Id=0.0010000A (line 12); at the limit
+      run 1 sweep 2 Sample=NMOS-7 Vg=2V return: no reading there
+      run 2 sweep 1 Sample=NMOS-8 outward: no reading there; cut short
+
+- It takes the reading whose swept value is nearest, and the earlier one in a tie. It never interpolates.
+- After the swept value come the columns that columns.csv calls measured or fixed, as the table has them.
+  A blank one is `Id=?`.
+- It says `no reading there` if the nearest is further off than 1% of the curve's range, if nothing was
+  swept, or if VALUE and the swept column have different units. A turning point that was read once is
+  only in the pass that arrives there.
+- The remarks are `at the limit`, `damaged line` and `may be torn` for the reading, and then `cut short`
+  or `possibly cut short` for its run. Any other warning is only in the table.
+
 ## What it reads
 - Text in UTF-8, marked UTF-16, EUC-KR or Latin-1, separated by commas, tabs, semicolons or spaces,
   with or without headings or EasyEXPERT's `DataName` and `DataValue` tags.
@@ -174,7 +195,7 @@ is only tested. No rule is left to a check at run time.
 | 1. No reading is lost | A line whose first two fields are numbers is a reading, unless it's a ruled line or a page number. Each line that's taken for a reading is in one block, one curve and one run, in order, and each curve is saved once, with a row for each reading. Every other line is kept as a note, unless it's blank, ruled or a page number. | Splitting a line into fields, telling a number or a filler, which other lines are readings (such as all that start with a name), and the text of the CSV files |
 | 2. Line numbers | Through all of reading the export, a reading has the cells of the line whose number it has, as that line was written. Only a repaired line is let off, and its reading then quotes it. A row starts with its reading's number. | Decoding the file, splitting it into lines, and the cells of a repaired line |
 | 3. Exact shifts | Reading and writing a number keep its sign, its digits and its power of ten, except that 0 drops a positive power. A cell changes only the power: by the heading's shift if the number is bare, by its own if it's in the column's unit, and not at all for an overflow code. Each prefix that's converted has its SI power. | Finding a table's heading and each column's unit, which of the two shifts applies if the cell also has a status, and which columns are shown |
-| 4. Limits | Outside a column of names, a cell is marked by an overflow code in any spelling, or by C, T, V or O alone, before a number or right after one, unless that letter is the column's unit. A 32-bit word in a Status column, decimal or hexadecimal, is marked if it has bit 0 or 3, and so is ON, Yes, Y or True under Compliance. 9.91E37, bare or in the column's unit, is "not measured", and isn't marked. A row says `yes` just when one of its cells is marked. | Lining cells up with their columns, cutting a status from the front of a cell or from behind a unit, the other statuses that are words or phrases, the value of a hexadecimal word, marks in damaged cells, and what a column's title makes it |
+| 4. Limits | Outside a column of names, a cell is marked by an overflow code in any spelling, or by C, T, V or O alone, before a number or right after one, unless that letter is the column's unit. A 32-bit word in a Status column, decimal or hexadecimal, is marked if it has bit 0 or 3, and so is ON, Yes, Y or True under Compliance. 9.91E37, bare or in the column's unit, is "not measured", and isn't marked. A row says `yes` just when one of its cells is marked, and a marked reading that `--at` shows has `at the limit`. | Lining cells up with their columns, cutting a status from the front of a cell or from behind a unit, the other statuses that are words or phrases, the value of a hexadecimal word, marks in damaged cells, and what a column's title makes it |
 | 5. Never falsely complete | A run is cut short if an abort message follows it before the next heading or reading. A complete run has its planned points, stops, return and sweeps (those of `--steps`, if that labels it), no sweep that stops before another, no lone return that's short, and no outer step with fewer sweeps than the first, with the allowances that NOTES.md gives. | Telling an abort message or a heading, a message on a reading's own line, comparing two runs, reading the plan, measuring a sweep and whether it reaches a stop, where runs begin, and that a whole run is called complete |
 | 6. Nothing is overwritten | The command's only change to the disk is one save of a folder, with replacing turned off. | That the save keeps to that, and appears whole or not at all, under simulated kills, power cuts and disk failures |
 | 7. Steps stay apart | No curve spans two steps of a column that was found to be stepped. When the steps are numbered, two names never get the same number, and nor do two values if no noise is allowed for. | Finding the stepped columns and their noise, placing a reading whose swept or stepped cell failed, and steps with no column |
@@ -187,6 +208,8 @@ is only tested. No rule is left to a check at run time.
 | 14. Spellings | Nothing | Drawn spellings in plans, headings, values and `--steps` |
 | 15. No joined retries | Nothing | Drawn steps and retries, against a model of the rule for joining |
 | 16. Joins keep curves apart | Joining runs leaves every reading as it was, in order. A join adds no reading to a curve of the earlier part, and never takes curves from a block with other names or a stepped column. | That the later part begins a new sweep, its numbers and labels, and that it has the settings that it's judged by |
+| 17. Values at one bias | `--at` takes the first of the nearest readings by exact distance, if it's within 1% of the range. It takes none only if none is that near, nothing was swept or the units differ. The line names that reading's line number, and ends with `cut short` or `possibly cut short` if its run is. In a column of numbers, a value has the same text as in the table, and a blank one is `?`. | Reading VALUE, that each curve gets a line, its label, which values go in it and in what order, and the other remarks |
+| 18. `--at` changes nothing else | Nothing | The files and the summary with and without it, and the summary on drawn exports |
 
 It's also proved that nothing is saved once a refused format was found. Finding one is only tested.
 
