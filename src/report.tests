@@ -811,9 +811,10 @@ test "a retry under the same settings starts at the first step, wherever its swe
   }
 }
 
-fn millivolts(text: Str) -> Int? {
-  volts = try text.to_float()
-  if volts.abs() < 9.9e37 { (volts * 1000.0).round().to_int() } else { none }
+// A short, damaged block may have its current taken as swept, and that's in whole nA.
+fn billionths(text: Str) -> Int? {
+  value = try text.to_float()
+  if value.abs() < 9.9e37 { (value * 1e9).round().to_int() } else { none }
 }
 
 // The line for one row of the index, as someone would look it up in the folder.
@@ -821,7 +822,7 @@ fn look_up(files: Map<Text, Table>, entry: Map<Text, Text>, target: Int) -> Text
   rows = files.get(cell(entry, "file")) else panic("a file is missing")
   titled = (files.get("columns.csv") else []).filter(row => cell(row, "run") == cell(entry, "run"))
   swept = copy cell(entry, "swept").cut(' ').0
-  known = rows.filter_map(row => (try millivolts(try row.get(swept)), copy row))
+  known = rows.filter_map(row => (try billionths(try row.get(swept)), copy row))
   values = known.map(((value, _)) => value)
 
   var line = "  {cell(rows[0], "curve")}: "
@@ -897,7 +898,7 @@ test "each line at a bias is what its curve's table has, under an unchanged summ
   var expected = List<Text>()
   for at, entries in index.chunks_by(entry => cell(entry, "run")) {
     expected.push(summaries[at])
-    for entry in entries { expected.push(look_up(files, entry, target)) }
+    for entry in entries { expected.push(look_up(files, entry, target * 1_000_000)) }
   }
 
   expect output_for(export, "", biases.parse("{target}m")).1 == expected
