@@ -186,30 +186,36 @@ phrase under Remark. `N`, `W`, `E`, `OK`, `Normal` and `정상` are normal, and 
 NOTES.md has the finer rules.
 
 ## What's proved, and what's tested
-The numbers are those of the rules in NOTES.md. The proofs are about calls that return, so they don't
-rule out a crash. Each is about one stage, and that the command hands each stage's result to the next
-is only tested. No rule is left to a check at run time.
+The rules are those of NOTES.md, by their numbers there. None is proved from end to end, and these gaps
+apply to them all:
+- **What the export's text means is only tested.** That covers splitting it into lines and cells, telling
+  readings, headings, settings and abort messages apart, and finding the units, roles, names and plans.
+  The proofs start from what was found, so they don't help if a line was misread. REVIEWS.md has exports
+  that lose readings or marks, get the wrong units or steps, or are wrongly called complete.
+- Each proof is about one stage. That the command hands each stage's result to the next is only tested,
+  and so is the text of the CSV files, the labels and the summary.
+- The proofs don't rule out a crash.
 
-| Rule | Proved | Only tested |
+| Rule | Proved | Also only tested |
 |-|-|-|
-| 1. No reading is lost | A line whose first two fields are numbers is a reading, unless it's a ruled line or a page number. Each line that's taken for a reading is in one block, one curve and one run, in order, and each curve is saved once, with a row for each reading. Every other line is kept as a note, unless it's blank, ruled or a page number. | Splitting a line into fields, telling a number or a filler, which other lines are readings (such as all that start with a name), and the text of the CSV files |
-| 2. Line numbers | Through all of reading the export, a reading has the cells of the line whose number it has, as that line was written. Only a repaired line is let off, and its reading then quotes it. A row starts with its reading's number. | Decoding the file, splitting it into lines, and the cells of a repaired line |
-| 3. Exact shifts | Reading and writing a number keep its sign, its digits and its power of ten, except that 0 drops a positive power. A cell changes only the power: by the heading's shift if the number is bare, by its own if it's in the column's unit, and not at all for an overflow code. Each prefix that's converted has its SI power. | Finding a table's heading and each column's unit, which of the two shifts applies if the cell also has a status, and which columns are shown |
-| 4. Limits | Outside a column of names, a cell is marked by an overflow code in any spelling, or by C, T, V or O alone, before a number or right after one, unless that letter is the column's unit. A 32-bit word in a Status column, decimal or hexadecimal, is marked if it has bit 0 or 3, and so is ON, Yes, Y or True under Compliance. 9.91E37, bare or in the column's unit, is "not measured", and isn't marked. A row says `yes` just when one of its cells is marked, and a marked reading that `--at` shows has `at the limit`. | Lining cells up with their columns, cutting a status from the front of a cell or from behind a unit, the other statuses that are words or phrases, the value of a hexadecimal word, marks in damaged cells, and what a column's title makes it |
-| 5. Never falsely complete | A run is cut short if an abort message follows it before the next heading or reading. A complete run has its planned points, stops, return and sweeps (those of `--steps`, if that labels it), no sweep that stops before another, no lone return that's short, and no outer step with fewer sweeps than the first, with the allowances that NOTES.md gives. | Telling an abort message or a heading, a message on a reading's own line, comparing two runs, reading the plan, measuring a sweep and whether it reaches a stop, where runs begin, and that a whole run is called complete |
+| 1. No reading is lost | Each line that's taken for a reading is in just one curve of one run, in order. Each curve is saved once, with a row for each reading. A line whose first two cells look like numbers is always taken for a reading, and no line is dropped while the export is read, unless it looks blank, ruled or like a page number. | Which other lines are readings, such as all that start with a name, and that the rest reach settings.csv |
+| 2. Line numbers | A reading's cells come from the line whose number it has, and its row starts with that number. A repaired reading keeps the text of that line instead. | The cells of a repaired line, and that its warning quotes the line |
+| 3. Exact shifts | Reading and writing a number keep its sign and its digits. Only its power of ten changes: by the heading's prefix if the number is bare, by its own if it's in the column's unit, and not at all for an overflow code. Each prefix that's converted has its SI power. | That a number with a status after it is read and gets the right prefix, and which columns are shown |
+| 4. Limits | Outside a column of names, a cell is marked by an overflow code, or by C, T, V or O alone, before a number or right after one, unless that letter was taken for the column's unit. So is a 32-bit Status number with bit 0 or 3, and ON, Yes, Y or True under Compliance. 9.91E37, bare or in the column's unit, is "not measured", and isn't marked. A row says `yes` just when one of its cells is marked, and `--at` says `at the limit` if it shows such a reading. | Cutting a status from the front of a cell or from behind a unit, reading a Status number, the other words and phrases, marks in damaged cells, and the counts in the index and the summary |
+| 5. Never falsely complete | A run is cut short if an abort message follows it before the next heading or reading. A complete run has all the points, stops, returns and sweeps that were found in its settings or in `--steps`. None of its sweeps stops before another, a lone return gets back, and no outer step has fewer sweeps than the first. NOTES.md gives the allowances. | A message on a reading's own line, how far a sweep got and whether it reached a stop, where runs begin, comparing two runs, and that a whole run is called complete |
 | 6. Nothing is overwritten | The command's only change to the disk is one save of a folder, with replacing turned off. | That the save keeps to that, and appears whole or not at all, under simulated kills, power cuts and disk failures |
-| 7. Steps stay apart | No curve spans two steps of a column that was found to be stepped. When the steps are numbered, two names never get the same number, and nor do two values if no noise is allowed for. | Finding the stepped columns and their noise, placing a reading whose swept or stepped cell failed, and steps with no column |
-| 8. Column order | Nothing | Drawn tables with `N/A` or `ERR` in any cells |
-| 9. Names and aborts keep the units | Nothing | Drawn names in cells, as Limits lists them, and abort messages, on any line of a table |
-| 10. Damaged lines stay in their pass | Repairing lines never costs another line its place as a reading. | The rule itself: which lines are repaired, their numbers, their marks and their passes |
-| 11. A curve's names | Giving a name sets it, and clears just the names that it should. Given the list of changes, each reading is in a block with just the names that it has for that line. The block's curves keep them, and their rows in the index end with them. | Finding the names in a line, listing the changes and looking a line up in them, which names were given since the last reading, and the labels and file names |
-| 12. Exact steps | A worked-out step is exactly start + (k − 1) × step, for k from 1 to the count and no other. The count is the planned one, the last step is exactly the planned stop, and no step is beyond it. | Reading the plan and `--steps`, that a sound plan is accepted, numbering the sweeps, and the label's text |
-| 13. Labels change no reading | Dividing blocks by their names, and cutting them into curves at any steps, leave every reading as it was. | That names and plans change nothing while the export is read |
-| 14. Spellings | Nothing | Drawn spellings in plans, headings, values and `--steps` |
-| 15. No joined retries | Nothing | Drawn steps and retries, against a model of the rule for joining |
-| 16. Joins keep curves apart | Joining runs leaves every reading as it was, in order. A join adds no reading to a curve of the earlier part, and never takes curves from a block with other names or a stepped column. | That the later part begins a new sweep, its numbers and labels, and that it has the settings that it's judged by |
-| 17. Values at one bias | `--at` takes the first of the nearest readings by exact distance, if it's within 1% of the range. It takes none only if none is that near, nothing was swept or the units differ. The line names that reading's line number, and ends with `cut short` or `possibly cut short` if its run is. In a column of numbers, a value has the same text as in the table, and a blank one is `?`. | Reading VALUE, that each curve gets a line, its label, which values go in it and in what order, and the other remarks |
-| 18. `--at` changes nothing else | Nothing | The files and the summary with and without it, and the summary on drawn exports |
+| 7. Steps stay apart | A new curve begins wherever a column was found to change its step. When steps are told apart, two names never count as one, and nor do two values in a column that was found to have no noise. | Finding a column's noise, placing a reading whose swept or stepped cell failed, and steps with no column |
+| 8. Column order | Nothing | Random tables with `N/A` or `ERR` in any cells |
+| 9. Names and aborts keep the units | Nothing | Random names in cells, as Limits lists them, and abort messages, on any line of a table |
+| 10. Damaged lines stay in their pass | Repairing a line never stops another from being a reading. | The rule itself: which lines are repaired, their numbers, their marks and their passes |
+| 11. A curve's names | A new name clears just the names that it should. A curve has the names that were found for each of its lines, and its row in the index ends with them. | Which names hold at a line, which were given since the last reading, and the file names |
+| 12. Exact steps | Step k of a plan is exactly start + (k − 1) × step. There are just the planned number of steps, the last is exactly the planned stop, and none is beyond it. | Reading `--steps`, that a sound plan is accepted, and that each sweep is given its own step |
+| 13. Labels change no reading | Once the export is read, dividing it by names and steps leaves every reading as it was. | That names and plans change nothing while the export is read |
+| 14. Spellings | Nothing | Random spellings in plans, headings, values and `--steps` |
+| 15. No joined retries | Nothing | Random steps and retries, against a model of the rule for joining |
+| 16. Joins keep curves apart | Joining runs leaves every reading as it was, in order. It adds no reading to a curve of the earlier part, and never takes curves from a block with other names or a stepped column. | That the later part begins a new sweep, its numbers, and that it has the settings that it's judged by |
+| 17. Values at one bias | `--at` takes the first of the nearest readings by exact distance, if it's within 1% of the range. It takes none only if none is that near, nothing was swept or the units differ. The line names that reading's line number, and ends with `cut short` or `possibly cut short` if its run is. A number is written as in the table, and a blank one as `?`. | Reading VALUE, that each curve gets a line, that its values come from the reading that it names, which are shown and in what order, and the other remarks |
+| 18. `--at` changes nothing else | Nothing | The files and the summary with and without it, and the summary on random exports |
 
 It's also proved that nothing is saved once a refused format was found. Finding one is only tested.
 
