@@ -903,3 +903,43 @@ test "each line at a bias is what its curve's table has, under an unchanged summ
 
   expect output_for(export, "", biases.parse("{target}m")).1 == expected
 }
+
+// One of several measurements under the same titles. A transfer curve sweeps Vg and steps Vd.
+data Stacked { setup: Setup, is_transfer: Bool }
+
+fn Stacked.text(self) -> Text {
+  points = @setup.taken_points().map(point => {
+    if @is_transfer { Point { ..point, drain: point.gate, gate: point.drain } } else { copy point }
+  })
+
+  var text = ""
+  _ = @setup.append(edit text, points)
+  text
+}
+
+// Each curve as the index has it, with the roles of its run's columns.
+fn curves_with_roles(text: Str) -> List<Text> {
+  files = files_for(text)
+  (files.get("index.csv") else panic("there's no index")).map(entry => {
+    of_run = (files.get("columns.csv") else panic("there are no columns")).filter(
+      row => cell(row, "run") == cell(entry, "run")
+    )
+    own = ["sweep", "steps", "pass", "swept", "from", "to", "readings", "at_limit"]
+    "{own.map(title => cell(entry, title))} {of_run.map(row => cell(row, "role"))}"
+  })
+}
+
+// One reading sweeps nothing.
+type Sweeping = Setup where it.stop_after != 1
+
+test "measurements that sweep different columns have the roles and curves that they have alone" (
+  first: Sweeping,
+  drawn: Sweeping,
+  starts_with_transfer: Bool,
+) {
+  outer_count = if first.outer_count == 1 { 1 } else { max(drawn.outer_count, 2) }
+  second = Setup { ..drawn, style: first.style, outer_count }
+  above = Stacked { setup: first, is_transfer: starts_with_transfer }.text()
+  below = Stacked { setup: second, is_transfer: not starts_with_transfer }.text()
+  expect curves_with_roles(above + below) == curves_with_roles(above) + curves_with_roles(below)
+}
