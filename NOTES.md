@@ -1,9 +1,7 @@
 # Notes
 
 ## Open questions
-1. Which of a reading's warnings should `--at` repeat as remarks? The ticket names none. Today it gives
-   `at the limit`, as rule 4 asks, and `damaged line` and `may be torn`, since the value may then be wrong.
-   Other statuses, such as oscillation, are only in the table.
+None.
 
 ## Rules that must always hold
 1. Every reading is in exactly one curve: none is lost, repeated or reordered.
@@ -14,7 +12,8 @@
 5. A run is never called complete when the file shows that it stopped early, as an abort message
    after it does. Only `--steps` can overrule the file, and only its count of sweeps.
 6. My export and my earlier results are never overwritten, and I never get half a folder.
-7. Readings that were taken at different steps never share a curve.
+7. Readings that were taken at different steps never share a curve, whichever test stands above their
+   heading.
 8. The order of the columns never decides whether a reading with `N/A` or `ERR` is kept.
 9. A sample's name, in the forms that README.md gives, or an abort message never changes the units of
    the readings below it.
@@ -104,6 +103,13 @@ Finding curves:
 - A new run begins at new columns or settings, when the steps begin again, or at a heading between
   sweeps. Headings don't count if each step has one, or if some fall inside a pass, as on pages.
   One where the sweep sets out again as it first did isn't inside a pass, even after a short return.
+- The readings between two headings show a sweep if a voltage takes two steps of over 2% (20 mV near 0),
+  or one such step in just two readings, or if a column moves mostly in even steps. Failing those, they
+  sweep their clock. Readings that show no sweep stay with the test above, unless they lead into the one below.
+- Two tests are told apart if each holds what the other sweeps. If one only measures that, or sweeps a second
+  voltage, a swept column also has to jump or fly back at the heading, and so has a swept clock. `--swept`
+  changes their roles, and not where they're divided.
+- Both keep the names and the values such as `T=300K` that stand above the first. A plan is only the first's.
 - A message in the middle of a sweep doesn't end it, unless it's an abort message, and a heading
   follows it or the sweep sets out again.
 - A voltage or a temperature that differs between blocks with the same columns labels their curves.

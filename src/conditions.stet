@@ -18,7 +18,13 @@ pub fn Condition.label(self) -> Text { "{@name}={@value.short_text()}{@unit}" }
 
 // Returns a list for each block.
 pub fn stepped_between(split: [SplitBlock]) -> List<List<Condition>> {
-  var held = split.map(block => in_columns(block) + in_settings(block, block.notes))
+  var held = List<List<Condition>>(), stated = List<Condition>()
+  for block in split {
+    // Measurements with only a heading between them stand under the same values.
+    if block.portion is not :later { stated = in_settings(block, block.notes) }
+    held.push(in_columns(block) + stated)
+  }
+
   var seen = Map<(List<Text>, Text), (F64, F64)>()
   for at, block in split {
     for condition in held[at] {

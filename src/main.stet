@@ -11,6 +11,7 @@ import ./encodings
 import ./exports
 import ./formats
 import ./joins
+import ./measurements
 import ./report
 import ./runs { Run }
 import ./samples
@@ -75,7 +76,7 @@ fn split(options: Options) {
 
   notes = export.notes()
   changes = samples.find_changes(export.blocks, lines)
-  named = samples.divide(take export.blocks, changes)
+  named = measurements.divide(samples.divide(take export.blocks, changes))
   split_blocks = curves.split_all(named, options.swept, by_hand)
   if options.swept is some(name) and not is_swept_somewhere(name, named, split_blocks) {
     fail Failure.bad_input("the column {name} has no values that could have been swept")

@@ -959,3 +959,22 @@ test "so do output curves after a transfer curve" with scenarios {
     "run 2 (lines 12-21): Vd swept, Vg stepped, Sample=A, 3 curves, 1 at the limit; cut short: sweep 3 stops before sweep 1 does",
   ])
 }
+
+const transfer = "Vd,Vg,Id\n1,0,0.001\n1,1,0.52\n1,2,0.93\n2,0,0.002\n2,1,0.71\n2,2,1.41\n"
+
+test "both stand under the same values, but only the first under the plan" with scenarios {
+  both = "Vd Stop = 3 V\n{two_sweeps}{transfer}"
+  with_export("T = 300 K\n{both}T = 77 K\n{both}", () => {
+    expect run_command("in out").stdout.lines().map(line => line.contains("cut short"))
+      == [true, false, true, false]
+    expect indexed_curves()[2] == "T=300K Vd=1 11-13" and indexed_curves()[7] == "T=77K Vd=2 30-32"
+  })
+}
+
+test "a damaged line stays in its pass, in either of them" with scenarios {
+  export = (two_sweeps + transfer).replace("1,1,1e-3", "1|1|1e-3").replace("2,1,0.71", "2|1|0.71 C")
+  with_export(export.replace("1,0,0.001", each("1,0,0.001", "#1,0,0.001")), () => {
+    expect run_command("in out").stdout.contains("Vg swept, Vd stepped, 2 curves, 1 at the limit")
+    expect indexed_curves() == ["Vg=1 2-4", "Vg=2 5-7", "Vd=1 9-11", "Vd=2 12-14"]
+  })
+}

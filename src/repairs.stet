@@ -6,6 +6,7 @@ import ./cells { Cell }
 import ./columns { Column }
 import ./curves { Curve }
 import ./fields
+import ./measurements
 import ./messages
 import ./numbers
 import ./roles { Axis }
@@ -241,7 +242,7 @@ fn Table.confirmed(
   by_hand: Schedule?,
 ) -> List<Repair> {
   if likely.is_empty() { return [] }
-  var tried = [@with_lines(joined, likely)]
+  var tried = measurements.divide([@with_lines(joined, likely)])
   (kept, has_schedule) = inside_passes(tried, likely, swept_name, by_hand)
   if not has_schedule { return kept }
 
@@ -253,7 +254,7 @@ fn Table.confirmed(
   either
 }
 
-// `tried` has one block. This also says whether its steps came from a schedule.
+// `tried` has the measurements of one block. This also says whether any steps came from a schedule.
 fn inside_passes(
   tried: [Block],
   likely: [Repair],
@@ -261,8 +262,13 @@ fn inside_passes(
   by_hand: Schedule?,
 ) -> (List<Repair>, Bool) {
   split = curves.split_all(tried, swept_name, by_hand)
-  axis = split[0].roles.axis else return ([], false)
-  (split[0].curves.flat_map(curve => inside(curve, axis, likely)), split[0].schedule is not none)
+  var kept = List<Repair>()
+  for block in split {
+    axis = block.roles.axis else continue
+    kept.append(block.curves.flat_map(curve => inside(curve, axis, likely)))
+  }
+
+  (kept, split.any(block => block.schedule is not none))
 }
 
 fn Table.with_lines(self, joined: [Block], likely: [Repair]) -> Block {
@@ -279,6 +285,12 @@ fn Table.with_lines(self, joined: [Block], likely: [Repair]) -> Block {
 
   // The sort is stable, so a line's repair takes the place of its misreading.
   readings.sort_by_int(reading => reading.line)
+  for at in 1..readings.size {
+    if readings[at - 1].line == readings[at].line {
+      readings[at - 1].follows_heading = readings[at].follows_heading
+    }
+  }
+
   readings.dedup_by(reading => reading.line)
   Block { columns: @titled, notes: joined[0].notes, readings }
 }

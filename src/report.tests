@@ -4,6 +4,7 @@ import ./encodings
 import ./exports
 import ./joins
 import ./layout
+import ./measurements
 import ./samples
 import ./schedules
 
@@ -171,7 +172,7 @@ fn output_for(bytes: [u8], listed_steps: Str, bias: Bias?) -> (Map<Text, Table>,
   by_hand = schedules.parse(listed_steps)
   export = exports.read(lines, none, by_hand)
   named = samples.divide(export.blocks, samples.find_changes(export.blocks, lines))
-  split = joins.join_runs(curves.split_all(named, none, by_hand))
+  split = joins.join_runs(curves.split_all(measurements.divide(named), none, by_hand))
   all = runs.of_blocks(split)
   notes = export.notes()
   var files = Map<Text, Table>()
@@ -941,5 +942,14 @@ test "measurements that sweep different columns have the roles and curves that t
   second = Setup { ..drawn, style: first.style, outer_count }
   above = Stacked { setup: first, is_transfer: starts_with_transfer }.text()
   below = Stacked { setup: second, is_transfer: not starts_with_transfer }.text()
+
+  // Two readings that leave the last step's value are also just what a last page looks like.
+  taken = first.taken_points()
+  if second.taken_points() is [start, _] and (start.drain - taken[taken.size - 1].gate).abs() < 20 {
+    export = exports.read(encodings.lines(above + below), none)
+    expect measurements.divide(export.blocks) == export.blocks
+    return
+  }
+
   expect curves_with_roles(above + below) == curves_with_roles(above) + curves_with_roles(below)
 }

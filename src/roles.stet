@@ -356,7 +356,7 @@ fn held_levels(block: Block, series: Series, places: [StepPlace]) -> List<Int>? 
   if levels_within(column, series, max(noise, at_ends)) is some(levels) { return levels }
 
   // One reading only shows a step of over 2%, or 20 mV near 0, and never in a current.
-  is_clear = spread_in_noises * series.pattern.spread > max(values[0].abs(), 1.0)
+  is_clear = is_beyond_noise(series.pattern.spread, values[0])
   if is_clear and not column.is_response() { levels_within(column, series, noise) } else { none }
 }
 
@@ -372,8 +372,13 @@ fn moves_in(values: [F64], places: [StepPlace], place: StepPlace) -> List<F64> {
 }
 
 // How many times the noise it takes to separate two steps, and to span a stepped column.
-const gap_in_noises = 5.0
-const spread_in_noises = 50.0
+pub const gap_in_noises = 5.0
+pub const spread_in_noises = 50.0
+
+// Whether a source near `value` changed by over 2%, or 20 mV near 0.
+pub fn is_beyond_noise(change: F64, value: F64) -> Bool {
+  spread_in_noises * change.abs() > max(value.abs(), 1.0)
+}
 
 // The levels of a column that moves by up to `noise` while it's held, or none if that's too much.
 fn levels_within(column: Column, series: Series, noise: F64) -> List<Int>? {
