@@ -372,3 +372,7 @@ test "between spaces, a line with a spare field doesn't cost the others their st
   expect shown("Vd Id Status\n0 1 8\n1 3 0 5\n2 4 8")
     == ["Vd,Id,Status,column 4 2:0,1,8! 3:1,3,0,5 4:2,4,8!"]
 }
+
+test "a row of units in brackets converts its table" {
+  expect shown("Vd,Id\n{each("(V),(mA)", "[V],[mA]")}\n2,0.71") == ["Vd (V),Id (A) 3:2,0.00071"]
+}
