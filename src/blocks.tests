@@ -376,3 +376,42 @@ test "between spaces, a line with a spare field doesn't cost the others their st
 test "a row of units in brackets converts its table" {
   expect shown("Vd,Id\n{each("(V),(mA)", "[V],[mA]")}\n2,0.71") == ["Vd (V),Id (A) 3:2,0.00071"]
 }
+
+// A # in a column's cell is the number of its reading.
+table WithUnit | title: Str | unit: Str | cell: Str {
+  drain        | "Vd"       | "<V>"     | "#"
+  gate         | "Vg"       | "<V>"     | "1"
+  body         | "Vb"       | "<mV>"    | "5"
+  current      | "Id"       | "<mA>"    | "7.#"
+  field        | "B"        | "<T>"     | "0.5"
+  time         | "Time"     | "<s>"     | "#0"
+  die          | "Die"      | ""        | "D1"
+  counter      | "No"       | "N/A"     | "#"
+}
+
+test "a row of units is never a reading, and brackets around them change nothing" (
+  others: [WithUnit?; 2],
+  order: [u8; 4],
+  between: Between,
+) {
+  var all: List<WithUnit> = []
+  for at, column in [WithUnit.drain, :current] + others.filter_map(other => other) {
+    all.insert(Int(order[at]) % (at + 1), column)
+  }
+
+  var rows: List<List<Text>> = [
+    all.map(column => copy column.title),
+    all.map(column => copy column.unit),
+  ]
+  for at in 0..3 {
+    rows.push(all.map(column => column.cell.replace("#", "{at}")))
+  }
+
+  text = (rows + rows).map(row => row.join(between.text)).join("\n")
+  (open, close) = each(("(", ")"), ("[", "]"))
+  bracketed = text.replace("<", open).replace(">", close)
+  readings = export_of(bracketed).blocks.flat_map(block => copy block.readings)
+  expect readings.map(reading => reading.line) == [3, 4, 5, 8, 9, 10]
+  expect readings[3].cells.map(shown_cell).has("0.0070")
+  expect shown(bracketed) == shown(text.replace("<", "").replace(">", ""))
+}
