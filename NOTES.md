@@ -27,6 +27,7 @@ None.
 16. Joining runs never puts readings from both sides in one curve.
 17. Every value that `--at` shows is the one in that curve's table, on the line that's named.
 18. `--at` changes no file and no summary line.
+19. A heading, a row of units or a plan is never a reading.
 
 ## Other rules
 Reading the export:
@@ -69,6 +70,7 @@ Reading the export:
   compound unit such as mA/mm only the first prefix is. An overflow code is never converted.
 - A letter after a number is a unit if it's the column's unit, as V is for a voltage and C for a charge
   or a temperature. Otherwise C, T and V are statuses.
+- `(V)` is a unit on a line with no number, and otherwise the mark for over range.
 - A letter that's alone in a cell is a status, except in a column such as Die, Site or Device.
 - Between spaces, a letter goes with the nearer number, unless the heading has a column of statuses
   or names for it. A V there is still the unit if the line's other numbers have theirs. A C that could

@@ -235,14 +235,19 @@ fn read_stretch(
   claim result.from == from and result.to == to
   claim line_numbers(notes) == line_numbers(old notes)
 
+  // A note's text was trimmed, which would move the units in such a row.
+  texts = notes.map(note => {
+    line = lines[note.line - 1][..]
+    if headings.is_inset_row(lines[max(note.line - 2, 0)], line) { line } else { line.trim() }
+  })
+
   // The median, so that a damaged line doesn't cost the others their heading. In a tie it's the
   // wider, unless only the other has a heading.
   widths = lines[from..to].map(line => layout.value_count(line)).sorted()
   (narrower, wider) = (widths[(widths.size - 1) / 2], widths[widths.size / 2])
   separator = layout.reading_fields(lines[from]).separator
   width = [wider, narrower].first_where(tried => {
-    narrower == wider
-      or headings.find(notes.map(note => note.text[..]), separator, tried) is not none
+    narrower == wider or headings.find(texts, separator, tried) is not none
   }) else wider
 
   if notes.is_empty()
@@ -255,7 +260,7 @@ fn read_stretch(
   fits_previous = draft?.last_stretch().is_as_wide_as(lines[from..to], separator, width) == true
     or draft?.last_stretch().width == narrower  // One of two may be damaged.
   continued = Stretch { from, to, width, columns: previous, has_heading: false }
-  guess = headings.find_or_guess(notes.map(note => note.text[..]), separator, width, fits_previous)
+  guess = headings.find_or_guess(texts, separator, width, fits_previous)
   if guess is some(heading) {
     if fits_previous
         and draft is some(above)

@@ -415,3 +415,15 @@ test "a row of units is never a reading, and brackets around them change nothing
   expect readings[3].cells.map(shown_cell).has("0.0070")
   expect shown(bracketed) == shown(text.replace("<", "").replace(">", ""))
 }
+
+test "a V in brackets is still a mark on a line with a number or a failed cell" {
+  line = each("2,(V)", "2,1 (V)", "ERR,(V)", "OVFL,[V]")
+  expect export_of("Vd,Id\n0,1\n{line}").blocks[0].readings.get(1)?.is_at_limit() == true
+}
+
+test "a row of units with no titles is the same with brackets too" {
+  above = "Vd,Id(mA)\n0,1\n_\n0,4".replace(",", each(",", " "))
+  separator = above[2..3]
+  expect shown(above.replace("_", "(V){separator}(uA)"))
+    == shown(above.replace("_", "V{separator}uA"))
+}

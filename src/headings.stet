@@ -204,6 +204,9 @@ fn read_titles(line: Str, width: Size) -> List<Text>? {
   }
 
   if split.texts.size < 2 or split.texts.any(text => cells.is_number(text)) { return none }
+  only_units = split.texts.filter_map(text => copy bracketed_unit(text))
+  if only_units.size == split.texts.size { return only_units }
+
   titles = if split.separator is :spaces {
     titles_between_spaces(line.trim_start_chars(ascii_set("#%!")), split.texts, width)
   } else {
@@ -256,9 +259,41 @@ fn is_bracketed(text: Str) -> Bool { text.starts_with("(") or text.starts_with("
 
 fn without_brackets(text: Str) -> Str { text.trim_chars(ascii_set("()[] ")) }
 
+// The "mA" of "(mA)" or "[mA]".
+pub fn bracketed_unit(text: Str) -> Str? {
+  claim result != ""
+
+  if not is_bracketed(text) { return none }
+  inside = without_brackets(text)
+  if not inside.is_empty() and units.parse(inside) is not none { inside } else { none }
+}
+
+// Whether it starts with blank cells, as a row of units between tabs may, and the titles above
+// don't.
+pub fn is_inset_row(title_line: Str, line: Str) -> Bool {
+  line.starts_with("\t")
+    and not title_line.starts_with("\t")
+    and read_with_units(title_line, line, 0) is not none
+}
+
+// Whether the second line gives a voltage or a current its unit. "mA,N/A,N/A" may, though it looks
+// like a name and two cells that failed.
+pub fn gives_units(title_line: Str, line: Str) -> Bool {
+  read_with_units(title_line, line, 0) is some([first, ..])
+    and Column { name: first.name }.is_known_quantity()
+    and units.parse(without_brackets(without_comment_mark(line).texts[0])) is not none
+}
+
 // Reads a line of titles that has a line of units below it.
 fn read_with_units(title_line: Str, unit_line: Str, width: Size) -> List<Column>? {
-  row = without_comment_mark(unit_line)
+  var row = without_comment_mark(unit_line)
+  if row.separator is :spaces {
+    // The T of "N/A T" is no status here.
+    row.texts = row.texts.flat_map(text => {
+      if cells.is_failed(text) { text.words().map(word => copy word) } else { [copy text] }
+    })
+  }
+
   written = row.texts.map(text => without_brackets(text))
   known = written.count(text => units.parse(text) is not none)
   unknown = written.count(text => not text.is_empty() and units.parse(text) is none)
@@ -272,12 +307,14 @@ fn read_with_units(title_line: Str, unit_line: Str, width: Size) -> List<Column>
   named = titles.map(title => columns.parse(title))
   var found = copy named, next = 0
   for edit column in found {
-    // Between spaces, a column with no unit leaves no field.
+    text = written.get(next) else break
+
+    // Between spaces, a column with no unit leaves no field, unless it has a dash or N/A.
     is_skipped = row.separator is :spaces
+      and not (text == "-" or cells.is_failed(text))
       and written.size < titles.size
       and column.purpose() is :counter | :label | :status | :limit_flag
     if is_skipped { continue }
-    text = written.get(next) else break
     next += 1
     if units.parse(text) is some(unit) {
       column.unit = unit

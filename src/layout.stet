@@ -21,6 +21,17 @@ type Form =
 // fits its table, whatever its form.
 data Shape { form: Form, separator: Separator = :spaces, width: Size = 0, has_failed: Bool = false }
 
+// By itself, (V) says that a value was over range. But on a line with no number, it's a unit.
+fn fields_of(line: Str) -> Fields {
+  var split = fields.split(line)
+  if split.texts.any(text => headings.bracketed_unit(text) is not none)
+      and not split.texts.any(text => cells.is_number(text)) {
+    split.texts = split.texts.map(text => copy (headings.bracketed_unit(text) else text[..]))
+  }
+
+  split
+}
+
 // Returns the fields of a reading, without any tag.
 pub fn reading_fields(line: Str) -> Fields {
   var split = fields.split(line)
@@ -75,6 +86,7 @@ pub fn classify(lines: [Text]) -> List<Kind> {
       and shape.form is :partial | :labeled
       and above is some(last)
       and headings.ends_evidently(lines[max(last - 1, 0)..=last])
+      and not headings.gives_units(lines[last], lines[at])
     has_reading_form = match shape.form {
       :filler | :text => false
       :numbers => true
@@ -149,7 +161,7 @@ data Around {
 
 fn Around.takes_failed(edit self, lines: [Text], shapes: [Shape], at: Size, above: Size?) -> Bool {
   line = lines[at]
-  number_count = fields.split(line).texts.count(text => cells.is_value(text))
+  number_count = fields_of(line).texts.count(text => cells.is_value(text))
 
   // It may be the units "N/A,V,mA", or the message "ERR,sweep aborted".
   if number_count == 0
@@ -203,7 +215,7 @@ fn Guide.pass_note(edit self, lines: [Text], at: Size) {
 
 // Whether a line that isn't a reading by its form is one because it fits the table.
 fn Guide.takes(edit self, lines: [Text], shapes: [Shape], at: Size, follows_reading: Bool) -> Bool {
-  own = fields.split(lines[at])
+  own = fields_of(lines[at])
   if is_plainly_a_setting(own.texts) { return false }
   if @headings.last()?.fits_after_status(@latest_titles, own) == true {
     @pass_reading(at, is_whole: true)
@@ -211,7 +223,7 @@ fn Guide.takes(edit self, lines: [Text], shapes: [Shape], at: Size, follows_read
   }
 
   distance = shapes[at + 1..].find_where(next => next.form is not :filler)
-  below = fields.split(if distance is some(skipped) { lines[at + 1 + skipped][..] } else { "" })
+  below = fields_of(if distance is some(skipped) { lines[at + 1 + skipped][..] } else { "" })
   fit = @fit_with_model(lines, shapes, own, below, follows_reading)
     else @headings.filter_map(frame => @fit_with_heading(frame, own, below)).last()
   if fit == :whole { @pass_reading(at, is_whole: true) }
@@ -283,7 +295,7 @@ fn is_garbled(lines: [Text], shapes: [Shape], at: Size, other: Int) -> Bool {
 
   (shapes[at].separator, shapes[at].width) == (model.separator, model.width)
     and stray_count <= 1
-    and fields.split(line).texts.any(text => cells.is_value(text))
+    and fields_of(line).texts.any(text => cells.is_value(text))
     and (model.width > 2 or usual.has(Char(line[0])))
 }
 
@@ -382,7 +394,7 @@ fn shape_of(line: Str) -> Shape {
   claim if result.form is :filler { is_empty_line(line) }
 
   if is_filler(line) { return Shape { form: :filler } }
-  Fields { separator, texts, .. } = fields.split(line)
+  Fields { separator, texts, .. } = fields_of(line)
   written = texts.filter(text => not text.is_empty())
 
   // A number is neither blank nor a tag. These steps keep the proof quick.
