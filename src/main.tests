@@ -978,3 +978,18 @@ test "a damaged line stays in its pass, in either of them" with scenarios {
     expect indexed_curves() == ["Vg=1 2-4", "Vg=2 5-7", "Vd=1 9-11", "Vd=2 12-14"]
   })
 }
+
+test "units in brackets or in capitals are converted" with scenarios {
+  export = "Vd,Id\n(V),(mA)\n0,0.01\n1,0.52\n2,0.71\nVg\tVd\tId\n[V]\t[V]\t[uA]\n0\t1\t0.1\n"
+    + "1\t1\t520\n2\t1\t930\n0\t2\t0.2\n1\t2\t710\n2\t2\t1000 C\nVCE (V),IC (MA),IB (UA)\n"
+    + "0,0.01,10.4\n1,1.52,9.7\n2,1.71,10.9\n3,1.75,9.1\n"
+  expect_at(export, "--at 2V", [
+    "run 1 (lines 3-5): Vd swept, 1 curve; unknown: nothing says how far it should go",
+    "  run 1 sweep 1 outward: Vd=2V, Id=0.00071A (line 5)",
+    "run 2 (lines 8-13): Vg swept, Vd stepped, 2 curves, 1 at the limit; complete: its sweeps match each other",
+    "  run 2 sweep 1 Vd=1V outward: Vg=2V, Id=0.000930A (line 10)",
+    "  run 2 sweep 2 Vd=2V outward: Vg=2V, Id=0.001000A (line 13); at the limit",
+    "run 3 (lines 15-18): VCE swept, 1 curve; unknown: nothing says how far it should go",
+    "  run 3 sweep 1 outward: VCE=2V, IC=0.00171A, IB=1.09e-5A (line 17)",
+  ])
+}
