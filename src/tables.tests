@@ -292,3 +292,20 @@ test "other words mark nothing, and nor do the phrases under Remark" {
   remark = each("Current limit", "제한", "한계 10 mA", "정상", "0x08", "ON")
   expect table_of("Vd,Id,Remark\n0,1,{remark}\n")[1] == "2,0,1,{remark},no,,a"
 }
+
+test "a current has the same values if its whole heading is in capitals" {
+  unit = each("mA", "uA", "nA", "pA", "A")
+  name = each("I", "Id", "Idss", "Drain current", "전류")
+  heading = each(
+    "Vd (V),@ (_)",
+    "Vd,@[_]",
+    "Vd,@/_",
+    "Vd,@\nV,_",
+    "Vd,@\n(V),(_)",
+    "Vd,@ (_)\nV,_",
+    "Vd,@\n,_",
+  )
+    .replace("_", unit)
+    .replace("@", name)
+  expect table_of("{heading.upper_ascii()}\n0,7\n")[1] == table_of("{heading}\n0,7\n")[1]
+}
