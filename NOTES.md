@@ -68,6 +68,8 @@ Reading the export:
 - Only a positive 9.91E37 means "not measured". With a minus sign, it's an overflow code.
 - A cell's own prefix replaces its heading's. A unit that we don't know isn't converted, and in a
   compound unit such as mA/mm only the first prefix is. An overflow code is never converted.
+- In brackets or a row of units, MA and UA show that any column is a current. NA and PA need a current's
+  name. All four are read that way in settings too, but not in a cell, `--steps` or `--at`.
 - A letter after a number is a unit if it's the column's unit, as V is for a voltage and C for a charge
   or a temperature. Otherwise C, T and V are statuses.
 - `(V)` is a unit on a line with no number, and otherwise the mark for over range.

@@ -10,11 +10,18 @@ pub fn parse(title: Str) -> Column {
   (with_bracketed_unit(title) else with_joined_unit(title)) else Column { name: title }
 }
 
+// Reads the unit of a quantity with this name. Unless that's a current's, PA may be pascals and NA
+// a blank.
+pub fn unit_for(name: Str, text: Str) -> Unit? {
+  small = units.current_in_capitals(text) else return units.parse(text)
+  if text is "MA" | "UA" or Column { name }.is_current() { small } else { none }
+}
+
 pub fn with_bracketed_unit(title: Str) -> Column? {
   opener: Ascii = if title.ends_with("]") { '[' } else { '(' }
   (before, inside) = (try (title.strip_suffix(")") else title.strip_suffix("]"))).cut_last(opener)
-  unit = try units.parse((try inside).trim())
   name = before.trim()
+  unit = try unit_for(name, (try inside).trim())
 
   // V(GS) is a voltage between two terminals, and isn't in gigasiemens.
   is_terminal = (name == "V" and not unit.base.starts_with("V"))
@@ -28,7 +35,8 @@ fn with_joined_unit(title: Str) -> Column? {
   if cells.is_failed(title) { return none }  // N/A isn't in amperes.
   at = try title.bytes.find_last_where(byte => byte is '_' | '/' | ' ')
   name = title[..at].trim()
-  unit = try units.parse(title[at + 1..])
+  text = title[at + 1..]
+  unit = try if Column { name }.is_current() { unit_for(name, text) } else { units.parse(text) }
   is_clear = unit.base is "Ω" | "Hz"
     or (unit.base is "V" | "A" | "F" and unit.shift <= 0)
     or (unit.base == "s" and name.lower_ascii().starts_with("t"))
@@ -96,6 +104,18 @@ pub fn Column.is_response(self) -> Bool {
     or @name is "C" | "Cp" | "Cs"
     or lower.contains("current")
     or lower.contains("전류")
+}
+
+fn Column.is_current(self) -> Bool {
+  @is_response() and @name is not "C" | "Cp" | "Cs" and not is_like_a_symbol(@name.lower_ascii())
+}
+
+// These words of settings, and names of samples, only start like a voltage or a current.
+table is_like_a_symbol(lower: Str) -> Bool {
+  "item" or "info" or "init" or "inst" or "int" or "iter" => true
+  "idn" or "idx" or "ip" or "igzo" or "ito" or "izo" or "inv" => true
+  "ver" or "ver." or "var" or "val" or "via" or "view" or "visa" or "vo2" => true
+  else => false
 }
 
 // Whether the title alone shows that the column holds numbers.

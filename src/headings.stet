@@ -259,13 +259,17 @@ fn is_bracketed(text: Str) -> Bool { text.starts_with("(") or text.starts_with("
 
 fn without_brackets(text: Str) -> Str { text.trim_chars(ascii_set("()[] ")) }
 
+fn may_be_unit(text: Str) -> Bool {
+  (units.parse(text) else units.current_in_capitals(text)) is not none
+}
+
 // The "mA" of "(mA)" or "[mA]".
 pub fn bracketed_unit(text: Str) -> Str? {
   claim result != ""
 
   if not is_bracketed(text) { return none }
   inside = without_brackets(text)
-  if not inside.is_empty() and units.parse(inside) is not none { inside } else { none }
+  if not inside.is_empty() and may_be_unit(inside) { inside } else { none }
 }
 
 // Whether it starts with blank cells, as a row of units between tabs may, and the titles above
@@ -281,7 +285,7 @@ pub fn is_inset_row(title_line: Str, line: Str) -> Bool {
 pub fn gives_units(title_line: Str, line: Str) -> Bool {
   read_with_units(title_line, line, 0) is some([first, ..])
     and Column { name: first.name }.is_known_quantity()
-    and units.parse(without_brackets(without_comment_mark(line).texts[0])) is not none
+    and may_be_unit(without_brackets(without_comment_mark(line).texts[0]))
 }
 
 // Reads a line of titles that has a line of units below it.
@@ -295,17 +299,14 @@ fn read_with_units(title_line: Str, unit_line: Str, width: Size) -> List<Column>
   }
 
   written = row.texts.map(text => without_brackets(text))
-  known = written.count(text => units.parse(text) is not none)
-  unknown = written.count(text => not text.is_empty() and units.parse(text) is none)
-  odd = row.texts.count(text => is_odd_unit(text))
 
   // "V, C" is how a capacitance is headed.
-  if known == 0 or row.texts == ["V", "C"] { return none }
+  if not written.any(text => may_be_unit(text)) or row.texts == ["V", "C"] { return none }
   titles = try read_titles(title_line, width)
   if titles.size < max(written.size, width) { return none }
 
   named = titles.map(title => columns.parse(title))
-  var found = copy named, next = 0
+  var found = copy named, next = 0, has_unit = false, has_other_word = false
   for edit column in found {
     text = written.get(next) else break
 
@@ -316,15 +317,25 @@ fn read_with_units(title_line: Str, unit_line: Str, width: Size) -> List<Column>
       and column.purpose() is :counter | :label | :status | :limit_flag
     if is_skipped { continue }
     next += 1
-    if units.parse(text) is some(unit) {
+
+    // Under "Id (mA)", the NA of "Lot,NA" isn't a unit.
+    if columns.unit_for(column.name, text) is some(unit)
+        and (column.unit.base.is_empty() or column.unit == unit or units.parse(text) is not none) {
       column.unit = unit
-    } else if text is not "" | "-" and column.purpose() is :quantity | :time {
-      column.name += " ({text})"
+      has_unit = true
+    } else if text is not "" | "-" {
+      if not is_odd_unit(row.texts[next - 1]) { has_other_word = true }
+      if column.purpose() is :quantity | :time { column.name += " ({text})" }
     }
   }
 
+  if not has_unit { return none }
   has_number = written.any(text => cells.is_value(text))
-  if unknown <= odd or (not has_number and suit_their_titles(named, found)) { found } else { none }
+  if not has_other_word or (not has_number and suit_their_titles(named, found)) {
+    found
+  } else {
+    none
+  }
 }
 
 // Whether each voltage got volts and each current got a unit. That shows a row of units, whatever
@@ -338,6 +349,5 @@ fn suit_their_titles(named: [Column], with_units: [Column]) -> Bool {
 
 // Whether this is written like a unit, though it's not one that we convert.
 fn is_odd_unit(text: Str) -> Bool {
-  units.parse(without_brackets(text)) is none
-    and (is_bracketed(text) or text.has('/') or text is "-" | "%" | "a.u." | "deg" | "dB" | "min")
+  is_bracketed(text) or text.has('/') or text is "%" | "a.u." | "deg" | "dB" | "min"
 }

@@ -24,7 +24,7 @@ pub fn words_of(line: Str) -> List<Text> {
 fn read_value(word: Str) -> (Number, Unit?)? {
   (number, suffix) = try numbers.read_leading(word)
   if suffix.is_empty() { return (number, none) }
-  (number, try unit_of(suffix))
+  (number, try (units.current_in_capitals(suffix) else unit_of(suffix)))
 }
 
 // Reads the unit or the prefix that follows a value.
@@ -32,6 +32,9 @@ pub fn unit_of(suffix: Str) -> Unit? {
   if suffix == "K" { return Unit { base: "K" } }
   units.parse_prefix(suffix) else units.parse(suffix)
 }
+
+// A plan for a column in MA is written in MA too.
+fn separate_unit(word: Str) -> Unit? { units.current_in_capitals(word) else units.parse(word) }
 
 // A name with several different values, as in "Stop, 2, 5", is left out.
 pub fn parse(line: Str) -> List<Setting> {
@@ -48,7 +51,7 @@ pub fn parse(line: Str) -> List<Setting> {
     // In "Vg 1 T 300", the T is the next name and not a unit.
     is_next_a_name = words.get(at + 1) is some(after) and read_value(after) is not none
     separate = if attached is none and not is_next_a_name {
-      words.get(at).map(units.parse) else none
+      words.get(at).map(separate_unit) else none
     } else {
       none
     }

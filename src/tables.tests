@@ -309,3 +309,10 @@ test "a current has the same values if its whole heading is in capitals" {
     .replace("@", name)
   expect table_of("{heading.upper_ascii()}\n0,7\n")[1] == table_of("{heading}\n0,7\n")[1]
 }
+
+test "a current density stays mega, and other quantities aren't made currents" {
+  expect table_of("VD,{each("J (MA/cm2)", "J\nV,MA/cm2", "ID (MA/cm2)")}\n0,7\n")[1]
+    .contains(",0,7e6,")
+  expect table_of("VD,ID,{each("P (PA)", "P\nV,A,PA")}\n0,1,7\n")[0].contains(",P (PA),")
+  expect table_of("Vd (V),Id (mA)\nLot,NA\n0,7\n") == table_of("Vd (V),Id (mA)\n\n0,7\n")
+}

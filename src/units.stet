@@ -76,6 +76,19 @@ fn parse_simple(text: Str) -> Unit? {
   Unit { base: try base_unit(text[prefix.size..]), shift: try prefix_shift(prefix) }
 }
 
+// An instrument that only has capitals writes mA as MA.
+pub fn current_in_capitals(text: Str) -> Unit? {
+  claim if result is some(unit) { unit.base == "A" and unit.shift < 0 }
+
+  match text {
+    "MA" => parse("mA")
+    "UA" => parse("uA")
+    "NA" => parse("nA")
+    "PA" => parse("pA")
+    else => none
+  }
+}
+
 // Reads a prefix that stands alone.
 pub fn parse_prefix(text: Str) -> Unit? {
   claim if result is some(unit) { is_si(usual_spelling(text), unit.shift) }

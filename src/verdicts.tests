@@ -247,3 +247,10 @@ test "an abort on a reading's line ends its run, though each sweep has a heading
   expect verdicts_of("Vg~Start=1~Stop=2~Step=1 {table},Aborted {table}")
     == ["cut short: line 5 says that it was stopped", "cut short: it has 1 of 2 planned sweeps"]
 }
+
+test "a plan in capitals still judges a column in capitals" {
+  unit = each("MA", "UA", "NA", "PA")
+  rest = "{each("", "~")}{unit} IF({unit}),VG,VF {sweep("012")}"
+  expect verdicts_of("STOP=2{rest}") == ["complete: it matches its settings"]
+  expect verdicts_of("STOP=3{rest}")[0].starts_with("cut short")
+}
