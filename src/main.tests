@@ -993,3 +993,19 @@ test "units in brackets or in capitals are converted" with scenarios {
     "  run 3 sweep 1 outward: VCE=2V, IC=0.00171A, IB=1.09e-5A (line 17)",
   ])
 }
+
+test "a new heading holds though settings follow it, or its titles have numbers" with scenarios {
+  export = "Vd (V),Id (mA)\n0,0.01\n1,0.52\n2,0.71\nSweep,Vd\nDelay = 1 s\n0,0.02\n1,0.63\n"
+    + "2,0.85\nVg,Capacitance\nFrequency = 1 MHz\n0,1.1e-12\n1,2.3e-12\n2,2.9e-12\n"
+    + "Ch 1 (V)  Ch 2 (uA)\n0 10\n1 610\n2 990\n"
+  expect_at(export, "--at 2", [
+    "run 1 (lines 2-4): Vd swept, 1 curve; complete: it matches another run",
+    "  run 1 sweep 1 outward: Vd=2V, Id=0.00071A (line 4)",
+    "run 2 (lines 7-9): Vd swept, 1 curve; complete: it matches another run",
+    "  run 2 sweep 1 outward: Vd=2V, Id=0.00085A (line 9)",
+    "run 3 (lines 12-14): Vg swept, 1 curve; unknown: nothing says how far it should go",
+    "  run 3 sweep 1 outward: Vg=2, Capacitance=2.9e-12 (line 14)",
+    "run 4 (lines 16-18): Ch 1 swept, 1 curve; unknown: nothing says how far it should go",
+    "  run 4 sweep 1 outward: Ch 1=2V, Ch 2=0.000990A (line 18)",
+  ])
+}
