@@ -427,3 +427,42 @@ test "a row of units with no titles is the same with brackets too" {
   expect shown(above.replace("_", "(V){separator}(uA)"))
     == shown(above.replace("_", "V{separator}uA"))
 }
+
+table OwnHeading | text: Str                     | suits_spaces: Bool {
+  one_voltage    | "Vg,Capacitance"              | false
+  one_current    | "If,Power"                    | false
+  one_unit       | "Bias (mV),Signal"            | false
+  subscript      | "VDC,Gm"                      | false
+  words          | "Gate voltage,Mobility"       | false
+  korean         | "전압,저항"                   | false
+  numbered       | "V1,Gm2"                      | false
+  both           | "Vg,Ig"                       | true
+  channels       | "Ch 1 (V),Ch 2 (uA)"          | true
+  two_voltages   | "SMU 1 [V],SMU 2 [V]"         | true
+  one_channel    | "Vg (V),Sensor 2 (nA)"        | true
+  one_source     | "Voltage 1 (V),Current 1 (A)" | true
+  no_units       | "Ch 1 Voltage,Ch 2 Current"   | true
+}
+
+table Interposed | text: Str {
+  assigned       | "Frequency = 1 MHz"
+  listed         | "Delay,1"
+  sweep          | "Sweep,Vd"
+  as_above       | "Speed,Slow"
+  name           | "Sample,B2"
+  levels         | "Vb 0 (V),Vs 1 (V)"
+  blank          | ""
+}
+
+test "a table with its own heading is read as it is alone, whatever table or settings are above it" (
+  own: OwnHeading,
+  settings: [Interposed; 2],
+  between: Between,
+) {
+  if between is :spaces and not own.suits_spaces { return }
+  above = "Speed,Fast\nVd (V),Id (mA)\n0,0.1\n1,0.5\n2,0.7\n"
+  rows = "0,10\n1,61 C\n2,99"
+  stacked = "{above}{own.text}\n{settings[0].text}\n{settings[1].text}\n{rows}"
+  expect shown(stacked.replace(",", between.text))[1..]
+    == shown("{"\n".repeat(7)}{own.text}\n{rows}")
+}
