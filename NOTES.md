@@ -82,6 +82,12 @@ Reading the export:
   setting that the block above had too. README.md excepts samples' names and abort messages.
 - In those two, a V or an I names a voltage or a current only with a terminal, a number or a usual
   subscript (Vds, V2, Ion). So `Sample,IGZO` and `Sample,A` are settings, and `Sample,V2` is a heading.
+- Titles start with a voltage or a current if the first is in volts or amperes, is a symbol such as Vg or
+  Idss, or ends with a word for one. `Current range`, `Sweep voltage` and `Item` don't. `Vb,GND` is a
+  setting, and so is such a pair with on, off, auto, ground, open or floating.
+- Right under such titles, a pair whose first cell has Sweep or Mode is a setting too.
+- Between spaces, a whole number is part of a title after Ch, Channel, SMU or 채널. On a line with two
+  units, it also is if all such numbers follow the same word, or as in `Voltage 1 (V)  Current 1 (A)`.
 - A line with a word for a stop is a heading only if its other cells give a unit or name two voltages
   or currents. One symbol such as Vd will do too, but not between spaces.
 - A title may have a colon or an equals sign only if it ends with its unit in brackets.

@@ -260,12 +260,16 @@ fn read_stretch(
   fits_previous = draft?.last_stretch().is_as_wide_as(lines[from..to], separator, width) == true
     or draft?.last_stretch().width == narrower  // One of two may be damaged.
   continued = Stretch { from, to, width, columns: previous, has_heading: false }
-  guess = headings.find_or_guess(texts, separator, width, fits_previous)
-  if guess is some(heading) {
+  guesses = [
+    headings.find_or_guess(texts, separator, width, fits_previous),
+    headings.find_among_settings(texts, separator, width),
+  ]
+  for guess in guesses {
+    heading = guess else continue
     if fits_previous
         and draft is some(above)
         and above.passes_over(heading.columns, notes[heading.from].text, continued, lines) {
-      return continued
+      continue
     }
 
     notes[heading.from].is_heading = true
@@ -298,7 +302,12 @@ fn Stretch.is_as_wide_as(self, next: [Text], separator: Separator, width: Size) 
 // an earlier setting with a new value. A damaged reading can look like titles too.
 fn Draft.passes_over(self, titled: [Column], text: Str, next: Stretch, lines: [Text]) -> Bool {
   if titled == next.columns or headings.has_only_titles(text) { return false }
-  if is_point_between(text, @last_stretch(), next, lines) { return true }
+  has_numbered_titles =
+    titled.first()?.is_voltage_or_current() == true and not messages.is_remark(text)
+  if not has_numbered_titles and is_point_between(text, @last_stretch(), next, lines) {
+    return true
+  }
+
   if titled.any(column => not column.unit.base.is_empty()) { return false }
 
   (messages.is_remark(text) and runs_through(@last_stretch(), next, lines))

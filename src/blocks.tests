@@ -450,7 +450,7 @@ table Interposed | text: Str {
   sweep          | "Sweep,Vd"
   as_above       | "Speed,Slow"
   name           | "Sample,B2"
-  levels         | "Vb 0 (V),Vs 1 (V)"
+  levels         | "Vb 0 (V)  Vs 1 (V)"
   blank          | ""
 }
 
@@ -465,4 +465,21 @@ test "a table with its own heading is read as it is alone, whatever table or set
   stacked = "{above}{own.text}\n{settings[0].text}\n{settings[1].text}\n{rows}"
   expect shown(stacked.replace(",", between.text))[1..]
     == shown("{"\n".repeat(7)}{own.text}\n{rows}")
+}
+
+test "a setting that only looks like titles leaves the heading in force" {
+  setting =
+    each("Sweep,Vd", "Current range,Auto", "Item,Output", "Vb,GND", "IGZO,annealed", "Vg;Gm")
+  expect shown("Vd,Id (mA)\n0,1\n{setting}\nDelay = 1\n0,4")[1] == "Vd,Id (A) 5:0,0.004"
+}
+
+test "between spaces, so do one voltage, values in brackets and a sentence with a number" {
+  line =
+    each("Vg Capacitance", "W 10 (um)  L 2 (um)", "Vg 2 (V)  Vb 2 (V)", "SMU 1 voltage current")
+  expect shown("Vd Id(mA)\n0 1\n{line}\nDelay = 1\n0 4")[1] == "Vd,Id (A) 5:0,0.004"
+}
+
+test "numbered titles may have single spaces, and others beside them" {
+  expect shown("No {each("Ch 1 (V) Ch 2 (uA)", "Ch 1(V) Ch 2(uA)")} Status\n1 0 4 C")
+    == ["No,Ch 1 (V),Ch 2 (A),Status 2:1,0,4e-6,!"]
 }

@@ -131,6 +131,20 @@ pub fn Column.is_surely_quantity(self) -> Bool {
     or ["volt", "bias", "current", "전압", "전류"].any(word => lower.contains(word))
 }
 
+// Whether that's all that it names, as it isn't in "Current range", "Sweep voltage" or "Item".
+pub fn Column.is_voltage_or_current(self) -> Bool {
+  if not @unit.base.is_empty() { return @unit.base is "V" | "A" }
+  lower = @name.cut('(').0.trim().lower_ascii()
+  stem = lower.trim_end_chars(ascii_set("0123456789 "))
+  if is_like_a_symbol(lower) or is_like_a_symbol(stem) or stem.starts_with("sweep") { return false }
+  is_symbol = @is_usual_symbol()
+    or ["V", "I"].any(symbol => stem.starts_with(symbol.lower_ascii()) and @has_symbol(symbol))
+  (is_symbol and (@is_voltage() or @is_response()))
+    or ["voltage", "volt", "volts", "bias", "current", "전압", "전류"].any(
+      word => stem.ends_with(word)
+    )
+}
+
 const terminals = ascii_set("dgsbce0123456789")
 
 // Whether it's a V or an I with a terminal or a usual subscript, as in Vds, I_on or GateV.

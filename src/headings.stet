@@ -58,6 +58,13 @@ pub fn find_or_guess(
   at = try lines.find_last_where(line => not is_aside(line))
   plain = try read_plain(lines[at], separator, width)
 
+  // Under such titles, "Sweep,Vd" is a setting too.
+  if plain is [key, _]
+      and key.name.lower_ascii().words().any(word => word is "sweep" | "mode")
+      and find_among_settings(lines[..at], separator, width) is not none {
+    return none
+  }
+
   // Above "Sample,B2", a line such as "Lot,A7" is one more setting.
   may_be_setting = at < lines.size - 1
     and not plain[0].is_surely_quantity()
@@ -67,6 +74,28 @@ pub fn find_or_guess(
   } else {
     Heading { columns: plain, from: at, to: at + 1 }
   }
+}
+
+// Failing that too, it's the nearest line that's laid out like the table and starts with a voltage
+// or a current. Between spaces, too many sentences are like that.
+pub fn find_among_settings(lines: [Str], separator: Separator, width: Size) -> Heading? {
+  if separator is :spaces { return none }
+  for at in reverse 0..lines.size {
+    found = read_plain(lines[at], separator, width) else continue
+    if found.first()?.is_voltage_or_current() == true
+        and not sets_a_source(found)
+        and not is_aside(lines[at]) {
+      return Heading { columns: found, from: at, to: at + 1 }
+    }
+  }
+
+  none
+}
+
+// As "Bias,On" and "Vb,GND" do.
+fn sets_a_source(found: [Column]) -> Bool {
+  found is [_, state]
+    and state.name.lower_ascii() is "on" | "off" | "auto" | "gnd" | "ground" | "open" | "floating"
 }
 
 // An aside is a sample's name or an abort message. It may be laid out like titles, but is no part
@@ -203,7 +232,15 @@ fn read_titles(line: Str, width: Size) -> List<Text>? {
     return if tag is :heading { copy split.texts[1..] } else { none }
   }
 
-  if split.texts.size < 2 or split.texts.any(text => cells.is_number(text)) { return none }
+  if split.texts.size < 2 { return none }
+  if split.texts.any(text => cells.is_number(text)) {
+    return if split.separator is :spaces and not cells.is_number(split.texts[0]) {
+      numbered_titles(line.trim_start_chars(ascii_set("#%!")), width)
+    } else {
+      none
+    }
+  }
+
   only_units = split.texts.filter_map(text => copy bracketed_unit(text))
   if only_units.size == split.texts.size { return only_units }
 
@@ -227,14 +264,61 @@ fn are_settings(texts: [Text]) -> Bool {
     or not is_electrical(texts.map(text => columns.parse(text)))
 }
 
+// Between spaces, the numbers of "Ch 1 (V)  Ch 2 (uA)" are in its titles, and those of
+// "Vb 0 (V)  Vs 1 (V)" are values.
+fn numbered_titles(line: Str, width: Size) -> List<Text>? {
+  words = line.words().map(word => copy word)
+  var nouns = Set<Text>(), numbers = Set<Text>()
+  for at, word in words {
+    if not cells.is_number(word) and not is_index(word) { continue }
+    noun = (try words.get(at - 1)).lower_ascii()
+    if not is_index(word)
+        or noun.bytes.any(byte => byte < 0x80 and not byte.is_letter() and byte != '.') {
+      return none
+    }
+
+    nouns.add(noun)
+    numbers.add(word[..word.skip(0, digits)])
+  }
+
+  are_channels = nouns.all(noun => noun is "ch" | "ch." | "channel" | "smu" | "채널")
+  are_of_one_source =
+    numbers.size == 1 and nouns.all(noun => noun is "voltage" | "current" | "전압" | "전류")
+  glued = joined(words, (_, word) => is_index(word))
+  [width, widely_spaced(line).size, words.count(word => word.ends_with(")") or word.ends_with("]"))]
+    .map(count => titles_between_spaces(line, glued, count))
+    .first_where(titles => {
+      found = titles.map(title => columns.parse(title))
+      unit_count = found.count(column => not column.unit.base.is_empty())
+      (are_channels or ((nouns.size == 1 or are_of_one_source) and unit_count >= 2))
+        and is_electrical(found)
+        and found.all(
+          column => column.is_known_quantity()
+            or not column.name.words().any(word => is_index(word))
+        )
+        and not are_settings(titles)
+    })
+}
+
+const digits = ascii_set("0123456789")
+
+// Whether it's a whole number, alone or before a bracket.
+fn is_index(word: Str) -> Bool {
+  end = word.skip(0, digits)
+  end > 0 and (end == word.size or is_bracketed(word[end..]))
+}
+
+fn widely_spaced(line: Str) -> List<Text> {
+  line.split_text("  ").filter(part => not part.is_blank()).map(part => copy part.trim())
+}
+
 // A title may have spaces in it, so this tries each way of grouping the words.
 fn titles_between_spaces(line: Str, words: [Text], width: Size) -> List<Text> {
   with_units = joined(words, (_, word) => is_bracketed(word))
-  widely_spaced =
-    line.split_text("  ").filter(part => not part.is_blank()).map(part => copy part.trim())
+  spaced = widely_spaced(line)
   up_to_units = joined(words, (title, _) => not title.ends_with(")") and not title.ends_with("]"))
   if with_units.size == width { return with_units }
-  if widely_spaced.size == width { return widely_spaced }
+  if spaced.size == width { return spaced }
   if alignment.allows_width(with_units.map(title => columns.parse(title)), :spaces, width) {
     return with_units
   }
