@@ -1009,3 +1009,15 @@ test "a new heading holds though settings follow it, or its titles have numbers"
     "  run 4 sweep 1 outward: Ch 1=2V, Ch 2=0.000990A (line 18)",
   ])
 }
+
+test "a table of devices or dies keeps its readings and marks" with scenarios {
+  export = "Vd,Id\n0,0.01\n1,0.52\n2,0.71\nDevice,Vgate,Idrain\nD1,0,1e-9\nD1,1,2.3e-6\n"
+    + "D1,2,2.9e-6 C\nD1,3,2.9e-6 V\nVd,Id\n0,0.01\n1,0.52\n2,0.71\nDie,Vb,Capacitance\n"
+    + "D7,0,1.1e-12\nD7,-1,0.8e-12\nD7,-2,0.7e-12\n"
+  expect_summary(export, [
+    "run 1 (lines 2-4): Vd swept, 1 curve; complete: it matches another run",
+    "run 2 (lines 6-9): Vgate swept, 1 curve, 2 at the limit; unknown: nothing says how far it should go",
+    "run 3 (lines 11-13): Vd swept, 1 curve; complete: it matches another run",
+    "run 4 (lines 15-17): Vb swept, 1 curve; unknown: nothing says how far it should go",
+  ])
+}
