@@ -483,3 +483,33 @@ test "numbered titles may have single spaces, and others beside them" {
   expect shown("No {each("Ch 1 (V) Ch 2 (uA)", "Ch 1(V) Ch 2(uA)")} Status\n1 0 4 C")
     == ["No,Ch 1 (V),Ch 2 (A),Status 2:1,0,4e-6,!"]
 }
+
+// A # is the number of the reading.
+table NamedRow | text: Str {
+  plain        | "D1,#,1.#e-9"
+  next_die     | "D2,#,2.#e-9"
+  compliance   | "D1,#,3e-6 C"
+  over_range   | "D1,#,3e-6 O"
+  failed       | "D1,#,N/A"
+  no_name      | "N/A,#,1.#e-9"
+}
+
+test "a table of names is read as it is under Vg and Id, whichever of README.md's titles it has" (
+  rows: [NamedRow; 3],
+  setting: Interposed,
+  between: Between,
+) {
+  key = each("Device", "DIE", "Site", "소자")
+  titles = each("Vgate,Idrain", "VSOURCE,ibulk", "Vbulk,Ileak", "Vg,Capacitance", "Delay,Isource")
+  var lines: List<Text> = ["Vd(V),Vg(V),Id(mA)", "0,1,1", "1,1,5", "{key},{titles}", setting.text]
+  for at, row in List.filled(2, NamedRow.plain) + copy rows[..] {
+    lines.push(row.text.replace("#", "{at}"))
+  }
+
+  text = lines.join("\n").replace(",", between.text)
+  found = export_of(text).blocks
+  expect found.map(block => block.readings.size) == [2, 5]
+  expect columns.titles(found[1].columns).join(",") == "{key},{titles}"
+  usual = text.replace(titles.replace(",", between.text), "Vg{between.text}Id")
+  expect found[1].readings == export_of(usual).blocks[1].readings
+}
