@@ -47,8 +47,8 @@ Reading the export:
 - Columns that repeat side by side aren't separated.
 - A line that starts with a word is a setting, unless it fits the table that it's in: it has numbers
   where the heading or the last whole reading has. After a message or a setting, its name has to be
-  like that reading's (D1, D2), or be on the next line too. Such a table needs a heading that names
-  two voltages, currents or units.
+  like that reading's (D1, D2), or be on the next line too. Such a table needs a heading in one of
+  the forms that README.md gives.
 - `N/A` and `ERR` have to be the whole cell, apart from a status, so `Errors,0` is a setting. So is
   `ERR,0` among other settings. A heading, a row of units or an abort message may start with them too.
 - A damaged or torn line in a table is still a reading. A cell that can't be read, or is in the wrong

@@ -245,7 +245,9 @@ fn read_stretch(
   // wider, unless only the other has a heading.
   widths = lines[from..to].map(line => layout.value_count(line)).sorted()
   (narrower, wider) = (widths[(widths.size - 1) / 2], widths[widths.size / 2])
-  separator = layout.reading_fields(lines[from]).separator
+  first = layout.reading_fields(lines[from])
+  separator = first.separator
+  has_names = first.texts.first().map(cells.is_value) == false
   width = [wider, narrower].first_where(tried => {
     narrower == wider or headings.find(texts, separator, tried) is not none
   }) else wider
@@ -262,7 +264,7 @@ fn read_stretch(
   continued = Stretch { from, to, width, columns: previous, has_heading: false }
   guesses = [
     headings.find_or_guess(texts, separator, width, fits_previous),
-    headings.find_among_settings(texts, separator, width),
+    headings.find_among_settings(texts, separator, width, has_names),
   ]
   for guess in guesses {
     heading = guess else continue

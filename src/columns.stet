@@ -81,7 +81,15 @@ pub fn Column.holds_statuses(self) -> Bool { @purpose() is :status | :limit_flag
 fn Column.has_symbol(self, symbol: Str) -> Bool {
   stem = @name.cut('(').0
   is_short = stem.size <= 4 and not stem.has(' ') or stem.get(1) == '_'
-  (is_short and stem.upper_ascii().starts_with(symbol)) or stem.ends_with(symbol)
+  ((is_short or is_spelled_out(stem)) and stem.upper_ascii().starts_with(symbol))
+    or stem.ends_with(symbol)
+}
+
+// As Vgate and Ileak2 are.
+fn is_spelled_out(stem: Str) -> Bool {
+  stem.get(0) is some('V' | 'v' | 'I' | 'i')
+    and stem[1..].lower_ascii().trim_start().trim_end_chars(ascii_set("0123456789 ")) is "gate"
+      | "drain" | "source" | "bulk" | "leak"
 }
 
 pub fn Column.is_voltage(self) -> Bool {
@@ -150,7 +158,7 @@ const terminals = ascii_set("dgsbce0123456789")
 // Whether it's a V or an I with a terminal or a usual subscript, as in Vds, I_on or GateV.
 pub fn Column.is_usual_symbol(self) -> Bool {
   stem = @name.cut('(').0.replace("_", "").replace(" ", "").lower_ascii()
-  ["v", "i"].any(symbol => {
+  is_spelled_out(stem) or ["v", "i"].any(symbol => {
     subscript = (stem.strip_prefix(symbol) else stem.strip_suffix(symbol)) else return false
     (stem.starts_with(symbol) and subscript.size <= 2 and subscript.trim_chars(terminals) == "")
       or subscript is "th" | "on" | "off" | "in" | "out" | "sub" | "sat" | "tg"

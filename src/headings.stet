@@ -61,7 +61,7 @@ pub fn find_or_guess(
   // Under such titles, "Sweep,Vd" is a setting too.
   if plain is [key, _]
       and key.name.lower_ascii().words().any(word => word is "sweep" | "mode")
-      and find_among_settings(lines[..at], separator, width) is not none {
+      and find_among_settings(lines[..at], separator, width, has_names: false) is not none {
     return none
   }
 
@@ -76,17 +76,32 @@ pub fn find_or_guess(
   }
 }
 
-// Failing that too, it's the nearest line that's laid out like the table and starts with a voltage
-// or a current. Between spaces, too many sentences are like that.
-pub fn find_among_settings(lines: [Str], separator: Separator, width: Size) -> Heading? {
-  if separator is :spaces { return none }
+// Failing that too, it's the nearest line that's laid out like the table, and either starts with a
+// voltage or a current, or heads a table of devices. Between spaces, many sentences start like
+// that. If it `has_names`, the table's first cell isn't a number.
+pub fn find_among_settings(
+  lines: [Str],
+  separator: Separator,
+  width: Size,
+  has_names: Bool,
+) -> Heading? {
   for at in reverse 0..lines.size {
     found = read_plain(lines[at], separator, width) else continue
-    if found.first()?.is_voltage_or_current() == true
+    is_heading = if device_columns(lines[at]) is none {
+      separator is not :spaces
+        and found.first()?.is_voltage_or_current() == true
         and not sets_a_source(found)
-        and not is_aside(lines[at]) {
-      return Heading { columns: found, from: at, to: at + 1 }
+        and not is_aside(lines[at])
+    } else {
+      // Above numbers, "Device,V2" and a wider "Device,NMOS,Sweep,Vd" only give a name.
+      has_names
+        or (found.size > 2
+          and alignment.allows_width(found, separator, width)
+          and (separator is not :spaces
+            or found.any(column => column.is_usual_symbol() and column.is_known_quantity())))
     }
+
+    if is_heading { return Heading { columns: found, from: at, to: at + 1 } }
   }
 
   none
@@ -183,10 +198,38 @@ pub fn evident_columns(lines: [Text]) -> List<Column>? {
   if is_electrical(found) { found } else { none }
 }
 
+// The columns of a heading such as "Die,Vg,Capacitance", which needs only one voltage or current.
+pub fn device_columns(line: Str) -> List<Column>? {
+  found = (try read_titles(line, 0)).map(title => columns.parse(title))
+  if are_device_titles(found)
+      and not is_aside(line)
+      and (found.size == 2 or not has_only_names(line)) {
+    found
+  } else {
+    none
+  }
+}
+
+// "Device,D1,Sweep,Vd" is a line of settings.
+fn are_device_titles(found: [Column]) -> Bool {
+  [first, second, ..] = found else return false
+  first.name.lower_ascii() is "device" | "die" | "site" | "소자"
+    and found.any(column => column.is_voltage_or_current())
+    and (second.is_voltage_or_current()
+      or found.size % 2 == 1
+      or not second.name.bytes.any(byte => byte.is_digit()))
+}
+
 // Whether a line can only be a heading. "Sweep voltage,Vd" and "It is in the log" might not be.
 pub fn has_only_titles(line: Str) -> Bool {
   found = (read_titles(line, 0) else return false).map(title => columns.parse(title))
+  heads_devices = found is [_, second, _, ..]
+    and second.is_usual_symbol()
+    and not second.name.bytes.any(byte => byte.is_digit())
+    and device_columns(line) is not none
+    and without_comment_mark(line).separator is not :spaces
   is_tagged(line)
+    or heads_devices
     or (is_electrical(found) and found.all(column => {
       not column.unit.base.is_empty()
         or (not column.name.has(' ')

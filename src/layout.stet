@@ -85,7 +85,8 @@ pub fn classify(lines: [Text]) -> List<Kind> {
     is_under_heading = table is none
       and shape.form is :partial | :labeled
       and above is some(last)
-      and headings.ends_evidently(lines[max(last - 1, 0)..=last])
+      and (headings.ends_evidently(lines[max(last - 1, 0)..=last])
+        or guide.starts_table_with(lines[at]))
       and not headings.gives_units(lines[last], lines[at])
     has_reading_form = match shape.form {
       :filler | :text => false
@@ -193,11 +194,17 @@ data Guide {
   latest_titles: List<Column> = [],
   is_heading_new: Bool = false,
   is_right_under_heading: Bool = false,
+  listing: Listing? = none,
 }
+
+// What could be a table with one number for each device. `name` is its last reading's, if it has
+// one.
+data Listing { frame: Frame, titled: List<Column>, name: Text? = none }
 
 // A table's first reading has to do until a whole one comes.
 fn Guide.pass_reading(edit self, at: Size, is_whole: Bool) {
   if is_whole or @is_heading_new { @model = at }
+  if is_whole { @listing = none }
   @is_heading_new = false
   @is_right_under_heading = false
 }
@@ -205,12 +212,26 @@ fn Guide.pass_reading(edit self, at: Size, is_whole: Bool) {
 // The heading before is kept too, since a setting such as "Sweep voltage,Vd" looks like one.
 fn Guide.pass_note(edit self, lines: [Text], at: Size) {
   @is_right_under_heading = false
-  titled = headings.evident_columns(lines[max(at - 1, 0)..=at]) else return
-  frame = frames.of_heading(titled, fields.split(lines[at]).separator) else return
+  if @listing?.name is none { @listing = none }
+  evident = headings.evident_columns(lines[max(at - 1, 0)..=at])
+  is_evident = evident is not none
+  titled = (evident else headings.device_columns(lines[at])) else return
+  frame = frames.of_heading(
+    titled,
+    fields.split(lines[at]).separator,
+    if is_evident { 2 } else { 1 },
+  ) else return
+  @listing = if is_evident { none } else { Listing { frame, titled } }
+  if not is_evident and titled.size == 2 { return }  // "Device,V2" may only be a name.
+
   @headings = @headings.last_items(1) + [frame]
   @latest_titles = titled
   @is_heading_new = true
   @is_right_under_heading = true
+}
+
+fn Guide.starts_table_with(self, line: Str) -> Bool {
+  @is_right_under_heading and @headings.last()?.fit(fields_of(line)) == :whole
 }
 
 // Whether a line that isn't a reading by its form is one because it fits the table.
@@ -224,10 +245,27 @@ fn Guide.takes(edit self, lines: [Text], shapes: [Shape], at: Size, follows_read
 
   distance = shapes[at + 1..].find_where(next => next.form is not :filler)
   below = fields_of(if distance is some(skipped) { lines[at + 1 + skipped][..] } else { "" })
+  if @lists(own, below) { return true }
+
   fit = @fit_with_model(lines, shapes, own, below, follows_reading)
     else @headings.filter_map(frame => @fit_with_heading(frame, own, below)).last()
   if fit == :whole { @pass_reading(at, is_whole: true) }
   fit is not none
+}
+
+// Any setting has a name and one number, so a listing's names have to be alike, as D1 and D2 are.
+fn Guide.lists(edit self, own: Fields, below: Fields) -> Bool {
+  edit listing = @listing else return false
+  if not listing.frame.fits_with_one_number(listing.titled, own) { return false }
+  belongs = if listing.name is some(last) {
+    frames.are_alike(own.texts[0], last)
+  } else {
+    listing.frame.fits_with_one_number(listing.titled, below)
+      and frames.are_alike(own.texts[0], below.texts[0])
+  }
+
+  if belongs { listing.name = own.texts[0] }
+  belongs
 }
 
 // "Range,0,5" fits under "D1,0,1" too, so a name has to be like the model's. A new one will do in a

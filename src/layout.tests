@@ -175,3 +175,16 @@ test "a table is remembered though each of its lines looks damaged by itself" {
   lines = ["Day,Time,Vd,Id,Result", setting, line, setting, line, "Stop,3", line]
   expect kinds(lines.join("\n")) == "--R-R-R"
 }
+
+test "a table of devices may have one number for each, right under its heading" {
+  expect kinds(
+    "{each("Die,Vth", "Device,Ileak", "Site,Id,Status")}\nD1,0.45\nD2,0.47\nhot\nD3,1 C\nStop,3"
+  ) == "-RR-R-"
+}
+
+test "settings stay settings under a heading with one voltage, or a name that's like one" {
+  expect kinds("Die,Vg,Capacitance\nFrequency,1e6\nSMU1,5\nSMU2,3\nD1,0,1\nD1,1,3") == "----RR"
+  name =
+    each("Device,V2", "Device,INV1,new", "Device,D1,Sweep,Vd", "Device,V2,Wafer,W3", "Lot,Vg,Gm")
+  expect kinds("{name}\n{each("Points,3", "Range,0,5")}\nStop,3\nVd,Id\n0,1") == "----R"
+}
