@@ -1021,3 +1021,19 @@ test "a table of devices or dies keeps its readings and marks" with scenarios {
     "run 4 (lines 15-17): Vb swept, 1 curve; unknown: nothing says how far it should go",
   ])
 }
+
+test "a yes marks the limit under the other titles for compliance" with scenarios {
+  export = "V1,Id,Compliance Status\n0,0.01,No\n1,0.52,No\n2,1.00,Yes\nV2,Id,COMPLIANCE HIT\n"
+    + "0,0.01,False\n1,0.52,False\n2,1.00,True\nV3,Id,Compliance(1)\n0,0.01,0\n1,0.52,0\n"
+    + "2,1.00,1\nV4,Id,Compliance (Y/N)\n0,0.01,N\n1,0.52,N\n2,1.00,Y\nV5,Id,컴플라이언스\n"
+    + "0,0.01,OFF\n1,0.52,OFF\n2,1.00,ON\nV6,Id,Compliance (mA)\n0,0.01,1\n1,0.52,1\n"
+    + "2,1.00,1\n"
+  expect_summary(export, [
+    "run 1 (lines 2-4): V1 swept, 1 curve, 1 at the limit; unknown: nothing says how far it should go",
+    "run 2 (lines 6-8): V2 swept, 1 curve, 1 at the limit; unknown: nothing says how far it should go",
+    "run 3 (lines 10-12): V3 swept, 1 curve, 1 at the limit; unknown: nothing says how far it should go",
+    "run 4 (lines 14-16): V4 swept, 1 curve, 1 at the limit; unknown: nothing says how far it should go",
+    "run 5 (lines 18-20): V5 swept, 1 curve, 1 at the limit; unknown: nothing says how far it should go",
+    "run 6 (lines 22-24): V6 swept, 1 curve; unknown: nothing says how far it should go",
+  ])
+}
