@@ -316,3 +316,35 @@ test "a current density stays mega, and other quantities aren't made currents" {
   expect table_of("VD,ID,{each("P (PA)", "P\nV,A,PA")}\n0,1,7\n")[0].contains(",P (PA),")
   expect table_of("Vd (V),Id (mA)\nLot,NA\n0,7\n") == table_of("Vd (V),Id (mA)\n\n0,7\n")
 }
+
+table Qualifier | text: Str {
+  nothing       | ""
+  status        | " Status"
+  hit           | " Hit"
+  question      | " (Y/N)"
+  number        | "(1)"
+  square        | " [12]"
+}
+
+test "each title for compliance has the marks of Compliance, and with Status those of Status too" (
+  qualifier: Qualifier,
+  word: Word,
+  column: Third,
+  letter_case: Third,
+) {
+  text = each(word.text, "Y", "True", "1", "No", "N")
+  separator = each(",", "\t", ";", "  ")
+  title = each("Compliance", "컴플라이언스") + qualifier.text
+  spelled = [copy title, title.lower_ascii(), title.upper_ascii()][letter_case]
+  expect is_marked_under(spelled, text, column, separator)
+    == (is_marked_under("Compliance", text, column, separator)
+      or (qualifier is :status and is_marked_under("Status", text, column, separator)))
+}
+
+fn is_marked_under(title: Str, text: Str, column: Third, separator: Str) -> Bool {
+  var rows: List<List<Text>> = [["Vd(V)", "Id(mA)"], ["0", "1"], ["1", "5"], ["2", "7"]]
+  for at, cell in [title, "0", "0", text] { rows[at].insert(column, cell) }
+  readings =
+    blocks.find(rows.map(row => row.join(separator))).blocks.flat_map(block => copy block.readings)
+  readings.get(2)?.is_at_limit() == true
+}
