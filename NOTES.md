@@ -37,6 +37,8 @@ Reading the export:
 - A column named Status or Compliance may have phrases, or lists such as `C/X`. A "no" or a "not"
   denies only its own item. `Current limit`, `Voltage limit`, `제한` and `한계` are also denied by
   within, below, off, 이내 or 아님, and the Korean two have to be whole words.
+- Between spaces, `Compliance Status` is two titles if two spaces part them, or if the heading has only
+  single spaces and the readings have a field for each.
 - A hexadecimal status starts with `0x`, and is written as it came.
 - A limit is never inferred: only the marks on a reading's own line count. A current that equals the
   compliance setting but has no mark isn't flagged.

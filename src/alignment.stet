@@ -23,8 +23,11 @@ pub fn aligned(take split: Fields, titled: [Column]) -> List<Text> {
   var texts = take split.texts
   for at, column in titled {
     match column.purpose() {
-      :status | :limit_flag => {
-        if texts.size < titled.size { add_status(edit texts, at) }
+      :status | :limit_flag | :limit_status => {
+        // "Compliance Status" may have been two titles, with a cell each.
+        has_own_yes =
+          column.purpose() is :limit_status and texts.get(at - 1)?.ends_with(" Y") == true
+        if texts.size < titled.size or has_own_yes { add_status(edit texts, at) }
         if texts.size > titled.size { join_phrase(edit texts, at, titled) }
       }
       :label => {
@@ -42,7 +45,11 @@ pub fn aligned(take split: Fields, titled: [Column]) -> List<Text> {
 // A status may be a phrase, which takes the line's spare words.
 fn join_phrase(edit texts: List<Text>, at: Size, titled: [Column]) {
   end = at + 1 + texts.size - titled.size
-  if titled.get(at + 1)?.purpose() == :status or not is_phrase(texts[at..end]) { return }
+  if titled.get(at + 1)?.purpose() is some(:status | :limit_status)
+      or not is_phrase(texts[at..end]) {
+    return
+  }
+
   texts[at] = texts[at..end].join(" ")
   texts.remove_range(at + 1, end)
 }

@@ -50,7 +50,8 @@ pub fn Column.title(self) -> Text {
 
 pub fn titles(all: [Column]) -> List<Text> { all.map(column => column.title()) }
 
-pub type Purpose = quantity | counter | time | label | status | limit_flag
+// A `limit_status`, such as Compliance Status, has the marks of both a status and a flag.
+pub type Purpose = quantity | counter | time | label | status | limit_flag | limit_status
 
 table named_purpose(lower: Str) -> Purpose {
   "no" or "no." or "#" or "n" or "index" or "idx" => :counter
@@ -70,12 +71,25 @@ pub fn Column.purpose(self) -> Purpose {
   }
 
   lower = @name.lower_ascii()
-  if lower.contains("status") or lower.contains("상태") { return :status }
-  if lower.ends_with("compliance") { return :limit_flag }
+  if lower.contains("status") or lower.contains("상태") {
+    return if is_about_compliance(lower) { :limit_status } else { :status }
+  }
+
+  if lower.ends_with("compliance") or is_about_compliance(lower) { return :limit_flag }
   named_purpose(lower)
 }
 
-pub fn Column.holds_statuses(self) -> Bool { @purpose() is :status | :limit_flag }
+// As "Compliance Hit" and "Compliance(1)" are. "Compliance current" holds a value.
+pub fn is_about_compliance(lower: Str) -> Bool {
+  rest =
+    (lower.strip_prefix("compliance") else lower.strip_prefix("컴플라이언스")) else return false
+  end = rest.find_in(ascii_set("([")) else rest.size
+  inside = rest[end..].trim_chars(ascii_set("()[] "))
+  rest[..end].trim_chars(ascii_set(" _")) is "" | "status" | "상태" | "hit"
+    and (inside == "y/n" or inside.bytes.all(byte => byte.is_digit()))
+}
+
+pub fn Column.holds_statuses(self) -> Bool { @purpose() is :status | :limit_flag | :limit_status }
 
 // Whether the name is like "Vg", "V_DS" or "GateV(1)", when `symbol` is "V".
 fn Column.has_symbol(self, symbol: Str) -> Bool {
@@ -197,8 +211,14 @@ pub fn Column.read(self, purpose: Purpose, text: Str) -> Cell {
     result.is_at_limit() == (word == 1)
   }
 
-  claim if purpose is :limit_flag and text.lower_ascii() is "true" | "yes" | "y" | "on" {
+  claim if purpose is :limit_flag | :limit_status
+      and text.lower_ascii() is "true" | "yes" | "y" | "on" {
     result.is_at_limit()
+  }
+
+  // A column that's both has just the marks of the two.
+  claim if purpose is :limit_status and not text.is_empty() {
+    result.is_at_limit() == (read_limit_flag(text).is_at_limit() or read_status(text).is_at_limit())
   }
 
   if text.is_empty() { return Cell { value: :blank } }
@@ -207,6 +227,7 @@ pub fn Column.read(self, purpose: Purpose, text: Str) -> Cell {
     :label => Cell { value: :text(text) }  // Die C isn't at compliance.
     :status => read_status(text)
     :limit_flag => read_limit_flag(text)
+    :limit_status => read_limit_status(text)
   }
 }
 
@@ -216,7 +237,7 @@ pub fn Column.knows_status(self, text: Str) -> Bool {
   @holds_statuses()
     and (@read(@purpose(), affirmed).is_at_limit()
       or cells.status_of(text) is :normal
-      or (@purpose() is :limit_flag and affirmed is "false" | "no" | "off"))
+      or (@purpose() is not :status and is_no(affirmed)))
 }
 
 fn read_status(text: Str) -> Cell {
@@ -258,6 +279,14 @@ fn with_bits(take cell: Cell, word: Int) -> Cell {
 }
 
 pub fn is_yes(text: Str) -> Bool { text.lower_ascii() is "true" | "yes" | "y" | "on" }
+
+fn is_no(text: Str) -> Bool { text.lower_ascii() is "false" | "no" | "off" }
+
+// A no is an answer here, and not an unknown status.
+fn read_limit_status(text: Str) -> Cell {
+  (flag, status) = (read_limit_flag(text), read_status(text))
+  if flag.is_at_limit() or (is_no(text) and not status.is_at_limit()) { flag } else { status }
+}
 
 fn read_limit_flag(text: Str) -> Cell {
   if cells.hexadecimal(text) is some(word) {

@@ -357,8 +357,18 @@ fn widely_spaced(line: Str) -> List<Text> {
 
 // A title may have spaces in it, so this tries each way of grouping the words.
 fn titles_between_spaces(line: Str, words: [Text], width: Size) -> List<Text> {
-  with_units = joined(words, (_, word) => is_bracketed(word))
   spaced = widely_spaced(line)
+
+  // "Compliance Status" is one title, unless the spacing or the table's width shows two.
+  apart = joined(words, (_, word) => is_bracketed(word))
+  with_units = joined(apart, (title, word) => {
+    whole = "{title} {word}"
+    columns.is_about_compliance(whole.lower_ascii())
+      and (spaced.has(whole)
+        or (line.contains(whole) and apart.size != width)
+        or not columns.parse(word).holds_statuses())
+  })
+
   up_to_units = joined(words, (title, _) => not title.ends_with(")") and not title.ends_with("]"))
   if with_units.size == width { return with_units }
   if spaced.size == width { return spaced }
@@ -441,7 +451,7 @@ fn read_with_units(title_line: Str, unit_line: Str, width: Size) -> List<Column>
     is_skipped = row.separator is :spaces
       and not (text == "-" or cells.is_failed(text))
       and written.size < titles.size
-      and column.purpose() is :counter | :label | :status | :limit_flag
+      and column.purpose() is not :quantity | :time
     if is_skipped { continue }
     next += 1
 

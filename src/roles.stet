@@ -95,7 +95,7 @@ fn seldom_changing(take found: List<Int>?) -> List<Int>? {
 }
 
 fn series_of(block: Block, column: Size) -> Series? {
-  if block.columns[column].purpose() is :status | :limit_flag { return none }
+  if block.columns[column].holds_statuses() { return none }
   known = trusted_values(block, column)
   var last = try known.filter_map(value => value).first()
   var values = List<F64>()
@@ -247,7 +247,7 @@ fn number_role(block: Block, series: Series, is_held: Bool) -> Role {
 }
 
 fn text_role(block: Block, column: Size) -> Role {
-  if block.columns[column].purpose() is :status | :limit_flag { return :status }
+  if block.columns[column].holds_statuses() { return :status }
   if block.columns[column].purpose() is :time { return :time }
   present = block.readings.filter_map(reading => reading.cells.get(column))
   if present.any(cell => cell.is_numeric()) { return :measured }  // It has only codes.

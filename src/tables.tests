@@ -348,3 +348,22 @@ fn is_marked_under(title: Str, text: Str, column: Third, separator: Str) -> Bool
     blocks.find(rows.map(row => row.join(separator))).blocks.flat_map(block => copy block.readings)
   readings.get(2)?.is_at_limit() == true
 }
+
+test "between single spaces, Compliance Status may be one column or two" {
+  (usual, last) = each(
+    ("No", "Yes"),
+    ("N", "Y"),
+    ("0", "8"),
+    ("OK", "Over range"),
+    ("N 0", "Y 0"),
+    ("No 0", "No 8"),
+  )
+  expect ends_at_limit("Vd Id Compliance Status\n0 1 {usual}\n1 5 {usual}\n2 7 {last}")
+  expect not ends_at_limit("Vd Id Compliance Status\n0 1 {usual}\n1 5 {usual}")
+}
+
+test "a no gives no warning, and the compliance itself stays a value" {
+  expect table_of("Vd,Id,Compliance Status\n0,1,No\n")[1] == "2,0,1,No,no,,a"
+  title = each("Compliance (mA)", "컴플라이언스 (mA)", "COMPLIANCE (UA)", "Compliance level")
+  expect not ends_at_limit("Vd,Id,{title}\n0,1,1")
+}
