@@ -254,3 +254,8 @@ test "a plan in capitals still judges a column in capitals" {
   expect verdicts_of("STOP=2{rest}") == ["complete: it matches its settings"]
   expect verdicts_of("STOP=3{rest}")[0].starts_with("cut short")
 }
+
+test "USER ABORT and 측정 중지 are abort messages" {
+  expect verdicts_of("{heading} {sweep("01210")} {each("USER~ABORT", "측정~중지")}")
+    == ["cut short: line 7 says that it was stopped"]
+}
