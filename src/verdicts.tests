@@ -259,3 +259,14 @@ test "USER ABORT and 측정 중지 are abort messages" {
   expect verdicts_of("{heading} {sweep("01210")} {each("USER~ABORT", "측정~중지")}")
     == ["cut short: line 7 says that it was stopped"]
 }
+
+test "such a line does just what any abort message does, wherever it stands" (place: u8) {
+  words = each("USER ABORT", "user abort", "User Abort", "측정 중지")
+  padding = each("_", "  _ ", "_,,", `"_"`, "# _")
+  separator = each(",", " ")
+  lines =
+    "Vd,Id 0,1 1,8 2,9 1,7 0,2 Vd,Id 0,3 1,5 2,11".words().map(line => line.replace(",", separator))
+  at = Int(place) % (lines.size + 1)
+  expect judge_lines(lines[..at] + [padding.replace("_", words)] + lines[at..])
+    == judge_lines(lines[..at] + ["Aborted"] + lines[at..])
+}
