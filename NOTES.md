@@ -186,6 +186,7 @@ Judging runs:
 - If a run's sweeps were meant to differ in length, it's still called cut short, unless each returns.
 - Returns that all end at the same place before their start are complete. A lone one is cut short.
 - A denial has to be the whole answer, so `Aborted: no contact` and `Aborted: 0 V` are abort messages.
+- `USER ABORT` and `측정 중지` may have blank cells, quotes or a `#` around them.
 - An abort message under a heading that has no readings isn't charged to the run before.
 - A run that stopped exactly between two sweeps looks complete, unless its settings or another run
   show more steps. The index's reason says what "complete" rests on.

@@ -9,7 +9,12 @@ pub fn is_remark(text: Str) -> Bool {
 
 // Whether it says that a run was stopped. Only a denial right beside the word for the stop counts.
 pub fn is_abort(text: Str) -> Bool {
-  parts = text.lower_ascii()
+  lower = text.lower_ascii()
+
+  // With more words, as in "User abort: No", these name a setting.
+  if lower.trim_chars(ascii_set(" \t,;\"#")) is "user abort" | "측정 중지" { return true }
+
+  parts = lower
     .replace("interrupted", "aborted")
     .replace("stopped by", "aborted by")
     .replace("중단", "aborted")
@@ -95,6 +100,9 @@ test "a denial of the stop itself counts" {
       "중단되지 않음",
       "중단 조건",
       "중단조건 = 10 mA",
+      "User abort: No",
+      "User abort enabled",
+      "측정 중지 조건",
     )
   )
 }

@@ -268,5 +268,5 @@ test "such a line does just what any abort message does, wherever it stands" (pl
     "Vd,Id 0,1 1,8 2,9 1,7 0,2 Vd,Id 0,3 1,5 2,11".words().map(line => line.replace(",", separator))
   at = Int(place) % (lines.size + 1)
   expect judge_lines(lines[..at] + [padding.replace("_", words)] + lines[at..])
-    == judge_lines(lines[..at] + ["Aborted"] + lines[at..])
+    == judge_lines(lines[..at] + [padding.replace("_", "Aborted")] + lines[at..])
 }
