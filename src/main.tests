@@ -1037,3 +1037,17 @@ test "a yes marks the limit under the other titles for compliance" with scenario
     "run 6 (lines 22-24): V6 swept, 1 curve; unknown: nothing says how far it should go",
   ])
 }
+
+test "a run that was stopped or torn isn't complete" with scenarios {
+  export = "Sample: A\nVd,Vg,Id\n0,1,0.01\n1,1,0.52\n2,1,0.71\n0,2,0.02\n1,2,0.93\n2,2,1.41\n"
+    + "USER ABORT\nSample: B\nVd,Vg,Id\n0,1,0.01\n1,1,0.52\n2,1,0.71\n0,2,0.02\n1,2,0.93\n"
+    + "2,2,1.41\n측정 중지\nSample: C\nVd,Vg,Id\n0,1,0.01\n1,1,0.52\n2,1,0.71\n0,2,0.02\n"
+    + "1,2,0.93\n2,2,1.41\nUser abort: No\nSample: D\nVd,Vg,Id\n0,1,1.0E-09\n1,1,5.2E-04\n"
+    + "2,1,7.1E-04\n0,2,2.0E-09\n1,2,9.3E-04\n2,2,1.4E-0"
+  expect_summary(export, [
+    "run 1 (lines 3-8): Vd swept, Vg stepped, Sample=A, 2 curves; cut short: line 9 says that it was stopped",
+    "run 2 (lines 12-17): Vd swept, Vg stepped, Sample=B, 2 curves; cut short: line 18 says that it was stopped",
+    "run 3 (lines 21-26): Vd swept, Vg stepped, Sample=C, 2 curves; complete: its sweeps match each other",
+    "run 4 (lines 30-35): Vd swept, Vg stepped, Sample=D, 2 curves; possibly cut short: its last reading is incomplete",
+  ])
+}
