@@ -953,3 +953,18 @@ test "measurements that sweep different columns have the roles and curves that t
 
   expect curves_with_roles(above + below) == curves_with_roles(above) + curves_with_roles(below)
 }
+
+test "wherever the file ends, a run with a torn reading is cut short, or possibly so" (
+  setup: Setup,
+  has_plan: Bool,
+  lost: u8,
+) {
+  text = setup.write(setup.taken_points(), if has_plan { setup.plan() } else { "" }).0
+  for (_, entry, row) in readings_in(files_for(text.bytes[..text.size - Int(lost) % 12])) {
+    if cell(row, "warning").contains("may be torn") {
+      expect cell(entry, "run_status") == "cut short"
+        or (cell(entry, "run_status"), cell(entry, "reason"))
+          == ("possibly cut short", "its last reading is incomplete")
+    }
+  }
+}

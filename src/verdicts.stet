@@ -39,7 +39,7 @@ pub fn judge_all(all: [Run], notes: [Note]) -> List<Verdict> {
     if has_abort_after(all, at, notes) { result[at].outcome is :cut_short }
   }
 
-  // A complete run falls short of neither its settings nor itself.
+  // A complete run falls short of neither its settings nor itself, and doesn't end in a torn line.
   claim every at in 0..all.size {
     if result[at].outcome is :complete {
       shows_no_stop(all[at], sweeps.of_run(all[at]), plans.of_block(all[at].block), all.get(at + 1))
@@ -408,6 +408,7 @@ spec fn shows_no_stop(run: Run, measured: [Sweep], plan: Plan, next: (read Run)?
     and meets_planned_steps(run, measured, plan, next)
     and are_alike(measured)
     and has_whole_steps(run, measured)
+    and not run.last_reading().may_be_torn
 }
 
 // Each sweep has its planned points, stop and return. The points may be those of the whole run.
