@@ -880,8 +880,10 @@ test "a mark on another reading isn't repeated" with scenarios {
 
 test "a damaged or torn line says so" with scenarios {
   export = "Vd,Id\n0,1.1E-12\n1,1.3E-12\nxx,2,1.4E-12 C\n3,1.45E-12\n4,1.5E-1"
-  expect_readings(export, "2V", ["Vd=2, Id=1.4e-12 (line 4); at the limit; damaged line"])
-  expect_readings(export, "4V", ["Vd=4, Id=0.15 (line 6); may be torn"])
+  expect_readings(export, "2V", [
+    "Vd=2, Id=1.4e-12 (line 4); at the limit; damaged line; possibly cut short",
+  ])
+  expect_readings(export, "4V", ["Vd=4, Id=0.15 (line 6); may be torn; possibly cut short"])
 }
 
 test "a blank value is a question mark" with scenarios {

@@ -332,6 +332,7 @@ fn number_count(reading: Reading) -> Int {
 }
 
 fn Case.has_incomplete_end(self) -> Bool {
+  if @run.last_reading().may_be_torn { return true }
   counts = @run.curves.flat_map(curve => curve.readings.map(reading => number_count(reading)))
   fewest = counts[..counts.size - 1].min() else return false
   counts[counts.size - 1] < fewest
