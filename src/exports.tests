@@ -134,3 +134,8 @@ test "a sweep's second line isn't made a heading by the jump before it" {
 test "nor is one that has a turn on both sides" {
   expect shown("Vd,Id\n0,1\n1,8\n2,9\n0,2\nxx,1~30\n2,11\n0,3\n1,5\n2,6")[1] == "5 6:1,30 7"
 }
+
+test "a plan at the top of a page isn't a reading" {
+  top = "Vg Start=0 V Stop=0.5 V Step=0.5 V\nVd (V),Id (mA)"
+  expect shown("{top}\n-1,-0.52\n0,0.01\n{top}\n1,0.52\n2,0.71") == ["3 4 7 8"]
+}
