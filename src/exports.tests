@@ -139,3 +139,39 @@ test "a plan at the top of a page isn't a reading" {
   top = "Vg Start=0 V Stop=0.5 V Step=0.5 V\nVd (V),Id (mA)"
   expect shown("{top}\n-1,-0.52\n0,0.01\n{top}\n1,0.52\n2,0.71") == ["3 4 7 8"]
 }
+
+// Each # is a number, each | a separator, and _ the table's own heading.
+table Unmeasured | text: Str {
+  assigned       | "Vg Start=# V Stop=# V Step=# V"
+  spaced         | "Start = #, Stop = #, Delay = # s"
+  listed         | "Start|#|Stop|#"
+  named          | "Vg|Start|#|Stop|#|Step|#"
+  joined         | "VgStep=# VdStep=#"
+  channel        | "VAR2 Points = #"
+  dimension      | "Dimension1, 2, 2"
+  korean         | "시작: # V, 종료: # V"
+  unused_heading | "V#|I#\n_"
+}
+
+type Digit = Int where 1 <= it <= 3
+
+test "a plan or a heading is never a reading, whatever its numbers and wherever it stands" (
+  unmeasured: Unmeasured,
+  digits: [Digit; 3],
+) {
+  (heading, row) =
+    each(("Vd|Id", "#|7.#"), ("Vd|Status|Id", "#|OK|7.#"), ("Die|Vd|Note|Id", "D1|#|hot|7.#"))
+  var own = ""
+  for at, piece in unmeasured.text.replace("_", heading).split('#').list() {
+    own.add(if at == 0 { copy piece } else { "{digits[at - 1]}{piece}" })
+  }
+
+  separator = each(",", "\t", " ")
+  rows = [0, 1, 3, 4].map(drain => row.replace("#", "{drain}").replace("|", separator))
+  place = each(0..=rows.size)
+  text = ([copy heading] + rows[..place] + [own] + rows[place..]).join("\n")
+  lines = text.lines().map(line => line.replace("|", separator))
+  found = read(lines, none).blocks
+  expect found.flat_map(block => block.readings.map(reading => copy lines[reading.line - 1]))
+    == rows
+}
