@@ -59,6 +59,8 @@ Reading the export:
   anything but `, ; |`, tabs, spaces and statuses comes between them, if a heading or a setting is beside
   it, or if it looked like a reading or a heading already. Beside both a heading and a new setting, it's
   a setting.
+- A plan is a line that gives a start, a stop, a step or a count. One that ends by listing different numbers,
+  as `Stop,2,9` does, can still be a damaged reading, by rule 10.
 - A damaged line's number that isn't between its neighbors' is written, but doesn't place the reading.
   Its other cells, such as names and dates, are left blank. A `-` before a number is always its sign.
   Where statuses are numbers, it has to have its status too.

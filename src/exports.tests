@@ -175,3 +175,7 @@ test "a plan or a heading is never a reading, whatever its numbers and wherever 
   expect found.flat_map(block => block.readings.map(reading => copy lines[reading.line - 1]))
     == rows
 }
+
+test "a damaged line is still a reading if a plan's words are only in front of its numbers" {
+  expect in_a_pass(each("Stop,2,9 C", "Step 2 9 C", "Stop=5 V xx,2,9 C")) == ["2 3 4:2,9! 5 6"]
+}

@@ -5,6 +5,7 @@ import ./fields { Fields, Separator }
 import ./frames { Frame }
 import ./headings
 import ./messages
+import ./plans
 
 // A filler is a blank line, a ruled line or a page number, and means nothing.
 pub type Kind = filler | reading | other
@@ -249,8 +250,14 @@ fn Guide.takes(edit self, lines: [Text], shapes: [Shape], at: Size, follows_read
 
   fit = @fit_with_model(lines, shapes, own, below, follows_reading)
     else @headings.filter_map(frame => @fit_with_heading(frame, own, below)).last()
+  if fit is none or lists_a_plan(own.texts) { return false }
   if fit == :whole { @pass_reading(at, is_whole: true) }
-  fit is not none
+  true
+}
+
+// "Start,0,Stop,2" does. With one such word, a line may be a reading with a remark.
+fn lists_a_plan(texts: [Text]) -> Bool {
+  texts.count(text => text.lower_ascii().words().any(word => plans.topic_of(word) is not none)) >= 2
 }
 
 // Any setting has a name and one number, so a listing's names have to be alike, as D1 and D2 are.

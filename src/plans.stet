@@ -1,6 +1,7 @@
 // What a block's settings say that its runs were meant to do. A setting only counts if it's clear
 // which column it's about, since a wrong guess would call a good run cut short.
 import ./blocks { Note }
+import ./cells
 import ./columns { Column }
 import ./curves { SplitBlock }
 import ./roles { Roles }
@@ -87,6 +88,28 @@ pub fn entries_of(line: Str) -> List<Entry> {
   }
 
   entries
+}
+
+// "VgStep" is two words.
+pub fn with_topics_apart(line: Str) -> Text {
+  var spaced = copy line
+  for topic in ["Start", "Step", "Stop", "Points", "Count"] {
+    for word in [copy topic, topic.lower_ascii(), topic.upper_ascii()] {
+      spaced = spaced.replace(word, " {word}")
+    }
+  }
+
+  spaced
+}
+
+// Whether a line gives a start, a stop, a step or a count. If it goes on to list different numbers,
+// a reading may have been written onto it.
+pub fn is_plan(line: Str) -> Bool {
+  words = settings.words_of(line).filter(word => cells.status_code(word) is none)
+  if words is [.., a, b] and cells.is_number(a) and cells.is_number(b) and a != b { return false }
+
+  settings.parse(with_topics_apart(line))
+    .any(setting => is_about_plan(setting) or setting.name is "Dimension1" | "Dimension2")
 }
 
 fn Entry.names(self, titled: [Column], spelled: [Spelling?], at: Size) -> Bool {

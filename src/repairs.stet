@@ -6,9 +6,11 @@ import ./cells { Cell }
 import ./columns { Column }
 import ./curves { Curve }
 import ./fields
+import ./headings
 import ./measurements
 import ./messages
 import ./numbers
+import ./plans
 import ./roles { Axis }
 import ./salvage { Salvage, Wanted }
 import ./schedules { Schedule }
@@ -210,7 +212,10 @@ fn is_damaged_in_front(first: Cell, number: Str) -> Bool {
 
 // `own` are the line's cells, if it was taken for a reading.
 fn Table.salvage(self, line: Str, above: Reading, own: [Cell] = []) -> Salvage? {
-  if messages.is_abort(line) { return none }
+  if messages.is_abort(line) or plans.is_plan(line) or headings.has_only_titles(line) {
+    return none
+  }
+
   var names = List<Text>()
   for at, cell in above.cells {
     if cell.value is :text(name) and not @places.has(at) { names.push(name) }

@@ -96,7 +96,7 @@ pub fn of_block(block: Block, inferred: Roles, by_hand: Schedule? = none) -> Sch
     return none
   }
 
-  entries = lines.flat_map(line => plans.entries_of(with_topics_apart(line)))
+  entries = lines.flat_map(line => plans.entries_of(plans.with_topics_apart(line)))
   quantities = quantities_in(entries, lines)
   planned = quantities.filter(quantity => {
     quantity.has_whole_plan()
@@ -134,18 +134,6 @@ fn quantities_in(entries: [Entry], lines: [Text]) -> List<Quantity> {
   }
 
   by_name.values()
-}
-
-// "VgStep" is two words.
-fn with_topics_apart(line: Str) -> Text {
-  var spaced = copy line
-  for topic in ["Start", "Step", "Stop", "Points", "Count"] {
-    for word in [copy topic, topic.lower_ascii(), topic.upper_ascii()] {
-      spaced = spaced.replace(word, " {word}")
-    }
-  }
-
-  spaced
 }
 
 // The "Vg" of "Vg Start" or of "SMU2 Vg Start", as it was written.
