@@ -1053,3 +1053,14 @@ test "a run that was stopped or torn isn't complete" with scenarios {
     "run 4 (lines 30-35): Vd swept, Vg stepped, Sample=D, 2 curves; possibly cut short: its last reading is incomplete",
   ])
 }
+
+test "neither a plan atop a page nor a message after the first reading harms a run" with scenarios {
+  export = "Vg Start=0 V Stop=0.5 V Step=0.5 V\nVd (V),Id (mA)\n-2,-0.71\n-1,-0.52\n0,0.01\n"
+    + "Vg Start=0 V Stop=0.5 V Step=0.5 V\nVd (V),Id (mA)\n1,0.52\n2,0.71\n-2,-1.41\n"
+    + "-1,-0.93\n0,0.02\n1,0.93\n2,1.41\nSample: B\nVg (V),Id (mA)\n0,0.01\nprobe lifted\n"
+    + "1,0.52\n2,0.71\n3,0.75\n"
+  expect_summary(export, [
+    "run 1 (lines 3-14): Vd swept, Vg stepped, 2 curves; complete: its sweeps match each other",
+    "run 2 (lines 17-21): Vg swept, Sample=B, 1 curve; unknown: nothing says how far it should go",
+  ])
+}
