@@ -968,3 +968,21 @@ test "wherever the file ends, a run with a torn reading is cut short, or possibl
     }
   }
 }
+
+test "messages after the first readings of any sweep change no run or curve" (
+  drawn: Setup,
+  sweep: u8,
+  has_second: Bool,
+) {
+  setup = Setup { ..drawn, stop_after: 0 }
+  (text, written_at) = setup.write(setup.taken_points(), "")
+  first = Int(sweep) % setup.sweep_count() * setup.passes().sum(pass => pass.size)
+  var lines = text.lines().map(line => copy line)
+  if has_second { lines.insert(written_at[first + 1], "@") }
+  lines.insert(written_at[first], "@")
+
+  export = lines.join("\n") + "\n"
+  message = each("probe lifted", "probe was lifted", "WARNING: hot")
+  expect files_for(export.replace("@", message)).get("index.csv")
+    == files_for(export.replace("@", "")).get("index.csv")
+}
