@@ -125,7 +125,9 @@ Finding curves:
   changes their roles, and not where they're divided.
 - Both keep the names and the values such as `T=300K` that stand above the first. A plan is only the first's.
 - A message in the middle of a sweep doesn't end it, unless it's an abort message, and a heading
-  follows it or the sweep sets out again.
+  follows it or the sweep sets out again. After its first reading, the sweep only has to set out. Later it
+  has to take an even step, so a message in an uneven sweep or at a turning point can begin a run. An
+  abort message after a sweep's first reading always does.
 - A voltage or a temperature that differs between blocks with the same columns labels their curves.
 
 Names:

@@ -8,6 +8,7 @@ import ./headings
 import ./layout
 import ./messages
 import ./names { Names }
+import ./roles
 import ./salvage
 import ./units { Unit }
 
@@ -312,7 +313,14 @@ fn Draft.passes_over(self, titled: [Column], text: Str, next: Stretch, lines: [T
 
   if titled.any(column => not column.unit.base.is_empty()) { return false }
 
-  (messages.is_remark(text) and runs_through(@last_stretch(), next, lines))
+  is_in_sweep = if is_mid_sweep(@last_stretch(), next, lines) {
+    runs_through(@last_stretch(), next, lines)
+  } else {
+    // "Vg Capacitance" is no message, though its table may start where a sweep would set out.
+    titled.first()?.is_usual_symbol() == false and @keeps_its_step(next, lines)
+  }
+
+  (messages.is_remark(text) and is_in_sweep)
     or @notes.any(note => not note.is_heading and headings.is_same_setting(note.text, text))
 }
 
@@ -345,7 +353,7 @@ fn is_point_between(text: Str, last: Stretch, next: Stretch, lines: [Text]) -> B
 }
 
 fn Stretch.whole_rows(self, lines: [Text]) -> List<List<Cell>> {
-  lines.filter(line => layout.value_count(line) == @width).map(line => read_cells(line, @columns))
+  @rows(lines.filter(line => layout.value_count(line) == @width))
 }
 
 fn Draft.last_stretch(self) -> read Stretch {
@@ -379,7 +387,7 @@ fn Draft.goes_on_with(self, next: Stretch, notes: [Note], lines: [Text]) -> Bool
   // A message or a page's header in the middle of a sweep doesn't end it, but a new setting does.
   others = notes.filter(note => not note.is_heading)
   others.is_empty()
-    or (is_mid_sweep(last, next, lines)
+    or ((is_mid_sweep(last, next, lines) or @keeps_its_step(next, lines))
       and others.all(
         note => messages.is_remark(note.text) or @notes.any(seen => seen.text == note.text)
       ))
@@ -400,6 +408,58 @@ fn runs_through(last: Stretch, next: Stretch, lines: [Text]) -> Bool {
   })
 }
 
+// A stretch's first reading has no step before it. So this goes by the block's first step, or the
+// next one.
+fn Draft.keeps_its_step(self, next: Stretch, lines: [Text]) -> Bool {
+  opening =
+    @stretches.first_items(2).flat_map(own => own.rows(lines[own.from..own.to].first_items(2)))
+  ending = @stretches.last_items(2).flat_map(own => own.rows(lines[own.from..own.to].last_items(2)))
+  start = next.rows(lines[next.from..next.to].first_items(2))
+  any at, column in next.columns {
+    column.purpose() is :quantity
+      and steps_on(
+        values_in(opening.first_items(2), at),
+        values_in(ending.last_items(2), at),
+        values_in(start, at),
+        column.is_voltage(),
+      )
+  }
+}
+
+fn Stretch.rows(self, lines: [Text]) -> List<List<Cell>> {
+  lines.map(line => read_cells(line, @columns))
+}
+
+fn values_in(rows: [List<Cell>], at: Size) -> List<F64> {
+  rows.filter_map(row => row.get(at)?.approximate())
+}
+
+// These have up to two values each, from a block's start, from its end, and from what follows it.
+fn steps_on(opening: [F64], ending: [F64], start: [F64], is_voltage: Bool) -> Bool {
+  (some(last), some(next)) = (ending.last(), start.first()) else return false
+  step = next - last
+  onward = if start is [_, after] { after - next } else { step }
+
+  // Anything but a voltage's plain step may be even by chance, so more is asked of it.
+  is_plain = is_voltage and roles.is_beyond_noise(step, last)
+  [origin, second] = opening else {
+    if is_plain { return onward * step > 0.0 or is_same_step(-onward, step) }
+    return (is_voltage or start.size == 2) and is_same_step(onward, step)
+  }
+
+  sets_out = is_same_step(step, second - origin) and is_same_step(step, next - origin)
+  if not is_plain { return sets_out and onward * step > 0.0 }
+
+  arrival = last - ending[0]
+  sets_out
+    or is_same_step(step, arrival)
+    or (is_same_step(step.abs(), (second - origin).abs())
+      and is_same_step(onward, step)
+      and not is_same_step(step, -arrival))
+}
+
+fn is_same_step(step: F64, usual: F64) -> Bool { (step - usual).abs() < 0.02 * usual.abs() }
+
 data Step { column: Size, from: F64, to: F64 }
 
 fn steps_into(last: Stretch, next: Stretch, lines: [Text]) -> List<Step> {
@@ -412,7 +472,7 @@ fn steps_into(last: Stretch, next: Stretch, lines: [Text]) -> List<Step> {
   var steps = List<Step>()
   for at, column in next.columns {
     [a, b, c] = rows.filter_map(row => row.get(at)?.approximate()) else continue
-    if column.purpose() is :quantity and ((c - b) - (b - a)).abs() < 0.02 * (b - a).abs() {
+    if column.purpose() is :quantity and is_same_step(c - b, b - a) {
       steps.push(Step { column: at, from: b, to: c })
     }
   }

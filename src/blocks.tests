@@ -513,3 +513,10 @@ test "a table of names is read as it is under Vg and Id, whichever of README.md'
   usual = text.replace(titles.replace(",", between.text), "Vg{between.text}Id")
   expect found[1].readings == export_of(usual).blocks[1].readings
 }
+
+test "after a first reading, an abort message, a new setting or a fresh start still ends the block" {
+  expect shown("Vd,Id\n0,5\n{each("Aborted", "T=2")}\n1,7\n2,6").size == 2
+  expect shown("Vd,Id\n0,5\nprobe lifted\n0,4\n1,7\n2,6").size == 2
+  expect shown("T=1\nVd,Id\n0,5\n{each("probe lifted", "T=1\nVd,Id")}\n1,7{each("", "\n2,6")}").size
+    == 1
+}
