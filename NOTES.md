@@ -88,7 +88,7 @@ Reading the export:
   subscript (Vds, V2, Ion). So `Sample,IGZO` and `Sample,A` are settings, and `Sample,V2` is a heading.
 - Titles start with a voltage or a current if the first is in volts or amperes, is a symbol such as Vg or
   Idss, or ends with a word for one. `Current range`, `Sweep voltage` and `Item` don't. `Vb,GND` is a
-  setting, and so is such a pair with on, off, auto, ground, open or floating.
+  setting, and so is such a pair with on, off, auto, ground, open or floating. So is `ID,A7`.
 - Right under such titles, a pair whose first cell has Sweep or Mode is a setting too.
 - Between spaces, a whole number is part of a title after Ch, Channel, SMU or 채널. On a line with two
   units, it also is if all such numbers follow the same word, or as in `Voltage 1 (V)  Current 1 (A)`.

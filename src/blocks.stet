@@ -248,7 +248,7 @@ fn read_stretch(
   (narrower, wider) = (widths[(widths.size - 1) / 2], widths[widths.size / 2])
   first = layout.reading_fields(lines[from])
   separator = first.separator
-  has_names = first.texts.first().map(cells.is_value) == false
+  has_names = first.texts is [text, ..] and not cells.is_value(text) and not cells.is_failed(text)
   width = [wider, narrower].first_where(tried => {
     narrower == wider or headings.find(texts, separator, tried) is not none
   }) else wider

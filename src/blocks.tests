@@ -468,9 +468,18 @@ test "a table with its own heading is read as it is alone, whatever table or set
 }
 
 test "a setting that only looks like titles leaves the heading in force" {
-  setting =
-    each("Sweep,Vd", "Current range,Auto", "Item,Output", "Vb,GND", "IGZO,annealed", "Vg;Gm")
+  setting = each(
+    "Sweep,Vd",
+    "Current range,Auto",
+    "Item,Output",
+    "Vb,GND",
+    "ID,A7",
+    "Device,V2",
+    "IGZO,annealed",
+    "Vg;Gm",
+  )
   expect shown("Vd,Id (mA)\n0,1\n{setting}\nDelay = 1\n0,4")[1] == "Vd,Id (A) 5:0,0.004"
+  expect shown("Vd,Id (mA)\n0,1\n{setting}\nDelay = 1\nERR,4\n1,5")[1].starts_with("Vd,Id (A) 5:")
 }
 
 test "between spaces, so do one voltage, values in brackets and a sentence with a number" {

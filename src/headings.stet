@@ -90,7 +90,7 @@ pub fn find_among_settings(
     is_heading = if device_columns(lines[at]) is none {
       separator is not :spaces
         and found.first()?.is_voltage_or_current() == true
-        and not sets_a_source(found)
+        and not is_key_and_value(found)
         and not is_aside(lines[at])
     } else {
       // Above numbers, "Device,V2" and a wider "Device,NMOS,Sweep,Vd" only give a name.
@@ -107,10 +107,11 @@ pub fn find_among_settings(
   none
 }
 
-// As "Bias,On" and "Vb,GND" do.
-fn sets_a_source(found: [Column]) -> Bool {
-  found is [_, state]
-    and state.name.lower_ascii() is "on" | "off" | "auto" | "gnd" | "ground" | "open" | "floating"
+// "Bias,On", "Vb,GND" and "ID,A7" are settings, though they start like titles.
+fn is_key_and_value(found: [Column]) -> Bool {
+  [key, value] = found else return false
+  value.name.lower_ascii() is "on" | "off" | "auto" | "gnd" | "ground" | "open" | "floating"
+    or (key.title() == "ID" and value.name.bytes.any(byte => byte.is_digit()))
 }
 
 // An aside is a sample's name or an abort message. It may be laid out like titles, but is no part
