@@ -50,3 +50,19 @@ awk 'NR <= 4 { print; next }
 grep -qF 'Vd swept, Vg stepped, Sample=A, 200 curves; complete' summary
 test "$(ls joined)" = "$(ls labeled)"
 test "$(cut -d, -f2- joined/run*.csv | cksum)" = "$(cut -d, -f2- labeled/run*.csv | cksum)"
+
+# Output and transfer curves in turn, with a heading above each test and on each of its pages.
+awk 'BEGIN {
+  for (test = 0; test < 20; test++)
+    for (at = 0; at < 10000; at++) {
+      if (at % 57 == 0) print "Vd (mV),Vg (mV),Id (uA)"
+      swept = at % 2000
+      held = 1000 * int(at / 2000)
+      printf "%d,%d,%.4f\n", (test % 2 ? held : swept), (test % 2 ? swept : held), rand()
+    }
+}' > stacked
+
+"$PROGRAM" stacked divided > summary
+test "$(wc -l < summary)" -eq 20
+test "$(grep -cF 'Vd swept, Vg stepped, 5 curves; complete' summary)" -eq 10
+test "$(grep -cF 'Vg swept, Vd stepped, 5 curves; complete' summary)" -eq 10
