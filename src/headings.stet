@@ -86,10 +86,11 @@ pub fn find_among_settings(
   has_names: Bool,
 ) -> Heading? {
   for at in reverse 0..lines.size {
+    heads_devices = device_columns(lines[at]) is not none
+    if separator is :spaces and not heads_devices { continue }
     found = read_plain(lines[at], separator, width) else continue
-    is_heading = if device_columns(lines[at]) is none {
-      separator is not :spaces
-        and found.first()?.is_voltage_or_current() == true
+    is_heading = if not heads_devices {
+      found.first()?.is_voltage_or_current() == true
         and not is_key_and_value(found)
         and not is_aside(lines[at])
     } else {
@@ -199,8 +200,14 @@ pub fn evident_columns(lines: [Text]) -> List<Column>? {
   if is_electrical(found) { found } else { none }
 }
 
+const device_titles: [Str; 4] = ["device", "die", "site", "소자"]
+
 // The columns of a heading such as "Die,Vg,Capacitance", which needs only one voltage or current.
 pub fn device_columns(line: Str) -> List<Column>? {
+  // This spares reading every message as titles.
+  lower = line.lower_ascii()
+  if not device_titles.any(title => lower.contains(title)) { return none }
+
   found = (try read_titles(line, 0)).map(title => columns.parse(title))
   if are_device_titles(found)
       and not is_aside(line)
@@ -214,7 +221,7 @@ pub fn device_columns(line: Str) -> List<Column>? {
 // "Device,D1,Sweep,Vd" is a line of settings.
 fn are_device_titles(found: [Column]) -> Bool {
   [first, second, ..] = found else return false
-  first.name.lower_ascii() is "device" | "die" | "site" | "소자"
+  device_titles.has(first.name.lower_ascii())
     and found.any(column => column.is_voltage_or_current())
     and (second.is_voltage_or_current()
       or found.size % 2 == 1
@@ -328,14 +335,18 @@ fn numbered_titles(line: Str, width: Size) -> List<Text>? {
   are_channels = nouns.all(noun => noun is "ch" | "ch." | "channel" | "smu" | "채널")
   are_of_one_source =
     numbers.size == 1 and nouns.all(noun => noun is "voltage" | "current" | "전압" | "전류")
+  bracket_count = words.count(word => word.ends_with(")") or word.ends_with("]"))
+  if not (are_channels or ((nouns.size == 1 or are_of_one_source) and bracket_count >= 2)) {
+    return none
+  }
+
+  // The width may not be known, so the line's own spacing and brackets are tried too.
   glued = joined(words, (_, word) => is_index(word))
-  [width, widely_spaced(line).size, words.count(word => word.ends_with(")") or word.ends_with("]"))]
+  [width, widely_spaced(line).size, bracket_count]
     .map(count => titles_between_spaces(line, glued, count))
     .first_where(titles => {
       found = titles.map(title => columns.parse(title))
-      unit_count = found.count(column => not column.unit.base.is_empty())
-      (are_channels or ((nouns.size == 1 or are_of_one_source) and unit_count >= 2))
-        and is_electrical(found)
+      is_electrical(found)
         and found.all(
           column => column.is_known_quantity()
             or not column.name.words().any(word => is_index(word))
