@@ -24,6 +24,8 @@ data Shape { form: Form, separator: Separator = :spaces, width: Size = 0, has_fa
 
 // By itself, (V) says that a value was over range. But on a line with no number, it's a unit.
 fn fields_of(line: Str) -> Fields {
+  claim if starts_with_two_numbers(line) { result == fields.split(line) }
+
   var split = fields.split(line)
   if split.texts.any(text => headings.bracketed_unit(text) is not none)
       and not split.texts.any(text => cells.is_number(text)) {

@@ -39,11 +39,16 @@ pub fn judge_all(all: [Run], notes: [Note]) -> List<Verdict> {
     if has_abort_after(all, at, notes) { result[at].outcome is :cut_short }
   }
 
-  // A complete run falls short of neither its settings nor itself, and doesn't end in a torn line.
+  // A complete run falls short of neither its settings nor itself.
   claim every at in 0..all.size {
     if result[at].outcome is :complete {
       shows_no_stop(all[at], sweeps.of_run(all[at]), plans.of_block(all[at].block), all.get(at + 1))
     }
+  }
+
+  // Nor does it end in a line that may be torn.
+  claim every at in 0..all.size {
+    if ends_torn(all[at]) { result[at].outcome is :cut_short | :possibly_cut_short }
   }
 
   records = find_records(all)
@@ -69,6 +74,10 @@ pub fn judge_all(all: [Run], notes: [Note]) -> List<Verdict> {
           all.get(done + 1),
         )
       }
+    }
+
+    invariant every done in 0..at {
+      if ends_torn(all[done]) { verdicts[done].outcome is :cut_short | :possibly_cut_short }
     }
 
     if run.is_first_of_block { plan = plans.of_block(run.block) }
@@ -169,6 +178,7 @@ fn find_abort(between: [Note], known_headings: Set<Text>) -> Int? {
 fn Case.judge(self, record: Record?) -> Verdict {
   claim if @abort_line is not none { result.outcome is :cut_short }
   claim if result.outcome is :complete | :unknown { shows_no_stop(@run, @sweeps, @plan, @next) }
+  claim if ends_torn(@run) { result.outcome is :cut_short | :possibly_cut_short }
 
   if @sign_of_stopping() is some(reason) { return Verdict { outcome: :cut_short, reason } }
   if @doubt(record) is some(reason) { return Verdict { outcome: :possibly_cut_short, reason } }
@@ -404,12 +414,16 @@ spec fn may_be_heading(note: Note, notes: [Note]) -> Bool {
     or any other in notes { other.is_heading and other.text == note.text }
 }
 
+spec fn ends_torn(run: Run) -> Bool {
+  opaque
+  run.last_reading().may_be_torn
+}
+
 spec fn shows_no_stop(run: Run, measured: [Sweep], plan: Plan, next: (read Run)?) -> Bool {
   meets_plan(run, measured, plan)
     and meets_planned_steps(run, measured, plan, next)
     and are_alike(measured)
     and has_whole_steps(run, measured)
-    and not run.last_reading().may_be_torn
 }
 
 // Each sweep has its planned points, stop and return. The points may be those of the whole run.
