@@ -1,7 +1,10 @@
 # Notes
 
 ## Open questions
-None.
+1. Should `MA` in a cell, as in `1.5 MA`, be milliamperes too? The ticket names only titles and rows of
+   units, so it's mega there today.
+2. Should a plan above two tests that have only a heading between them judge both? Today it judges only the
+   first, since `Vd Stop = 3 V` would otherwise cut short a whole transfer curve at Vd = 0.1 V.
 
 ## Rules that must always hold
 1. Every reading is in exactly one curve: none is lost, repeated or reordered.
@@ -28,6 +31,8 @@ None.
 17. Every value that `--at` shows is the one in that curve's table, on the line that's named.
 18. `--at` changes no file and no summary line.
 19. A heading, a row of units or a plan is never a reading.
+20. A table with its own heading, in the forms that README.md gives, keeps all of its readings and marks,
+    and never takes an earlier table's titles or prefixes.
 
 ## Other rules
 Reading the export:

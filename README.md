@@ -38,15 +38,30 @@ All files are CSV in UTF-8, and open in Excel.
 | A run is | If |
 |-|-|
 | cut short | it falls short of its settings or of its own other sweeps, it has one sweep whose return falls short, or an abort message follows it |
-| possibly cut short | a similar run goes further, it has one reading, or its last reading is incomplete |
+| possibly cut short | a similar run goes further, it has one reading, or its last reading is incomplete or may be torn |
 | complete | none of those holds, and it matches its settings, its other sweeps or another run of which none holds, or returns to its start |
 | unknown | nothing in the file says how far it should have gone |
 
-An abort message is a line with `aborted`, `interrupted`, `stopped by` or `중단`, in any letter case.
+An abort message is a line with `aborted`, `interrupted`, `stopped by` or `중단`, or one that's just
+`USER ABORT` or `측정 중지`, in any letter case.
 It counts for a run if it's on the line of the run's last reading, or anywhere after that and before
 the next heading or reading. So a message above a run's heading is charged to the run before. A
 denial counts only if it's about the stop itself, as in `Aborted: No`, `Aborted = 0`, `Not aborted`
 or `중단 없음`, and `중단 조건` is a setting.
+
+### Two tests under the same titles
+Where the readings under a repeated heading sweep another column than those above, as Id-Vg does after
+Id-Vd, they begin a run. Each test gets the roles and curves that it would have alone. A heading on each
+page or step doesn't begin a test.
+
+- **Two tests with no heading or setting between them are read as one,** and their steps can share a curve.
+  Put a copy of the heading between them.
+- The readings between two headings have to show the sweep. So a test of one reading stays with its
+  neighbor, and so can one of two readings. NOTES.md says what counts.
+- A current sweep after a voltage sweep is only told apart if its voltages are plainly less even.
+- On pages of about ten readings or fewer, a sweep that reads each point several times can be divided at
+  the wrong heading.
+- `--swept` names the swept column of both tests. A plan above the first doesn't judge the second.
 
 ### Names
 A setting gives a name by a key, then `:`, `=`, a comma, a semicolon or a tab, as in
@@ -124,7 +139,9 @@ with 2 and writes nothing. With `--at 2V`, the example above also prints
 - Text in UTF-8, marked UTF-16, EUC-KR or Latin-1, separated by commas, tabs, semicolons or spaces,
   with or without headings or EasyEXPERT's `DataName` and `DataValue` tags.
 - Names, dates and remarks before or after the numbers, as under `Die,Vd,Id,Result`.
-- Prefixes from atto to tera, in a title (`Id (mA)`), a row of units or a cell (`1.2uA`, `1.2㎂`).
+- Prefixes from atto to tera, in a title (`Id (mA)`), a row of units (`V,mA`, `(V),(mA)` or `[V],[mA]`)
+  or a cell (`1.2uA`, `1.2㎂`). In a current's title or row of units, `MA`, `UA`, `NA` and `PA` are milli-,
+  micro-, nano- and picoamperes. `MA/cm2` stays mega, and so does `MA` in a cell.
 - A status beside a number (`10mA C`, `C 1.0E-2`, `CAI+1.0E-2`) or in its own column, and overflow
   codes such as `9.9E37`.
 - `9.91E37`, in any spelling and under any prefix, for a quantity that wasn't measured. Its cell is
@@ -133,6 +150,30 @@ with 2 and writes nothing. With `--at 2V`, the example above also prints
 - `N/A` or `ERR`, in any letter case, for a cell that failed. The cell is left blank and quoted in the
   warning. Only these two words are sure to work in the first column, where the line has to have its
   table's separator and width. A line that starts with another word may be taken for a setting.
+
+### Headings
+A table's heading is the first of these that's found since the readings above it. With none, the earlier
+heading holds.
+1. The nearest titles that fit it and name two voltages, currents or units, or have a row of units.
+   `Ch 1 (V)  Ch 2 (uA)` is one between spaces too.
+2. Any words right above it that are laid out like it, apart from those under Limits.
+3. The nearest titles that fit it and start with a voltage or a current, as `Vg,Capacitance` does, even
+   with settings between. `Sweep,Vd` there stays a setting.
+
+V or I followed by gate, drain, source, bulk or leak names a voltage or a current, as Vg and Id do.
+Rows that start with a name, such as `D1,0,1e-9`, need the first kind of heading. But after a first title
+Device, Die, Site or 소자, one voltage or current is enough, as in `Die,Vg,Capacitance`.
+
+These can still lose a table, or give it the wrong titles and prefixes, with no warning:
+- With a setting below them, `Time,Capacitance` and `Capacitance,Vg` are settings. Between spaces, so is
+  `Vg Capacitance`.
+- Between spaces, `Drain 1 (V)  Gate 2 (V)` sets two values, and is no heading.
+- The first two kinds win over the third. So `Vg,Capacitance` loses to `Lot,A7` right above the readings,
+  and to an earlier `Vd,Id` that had no readings.
+- A setting such as `Vg,pulsed` is taken for the third kind of heading.
+- Under `Lot,Vg,Capacitance` or `Die,Frequency,Capacitance`, rows that start with a name go to settings.csv.
+- Rows with only one number, as under `Die,Vth`, have to start right under their heading. There have to be
+  two or more, and their names may differ only in their digits.
 
 ### What it refuses
 For two formats it exits with 2, names the first such line on standard error, prints no summary and
@@ -149,7 +190,7 @@ statuses aside, whatever separates the numbers or stands in front of them: `xx,2
 Those numbers fill its cells, it keeps any mark, and its warning quotes it, as in
 `damaged line (3|2|1.0)`. So `Range,0,5` in the middle of a pass of two columns is a reading too.
 
-- An abort message stays a message.
+- An abort message stays a message, and a plan such as `Vg Start=0 V Stop=2 V Step=1 V` stays a plan.
 - A line that could be a sentence, a time or a setting (`SMU 2 at 10 mA`, `10:32`, `SMU1,5`) is only in
   the pass if its swept value lies between its neighbors'. NOTES.md says which lines those are.
 - Other damaged lines stay as they are, such as one that lost a number, or the first or last of a pass.
@@ -166,6 +207,9 @@ A reading with any of these says `yes` under `at_limit`. Words may be in any let
 | Under Status, 상태 or Compliance, alone or in a phrase | `Compliance`, `Current limit`, `Voltage limit`, `컴플라이언스`, `제한`, `한계` | `Over range`, `Overflow`, `Overload`, `초과` |
 | Under Status or 상태, a decimal or hexadecimal number | with bit 3, as in `8` or `0x08` | with bit 0, as in `1` or `0x01` |
 | Under Compliance | `ON`, `Yes`, `Y`, `True`, `1`, `0x01` | |
+
+`Compliance` or `컴플라이언스`, alone or followed by Status, Hit, `(Y/N)` or a number in brackets, has all the
+marks of Compliance. `Compliance Status` has those of Status too. `Compliance (mA)` is a value.
 
 A denial, such as `No current limit` or `제한 없음`, doesn't mark. Nor do `OFF`, `CV`, `*`, `Inf`, or a
 phrase under Remark. `N`, `W`, `E`, `OK`, `Normal` and `정상` are normal, and aren't reported.
@@ -200,22 +244,24 @@ apply to them all:
 |-|-|-|
 | 1. No reading is lost | Each line that's taken for a reading is in just one curve of one run, in order. Each curve is saved once, with a row for each reading. A line whose first two cells look like numbers is always taken for a reading, and no line is dropped while the export is read, unless it looks blank, ruled or like a page number. | Which other lines are readings, such as all that start with a name, and that the rest reach settings.csv |
 | 2. Line numbers | A reading's cells come from the line whose number it has, and its row starts with that number. A repaired reading keeps the text of that line instead. | The cells of a repaired line, and that its warning quotes the line |
-| 3. Exact shifts | Reading and writing a number keep its sign and its digits. Only its power of ten changes: by the heading's prefix if the number is bare, by its own if it's in the column's unit, and not at all for an overflow code. Each prefix that's converted has its SI power. | That a number with a status after it is read and gets the right prefix, and which columns are shown |
-| 4. Limits | Outside a column of names, a cell is marked by an overflow code, or by C, T, V or O alone, before a number or right after one, unless that letter was taken for the column's unit. So is a 32-bit Status number with bit 0 or 3, and ON, Yes, Y or True under Compliance. 9.91E37, bare or in the column's unit, is "not measured", and isn't marked. A row says `yes` just when one of its cells is marked, and `--at` says `at the limit` if it shows such a reading. | Cutting a status from the front of a cell or from behind a unit, reading a Status number, the other words and phrases, marks in damaged cells, and the counts in the index and the summary |
-| 5. Never falsely complete | A run is cut short if an abort message follows it before the next heading or reading. A complete run has all the points, stops, returns and sweeps that were found in its settings or in `--steps`. None of its sweeps stops before another, a lone return gets back, and no outer step has fewer sweeps than the first. NOTES.md gives the allowances. | A message on a reading's own line, how far a sweep got and whether it reached a stop, where runs begin, comparing two runs, and that a whole run is called complete |
+| 3. Exact shifts | Reading and writing a number keep its sign and its digits. Only its power of ten changes: by the heading's prefix if the number is bare, by its own if it's in the column's unit, and not at all for an overflow code. Each prefix that's spelled as in SI has its SI power. | The powers of `MA`, `UA`, `NA` and `PA`, that a number with a status after it is read and gets the right prefix, and which columns are shown |
+| 4. Limits | Outside a column of names, a cell is marked by an overflow code, or by C, T, V or O alone, before a number or right after one, unless that letter was taken for the column's unit. So is a 32-bit Status number with bit 0 or 3, and ON, Yes, Y or True under Compliance. A column that's both has just the marks of the two. 9.91E37, bare or in the column's unit, is "not measured", and isn't marked. A row says `yes` just when one of its cells is marked, and `--at` says `at the limit` if it shows such a reading. | Which titles are those of statuses or compliance, cutting a status from the front of a cell or from behind a unit, reading a Status number, the other words and phrases, marks in damaged cells, and the counts in the index and the summary |
+| 5. Never falsely complete | A run is cut short if an abort message follows it before the next heading or reading. A complete run has all the points, stops, returns and sweeps that were found in its settings or in `--steps`. None of its sweeps stops before another, a lone return gets back, and no outer step has fewer sweeps than the first. NOTES.md gives the allowances. A run whose last reading was found to be possibly torn is cut short, or possibly so. | A message on a reading's own line, how far a sweep got and whether it reached a stop, where runs begin, comparing two runs, and that a whole run is called complete |
 | 6. Nothing is overwritten | The command's only change to the disk is one save of a folder, with replacing turned off. | That the save keeps to that, and appears whole or not at all, under simulated kills, power cuts and disk failures |
-| 7. Steps stay apart | A new curve begins wherever a column was found to change its step. When steps are told apart, two names never count as one, and nor do two values in a column that was found to have no noise. | Finding a column's noise, placing a reading whose swept or stepped cell failed, and steps with no column |
+| 7. Steps stay apart | A new curve begins wherever a column was found to change its step. When steps are told apart, two names never count as one, and nor do two values in a column that was found to have no noise. | Telling two tests under the same titles apart, finding a column's noise, placing a reading whose swept or stepped cell failed, and steps with no column |
 | 8. Column order | Nothing | Random tables with `N/A` or `ERR` in any cells |
 | 9. Names and aborts keep the units | Nothing | Random names in cells, as Limits lists them, and abort messages, on any line of a table |
 | 10. Damaged lines stay in their pass | Repairing a line never stops another from being a reading. | The rule itself: which lines are repaired, their numbers, their marks and their passes |
 | 11. A curve's names | A new name clears just the names that it should. A curve has the names that were found for each of its lines, and its row in the index ends with them. | Which names hold at a line, which were given since the last reading, and the file names |
 | 12. Exact steps | Step k of a plan is exactly start + (k − 1) × step. There are just the planned number of steps, the last is exactly the planned stop, and none is beyond it. | Reading `--steps`, that a sound plan is accepted, and that each sweep is given its own step |
-| 13. Labels change no reading | Once the export is read, dividing it by names and steps leaves every reading as it was. | That names and plans change nothing while the export is read |
+| 13. Labels change no reading | Once the export is read, dividing it by names, tests and steps leaves every reading as it was. | That names and plans change nothing while the export is read |
 | 14. Spellings | Nothing | Random spellings in plans, headings, values and `--steps` |
 | 15. No joined retries | Nothing | Random steps and retries, against a model of the rule for joining |
 | 16. Joins keep curves apart | Joining runs leaves every reading as it was, in order. It adds no reading to a curve of the earlier part, and never takes curves from a block with other names or a stepped column. | That the later part begins a new sweep, its numbers, and that it has the settings that it's judged by |
 | 17. Values at one bias | `--at` takes the first of the nearest readings by exact distance, if it's within 1% of the range. It takes none only if none is that near, nothing was swept or the units differ. The line names that reading's line number, and ends with `cut short` or `possibly cut short` if its run is. A number is written as in the table, and a blank one as `?`. | Reading VALUE, that each curve gets a line, that its values come from the reading that it names, which are shown and in what order, and the other remarks |
 | 18. `--at` changes nothing else | Nothing | The files and the summary with and without it, and the summary on random exports |
+| 19. Headings, units and plans aren't readings | Nothing | Random rows of units, and plans and headings on any line of a table |
+| 20. A table keeps its own heading | Nothing | Random headings below another table and among settings, against the same table alone |
 
 It's also proved that nothing is saved once a refused format was found. Finding one is only tested.
 

@@ -1,4 +1,6 @@
 # Reviews
+Each review is as it was written. Bugs 1, 2, 3, 5, 12 and 16 have since been mended, and the others are open.
+So are the gaps, apart from `Die,Vg,Capacitance`, `User abort`, the titles for compliance and `ID (MA)`.
 
 ## 2027-01-08, at ee0ef42
 I read the code, and ran the built program on about 170 handwritten exports: stacked runs of different
