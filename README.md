@@ -160,14 +160,17 @@ heading holds.
 3. The nearest titles that fit it and start with a voltage or a current, as `Vg,Capacitance` does, even
    with settings between. `Sweep,Vd` there stays a setting.
 
-V or I followed by gate, drain, source, bulk or leak names a voltage or a current, as Vg and Id do.
+V or I followed by gate, drain, source, bulk or leak names a voltage or a current, as Vg and Id do. But a
+plan for Vg isn't one for Vgate.
+
 Rows that start with a name, such as `D1,0,1e-9`, need the first kind of heading. But after a first title
 Device, Die, Site or 소자, one voltage or current is enough, as in `Die,Vg,Capacitance`.
 
 These can still lose a table, or give it the wrong titles and prefixes, with no warning:
 - With a setting below them, `Time,Capacitance` and `Capacitance,Vg` are settings. Between spaces, so is
   `Vg Capacitance`.
-- Between spaces, `Drain 1 (V)  Gate 2 (V)` sets two values, and is no heading.
+- Between spaces, `Drain 1 (V)  Gate 2 (V)` sets two values, and is no heading. Nor is `Ch 1  Ch 2`,
+  even above a row of units.
 - The first two kinds win over the third. So `Vg,Capacitance` loses to `Lot,A7` right above the readings,
   and to an earlier `Vd,Id` that had no readings.
 - A setting such as `Vg,pulsed` is taken for the third kind of heading.
