@@ -1,10 +1,7 @@
 # Notes
 
-## Open questions
-1. Should `MA` in a cell, as in `1.5 MA`, be milliamperes too? The ticket names only titles and rows of
-   units, so it's mega there today.
-2. Should a plan above two tests that have only a heading between them judge both? Today it judges only the
-   first, since `Vd Stop = 3 V` would otherwise cut short a whole transfer curve at Vd = 0.1 V.
+These are the rules that must always hold, and then the finer ones that neither SPEC.md nor README.md
+gives. No question about the spec is open.
 
 ## Rules that must always hold
 1. Every reading is in exactly one curve: none is lost, repeated or reordered.
@@ -16,10 +13,11 @@
    after it does. Only `--steps` can overrule the file, and only its count of sweeps.
 6. My export and my earlier results are never overwritten, and I never get half a folder.
 7. Readings that were taken at different steps never share a curve, whichever test stands above their
-   heading.
+   heading. Nor do readings from two runs that were joined.
 8. The order of the columns never decides whether a reading with `N/A` or `ERR` is kept.
-9. A sample's name, in the forms that README.md gives, or an abort message never changes the units of
-   the readings below it.
+9. A table with its own heading, in the forms that README.md gives, keeps that heading's titles and
+   prefixes, and all of its readings and marks. No earlier table changes them, and nor does an abort
+   message, or a sample's name in the forms that README.md gives.
 10. A damaged line inside a pass stays in that pass, if it still ends with all of its numbers.
 11. A curve carries just the names that held at each of its readings.
 12. A worked-out step is exact, and never lies beyond the plan.
@@ -27,18 +25,14 @@
 14. Changing a plan's name to another spelling of its quantity changes nothing but that spelling,
     unless the table has columns under two of them.
 15. A run that the file shows to have stopped is never joined to its retry.
-16. Joining runs never puts readings from both sides in one curve.
-17. Every value that `--at` shows is the one in that curve's table, on the line that's named.
-18. `--at` changes no file and no summary line.
-19. A heading, a row of units or a plan is never a reading.
-20. A table with its own heading, in the forms that README.md gives, keeps all of its readings and marks,
-    and never takes an earlier table's titles or prefixes.
+16. A heading, a row of units or a plan is never a reading.
+17. Every value that `--at` shows is the one in that curve's table, on the line that's named, and `--at`
+    changes no file and no summary line.
 
 ## Other rules
-Reading the export:
+### Reading the export
 - A reading is a line: all that was read at one point.
-- The letters for the limit are C (compliance), T (another channel at compliance), and V or O (over
-  range). Any other letter is kept and reported.
+- A status letter that README.md doesn't list is kept and reported, and marks nothing.
 - A column named Status or Compliance may have phrases, or lists such as `C/X`. A "no" or a "not"
   denies only its own item. `Current limit`, `Voltage limit`, `제한` and `한계` are also denied by
   within, below, off, 이내 or 아님, and the Korean two have to be whole words.
@@ -54,12 +48,11 @@ Reading the export:
 - Columns that repeat side by side aren't separated.
 - A line that starts with a word is a setting, unless it fits the table that it's in: it has numbers
   where the heading or the last whole reading has. After a message or a setting, its name has to be
-  like that reading's (D1, D2), or be on the next line too. Such a table needs a heading in one of
-  the forms that README.md gives.
+  like that reading's (D1, D2), or be on the next line too.
 - `N/A` and `ERR` have to be the whole cell, apart from a status, so `Errors,0` is a setting. So is
   `ERR,0` among other settings. A heading, a row of units or an abort message may start with them too.
-- A damaged or torn line in a table is still a reading. A cell that can't be read, or is in the wrong
-  unit, is left blank and quoted in the warning, with any mark for the limit.
+- A torn line in a table is a reading. A cell in the wrong unit is left blank and quoted in the warning,
+  like one that can't be read. Both keep any mark for the limit.
 - A damaged line's swept value has to lie between its neighbors' if its numbers touch other text, if
   anything but `, ; |`, tabs, spaces and statuses comes between them, if a heading or a setting is beside
   it, or if it looked like a reading or a heading already. Beside both a heading and a new setting, it's
@@ -74,7 +67,6 @@ Reading the export:
 - A heading that was appended to a torn reading starts a new run. That line stays a reading, and
   isn't in settings.csv.
 - A last line that has no line ending and is shorter than the one above gets a warning.
-- Only a positive 9.91E37 means "not measured". With a minus sign, it's an overflow code.
 - A cell's own prefix replaces its heading's. A unit that we don't know isn't converted, and in a
   compound unit such as mA/mm only the first prefix is. An overflow code is never converted.
 - In brackets or a row of units, MA and UA show that any column is a current. NA and PA need a current's
@@ -86,11 +78,11 @@ Reading the export:
 - Between spaces, a letter goes with the nearer number, unless the heading has a column of statuses
   or names for it. A V there is still the unit if the line's other numbers have theirs. A C that could
   be either a name or a status is a status.
-- A heading holds until the next one, or until a table of another width. Any words that are laid out
-  like the table below are its heading, unless they're a message in the middle of a sweep, or a
-  setting that the block above had too. README.md excepts samples' names and abort messages.
-- In those two, a V or an I names a voltage or a current only with a terminal, a number or a usual
-  subscript (Vds, V2, Ion). So `Sample,IGZO` and `Sample,A` are settings, and `Sample,V2` is a heading.
+- A table of another width doesn't take the heading above it. Words that are laid out like the table
+  below aren't its heading if they're a message in the middle of a sweep, or a setting that the block
+  above had too.
+- In a sample's name or an abort message, a V or an I names a voltage or a current only with a terminal,
+  a number or a usual subscript (Vds, V2, Ion). So `Sample,IGZO` and `Sample,A` are settings.
 - Titles start with a voltage or a current if the first is in volts or amperes, is a symbol such as Vg or
   Idss, or ends with a word for one. `Current range`, `Sweep voltage` and `Item` don't. `Vb,GND` is a
   setting, and so is such a pair with on, off, auto, ground, open or floating. So is `ID,A7`.
@@ -101,7 +93,7 @@ Reading the export:
   or currents. One symbol such as Vd will do too, but not between spaces.
 - A title may have a colon or an equals sign only if it ends with its unit in brackets.
 
-Finding curves:
+### Finding curves
 - The swept column is the one that moves most regularly, and a voltage wins a close contest. Time is
   swept only if nothing else is. With nothing swept, a block is one curve, called "unswept".
 - A stepped column holds still during each pass. Voltages and temperatures may be a little noisy.
@@ -118,7 +110,7 @@ Finding curves:
 - A stepped column that's blank in half of its readings or more keeps the value that was last written.
 - A pass is outward if it moves away from where its sweep began, whether up or down. So
   0 → 2 → -2 → 0 is four curves. A new step always begins with an outward pass.
-- A turning point is in the pass that arrives there. If it was read twice, each pass gets one.
+- If a turning point was read twice, each pass gets one of its readings.
 - A new run begins at new columns or settings, when the steps begin again, or at a heading between
   sweeps. Headings don't count if each step has one, or if some fall inside a pass, as on pages.
   One where the sweep sets out again as it first did isn't inside a pass, even after a short return.
@@ -128,14 +120,14 @@ Finding curves:
 - Two tests are told apart if each holds what the other sweeps. If one only measures that, or sweeps a second
   voltage, a swept column also has to jump or fly back at the heading, and so has a swept clock. `--swept`
   changes their roles, and not where they're divided.
-- Both keep the names and the values such as `T=300K` that stand above the first. A plan is only the first's.
+- Both tests keep the names and the values such as `T=300K` that stand above the first.
 - A message in the middle of a sweep doesn't end it, unless it's an abort message, and a heading
   follows it or the sweep sets out again. After its first reading, the sweep only has to set out. Later it
   has to take an even step, so a message in an uneven sweep or at a turning point can begin a run. An
   abort message after a sweep's first reading always does.
 - A voltage or a temperature that differs between blocks with the same columns labels their curves.
 
-Names:
+### Names
 - A key starts its cell, apart from a comment's mark, or follows another setting's value and has `:` or
   `=`. So `T=300K Sample=A` gives a name, and `Points per sample: 10` doesn't.
 - Quotes around a whole cell aren't part of a name. A heading gives no name, even with no readings under it.
@@ -144,7 +136,7 @@ Names:
 - A name is never read as a value, so `Sample: 300K` labels its curves only once.
 - Names and steps share 120 bytes of a file's name. The longest names are shortened first.
 
-Steps from settings or by hand:
+### Steps from settings or by hand
 - A plan with no quantity's name, or for Primary or VAR1, is the swept column's. So is one that starts
   as that column does, if its title is only Voltage or V, or is missing, unless it's VAR2's.
 - A plan may have a channel in front of a voltage's name, as in `SMU2 Gate`, and its label leaves that
@@ -163,13 +155,12 @@ Steps from settings or by hand:
 - Headings and planned points divide a block in the same way whether or not its steps are known. Only
   then are its runs joined. So a run that's repeated under one set of settings, with a heading for each
   sweep, is one run with too many sweeps.
-- A heading still begins a run if the reading above it says that it was aborted.
+- Even where each sweep has a heading, one begins a run if the reading above it says that it was aborted.
 - A damaged line is a reading if it's inside a pass either with the planned points or without them.
-- Without planned points or a heading, a reading at the start that follows a return is that return's last.
 - A run whose steps are unknown has no row for them in columns.csv, and is judged by its own settings,
   whatever `--steps` says.
 
-Joining runs:
+### Joining runs
 - Where the steps are known, settings that are repeated between sweeps begin a run unless it's joined,
   even after a return that ended one point early. Those at the tops of pages don't.
 - The next run repeats the plan if its settings change nothing when they're read along with the first
@@ -179,34 +170,33 @@ Joining runs:
   A value that only the later part gives begins a run.
 - Values within 0.2% are the same. A value or a name that a column holds has to be the same too.
 - A column with no title, as a mark for the limit may add, doesn't make the columns differ.
-- Any abort message between them keeps them apart, even under a heading. So does a heading that was
+- Any abort message between two runs keeps them apart, even under a heading. So does a heading that was
   appended to a torn reading.
 - A return that ends before its start doesn't keep them apart, unless another goes further. Nor do too
   few points, if that many at each step would make the planned number.
 - A swept cell that failed is placed by its own part alone, so at a part's first or last reading it
   can keep the runs apart.
 
-Judging runs:
+### Judging runs
 - A planned stop, count or return only counts if it's in the run's own block, if it's clear which
   column it's about, and if no other setting there disagrees. A count of points may be for each sweep
   or for the whole run.
 - A block that holds a column short of its planned stop is cut short, unless the next block takes
   that column nearer to the stop.
 - If a run's sweeps were meant to differ in length, it's still called cut short, unless each returns.
-- Returns that all end at the same place before their start are complete. A lone one is cut short.
+- Several returns that all end at the same place before their start are complete.
 - A denial has to be the whole answer, so `Aborted: no contact` and `Aborted: 0 V` are abort messages.
 - `USER ABORT` and `측정 중지` may have blank cells, quotes or a `#` around them.
-- An abort message under a heading that has no readings isn't charged to the run before.
 - A run that stopped exactly between two sweeps looks complete, unless its settings or another run
   show more steps. The index's reason says what "complete" rests on.
 
-Writing:
+### Writing
 - A run that was aborted before its first reading isn't in the index. Its lines are in settings.csv.
 - A number keeps all of its digits and gains none, so 1.5 kΩ is written 1.5e3.
 - Text that a spreadsheet would run as a formula gets a ' in front. A repeated title gets its
   column's number.
 
-Readings at one bias:
+### Readings at one bias
 - Distances are worked out in exact decimals, so a reading at just 1% is shown, and 0.2 is a tie between
   0.1 and 0.3. A curve with only one swept value has to be exactly at VALUE.
 - A VALUE with no unit is in base units, whatever prefix the heading had. If `--at` is given twice, the
@@ -216,4 +206,3 @@ Readings at one bias:
 - The roles are those in columns.csv, so a column that's `stepped between runs` is only in the label.
   A second swept column isn't shown.
 - A repeated title keeps its column's number, as in `Id_3=0.002A`.
-- A reading's remarks come before its run's, and `no reading there` has only the run's.

@@ -251,20 +251,17 @@ apply to them all:
 | 4. Limits | Outside a column of names, a cell is marked by an overflow code, or by C, T, V or O alone, before a number or right after one, unless that letter was taken for the column's unit. So is a 32-bit Status number with bit 0 or 3, and ON, Yes, Y or True under Compliance. A column that's both has just the marks of the two. 9.91E37, bare or in the column's unit, is "not measured", and isn't marked. A row says `yes` just when one of its cells is marked, and `--at` says `at the limit` if it shows such a reading. | Which titles are those of statuses or compliance, cutting a status from the front of a cell or from behind a unit, reading a Status number, the other words and phrases, marks in damaged cells, and the counts in the index and the summary |
 | 5. Never falsely complete | A run is cut short if an abort message follows it before the next heading or reading. A complete run has all the points, stops, returns and sweeps that were found in its settings or in `--steps`. None of its sweeps stops before another, a lone return gets back, and no outer step has fewer sweeps than the first. NOTES.md gives the allowances. A run whose last reading was found to be possibly torn is cut short, or possibly so. | A message on a reading's own line, how far a sweep got and whether it reached a stop, where runs begin, comparing two runs, and that a whole run is called complete |
 | 6. Nothing is overwritten | The command's only change to the disk is one save of a folder, with replacing turned off. | That the save keeps to that, and appears whole or not at all, under simulated kills, power cuts and disk failures |
-| 7. Steps stay apart | A new curve begins wherever a column was found to change its step. When steps are told apart, two names never count as one, and nor do two values in a column that was found to have no noise. | Telling two tests under the same titles apart, finding a column's noise, placing a reading whose swept or stepped cell failed, and steps with no column |
+| 7. Steps stay apart | A new curve begins wherever a column was found to change its step. When steps are told apart, two names never count as one, and nor do two values in a column that was found to have no noise. Joining runs leaves every reading as it was, in order. It adds no reading to a curve of the earlier part, and never takes curves from a block with other names or a stepped column. | Telling two tests under the same titles apart, finding a column's noise, placing a reading whose swept or stepped cell failed, steps with no column, and a joined part's sweeps, numbers and settings |
 | 8. Column order | Nothing | Random tables with `N/A` or `ERR` in any cells |
-| 9. Names and aborts keep the units | Nothing | Random names in cells, as Limits lists them, and abort messages, on any line of a table |
+| 9. A table keeps its own heading | Nothing | Random headings below another table and among settings, and random names and abort messages on any line of a table |
 | 10. Damaged lines stay in their pass | Repairing a line never stops another from being a reading. | The rule itself: which lines are repaired, their numbers, their marks and their passes |
 | 11. A curve's names | A new name clears just the names that it should. A curve has the names that were found for each of its lines, and its row in the index ends with them. | Which names hold at a line, which were given since the last reading, and the file names |
 | 12. Exact steps | Step k of a plan is exactly start + (k − 1) × step. There are just the planned number of steps, the last is exactly the planned stop, and none is beyond it. | Reading `--steps`, that a sound plan is accepted, and that each sweep is given its own step |
 | 13. Labels change no reading | Once the export is read, dividing it by names, tests and steps leaves every reading as it was. | That names and plans change nothing while the export is read |
 | 14. Spellings | Nothing | Random spellings in plans, headings, values and `--steps` |
 | 15. No joined retries | Nothing | Random steps and retries, against a model of the rule for joining |
-| 16. Joins keep curves apart | Joining runs leaves every reading as it was, in order. It adds no reading to a curve of the earlier part, and never takes curves from a block with other names or a stepped column. | That the later part begins a new sweep, its numbers, and that it has the settings that it's judged by |
-| 17. Values at one bias | `--at` takes the first of the nearest readings by exact distance, if it's within 1% of the range. It takes none only if none is that near, nothing was swept or the units differ. The line names that reading's line number, and ends with `cut short` or `possibly cut short` if its run is. A number is written as in the table, and a blank one as `?`. | Reading VALUE, that each curve gets a line, that its values come from the reading that it names, which are shown and in what order, and the other remarks |
-| 18. `--at` changes nothing else | Nothing | The files and the summary with and without it, and the summary on random exports |
-| 19. Headings, units and plans aren't readings | Nothing | Random rows of units, and plans and headings on any line of a table |
-| 20. A table keeps its own heading | Nothing | Random headings below another table and among settings, against the same table alone |
+| 16. Headings, units and plans aren't readings | Nothing | Random rows of units, and plans and headings on any line of a table |
+| 17. Values at one bias | `--at` takes the first of the nearest readings by exact distance, if it's within 1% of the range. It takes none only if none is that near, nothing was swept or the units differ. The line names that reading's line number, and ends with `cut short` or `possibly cut short` if its run is. A number is written as in the table, and a blank one as `?`. | Reading VALUE, that each curve gets a line, that its values come from the reading that it names, which are shown and in what order, the other remarks, and that the files and the summary are the same without it |
 
 It's also proved that nothing is saved once a refused format was found. Finding one is only tested.
 
