@@ -1,3 +1,5 @@
+import ./fixtures { Between }
+
 fn export_of(text: Str) -> Export { find(text.lines().map(line => copy line)) }
 
 // Shows each block as its titles and then its readings, each with its line number.
@@ -69,13 +71,6 @@ table Written | text: Str {
   n_a         | "N/A"
   err         | "ERR"
   lower       | "err"
-}
-
-table Between | text: Str {
-  comma       | ","
-  tab         | "\t"
-  semicolon   | ";"
-  spaces      | "   "
 }
 
 type Width = Int where 2 <= it <= 5
@@ -159,7 +154,7 @@ test "each cell stays in its column, whatever is blank or quoted on its line" (
   is_blank: [Bool; 2],
   remark: Remark,
 ) {
-  if between is :spaces { return }  // Spaces can't show a blank.
+  if between.is_spaces() { return }  // Spaces can't show a blank.
   numbers = List.filled_by(3, at => if is_blank.get(at) == true { "" } else { "{at}.5" })
   above = "Vd,Vg,Id,Note\n0,1,2,cold\n".replace(",", between.text)
   blocks = export_of("{above}{numbers.join(between.text)}{between.text}{remark.written}").blocks
@@ -459,7 +454,7 @@ test "a table with its own heading is read as it is alone, whatever table or set
   settings: [Interposed; 2],
   between: Between,
 ) {
-  if between is :spaces and not own.suits_spaces { return }
+  if between.is_spaces() and not own.suits_spaces { return }
   above = "Speed,Fast\nVd (V),Id (mA)\n0,0.1\n1,0.5\n2,0.7\n"
   rows = "0,10\n1,61 C\n2,99"
   stacked = "{above}{own.text}\n{settings[0].text}\n{settings[1].text}\n{rows}"

@@ -1,3 +1,5 @@
+import ./fixtures { scattered }
+
 // The lines are separated by spaces. Shows each curve as RUN.SWEEP, "<" for a return pass, and the
 // number of its readings.
 fn curves_of(lines: Str, swept_name: Str? = none) -> Text {
@@ -148,13 +150,13 @@ test "readings at different steps never share a curve, wherever each sweep stops
 test "nor do they if the swept column has to be found" (family: Family, whole: u8) {
   var longer = copy family
   longer.counts[whole % 4] = 12
-  longer.expect_steps_apart(none, line => (line + 3).pow(3) * 37 % 211)
+  longer.expect_steps_apart(none, scattered)
 }
 
 // Each digit of `drains` is a reading, with the same place in `gates` as its step. A ? has failed.
 fn curves_at(drains: Str, gates: Str) -> Text {
   lines = List.filled_by(drains.size, at => {
-    "{drains[at..=at]},{gates[at..=at]},{(at + 3).pow(3) * 37 % 211}".replace("?", "N/A")
+    "{drains[at..=at]},{gates[at..=at]},{scattered(at)}".replace("?", "N/A")
   })
 
   curves_of("{heading} {lines.join(" ")}".replace("_", ""))
@@ -243,7 +245,7 @@ fn Whole.curves(self, write: fn(Int, Int) -> Text) -> Text {
   for gate in 1..=3 {
     for digit in "01234{@back.positions}".bytes {
       at = lines.size
-      lines.push("{write(at, 1000 * points[digit - '0'])},{gate},{(at + 3).pow(3) * 37 % 211}")
+      lines.push("{write(at, 1000 * points[digit - '0'])},{gate},{scattered(at)}")
     }
   }
 
@@ -297,7 +299,7 @@ fn scheduled_curves(drains: Str, points: Int? = none) -> Text {
   lines = List.filled_by(drains.size, at => if drains[at] == 'H' {
     "Vd,Id"
   } else {
-    "{drains[at..=at]},{(at + 3).pow(3) * 37 % 211}"
+    "{drains[at..=at]},{scattered(at)}"
   })
 
   planned = points.map(count => "Points={count}") else ""

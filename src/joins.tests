@@ -1,3 +1,4 @@
+import ./fixtures { scattered }
 import ./runs
 import ./samples
 
@@ -13,7 +14,7 @@ fn export_of(text: Str) -> List<Text> {
       else => if word.bytes.first_items(1).all(byte => byte.is_digit()) and not word.has(',') {
         (digits, rest) = word.cut('+')
         for digit in digits.chars {
-          current = (lines.size + 3).pow(3) * 37 % 211
+          current = scattered(lines.size)
           lines.push("{digit},{current}{rest.map(cell => ",{cell}") else ""}")
         }
       } else {

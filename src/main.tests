@@ -2,6 +2,7 @@
 import server/scenarios {
   CommandResult, check_all_or_nothing, check_concurrent, read_file, run_command, write_file,
 }
+import ./fixtures { Between }
 
 const family = """
   시료: NMOS-7
@@ -188,8 +189,7 @@ test "a quantity that wasn't measured marks no reading" with scenarios {
     + "1,4.1E-05,+9.910000E+37\n2,1.0E-04 C,+9.910000E+37\n3,+9.900000E+37,+9.910000E+37\n"
   with_export(export, () => {
     expect run_command("in out") == CommandResult {
-      stdout: "run 1 (lines 2-5): Voltage swept, 1 curve, 2 at the limit; "
-        + "unknown: nothing says how far it should go\n",
+      stdout: "run 1 (lines 2-5): Voltage swept, 1 curve, 2 at the limit; {unknown}\n",
     }
 
     rest = "Resistance: not measured,run 1 sweep 1 outward"
@@ -272,14 +272,14 @@ test "a curve is labeled with its step, though its first cell there overflowed" 
   })
 }
 
-const is_unknown = "unknown: nothing says how far it should go\n"
+const unknown = "unknown: nothing says how far it should go"
 
 test "a phrase or a hexadecimal word under Status marks the limit" with scenarios {
   export = "Vd (V),Id (mA),Status\n0,0.01,OK\n1,0.52,No current limit\n2,0.83,0x00\n"
     + "3,1.0,Current limit\n4,1.0,0x08\n5,1.0,VOLTAGE LIMIT\n"
   with_export(export, () => {
     expect run_command("in out") == CommandResult {
-      stdout: "run 1 (lines 2-7): Vd swept, 1 curve, 3 at the limit; {is_unknown}",
+      stdout: "run 1 (lines 2-7): Vd swept, 1 curve, 3 at the limit; {unknown}\n",
     }
 
     expect lines_of("run01_curve01_outward.csv")[3..6] == [
@@ -296,8 +296,8 @@ test "so do ON under Compliance, and the Korean words" with scenarios {
     + "3,10.0,제한\n4,10.0,한계\n"
   with_export(export, () => {
     expect run_command("in out") == CommandResult {
-      stdout: "run 1 (lines 2-5): Vd swept, 1 curve, 2 at the limit; {is_unknown}"
-        + "run 2 (lines 8-12): 게이트 전압 swept, 1 curve, 2 at the limit; {is_unknown}",
+      stdout: "run 1 (lines 2-5): Vd swept, 1 curve, 2 at the limit; {unknown}\n"
+        + "run 2 (lines 8-12): 게이트 전압 swept, 1 curve, 2 at the limit; {unknown}\n",
     }
 
     expect lines_of("run02_curve01_outward.csv")[1] == "8,0,1e-7,,no,,run 2 sweep 1 outward"
@@ -351,7 +351,7 @@ test "a damaged line keeps its reading and its mark" with scenarios {
 test "a damaged line doesn't split its run" with scenarios {
   with_export("Vd (V),Id (mA)\n0,0.01\n1,0.52\n2,0.76\n3,0.88\nxx 4,0.93\n5,0.96\n6,0.97\n", () => {
     expect run_command("in out")
-      == CommandResult { stdout: "run 1 (lines 2-8): Vd swept, 1 curve; {is_unknown}" }
+      == CommandResult { stdout: "run 1 (lines 2-8): Vd swept, 1 curve; {unknown}\n" }
   })
 }
 
@@ -392,13 +392,6 @@ fn expect_refusal(complaint: Text?) {
   }
 }
 
-table Between | text: Str {
-  tab         | "\t"
-  semicolon   | ";"
-  spaces      | "  "
-  comma       | ","
-}
-
 table Title | text: Str | is_quantity: Bool {
   voltage   | "Vg"      | true
   current   | "전류"    | true
@@ -430,7 +423,7 @@ test "a table is refused just when most of a quantity's cells have decimal comma
   expect (formats.first_unread(lines) is not none) == is_refused
 
   // Between spaces, a name's comma isn't refused, but README.md says that it splits its line.
-  if foreign.between is :spaces and not is_refused { return }
+  if foreign.between.is_spaces() and not is_refused { return }
   with_export(lines.join("\n"), () => {
     expect_refusal(if is_refused { "line {first} has a decimal comma" } else { none })
   })
@@ -657,24 +650,26 @@ const low_sweep = first_sweep + "3,0.75\n"
 const middle_sweep = "0,0.02\n1,0.93\n2,1.41\n3,1.52\n"
 const high_sweep = "0,0.03\n1,1.34\n2,2.12\n3,2.29\n"
 
-fn expect_summary(export: Str, summary: [Str]) {
+// The command has to succeed, and print just these lines.
+fn expect_printed(export: Str, command: Str, printed: [Str]) {
   with_export(export, () => {
-    expect run_command("in out")
-      == CommandResult { stdout: summary.map(line => "{line}\n").join("") }
+    expect run_command(command)
+      == CommandResult { stdout: printed.map(line => "{line}\n").join("") }
   })
 }
 
 test "a plan for Vds is the plan of the column Vd" with scenarios {
-  expect_summary("Vds Start=0 V Stop=3 V Step=1 V\n{titles}{low_sweep}", [
+  expect_printed("Vds Start=0 V Stop=3 V Step=1 V\n{titles}{low_sweep}", "in out", [
     "run 1 (lines 3-6): Vd swept, 1 curve; complete: it matches its settings",
   ])
 }
 
 test "it judges the sweeps, and leaves the steps to the gate's plan" with scenarios {
-  expect_summary(
+  expect_printed(
     "Sample: A\nVds Start=0 V Stop=3 V Step=1 V\nVgs Start=1 V Stop=3 V Step=1 V\n"
       + "{titles}{low_sweep}{middle_sweep}{high_sweep}"
       + "Sample: B\nDrain voltage Start=0 V Stop=5 V Step=1 V\n{titles}{low_sweep}",
+    "in out",
     [
       "run 1 (lines 5-16): Vd swept, Vgs stepped, Sample=A, 3 curves; complete: it matches its settings",
       "run 2 (lines 20-23): Vd swept, Sample=B, 1 curve; cut short: sweep 1 doesn't reach the planned stop at 5",
@@ -683,9 +678,10 @@ test "it judges the sweeps, and leaves the steps to the gate's plan" with scenar
 }
 
 test "the gate's plan gives steps though it has the drain's values" with scenarios {
-  expect_summary(
+  expect_printed(
     "Vd Start=0 V Stop=3 V Step=1 V\nGate Start=0 V Stop=3 V Step=1 V\n"
       + "DrainV (V),DrainI (mA)\n{low_sweep}{middle_sweep}",
+    "in out",
     [
       "run 1 (lines 4-11): DrainV swept, Gate stepped, 2 curves; cut short: it has 2 of 4 planned sweeps",
     ],
@@ -693,9 +689,10 @@ test "the gate's plan gives steps though it has the drain's values" with scenari
 }
 
 test "a channel's plan gives no steps if the swept column follows it" with scenarios {
-  expect_summary(
+  expect_printed(
     "SMU1 Start=0 V Stop=3 V Step=1 V\nSMU2 Start=1 V Stop=2 V Step=1 V\n"
       + "{titles}{low_sweep}{middle_sweep}",
+    "in out",
     ["run 1 (lines 4-11): Vd swept, SMU2 stepped, 2 curves; complete: its sweeps match each other"],
   )
 }
@@ -712,7 +709,7 @@ test "a run goes on past repeated settings, and past a line with the time" with 
     + "Time: 10:30\n{titles}{low_sweep}Time: 10:31\n{titles}{middle_sweep}"
     + "Time: 10:32\n{titles}{high_sweep}"
   rest = "3 curves; complete: its sweeps match each other"
-  expect_summary(export, [
+  expect_printed(export, "in out", [
     "run 1 (lines 4-21): Vd swept, Vg stepped, Sample=A, {rest}",
     "run 2 (lines 26-41): Vd swept, Vg stepped, Sample=B, {rest}",
   ])
@@ -741,7 +738,7 @@ test "a run doesn't go on if it stopped, or if the next has too many sweeps" wit
   export = "{again}{first_sweep}{again}{low_sweep}Aborted by user\n{again}{low_sweep}"
     + "{again}{low_sweep}{middle_sweep}{high_sweep}"
   short = "Vd swept, Vg stepped, 1 curve; cut short:"
-  expect_summary(export, [
+  expect_printed(export, "in out", [
     "run 1 (lines 4-6): {short} sweep 1 doesn't reach the planned stop at 3",
     "run 2 (lines 10-13): {short} line 14 says that it was stopped",
     "run 3 (lines 18-21): {short} it has 1 of 3 planned sweeps",
@@ -749,19 +746,10 @@ test "a run doesn't go on if it stopped, or if the next has too many sweeps" wit
   ])
 }
 
-fn expect_at(export: Str, options: Str, printed: [Str]) {
-  with_export(export, () => {
-    expect run_command("in out {options}")
-      == CommandResult { stdout: printed.map(line => "{line}\n").join("") }
-  })
-}
-
-const no_plan = "1 curve; unknown: nothing says how far it should go"
-
 test "--at prints a line for each curve under its run's summary" with scenarios {
   export = "Vd (V),Vg (V),Id (mA)\n0,1,0.01\n1,1,0.52\n2,1,0.71\n3,1,0.75\n"
     + "0,2,0.02\n1,2,0.93\n2,2,1.41\n3,2,1.52\n"
-  expect_at(export, "--at 2V", [
+  expect_printed(export, "in out --at 2V", [
     "run 1 (lines 2-9): Vd swept, Vg stepped, 2 curves; complete: its sweeps match each other",
     "  run 1 sweep 1 Vg=1V outward: Vd=2V, Id=0.00071A (line 4)",
     "  run 1 sweep 2 Vg=2V outward: Vd=2V, Id=0.00141A (line 8)",
@@ -772,7 +760,7 @@ test "it gives the measured and fixed columns of each pass" with scenarios {
   export = "Sample: P1\nVg (V),Id (uA),Vd (V),Ig (pA)\n0,-0.012,-0.1,1.1\n-0.5,-1.25,-0.1,2.7\n"
     + "-1,-14.8,-0.1,4.2\n-1.5,-41.0,-0.1,9.6\n-1,-15.9,-0.1,4.4\n-0.5,-1.61,-0.1,2.3\n"
     + "0,-0.019,-0.1,0.8\n"
-  expect_at(export, "--at -500mV", [
+  expect_printed(export, "in out --at -500mV", [
     "run 1 (lines 3-9): Vg swept, Sample=P1, 2 curves; complete: it returns to its start",
     "  run 1 sweep 1 Sample=P1 outward: Vg=-0.5V, Id=-1.25e-6A, Vd=-0.1V, Ig=2.7e-12A (line 4)",
     "  run 1 sweep 1 Sample=P1 return: Vg=-0.5V, Id=-1.61e-6A, Vd=-0.1V, Ig=2.3e-12A (line 8)",
@@ -783,7 +771,7 @@ test "it takes a value that was read back, and says that a run was cut short" wi
   above = "Vd Start=0 V Stop=3 V Step=1 V\n{titles}"
   export = "Device: D1\n{above}0.0002,0.01\n0.9997,0.52\n2.0003,0.71\n2.9998,0.75\n"
     + "Device: D2\n{above}0.0001,0.02\n1.0002,0.48\n1.9996,0.66\n"
-  expect_at(export, "--at 3", [
+  expect_printed(export, "in out --at 3", [
     "run 1 (lines 4-7): Vd swept, Device=D1, 1 curve; complete: it matches its settings",
     "  run 1 sweep 1 Device=D1 outward: Vd=2.9998V, Id=0.00075A (line 7)",
     "run 2 (lines 11-13): Vd swept, Device=D2, 1 curve; cut short: sweep 1 doesn't reach the planned stop at 3",
@@ -794,12 +782,12 @@ test "it takes a value that was read back, and says that a run was cut short" wi
 test "it says that a run was possibly cut short, and never interpolates" with scenarios {
   export = "Device: D1\n{titles}{first_sweep}3,0.75\nDevice: D2\n{titles}0,0.02\n1,0.48\n2,0.66\n"
     + "Device: D3\n{titles}0,0.01\n0.75,0.43\n1.5,0.62\n2.25,0.70\n3,0.74\n"
-  expect_at(export, "--at 1V", [
-    "run 1 (lines 3-6): Vd swept, Device=D1, {no_plan}",
+  expect_printed(export, "in out --at 1V", [
+    "run 1 (lines 3-6): Vd swept, Device=D1, 1 curve; {unknown}",
     "  run 1 sweep 1 Device=D1 outward: Vd=1V, Id=0.00052A (line 4)",
     "run 2 (lines 9-11): Vd swept, Device=D2, 1 curve; possibly cut short: it stops before run 1 does",
     "  run 2 sweep 1 Device=D2 outward: Vd=1V, Id=0.00048A (line 10); possibly cut short",
-    "run 3 (lines 14-18): Vd swept, Device=D3, {no_plan}",
+    "run 3 (lines 14-18): Vd swept, Device=D3, 1 curve; {unknown}",
     "  run 3 sweep 1 Device=D3 outward: no reading there",
   ])
 }
@@ -807,7 +795,7 @@ test "it says that a run was possibly cut short, and never interpolates" with sc
 test "it follows joined runs, whose turning points are only in the outward passes" with scenarios {
   export = "Time: 10:30\n{titles}{first_sweep}1,0.54\n0,0.02\n"
     + "Time: 10:31\n{titles}0,0.02\n1,0.93\n2,1.41\n1,0.96\n0,0.03\n"
-  expect_at(export, "--steps Vg=1V,2500mV --at 2V", [
+  expect_printed(export, "in out --steps Vg=1V,2500mV --at 2V", [
     "run 1 (lines 3-14): Vd swept, Vg stepped, 4 curves; complete: it returns to its start",
     "  run 1 sweep 1 Vg=1V outward: Vd=2V, Id=0.00071A (line 5)",
     "  run 1 sweep 1 Vg=1V return: no reading there",
@@ -819,10 +807,10 @@ test "it follows joined runs, whose turning points are only in the outward passe
 test "a sweep of a current has no reading at a voltage" with scenarios {
   export = "Sample: A\nVf (V),If (mA)\n0,0.001\n1,0.52\n2,8.71\n3,19.75\n"
     + "Sample: B\nIf (A),Vf (V)\n0,0.02\n1,0.81\n2,0.93\n3,0.98\n"
-  expect_at(export, "--at 2V", [
-    "run 1 (lines 3-6): Vf swept, Sample=A, {no_plan}",
+  expect_printed(export, "in out --at 2V", [
+    "run 1 (lines 3-6): Vf swept, Sample=A, 1 curve; {unknown}",
     "  run 1 sweep 1 Sample=A outward: Vf=2V, If=0.00871A (line 5)",
-    "run 2 (lines 9-12): If swept, Sample=B, {no_plan}",
+    "run 2 (lines 9-12): If swept, Sample=B, 1 curve; {unknown}",
     "  run 2 sweep 1 Sample=B outward: no reading there",
   ])
 }
@@ -836,8 +824,8 @@ test "the earlier of two readings that are as near is shown" with scenarios {
     """
   var export = copy titles
   for volts, current in currents.words().list() { export.add("{volts},{current}\n") }
-  expect_at(export, "--at 30.5V", [
-    "run 1 (lines 2-62): Vd swept, {no_plan}",
+  expect_printed(export, "in out --at 30.5V", [
+    "run 1 (lines 2-62): Vd swept, 1 curve; {unknown}",
     "  run 1 sweep 1 outward: Vd=30V, Id=0.002710A (line 32)",
   ])
 }
@@ -897,8 +885,8 @@ test "a reading whose swept cell failed isn't shown at the value that was guesse
 }
 
 test "nor is any reading if nothing was swept" with scenarios {
-  expect_at("{titles}2,0.712\n2,0.735\n2,0.701\n2,0.718\n2,0.709\n", "--at 2", [
-    "run 1 (lines 2-6): nothing swept, {no_plan}",
+  expect_printed("{titles}2,0.712\n2,0.735\n2,0.701\n2,0.718\n2,0.709\n", "in out --at 2", [
+    "run 1 (lines 2-6): nothing swept, 1 curve; {unknown}",
     "  run 1 sweep 1 unswept: no reading there",
   ])
 }
@@ -942,7 +930,7 @@ test "transfer curves after output curves get their own steps" with scenarios {
   export = "Vd (V),Vg (V),Id (mA)\n0,1,0.01\n1,1,0.52\n2,1,0.71\n3,1,0.75\n0,2,0.02\n1,2,0.93\n"
     + "2,2,1.41\n3,2,1.52\nVd (V),Vg (V),Id (mA)\n1,0,0.001\n1,1,0.52\n1,2,0.93\n"
     + "2,0,0.002\n2,1,0.71\n2,2,1.41\n"
-  expect_at(export, "--at 2V", [
+  expect_printed(export, "in out --at 2V", [
     "run 1 (lines 2-9): Vd swept, Vg stepped, 2 curves; complete: its sweeps match each other",
     "  run 1 sweep 1 Vg=1V outward: Vd=2V, Id=0.00071A (line 4)",
     "  run 1 sweep 2 Vg=2V outward: Vd=2V, Id=0.00141A (line 8)",
@@ -956,7 +944,7 @@ test "so do output curves after a transfer curve" with scenarios {
   export = "Sample: A\nVd (V),Vg (V),Id (mA)\n0.1,0,0.001\n0.1,1,0.06\n0.1,2,0.13\n0.1,3,0.19\n"
     + "0.1,2,0.14\n0.1,1,0.07\n0.1,0,0.002\n\nVd (V),Vg (V),Id (mA)\n0,1,0.01\n1,1,0.52\n"
     + "2,1,0.71\n3,1,0.75\n0,2,0.02\n1,2,0.93\n2,2,1.41\n3,2,1.50 C\n0,3,0.03\n1,3,1.34\n"
-  expect_summary(export, [
+  expect_printed(export, "in out", [
     "run 1 (lines 3-9): Vg swept, Sample=A, 2 curves; complete: it returns to its start",
     "run 2 (lines 12-21): Vd swept, Vg stepped, Sample=A, 3 curves, 1 at the limit; cut short: sweep 3 stops before sweep 1 does",
   ])
@@ -985,13 +973,13 @@ test "units in brackets or in capitals are converted" with scenarios {
   export = "Vd,Id\n(V),(mA)\n0,0.01\n1,0.52\n2,0.71\nVg\tVd\tId\n[V]\t[V]\t[uA]\n0\t1\t0.1\n"
     + "1\t1\t520\n2\t1\t930\n0\t2\t0.2\n1\t2\t710\n2\t2\t1000 C\nVCE (V),IC (MA),IB (UA)\n"
     + "0,0.01,10.4\n1,1.52,9.7\n2,1.71,10.9\n3,1.75,9.1\n"
-  expect_at(export, "--at 2V", [
-    "run 1 (lines 3-5): Vd swept, 1 curve; unknown: nothing says how far it should go",
+  expect_printed(export, "in out --at 2V", [
+    "run 1 (lines 3-5): Vd swept, 1 curve; {unknown}",
     "  run 1 sweep 1 outward: Vd=2V, Id=0.00071A (line 5)",
     "run 2 (lines 8-13): Vg swept, Vd stepped, 2 curves, 1 at the limit; complete: its sweeps match each other",
     "  run 2 sweep 1 Vd=1V outward: Vg=2V, Id=0.000930A (line 10)",
     "  run 2 sweep 2 Vd=2V outward: Vg=2V, Id=0.001000A (line 13); at the limit",
-    "run 3 (lines 15-18): VCE swept, 1 curve; unknown: nothing says how far it should go",
+    "run 3 (lines 15-18): VCE swept, 1 curve; {unknown}",
     "  run 3 sweep 1 outward: VCE=2V, IC=0.00171A, IB=1.09e-5A (line 17)",
   ])
 }
@@ -1000,14 +988,14 @@ test "a new heading holds though settings follow it, or its titles have numbers"
   export = "Vd (V),Id (mA)\n0,0.01\n1,0.52\n2,0.71\nSweep,Vd\nDelay = 1 s\n0,0.02\n1,0.63\n"
     + "2,0.85\nVg,Capacitance\nFrequency = 1 MHz\n0,1.1e-12\n1,2.3e-12\n2,2.9e-12\n"
     + "Ch 1 (V)  Ch 2 (uA)\n0 10\n1 610\n2 990\n"
-  expect_at(export, "--at 2", [
+  expect_printed(export, "in out --at 2", [
     "run 1 (lines 2-4): Vd swept, 1 curve; complete: it matches another run",
     "  run 1 sweep 1 outward: Vd=2V, Id=0.00071A (line 4)",
     "run 2 (lines 7-9): Vd swept, 1 curve; complete: it matches another run",
     "  run 2 sweep 1 outward: Vd=2V, Id=0.00085A (line 9)",
-    "run 3 (lines 12-14): Vg swept, 1 curve; unknown: nothing says how far it should go",
+    "run 3 (lines 12-14): Vg swept, 1 curve; {unknown}",
     "  run 3 sweep 1 outward: Vg=2, Capacitance=2.9e-12 (line 14)",
-    "run 4 (lines 16-18): Ch 1 swept, 1 curve; unknown: nothing says how far it should go",
+    "run 4 (lines 16-18): Ch 1 swept, 1 curve; {unknown}",
     "  run 4 sweep 1 outward: Ch 1=2V, Ch 2=0.000990A (line 18)",
   ])
 }
@@ -1016,11 +1004,11 @@ test "a table of devices or dies keeps its readings and marks" with scenarios {
   export = "Vd,Id\n0,0.01\n1,0.52\n2,0.71\nDevice,Vgate,Idrain\nD1,0,1e-9\nD1,1,2.3e-6\n"
     + "D1,2,2.9e-6 C\nD1,3,2.9e-6 V\nVd,Id\n0,0.01\n1,0.52\n2,0.71\nDie,Vb,Capacitance\n"
     + "D7,0,1.1e-12\nD7,-1,0.8e-12\nD7,-2,0.7e-12\n"
-  expect_summary(export, [
+  expect_printed(export, "in out", [
     "run 1 (lines 2-4): Vd swept, 1 curve; complete: it matches another run",
-    "run 2 (lines 6-9): Vgate swept, 1 curve, 2 at the limit; unknown: nothing says how far it should go",
+    "run 2 (lines 6-9): Vgate swept, 1 curve, 2 at the limit; {unknown}",
     "run 3 (lines 11-13): Vd swept, 1 curve; complete: it matches another run",
-    "run 4 (lines 15-17): Vb swept, 1 curve; unknown: nothing says how far it should go",
+    "run 4 (lines 15-17): Vb swept, 1 curve; {unknown}",
   ])
 }
 
@@ -1030,13 +1018,13 @@ test "a yes marks the limit under the other titles for compliance" with scenario
     + "2,1.00,1\nV4,Id,Compliance (Y/N)\n0,0.01,N\n1,0.52,N\n2,1.00,Y\nV5,Id,컴플라이언스\n"
     + "0,0.01,OFF\n1,0.52,OFF\n2,1.00,ON\nV6,Id,Compliance (mA)\n0,0.01,1\n1,0.52,1\n"
     + "2,1.00,1\n"
-  expect_summary(export, [
-    "run 1 (lines 2-4): V1 swept, 1 curve, 1 at the limit; unknown: nothing says how far it should go",
-    "run 2 (lines 6-8): V2 swept, 1 curve, 1 at the limit; unknown: nothing says how far it should go",
-    "run 3 (lines 10-12): V3 swept, 1 curve, 1 at the limit; unknown: nothing says how far it should go",
-    "run 4 (lines 14-16): V4 swept, 1 curve, 1 at the limit; unknown: nothing says how far it should go",
-    "run 5 (lines 18-20): V5 swept, 1 curve, 1 at the limit; unknown: nothing says how far it should go",
-    "run 6 (lines 22-24): V6 swept, 1 curve; unknown: nothing says how far it should go",
+  expect_printed(export, "in out", [
+    "run 1 (lines 2-4): V1 swept, 1 curve, 1 at the limit; {unknown}",
+    "run 2 (lines 6-8): V2 swept, 1 curve, 1 at the limit; {unknown}",
+    "run 3 (lines 10-12): V3 swept, 1 curve, 1 at the limit; {unknown}",
+    "run 4 (lines 14-16): V4 swept, 1 curve, 1 at the limit; {unknown}",
+    "run 5 (lines 18-20): V5 swept, 1 curve, 1 at the limit; {unknown}",
+    "run 6 (lines 22-24): V6 swept, 1 curve; {unknown}",
   ])
 }
 
@@ -1046,7 +1034,7 @@ test "a run that was stopped or torn isn't complete" with scenarios {
     + "2,2,1.41\n측정 중지\nSample: C\nVd,Vg,Id\n0,1,0.01\n1,1,0.52\n2,1,0.71\n0,2,0.02\n"
     + "1,2,0.93\n2,2,1.41\nUser abort: No\nSample: D\nVd,Vg,Id\n0,1,1.0E-09\n1,1,5.2E-04\n"
     + "2,1,7.1E-04\n0,2,2.0E-09\n1,2,9.3E-04\n2,2,1.4E-0"
-  expect_summary(export, [
+  expect_printed(export, "in out", [
     "run 1 (lines 3-8): Vd swept, Vg stepped, Sample=A, 2 curves; cut short: line 9 says that it was stopped",
     "run 2 (lines 12-17): Vd swept, Vg stepped, Sample=B, 2 curves; cut short: line 18 says that it was stopped",
     "run 3 (lines 21-26): Vd swept, Vg stepped, Sample=C, 2 curves; complete: its sweeps match each other",
@@ -1059,8 +1047,8 @@ test "neither a plan atop a page nor a message after the first reading harms a r
     + "Vg Start=0 V Stop=0.5 V Step=0.5 V\nVd (V),Id (mA)\n1,0.52\n2,0.71\n-2,-1.41\n"
     + "-1,-0.93\n0,0.02\n1,0.93\n2,1.41\nSample: B\nVg (V),Id (mA)\n0,0.01\nprobe lifted\n"
     + "1,0.52\n2,0.71\n3,0.75\n"
-  expect_summary(export, [
+  expect_printed(export, "in out", [
     "run 1 (lines 3-14): Vd swept, Vg stepped, 2 curves; complete: its sweeps match each other",
-    "run 2 (lines 17-21): Vg swept, Sample=B, 1 curve; unknown: nothing says how far it should go",
+    "run 2 (lines 17-21): Vg swept, Sample=B, 1 curve; {unknown}",
   ])
 }

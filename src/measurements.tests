@@ -1,3 +1,5 @@
+import ./fixtures { scattered }
+
 // The lines are separated by spaces, and H is the heading again. Gives each part's count of
 // readings.
 fn part_sizes(heading: Str, lines: Str) -> List<Int> {
@@ -42,7 +44,7 @@ test "nor is any other page, wherever it begins" {
       for _ in 0..repeats {
         at = lines.size
         heading = if at > 0 and at % page_size == 0 { "H " } else { "" }
-        lines.push("{heading}{Char(digit)},{gate},{(at + 3).pow(3) * 37 % 211},{at}")
+        lines.push("{heading}{Char(digit)},{gate},{scattered(at)},{at}")
       }
     }
   }

@@ -2,6 +2,7 @@
 import ./curves
 import ./encodings
 import ./exports
+import ./fixtures { scattered }
 import ./joins
 import ./layout
 import ./measurements
@@ -66,7 +67,7 @@ fn Setup.planned_points(self) -> List<Point> {
       curve += 1
       for position in positions {
         noise = if @is_read_back { points.size * points.size % 3 - points.size % 2 } else { 0 }
-        current = 300 * position * (step + 1) + (points.size + 3).pow(3) * 37 % 211
+        current = 300 * position * (step + 1) + scattered(points.size)
         points.push(Point {
           curve,
           pass: if pass % 2 == 0 { "outward" } else { "return" },
@@ -442,7 +443,7 @@ test "the index gives only steps and ranges that were really read" (failed: u8, 
   var text = "Vd,Vg,Id\n"
   for at in 0..15 {
     if has_blocks and at % 5 == 0 { text.add("Try = {at}\n") }
-    var row: List<Text> = ["{at % 5}", "{at / 5 + 1}", "{(at + 3).pow(3) * 37 % 211}"]
+    var row: List<Text> = ["{at % 5}", "{at / 5 + 1}", "{scattered(at)}"]
     if at == failed % 15 { row[column] = code }
     text.add("{row.join(",")}\n")
   }
@@ -615,7 +616,7 @@ fn Bench.export(self) -> Text {
   text.add("{@title.of(@swept)} (V),Drain current (mA){held}\n")
   for step in 1..=@sweep_count {
     for point in 0..(if @reaches_stop { 4 } else { 3 }) {
-      current = (4 * step + point).pow(3) * 37 % 211
+      current = scattered(4 * step + point - 3)
       text.add("{point},{current}{if held.is_empty() { "" } else { ",{step}" }}\n")
     }
   }
@@ -746,9 +747,7 @@ test "a run goes on into the next just when the rule says, and never after it st
     var sizes: List<Int> = if part.is_double { [4] } else { [] }
     sizes.push(if part.ending == :short { 3 } else { 4 })
     for size in sizes {
-      for point in 0..size {
-        text.add("{origin + point},{(text.size + 3).pow(3) * 37 % 211}\n")
-      }
+      for point in 0..size { text.add("{origin + point},{scattered(text.size)}\n") }
     }
 
     own = Modeled {
