@@ -3,7 +3,7 @@
 import server/scenarios {
   CommandResult, check_all_or_nothing, check_concurrent, read_file, run_command, write_file,
 }
-import ./command_tests/texts { family }
+import ./command_tests/texts { family, two_sweeps }
 
 // Runs a test's commands on a machine where the file "in" holds this export.
 pub fn with_export(export: [u8], scene: fn()) {
@@ -74,6 +74,19 @@ test "neither the export nor earlier results are overwritten" with scenarios {
     }
 
     expect read_file("in") == family and read_file("out/index.csv") == "mine"
+  })
+}
+
+test "a folder that has a file already is left as it was" with scenarios {
+  with_export(two_sweeps, () => {
+    write_file("out/index.csv", "earlier results\n")
+    expect run_command("in out") == CommandResult {
+      exit_code: 3,
+      stderr: "sweepsplit: out already exists, so choose a new or empty folder\n",
+    }
+
+    expect read_file("out/index.csv") == "earlier results\n"
+    expect read_file("out/columns.csv") is none
   })
 }
 

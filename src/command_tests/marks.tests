@@ -68,3 +68,12 @@ test "a quantity that wasn't measured marks no reading" with scenarios {
     expect lines_of("columns.csv")[3] == "1,Resistance,Ω,measured"
   })
 }
+
+test "three-letter statuses mark the limit in a table with no heading" with scenarios {
+  export = "NAV+0.000E+00,NAI+1.000E-09\nNAV+1.000E+00,NAI+6.700E-04\n"
+    + "NAV+2.000E+00,CAI+1.000E-03\nNAV+3.000E+00,CAI+1.000E-03\n"
+  expect_printed(export, "in out --at 2", [
+    "run 1 (lines 1-4): column 1 swept, 1 curve, 2 at the limit; {unknown}",
+    "  run 1 sweep 1 outward: column 1=2.000, column 2=0.001000 (line 3); at the limit",
+  ])
+}

@@ -115,3 +115,13 @@ test "UTF-16 is refused in either byte order, and zero bytes that only pad are a
     expect_refusal(if before == after { none } else { "line {above.count("\n") + 1} is in UTF-16" })
   })
 }
+
+test "an export that was aborted before its first reading is refused" with scenarios {
+  export =
+    "Sample: A\nVd Start=0 V Stop=2 V Step=1 V\nVd (V),Id (mA)\n" + "Measurement aborted by user\n"
+  with_export(export, () => {
+    expect run_command("in out")
+      == CommandResult { exit_code: 1, stderr: "sweepsplit: found no readings in in\n" }
+    expect read_file("out/index.csv") is none
+  })
+}

@@ -46,3 +46,16 @@ test "a damaged line stays in its pass, in either of two stacked tests" with sce
     expect indexed_curves() == ["Vg=1 2-4", "Vg=2 5-7", "Vd=1 9-11", "Vd=2 12-14"]
   })
 }
+
+test "a plan judges only the first of two stacked tests, and not the block after them"
+    with scenarios {
+  export = "T = 300 K\nVd Stop = 3 V\nVd (V),Vg (V),Id (mA)\n0,1,0.01\n1,1,0.52\n2,1,0.71\n"
+    + "0,2,0.02\n1,2,0.93\n2,2,1.41\nVd (V),Vg (V),Id (mA)\n1,0,0.001\n1,1,0.52\n1,2,0.93\n"
+    + "2,0,0.002\n2,1,0.71\n2,2,1.41\nT = 350 K\nVd (V),Vg (V),Id (mA)\n0,1,0.01\n"
+    + "1,1,0.44\n2,1,0.61\n0,2,0.02\n1,2,0.81\n2,2,1.22\n"
+  expect_printed(export, "in out", [
+    "run 1 (lines 4-9): Vd swept, Vg stepped, T=300K, 2 curves; cut short: sweep 1 doesn't reach the planned stop at 3",
+    "run 2 (lines 11-16): Vg swept, Vd stepped, T=300K, 2 curves; complete: its sweeps match each other",
+    "run 3 (lines 19-24): Vd swept, Vg stepped, T=350K, 2 curves; complete: its sweeps match each other",
+  ])
+}

@@ -48,3 +48,21 @@ test "a run that was stopped or torn isn't complete" with scenarios {
     "run 4 (lines 30-35): Vd swept, Vg stepped, Sample=D, 2 curves; possibly cut short: its last reading is incomplete",
   ])
 }
+
+test "a run is cut short if an outer step lacks a sweep" with scenarios {
+  export = "Vd (V),Vg (V),Vb (V),Id (mA)\n0,1,0,0.01\n1,1,0,0.52\n2,1,0,0.71\n0,2,0,0.02\n"
+    + "1,2,0,0.93\n2,2,0,1.41\n0,3,0,0.03\n1,3,0,1.34\n2,3,0,2.12\n0,1,-1,0.01\n"
+    + "1,1,-1,0.33\n2,1,-1,0.42\n0,2,-1,0.02\n1,2,-1,0.76\n2,2,-1,1.08\n"
+  expect_printed(export, "in out", [
+    "run 1 (lines 2-16): Vd swept, Vb stepped, Vg stepped, 5 curves; cut short: a step of Vb has 2 of 3 sweeps",
+  ])
+}
+
+test "a sweep that lacks its planned return is cut short, though its cells have their own units"
+    with scenarios {
+  export = "Mode = Double\nVd (V);Id (mA)\n0;12 pA\n500 mV;1.25㎂\n1;0.52\n1.5;0.71\n"
+  expect_printed(export, "in out --at 500mV", [
+    "run 1 (lines 3-6): Vd swept, 1 curve; cut short: sweep 1 lacks its planned return",
+    "  run 1 sweep 1 outward: Vd=0.500V, Id=1.25e-6A (line 4); cut short",
+  ])
+}
