@@ -50,6 +50,14 @@ pub fn Column.title(self) -> Text {
 
 pub fn titles(all: [Column]) -> List<Text> { all.map(column => column.title()) }
 
+// The column that the user means by a name, which may have its unit.
+pub fn find(all: [Column], name: Str?) -> Size? {
+  wanted = try name
+  all.find_where(column => {
+    column.name.equals_no_case_ascii(wanted) or column.title().equals_no_case_ascii(wanted)
+  })
+}
+
 // A `limit_status`, such as Compliance Status, has the marks of both a status and a flag.
 pub type Purpose = quantity | counter | time | label | status | limit_flag | limit_status
 

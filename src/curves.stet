@@ -165,7 +165,7 @@ fn infer_roles(found: [Block], swept_name: Str?) -> List<Roles> {
     if each_one.axis is none { each_one.steps.is_empty() }
   }
 
-  var inferred = found.map(block => roles.infer(block, find_column(block, swept_name)))
+  var inferred = found.map(block => roles.infer(block, columns.find(block.columns, swept_name)))
   var usual = Map<List<Text>, Size>()
   for at, block in found {
     if block.readings.size > 2 and block.portion is not :later and inferred[at].axis is some(axis) {
@@ -182,13 +182,6 @@ fn infer_roles(found: [Block], swept_name: Str?) -> List<Roles> {
   }
 
   inferred
-}
-
-pub fn find_column(block: Block, name: Str?) -> Size? {
-  wanted = try name
-  block.columns.find_where(column => {
-    column.name.equals_no_case_ascii(wanted) or column.title().equals_no_case_ascii(wanted)
-  })
 }
 
 // The values of all the stepped columns at one reading.

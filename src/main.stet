@@ -5,16 +5,14 @@ import io
 import printf
 import system
 import ./biases { Bias }
-import ./blocks { Note }
-import ./curves
+import ./blocks { Block, Note }
+import ./columns
+import ./curves { SplitBlock }
 import ./encodings
-import ./exports
 import ./formats
-import ./joins
-import ./measurements
+import ./pipeline { Choices }
 import ./report
 import ./runs { Run }
-import ./samples
 import ./schedules { Schedule }
 import ./verdicts { Verdict }
 
@@ -56,55 +54,21 @@ Options is cli.Cli {
 type Failure = no_readings(Text) | bad_input(Text) | write_failed(Text)
 
 fn split(options: Options) {
-  by_hand = listed_steps(options)
+  choices = Choices { swept: options.swept, by_hand: listed_steps(options) }
   bias = chosen_bias(options)
-  bytes = io.reader(options.export.path()).read_all() catch e { fail Failure.bad_input("{e}") }
-  lines = encodings.lines(bytes)
-  if formats.first_unread(lines) is some((line, format)) {
-    fail Failure.bad_input("line {line} {format.complaint}")
-  }
+  lines = read_lines(options.export.path())
 
-  export = exports.read(lines, options.swept, by_hand)
-  if export.blocks.is_empty() {
-    fail Failure.no_readings("found no readings in {options.export.text()}")
-  }
+  export = pipeline.read(lines, choices)
+  check_blocks(export.blocks, options)
+  cut = export.cut()
+  check_choices_were_used(cut.blocks, choices)
 
-  if options.swept is some(name)
-      and export.blocks.all(block => curves.find_column(block, name) is none) {
-    fail Failure.bad_input("no column is named {name}")
-  }
-
-  notes = export.notes()
-  changes = samples.find_changes(export.blocks, lines)
-  named = measurements.divide(samples.divide(take export.blocks, changes))
-  split_blocks = curves.split_all(named, options.swept, by_hand)
-  if options.swept is some(name) and not is_swept_somewhere(name, named, split_blocks) {
-    fail Failure.bad_input("the column {name} has no values that could have been swept")
-  }
-
-  if by_hand is some(listed)
-      and not split_blocks.any(block => block.schedule?.is_by_hand() == true) {
-    fail Failure.bad_input(
-      "no block can use --steps, which needs sweeps with no stepped column, and no column or setting for {listed.name}"
-    )
-  }
-
-  joined = joins.join_runs(split_blocks)
-  all = runs.of_blocks(joined)
-  judged = verdicts.judge_all(all, notes)
-  save_folder(options.folder.path(), all, judged, notes) catch e {
-    fail Failure.write_failed(
-      if e.code == "exists" {
-        "{options.folder.text()} already exists, so choose a new or empty folder"
-      } else {
-        "couldn't write {options.folder.text()}: {e.text()}"
-      }
-    )
-  }
-
-  for line in report.printed_lines(all, judged, bias) {
-    Console.print(printf.replace_control_chars(line))
-  }
+  cut.judge((all, judged, notes) => {
+    save_folder(options.folder, all, judged, notes)
+    for line in report.printed_lines(all, judged, bias) {
+      Console.print(printf.replace_control_chars(line))
+    }
+  })
 }
 
 fn listed_steps(options: Options) -> Schedule? {
@@ -119,15 +83,45 @@ fn chosen_bias(options: Options) -> Bias? {
   bias
 }
 
-fn is_swept_somewhere(name: Str, found: [blocks.Block], split_blocks: [curves.SplitBlock]) -> Bool {
-  any at, block in found {
-    curves.find_column(block, name) is some(column)
-      and split_blocks[at].roles.axis?.column == column
+fn read_lines(export: Path) -> List<Text> {
+  bytes = io.reader(export).read_all() catch e { fail Failure.bad_input("{e}") }
+  lines = encodings.lines(bytes)
+  if formats.first_unread(lines) is some((line, format)) {
+    fail Failure.bad_input("line {line} {format.complaint}")
+  }
+
+  lines
+}
+
+fn check_blocks(found: [Block], options: Options) {
+  if found.is_empty() {
+    fail Failure.no_readings("found no readings in {options.export.text()}")
+  }
+
+  if options.swept is some(name) and found.all(block => columns.find(block.columns, name) is none) {
+    fail Failure.bad_input("no column is named {name}")
   }
 }
 
+fn check_choices_were_used(found: [SplitBlock], choices: Choices) {
+  if choices.swept is some(name) and not found.any(block => is_swept_in(block, name)) {
+    fail Failure.bad_input("the column {name} has no values that could have been swept")
+  }
+
+  if choices.by_hand is some(listed)
+      and not found.any(block => block.schedule?.is_by_hand() == true) {
+    fail Failure.bad_input(
+      "no block can use --steps, which needs sweeps with no stepped column, and no column or setting for {listed.name}"
+    )
+  }
+}
+
+fn is_swept_in(block: SplitBlock, name: Str) -> Bool {
+  columns.find(block.columns, name) is some(column) and block.roles.axis?.column == column
+}
+
 // The folder appears whole or not at all, and never replaces anything.
-fn save_folder(folder: Path, all: [Run], judged: [Verdict], notes: [Note]) {
+fn save_folder(folder: cli.File, all: [Run], judged: [Verdict], notes: [Note]) {
   options = system.TreeOptions {
     max_total_bytes: Size.largest(),
     max_entries: Size.largest(),
@@ -135,14 +129,22 @@ fn save_folder(folder: Path, all: [Run], judged: [Verdict], notes: [Note]) {
     allow_empty_target: true,
   }
 
-  file_trees.save_tree_with(folder, options, (edit tree) => {
+  file_trees.save_tree_with(folder.path(), options, (edit tree) => {
     report.write_files(
       all,
       judged,
       notes,
       (name, text) => tree.add_file(name, fill: add => add(text)),
     )
-  })
+  }) catch e {
+    fail Failure.write_failed(
+      if e.code == "exists" {
+        "{folder.text()} already exists, so choose a new or empty folder"
+      } else {
+        "couldn't write {folder.text()}: {e.text()}"
+      }
+    )
+  }
 }
 
 fn report_error(exit_code: u8, message: Str) -> u8 {

@@ -1,12 +1,10 @@
 // A model instrument writes exports whose curves are known, and the files have to agree with it.
-import ./curves
 import ./encodings
 import ./exports
 import ./fixtures { scattered }
-import ./joins
 import ./layout
 import ./measurements
-import ./samples
+import ./pipeline
 import ./schedules
 
 type Points = Int where 3 <= it <= 12
@@ -170,32 +168,29 @@ fn files_for(bytes: [u8], listed_steps: Str = "") -> Map<Text, Table> {
 // The files, and the lines for the terminal.
 fn output_for(bytes: [u8], listed_steps: Str, bias: Bias?) -> (Map<Text, Table>, List<Text>) {
   lines = encodings.lines(bytes)
-  by_hand = schedules.parse(listed_steps)
-  export = exports.read(lines, none, by_hand)
-  named = samples.divide(export.blocks, samples.find_changes(export.blocks, lines))
-  split = joins.join_runs(curves.split_all(measurements.divide(named), none, by_hand))
-  all = runs.of_blocks(split)
-  notes = export.notes()
-  var files = Map<Text, Table>()
-  judged = verdicts.judge_all(all, notes)
-  write_files(all, judged, notes, (name, text) => {
-    expect not files.has(name)
-    var reader = csv.named_reader(text, ','), rows: Table = []
-    while reader.next() {
-      rows.push(
-        Map.of_pairs(
-          List.filled_by(
-            reader.row.size,
-            at => (reader.names[at].cut(' ').0 + "", copy reader.row[at]),
-          )
-        )
-      )
-    }
-
-    files[name] = rows
+  choices = pipeline.Choices { by_hand: schedules.parse(listed_steps) }
+  var files = Map<Text, Table>(), printed = List<Text>()
+  pipeline.read(lines, choices).cut().judge((all, judged, notes) => {
+    printed = printed_lines(all, judged, bias)
+    write_files(all, judged, notes, (name, text) => {
+      expect not files.has(name)
+      files[name] = parse_table(text)
+    })
   })
 
-  (files, printed_lines(all, judged, bias))
+  (files, printed)
+}
+
+// A row's cells go by the first words of their titles.
+fn parse_table(text: Str) -> Table {
+  var reader = csv.named_reader(text, ','), rows: Table = []
+  while reader.next() {
+    var row = Map<Text, Text>()
+    for at in 0..reader.row.size { row[reader.names[at].cut(' ').0] = reader.row[at] }
+    rows.push(row)
+  }
+
+  rows
 }
 
 fn cell(row: Map<Text, Text>, title: Str) -> Text {
