@@ -8,7 +8,7 @@ test "a bias is written like a step" {
   expect shown(each("1.5uA", "1.5㎂")) == "1.5e-6A"
 }
 
-test "anything else is no bias" {
+test "anything but one number is no bias" {
   expect parse(each("", "V", "Vd=2V", "1V,2V", "1,5", "2,", "1V 2V", "2x", "1e", "nan", "1A/m,2"))
     is none
 }
@@ -49,7 +49,12 @@ test "a huge or tiny power is compared exactly" {
 }
 
 // In steps of 5 mV, so that ties and the edge of 1% come up.
-test "it agrees with whole millivolts" (steps: List<i8?>, pick: u8, offset: i8, is_padded: Bool) {
+test "the nearest reading is the one that whole millivolts give" (
+  steps: List<i8?>,
+  pick: u8,
+  offset: i8,
+  is_padded: Bool,
+) {
   all = steps.map(step => step.map(count => 5 * Int(count)))
   known = all.filter_map(value => value)
   (some(low), some(high)) = (known.min(), known.max()) else return

@@ -215,7 +215,7 @@ test "a message in a sweep doesn't replace its heading" {
     == ["Vd,Id (A) 2:0,0.001 3:1,0.003 5:2,0.004 6:3,0.005"]
 }
 
-test "nor does a setting that gets a new value, but another table's titles do" {
+test "a setting that gets a new value doesn't replace the heading, but another table's titles do" {
   above = "Sample,A1\nVd,Id (mA)\n2,1\n1,3\n"
   expect shown("{above}Sample,B2\n0,4\n1,5")[1] == "Vd,Id (A) 6:0,0.004 7:1,0.005"
   expect shown("{above}Ch 1,Ch 9\n3,4\n2,5")[1] == "Ch 1,Ch 9 6:3,4 7:2,5"
@@ -331,7 +331,7 @@ test "a sample's name or an abort message changes no value, wherever it stands" 
   expect export.notes().first_where(note => note.line == place + 1)?.is_heading == false
 }
 
-test "nor does a line of several names" (earlier: Earlier) {
+test "a line of several names changes no value, wherever it stands" (earlier: Earlier) {
   named = each(
     "Wafer,W3,Device,D1",
     "Sample,IGZO,Device,INV1",
@@ -345,7 +345,7 @@ test "nor does a line of several names" (earlier: Earlier) {
   expect readings.map(reading => shown_cell(reading.cells[1])) == List.filled(6, "0.007")
 }
 
-test "such a line is still a heading if it names a voltage, a current or a unit" {
+test "a line like a name or an abort is a heading if it names a voltage, a current or a unit" {
   titles = each("Device,Id", "Wafer,Vth", "시료,전류", "Sample,R (Ω)", "Time (s),Aborted")
   expect shown("Vd,Id (mA)\n0,1\n{titles}\n0,4")[1] == "{titles} 4:0,4"
   expect shown("Vd,Id (mA),P\n0,1,2\nVg,Ig,Aborted\n0,4,0")[1] == "Vg,Ig,Aborted 4:0,4,0"
@@ -357,7 +357,7 @@ test "the heading holds past a setting above the name, and over cells that it ha
   expect shown("Vd,Id (mA)\n0,1,5\nSample,B2\n0,4,5")[1] == "Vd,Id (A),column 3 4:0,0.004,5"
 }
 
-test "between spaces, it holds over the words of a status, but not over a wider table" {
+test "between spaces, a heading holds over the words of a status, but not over a wider table" {
   above = "Vd Id(mA) Status\n0 1 N\nSample B2\n"
   expect shown("{above}0 4 Current limit")[1] == "Vd,Id (A),Status 4:0,0.004,Current limit!"
   expect shown("{above}0 4 5 6\n1 7 8 9")[1].ends_with("column 4 4:0,4,5,6 5:1,7,8,9")
@@ -477,7 +477,7 @@ test "a setting that only looks like titles leaves the heading in force" {
   expect shown("Vd,Id (mA)\n0,1\n{setting}\nDelay = 1\nERR,4\n1,5")[1].starts_with("Vd,Id (A) 5:")
 }
 
-test "between spaces, so do one voltage, values in brackets and a sentence with a number" {
+test "between spaces, one voltage, values in brackets or a sentence leave the heading in force" {
   line =
     each("Vg Capacitance", "W 10 (um)  L 2 (um)", "Vg 2 (V)  Vb 2 (V)", "SMU 1 voltage current")
   expect shown("Vd Id(mA)\n0 1\n{line}\nDelay = 1\n0 4")[1] == "Vd,Id (A) 5:0,0.004"

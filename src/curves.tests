@@ -147,7 +147,7 @@ test "readings at different steps never share a curve, wherever each sweep stops
 }
 
 // With no whole sweep, Vg may move more than Vd does, and only the user can say which was swept.
-test "nor do they if the swept column has to be found" (family: Family, whole: u8) {
+test "steps never share a curve if the swept column has to be found" (family: Family, whole: u8) {
   var longer = copy family
   longer.counts[whole % 4] = 12
   longer.expect_steps_apart(none, scattered)

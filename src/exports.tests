@@ -37,7 +37,7 @@ test "an abort message, a sentence, a time or a line that lacks a number stays a
   expect in_a_pass(line).join(" ") == "2 3 5 6"
 }
 
-test "so does a line that isn't between two readings of one pass" {
+test "a damaged line that isn't between two readings of one pass stays a note" {
   line = each("xx,3,9", "Range,0,5", "xx,1.5,9")
   expect shown("Vd,Id\n0,1\n1,8\n2,9\n{line}\n0,2\n1,4\n2,11") == ["2 3 4", "6 7 8"]
   expect shown("Vd,Id\n0,1\n1,8\n2,9\n{line}") == ["2 3 4"]
@@ -115,7 +115,7 @@ test "a status word doesn't stand in for a number that was lost" {
   expect shown("Vd,Id,Status\n0,1,0\n1,8,0\nxx|2|8\n3,11,0").join(" ") == "2 3 5"
 }
 
-test "nor does a number in front push the last one under Status" {
+test "a number in front of a line doesn't push its last one under Status" {
   expect shown("Vd,Id,Status\n0,1,OK\n1,8,OK\n7,7,2,9.5\n3,11,OK") == ["2 3 4:2,9.5 5"]
   expect shown("Vd,Id,Status\n0,1,OK\n1,8,OK\n77,2,9,OK\n3,11,OK") == ["2 3 4:2,9 5"]
 }
@@ -131,7 +131,7 @@ test "a sweep's second line isn't made a heading by the jump before it" {
   expect shown("Vd,Id\n0,1\n1,8\n2,9\n0,2\nxx,1|30\n2,11") == ["2 3 4", "5 6:1,30 7"]
 }
 
-test "nor is one that has a turn on both sides" {
+test "a damaged line isn't made a heading by a turn on both sides of it" {
   expect shown("Vd,Id\n0,1\n1,8\n2,9\n0,2\nxx,1~30\n2,11\n0,3\n1,5\n2,6")[1] == "5 6:1,30 7"
 }
 

@@ -55,7 +55,7 @@ test "a run goes on with or without a heading, and past a denial or a message" {
   expect runs_of("P H 012 {between} 012") == together
 }
 
-test "it takes one run of a block at a time, as far as its last step" {
+test "a run takes in one run of the next block at a time, as far as its last step" {
   expect runs_of("P H 012 H 012012") == "1:3 2:3 3:3"
   expect runs_of("P H 012 T H 012 H 012 H 012") == "1:3 2:3 3:3 | 1:3"
   expect runs_of("P H 012012012 H 012 T H 012") == "1:3 2:3 3:3 | 1:3 2:3"
@@ -87,12 +87,12 @@ test "a list by hand replaces the plans of both, but isn't a repeat of another q
   expect runs_of("Vb=0 P H 012 T H 012", "Vb=1,2") == apart
 }
 
-test "a value has to be the same, but needn't be repeated" {
+test "a value in the settings has to be the same for runs to join, but needn't be repeated" {
   expect runs_of("T=300K P H 012 {each("T", "T=300K", "T=300.1K")} H 012") == together
   expect runs_of("T=300K P H 012 {each("T=77K", "Vb=1V")} H 012") == apart
 }
 
-test "so does a value or a name in a column" {
+test "a value or a name in a column has to be the same for runs to join" {
   (title, first, same, other) =
     each(("Vb", "1", "1.001", "2"), ("Ib", "1e-6", "1e-6", "2e-6"), ("Die", "D1", "D1", "D2"))
   heading = "Vd,Id,{title}"
@@ -112,7 +112,7 @@ test "a later sweep may be the first with a mark, or with a current that moves" 
   expect moving.roles.by_column == [:swept, :measured]
 }
 
-test "any abort message between them keeps a retry apart, and so does a torn line" {
+test "any abort message keeps a run apart from its retry, and so does a torn line" {
   between = each("Aborted H", "T H Aborted H", "P H Aborted P H", "T H Aborted")
   expect runs_of("P H 012 {between} 012") == apart
   expect runs_of("P Vd,Id,Status 01 2+Aborted T Vd,Id,Status 012") == apart
@@ -120,7 +120,7 @@ test "any abort message between them keeps a retry apart, and so does a torn lin
   expect runs_of("P Vd,Id,Aborted 012+0 T Vd,Id,Aborted 012+0") == together
 }
 
-test "so does a sweep that falls short of its points, its return or another sweep" {
+test "a sweep that falls short of its points, its return or another sweep keeps runs apart" {
   expect runs_of("{each("Points=4", "Mode=Dual")} P H 012 T H 012") == apart
   expect runs_of("P H 012 T H 01210") == "1:3 | 1:3 1<2"
   expect runs_of("P H 0121 T H 01210") == "1:3 1<1 | 1:3 1<2"

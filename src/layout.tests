@@ -79,7 +79,7 @@ test "a failed line has to have its table's separator and width" {
   expect kinds("0,1,2{each("", ",C")}\n{each("ERR,1,2", "ERR,1,2,C", "ERR,1,")}") == "RR"
 }
 
-test "other words don't make a failed reading" {
+test "words other than N/A and ERR don't make a failed reading" {
   expect kinds("0,1\n{each("Stop,3", "Errors,0", "Operator,N/A", "ERR,sweep aborted")}") == "R-"
   expect kinds("0 1 2\nERR = 0") == "R-"
 }
@@ -90,7 +90,7 @@ test "a failed reading may follow a message, or a setting if it has two numbers"
   expect kinds("0,1\nSample,B\nERR,0\nVd,Id\n0,1") == "R---R"
 }
 
-test "a heading or a row of units may start with the same words" {
+test "a heading or a row of units may start with N/A or ERR" {
   expect kinds("0,1,2\nErr,Vd,Id\n0,1,2") == "R-R"
   expect kinds("No,Vd,Id\nN/A,V,mA\n1,0,2".replace(",", each(",", " "))) == "--R"
 }
@@ -107,7 +107,7 @@ test "a table whose lines start with a name goes on after a message or a setting
   expect kinds("Die,Vd,Id\nVg = 2\nD1,0,1\nD1,1,3") == "--RR"
 }
 
-test "it also goes on after a remark, or a cell that's blank, torn or damaged" {
+test "a table of names goes on after a remark, or a cell that's blank, torn or damaged" {
   line = each("D1,1,3,In compliance", "D1,1,", "D1,1", "D1,1,3.#", "D1,1,3,8")
   expect kinds("Die,Vd,Id,Status\nD1,0,1\n{line}\nD1,2,4") == "-RRR"
 }

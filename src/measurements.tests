@@ -9,14 +9,14 @@ fn part_sizes(heading: Str, lines: Str) -> List<Int> {
 
 const output = "0,1,1 1,1,52 2,1,71 3,1,75"
 
-test "the other column may be a current, a clock, a second voltage or one with any name" {
+test "a second test may sweep a current, a clock, a second voltage or a column with any name" {
   expect part_sizes("V,I", "0,0.001 1,0.52 2,8.71 H 0.1,0 0.62,1 0.69,2") == [3, 3]
   expect part_sizes(each("Vce,Ib,Ic", "a,b,c"), "{output} H 5,10,11 5,20,29 5,30,52") == [4, 3]
   expect part_sizes("Vd,Vg,Id", "{output} H 0,0,1 1,1,52 2,2,141") == [4, 3]
   expect part_sizes("Time,Vd,Id", "0,0,1 1,1,52 2,2,71 H 0,1,52 1,1,55 2,1,51 3,1,53") == [3, 4]
 }
 
-test "a measurement may be a sweep of millivolts, have two points in each sweep or come again" {
+test "a test may be a sweep of millivolts, have two points in each sweep or come again" {
   expect part_sizes("Vg,Vd,Id", "{output} H 2,0,1 2,0.005,32 2,0.010,51") == [4, 3]
   expect part_sizes("Vd,Vg,Id", "{output} H 1,0,1 1,1,52 H 2,0,2 2,1,71 H {output}") == [4, 4, 4]
 }
@@ -26,12 +26,12 @@ test "one reading under a heading goes with the sweep that it's part of" {
   expect part_sizes("Vd,Vg,Id", "{output} H 1,0,1 H 1,1,52 1,2,93 1,3,99") == [4, 4]
 }
 
-test "a page on which the sweep stalls or stays is no new measurement" {
+test "a page on which the sweep stalls or stays is no new test" {
   expect part_sizes("Vd,Vg,Id", "{output} H 3,0.999,75 3,1,75 3,1.001,75") == [7]
   expect part_sizes("Time,Vd,Id", "0,0,1 1,1,52 2,2,71 H 3,2,71 4,2,71 5,2,71") == [6]
 }
 
-test "nor is any other page, wherever it begins" {
+test "no page of one test begins another, wherever its heading falls" {
   route = each("0123", "01210", "012210", "0121", "0149", "2343210")
   (page_size, repeats, is_serpentine) = (each(1..9), each(1..4), each(false, true))
   var lines = List<Text>()

@@ -107,7 +107,7 @@ test "a denial of the stop itself counts" {
   )
 }
 
-test "a denial of something else doesn't" {
+test "a denial of something other than the stop doesn't count" {
   expect is_abort(
     each(
       "Aborted at Vd = 0",

@@ -79,7 +79,7 @@ test "each reading has the names that a model keeps, and its own value" (events:
   expect found == expected
 }
 
-test "nor does a heading with one voltage give a name, though a name may be like a voltage" {
+test "a heading with one voltage gives no name, though a name may be like a voltage" {
   (line, name) =
     each(("Device,Vg,Capacitance", ""), ("Device,Vgate,Idrain", ""), ("Device,V2", "V2"))
   expect divided([copy line, "Delay = 1", "Vd,Id", "0,1"])[0].names.device == name

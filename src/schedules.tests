@@ -27,7 +27,7 @@ test "a plan may be written in many ways" {
     == "게이트 전압=1 게이트 전압=2"
 }
 
-test "other plans, repeats and messages don't get in its way" {
+test "other plans, repeats and messages don't change a plan's steps" {
   other = each(
     "Vd Start=0 Stop=2 Step=1",
     "Start=0 Stop=2 Step=1",

@@ -285,7 +285,7 @@ test "a hexadecimal status has the marks and warnings of the decimal one" (word:
   expect row[4..] == table_of("{above}{word}\n")[2].split(',').list()[4..]
 }
 
-test "other words mark nothing, and nor do the phrases under Remark" {
+test "unlisted words mark nothing, and nor do the phrases under Remark" {
   expect not ends_at_limit(
     "Vd,Id,Status\n0,1,{each("CV", "*", "Inf", "ON", "무제한", "제한없음", "Within current limit")}"
   )

@@ -98,7 +98,7 @@ test "a run that's aborted just before it's back at its start doesn't join the n
     == ["cut short: line 6 says that it was stopped", "complete: it returns to its start"]
 }
 
-test "nor does one that only has a heading after it" {
+test "a run that ends just before it's back at its start doesn't join the next past a heading" {
   expect verdicts_of("{heading} {sweep("0121")} {heading} {sweep("01210")}")
     == ["cut short: the return doesn't get back to its start", "complete: it returns to its start"]
 }
@@ -260,7 +260,7 @@ test "USER ABORT and 측정 중지 are abort messages" {
     == ["cut short: line 7 says that it was stopped"]
 }
 
-test "such a line does just what any abort message does, wherever it stands" (place: u8) {
+test "USER ABORT and 측정 중지 do just what Aborted does, wherever they stand" (place: u8) {
   words = each("USER ABORT", "user abort", "User Abort", "측정 중지")
   padding = each("_", "  _ ", "_,,", `"_"`, "# _")
   separator = each(",", " ")
