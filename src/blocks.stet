@@ -8,6 +8,7 @@ import ./headings
 import ./layout
 import ./messages
 import ./names { Names }
+import ./quantities
 import ./roles
 import ./salvage
 import ./units { Unit }
@@ -306,7 +307,7 @@ fn Stretch.is_as_wide_as(self, next: [Text], separator: Separator, width: Size) 
 fn Draft.passes_over(self, titled: [Column], text: Str, next: Stretch, lines: [Text]) -> Bool {
   if titled == next.columns or headings.has_only_titles(text) { return false }
   has_numbered_titles =
-    titled.first()?.is_voltage_or_current() == true and not messages.is_remark(text)
+    titled.first()?.is_just_voltage_or_current() == true and not messages.is_remark(text)
   if not has_numbered_titles and is_point_between(text, @last_stretch(), next, lines) {
     return true
   }
@@ -317,7 +318,9 @@ fn Draft.passes_over(self, titled: [Column], text: Str, next: Stretch, lines: [T
     runs_through(@last_stretch(), next, lines)
   } else {
     // "Vg Capacitance" is no message, though its table may start where a sweep would set out.
-    titled.first()?.is_usual_symbol() == false and @keeps_its_step(next, lines)
+    titled is [first, ..]
+      and not quantities.is_standard_symbol(first.name)
+      and @keeps_its_step(next, lines)
   }
 
   (messages.is_remark(text) and is_in_sweep)

@@ -1,5 +1,6 @@
 // What a column's title says about it.
 import ./cells { Cell }
+import ./quantities
 import ./units { Unit }
 
 pub data Column { name: Text, unit: Unit = Unit { base: "" } }
@@ -99,25 +100,9 @@ pub fn is_about_compliance(lower: Str) -> Bool {
 
 pub fn Column.holds_statuses(self) -> Bool { @purpose() is :status | :limit_flag | :limit_status }
 
-// Whether the name is like "Vg", "V_DS" or "GateV(1)", when `symbol` is "V".
-fn Column.has_symbol(self, symbol: Str) -> Bool {
-  stem = @name.cut('(').0
-  is_short = stem.size <= 4 and not stem.has(' ') or stem.get(1) == '_'
-  ((is_short or is_spelled_out(stem)) and stem.upper_ascii().starts_with(symbol))
-    or stem.ends_with(symbol)
-}
-
-// As Vgate and Ileak2 are.
-fn is_spelled_out(stem: Str) -> Bool {
-  stem.get(0) is some('V' | 'v' | 'I' | 'i')
-    and stem[1..].lower_ascii().trim_start().trim_end_chars(ascii_set("0123456789 ")) is "gate"
-      | "drain" | "source" | "bulk" | "leak"
-}
-
 pub fn Column.is_voltage(self) -> Bool {
   if not @unit.base.is_empty() { return @unit.base == "V" }
-  lower = @name.lower_ascii()
-  @has_symbol("V") or ["volt", "bias", "전압"].any(word => lower.contains(word))
+  quantities.looks_like_symbol(@name, "V") or quantities.mentions_voltage(@name.lower_ascii())
 }
 
 // Whether it's the kind of quantity that a lab sets and holds.
@@ -129,63 +114,53 @@ pub fn Column.is_source(self) -> Bool {
 
 // Whether the name alone suggests a current or a capacitance.
 pub fn Column.is_response(self) -> Bool {
-  lower = @name.lower_ascii()
-  (@has_symbol("I") and @name is not "in" | "is" | "it")
+  (quantities.looks_like_symbol(@name, "I") and @name is not "in" | "is" | "it")
     or @name is "C" | "Cp" | "Cs"
-    or lower.contains("current")
-    or lower.contains("전류")
+    or quantities.mentions_current(@name.lower_ascii())
 }
 
 fn Column.is_current(self) -> Bool {
-  @is_response() and @name is not "C" | "Cp" | "Cs" and not is_like_a_symbol(@name.lower_ascii())
+  @is_response()
+    and @name is not "C" | "Cp" | "Cs"
+    and not quantities.is_lookalike(@name.lower_ascii())
 }
 
-// These words of settings, and names of samples, only start like a voltage or a current.
-table is_like_a_symbol(lower: Str) -> Bool {
-  "item" or "info" or "init" or "inst" or "int" or "iter" => true
-  "idn" or "idx" or "ip" or "igzo" or "ito" or "izo" or "inv" => true
-  "ver" or "ver." or "var" or "val" or "via" or "view" or "visa" or "vo2" => true
-  else => false
-}
+// These three ask whether a title names a quantity. Which one to use depends on what else the words
+// could be.
+//
+//                               Vd, Bias   Vf    R (Ω), Current range   Item, IGZO
+//   may_be_quantity             yes        yes   yes                    yes
+//   is_surely_quantity          yes        no    yes                    no
+//   is_just_voltage_or_current  yes        yes   no                     no
 
-// Whether the title alone shows that the column holds numbers.
-pub fn Column.is_known_quantity(self) -> Bool {
+// Use this where the line is known to be a heading, or where several of its titles have to agree.
+pub fn Column.may_be_quantity(self) -> Bool {
   not @unit.base.is_empty() or @is_voltage() or @is_response()
 }
 
-// The same, but stricter, for a word that may be a name such as IGZO, VO2 or Im.
+// Use this for what may be a name, such as IGZO, VO2 or Im, or a word of a message.
 pub fn Column.is_surely_quantity(self) -> Bool {
   lower = @name.lower_ascii()
   not @unit.base.is_empty()
-    or @is_usual_symbol()
-    or ["volt", "bias", "current", "전압", "전류"].any(word => lower.contains(word))
+    or quantities.is_standard_symbol(@name)
+    or quantities.mentions_voltage(lower)
+    or quantities.mentions_current(lower)
 }
 
-// Whether that's all that it names, as it isn't in "Current range", "Sweep voltage" or "Item".
-pub fn Column.is_voltage_or_current(self) -> Bool {
+// Use this for what may be the key of a setting, such as "Current range" or "Sweep voltage".
+pub fn Column.is_just_voltage_or_current(self) -> Bool {
   if not @unit.base.is_empty() { return @unit.base is "V" | "A" }
   lower = @name.cut('(').0.trim().lower_ascii()
   stem = lower.trim_end_chars(ascii_set("0123456789 "))
-  if is_like_a_symbol(lower) or is_like_a_symbol(stem) or stem.starts_with("sweep") { return false }
-  is_symbol = @is_usual_symbol()
-    or ["V", "I"].any(symbol => stem.starts_with(symbol.lower_ascii()) and @has_symbol(symbol))
-  (is_symbol and (@is_voltage() or @is_response()))
-    or ["voltage", "volt", "volts", "bias", "current", "전압", "전류"].any(
-      word => stem.ends_with(word)
-    )
-}
+  if quantities.is_lookalike(lower) or quantities.is_lookalike(stem) or stem.starts_with("sweep") {
+    return false
+  }
 
-const terminals = ascii_set("dgsbce0123456789")
-
-// Whether it's a V or an I with a terminal or a usual subscript, as in Vds, I_on or GateV.
-pub fn Column.is_usual_symbol(self) -> Bool {
-  stem = @name.cut('(').0.replace("_", "").replace(" ", "").lower_ascii()
-  is_spelled_out(stem) or ["v", "i"].any(symbol => {
-    subscript = (stem.strip_prefix(symbol) else stem.strip_suffix(symbol)) else return false
-    (stem.starts_with(symbol) and subscript.size <= 2 and subscript.trim_chars(terminals) == "")
-      or subscript is "th" | "on" | "off" | "in" | "out" | "sub" | "sat" | "tg"
-      or subscript is "gate" | "drain" | "source"
+  is_symbol = quantities.is_standard_symbol(@name) or ["V", "I"].any(letter => {
+    stem.starts_with(letter.lower_ascii()) and quantities.looks_like_symbol(@name, letter)
   })
+
+  (is_symbol and (@is_voltage() or @is_response())) or quantities.ends_with_word(stem)
 }
 
 // Reads one of this column's cells.
@@ -325,6 +300,19 @@ test "a voltage is known by its unit or its name" {
   expect parse(each("Vg", "V_GATE", "GateV(1)", "Gate Voltage", "게이트 전압", "x (mV)"))
     .is_voltage()
   expect not parse(each("Id", "Value", "Vg (A)")).is_voltage()
+}
+
+fn answers_for(title: Str) -> [Bool; 3] {
+  column = parse(title)
+  [column.may_be_quantity(), column.is_surely_quantity(), column.is_just_voltage_or_current()]
+}
+
+test "the three questions about a quantity differ on rare symbols, settings and names" {
+  expect answers_for(each("Vd", "Bias", "Gate voltage", "Volts", "전류")) == [true, true, true]
+  expect answers_for("Vf") == [true, false, true]
+  expect answers_for(each("R (Ω)", "Current range")) == [true, true, false]
+  expect answers_for(each("Item", "IGZO")) == [true, false, false]
+  expect answers_for("Die") == [false, false, false]
 }
 
 fn is_at_limit(title: Str, text: Str) -> Bool {

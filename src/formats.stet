@@ -71,7 +71,7 @@ fn first_in_table(readings: [Reading], titled: [Column], lines: [Text], pointed:
 
   var firsts = List<Int>()
   for at, tally in tallies {
-    if titled[at].is_known_quantity() and 2 * tally.comma_lines.size > tally.cell_count {
+    if titled[at].may_be_quantity() and 2 * tally.comma_lines.size > tally.cell_count {
       firsts.push(tally.comma_lines[0])
     }
   }

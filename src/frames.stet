@@ -15,7 +15,7 @@ pub type Fit = whole | in_part
 // Between spaces, a status joins its number, so its column has no field.
 pub fn of_heading(titled: [Column], separator: Separator, fewest_places: Int = 2) -> Frame? {
   with_fields = titled.filter(column => separator is not :spaces or not column.holds_statuses())
-  of_flags(with_fields.map(column => column.is_known_quantity()), separator, fewest_places)
+  of_flags(with_fields.map(column => column.may_be_quantity()), separator, fewest_places)
 }
 
 pub fn of_reading(split: Fields) -> Frame? {
@@ -74,7 +74,7 @@ pub fn Frame.fits_after_status(self, titled: [Column], split: Fields) -> Bool {
   1 <= texts.size <= titled.size
     and titled[0].knows_status(texts[0])
     and every at, column in titled {
-      not column.is_known_quantity() or texts.get(at).map(is_in_place_of_number) == true
+      not column.may_be_quantity() or texts.get(at).map(is_in_place_of_number) == true
     }
 }
 

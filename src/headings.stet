@@ -5,6 +5,7 @@ import ./columns { Column }
 import ./fields { Separator }
 import ./messages
 import ./names
+import ./quantities
 import ./units
 
 // `from..to` are the positions of the heading's lines: its titles, and perhaps a row of units.
@@ -90,7 +91,7 @@ pub fn find_among_settings(
     if separator is :spaces and not heads_devices { continue }
     found = read_plain(lines[at], separator, width) else continue
     is_heading = if not heads_devices {
-      found.first()?.is_voltage_or_current() == true
+      found.first()?.is_just_voltage_or_current() == true
         and not is_key_and_value(found)
         and not is_aside(lines[at])
     } else {
@@ -99,7 +100,9 @@ pub fn find_among_settings(
         or (found.size > 2
           and alignment.allows_width(found, separator, width)
           and (separator is not :spaces
-            or found.any(column => column.is_usual_symbol() and column.is_known_quantity())))
+            or found.any(
+              column => quantities.is_standard_symbol(column.name) and column.may_be_quantity()
+            )))
     }
 
     if is_heading { return Heading { columns: found, from: at, to: at + 1 } }
@@ -159,7 +162,8 @@ fn has_column_for_aborts(line: Str) -> Bool {
     .filter(column => column.is_surely_quantity())
   may_be_sentence = without_comment_mark(line).separator is :spaces
   is_tagged(line) or named.size >= 2 or named.any(column => {
-    not column.unit.base.is_empty() or (column.is_usual_symbol() and not may_be_sentence)
+    not column.unit.base.is_empty()
+      or (quantities.is_standard_symbol(column.name) and not may_be_sentence)
   })
 }
 
@@ -168,7 +172,7 @@ pub fn is_same_setting(earlier: Str, text: Str) -> Bool {
   fields.split(text).texts is [name, _]
     and fields.split(earlier).texts is [same, _]
     and name == same
-    and not columns.parse(name).is_known_quantity()
+    and not columns.parse(name).may_be_quantity()
 }
 
 // Lines may leave off their last cells, or add some. But between spaces any sentence has enough
@@ -222,8 +226,8 @@ pub fn device_columns(line: Str) -> List<Column>? {
 fn are_device_titles(found: [Column]) -> Bool {
   [first, second, ..] = found else return false
   device_titles.has(first.name.lower_ascii())
-    and found.any(column => column.is_voltage_or_current())
-    and (second.is_voltage_or_current()
+    and found.any(column => column.is_just_voltage_or_current())
+    and (second.is_just_voltage_or_current()
       or found.size % 2 == 1
       or not second.name.bytes.any(byte => byte.is_digit()))
 }
@@ -232,7 +236,7 @@ fn are_device_titles(found: [Column]) -> Bool {
 pub fn has_only_titles(line: Str) -> Bool {
   found = (read_titles(line, 0) else return false).map(title => columns.parse(title))
   heads_devices = found is [_, second, _, ..]
-    and second.is_usual_symbol()
+    and quantities.is_standard_symbol(second.name)
     and not second.name.bytes.any(byte => byte.is_digit())
     and device_columns(line) is not none
     and without_comment_mark(line).separator is not :spaces
@@ -270,7 +274,7 @@ fn may_start_title(line: Str, at: Size) -> Bool {
 fn is_tagged(line: Str) -> Bool { line.starts_with("DataName") }
 
 // One such word isn't enough, since "Sweep, Vd" is a setting.
-fn is_electrical(found: [Column]) -> Bool { found.count(column => column.is_known_quantity()) >= 2 }
+fn is_electrical(found: [Column]) -> Bool { found.count(column => column.may_be_quantity()) >= 2 }
 
 fn without_comment_mark(line: Str) -> fields.Fields {
   is_counter = line.starts_with("#,") or line.starts_with("#\t") or line.starts_with("#;")
@@ -333,8 +337,7 @@ fn numbered_titles(line: Str, width: Size) -> List<Text>? {
   }
 
   are_channels = nouns.all(noun => noun is "ch" | "ch." | "channel" | "smu" | "채널")
-  are_of_one_source =
-    numbers.size == 1 and nouns.all(noun => noun is "voltage" | "current" | "전압" | "전류")
+  are_of_one_source = numbers.size == 1 and nouns.all(noun => quantities.is_full_word(noun))
   bracket_count = words.count(word => word.ends_with(")") or word.ends_with("]"))
   if not (are_channels or ((nouns.size == 1 or are_of_one_source) and bracket_count >= 2)) {
     return none
@@ -348,8 +351,7 @@ fn numbered_titles(line: Str, width: Size) -> List<Text>? {
       found = titles.map(title => columns.parse(title))
       is_electrical(found)
         and found.all(
-          column => column.is_known_quantity()
-            or not column.name.words().any(word => is_index(word))
+          column => column.may_be_quantity() or not column.name.words().any(word => is_index(word))
         )
         and not are_settings(titles)
     })
@@ -433,7 +435,7 @@ pub fn is_inset_row(title_line: Str, line: Str) -> Bool {
 // like a name and two cells that failed.
 pub fn gives_units(title_line: Str, line: Str) -> Bool {
   read_with_units(title_line, line, 0) is some([first, ..])
-    and Column { name: first.name }.is_known_quantity()
+    and Column { name: first.name }.may_be_quantity()
     and may_be_unit(without_brackets(without_comment_mark(line).texts[0]))
 }
 

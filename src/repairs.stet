@@ -78,7 +78,7 @@ fn has_numbers(found: [Block], column: Column, at: Size) -> Bool {
   numeric > 0
     and (column.holds_statuses()
       or (at < titled_count(found[0].columns)
-        and column.is_known_quantity()
+        and column.may_be_quantity()
         and 2 * count_cells(found, at, cell => cell != Cell { value: :blank }) >= total))
 }
 

@@ -1,6 +1,6 @@
 fn salvaged(heading: Str, line: Str) -> Salvage? {
   titled = heading.split(',').map(title => columns.parse(title))
-  places = List.filled_by(titled.size, at => Int(at)).filter(at => titled[at].is_known_quantity())
+  places = List.filled_by(titled.size, at => Int(at)).filter(at => titled[at].may_be_quantity())
   names: List<Text> = ["C", "D1"]
   of_line(line, Wanted { titled, places, names })
 }

@@ -8,6 +8,7 @@ import ./messages
 import ./names
 import ./numbers { Number }
 import ./plans { Entry }
+import ./quantities
 import ./roles { Axis, Roles }
 import ./settings { Setting }
 import ./spellings { Spelling }
@@ -151,7 +152,7 @@ fn name_in(setting_name: Str) -> Text? {
 
   last = try words.last()
   if words.all(word => plans.is_filler(word.lower_ascii())) { return none }
-  if last.size > 1 and Column { name: last }.is_usual_symbol() { return last }
+  if last.size > 1 and quantities.is_standard_symbol(last) { return last }
   whole = words.join(" ")
   if plans.voltage_in(whole) is some(found) and found.after.is_empty() {
     return words[(words.find_last_where(word => plans.is_channel(word)) else -1) + 1..].join(" ")
@@ -259,7 +260,7 @@ fn Quantity.could_be_swept(self, block: Block, axis: Axis, has_own_plan: Bool) -
   }
 
   @subject.spelling is none
-    and not Column { name: @titled.name }.is_usual_symbol()
+    and not quantities.is_standard_symbol(@titled.name)
     and not has_own_plan
     and common_unit([unit_of(@entries, @titled) else "", column.unit.base]) is not none
 }
