@@ -9,8 +9,8 @@ import ./layout
 import ./messages
 import ./names { Names }
 import ./quantities
-import ./roles
 import ./salvage
+import ./tolerances
 import ./units { Unit }
 
 // `line` counts from 1. A torn line has fewer cells than its block has columns. A short last line
@@ -444,7 +444,7 @@ fn steps_on(opening: [F64], ending: [F64], start: [F64], is_voltage: Bool) -> Bo
   onward = if start is [_, after] { after - next } else { step }
 
   // Anything but a voltage's plain step may be even by chance, so more is asked of it.
-  is_plain = is_voltage and roles.is_beyond_noise(step, last)
+  is_plain = is_voltage and tolerances.is_beyond_noise(step, last)
   [origin, second] = opening else {
     if is_plain { return onward * step > 0.0 or is_same_step(-onward, step) }
     return (is_voltage or start.size == 2) and is_same_step(onward, step)

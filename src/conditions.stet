@@ -9,6 +9,7 @@ import ./names
 import ./numbers { Number }
 import ./plans
 import ./settings
+import ./tolerances
 import ./units
 
 // `column` is none for a setting.
@@ -45,8 +46,7 @@ pub fn stepped_between(split: [SplitBlock]) -> List<List<Condition>> {
   held
 }
 
-// A source that's read back wanders.
-fn differ(a: F64, b: F64) -> Bool { (a - b).abs() > 0.002 * max(a.abs(), b.abs()) }
+fn differ(a: F64, b: F64) -> Bool { (a - b).abs() > tolerances.wander * max(a.abs(), b.abs()) }
 
 // Whether a block holds all that the one `above` does, and nothing new. A setting needn't be
 // repeated.

@@ -4,6 +4,7 @@
 import ./blocks { Block, Reading }
 import ./moves
 import ./roles
+import ./tolerances { gap_in_noises }
 
 pub fn divide(take found: List<Block>) -> List<Block> {
   // No reading is lost, moved or changed.
@@ -179,7 +180,7 @@ fn manner_of(block: Block, section: Section) -> Manner {
 // Whether a column that the `other` sweeps stands still here, for longer than one of its points
 // takes.
 fn Manner.holds(self, column: Size, other: Manner) -> Bool {
-  roles.gap_in_noises * @motions[column].pace < other.motions[column].pace
+  gap_in_noises * @motions[column].pace < other.motions[column].pace
     and (@section.sign is :voltage_steps or @section.to - @section.from > other.longest_stay)
 }
 
@@ -227,8 +228,7 @@ fn likeliest_start(readings: [Reading], from: Size, above: Manner, below: Sectio
   earlier = above.section.leader
   var best = (0, Int(from)), gain = 0
   for at in from + 1..=below.from {
-    is_held =
-      roles.gap_in_noises * moves.into(readings, earlier, at).abs() < above.motions[earlier].pace
+    is_held = gap_in_noises * moves.into(readings, earlier, at).abs() < above.motions[earlier].pace
     if moves.course_at(readings, earlier, at - 1) is :goes_on { gain += 1 }
     if moves.course_at(readings, below.leader, at) is :goes_on and is_held { gain -= 1 }
     if readings[at].follows_heading and gain >= best.0 { best = (gain, at) }

@@ -1,6 +1,6 @@
 // Quick measures of how one column moves from reading to reading.
 import ./blocks { Reading }
-import ./roles
+import ./tolerances { gap_in_noises }
 
 fn value_at(readings: [Reading], column: Size, at: Int) -> F64? {
   readings.get(at)?.cells.get(column)?.approximate()
@@ -19,7 +19,7 @@ pub fn changes(readings: [Reading], column: Size) -> List<Int> {
 
 // Those at which a voltage has got further from its last level than noise would take it.
 pub fn voltage_steps(readings: [Reading], column: Size) -> List<Int> {
-  new_levels(readings, column, (level, value) => roles.is_beyond_noise(value - level, level))
+  new_levels(readings, column, (level, value) => tolerances.is_beyond_noise(value - level, level))
 }
 
 fn new_levels(readings: [Reading], column: Size, is_new: fn(F64, F64) -> Bool) -> List<Int> {
@@ -42,7 +42,7 @@ fn new_levels(readings: [Reading], column: Size, is_new: fn(F64, F64) -> Bool) -
 pub fn even_count(readings: [Reading], column: Size) -> Int {
   var levels = readings.filter_map(reading => reading.cells.get(column)?.approximate())
   levels.dedup()
-  if not levels.any(level => roles.spread_in_noises * (level - levels[0]).abs() > levels[0].abs()) {
+  if not levels.any(level => tolerances.is_over_two_percent(level - levels[0], levels[0])) {
     return 0
   }
 
@@ -66,7 +66,7 @@ pub type Course = stays | goes_on | breaks_off
 pub fn course_at(readings: [Reading], column: Size, at: Int) -> Course {
   move = into(readings, column, at)
   beside = [into(readings, column, at - 1), into(readings, column, at + 1)]
-  if beside.any(other => roles.gap_in_noises * move.abs() <= other.abs()) { return :stays }
+  if beside.any(other => gap_in_noises * move.abs() <= other.abs()) { return :stays }
   is_like_one = beside.any(other => move * other > 0.0 and move.abs() <= 1.5 * other.abs())
   if is_like_one { :goes_on } else { :breaks_off }
 }

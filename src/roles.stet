@@ -5,6 +5,7 @@ import ./columns { Column }
 import ./gaps
 import ./passes
 import ./patterns { Pattern }
+import ./tolerances { gap_in_noises, spread_in_noises }
 
 pub type Role = swept | stepped | fixed | measured | counter | time | label | status | empty
 
@@ -356,7 +357,7 @@ fn held_levels(block: Block, series: Series, places: [StepPlace]) -> List<Int>? 
   if levels_within(column, series, max(noise, at_ends)) is some(levels) { return levels }
 
   // One reading only shows a step of over 2%, or 20 mV near 0, and never in a current.
-  is_clear = is_beyond_noise(series.pattern.spread, values[0])
+  is_clear = tolerances.is_beyond_noise(series.pattern.spread, values[0])
   if is_clear and not column.is_response() { levels_within(column, series, noise) } else { none }
 }
 
@@ -371,15 +372,6 @@ fn moves_in(values: [F64], places: [StepPlace], place: StepPlace) -> List<F64> {
   moves
 }
 
-// How many times the noise it takes to separate two steps, and to span a stepped column.
-pub const gap_in_noises = 5.0
-pub const spread_in_noises = 50.0
-
-// Whether a source near `value` changed by over 2%, or 20 mV near 0.
-pub fn is_beyond_noise(change: F64, value: F64) -> Bool {
-  spread_in_noises * change.abs() > max(value.abs(), 1.0)
-}
-
 // The levels of a column that moves by up to `noise` while it's held, or none if that's too much.
 fn levels_within(column: Column, series: Series, noise: F64) -> List<Int>? {
   values = series.values
@@ -388,7 +380,7 @@ fn levels_within(column: Column, series: Series, noise: F64) -> List<Int>? {
 
   // A source that's read back wanders, but far less than its steps or its size.
   spread = series.pattern.spread
-  if spread <= 0.002 * values[0].abs() { return List.filled(values.size, 0) }
+  if spread <= tolerances.wander * values[0].abs() { return List.filled(values.size, 0) }
   levels = cluster(values, gap_in_noises * noise)
   if spread >= spread_in_noises * noise and levels.any(level => level != 0) { levels } else { none }
 }

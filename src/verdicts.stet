@@ -6,6 +6,7 @@ import ./messages
 import ./plans { Plan }
 import ./runs { Run }
 import ./sweeps { Sweep }
+import ./tolerances
 
 pub table Outcome    | words: Str {
   complete           | "complete"
@@ -262,7 +263,7 @@ fn reaches_step(run: Run, column: Size, stop: F64) -> Bool {
   sweeps.reaches(
     run.curves.filter_map(curve => curve.first_value(column)),
     stop,
-    0.002 * stop.abs(),
+    tolerances.wander * stop.abs(),
   )
 }
 
@@ -274,7 +275,7 @@ fn is_stepped_on(run: Run, following: (read Run)?, column: Size, stop: F64) -> B
   theirs = next.curves[0].first_value(column) else return false
   run.block.roles.by_column[column] is :fixed
     and columns.titles(next.block.columns) == columns.titles(run.block.columns)
-    and (stop - own).abs() - (stop - theirs).abs() > 0.002 * max(own.abs(), stop.abs())
+    and (stop - own).abs() - (stop - theirs).abs() > tolerances.wander * max(own.abs(), stop.abs())
 }
 
 fn Case.short_of_other_sweeps(self) -> Text? {
