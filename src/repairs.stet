@@ -24,8 +24,8 @@ pub fn find(found: [Block], lines: [Text], swept_name: Str?, by_hand: Schedule?)
   var kept = List<Repair>(), from = 0
   for to in 1..=found.size {
     if to < found.size and is_same_table(found[to - 1], found[to]) { continue }
-    if table_of(found[from..to]) is some(table) {
-      kept.append(table.repairs(lines, swept_name, by_hand))
+    if table_of(found[from..to], lines) is some(table) {
+      kept.append(table.repairs(swept_name, by_hand))
     }
 
     from = to
@@ -47,9 +47,16 @@ fn given_names(block: Block) -> List<Text> {
 }
 
 // Neighboring blocks with the same columns. `places` are those of the numbers, statuses aside.
-data Table { blocks: [Block], titled: List<Column>, places: List<Int>, with_statuses: List<Int> }
+// `lines` are the whole export's.
+data Table {
+  blocks: [Block],
+  lines: [Text],
+  titled: List<Column>,
+  places: List<Int>,
+  with_statuses: List<Int>,
+}
 
-fn table_of(found: [Block]) -> Table? {
+fn table_of(found: [Block], lines: [Text]) -> Table? {
   var titled = List<Column>()
   for block in found {
     titled.extend(block.columns[min(titled.size, block.columns.size)..])
@@ -63,7 +70,11 @@ fn table_of(found: [Block]) -> Table? {
     if not column.holds_statuses() { places.push(at) }
   }
 
-  if places.size < 2 { none } else { Table { blocks: found, titled, places, with_statuses } }
+  if places.size < 2 {
+    none
+  } else {
+    Table { blocks: found, lines, titled, places, with_statuses }
+  }
 }
 
 // A current is one of a line's numbers even if it mostly failed or overflowed.
@@ -89,7 +100,7 @@ fn count_cells(found: [Block], at: Size, is_wanted: fn(Cell) -> Bool) -> Int {
 }
 
 // Two blocks are tried as one only if a likely line stands between them, or starts the second.
-fn Table.repairs(self, lines: [Text], swept_name: Str?, by_hand: Schedule?) -> List<Repair> {
+fn Table.repairs(self, swept_name: Str?, by_hand: Schedule?) -> List<Repair> {
   var kept = List<Repair>(), likely = List<Repair>(), from = 0
   for at, block in @blocks {
     joining = if @blocks.get(at - 1)?.readings.last_items(3) is some(last) {
@@ -99,7 +110,7 @@ fn Table.repairs(self, lines: [Text], swept_name: Str?, by_hand: Schedule?) -> L
       []
     }
 
-    if joining.is_empty() and @for_misread(block.readings[0], block.readings[0], lines) is none {
+    if joining.is_empty() and @for_misread(block.readings[0], block.readings[0]) is none {
       kept.append(@confirmed(@blocks[from..at], replace(edit likely, []), swept_name, by_hand))
       from = at
     }
@@ -108,7 +119,7 @@ fn Table.repairs(self, lines: [Text], swept_name: Str?, by_hand: Schedule?) -> L
     for rank, reading in block.readings {
       above = block.readings[max(rank - 1, 0)]
       likely.append(@among_notes(block, above, reading))
-      if @for_misread(reading, above, lines) is some(repair) { likely.push(repair) }
+      if @for_misread(reading, above) is some(repair) { likely.push(repair) }
     }
   }
 
@@ -158,7 +169,7 @@ fn Table.among_notes(self, block: Block, above: Reading, below: Reading) -> List
 }
 
 // A line such as "1x,2,0.5" or "#2,0.5" is a reading already, but its numbers aren't in its cells.
-fn Table.for_misread(self, reading: Reading, above: Reading, lines: [Text]) -> Repair? {
+fn Table.for_misread(self, reading: Reading, above: Reading) -> Repair? {
   usual_count = max(@places.size, min(count_numbers(above, from: 0), @with_statuses.size))
   is_wider =
     count_numbers(reading, from: 0) > usual_count and reading.cells.size > titled_count(@titled)
@@ -169,14 +180,14 @@ fn Table.for_misread(self, reading: Reading, above: Reading, lines: [Text]) -> R
   })
 
   if not is_wider and unread is none { return none }
-  line = lines[reading.line - 1]
+  line = @lines[reading.line - 1]
   found = try @salvage(line, above, reading.cells)
 
   // Otherwise the damage is in a number, as in "2.#" or "1#5", and what's left isn't what was read.
   has_whole_numbers = is_wider
     or (found.is_plain and not found.has_spare_number)
     or fields.split(line).separator
-      != fields.split(lines[@blocks[0].readings[0].line - 1]).separator
+      != fields.split(@lines[@blocks[0].readings[0].line - 1]).separator
     or not @ends_in_place(reading, found)
     or is_damaged_in_front(reading.cells[0], found.texts[0])
   if not has_whole_numbers { return none }
@@ -276,13 +287,15 @@ fn inside_passes(
   (kept, split.any(block => block.schedule is not none))
 }
 
+// The blocks as one, as they'd be with each likely line repaired. Those readings have a
+// `damaged_line`, by which `roles` knows to doubt their values and `inside` finds them again.
 fn Table.with_lines(self, joined: [Block], likely: [Repair]) -> Block {
   var readings = likely.map(repair => {
     texts = repair.salvage.texts
     Reading {
       line: repair.line,
       cells: List.filled_by(texts.size, at => @titled[at].read(@titled[at].purpose(), texts[at])),
-      damaged_line: "",
+      damaged_line: @lines[repair.line - 1].trim(),
     }
   })
 
