@@ -39,8 +39,8 @@ pub fn ends_with_abort(readings: [Reading]) -> Bool {
 // A line that isn't a reading.
 pub data Note { line: Int, text: Text, is_heading: Bool = false }
 
-// Whether a block was divided into measurements that sweep different columns, and which this is.
-pub type Portion = whole | first | later
+// Which of the tests under the same titles a block is. `stacked_tests.divide` tells them apart.
+pub type WhichTest = only | first | later
 
 // The columns are as the first heading gave them, but the values have been converted already.
 // `notes` are the lines that led up to the block or interrupted it. `titled` are the same columns
@@ -51,7 +51,7 @@ pub data Block {
   notes: List<Note>,
   readings: List<Reading>,
   names: Names = Names {},
-  portion: Portion = :whole,
+  which_test: WhichTest = :only,
 }
 
 pub data Export { blocks: List<Block>, last_notes: List<Note> }

@@ -21,8 +21,8 @@ pub fn Condition.label(self) -> Text { "{@name}={@value.short_text()}{@unit}" }
 pub fn stepped_between(split: [SplitBlock]) -> List<List<Condition>> {
   var held = List<List<Condition>>(), stated = List<Condition>()
   for block in split {
-    // Measurements with only a heading between them stand under the same values.
-    if block.portion is not :later { stated = in_settings(block, block.notes) }
+    // Tests with only a heading between them stand under the same values.
+    if block.which_test is not :later { stated = in_settings(block, block.notes) }
     held.push(in_columns(block) + stated)
   }
 

@@ -21,7 +21,7 @@ pub data SplitBlock {
   columns: List<Column>,
   notes: List<Note>,
   names: Names,
-  portion: blocks.Portion,
+  which_test: blocks.WhichTest,
   roles: Roles,
   schedule: Schedule?,
   curves: List<Curve>,
@@ -69,7 +69,7 @@ pub fn split_all(found: [Block], swept_name: Str?, by_hand: Schedule? = none) ->
       columns: block.columns,
       notes: block.notes,
       names: block.names,
-      portion: block.portion,
+      which_test: block.which_test,
       roles: inferred[at],
       schedule,
       curves,
@@ -159,7 +159,7 @@ fn cut(readings: [Reading], places: [Place?]) -> List<Curve> {
 }
 
 // One or two readings can't show a pattern, so such a block follows a longer one with its columns.
-// But a measurement that was divided from another is known to sweep something else.
+// But a test that was divided from another is known to sweep something else.
 fn infer_roles(found: [Block], swept_name: Str?) -> List<Roles> {
   claim every each_one in result {
     if each_one.axis is none { each_one.steps.is_empty() }
@@ -168,14 +168,16 @@ fn infer_roles(found: [Block], swept_name: Str?) -> List<Roles> {
   var inferred = found.map(block => roles.infer(block, columns.find(block.columns, swept_name)))
   var usual = Map<List<Text>, Size>()
   for at, block in found {
-    if block.readings.size > 2 and block.portion is not :later and inferred[at].axis is some(axis) {
+    if block.readings.size > 2
+        and block.which_test is not :later
+        and inferred[at].axis is some(axis) {
       usual[columns.titles(block.columns)] = axis.column
     }
   }
 
   for at, block in found {
     if block.readings.size <= 2
-        and block.portion is :whole
+        and block.which_test is :only
         and usual.get(columns.titles(block.columns)) is some(column) {
       inferred[at] = roles.infer(block, column)
     }

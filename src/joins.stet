@@ -156,7 +156,7 @@ fn move_first_runs(
   }
 
   axis = try block.roles.axis
-  if not is_same_measurement(above, first, block) { return none }
+  if not has_same_setup(above, first, block) { return none }
   var unfinished: Unfinished? = first, moved = 0
   while moved < block.curves.size {
     invariant readings_of(above.curves)
@@ -224,7 +224,7 @@ fn take_columns(edit above: SplitBlock, block: SplitBlock) {
   }
 }
 
-fn is_same_measurement(above: SplitBlock, run: Unfinished, block: SplitBlock) -> Bool {
+fn has_same_setup(above: SplitBlock, run: Unfinished, block: SplitBlock) -> Bool {
   block.names == above.names
     and block.roles.axis?.column == run.swept
     and block.roles.steps.is_empty()

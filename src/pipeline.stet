@@ -5,7 +5,7 @@ import ./blocks { Block, Note }
 import ./curves { SplitBlock }
 import ./exports
 import ./joins
-import ./measurements
+import ./stacked_tests
 import ./runs { Run }
 import ./samples
 import ./schedules { Schedule }
@@ -36,7 +36,7 @@ pub fn read(lines: [Text], take choices: Choices) -> ReadExport {
 pub fn ReadExport.cut(take self) -> CutExport {
   ReadExport { blocks: found, notes, lines, choices } = take self
   changes = samples.find_changes(found, lines)
-  divided = measurements.divide(samples.divide(found, changes))
+  divided = stacked_tests.divide(samples.divide(found, changes))
   CutExport { blocks: curves.split_all(divided, choices.swept, choices.by_hand), notes }
 }
 

@@ -7,7 +7,7 @@ import ./columns { Column }
 import ./curves { Curve }
 import ./fields
 import ./headings
-import ./measurements
+import ./stacked_tests
 import ./messages
 import ./numbers
 import ./plans
@@ -258,7 +258,7 @@ fn Table.confirmed(
   by_hand: Schedule?,
 ) -> List<Repair> {
   if likely.is_empty() { return [] }
-  var tried = measurements.divide([@with_lines(joined, likely)])
+  var tried = stacked_tests.divide([@with_lines(joined, likely)])
   (kept, has_schedule) = inside_passes(tried, likely, swept_name, by_hand)
   if not has_schedule { return kept }
 
@@ -270,7 +270,7 @@ fn Table.confirmed(
   either
 }
 
-// `tried` has the measurements of one block. This also says whether any steps came from a schedule.
+// `tried` has the tests of one block. This also says whether any steps came from a schedule.
 fn inside_passes(
   tried: [Block],
   likely: [Repair],

@@ -1,4 +1,4 @@
-// A run is one measurement, with all of its steps.
+// A run is one try at a test, with all of its steps.
 import ./blocks { Reading }
 import ./cells
 import ./conditions { Condition }

@@ -1,7 +1,7 @@
 // Two tests that sweep different columns under the same titles.
 import /src/encodings
 import /src/exports
-import /src/measurements
+import /src/stacked_tests
 import ./instrument { Point, Setup }
 import ./outputs { cell, files_for }
 
@@ -47,7 +47,7 @@ test "two stacked tests have the roles and curves that they have alone" (
   taken = first.taken_points()
   if second.taken_points() is [start, _] and (start.drain - taken[taken.size - 1].gate).abs() < 20 {
     export = exports.read(encodings.lines(above + below), none)
-    expect measurements.divide(export.blocks) == export.blocks
+    expect stacked_tests.divide(export.blocks) == export.blocks
     return
   }
 

@@ -1,6 +1,6 @@
-// Divides a block at each heading whose readings sweep another column than those above, as transfer
-// curves do after output curves. The few readings on a page can seem to sweep anything, so both
-// sides have to show it plainly.
+// Tells apart the lab's tests that stand under the same titles. A test begins at each heading whose
+// readings sweep another column than those above, as transfer curves do after output curves. The
+// few readings on a page can seem to sweep anything, so both sides have to show it plainly.
 import ./blocks { Block, Reading }
 import ./moves
 import ./roles
@@ -13,7 +13,7 @@ pub fn divide(take found: List<Block>) -> List<Block> {
   var divided = List<Block>()
   for block in take found {
     starts = find_starts(block)
-    if starts.is_empty() { divided.push(block) } else { divided.append(parts_of(block, starts)) }
+    if starts.is_empty() { divided.push(block) } else { divided.append(tests_of(block, starts)) }
   }
 
   divided
@@ -21,45 +21,45 @@ pub fn divide(take found: List<Block>) -> List<Block> {
 
 spec fn readings_in(found: [Block]) -> [Reading] { found.flat_map(block => block.readings) }
 
-fn parts_of(take block: Block, starts: Set<Int>) -> List<Block> {
+fn tests_of(take block: Block, starts: Set<Int>) -> List<Block> {
   claim readings_in(result) == (old block).readings
   claim every one in result { one.names == (old block).names }
 
   Block { columns, titled, notes, readings, names, .. } = take block
-  var parts = List<Block>(), noted = 0
+  var tests = List<Block>(), noted = 0
   for at, reading in take readings {
     // This keeps the proof quick.
-    invariant readings_in(parts) == (old block).readings[..at]
+    invariant readings_in(tests) == (old block).readings[..at]
 
     from = noted
     while noted < notes.size and notes[noted].line < reading.line { noted += 1 }
 
-    if edit parts.last() is some(last) and not starts.has(at) {
+    if edit tests.last() is some(last) and not starts.has(at) {
       last.notes.extend(notes[from..noted])
       last.readings.push(reading)
     } else {
-      portion: blocks.Portion = if at == 0 { :first } else { :later }
-      parts.push(Block {
+      which_test: blocks.WhichTest = if at == 0 { :first } else { :later }
+      tests.push(Block {
         columns,
         titled,
         notes: notes[from..noted],
         readings: [reading],
         names,
-        portion,
+        which_test,
       })
     }
   }
 
-  parts
+  tests
 }
 
-// The readings that begin a measurement, apart from the first.
+// The readings that begin a test, apart from the first.
 fn find_starts(block: Block) -> Set<Int> {
   var starts = Set<Int>()
   sections = find_sections(block)
   if sections.size < 2 { return starts }
 
-  // This is for the section that best shows what the latest measurement does.
+  // This is for the section that best shows what the latest test does.
   var usual = manner_of(block, sections[0])
   for at in 1..sections.size {
     own = manner_of(block, sections[at])
