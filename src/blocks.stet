@@ -54,6 +54,44 @@ pub data Block {
   which_test: WhichTest = :only,
 }
 
+// Begins a new piece at each reading that `is_apart` from the first of the piece so far. A note
+// goes with the reading below it.
+pub fn Block.divide(take self, is_apart: fn(Reading, Reading) -> Bool) -> List<Block> {
+  claim readings_in(result) == (old self).readings
+  claim every piece in result { piece.names == (old self).names }
+  claim every piece in result {
+    piece.readings.size > 0
+      and every at in 1..piece.readings.size { not is_apart(piece.readings[0], piece.readings[at]) }
+  }
+
+  Block { columns: named, titled, notes, readings, names, .. } = take self
+  var pieces = List<Block>(), noted = 0
+  for at, reading in take readings {
+    // This keeps the proof quick.
+    invariant readings_in(pieces) == (old self).readings[..at]
+
+    from = noted
+    while noted < notes.size and notes[noted].line < reading.line { noted += 1 }
+
+    if edit pieces.last() is some(piece) and not is_apart(piece.readings[0], reading) {
+      piece.notes.extend(notes[from..noted])
+      piece.readings.push(reading)
+    } else {
+      pieces.push(Block {
+        columns: named,
+        titled,
+        notes: notes[from..noted],
+        readings: [reading],
+        names,
+      })
+    }
+  }
+
+  pieces
+}
+
+pub spec fn readings_in(found: [Block]) -> [Reading] { found.flat_map(block => block.readings) }
+
 pub data Export { blocks: List<Block>, last_notes: List<Note> }
 
 // All the lines that are neither readings nor fillers, in order.

@@ -1,6 +1,6 @@
 // Gives each block the names that held at its readings, and divides it where they change. The
 // readings have all been read by then, so no name can change a value.
-import ./blocks { Block, Note, Reading }
+import ./blocks { Block, Note, readings_in }
 import ./headings
 import ./names { Names, Naming }
 
@@ -56,8 +56,6 @@ pub fn divide(take found: List<Block>, changes: [Change]) -> List<Block> {
   divided
 }
 
-spec fn readings_in(found: [Block]) -> [Reading] { found.flat_map(block => block.readings) }
-
 spec fn is_named_by(block: Block, changes: [Change]) -> Bool {
   every reading in block.readings { block.names == held_at(changes, reading.line) }
 }
@@ -66,29 +64,9 @@ fn pieces_of(take block: Block, changes: [Change]) -> List<Block> {
   claim readings_in(result) == (old block).readings
   claim every piece in result { is_named_by(piece, changes) }
 
-  Block { columns, titled, notes, readings, .. } = take block
-  var pieces = List<Block>(), noted = 0
-  for at, reading in take readings {
-    // This keeps the proof quick.
-    invariant readings_in(pieces) == (old block).readings[..at]
-
-    held = held_at(changes, reading.line)
-    from = noted
-    while noted < notes.size and notes[noted].line < reading.line { noted += 1 }
-
-    if edit pieces.last() is some(piece) and piece.names == held {
-      piece.notes.extend(notes[from..noted])
-      piece.readings.push(reading)
-    } else {
-      pieces.push(Block {
-        columns,
-        titled,
-        notes: notes[from..noted],
-        readings: [reading],
-        names: held,
-      })
-    }
-  }
+  var pieces =
+    block.divide((first, reading) => held_at(changes, first.line) != held_at(changes, reading.line))
+  for edit piece in pieces { piece.names = held_at(changes, piece.readings[0].line) }
 
   pieces
 }

@@ -1,7 +1,7 @@
 // Tells apart the lab's tests that stand under the same titles. A test begins at each heading whose
 // readings sweep another column than those above, as transfer curves do after output curves. The
 // few readings on a page can seem to sweep anything, so both sides have to show it plainly.
-import ./blocks { Block, Reading }
+import ./blocks { Block, Reading, readings_in }
 import ./moves
 import ./roles
 import ./tolerances { gap_in_noises }
@@ -19,41 +19,19 @@ pub fn divide(take found: List<Block>) -> List<Block> {
   divided
 }
 
-spec fn readings_in(found: [Block]) -> [Reading] { found.flat_map(block => block.readings) }
-
 fn tests_of(take block: Block, starts: Set<Int>) -> List<Block> {
   claim readings_in(result) == (old block).readings
   claim every one in result { one.names == (old block).names }
 
-  Block { columns, titled, notes, readings, names, .. } = take block
-  var tests = List<Block>(), noted = 0
-  for at, reading in take readings {
-    // This keeps the proof quick.
-    invariant readings_in(tests) == (old block).readings[..at]
-
-    from = noted
-    while noted < notes.size and notes[noted].line < reading.line { noted += 1 }
-
-    if edit tests.last() is some(last) and not starts.has(at) {
-      last.notes.extend(notes[from..noted])
-      last.readings.push(reading)
-    } else {
-      which_test: blocks.WhichTest = if at == 0 { :first } else { :later }
-      tests.push(Block {
-        columns,
-        titled,
-        notes: notes[from..noted],
-        readings: [reading],
-        names,
-        which_test,
-      })
-    }
+  var tests = block.divide((_, reading) => starts.has(reading.line))
+  for at, edit one in tests {
+    one.which_test = if at == 0 { :first } else { :later }
   }
 
   tests
 }
 
-// The readings that begin a test, apart from the first.
+// The lines of the readings that begin a test, apart from the first.
 fn find_starts(block: Block) -> Set<Int> {
   var starts = Set<Int>()
   sections = find_sections(block)
@@ -65,7 +43,7 @@ fn find_starts(block: Block) -> Set<Int> {
     own = manner_of(block, sections[at])
     start = likeliest_start(block.readings, sections[at - 1].to, usual, own.section)
     if are_different(block, usual, own, start) {
-      starts.add(start)
+      starts.add(block.readings[start].line)
       usual = own
     } else if own.section.weight() > usual.section.weight() {
       usual = own
