@@ -1,6 +1,5 @@
 // Separates an export into blocks. A block is a table of readings that were taken with the same
 // columns and settings. It goes on past blank lines and repeats of its heading.
-import ./alignment { aligned }
 import ./cells { Cell }
 import ./columns { Column }
 import ./fields { Separator }
@@ -10,8 +9,8 @@ import ./messages
 import ./names { Names }
 import ./quantities
 import ./salvage
+import ./stretches { Stretch, read_cells }
 import ./tolerances
-import ./units { Unit }
 
 // `line` counts from 1. A torn line has fewer cells than its block has columns. A short last line
 // with no line ending `may_be_torn`, even if it looks whole, since 1.5E-12 becomes 1.5E-1.
@@ -139,10 +138,6 @@ pub spec fn lines_of_kind(kinds: [layout.Kind], wanted: layout.Kind) -> [Int] {
   last = kinds.last() else return []
   lines_of_kind(kinds[..kinds.size - 1], wanted) + if last == wanted { [kinds.size] } else { [] }
 }
-
-// The readings on the lines `from..to`, with the columns as their heading gave them. `width` is how
-// many values most of them have.
-data Stretch { from: Size, to: Size, width: Size, columns: List<Column>, has_heading: Bool }
 
 data Draft { notes: List<Note>, stretches: List<Stretch> }
 
@@ -329,15 +324,13 @@ fn read_stretch(
     return continued
   }
 
-  Stretch { from, to, width, columns: List.filled_by(width, at => unnamed(at)), has_heading: false }
-}
-
-// Spare fields are another table's, unless this one has them too or they're the words of a status.
-fn Stretch.is_as_wide_as(self, next: [Text], separator: Separator, width: Size) -> Bool {
-  width == @width
-    or (alignment.allows_width(@columns, separator, width)
-      and (width <= @columns.size
-        or next.any(line => aligned(layout.reading_fields(line), @columns).size == @columns.size)))
+  Stretch {
+    from,
+    to,
+    width,
+    columns: List.filled_by(width, at => columns.unnamed(at)),
+    has_heading: false,
+  }
 }
 
 // Whether a line that could be titles with no units is only a message in the middle of a sweep, or
@@ -393,24 +386,8 @@ fn is_point_between(text: Str, last: Stretch, next: Stretch, lines: [Text]) -> B
   })
 }
 
-fn Stretch.whole_rows(self, lines: [Text]) -> List<List<Cell>> {
-  @rows(lines.filter(line => layout.value_count(line) == @width))
-}
-
 fn Draft.last_stretch(self) -> read Stretch {
   @stretches.last() else panic("a draft starts with a stretch")
-}
-
-fn unnamed(at: Size) -> Column { Column { name: "column {at + 1}" } }
-
-// How many columns there are, without those that were added for spare fields.
-pub fn titled_count(all: [Column]) -> Size {
-  var count = all.size
-  while count > 0 and all[count - 1].name.strip_prefix("column ")?.to_int() == Int(count) {
-    count -= 1
-  }
-
-  count
 }
 
 fn Draft.goes_on_with(self, next: Stretch, notes: [Note], lines: [Text]) -> Bool {
@@ -467,10 +444,6 @@ fn Draft.keeps_its_step(self, next: Stretch, lines: [Text]) -> Bool {
   }
 }
 
-fn Stretch.rows(self, lines: [Text]) -> List<List<Cell>> {
-  lines.map(line => read_cells(line, @columns))
-}
-
 fn values_in(rows: [List<Cell>], at: Size) -> List<F64> {
   rows.filter_map(row => row.get(at)?.approximate())
 }
@@ -525,77 +498,34 @@ fn finish(draft: Draft, lines: [Text]) -> Block {
   claim lines_in(result) == covered(draft.stretches) and result.notes == draft.notes
   claim are_read_from(result.readings, lines)
 
-  var named = copy draft.stretches[0].columns
-  for at, tally in tally_units(draft, lines) {
-    if at == named.size { named.push(unnamed(at)) }
-    if named[at].unit.base.is_empty() and named[at].purpose() is :quantity | :time {
-      named[at].unit.base = usual_unit(named[at], tally)
-    }
-  }
-
+  named = stretches.columns_with_units(draft.stretches, lines)
   var readings = List<Reading>()
   for done, stretch in draft.stretches {
     invariant readings.map(reading => reading.line) == covered(draft.stretches[..done])
 
     var shifted = copy named
     for at, column in stretch.columns { shifted[at].unit.shift = column.unit.shift }
-    stretch.read_into(edit readings, lines, shifted)
+    read_into(edit readings, stretch, lines, shifted)
   }
 
   Block { columns: named, titled: draft.stretches[0].columns, notes: draft.notes, readings }
 }
 
-fn Stretch.read_into(self, edit readings: List<Reading>, lines: [Text], titled: List<Column>) {
+fn read_into(edit readings: List<Reading>, stretch: Stretch, lines: [Text], titled: List<Column>) {
   claim readings.map(reading => reading.line)
-    == (old readings).map(reading => reading.line) + range_list(@from + 1, @to + 1)
+    == (old readings).map(reading => reading.line) + range_list(stretch.from + 1, stretch.to + 1)
   claim if are_read_from(old readings, lines) { are_read_from(readings, lines) }
 
-  for at in @from..@to { readings.push(@read_line(lines, at, titled)) }
+  for at in stretch.from..stretch.to { readings.push(read_line(stretch, lines, at, titled)) }
 }
 
-fn Stretch.read_line(self, lines: [Text], at: Size, titled: List<Column>) -> Reading {
+fn read_line(stretch: Stretch, lines: [Text], at: Size, titled: List<Column>) -> Reading {
   claim result.line == at + 1 and is_read_from(result, lines)
 
   Reading {
     line: at + 1,
     cells: read_cells(lines[at], titled),
-    follows_heading: @has_heading and at == @from,
-    may_be_torn: at == lines.size - 1 and at > @from and lines[at].size < lines[at - 1].size,
+    follows_heading: stretch.has_heading and at == stretch.from,
+    may_be_torn: at == lines.size - 1 and at > stretch.from and lines[at].size < lines[at - 1].size,
   }
-}
-
-// For each field, counts the cells that are written in each unit, or in none as "".
-fn tally_units(draft: Draft, lines: [Text]) -> List<Map<Text, Int>> {
-  var tallies = List<Map<Text, Int>>()
-  for stretch in draft.stretches {
-    for line in lines[stretch.from..stretch.to] {
-      for at, text in aligned(layout.reading_fields(line), stretch.columns) {
-        if at == tallies.size { tallies.push(Map()) }
-        if cells.written_unit(text) is some(unit) { tallies[at].increment(unit.base) }
-      }
-    }
-  }
-
-  tallies
-}
-
-// A V after a current, or after just a few of the numbers, is the status for over range.
-fn usual_unit(column: Column, tally: Map<Text, Int>) -> Text {
-  may_be_volts = column.is_voltage()
-    or (not column.is_response() and (tally.get("V") else 0) >= (tally.get("") else 0))
-  written =
-    tally.entry_list().filter(entry => entry.key != "" and (entry.key != "V" or may_be_volts))
-  written.max_by(entry => entry.value)?.key else ""
-}
-
-// A cell beyond the last column is read as a bare quantity.
-fn read_cells(line: Str, titled: [Column]) -> List<Cell> {
-  texts = aligned(layout.reading_fields(line), titled[..titled_count(titled)])
-  List.filled_by(texts.size, at => {
-    if titled.get(at) is some(column) {
-      column.read(column.purpose(), texts[at])
-    } else {
-      cells.parse(texts[at], Unit { base: "" })
-    }
-  })
 }

@@ -51,6 +51,18 @@ pub fn Column.title(self) -> Text {
 
 pub fn titles(all: [Column]) -> List<Text> { all.map(column => column.title()) }
 
+pub fn unnamed(at: Size) -> Column { Column { name: "column {at + 1}" } }
+
+// How many columns there are, without those that were added for spare fields.
+pub fn titled_count(all: [Column]) -> Size {
+  var count = all.size
+  while count > 0 and all[count - 1].name.strip_prefix("column ")?.to_int() == Int(count) {
+    count -= 1
+  }
+
+  count
+}
+
 // The column that the user means by a name, which may have its unit.
 pub fn find(all: [Column], name: Str?) -> Size? {
   wanted = try name

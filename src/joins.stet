@@ -1,7 +1,7 @@
 // Lets a run that lacks some of its scheduled steps go on into the next run. The later part's
 // curves move into the first one's block, so they're labeled and judged by its settings.
-import ./blocks { Block, Note, Reading, titled_count }
-import ./columns
+import ./blocks { Block, Note, Reading }
+import ./columns { titled_count }
 import ./conditions
 import ./curves { Curve, Place, SplitBlock }
 import ./headings

@@ -1,9 +1,9 @@
 // Finds the damaged lines that are readings: those between two readings of one pass that still end
 // with all of their numbers. A missing reading can hide a pass, so each likely line is tried in its
 // table, and is kept if a curve then runs through it.
-import ./blocks { Block, Reading, titled_count }
+import ./blocks { Block, Reading }
 import ./cells { Cell }
-import ./columns { Column }
+import ./columns { Column, titled_count }
 import ./curves { Curve }
 import ./fields
 import ./headings

@@ -254,7 +254,7 @@ fn Quantity.has_whole_plan(self) -> Bool {
 fn Quantity.could_be_swept(self, block: Block, axis: Axis, has_own_plan: Bool) -> Bool {
   if @entries.any(entry => entry.subject.any(word => word is "secondary" | "var2")) { return false }
   column = block.columns[axis.column]
-  if axis.column >= blocks.titled_count(block.columns)
+  if axis.column >= columns.titled_count(block.columns)
       or plans.is_filler(column.name.lower_ascii()) {
     return true
   }
