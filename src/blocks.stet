@@ -8,9 +8,8 @@ import ./layout
 import ./messages
 import ./names { Names }
 import ./quantities
-import ./salvage
+import ./seams { Seam }
 import ./stretches { Stretch, read_cells }
-import ./tolerances
 
 // `line` counts from 1. A torn line has fewer cells than its block has columns. A short last line
 // with no line ending `may_be_torn`, even if it looks whole, since 1.5E-12 becomes 1.5E-1.
@@ -339,51 +338,15 @@ fn Draft.passes_over(self, titled: [Column], text: Str, next: Stretch, lines: [T
   if titled == next.columns or headings.has_only_titles(text) { return false }
   has_numbered_titles =
     titled.first()?.is_just_voltage_or_current() == true and not messages.is_remark(text)
-  if not has_numbered_titles and is_point_between(text, @last_stretch(), next, lines) {
-    return true
-  }
-
+  seam = Seam { above: @stretches, next, lines }
+  if not has_numbered_titles and seam.is_damaged_reading(text) { return true }
   if titled.any(column => not column.unit.base.is_empty()) { return false }
 
-  is_in_sweep = if is_mid_sweep(@last_stretch(), next, lines) {
-    runs_through(@last_stretch(), next, lines)
-  } else {
-    // "Vg Capacitance" is no message, though its table may start where a sweep would set out.
-    titled is [first, ..]
-      and not quantities.is_standard_symbol(first.name)
-      and @keeps_its_step(next, lines)
-  }
-
-  (messages.is_remark(text) and is_in_sweep)
+  // "Vg Capacitance" is no message, though its table may start where a sweep would set out.
+  may_be_sentence = titled is [first, ..] and not quantities.is_standard_symbol(first.name)
+  (messages.is_remark(text)
+      and seam.sweep_goes_on(if may_be_sentence { :possible_heading } else { :likely_heading }))
     or @notes.any(note => not note.is_heading and headings.is_same_setting(note.text, text))
-}
-
-// Whether a line ends with numbers that take some quantity on from one stretch to the next. Lines
-// of another width may be damaged too, so they don't count.
-fn is_point_between(text: Str, last: Stretch, next: Stretch, lines: [Text]) -> Bool {
-  ending = last.whole_rows(lines[last.from..last.to].last_items(5))
-  start = next.whole_rows(lines[next.from..next.to].first_items(5))
-  places = List.filled_by(last.columns.size, at => Int(at)).filter(at => {
-    not last.columns[at].holds_statuses() and ending.any(row => row.get(at)?.is_numeric() == true)
-  })
-
-  wanted = salvage.Wanted { titled: last.columns, places, names: [] }
-  found = salvage.of_line(text, wanted) else return false
-  is_like_titles = not found.is_plain
-    and fields.split(text).texts
-      .all(title => title.get(0) is none | some('A'..='Z' | 'a'..='z' | 0x80..=0xff))
-  places.any(at => {
-    before = ending.filter_map(row => row.get(at)?.approximate())
-    after = start.filter_map(row => row.get(at)?.approximate())
-    own = cells.parse(found.texts[at], last.columns[at].unit).approximate() else return false
-    above = before.last() else return false
-    below = after.first() else return false
-
-    // Where a sweep flies back, the 1 of the titles "Ch 1,Ch 2" may be between its ends.
-    flies_back = (above - before[max(before.size - 2, 0)]) * (below - above) < 0.0
-      and (after[min(1, after.size - 1)] - below) * (below - above) <= 0.0
-    (own - above) * (below - own) > 0.0 and not (is_like_titles and flies_back)
-  })
 }
 
 fn Draft.last_stretch(self) -> read Stretch {
@@ -396,102 +359,20 @@ fn Draft.goes_on_with(self, next: Stretch, notes: [Note], lines: [Text]) -> Bool
   if last.to == next.from { return false }  // The heading was appended to a torn line.
 
   // A return that was aborted just short of its start would seem to go on into the next run.
+  seam = Seam { above: @stretches, next, lines }
   heading_at = notes.find_where(note => note.is_heading) else notes.size
   if notes[..heading_at].any(note => messages.is_abort(note.text))
-      and (next.has_heading or not runs_through(last, next, lines)) {
+      and (next.has_heading or not seam.sweep_goes_on(:abort)) {
     return false
   }
 
   // A message or a page's header in the middle of a sweep doesn't end it, but a new setting does.
   others = notes.filter(note => not note.is_heading)
   others.is_empty()
-    or ((is_mid_sweep(last, next, lines) or @keeps_its_step(next, lines))
+    or (seam.sweep_goes_on(:message)
       and others.all(
         note => messages.is_remark(note.text) or @notes.any(seen => seen.text == note.text)
       ))
-}
-
-// Whether some quantity takes the same step from one stretch into the next as it did just before.
-fn is_mid_sweep(last: Stretch, next: Stretch, lines: [Text]) -> Bool {
-  not steps_into(last, next, lines).is_empty()
-}
-
-// Whether it also goes on that way. If it turns at once, a new sweep may have begun where a return
-// would have ended.
-fn runs_through(last: Stretch, next: Stretch, lines: [Text]) -> Bool {
-  second = read_cells(lines[min(next.from + 1, next.to - 1)], next.columns)
-  steps_into(last, next, lines).any(step => {
-    onward = second.get(step.column)?.approximate() else step.to
-    (onward - step.to) * (step.to - step.from) >= 0.0
-  })
-}
-
-// A stretch's first reading has no step before it. So this goes by the block's first step, or the
-// next one.
-fn Draft.keeps_its_step(self, next: Stretch, lines: [Text]) -> Bool {
-  opening =
-    @stretches.first_items(2).flat_map(own => own.rows(lines[own.from..own.to].first_items(2)))
-  ending = @stretches.last_items(2).flat_map(own => own.rows(lines[own.from..own.to].last_items(2)))
-  start = next.rows(lines[next.from..next.to].first_items(2))
-  any at, column in next.columns {
-    column.purpose() is :quantity
-      and steps_on(
-        values_in(opening.first_items(2), at),
-        values_in(ending.last_items(2), at),
-        values_in(start, at),
-        column.is_voltage(),
-      )
-  }
-}
-
-fn values_in(rows: [List<Cell>], at: Size) -> List<F64> {
-  rows.filter_map(row => row.get(at)?.approximate())
-}
-
-// These have up to two values each, from a block's start, from its end, and from what follows it.
-fn steps_on(opening: [F64], ending: [F64], start: [F64], is_voltage: Bool) -> Bool {
-  (some(last), some(next)) = (ending.last(), start.first()) else return false
-  step = next - last
-  onward = if start is [_, after] { after - next } else { step }
-
-  // Anything but a voltage's plain step may be even by chance, so more is asked of it.
-  is_plain = is_voltage and tolerances.is_beyond_noise(step, last)
-  [origin, second] = opening else {
-    if is_plain { return onward * step > 0.0 or is_same_step(-onward, step) }
-    return (is_voltage or start.size == 2) and is_same_step(onward, step)
-  }
-
-  sets_out = is_same_step(step, second - origin) and is_same_step(step, next - origin)
-  if not is_plain { return sets_out and onward * step > 0.0 }
-
-  arrival = last - ending[0]
-  sets_out
-    or is_same_step(step, arrival)
-    or (is_same_step(step.abs(), (second - origin).abs())
-      and is_same_step(onward, step)
-      and not is_same_step(step, -arrival))
-}
-
-fn is_same_step(step: F64, usual: F64) -> Bool { (step - usual).abs() < 0.02 * usual.abs() }
-
-data Step { column: Size, from: F64, to: F64 }
-
-fn steps_into(last: Stretch, next: Stretch, lines: [Text]) -> List<Step> {
-  if last.to - last.from < 2 { return [] }
-  rows = [
-    read_cells(lines[last.to - 2], last.columns),
-    read_cells(lines[last.to - 1], last.columns),
-    read_cells(lines[next.from], next.columns),
-  ]
-  var steps = List<Step>()
-  for at, column in next.columns {
-    [a, b, c] = rows.filter_map(row => row.get(at)?.approximate()) else continue
-    if column.purpose() is :quantity and is_same_step(c - b, b - a) {
-      steps.push(Step { column: at, from: b, to: c })
-    }
-  }
-
-  steps
 }
 
 fn finish(draft: Draft, lines: [Text]) -> Block {
