@@ -2,13 +2,11 @@
 // columns and settings. It goes on past blank lines and repeats of its heading.
 import ./cells { Cell }
 import ./columns { Column }
+import ./drafting { Draft }
 import ./fields { Separator }
-import ./headings
 import ./layout
 import ./messages
 import ./names { Names }
-import ./quantities
-import ./seams { Seam }
 import ./stretches { Stretch, read_cells }
 
 // `line` counts from 1. A torn line has fewer cells than its block has columns. A short last line
@@ -138,8 +136,6 @@ pub spec fn lines_of_kind(kinds: [layout.Kind], wanted: layout.Kind) -> [Int] {
   lines_of_kind(kinds[..kinds.size - 1], wanted) + if last == wanted { [kinds.size] } else { [] }
 }
 
-data Draft { notes: List<Note>, stretches: List<Stretch> }
-
 spec fn covered(stretches: [Stretch]) -> [Int] {
   stretches.flat_map(stretch => range_list(stretch.from + 1, stretch.to + 1))
 }
@@ -209,16 +205,12 @@ fn end_of_stretch(kinds: [layout.Kind], lines: [Text], from: Size) -> Size {
 
   for to in from + 1..kinds.size {
     if kinds[to] != kinds[from]
-        or (kinds[to] is :reading and heading_in_line_above(lines, to) is not none) {
+        or (kinds[to] is :reading and drafting.heading_in_line_above(lines, to) is not none) {
       return to
     }
   }
 
   kinds.size
-}
-
-fn heading_in_line_above(lines: [Text], at: Size) -> Str? {
-  headings.appended_to(try lines.get(at - 1), () => layout.value_count(lines[at]))
 }
 
 fn finish_all(drafts: [Draft], lines: [Text]) -> List<Block> {
@@ -249,130 +241,13 @@ fn add_stretch(
   claim drafted_readings(drafts) == drafted_readings(old drafts) + range_list(from + 1, to + 1)
   claim drafted_notes(drafts) == drafted_notes(old drafts) + line_numbers(old notes)
 
-  stretch = read_stretch(edit notes, drafts.last(), lines, from, to)
+  stretch = drafting.read_stretch(edit notes, drafts.last(), lines, from, to)
   if edit drafts.last() is some(draft) and draft.goes_on_with(stretch, notes, lines) {
     draft.notes.append(notes)
     draft.stretches.push(stretch)
   } else {
     drafts.push(Draft { notes, stretches: [stretch] })
   }
-}
-
-// Works out the columns of the readings on `from..to`, and marks their heading among the notes.
-fn read_stretch(
-  edit notes: List<Note>,
-  draft: (read Draft)?,
-  lines: [Text],
-  from: Size,
-  to: Size,
-) -> Stretch {
-  claim result.from == from and result.to == to
-  claim line_numbers(notes) == line_numbers(old notes)
-
-  // A note's text was trimmed, which would move the units in such a row.
-  texts = notes.map(note => {
-    line = lines[note.line - 1][..]
-    if headings.is_inset_row(lines[max(note.line - 2, 0)], line) { line } else { line.trim() }
-  })
-
-  // The median, so that a damaged line doesn't cost the others their heading. In a tie it's the
-  // wider, unless only the other has a heading.
-  widths = lines[from..to].map(line => layout.value_count(line)).sorted()
-  (narrower, wider) = (widths[(widths.size - 1) / 2], widths[widths.size / 2])
-  first = layout.reading_fields(lines[from])
-  separator = first.separator
-  has_names = first.texts is [text, ..] and not cells.is_value(text) and not cells.is_failed(text)
-  width = [wider, narrower].first_where(tried => {
-    narrower == wider or headings.find(texts, separator, tried) is not none
-  }) else wider
-
-  if notes.is_empty()
-      and heading_in_line_above(lines, from) is some(titles)
-      and headings.find([titles], separator, width) is some(heading) {
-    return Stretch { from, to, width, columns: heading.columns, has_heading: true }
-  }
-
-  previous = draft?.stretches.last()?.columns else []
-  fits_previous = draft?.last_stretch().is_as_wide_as(lines[from..to], separator, width) == true
-    or draft?.last_stretch().width == narrower  // One of two may be damaged.
-  continued = Stretch { from, to, width, columns: previous, has_heading: false }
-  guesses = [
-    headings.find_or_guess(texts, separator, width, fits_previous),
-    headings.find_among_settings(texts, separator, width, has_names),
-  ]
-  for guess in guesses {
-    heading = guess else continue
-    if fits_previous
-        and draft is some(above)
-        and above.passes_over(heading.columns, notes[heading.from].text, continued, lines) {
-      continue
-    }
-
-    notes[heading.from].is_heading = true
-    notes[heading.to - 1].is_heading = true
-    return Stretch { from, to, width, columns: heading.columns, has_heading: true }
-  }
-
-  // With no heading, the last one still holds, unless this is plainly another table.
-  if fits_previous or (to - from == 1 and not previous.is_empty()) { return continued }
-
-  // It isn't if that heading was repeated, and not every line below it is damaged.
-  if draft is some(above)
-      and widths.has(above.last_stretch().width)
-      and notes.any(note => above.notes.any(seen => seen.is_heading and seen.text == note.text)) {
-    return continued
-  }
-
-  Stretch {
-    from,
-    to,
-    width,
-    columns: List.filled_by(width, at => columns.unnamed(at)),
-    has_heading: false,
-  }
-}
-
-// Whether a line that could be titles with no units is only a message in the middle of a sweep, or
-// an earlier setting with a new value. A damaged reading can look like titles too.
-fn Draft.passes_over(self, titled: [Column], text: Str, next: Stretch, lines: [Text]) -> Bool {
-  if titled == next.columns or headings.has_only_titles(text) { return false }
-  has_numbered_titles =
-    titled.first()?.is_just_voltage_or_current() == true and not messages.is_remark(text)
-  seam = Seam { above: @stretches, next, lines }
-  if not has_numbered_titles and seam.is_damaged_reading(text) { return true }
-  if titled.any(column => not column.unit.base.is_empty()) { return false }
-
-  // "Vg Capacitance" is no message, though its table may start where a sweep would set out.
-  may_be_sentence = titled is [first, ..] and not quantities.is_standard_symbol(first.name)
-  (messages.is_remark(text)
-      and seam.sweep_goes_on(if may_be_sentence { :possible_heading } else { :likely_heading }))
-    or @notes.any(note => not note.is_heading and headings.is_same_setting(note.text, text))
-}
-
-fn Draft.last_stretch(self) -> read Stretch {
-  @stretches.last() else panic("a draft starts with a stretch")
-}
-
-fn Draft.goes_on_with(self, next: Stretch, notes: [Note], lines: [Text]) -> Bool {
-  last = @last_stretch()
-  if columns.titles(next.columns) != columns.titles(last.columns) { return false }
-  if last.to == next.from { return false }  // The heading was appended to a torn line.
-
-  // A return that was aborted just short of its start would seem to go on into the next run.
-  seam = Seam { above: @stretches, next, lines }
-  heading_at = notes.find_where(note => note.is_heading) else notes.size
-  if notes[..heading_at].any(note => messages.is_abort(note.text))
-      and (next.has_heading or not seam.sweep_goes_on(:abort)) {
-    return false
-  }
-
-  // A message or a page's header in the middle of a sweep doesn't end it, but a new setting does.
-  others = notes.filter(note => not note.is_heading)
-  others.is_empty()
-    or (seam.sweep_goes_on(:message)
-      and others.all(
-        note => messages.is_remark(note.text) or @notes.any(seen => seen.text == note.text)
-      ))
 }
 
 fn finish(draft: Draft, lines: [Text]) -> Block {

@@ -24,9 +24,23 @@ pub table tag_of(first_field: Str) -> Tag? {
   else        => none
 }
 
-// Looks for the heading of a table with `width` values on a line. A setting such as "Operator, Kim"
-// looks like a heading too, so the nearest line that names a unit, a voltage or a current wins.
-pub fn find(lines: [Str], separator: Separator, width: Size) -> Heading? {
+// How a table's readings are laid out. They have `width` values on a line. If it `has_names`, its
+// first cell isn't a number. If it `fits_earlier`, the heading of the table above would do for it.
+pub data Outline { separator: Separator, width: Size, has_names: Bool, fits_earlier: Bool }
+
+// Takes README.md's three steps for finding a table's heading among the `lines` above it. The
+// caller knows the readings, and says whether those show that what's found `is_mistaken`.
+pub fn choose(lines: [Str], table: Outline, is_mistaken: fn(Heading) -> Bool) -> Heading? {
+  nearest = find_evident(lines, table.separator, table.width) else find_right_above(lines, table)
+  if nearest is some(heading) and not is_mistaken(heading) { return nearest }
+
+  further = try find_among_settings(lines, table)
+  if is_mistaken(further) { none } else { further }
+}
+
+// Step 1: the nearest titles that fit the table and name two voltages, currents or units, or have a
+// row of units. A setting such as "Operator, Kim" may stand below them.
+pub fn find_evident(lines: [Str], separator: Separator, width: Size) -> Heading? {
   for at in reverse 0..lines.size {
     if is_aside(lines[at]) { continue }
     if lines[..at].find_last_where(line => not is_aside(line)) is some(above)
@@ -47,68 +61,55 @@ pub fn find(lines: [Str], separator: Separator, width: Size) -> Heading? {
   none
 }
 
-// Failing that, the last line that isn't an aside will do, if it's laid out like the table. If
-// `has_earlier`, the heading of the table above would fit too.
-pub fn find_or_guess(
-  lines: [Str],
-  separator: Separator,
-  width: Size,
-  has_earlier: Bool,
-) -> Heading? {
-  if find(lines, separator, width) is some(heading) { return heading }
+// Step 2: any words that are laid out like the table, with only asides below them.
+fn find_right_above(lines: [Str], table: Outline) -> Heading? {
   at = try lines.find_last_where(line => not is_aside(line))
-  plain = try read_plain(lines[at], separator, width)
+  found = try read_plain(lines[at], table.separator, table.width)
 
-  // Under such titles, "Sweep,Vd" is a setting too.
-  if plain is [key, _]
-      and key.name.lower_ascii().words().any(word => word is "sweep" | "mode")
-      and find_among_settings(lines[..at], separator, width, has_names: false) is not none {
-    return none
-  }
-
-  // Above "Sample,B2", a line such as "Lot,A7" is one more setting.
-  may_be_setting = at < lines.size - 1
-    and not plain[0].is_surely_quantity()
-    and plain.all(column => column.unit.base.is_empty())
-  if has_earlier and may_be_setting {
-    none
-  } else {
-    Heading { columns: plain, from: at, to: at + 1 }
-  }
+  // Under the titles of step 3, "Sweep,Vd" is a setting. Above "Sample,B2", so is "Lot,A7".
+  is_setting = (sets_the_sweep(found)
+      and find_among_settings(lines[..at], Outline { ..table, has_names: false }) is not none)
+    or (at < lines.size - 1 and table.fits_earlier and may_be_setting(found))
+  if is_setting { none } else { Heading { columns: found, from: at, to: at + 1 } }
 }
 
-// Failing that too, it's the nearest line that's laid out like the table, and either starts with a
-// voltage or a current, or heads a table of devices. Between spaces, many sentences start like
-// that. If it `has_names`, the table's first cell isn't a number.
-pub fn find_among_settings(
-  lines: [Str],
-  separator: Separator,
-  width: Size,
-  has_names: Bool,
-) -> Heading? {
+// Step 3: the nearest titles that are laid out like the table, and either head a table of devices
+// or start with a voltage or a current. Between spaces, too many sentences start like that.
+fn find_among_settings(lines: [Str], table: Outline) -> Heading? {
   for at in reverse 0..lines.size {
     heads_devices = device_columns(lines[at]) is not none
-    if separator is :spaces and not heads_devices { continue }
-    found = read_plain(lines[at], separator, width) else continue
-    is_heading = if not heads_devices {
+    if table.separator is :spaces and not heads_devices { continue }
+    found = read_plain(lines[at], table.separator, table.width) else continue
+    is_heading = if heads_devices {
+      table.has_names or heads_numbered_devices(found, table)
+    } else {
       found.first()?.is_just_voltage_or_current() == true
         and not is_key_and_value(found)
         and not is_aside(lines[at])
-    } else {
-      // Above numbers, "Device,V2" and a wider "Device,NMOS,Sweep,Vd" only give a name.
-      has_names
-        or (found.size > 2
-          and alignment.allows_width(found, separator, width)
-          and (separator is not :spaces
-            or found.any(
-              column => quantities.is_standard_symbol(column.name) and column.may_be_quantity()
-            )))
     }
 
     if is_heading { return Heading { columns: found, from: at, to: at + 1 } }
   }
 
   none
+}
+
+fn sets_the_sweep(found: [Column]) -> Bool {
+  found is [key, _] and key.name.lower_ascii().words().any(word => word is "sweep" | "mode")
+}
+
+fn may_be_setting(found: [Column]) -> Bool {
+  not found[0].is_surely_quantity() and found.all(column => column.unit.base.is_empty())
+}
+
+// Above numbers, "Device,V2" and a wider "Device,NMOS,Sweep,Vd" only give a name.
+fn heads_numbered_devices(found: [Column], table: Outline) -> Bool {
+  found.size > 2
+    and alignment.allows_width(found, table.separator, table.width)
+    and (table.separator is not :spaces
+      or found.any(
+        column => quantities.is_standard_symbol(column.name) and column.may_be_quantity()
+      ))
 }
 
 // "Bias,On", "Vb,GND" and "ID,A7" are settings, though they start like titles.

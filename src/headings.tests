@@ -1,6 +1,6 @@
 // Shows each column of the heading that's found, with the shift for its values.
 fn found(text: Str, separator: Separator, width: Size) -> Text? {
-  heading = try find(text.lines(), separator, width)
+  heading = try find_evident(text.lines(), separator, width)
   heading.columns.map(column => "{column.title()} {column.unit.shift}").join(" | ")
 }
 
@@ -26,10 +26,10 @@ test "an unknown unit joins the name" {
 }
 
 test "settings around the heading are passed over" {
-  expect find(["Sweep, Vd", "Vd,Id", "Vg = 1", "Operator, Kim"], :comma, 2)
+  expect find_evident(["Sweep, Vd", "Vd,Id", "Vg = 1", "Operator, Kim"], :comma, 2)
     is some(Heading { from: 1, to: 2, .. })
-  expect find(["sweep the voltage and read the current"], :spaces, 2) is none
-  expect find(["Sweep, Vd", "Vd: on, Id: on", "Vg, 1"], :comma, 2) is none
+  expect find_evident(["sweep the voltage and read the current"], :spaces, 2) is none
+  expect find_evident(["Sweep, Vd", "Vd: on, Id: on", "Vg, 1"], :comma, 2) is none
 }
 
 expect found("Sample,A1\nV,C", :comma, 2) == "V 0 | C 0"

@@ -374,7 +374,7 @@ fn Width.fits(self, other: Width) -> Bool {
 }
 
 fn Width.fits_heading(self, lines: [Text]) -> Bool {
-  heading = headings.find(lines.map(line => line[..]), @separator, @least) else return false
+  heading = headings.find_evident(lines.map(line => line[..]), @separator, @least) else return false
   @fits(Width {
     separator: fields.split(lines[heading.from]).separator,
     least: heading.columns.count(column => not column.holds_statuses()),
