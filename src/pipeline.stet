@@ -14,11 +14,12 @@ import ./verdicts { Verdict }
 // What the user may say in place of the export: the swept column's name, and the steps.
 pub data Choices { swept: Text? = none, by_hand: Schedule? = none }
 
-// An export as blocks of readings, with its damaged lines repaired.
+// An export as blocks of readings, with its damaged lines repaired. It owns its `lines` so that
+// they can be freed before the curves are cut, which takes the most memory.
 pub type ReadExport {
   pub readonly blocks: List<Block>,
   notes: List<Note>,
-  lines: [Text],
+  lines: List<Text>,
   choices: Choices,
 }
   claim verdicts.is_by_line(@notes)
@@ -27,7 +28,7 @@ pub type ReadExport {
 pub type CutExport { pub readonly blocks: List<SplitBlock>, notes: List<Note> }
   claim verdicts.is_by_line(@notes)
 
-pub fn read(lines: [Text], take choices: Choices) -> ReadExport {
+pub fn read(take lines: List<Text>, take choices: Choices) -> ReadExport {
   export = exports.read(lines, choices.swept, choices.by_hand)
   notes = export.notes()
   ReadExport { blocks: take export.blocks, notes, lines, choices }
