@@ -45,7 +45,6 @@ gives. No question about the spec is open.
   separator, they're an indent.
 - Decimal commas are counted among a column's cells that aren't blank, as far as the next heading or
   new setting.
-- Columns that repeat side by side aren't separated.
 - A line that starts with a word is a setting, unless it fits the table that it's in: it has numbers
   where the heading or the last whole reading has. After a message or a setting, its name has to be
   like that reading's (D1, D2), or be on the next line too.
@@ -71,8 +70,8 @@ gives. No question about the spec is open.
   compound unit such as mA/mm only the first prefix is. An overflow code is never converted.
 - In brackets or a row of units, MA and UA show that any column is a current. NA and PA need a current's
   name. All four are read that way in settings too, but not in a cell, `--steps` or `--at`.
-- A letter after a number is a unit if it's the column's unit, as V is for a voltage and C for a charge
-  or a temperature. Otherwise C, T and V are statuses.
+- A letter after a number is a unit if it's the column's unit, as V is for a voltage and C under
+  `Q (pC)` or `T (°C)`. Otherwise C, T and V are statuses.
 - `(V)` is a unit on a line with no number, and otherwise the mark for over range.
 - A letter that's alone in a cell is a status, except in a column such as Die, Site or Device.
 - Between spaces, a letter goes with the nearer number, unless the heading has a column of statuses
@@ -123,8 +122,7 @@ gives. No question about the spec is open.
 - Both tests keep the names and the values such as `T=300K` that stand above the first.
 - A message in the middle of a sweep doesn't end it, unless it's an abort message, and a heading
   follows it or the sweep sets out again. After its first reading, the sweep only has to set out. Later it
-  has to take an even step, so a message in an uneven sweep or at a turning point can begin a run. An
-  abort message after a sweep's first reading always does.
+  has to take an even step. An abort message after a sweep's first reading always begins a run.
 - A voltage or a temperature that differs between blocks with the same columns labels their curves.
 
 ### Names
@@ -187,8 +185,6 @@ gives. No question about the spec is open.
 - Several returns that all end at the same place before their start are complete.
 - A denial has to be the whole answer, so `Aborted: no contact` and `Aborted: 0 V` are abort messages.
 - `USER ABORT` and `측정 중지` may have blank cells, quotes or a `#` around them.
-- A run that stopped exactly between two sweeps looks complete, unless its settings or another run
-  show more steps. The index's reason says what "complete" rests on.
 
 ### Writing
 - A run that was aborted before its first reading isn't in the index. Its lines are in settings.csv.

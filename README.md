@@ -1,25 +1,32 @@
 # sweepsplit
 
-Splits a laboratory instrument's export into one table for each curve. It finds the stacked blocks,
-works out from the values which columns were swept, stepped or measured, separates outward passes
-from return passes, and says which runs were cut short.
+A laboratory instrument often appends everything to one file: settings, repeated headings, and readings
+with unit prefixes and status letters. sweepsplit turns such an export into one table for each curve. It
+works out from the values which columns were swept, stepped or measured, separates outward passes from
+return passes, and says which runs were cut short.
+
+## Running it
+Build the command, and give it an export and a folder that's new or empty:
 
     stet build -o tmp/sweepsplit
     tmp/sweepsplit examples/nmos.txt tmp/nmos
 
-prints
+That writes the tables to tmp/nmos, and prints a line for each run:
 
     run 1 (lines 4-14): Vd swept, Vg stepped, Sample=NMOS-7, 4 curves, 1 at the limit; complete: it matches its settings
     run 2 (lines 19-21): Vd swept, Sample=NMOS-8, 1 curve; cut short: sweep 1 doesn't reach the planned stop at 2
 
-The folder has to be new or empty. If the wrong column is taken as swept, name the right one, as in
-`--swept Vd`. If the export doesn't give the steps, list them, as in `--steps Vg=1V,2500mV,5V`.
-To see what each curve reads at one bias, add `--at 2V`.
-The exit code is 1 if there are no readings, 2 for a wrong argument or a file that
-can't be read or is refused, and 3 if the folder can't be written. If only the summary can't be printed, it's 101
-or 141, and the folder is whole. A million readings take about 4 s and 800 MB.
-With damaged lines to repair, they take two or three times as long, and 1.2 GB. Joining tens of
-thousands of short runs takes up to three times as long too.
+A *sweep* takes one quantity through its values, and each of its passes, outward or back, is a *curve*.
+A *run* is all the sweeps of one try at a test, with one sweep for each *step* of another quantity. A
+*plan* is what the settings say that a run should do, as `Stop = 2 V` does.
+
+- If the wrong column is taken as swept, name the right one, as in `--swept Vd`.
+- If the export doesn't give the steps, list them, as in `--steps Vg=1V,2500mV,5V`.
+- To see what each curve reads at one bias, add `--at 2V`.
+
+The exit code is 1 if there are no readings, 2 for a wrong argument or a file that can't be read or is
+refused, and 3 if the folder can't be written. If only the summary can't be printed, it's 101 or 141, and
+the folder is whole.
 
 ## What it writes
 All files are CSV in UTF-8, and open in Excel.
@@ -42,6 +49,179 @@ All files are CSV in UTF-8, and open in Excel.
 | complete | none of those holds, and it matches its settings, its other sweeps or another run of which none holds, or returns to its start |
 | unknown | nothing in the file says how far it should have gone |
 
+## What's proved, and what's only tested
+**The proofs start from what the program found in the export, and finding it is only tested.** That
+covers splitting the text into lines and cells, telling readings, headings, settings and abort messages
+apart, and finding the units, roles, names and plans. So none of the rules that must always hold, which
+NOTES.md numbers, is proved from end to end, and [Limits](#limits) has exports that break some of them.
+
+These things are proved:
+- **No reading is lost (rules 1, 10 and 13).** Each line that's taken for a reading is in just one curve of
+  one run, in order, and each curve is saved once, with a row for each reading. A line whose first two
+  cells look like numbers is always taken for a reading. No line is dropped while the export is read,
+  unless it looks blank, ruled or like a page number. Repairing a line never stops another from being a
+  reading. Dividing the readings by names, tests and steps, and joining runs, leave each as it was. Which
+  other lines are readings or get repaired is only tested, and so is that the rest reach settings.csv.
+- **A reading keeps its line number (rule 2).** Its cells come from the line whose number it has, and its
+  row starts with that number. A repaired reading keeps the text of that line instead. Its cells and its
+  warning are only tested.
+- **A prefix only moves the decimal point (rule 3).** Reading and writing a number keep its sign and its
+  digits. Its power of ten changes by the heading's prefix if the number is bare, by its own if it's in
+  the column's unit, and not at all for an overflow code. Each prefix that's spelled as in SI has its SI
+  power. The powers of `MA`, `UA`, `NA` and `PA` are only tested, and so is a number with a status after it.
+- **The main marks for the limit are kept (rule 4).** Outside a column of names, a cell is marked by an
+  overflow code, or by C, T, V or O alone, before a number or right after one, unless that letter was taken
+  for the column's unit. So is a 32-bit Status number with bit 0 or 3, and ON, Yes, Y or True under
+  Compliance. A column that's both has just the marks of the two. 9.91E37, bare or in the column's unit,
+  isn't marked. A row says `yes` just when one of its cells is marked, and `--at` repeats that. The other
+  words and phrases are only tested. So are cutting a status from the front of a cell or from behind a
+  unit, reading a Status number, the marks in damaged cells, and the counts of marks.
+- **A run that's seen to stop isn't called complete (rule 5).** It's cut short if an abort message follows
+  it before the next heading or reading, and at least possibly so if its last line was found to be torn. A
+  complete run has all the points, stops, returns and sweeps that were found in its settings or in
+  `--steps`. None of its sweeps stops before another, a lone return gets back, and no outer step has fewer
+  sweeps than the first. NOTES.md gives the allowances. Measuring how far a sweep got is only tested. So
+  are a message on a reading's own line, where runs begin, comparing two runs, and that a whole run is
+  called complete.
+- **Steps stay apart (rule 7).** A new curve begins wherever a column was found to change its step. Two
+  names never count as one step, and nor do two values in a column that was found to have no noise. Joining
+  runs adds no reading to a curve of the earlier one, and never takes curves that have other names or a
+  stepped column. Finding the noise is only tested. So are telling two tests apart, placing a reading whose
+  swept or stepped cell failed, steps with no column, and the sweeps and settings of a joined run.
+- **A curve has its own names (rule 11).** A new name clears just the names that it should. A curve has the
+  names that were found for each of its lines, and its row in the index ends with them. Which names hold
+  at a line is only tested.
+- **Planned steps are exact (rule 12).** Step k of a plan is exactly start + (k − 1) × step. There are just
+  the planned number of steps, the last is exactly the planned stop, and none is beyond it. That a sound
+  plan is accepted, and that each sweep gets its own step, are only tested.
+- **`--at` takes the nearest reading (rule 17).** It takes the first of the nearest by exact distance, if
+  that's within 1% of the range. It takes none only if none is that near, nothing was swept or the units
+  differ. Its line has that reading's line number, and says so if the run was cut short, or possibly so. A
+  number is written as in the table, and a blank one as `?`. That each curve gets a line, with the values
+  and other remarks of that reading, is only tested, and so is that `--at` changes nothing else.
+- **Nothing is overwritten (rule 6).** The command's only change to the disk is one save of a folder, with
+  replacing turned off, and there's none once a refused format was found. That the save keeps to that, and
+  appears whole or not at all, is only tested, under simulated kills, power cuts and disk failures.
+
+Everything else is only tested. That includes keeping a reading whose cell failed (rule 8), giving each
+table its own heading (9), keeping a damaged line in its pass (10), the spellings of a voltage (14), keeping
+a retry apart (15), and never taking a heading or a plan for a reading (16). It also includes reading the
+options, handing each stage's result to the next, and the text of the files, their names and the summary.
+The proofs don't rule out a crash.
+
+The tests include a model instrument that writes five formats, nests two steps, stops anywhere, appends
+several runs to one file and damages its lines. No export from a real instrument has been tried.
+
+## Limits
+These exports are known to get a wrong answer, mostly with no warning and an exit code of 0. **Some of them
+break a rule that must always hold,** and the headings below say which. With a new kind of export, check the
+roles and units in columns.csv, and look for readings in settings.csv. Most ways round mean editing a copy
+of the export.
+
+### Lost readings or marks (breaks rules 1, 4 and 9)
+- A run that's appended to a UTF-16 export is lost if it's in another encoding, or if the export lacked its
+  last byte. Keep such runs in separate files.
+- A reading can be lost if its status has a semicolon, as in `2,OVFL,Compliance; over range` or
+  `2 1.00 C;X`. Write a `/` there.
+- Under `Lot,Vg,Capacitance` or `Die,Frequency,Capacitance`, rows that start with a name go to settings.csv.
+  Give two titles their units.
+- So does a damaged line that lost a number, or is the first or last of its pass, as `xx2|1.0 C` may be.
+  It can split its run too. Mend it by hand.
+- `Limit reached`, `전류제한` and `Compliance - data not valid` under Status mark nothing, and `--at` doesn't
+  repeat them. After a voltage, a V for over range is taken for its unit. Write `C` or `O` instead.
+- A curve's own table loses its marks if it's split again.
+
+### Runs that are wrongly called complete (breaks rule 5)
+- A plan is missed after a setting in words, as in `Sample: A, Stop = 5 V`, `Sample: A  Stop = 5 V` or
+  `Mode = Linear, Stop = 5 V`. So is `Mode = Double` in the middle of a line, a plan in brackets, and one with
+  its names in one row and its values in the next. Put each setting on a line of its own.
+- `Points = 1,001` isn't read as 1001. Leave out the comma.
+- Two or more last lines with no numbers, such as `N/A,N/A` or only `9.91E37`, count as points that were taken.
+- A date such as `2027. 1. 9.` becomes a reading, which can seem to reach the stop. Put `Date:` in front.
+- An abort message under a heading with no readings counts for no run, even if each step has its own heading.
+  Move the message above that heading.
+- The plan of a run that was aborted before its first reading passes to the next run, even of another
+  sample. That gets its steps, and if their stops disagree, neither is checked. Delete the empty run.
+- A run that stopped exactly between two sweeps looks complete, unless its settings, `--steps` or another
+  run show more steps. The index's reason says what "complete" rests on.
+
+### Wrong values or units (breaks rules 3, 9 and 16)
+- If a heading is missed, its table takes the titles and prefixes of the one above, so its values can be
+  1,000 times off or more. Write each heading as `Vd (V),Id (uA)`, right above its readings. These are missed:
+  - `Vd (V),Id (uA) @ Vg=2V` is always a setting.
+  - With a setting below them, so are `Time,Capacitance`, `Capacitance,Vg` and, between spaces, `Vg Capacitance`.
+  - Between spaces, so are `Drain 1 (V)  Gate 2 (V)` and `Ch 1  Ch 2`, even above a row of units.
+  - `Vg,Capacitance` loses to `Lot,A7` right above the readings, and to an earlier `Vd,Id` that had none.
+- Other words above readings can become their heading, and the prefix is then lost. That happens to `Lot,A7`,
+  `Vg,pulsed`, `Compliance reached, continuing`, a new row of units with no titles, and a third row under the
+  titles and units. It happens to `Sample,V2`, which then gives no name, and between spaces to
+  `Reverse sweep`, whose return becomes an outward run. Repeat the heading below such a line.
+- A line of settings with only numbers, such as `0,5,1` under `Start,Stop,Step`, becomes a reading. So do
+  `350K,dark` right after a table, and `Range,0,5` right after `D1,2,4`. Put a `#` and a space in front.
+- Between spaces, a blank cell moves the later values into the wrong columns, with their marks. So do a
+  date and a time under one title, and a comma in a cell, even in a name such as `3,4`. Export with tabs.
+- A column with no unit in its title keeps one unit under repeated headings. So a current sweep after a
+  voltage sweep under `Source,Reading` gets blank cells, wrong units and false marks. Put the units in the titles.
+- `V_F` and `I_F` are read as farads, and `V_A` as amperes. Write `V_F (V)`.
+- Units in columns of their own, as under `Vd,Unit,Id,Unit`, aren't converted. Join each to its number.
+- Decimal commas between commas, as in `0,5,0,31`, aren't refused. Export with points.
+- A last line that's torn inside a number, as `3.1E-1` may be, gets a warning only if it's shorter than the
+  line above.
+
+### Wrong roles or labels (breaks rules 7 and 11)
+- The wrong column can be taken as swept. That happens in most current sweeps through a resistor, to a swept
+  current that has a mark, and to a measurement at one bias whose voltage flickers or whose current drifts.
+  It can also happen in a short sweep with noise or many failed cells. Steps may then share a curve, a
+  curve may fall into pieces, or a stop may go unseen. Name the column with `--swept`.
+- A stepped current is called measured if it's read back with noise or has a mark, and its steps can then
+  share a curve.
+- A leakage current that's steady in each sweep is taken for the step, which hides the planned steps and a
+  stop. So is a column of `Forward` and `Reverse`, which makes a return an outward sweep. Delete that column.
+- A plan for Vg above a swept column Vgate gives false steps. Spell both the same way.
+- Two tests with no heading or setting between them are read as one, and their steps can share a curve. Put
+  a copy of the heading between them. Even then, a test of one or two readings can stay with its neighbor,
+  and so can a current sweep whose voltages are nearly even. Put a new setting between those.
+- With neither planned points nor a heading for each sweep, a return that ends one point early takes the next
+  step's first reading, if the steps have no column. Add a line such as `Points = 6`.
+- A retry after a silent stop between two sweeps can be labeled with the next step, and make the run complete.
+  So can a sweep under a changed `Ib = 20 uA` or `Frequency = 1 MHz`, since only voltages and temperatures
+  keep runs apart. Give it a device's name of its own.
+- A curve keeps the earlier sample's name if the new one was appended to a line with no line ending, or has a
+  syllable of code page 949 that EUC-KR lacks, such as 샾. Add the line ending, or save the file as UTF-8.
+- `Wafer,Device` above `W3,D1` gives `Wafer=Device`, `Mode,Sample,Hold` names the sample Hold, and a name in
+  quotes ends at its first comma. Write `Wafer: W3` and the like, with no comma in a name.
+- `Vg = 500 mV, 300 K` gives the label `Vg=500`, and `Aborted at Vd = 3 V` can label the next run.
+  `T = 350 K` labels only the table right under it, and not a later one under other settings.
+
+### False marks
+- These put good readings at the limit: `25 C` under `Temperature`, `1 pC` under `Charge`, and a field in `mT`.
+  Put the unit in the title, as in `Temperature (°C)`.
+- So do `Compliance: OFF` and `Within compliance` under Status, a V in a column of units, and a T for true in
+  any column. Delete those cells.
+- Between spaces, the V after a voltage or the C after a temperature can be a mark if a Status column comes next.
+
+### Runs that are wrongly divided or called cut short
+- A message with a digit, such as `Range changed to 10 mA`, splits its run, unless it says warning, error or
+  경고. Any message can do so at a turning point or in an uneven sweep. If that's in the middle of a sweep,
+  the rest has no planned steps, or starts the list of `--steps` again. Delete the message.
+- Pages that all begin between two sweeps can divide a run. So can pages of about ten readings or fewer, if
+  each point is read several times. Delete the repeated headings.
+- `Stop: 08 Jan 2027 10:32` plans a stop at 8, and `Stop = 2000 mV, 3 points` plans one at 2000.
+- In a sweep such as 0, 1, 2, 3, -1, -2, -3, the second half is taken for a return that falls short.
+- A sweep of millivolts can lose its return, under the repeated heading of a noisy sweep of volts. Put a new
+  setting between them.
+
+### Other limits
+- Columns that repeat side by side aren't separated.
+- A column that's `N/A` in every row stays text, so its cells aren't left blank.
+- An empty folder that you supply may lose its permissions, so that 2770 becomes 750. Name a new one inside it.
+- A million readings take about 4 s and 800 MB. With damaged lines to repair, they take two or three times
+  as long, and 1.2 GB. Joining tens of thousands of short runs takes up to three times as long too.
+
+## The rules in detail
+NOTES.md has those that are finer still.
+
+### Abort messages
 An abort message is a line with `aborted`, `interrupted`, `stopped by` or `중단`, or one that's just
 `USER ABORT` or `측정 중지`, in any letter case.
 It counts for a run if it's on the line of the run's last reading, or anywhere after that and before
@@ -54,14 +234,7 @@ Where the readings under a repeated heading sweep another column than those abov
 Id-Vd, they begin a run. Each test gets the roles and curves that it would have alone. A heading on each
 page or step doesn't begin a test.
 
-- **Two tests with no heading or setting between them are read as one,** and their steps can share a curve.
-  Put a copy of the heading between them.
-- The readings between two headings have to show the sweep. So a test of one reading stays with its
-  neighbor, and so can one of two readings. NOTES.md says what counts.
-- A current sweep after a voltage sweep is only told apart if its voltages are plainly less even.
-- On pages of about ten readings or fewer, a sweep that reads each point several times can be divided at
-  the wrong heading.
-- `--swept` names the swept column of both tests. A plan above the first doesn't judge the second.
+`--swept` names the swept column of both tests. A plan above the first doesn't judge the second.
 
 ### Names
 A setting gives a name by a key, then `:`, `=`, a comma, a semicolon or a tab, as in
@@ -88,8 +261,7 @@ Secondary, or VAR2, is named by EasyEXPERT's `Channel` lines, or else is called 
   if the swept column starts and steps as it does and has no plan of its own. VAR2's always does.
 - Sweep k is at start + (k − 1) × step, exactly, and has a unit only if the settings give one.
 - If each sweep has its own heading, those headings don't begin runs.
-- The planned points decide whether a return ends at its start or one reading before. With neither
-  points nor headings, a short return takes the next step's first reading.
+- The planned points decide whether a return ends at its start or one reading before.
 - A run with too few sweeps is labeled and cut short. One with too many gets no steps, and its summary
   says `Vg steps unknown`. So does one whose settings disagree, or never land on their stop.
 - `--steps Vg=1V,2500mV,5V` replaces the steps and the count of every swept block that has no stepped
@@ -107,18 +279,10 @@ but one that has such steps, and too few sweeps for them, goes on into the next 
 The later part then begins a new sweep at the next step, and the whole is numbered, labeled and judged as
 if only a heading came between its sweeps. The lines between are in settings.csv, under that run.
 
-The file can't always tell a next step from a retry, so **a retry after a silent stop between two sweeps
-can be taken for the next step.** And if a message or a lost line splits a run in the middle of a sweep,
-the later part has no steps, or with `--steps` starts the list again.
-
-Only voltages and temperatures count as values in the settings. So **a changed current or frequency in
-the settings doesn't keep two runs apart:** a sweep under `Ib = 20 uA` or `Frequency = 1 MHz` can be
-joined to one that was measured at another, and labeled with its next step.
-
-## Readings at one bias
+### Readings at one bias
 `--at VALUE` prints a line for each curve under its run's summary, and changes nothing else. VALUE is one
 number, written like those of `--steps`: `2`, `-1V` or `500mV`. For anything else, the command exits
-with 2 and writes nothing. With `--at 2V`, the example above also prints
+with 2 and writes nothing. With `--at 2V`, the first example also prints
 
       run 1 sweep 1 Sample=NMOS-7 Vg=1V outward: Vd=2V, Id=0.000710A (line 6)
       run 1 sweep 1 Sample=NMOS-7 Vg=1V return: no reading there
@@ -135,7 +299,7 @@ with 2 and writes nothing. With `--at 2V`, the example above also prints
 - The remarks are `at the limit`, `damaged line` and `may be torn` for the reading, and then `cut short`
   or `possibly cut short` for its run. Any other warning is only in the table.
 
-## What it reads
+### What it reads
 - Text in UTF-8, marked UTF-16, EUC-KR or Latin-1, separated by commas, tabs, semicolons or spaces,
   with or without headings or EasyEXPERT's `DataName` and `DataValue` tags.
 - Names, dates and remarks before or after the numbers, as under `Die,Vd,Id,Result`.
@@ -156,27 +320,23 @@ A table's heading is the first of these that's found since the readings above it
 heading holds.
 1. The nearest titles that fit it and name two voltages, currents or units, or have a row of units.
    `Ch 1 (V)  Ch 2 (uA)` is one between spaces too.
-2. Any words right above it that are laid out like it, apart from those under Limits.
+2. Any words right above it that are laid out like it, apart from the lines listed below.
 3. The nearest titles that fit it and start with a voltage or a current, as `Vg,Capacitance` does, even
    with settings between. `Sweep,Vd` there stays a setting.
 
-V or I followed by gate, drain, source, bulk or leak names a voltage or a current, as Vg and Id do. But a
-plan for Vg isn't one for Vgate.
+V or I followed by gate, drain, source, bulk or leak names a voltage or a current, as Vg and Id do.
 
 Rows that start with a name, such as `D1,0,1e-9`, need the first kind of heading. But after a first title
 Device, Die, Site or 소자, one voltage or current is enough, as in `Die,Vg,Capacitance`.
 
-These can still lose a table, or give it the wrong titles and prefixes, with no warning:
-- With a setting below them, `Time,Capacitance` and `Capacitance,Vg` are settings. Between spaces, so is
-  `Vg Capacitance`.
-- Between spaces, `Drain 1 (V)  Gate 2 (V)` sets two values, and is no heading. Nor is `Ch 1  Ch 2`,
-  even above a row of units.
-- The first two kinds win over the third. So `Vg,Capacitance` loses to `Lot,A7` right above the readings,
-  and to an earlier `Vd,Id` that had no readings.
-- A setting such as `Vg,pulsed` is taken for the third kind of heading.
-- Under `Lot,Vg,Capacitance` or `Die,Frequency,Capacitance`, rows that start with a name go to settings.csv.
-- Rows with only one number, as under `Die,Vth`, have to start right under their heading. There have to be
-  two or more, and their names may differ only in their digits.
+Rows with only one number, as under `Die,Vth`, have to start right under their heading. There have to be
+two or more, and their names may differ only in their digits.
+
+A line that names no voltage, current or unit is never a heading in these cases. It goes to settings.csv,
+and any earlier heading holds.
+- It's an abort message.
+- It has two cells, and the first is Sample, Device, Wafer, Operator or 시료, in any letter case.
+- It has only keys and their names, as `Wafer,W3,Device,D1` does.
 
 ### What it refuses
 For two formats it exits with 2, names the first such line on standard error, prints no summary and
@@ -196,9 +356,9 @@ Those numbers fill its cells, it keeps any mark, and its warning quotes it, as i
 - An abort message stays a message, and a plan such as `Vg Start=0 V Stop=2 V Step=1 V` stays a plan.
 - A line that could be a sentence, a time or a setting (`SMU 2 at 10 mA`, `10:32`, `SMU1,5`) is only in
   the pass if its swept value lies between its neighbors'. NOTES.md says which lines those are.
-- Other damaged lines stay as they are, such as one that lost a number, or the first or last of a pass.
-  If it still looks like a reading, it is one, with its unreadable cells left blank and quoted.
-  Otherwise it goes to settings.csv with no warning, and may split its run.
+- Other damaged lines aren't repaired, such as one that lost a number, or the first or last of a pass.
+  If such a line still looks like a reading, it is one, with its unreadable cells left blank and quoted.
+  Otherwise it goes to settings.csv.
 
 ### The marks for the limit
 A reading with any of these says `yes` under `at_limit`. Words may be in any letter case.
@@ -214,62 +374,15 @@ A reading with any of these says `yes` under `at_limit`. Words may be in any let
 `Compliance` or `컴플라이언스`, alone or followed by Status, Hit, `(Y/N)` or a number in brackets, has all the
 marks of Compliance. `Compliance Status` has those of Status too. `Compliance (mA)` is a value.
 
+A V after a voltage, or a C in a column of °C, is its unit and not a mark.
+
 A denial, such as `No current limit` or `제한 없음`, doesn't mark. Nor do `OFF`, `CV`, `*`, `Inf`, or a
 phrase under Remark. `N`, `W`, `E`, `OK`, `Normal` and `정상` are normal, and aren't reported.
 
-### Limits
-- A V after a voltage, or a C after a temperature, is its unit and not a mark. Between spaces, it can
-  still be a mark if a Status column comes next.
-- `Range,0,5` right after `D1,2,4` is a reading, of a die named Range.
-- A line that names no voltage, current or unit is never a heading if it's an abort message, or if it
-  has two cells and the first is Sample, Device, Wafer, Operator or 시료, in any letter case, or if it
-  has only keys and their names, as `Wafer,W3,Device,D1` does. `Sample,V2` names a voltage, so it can
-  become a heading, and then gives no name. The others go
-  to settings.csv, and any earlier heading holds. Other words right above readings, such as `Lot,A7`,
-  can still become their heading if they're laid out like them. The earlier prefix is then lost.
-- Between spaces, a comma in a cell splits its line there, even in a name such as `3,4`.
-- A column that's `N/A` in every row stays text, so its cells aren't left blank.
+## The code
+src/main.stet checks the options, reads the file and saves the folder. src/pipeline.stet runs the stages
+in order, and is the place to start reading. Each module begins by saying what it's for.
 
-NOTES.md has the finer rules.
-
-## What's proved, and what's tested
-The rules are those of NOTES.md, by their numbers there. None is proved from end to end, and these gaps
-apply to them all:
-- **What the export's text means is only tested.** That covers splitting it into lines and cells, telling
-  readings, headings, settings and abort messages apart, and finding the units, roles, names and plans.
-  The proofs start from what was found, so they don't help if a line was misread. REVIEWS.md has exports
-  that lose readings or marks, get the wrong units or steps, or are wrongly called complete.
-- Each proof is about one stage. That the command hands each stage's result to the next is only tested,
-  and so is the text of the CSV files, the labels and the summary.
-- The proofs don't rule out a crash.
-
-| Rule | Proved | Also only tested |
-|-|-|-|
-| 1. No reading is lost | Each line that's taken for a reading is in just one curve of one run, in order. Each curve is saved once, with a row for each reading. A line whose first two cells look like numbers is always taken for a reading, and no line is dropped while the export is read, unless it looks blank, ruled or like a page number. | Which other lines are readings, such as all that start with a name, and that the rest reach settings.csv |
-| 2. Line numbers | A reading's cells come from the line whose number it has, and its row starts with that number. A repaired reading keeps the text of that line instead. | The cells of a repaired line, and that its warning quotes the line |
-| 3. Exact shifts | Reading and writing a number keep its sign and its digits. Only its power of ten changes: by the heading's prefix if the number is bare, by its own if it's in the column's unit, and not at all for an overflow code. Each prefix that's spelled as in SI has its SI power. | The powers of `MA`, `UA`, `NA` and `PA`, that a number with a status after it is read and gets the right prefix, and which columns are shown |
-| 4. Limits | Outside a column of names, a cell is marked by an overflow code, or by C, T, V or O alone, before a number or right after one, unless that letter was taken for the column's unit. So is a 32-bit Status number with bit 0 or 3, and ON, Yes, Y or True under Compliance. A column that's both has just the marks of the two. 9.91E37, bare or in the column's unit, is "not measured", and isn't marked. A row says `yes` just when one of its cells is marked, and `--at` says `at the limit` if it shows such a reading. | Which titles are those of statuses or compliance, cutting a status from the front of a cell or from behind a unit, reading a Status number, the other words and phrases, marks in damaged cells, and the counts in the index and the summary |
-| 5. Never falsely complete | A run is cut short if an abort message follows it before the next heading or reading. A complete run has all the points, stops, returns and sweeps that were found in its settings or in `--steps`. None of its sweeps stops before another, a lone return gets back, and no outer step has fewer sweeps than the first. NOTES.md gives the allowances. A run whose last reading was found to be possibly torn is cut short, or possibly so. | A message on a reading's own line, how far a sweep got and whether it reached a stop, where runs begin, comparing two runs, and that a whole run is called complete |
-| 6. Nothing is overwritten | The command's only change to the disk is one save of a folder, with replacing turned off. | That the save keeps to that, and appears whole or not at all, under simulated kills, power cuts and disk failures |
-| 7. Steps stay apart | A new curve begins wherever a column was found to change its step. When steps are told apart, two names never count as one, and nor do two values in a column that was found to have no noise. Joining runs leaves every reading as it was, in order. It adds no reading to a curve of the earlier part, and never takes curves from a block with other names or a stepped column. | Telling two tests under the same titles apart, finding a column's noise, placing a reading whose swept or stepped cell failed, steps with no column, and a joined part's sweeps, numbers and settings |
-| 8. Column order | Nothing | Random tables with `N/A` or `ERR` in any cells |
-| 9. A table keeps its own heading | Nothing | Random headings below another table and among settings, and random names and abort messages on any line of a table |
-| 10. Damaged lines stay in their pass | Repairing a line never stops another from being a reading. | The rule itself: which lines are repaired, their numbers, their marks and their passes |
-| 11. A curve's names | A new name clears just the names that it should. A curve has the names that were found for each of its lines, and its row in the index ends with them. | Which names hold at a line, which were given since the last reading, and the file names |
-| 12. Exact steps | Step k of a plan is exactly start + (k − 1) × step. There are just the planned number of steps, the last is exactly the planned stop, and none is beyond it. | Reading `--steps`, that a sound plan is accepted, and that each sweep is given its own step |
-| 13. Labels change no reading | Once the export is read, dividing it by names, tests and steps leaves every reading as it was. | That names and plans change nothing while the export is read |
-| 14. Spellings | Nothing | Random spellings in plans, headings, values and `--steps` |
-| 15. No joined retries | Nothing | Random steps and retries, against a model of the rule for joining |
-| 16. Headings, units and plans aren't readings | Nothing | Random rows of units, and plans and headings on any line of a table |
-| 17. Values at one bias | `--at` takes the first of the nearest readings by exact distance, if it's within 1% of the range. It takes none only if none is that near, nothing was swept or the units differ. The line names that reading's line number, and ends with `cut short` or `possibly cut short` if its run is. A number is written as in the table, and a blank one as `?`. | Reading VALUE, that each curve gets a line, that its values come from the reading that it names, which are shown and in what order, the other remarks, and that the files and the summary are the same without it |
-
-It's also proved that nothing is saved once a refused format was found. Finding one is only tested.
-
-The tests include a model instrument that writes five formats, nests two steps, stops anywhere and
-appends several runs to one file. The model also says which lines of a damaged export have to be
-readings. No export from a real instrument was available.
-
-Rule 7 is tested with one swept cell that failed, or up to three stepped ones in a row. If many of a
-short block's swept cells fail, its columns can get the wrong roles, and steps can then share a
-curve. That can also happen to a sweep of only a few points if its sources are read back with noise.
-The summary line shows which roles were found.
+A module's own tests are beside it. Those in src/command_tests/ run the whole command on a simulated
+machine, those in src/model_tests/ use the model instrument, and the scripts in test/ run the built
+program. To check a change, run `stet prove --thorough` and then `stet test --thorough --scripts`.
