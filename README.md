@@ -156,8 +156,9 @@ of the export.
   `Vg,pulsed`, `Compliance reached, continuing`, a new row of units with no titles, and a third row under the
   titles and units. It happens to `Sample,V2`, which then gives no name, and between spaces to
   `Reverse sweep`, whose return becomes an outward run. Repeat the heading below such a line.
-- A line of settings with only numbers, such as `0,5,1` under `Start,Stop,Step`, becomes a reading. So do
-  `350K,dark` right after a table, and `Range,0,5` right after `D1,2,4`. Put a `#` and a space in front.
+- A line of settings with only numbers, such as `0,5,1` under `Start,Stop,Step`, becomes a reading. So does
+  `350K,dark` right after a table. Put a `#` and a space in front.
+- `Range,0,5` right after `D1,2,4` becomes a reading, of a die named Range. Delete the line.
 - Between spaces, a blank cell moves the later values into the wrong columns, with their marks. So do a
   date and a time under one title, and a comma in a cell, even in a name such as `3,4`. Export with tabs.
 - A column with no unit in its title keeps one unit under repeated headings. So a current sweep after a
