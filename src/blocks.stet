@@ -3,7 +3,6 @@
 import ./cells { Cell }
 import ./columns { Column }
 import ./drafting { Draft }
-import ./fields { Separator }
 import ./layout
 import ./messages
 import ./names { Names }

@@ -1,10 +1,9 @@
 // Reads an export's blocks, with its damaged lines repaired.
 import ./blocks { Block, Export, Reading }
 import ./cells { Cell }
-import ./columns { Column }
-import ./fields { Separator }
+import ./fields
 import ./layout
-import ./repairs { Repair }
+import ./repairs
 import ./schedules { Schedule }
 
 pub fn read(lines: [Text], swept_name: Str?, by_hand: Schedule? = none) -> Export {

@@ -3,7 +3,7 @@
 import ./blocks { Block, Note, Reading }
 import ./columns { titled_count }
 import ./conditions
-import ./curves { Curve, Place, SplitBlock }
+import ./curves { Curve, SplitBlock }
 import ./headings
 import ./messages
 import ./patterns

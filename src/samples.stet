@@ -1,6 +1,6 @@
 // Gives each block the names that held at its readings, and divides it where they change. The
 // readings have all been read by then, so no name can change a value.
-import ./blocks { Block, Note, readings_in }
+import ./blocks { Block, readings_in }
 import ./headings
 import ./names { Names, Naming }
 
